@@ -1,0 +1,2 @@
+# seqpool
+Packs many short constant sequences into one array, by letting them contain and overlap one another.
