@@ -1,0 +1,32 @@
+fn plain(words: [Str]) -> List<Sequence<u8>> { words.map(word => Sequence { items: word.bytes }) }
+
+fn text(pool: Pool<u8>) -> Text { pool.items.utf8_lossy() }
+
+test "each sequence gets a location, in the order given" {
+  var pool = Pool<u8>.new()
+  locations = pool.add(plain(["one", "six"]))
+  expect text(pool) == "onesix"
+  expect locations == [Location { offset: 0, length: 3 }, Location { offset: 3, length: 3 }]
+  expect pool.get(locations[1]) is some(found) and found == "six".bytes
+}
+
+test "an empty sequence is at offset 0, even in an empty pool" {
+  var pool = Pool<u8>.new()
+  expect pool.add([]).is_empty()
+  expect pool.add(plain([""])) == [Location { offset: 0, length: 0 }]
+  expect pool.items.is_empty()
+  expect pool.add(plain(["a", ""]))[1] == Location { offset: 0, length: 0 }
+}
+
+test "a location past the end of the array has nothing" {
+  pool = Pool<u8>.new([1, 2, 3])
+  expect pool.get(Location { offset: 3, length: 0 }) is not none
+  expect pool.get(Location { offset: 2, length: 2 }) is none
+  expect pool.get(Location { offset: 4, length: 0 }) is none
+}
+
+test "a saved array can be added to" {
+  var pool = Pool<u8>.new(copy "saved".bytes)
+  expect pool.add(plain(["new"])) == [Location { offset: 5, length: 3 }]
+  expect text(pool) == "savednew"
+}
