@@ -3,7 +3,8 @@
 
 pub module
 
-import ./packing/planner
+import ./packing/planner { Plan }
+import ./packing/trie { Symbol }
 
 // A sequence to store.
 pub data Sequence<T> { items: [T] }
@@ -37,7 +38,7 @@ pub fn Pool.add(edit self, sequences: [Sequence<T>]) -> List<Location> {
   claim result.size == sequences.size
   claim every i, sequence in sequences { @holds(sequence, result[i]) }
 
-  plan = planner.plan(@items.size, sequences.map(sequence => sequence.items.size))
+  plan = plan_addition(@items, sequences)
   locations = List.filled_by(sequences.size, i => {
     Location { offset: plan.offsets[i], length: sequences[i].items.size }
   })
@@ -58,6 +59,18 @@ pub fn Pool.holds(self, sequence: Sequence<T>, location: Location) -> Bool {
 
   found = @get(location) else return false
   found == sequence.items
+}
+
+// Numbers the items, so that the planner needn't know their type.
+fn plan_addition<T: Key + Copy + Owned>(existing: [T], sequences: [Sequence<T>]) -> Plan {
+  var alphabet = Map<T, Symbol>()
+  numbered = sequences.map(sequence => {
+    sequence.items.map(item => alphabet.get_or_insert(item, alphabet.size))
+  })
+
+  // The items that no new sequence has can share one symbol, since none of them matches anything.
+  unmatched = alphabet.size
+  planner.plan(existing.map(item => alphabet.get(item) else unmatched), numbered, unmatched)
 }
 
 // Returns the part of the array from `start` to `end`, given where each sequence goes.

@@ -30,3 +30,34 @@ test "a saved array can be added to" {
   expect pool.add(plain(["new"])) == [Location { offset: 5, length: 3 }]
   expect text(pool) == "savednew"
 }
+
+// Returns the array that the words are packed into, and their offsets.
+fn packed(words: [Str], existing: Str = "") -> (Text, List<Int>) {
+  var pool = Pool<u8>.new(copy existing.bytes)
+  locations = pool.add(plain(words))
+  (text(pool), locations.map(location => location.offset))
+}
+
+test "a sequence inside another adds nothing, whichever comes first" {
+  expect packed(["the", "theme", "hem", "me"]) == ("theme", [0, 0, 1, 3])
+  expect packed(["a", "aa", "aaa"]) == ("aaa", [0, 0, 0])
+}
+
+test "equal sequences share a location" {
+  expect packed(["ab", "xyz", "ab", "xyz"]) == ("xyzab", [3, 0, 3, 0])
+}
+
+test "a later sequence is found anywhere in the array, even across two earlier ones" {
+  expect packed(["nes", "six", "o"], "onesix") == ("onesix", [1, 3, 0])
+}
+
+type Opcode = push(Int) | call(Text) | halt
+
+test "items only have to be keys" {
+  program: List<Opcode> = [:push(1), :call("print"), :halt]
+  ending: List<Opcode> = [:call("print"), :halt]
+  var pool = Pool<Opcode>.new()
+  locations = pool.add([Sequence { items: ending }, Sequence { items: program }])
+  expect pool.items == program
+  expect locations[0] == Location { offset: 1, length: 2 }
+}
