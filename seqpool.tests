@@ -61,3 +61,21 @@ test "items only have to be keys" {
   expect pool.items == program
   expect locations[0] == Location { offset: 1, length: 2 }
 }
+
+test "sequences are joined where one ends as another begins" {
+  expect packed(["cdef", "abcd", "fg"]) == ("abcdefg", [2, 0, 5])
+}
+
+test "the longest overlap wins" {
+  expect packed(["xabc", "cyyy", "abcz"]) == ("xabczcyyy", [0, 5, 1])
+}
+
+test "sequences that overlap in a ring are left open at the shortest overlap" {
+  expect packed(["cdea", "abcd"]) == ("abcdea", [2, 0])
+  expect packed(["abab"]) == ("abab", [0])
+}
+
+test "a later sequence overlaps the end of the array, but never its start" {
+  expect packed(["sixty", "alone"], "onesix") == ("onesixtyalone", [3, 8])
+  expect packed(["abc"], "ab") == ("abc", [0])
+}

@@ -1,6 +1,7 @@
 // Decides where each new sequence goes.
 
 import ./containment
+import ./joining
 import ./trie { Symbol, Trie }
 
 // An offset for each sequence, and the size that the array has with all of them in it.
@@ -10,12 +11,18 @@ pub data Plan { offsets: List<Size>, size: Size }
 pub fn plan(existing: [Symbol], sequences: [List<Symbol>], symbol_count: Size) -> Plan {
   trie = Trie.new(sequences, symbol_count)
   nesting = containment.nest(trie, existing, sequences)
+  joined = joining.join(trie, nesting.pieces)
 
   var starts = List<Size>(), size = 0
-  for piece in nesting.pieces {
+  for chain in joined.chains {
     starts.push(size)
-    size += piece.length
+    size += chain.length
   }
 
-  Plan { offsets: nesting.homes.map(home => starts[home.piece] + home.offset), size }
+  offsets: List<Size> = nesting.homes.map(home => {
+    place = joined.places[home.piece]
+    starts[place.chain] + place.offset + home.offset
+  })
+
+  Plan { offsets, size }
 }

@@ -1,0 +1,155 @@
+// Joins pieces into chains, greedily by their longest overlaps, as in Ukkonen's algorithm for a
+// short common superstring. A piece is a head while nothing is joined before it, and a tail while
+// nothing is joined after it.
+
+import ./containment { Piece, existing_piece }
+import ./trie { Node, Trie }
+
+// Pieces that overlap one another in a row.
+pub data Chain { length: Size }
+
+// Where a piece is, from the start of its chain.
+pub data Place { chain: Size, offset: Size }
+
+// The first chain begins with the existing array. There's a place for each piece.
+pub data Joined { chains: List<Chain>, places: List<Place> }
+
+// Where overlaps tie, the earlier tail goes first, and takes the earliest head.
+pub fn join(trie: Trie, pieces: [Piece]) -> Joined {
+  var joiner = Joiner.new(trie, pieces)
+  longest = pieces[1..].first()?.length else 0
+
+  // The pieces are longest first, so those that are long enough for an overlap are the first few.
+  var active = 1
+  for overlap in reverse 1..longest {
+    while active < pieces.size and pieces[active].length > overlap { active += 1 }
+    for piece in reverse 1..active { joiner.offer_head(trie, piece) }
+    for piece in 0..active { joiner.extend_tail(trie, piece, overlap) }
+    joiner.cursors.clear()
+  }
+
+  joiner.finish(pieces)
+}
+
+// Nothing can go before the existing array, so its number is free to end a list of heads.
+const no_head = existing_piece
+
+type Member {
+  // For a head, the node of its first items, and for a tail, the deepest node that it ends with.
+  // Both get shallower as the overlap that's being tried gets shorter.
+  prefix: Node,
+  suffix: Node,
+
+  // A head's chain, or none once it's no longer a head.
+  chain: Chain?,
+
+  // For a head or a tail, the piece at the other end of its chain.
+  other_end: Size,
+
+  // The piece that's joined after this one.
+  next: Link? = none,
+
+  // The next head that has the same prefix.
+  next_head: Size = no_head,
+}
+
+data Link { piece: Size, overlap: Size }
+
+// The first two heads in a node's list that haven't been ruled out. A tail may have to pass over
+// the head of its own chain, so one position wouldn't keep it from searching the list again.
+data Cursor { first: Size, second: Size }
+
+type Joiner {
+  members: List<Member>,
+
+  // The first head whose prefix is each node.
+  first_heads: List<Size>,
+  cursors: Map<Node, Cursor>,
+}
+
+fn Joiner.new(trie: Trie, pieces: [Piece]) -> Joiner {
+  members = List.filled_by(pieces.size, i => {
+    piece = pieces[i]
+    Member {
+      prefix: piece.end,
+      suffix: piece.end,
+      chain: Chain { length: piece.length },
+      other_end: i,
+    }
+  })
+
+  Joiner { members, first_heads: List.filled(trie.size(), no_head), cursors: Map() }
+}
+
+// Shortens a head's prefix by one item, and puts it first in that prefix's list.
+fn Joiner.offer_head(edit self, trie: Trie, piece: Size) {
+  edit head = @members[piece]
+  if head.chain is none { return }
+  head.prefix = trie.parents[head.prefix]
+  head.next_head = replace(edit @first_heads[head.prefix], piece)
+}
+
+// Joins a head after a tail, if there's one that overlaps it by exactly this much.
+fn Joiner.extend_tail(edit self, trie: Trie, piece: Size, overlap: Size) {
+  edit tail = @members[piece]
+  if tail.next is not none { return }
+  while trie.depths[tail.suffix] > overlap { tail.suffix = trie.fallbacks[tail.suffix] }
+
+  node = tail.suffix
+  if trie.depths[node] < overlap or @first_heads[node] == no_head { return }
+  head = @find_head(node, piece)
+  if head != no_head { @link(piece, head, overlap) }
+}
+
+// Returns the first head in a node's list that can follow a tail, or else `no_head`.
+fn Joiner.find_head(edit self, node: Node, tail: Size) -> Size {
+  first = @first_heads[node]
+  var cursor = @cursors.get(node) else Cursor { first, second: @members[first].next_head }
+  while @is_ruled_out(cursor.first) {
+    cursor = Cursor { first: cursor.second, second: @members[cursor.second].next_head }
+  }
+
+  while @is_ruled_out(cursor.second) { cursor.second = @members[cursor.second].next_head }
+  @cursors[node] = cursor
+
+  // Joining a chain to its own head would close it into a ring.
+  if cursor.first == @members[tail].other_end { cursor.second } else { cursor.first }
+}
+
+fn Joiner.is_ruled_out(self, head: Size) -> Bool {
+  head != no_head and @members[head].chain is none
+}
+
+fn Joiner.link(edit self, tail: Size, head: Size, overlap: Size) {
+  first = @members[tail].other_end
+  last = @members[head].other_end
+  length = @chain_of(first).length - overlap + @chain_of(head).length
+
+  @members[tail].next = Link { piece: head, overlap }
+  @members[head].chain = none
+  @members[first].chain = Chain { length }
+  @members[first].other_end = last
+  @members[last].other_end = first
+}
+
+fn Joiner.chain_of(self, head: Size) -> Chain {
+  @members[head].chain else panic("only a head is asked for its chain")
+}
+
+fn Joiner.finish(self, pieces: [Piece]) -> Joined {
+  var chains = List<Chain>(), places = List.filled(@members.size, Place { chain: 0, offset: 0 })
+  for head, member in @members {
+    chain = member.chain else continue
+    var piece = head, offset = 0
+    loop {
+      places[piece] = Place { chain: chains.size, offset }
+      link = @members[piece].next else break
+      offset += pieces[piece].length - link.overlap
+      piece = link.piece
+    }
+
+    chains.push(chain)
+  }
+
+  Joined { chains, places }
+}
