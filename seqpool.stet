@@ -6,20 +6,24 @@ pub module
 import ./packing/planner { Plan }
 import ./packing/trie { Symbol }
 
-// A sequence to store.
-pub data Sequence<T> { items: [T] }
+// A number of items that an offset has to be a multiple of. It needn't be a power of two.
+pub type Alignment = Size where it >= 1
+
+// A sequence to store, and how to store it.
+pub data Sequence<T> { items: [T], alignment: Alignment = 1 }
 
 // Where a sequence is in a pool's array. Both numbers count items.
 pub data Location { offset: Size, length: Size }
 
 // An array of packed sequences. It only ever grows at its end.
-pub type Pool<T: Key + Copy + Owned> { pub readonly items: List<T> }
+pub type Pool<T: Key + Copy + Owned> { pub readonly items: List<T>, padding: T? }
 
-// Makes a pool. To add to an array that was packed earlier, pass it as `items`.
-pub fn Pool.new(take items: List<T> = []) -> Pool<T> {
+// Makes a pool. To add to an array that was packed earlier, pass it as `items`. Gaps that
+// alignment leaves are filled with `padding`, or else with the first item of their addition.
+pub fn Pool.new(take items: List<T> = [], take padding: T? = none) -> Pool<T> {
   claim result.items == old items
 
-  Pool { items }
+  Pool { items, padding }
 }
 
 // Returns the items at a location, or none if it reaches past the end of the array.
@@ -43,7 +47,10 @@ pub fn Pool.add(edit self, sequences: [Sequence<T>]) -> List<Location> {
     Location { offset: plan.offsets[i], length: sequences[i].items.size }
   })
 
-  @items.append(new_items(sequences, locations, @items.size, plan.size))
+  if plan.size > @items.size {
+    padding = @padding else first_item(sequences)
+    @items.append(new_items(sequences, locations, @items.size, plan.size, padding))
+  }
 
   // The planner isn't proved, so its answer is checked before anyone can rely on it.
   for i, sequence in sequences {
@@ -55,10 +62,13 @@ pub fn Pool.add(edit self, sequences: [Sequence<T>]) -> List<Location> {
 
 // Whether a location has the sequence, in the way that it asked to be stored.
 pub fn Pool.holds(self, sequence: Sequence<T>, location: Location) -> Bool {
-  claim result == (@get(location) is some(found) and found == sequence.items)
+  claim result
+    == (@get(location) is some(found)
+      and found == sequence.items
+      and location.offset % sequence.alignment == 0)
 
   found = @get(location) else return false
-  found == sequence.items
+  found == sequence.items and location.offset % sequence.alignment == 0
 }
 
 // Numbers the items, so that the planner needn't know their type.
@@ -70,7 +80,16 @@ fn plan_addition<T: Key + Copy + Owned>(existing: [T], sequences: [Sequence<T>])
 
   // The items that no new sequence has can share one symbol, since none of them matches anything.
   unmatched = alphabet.size
-  planner.plan(existing.map(item => alphabet.get(item) else unmatched), numbered, unmatched)
+  known: List<Symbol> = existing.map(item => alphabet.get(item) else unmatched)
+  planner.plan(known, numbered, sequences.map(sequence => sequence.alignment), alphabet.size)
+}
+
+fn first_item<T: Copy + Owned>(sequences: [Sequence<T>]) -> T {
+  for sequence in sequences {
+    if sequence.items.first() is some(item) { return item }
+  }
+
+  panic("the array only grows for a sequence that has items")
 }
 
 // Returns the part of the array from `start` to `end`, given where each sequence goes.
@@ -79,12 +98,9 @@ fn new_items<T: Copy + Owned>(
   locations: [Location],
   start: Size,
   end: Size,
+  padding: T,
 ) -> List<T> {
-  if end == start { return [] }
-  filler = sequences.first_where(sequence => not sequence.items.is_empty())
-    else panic("the array only grows for a sequence that has items")
-
-  var items = List.filled(end - start, filler.items[0])
+  var items = List.filled(end - start, padding)
   for i, sequence in sequences {
     for at, item in sequence.items {
       offset = locations[i].offset + at

@@ -79,3 +79,40 @@ test "a later sequence overlaps the end of the array, but never its start" {
   expect packed(["sixty", "alone"], "onesix") == ("onesixtyalone", [3, 8])
   expect packed(["abc"], "ab") == ("abc", [0])
 }
+
+// As `packed`, with an alignment for each word, and dots for padding.
+fn aligned(words: [(Str, Int)], existing: Str = "") -> (Text, List<Int>) {
+  var pool = Pool<u8>.new(copy existing.bytes, padding: '.')
+  locations = pool.add(words.map(((word, alignment)) => Sequence { items: word.bytes, alignment }))
+  (text(pool), locations.map(location => location.offset))
+}
+
+test "aligned sequences are padded apart, with nothing after the last" {
+  expect aligned([("ab", 4), ("cd", 4)]) == ("ab..cd", [0, 4])
+  expect aligned([("ab", 3), ("", 3), ("cd", 3)], "x") == ("x..ab.cd", [3, 0, 6])
+}
+
+test "with no padding item, a gap has the addition's first item" {
+  var pool = Pool<u8>.new([9])
+  _ = pool.add([Sequence { items: [] }, Sequence { items: [1, 2], alignment: 4 }])
+  expect pool.items == [9, 1, 1, 1, 1, 2]
+}
+
+test "a contained sequence is shared only where it's aligned" {
+  expect aligned([("abcd", 2), ("cd", 2), ("bc", 2)]) == ("abcdbc", [0, 2, 4])
+  expect aligned([("xabyab", 2), ("ab", 2)]) == ("xabyab", [0, 4])
+  expect aligned([("ab", 4), ("ab", 3)], "xabab.abab") == ("xabab.abab", [8, 3])
+}
+
+test "a looser sequence moves to align one that it contains or overlaps" {
+  expect aligned([("xabc", 1), ("ab", 4)]) == ("...xabc", [3, 4])
+  expect aligned([("xab", 1), ("abc", 2)]) == (".xabc", [1, 2])
+}
+
+test "a shorter overlap is used where the longest would break an alignment" {
+  expect aligned([("xaaa", 2), ("aaay", 2)]) == ("xaaaay", [0, 2])
+}
+
+test "equal sequences share the stricter of their alignments" {
+  expect aligned([("ab", 2), ("ab", 4), ("ab", 1)], "x") == ("x...ab", [4, 4, 4])
+}

@@ -3,10 +3,11 @@
 // nothing is joined after it.
 
 import ./containment { Piece, existing_piece }
+import ./phase { Phase }
 import ./trie { Node, Trie }
 
-// Pieces that overlap one another in a row.
-pub data Chain { length: Size }
+// Pieces that overlap one another in a row, and where the first of them may start.
+pub data Chain { length: Size, phase: Phase }
 
 // Where a piece is, from the start of its chain.
 pub data Place { chain: Size, offset: Size }
@@ -64,7 +65,9 @@ type Joiner {
 
   // The first head whose prefix is each node.
   first_heads: List<Size>,
-  cursors: Map<Node, Cursor>,
+
+  // The tails that end with one node, at one phase, can all use the same heads.
+  cursors: Map<(Node, Phase), Cursor>,
 }
 
 fn Joiner.new(trie: Trie, pieces: [Piece]) -> Joiner {
@@ -73,7 +76,7 @@ fn Joiner.new(trie: Trie, pieces: [Piece]) -> Joiner {
     Member {
       prefix: piece.end,
       suffix: piece.end,
-      chain: Chain { length: piece.length },
+      chain: Chain { length: piece.length, phase: piece.phase },
       other_end: i,
     }
   })
@@ -89,7 +92,8 @@ fn Joiner.offer_head(edit self, trie: Trie, piece: Size) {
   head.next_head = replace(edit @first_heads[head.prefix], piece)
 }
 
-// Joins a head after a tail, if there's one that overlaps it by exactly this much.
+// Joins a head after a tail, if there's one that overlaps it by exactly this much, and can be
+// aligned there.
 fn Joiner.extend_tail(edit self, trie: Trie, piece: Size, overlap: Size) {
   edit tail = @members[piece]
   if tail.next is not none { return }
@@ -97,37 +101,47 @@ fn Joiner.extend_tail(edit self, trie: Trie, piece: Size, overlap: Size) {
 
   node = tail.suffix
   if trie.depths[node] < overlap or @first_heads[node] == no_head { return }
-  head = @find_head(node, piece)
+
+  own_head = tail.other_end
+  chain = @chain_of(own_head)
+  head = @find_head(node, chain.phase.shifted(chain.length - overlap), own_head)
   if head != no_head { @link(piece, head, overlap) }
 }
 
-// Returns the first head in a node's list that can follow a tail, or else `no_head`.
-fn Joiner.find_head(edit self, node: Node, tail: Size) -> Size {
+// Returns the first head in a node's list that can start at this phase, or else `no_head`. It
+// passes over the tail's own head, which would close their chain into a ring.
+fn Joiner.find_head(edit self, node: Node, phase: Phase, own_head: Size) -> Size {
   first = @first_heads[node]
-  var cursor = @cursors.get(node) else Cursor { first, second: @members[first].next_head }
-  while @is_ruled_out(cursor.first) {
+  var cursor = @cursors.get((node, phase)) else Cursor { first, second: @members[first].next_head }
+
+  while @is_ruled_out(cursor.first, phase) {
     cursor = Cursor { first: cursor.second, second: @members[cursor.second].next_head }
   }
 
-  while @is_ruled_out(cursor.second) { cursor.second = @members[cursor.second].next_head }
-  @cursors[node] = cursor
+  while @is_ruled_out(cursor.second, phase) { cursor.second = @members[cursor.second].next_head }
+  @cursors[(node, phase)] = cursor
 
-  // Joining a chain to its own head would close it into a ring.
-  if cursor.first == @members[tail].other_end { cursor.second } else { cursor.first }
+  if cursor.first == own_head { cursor.second } else { cursor.first }
 }
 
-fn Joiner.is_ruled_out(self, head: Size) -> Bool {
-  head != no_head and @members[head].chain is none
+fn Joiner.is_ruled_out(self, head: Size, phase: Phase) -> Bool {
+  if head == no_head { return false }
+  chain = @members[head].chain else return true
+  chain.phase.combined(phase) is none
 }
 
 fn Joiner.link(edit self, tail: Size, head: Size, overlap: Size) {
   first = @members[tail].other_end
   last = @members[head].other_end
-  length = @chain_of(first).length - overlap + @chain_of(head).length
+  left = @chain_of(first)
+  right = @chain_of(head)
+  distance = left.length - overlap
+  phase = left.phase.combined(right.phase.shifted(-distance))
+    else panic("a head is only chosen if it can be aligned")
 
   @members[tail].next = Link { piece: head, overlap }
   @members[head].chain = none
-  @members[first].chain = Chain { length }
+  @members[first].chain = Chain { length: distance + right.length, phase }
   @members[first].other_end = last
   @members[last].other_end = first
 }

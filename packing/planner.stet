@@ -2,21 +2,28 @@
 
 import ./containment
 import ./joining
+import ./phase { Modulus }
 import ./trie { Symbol, Trie }
 
 // An offset for each sequence, and the size that the array has with all of them in it.
 pub data Plan { offsets: List<Size>, size: Size }
 
 // Every symbol in the sequences is less than `symbol_count`. Those in `existing` needn't be.
-pub fn plan(existing: [Symbol], sequences: [List<Symbol>], symbol_count: Size) -> Plan {
+pub fn plan(
+  existing: [Symbol],
+  sequences: [List<Symbol>],
+  alignments: [Modulus],
+  symbol_count: Size,
+) -> Plan {
   trie = Trie.new(sequences, symbol_count)
-  nesting = containment.nest(trie, existing, sequences)
+  nesting = containment.nest(trie, existing, sequences, alignments)
   joined = joining.join(trie, nesting.pieces)
 
   var starts = List<Size>(), size = 0
   for chain in joined.chains {
-    starts.push(size)
-    size += chain.length
+    start = chain.phase.first_from(size)
+    starts.push(start)
+    size = start + chain.length
   }
 
   offsets: List<Size> = nesting.homes.map(home => {
