@@ -116,3 +116,15 @@ test "a shorter overlap is used where the longest would break an alignment" {
 test "equal sequences share the stricter of their alignments" {
   expect aligned([("ab", 2), ("ab", 4), ("ab", 1)], "x") == ("x...ab", [4, 4, 4])
 }
+
+test "looser sequences go in the gaps, as many as fit" {
+  expect aligned([("x", 1), ("ab", 8), ("yy", 2), ("cd", 8), ("1234", 1)])
+    == ("abx.yy..cd1234", [2, 0, 4, 8, 10])
+
+  expect aligned([("ab", 4), ("xyz", 1)], "#") == ("#xyzab", [4, 1])
+}
+
+test "a short sequence that's strictly aligned doesn't keep longer ones out of a gap" {
+  expect aligned([("a", 8), ("b", 8), ("c", 8), ("wxyz", 1)])
+    == ("awxyz...b.......c", [0, 8, 16, 1])
+}

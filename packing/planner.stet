@@ -2,6 +2,7 @@
 
 import ./containment
 import ./joining
+import ./layout { lay_out }
 import ./phase { Modulus }
 import ./trie { Symbol, Trie }
 
@@ -18,18 +19,12 @@ pub fn plan(
   trie = Trie.new(sequences, symbol_count)
   nesting = containment.nest(trie, existing, sequences, alignments)
   joined = joining.join(trie, nesting.pieces)
-
-  var starts = List<Size>(), size = 0
-  for chain in joined.chains {
-    start = chain.phase.first_from(size)
-    starts.push(start)
-    size = start + chain.length
-  }
+  layout = lay_out(joined.chains)
 
   offsets: List<Size> = nesting.homes.map(home => {
     place = joined.places[home.piece]
-    starts[place.chain] + place.offset + home.offset
+    layout.starts[place.chain] + place.offset + home.offset
   })
 
-  Plan { offsets, size }
+  Plan { offsets, size: layout.size }
 }
