@@ -9,11 +9,22 @@ import ./packing/trie { Symbol }
 // A number of items that an offset has to be a multiple of. It needn't be a power of two.
 pub type Alignment = Size where it >= 1
 
-// A sequence to store, and how to store it.
-pub data Sequence<T> { items: [T], alignment: Alignment = 1 }
+// A sequence to store, and how to store it. A terminator is stored after the items, for readers
+// that only have the offset.
+pub data Sequence<T> { items: [T], alignment: Alignment = 1, terminator: T? = none }
 
-// Where a sequence is in a pool's array. Both numbers count items.
+// Where a sequence is in a pool's array. Both numbers count items, and the length leaves out any
+// terminator.
 pub data Location { offset: Size, length: Size }
+
+// A sequence has its own terminator among its items, so a reader would stop short there.
+pub data EarlyTerminator { sequence: Size, position: Size }
+
+EarlyTerminator is Shown {
+  fn text(self) -> LogLine {
+    "sequence {@sequence} has its terminator at position {@position}"
+  }
+}
 
 // An array of packed sequences. It only ever grows at its end.
 pub type Pool<T: Key + Copy + Owned> { pub readonly items: List<T>, padding: T? }
@@ -37,10 +48,20 @@ pub fn Pool.get(self, location: Location) -> [T]? {
 }
 
 // Stores the sequences, and returns a location for each, in the same order.
-pub fn Pool.add(edit self, sequences: [Sequence<T>]) -> List<Location> {
+pub fn Pool.add(edit self, sequences: [Sequence<T>]) -> List<Location> fails EarlyTerminator {
+  claim fails == sequences.any(sequence => has_own_terminator(sequence))
+  claim if fails { identical(self, old self) }
   claim (old @items).is_prefix_of(@items)
-  claim result.size == sequences.size
-  claim every i, sequence in sequences { @holds(sequence, result[i]) }
+  claim if succeeds {
+    result.size == sequences.size
+      and every i, sequence in sequences { is_stored(@items, sequence, result[i]) }
+  }
+
+  for i, sequence in sequences {
+    if sequence.terminator is some(terminator) and sequence.items.find(terminator) is some(at) {
+      fail EarlyTerminator { sequence: i, position: at }
+    }
+  }
 
   plan = plan_addition(@items, sequences)
   locations = List.filled_by(sequences.size, i => {
@@ -62,20 +83,19 @@ pub fn Pool.add(edit self, sequences: [Sequence<T>]) -> List<Location> {
 
 // Whether a location has the sequence, in the way that it asked to be stored.
 pub fn Pool.holds(self, sequence: Sequence<T>, location: Location) -> Bool {
-  claim result
-    == (@get(location) is some(found)
-      and found == sequence.items
-      and location.offset % sequence.alignment == 0)
+  claim result == is_stored(@items, sequence, location)
 
   found = @get(location) else return false
-  found == sequence.items and location.offset % sequence.alignment == 0
+  if found != sequence.items or location.offset % sequence.alignment != 0 { return false }
+  terminator = sequence.terminator else return true
+  @items.get(location.offset + location.length) is some(next) and next == terminator
 }
 
 // Numbers the items, so that the planner needn't know their type.
 fn plan_addition<T: Key + Copy + Owned>(existing: [T], sequences: [Sequence<T>]) -> Plan {
   var alphabet = Map<T, Symbol>()
   numbered = sequences.map(sequence => {
-    sequence.items.map(item => alphabet.get_or_insert(item, alphabet.size))
+    stored_form(sequence).map(item => alphabet.get_or_insert(item, alphabet.size))
   })
 
   // The items that no new sequence has can share one symbol, since none of them matches anything.
@@ -84,9 +104,16 @@ fn plan_addition<T: Key + Copy + Owned>(existing: [T], sequences: [Sequence<T>])
   planner.plan(known, numbered, sequences.map(sequence => sequence.alignment), alphabet.size)
 }
 
+// Returns all that the array has to hold for a sequence.
+fn stored_form<T: Copy + Owned>(sequence: Sequence<T>) -> List<T> {
+  var items = copy sequence.items
+  if sequence.terminator is some(terminator) { items.push(terminator) }
+  items
+}
+
 fn first_item<T: Copy + Owned>(sequences: [Sequence<T>]) -> T {
   for sequence in sequences {
-    if sequence.items.first() is some(item) { return item }
+    if stored_form(sequence).first() is some(item) { return item }
   }
 
   panic("the array only grows for a sequence that has items")
@@ -102,11 +129,26 @@ fn new_items<T: Copy + Owned>(
 ) -> List<T> {
   var items = List.filled(end - start, padding)
   for i, sequence in sequences {
-    for at, item in sequence.items {
+    for at, item in stored_form(sequence) {
       offset = locations[i].offset + at
       if offset >= start { items[offset - start] = item }
     }
   }
 
   items
+}
+
+// The claims above are written in terms of these definitions, which are never compiled.
+
+// Whether an array has a sequence's items at a location, aligned and terminated as it asked.
+pub spec fn is_stored<T: Equal>(array: [T], sequence: Sequence<T>, location: Location) -> Bool {
+  end = location.offset + location.length
+  end <= array.size
+    and array[location.offset..end] == sequence.items
+    and location.offset % sequence.alignment == 0
+    and if sequence.terminator is some(terminator) { end < array.size and array[end] == terminator }
+}
+
+pub spec fn has_own_terminator<T: Equal>(sequence: Sequence<T>) -> Bool {
+  sequence.terminator is some(terminator) and sequence.items.has(terminator)
 }

@@ -128,3 +128,58 @@ test "a short sequence that's strictly aligned doesn't keep longer ones out of a
   expect aligned([("a", 8), ("b", 8), ("c", 8), ("wxyz", 1)])
     == ("awxyz...b.......c", [0, 8, 16, 1])
 }
+
+fn terminated(words: [Str]) -> List<Sequence<u8>> {
+  words.map(word => Sequence<u8> { items: word.bytes, terminator: '$' })
+}
+
+test "terminated sequences share their endings, and their lengths leave out the terminator" {
+  var pool = Pool<u8>.new()
+  locations = pool.add(terminated(["ring", "string", "str", ""]))
+  expect text(pool) == "string$str$"
+  expect locations.map(location => (location.offset, location.length))
+    == [(2, 4), (0, 6), (7, 3), (6, 0)]
+}
+
+test "terminated and plain sequences share an array" {
+  var pool = Pool<u8>.new()
+  _ = pool.add(terminated(["string"]) + plain(["str", "$5"]))
+  expect text(pool) == "string$5"
+}
+
+test "a later sequence can terminate the end of the array" {
+  var pool = Pool<u8>.new(copy "tea".bytes)
+  expect pool.add(terminated(["ea"])) == [Location { offset: 1, length: 2 }]
+  expect text(pool) == "tea$"
+}
+
+test "an empty sequence still needs its terminator" {
+  var pool = Pool<u8>.new([7])
+  locations = pool.add([Sequence<u8> { items: [], alignment: 2, terminator: 0 }])
+  expect locations == [Location { offset: 2, length: 0 }]
+  expect pool.items == [7, 0, 0]
+}
+
+test "a sequence that has its own terminator is refused, and nothing is added" {
+  var pool = Pool<u8>.new(copy "old".bytes)
+  expect pool.add(terminated(["ok", "a$b"])) fails EarlyTerminator { sequence: 1, position: 1 }
+  expect pool.add(terminated(["ab$"])) fails EarlyTerminator { sequence: 0, position: 2 }
+  expect text(pool) == "old"
+  expect "{EarlyTerminator { sequence: 1, position: 4 }}"
+    == "sequence 1 has its terminator at position 4"
+}
+
+test "the check rejects wrong items, a wrong alignment and a missing terminator" {
+  pool = Pool<u8>.new(copy "ab$ab".bytes)
+  first = Location { offset: 0, length: 2 }
+  second = Location { offset: 3, length: 2 }
+  sequence = Sequence { items: "ab".bytes }
+  expect pool.holds(sequence, first) and pool.holds(sequence, second)
+  expect not pool.holds(sequence, Location { offset: 1, length: 2 })
+  expect not pool.holds(sequence, Location { offset: 0, length: 1 })
+  expect not pool.holds(sequence, Location { offset: 4, length: 2 })
+  expect not pool.holds(Sequence { ..sequence, alignment: 2 }, second)
+  expect pool.holds(Sequence { ..sequence, terminator: '$' }, first)
+  expect not pool.holds(Sequence { ..sequence, terminator: '!' }, first)
+  expect not pool.holds(Sequence { ..sequence, terminator: '$' }, second)
+}
