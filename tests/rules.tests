@@ -1,0 +1,79 @@
+// Tries the rules in NOTES.md on series of additions that mix every option.
+import random
+import seqpool { Location, Pool, Sequence }
+
+data Request { letters: List<u8>, alignment: Int, is_terminated: Bool }
+
+const terminator: u8 = '$'
+
+fn sequences_of(requests: [Request]) -> List<Sequence<u8>> {
+  requests.map(request => {
+    ending: u8? = if request.is_terminated { terminator } else { none }
+    Sequence { items: request.letters, alignment: request.alignment, terminator: ending }
+  })
+}
+
+fn stored(request: Request) -> List<u8> {
+  concat([request.letters, if request.is_terminated { "$" } else { "" }])
+}
+
+fn random_requests(edit rng: random.Rng, alignments: [Int]) -> List<Request> {
+  List.filled_by(rng.below(12), _ => Request {
+    letters: List.filled_by(rng.below(7), _ => "abc"[rng.below(3)]),
+    alignment: alignments[rng.below(alignments.size)],
+    is_terminated: rng.below(4) == 0,
+  })
+}
+
+test "every sequence stays readable and aligned through later additions" (seed: u64) {
+  var rng = random.new(seed), pool = Pool<u8>.new(), placed = List<(Request, Location)>()
+  for _ in 0..4 {
+    requests = random_requests(edit rng, [1, 1, 2, 3, 4, 5, 6, 8, 64])
+    before = copy pool.items
+    locations = pool.add(sequences_of(requests))
+    expect locations.size == requests.size
+    for i, request in requests { placed.push((request, locations[i])) }
+
+    expect pool.items.starts_with(before)
+    for (request, location) in placed {
+      expect pool.items[location.offset..].starts_with(stored(request))
+      expect location.length == request.letters.size
+      expect location.offset % request.alignment == 0
+    }
+  }
+}
+
+test "no addition takes more than its sequences and the padding that each may need" (seed: u64) {
+  var rng = random.new(seed), pool = Pool<u8>.new()
+  sets: List<List<Int>> = [[1], [1], [4], [1, 2, 3, 7, 9, 16], [1]]
+  for alignments in sets {
+    requests = random_requests(edit rng, alignments)
+    most = pool.items.size + requests.sum(request => stored(request).size + request.alignment - 1)
+    _ = pool.add(sequences_of(requests))
+    expect pool.items.size <= most
+  }
+}
+
+test "adding the same sequences again takes no room" (seed: u64) {
+  var rng = random.new(seed), pool = Pool<u8>.new()
+  requests = random_requests(edit rng, [1, 2, 3, 4, 7, 9])
+  _ = pool.add(sequences_of(requests))
+  before = copy pool.items
+  _ = pool.add(sequences_of(requests))
+  expect pool.items == before
+}
+
+test "an unaligned part of a sequence takes no room, whatever the others ask for" (seed: u64) {
+  var rng = random.new(seed)
+  requests = random_requests(edit rng, [1, 2, 3, 4])
+  parts = requests.map(request => {
+    start = rng.below(request.letters.size + 1)
+    letters = copy request.letters[start..].first_items(rng.below(7))
+    Request { letters, alignment: 1, is_terminated: false }
+  })
+
+  var without = Pool<u8>.new(padding: '.'), with_parts = Pool<u8>.new(padding: '.')
+  _ = without.add(sequences_of(requests))
+  _ = with_parts.add(sequences_of(requests + parts))
+  expect with_parts.items == without.items
+}
