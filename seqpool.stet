@@ -3,11 +3,13 @@
 
 pub module
 
+import ./packing/phase { Modulus }
 import ./packing/planner { Plan }
 import ./packing/trie { Symbol }
 
-// A number of items that an offset has to be a multiple of. It needn't be a power of two.
-pub type Alignment = Size where it >= 1
+// A number of items, from 1 up, that an offset has to be a multiple of. It needn't be a power of
+// two.
+pub type Alignment = Modulus
 
 // A sequence to store, and how to store it. A terminator is stored after the items, for readers
 // that only have the offset.
@@ -26,15 +28,39 @@ EarlyTerminator is Shown {
   }
 }
 
+// Packed as this package packs them, the sequences would take the array past the pool's `max_size`.
+pub data TooLarge { max_size: Size }
+
+TooLarge is Shown {
+  fn text(self) -> LogLine {
+    "the array would have more than its max_size of {@max_size} items"
+  }
+}
+
+// No List can be longer than this.
+const longest_list = 1 << 48
+
+pub type MaxSize = Size where it <= longest_list
+
 // An array of packed sequences. It only ever grows at its end.
-pub type Pool<T: Key + Copy + Owned> { pub readonly items: List<T>, padding: T? }
+pub type Pool<T: Key + Copy + Owned> {
+  pub readonly items: List<T>,
+  padding: T?,
+  pub readonly max_size: MaxSize,
+}
 
 // Makes a pool. To add to an array that was packed earlier, pass it as `items`. Gaps that
-// alignment leaves are filled with `padding`, or else with the first item of their addition.
-pub fn Pool.new(take items: List<T> = [], take padding: T? = none) -> Pool<T> {
-  claim result.items == old items
+// alignment leaves are filled with `padding`, or else with the first item of their addition. Set
+// `max_size` to the room that the array has, or wherever alignments come from outside, since gaps
+// take real memory.
+pub fn Pool.new(
+  take items: List<T> = [],
+  take padding: T? = none,
+  max_size: MaxSize = longest_list,
+) -> Pool<T> {
+  claim result.items == old items and result.max_size == max_size
 
-  Pool { items, padding }
+  Pool { items, padding, max_size }
 }
 
 // Returns the items at a location, or none if it reaches past the end of the array.
@@ -47,11 +73,14 @@ pub fn Pool.get(self, location: Location) -> [T]? {
   @items.slice(location.offset, location.offset + location.length)
 }
 
-// Stores the sequences, and returns a location for each, in the same order.
-pub fn Pool.add(edit self, sequences: [Sequence<T>]) -> List<Location> fails EarlyTerminator {
-  claim fails == sequences.any(sequence => has_own_terminator(sequence))
+// Stores the sequences, and returns a location for each, in the same order. Sequences that are
+// added together pack better than they do one at a time, and each call reads the whole array once.
+pub fn Pool.add(edit self, sequences: [Sequence<T>]) -> List<Location>
+    fails EarlyTerminator | TooLarge {
+  claim (fails EarlyTerminator) == sequences.any(sequence => has_own_terminator(sequence))
   claim if fails { identical(self, old self) }
   claim (old @items).is_prefix_of(@items)
+  claim @max_size == old @max_size and if succeeds { @items.size <= @max_size }
   claim if succeeds {
     result.size == sequences.size
       and every i, sequence in sequences { is_stored(@items, sequence, result[i]) }
@@ -63,7 +92,9 @@ pub fn Pool.add(edit self, sequences: [Sequence<T>]) -> List<Location> fails Ear
     }
   }
 
-  plan = plan_addition(@items, sequences)
+  if @items.size > @max_size { fail TooLarge { max_size: @max_size } }
+  plan = plan_addition(@items, sequences, @max_size) else fail TooLarge { max_size: @max_size }
+
   locations = List.filled_by(sequences.size, i => {
     Location { offset: plan.offsets[i], length: sequences[i].items.size }
   })
@@ -92,7 +123,11 @@ pub fn Pool.holds(self, sequence: Sequence<T>, location: Location) -> Bool {
 }
 
 // Numbers the items, so that the planner needn't know their type.
-fn plan_addition<T: Key + Copy + Owned>(existing: [T], sequences: [Sequence<T>]) -> Plan {
+fn plan_addition<T: Key + Copy + Owned>(
+  existing: [T],
+  sequences: [Sequence<T>],
+  max_size: Size,
+) -> Plan? {
   var alphabet = Map<T, Symbol>()
   numbered = sequences.map(sequence => {
     stored_form(sequence).map(item => alphabet.get_or_insert(item, alphabet.size))
@@ -101,7 +136,8 @@ fn plan_addition<T: Key + Copy + Owned>(existing: [T], sequences: [Sequence<T>])
   // The items that no new sequence has can share one symbol, since none of them matches anything.
   unmatched = alphabet.size
   known: List<Symbol> = existing.map(item => alphabet.get(item) else unmatched)
-  planner.plan(known, numbered, sequences.map(sequence => sequence.alignment), alphabet.size)
+  alignments = sequences.map(sequence => sequence.alignment)
+  planner.plan(known, numbered, alignments, alphabet.size, max_size)
 }
 
 // Returns all that the array has to hold for a sequence.
@@ -127,6 +163,8 @@ fn new_items<T: Copy + Owned>(
   end: Size,
   padding: T,
 ) -> List<T> {
+  claim result.size == end - start
+
   var items = List.filled(end - start, padding)
   for i, sequence in sequences {
     for at, item in stored_form(sequence) {

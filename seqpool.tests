@@ -183,3 +183,38 @@ test "the check rejects wrong items, a wrong alignment and a missing terminator"
   expect not pool.holds(Sequence { ..sequence, terminator: '!' }, first)
   expect not pool.holds(Sequence { ..sequence, terminator: '$' }, second)
 }
+
+test "an addition may fill the pool exactly, and one that needs more changes nothing" {
+  var pool = Pool<u8>.new(max_size: 6)
+  _ = pool.add(plain(["abc", "bcd"]))
+  expect pool.add(plain(["de", "xy"])) fails TooLarge { max_size: 6 }
+  expect pool.add([Sequence { items: "x".bytes, alignment: 3 }]) fails TooLarge { .. }
+  expect text(pool) == "abcd"
+
+  _ = pool.add(plain(["cdef"]))
+  expect pool.add(plain(["de"])) == [Location { offset: 3, length: 2 }]
+  expect "{TooLarge { max_size: 6 }}" == "the array would have more than its max_size of 6 items"
+}
+
+test "a saved array that's already too large takes no additions" {
+  var pool = Pool<u8>.new([1, 2, 3], max_size: 2)
+  expect pool.add([Sequence { items: [1] }]) fails TooLarge { max_size: 2 }
+}
+
+test "huge alignments are free at offset 0, and refused where no list could hold the gap" {
+  expect aligned([("ab", 1 << 56), ("ab", 1)]) == ("ab", [0, 0])
+  expect aligned([("ab", 1 << 56), ("ab", 1), ("ab", (1 << 56) - 1)]) fails TooLarge { .. }
+}
+
+test "a limited pool takes any alignments or refuses them" (words: List<(Text, Alignment)>) {
+  var pool = Pool<u8>.new(copy "old".bytes, max_size: 4096)
+  sequences = words.map(((word, alignment)) => Sequence { items: word.bytes, alignment })
+  locations = pool.add(sequences) catch TooLarge(_) {
+    expect text(pool) == "old"
+    expect sequences.sum(sequence => i128(sequence.items.size + sequence.alignment - 1)) > 4096 - 3
+    return
+  }
+
+  expect pool.items.size <= 4096
+  for i, sequence in sequences { expect pool.holds(sequence, locations[i]) }
+}

@@ -6,8 +6,11 @@ import ./joining { Chain }
 pub data Layout { starts: List<Size>, size: Size }
 
 // The first chain stays at offset 0. The strictest of the others go next, while there are still
-// looser ones to put in the gap before each.
-pub fn lay_out(chains: [Chain]) -> Layout {
+// looser ones to put in the gap before each. Returns none if they'd end past `max_size`.
+pub fn lay_out(chains: [Chain], max_size: Size) -> Layout? {
+  require chains[0].length <= max_size
+  claim if result is some(layout) { layout.size <= max_size }
+
   others = List.filled_by(chains.size - 1, i => i + 1)
   strictest_first = others.sorted_by(i => -chains[i].phase.modulus)
 
@@ -19,6 +22,7 @@ pub fn lay_out(chains: [Chain]) -> Layout {
   for next in strictest_first {
     if starts[next] is not none { continue }
     start = chains[next].phase.first_from(size)
+    if start + chains[next].length > max_size { return none }
     starts[next] = start
 
     while fillers.last() is some(filler) {

@@ -10,16 +10,21 @@ import ./trie { Symbol, Trie }
 pub data Plan { offsets: List<Size>, size: Size }
 
 // Every symbol in the sequences is less than `symbol_count`. Those in `existing` needn't be.
+// Returns none if the array would be longer than `max_size`.
 pub fn plan(
   existing: [Symbol],
   sequences: [List<Symbol>],
   alignments: [Modulus],
   symbol_count: Size,
-) -> Plan {
+  max_size: Size,
+) -> Plan? {
+  require existing.size <= max_size
+  claim if result is some(found) { found.size <= max_size }
+
   trie = Trie.new(sequences, symbol_count)
   nesting = containment.nest(trie, existing, sequences, alignments)
   joined = joining.join(trie, nesting.pieces)
-  layout = lay_out(joined.chains)
+  layout = try lay_out(joined.chains, max_size)
 
   offsets: List<Size> = nesting.homes.map(home => {
     place = joined.places[home.piece]
