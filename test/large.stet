@@ -1,0 +1,86 @@
+// Packs large inputs of the shapes that could make a packer slow, and prints what each took. A
+// search that turned quadratic would take minutes on these, where they need seconds.
+import random
+import seqpool { Alignment, Pool, Sequence }
+
+type Words = List<List<Int>>
+
+data Wrong { shape: Text, problem: Text }
+
+Wrong is Shown {
+  fn text(self) -> LogLine { "{@shape}: {@problem}" }
+}
+
+fn random_words(seed: u64, count: Int, letters: Int, shortest: Int, longest: Int) -> Words {
+  var rng = random.new(seed)
+  List.filled_by(count, _ => {
+    List.filled_by(shortest + rng.below(longest - shortest + 1), _ => rng.below(letters))
+  })
+}
+
+// Adds the words, which take the alignments in turn, and returns how much the array grew.
+fn measure(shape: Str, edit pool: Pool<Int>, words: Words, alignments: [Alignment]) -> Int {
+  sequences = List.filled_by(words.size, i => {
+    Sequence { items: words[i], alignment: alignments[i % alignments.size] }
+  })
+
+  before = pool.items.size
+  start = Clock.monotonic()
+  locations = pool.add(sequences)
+  took = Clock.monotonic() - start
+  growth = pool.items.size - before
+  Console.print("{shape}: {words.sum(word => word.size)} items took {growth}, in {took.ms()} ms")
+
+  for i, location in locations {
+    is_exact = pool.items[location.offset..][..location.length] == words[i]
+    if not is_exact or location.offset % sequences[i].alignment != 0 {
+      fail Wrong { shape, problem: "word {i} doesn't read back" }
+    }
+  }
+
+  if growth > sequences.sum(sequence => sequence.items.size + sequence.alignment - 1) {
+    fail Wrong { shape, problem: "the array is too long" }
+  }
+
+  if took > 60s { fail Wrong { shape, problem: "it took over a minute" } }
+  growth
+}
+
+fn pack(shape: Str, words: Words, alignments: [Alignment] = [1], size: Int? = none) {
+  var pool = Pool<Int>.new()
+  growth = measure(shape, edit pool, words, alignments)
+  if size is some(best) and growth != best { fail Wrong { shape, problem: "{best} would do" } }
+}
+
+fn main() {
+  count = 200_000
+  pack("bytes", random_words(1, count, 256, 2, 16))
+  pack("bits", random_words(2, count, 2, 8, 32))
+  pack("bits, aligned", random_words(3, count, 2, 8, 32), [8])
+  pack("bits, mixed alignments", random_words(4, count, 2, 8, 32), [1, 2, 3, 4, 7, 16, 64])
+  pack("one long word", random_words(6, 1, 4, 1_000_000, 1_000_000), size: 1_000_000)
+  pack("nested runs", List.filled_by(2_000, i => List.filled(i + 1, 0)), size: 2_000)
+  pack("copies", List.filled(count, [1, 2, 3]), [4], size: 3)
+
+  // Heads are searched once for each phase that a tail has, and this many alignments give nearly
+  // every tail its own. That's the one shape that's known to be quadratic, so it's smaller.
+  pack("bits, 256 alignments", random_words(5, 10_000, 2, 8, 32), List.filled_by(256, i => i + 1))
+
+  // Every word overlaps every other, and the alignment rules all of those overlaps out or in.
+  ringed: Words = List.filled_by(count, i => [0, i + 1, 0])
+  pack("same ends", ringed, size: 2 * count + 1)
+  pack("same ends, aligned to 2", ringed, [2], size: 2 * count + 1)
+  pack("same ends, aligned to 4", ringed, [4], size: 4 * count - 1)
+
+  // Shuffled windows on a text have to be put together again.
+  text = random_words(7, 1, 256, count, count)[0]
+  var windows: Words = List.filled_by(count - 11, i => copy text[i..i + 12])
+  var rng = random.new(8)
+  rng.shuffle(edit windows)
+  pack("windows", windows, size: count)
+
+  var pool = Pool<Int>.new()
+  _ = measure("first addition", edit pool, random_words(9, count, 4, 4, 16), [1])
+  _ = measure("second addition", edit pool, random_words(10, count, 4, 4, 16), [1, 4])
+  _ = measure("one more word", edit pool, random_words(11, 1, 4, 16, 16), [1])
+}
