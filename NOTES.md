@@ -17,3 +17,17 @@
 4. Without alignment, the array is never longer than the sequences together.
 5. A later addition never changes what an earlier location holds.
 6. An addition that's refused changes nothing.
+
+## Other rules that a user would notice
+- The same additions, in the same order, always give the same array. Equal overlaps go to the
+  longer sequence, and then to the one that's listed first, so reordering a batch can change the
+  array and its size. A sequence that's repeated counts where it's first listed.
+- An empty sequence with no terminator is at offset 0, whatever its alignment.
+- A sequence that already ends in the terminator that it asks for is refused like any other that
+  contains it. To pack sequences that come terminated, ask for no terminator.
+- Sequences of one batch may be stored apart, even if they're equal, when neither one's alignment
+  divides the other's, as with 2 and 3. Sharing could take more padding than it saves.
+- With no `padding`, a gap is filled with the first item of the addition that made it.
+- Padding is part of the array. A later sequence may be found in it, but never overwrites it. There's
+  none after the last sequence.
+- A saved array that's already longer than `max_size` refuses every addition.

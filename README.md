@@ -1,2 +1,78 @@
 # seqpool
 Packs many short constant sequences into one array, by letting them contain and overlap one another.
+It's for string tables, lookup tables and other generated data where space is tight. You get the
+array, and an offset and a length for each sequence.
+
+Add it to your project with `stet add PATH/TO/THIS/FOLDER local/seqpool`, and then:
+
+```stet
+import local/seqpool { Pool, Sequence }
+
+fn main() {
+  var pool = Pool<u8>.new(padding: '.')
+  words = ["restart", "start", "target"]
+  locations = pool.add(words.map(word => Sequence { items: word.bytes }))
+  Console.print(pool.items.utf8_lossy())  // restartarget
+  Console.print("{locations[2]}")  // Location { offset: 6, length: 6 }
+
+  // A later addition reuses what's there, and moves nothing.
+  _ = pool.add([
+    Sequence { items: "get".bytes, terminator: '$' },
+    Sequence { items: "E01".bytes, alignment: 4 },
+  ])
+
+  Console.print(pool.items.utf8_lossy())  // restartarget$...E01
+}
+```
+
+demo/main.stet is a longer program, which draws where each word goes.
+
+| Call | What it does |
+|-|-|
+| `Pool<T>.new(items, padding, max_size)` | Makes a pool. All three are optional: an array packed earlier to add to, the item that fills gaps, and the most items that the array may have. |
+| `pool.add(sequences)` | Packs a batch, and returns a `Location { offset, length }` for each sequence, in order. |
+| `pool.items` | The array. |
+| `pool.get(location)` | The items at a location, or none if it reaches past the array. |
+| `pool.holds(sequence, location)` | Whether the location has that sequence, aligned and terminated as it asks. |
+
+A `Sequence` has `items`, and may have:
+- an `alignment`, which its offset will be a multiple of. It counts items, and can be any number
+  from 1 up. Gaps take real memory, so set `max_size` if alignments come from outside.
+- a `terminator`, which is stored after the items and isn't counted in the location's length.
+
+`add` fails with `EarlyTerminator` if a sequence has its own terminator among its items, and with
+`TooLarge` if the array would pass `max_size`.
+
+An item can be of any type that can be a Map's key: numbers, texts, tuples, or your own records and
+variants. For floats, pack `x.bits()`, and map the array back with `F64.from_bits`.
+
+## How it packs
+It drops the sequences that are found in the array or inside others, joins the rest by their longest
+overlaps, and puts loosely aligned ones in the gaps before strict ones. That's greedy, so the array
+isn't always the shortest possible. The code is in packing/, and planner.stet there is the overview.
+
+Add sequences together where you can. They pack better, and each `add` reads the whole array once.
+Time is otherwise close to linear in the input: 200,000 sequences with 4 million items took about a
+second and 200 MB. It grows with the variety of alignments in one batch. The same input took 8
+seconds with every power of two up to 4096, and 4 minutes with every alignment from 1 to 256.
+
+## What's proved
+The proofs are checked for pools of bytes and of texts, and cover the calls that return.
+- Adding never changes or removes an item that's in the array, so whatever is added later, a
+  sequence stays readable at its location.
+- An addition that's refused changes nothing, and one that's accepted leaves the array within
+  `max_size`.
+- `EarlyTerminator` is reported exactly when a sequence has its own terminator among its items.
+- `get` and `holds` answer as the table says.
+
+**Checked on every call:** each new sequence reads back exactly from its location, with its alignment
+and its terminator. The search for locations isn't proved, so `add` checks them, and would panic
+rather than return a wrong one. It's proved that no location gets past that check.
+
+**Only tested:** that the check always passes, that `TooLarge` is reported only when the packed array
+wouldn't fit, and everything about how short the array is:
+- An unaligned sequence adds nothing if it's contained, with any terminator, in the array or in
+  another of its batch.
+- The array grows by no more than the sequences together, with their terminators, plus at most
+  `alignment - 1` items for each.
+- The longest overlaps go first. tests/ compares that with slow, plain versions.

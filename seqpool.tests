@@ -218,3 +218,12 @@ test "a limited pool takes any alignments or refuses them" (words: List<(Text, A
   expect pool.items.size <= 4096
   for i, sequence in sequences { expect pool.holds(sequence, locations[i]) }
 }
+
+test "floats read back exactly when they're packed by their bits" {
+  rows: List<List<F64>> = [[1.5, 0.0], [-0.0, 2.5], [0.0, 4.0]]
+  bits = rows.map(row => row.map(x => x.bits()))
+  var pool = Pool<u64>.new()
+  _ = pool.add(bits.map(row => Sequence { items: row }))
+  expected: List<F64> = [1.5, 0.0, 4.0, -0.0, 2.5]
+  expect pool.items == expected.map(x => x.bits())
+}
