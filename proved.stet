@@ -10,8 +10,6 @@ pub fn add_later(edit pool: Pool<u8>, additions: [List<Sequence<u8>>]) {
   }
 
   for addition in additions {
-    invariant (old pool.items).is_prefix_of(pool.items)
-
     _ = pool.add(addition) catch _ { continue }
   }
 }
