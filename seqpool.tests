@@ -196,6 +196,12 @@ test "an addition may fill the pool exactly, and one that needs more changes not
   expect "{TooLarge { max_size: 6 }}" == "the array would have more than its max_size of 6 items"
 }
 
+test "a sequence that overlaps the end of the array can't take it past the limit" {
+  var pool = Pool<u8>.new(copy "old".bytes, max_size: 4)
+  expect pool.add(plain(["dog"])) fails TooLarge { max_size: 4 }
+  expect pool.add(plain(["do"])) == [Location { offset: 2, length: 2 }]
+}
+
 test "a saved array that's already too large takes no additions" {
   var pool = Pool<u8>.new([1, 2, 3], max_size: 2)
   expect pool.add([Sequence { items: [1] }]) fails TooLarge { max_size: 2 }

@@ -8,8 +8,9 @@ pub data Layout { starts: List<Size>, size: Size }
 // The first chain stays at offset 0. The strictest of the others go next, while there are still
 // looser ones to put in the gap before each. Returns none if they'd end past `max_size`.
 pub fn lay_out(chains: [Chain], max_size: Size) -> Layout? {
-  require chains[0].length <= max_size
   claim if result is some(layout) { layout.size <= max_size }
+
+  if chains[0].length > max_size { return none }
 
   others = List.filled_by(chains.size - 1, i => i + 1)
   strictest_first = others.sorted_by(i => -chains[i].phase.modulus)

@@ -18,7 +18,6 @@ pub fn plan(
   symbol_count: Size,
   max_size: Size,
 ) -> Plan? {
-  require existing.size <= max_size
   claim if result is some(found) { found.size <= max_size }
 
   trie = Trie.new(sequences, symbol_count)
