@@ -57,7 +57,7 @@ second and 200 MB. It grows with the variety of alignments in one batch. The sam
 seconds with every power of two up to 4096, and 4 minutes with every alignment from 1 to 256.
 
 ## What's proved
-The proofs are checked for pools of bytes and of texts, and cover the calls that return.
+The proofs are checked for pools of bytes, and cover the calls that return.
 - Adding never changes or removes an item that's in the array, so whatever is added later, a
   sequence stays readable at its location.
 - An addition that's refused changes nothing, and one that's accepted leaves the array within
