@@ -1,0 +1,52 @@
+// Packing must never cost room: no addition may be longer than its plain layout.
+import seqpool { Pool, Sequence, TooLarge }
+
+fn word(text: Str, alignment: Int = 1) -> Sequence<u8> { Sequence { items: text.bytes, alignment } }
+
+// Returns the array that the sequences are packed into, with dots for padding, and their offsets.
+fn packed(sequences: [Sequence<u8>], existing: Str = "", limit: Int = 9999) -> (Text, List<Int>) {
+  var pool = Pool<u8>.new(copy existing.bytes, padding: '.', max_size: limit)
+  locations = pool.add(sequences)
+  for i, sequence in sequences { expect pool.holds(sequence, locations[i]) }
+  (pool.items.utf8_lossy(), locations.map(location => location.offset))
+}
+
+test "a string doesn't overlap a table where that would push the table back" {
+  batch = [word("0123456789ABCDEF", 16), word("v1.0")]
+  expect packed(batch) == ("0123456789ABCDEFv1.0", [0, 16])
+  expect packed(batch, limit: 20) == ("0123456789ABCDEFv1.0", [0, 16])
+  expect packed(batch, "----------------") == ("----------------0123456789ABCDEFv1.0", [16, 32])
+
+  var pool = Pool<u8>.new(max_size: 19)
+  expect pool.add(batch) fails TooLarge { max_size: 19 }
+  expect pool.items.is_empty()
+}
+
+test "four tables and a menu fit a device that has room for them end to end" {
+  tables = List.filled_by(4, k => List.filled_by(256, i => if i == 0 { u8(0) } else { u8(k + 1) }))
+  menu = ["Start", "Stop", "Settings", "Battery low", "Calibrating", "Done", "Error", "Back"]
+  batch = tables.map(items => Sequence { items, alignment: 256 })
+    + menu.map(text => Sequence<u8> { items: text.bytes, terminator: 0 })
+
+  expect packed(batch).0.size <= 1084
+  expect packed(batch, limit: 1536) == packed(batch)
+}
+
+test "a sequence isn't moved a long way to align one that it contains" {
+  expect packed([word("xabc"), word("ab", 64)]) == ("abxabc", [2, 0])
+}
+
+test "the order of equally aligned sequences doesn't add padding" {
+  expect packed([word("xyzw", 4), word("abcde", 4)]) == ("xyzwabcde", [0, 4])
+}
+
+test "strings still share with one another beside tables" {
+  tables = [word("0123456789ABCDEF", 16), word("v1.0"), word("0123456789abcdef", 16)]
+  (array, _) = packed(tables + ["E10", "restart", "start", "target"].map(text => word(text)))
+  expect array.size <= 51
+  expect array.contains("restartarget")
+}
+
+test "a string still overlaps a table where that saves room" {
+  expect packed([word("0123", 4), word("v1.0")], "x") == ("xv1.0123", [4, 1])
+}
