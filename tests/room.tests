@@ -1,5 +1,17 @@
 // Packing must never cost room: no addition may be longer than its plain layout.
+import random
 import seqpool { Pool, Sequence, TooLarge }
+
+// The size of the array if the sequences were put after it in their plain layout.
+fn plain_size(existing_size: Int, sequences: [Sequence<u8>]) -> Int {
+  var size = existing_size
+  for sequence in sequences.sorted_by(sequence => -sequence.alignment) {
+    length = sequence.items.size + Int(sequence.terminator is not none)
+    if length > 0 { size = size.round_up(sequence.alignment) + length }
+  }
+
+  size
+}
 
 fn word(text: Str, alignment: Int = 1) -> Sequence<u8> { Sequence { items: text.bytes, alignment } }
 
@@ -49,4 +61,47 @@ test "strings still share with one another beside tables" {
 
 test "a string still overlaps a table where that saves room" {
   expect packed([word("0123", 4), word("v1.0")], "x") == ("xv1.0123", [4, 1])
+}
+
+// The plain layout bounds the array, and a limit that it just fits changes nothing.
+fn expect_no_room_lost(sequences: [Sequence<u8>], existing: Str) {
+  plain = plain_size(existing.size, sequences)
+  unlimited = packed(sequences, existing)
+  expect unlimited.0.size <= plain
+  expect packed(sequences, existing, limit: plain) == unlimited
+}
+
+fn random_text(edit rng: random.Rng, letters: Str, longest: Int) -> Text {
+  List.filled_by(rng.below(longest + 1), _ => letters[rng.below(letters.size)]).utf8_lossy()
+}
+
+// A batch that shares a lot has room to spare, so these are small, and some have little in common.
+test "no addition is longer than its plain layout, or refused where that fits" (seed: u64) {
+  var rng = random.new(seed)
+  for _ in 0..20 {
+    letters = "abcdefgh".first_bytes(1 + rng.below(8))
+    alignments = [1, 1 << rng.below(4), 1 << rng.below(7), 1 + rng.below(12), 1 + rng.below(12)]
+    texts = List.filled_by(rng.below(8), _ => random_text(edit rng, letters, 9))
+    batch = texts.map(text => {
+      terminator: u8? = if rng.below(4) == 0 { '$' } else { none }
+      Sequence { ..word(text, alignments[rng.below(alignments.size)]), terminator }
+    })
+
+    expect_no_room_lost(batch, "")
+    expect_no_room_lost(batch, random_text(edit rng, letters, 16))
+  }
+}
+
+test "no three short sequences are longer than their plain layout" {
+  existing = each("", "a", "ba", "abba")
+  var choices = List<Sequence<u8>>()
+  for text in ["b", "ab", "bba"] {
+    for alignment in 1..=4 { choices.push(word(text, alignment)) }
+  }
+
+  for first in choices {
+    for second in choices {
+      for third in choices { expect_no_room_lost([first, second, third], existing) }
+    }
+  }
 }
