@@ -1,22 +1,19 @@
 # Notes
 
 ## Open questions about the spec
-- **What is a "comparable item"?** Here it's any type that can be a Map's key, so it needn't have
-  an order. That leaves out floats, whose `==` takes -0.0 for 0.0 and would not read back exactly.
-  They can be packed by their bits.
-- **Do rules 3 and 4 count terminators?** Here they do, since both can't hold otherwise: "ab" is
-  inside "abc", but can't be followed there by a terminator. So a terminated sequence is free only
-  where its terminator is found too.
-- **Does rule 3 hold when the longer sequence comes in a later addition?** Not always, because
-  rule 5 comes first: the shorter one has its place by then, and keeps it.
+None.
 
 ## Rules that must always hold
 1. Every sequence reads back exactly from its location, with its terminator if it asked for one.
 2. Every sequence starts at a multiple of the alignment that it asked for.
-3. Without alignment, a sequence that's contained in another adds nothing to the array.
-4. Without alignment, the array is never longer than the sequences together.
-5. A later addition never changes what an earlier location holds.
-6. An addition that's refused changes nothing.
+3. An unaligned sequence that's contained in another of its batch, or in the array, adds nothing.
+   One with a terminator is only contained where its terminator is found too.
+4. An addition never leaves the array longer than its plain layout would, whatever the alignments.
+   README.md says what that is. Without alignment, it's the sequences and terminators together.
+5. An addition whose plain layout fits the size limit is never refused as too large.
+6. A later addition never changes what an earlier location holds. So a sequence that's already
+   placed keeps its room, even if a later one contains it.
+7. An addition that's refused changes nothing.
 
 ## Other rules that a user would notice
 - The same additions, in the same order, always give the same array. Equal overlaps go to the

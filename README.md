@@ -46,10 +46,20 @@ A `Sequence` has `items`, and may have:
 An item can be of any type that can be a Map's key: numbers, texts, tuples, or your own records and
 variants. For floats, pack `x.bits()`, and map the array back with `F64.from_bits`.
 
+## How much room it takes
+The *plain layout* of an addition puts its sequences one after another, after the existing array:
+largest alignment first, in listed order where alignments are equal, each with its terminator, at
+the next multiple of its alignment. An empty sequence with no terminator takes no room.
+
+**No addition leaves the array longer than its plain layout would, and none is refused as too large
+when its plain layout fits.**
+
 ## How it packs
 It drops the sequences that are found in the array or inside others, joins the rest by their longest
-overlaps, and puts loosely aligned ones in the gaps before strict ones. That's greedy, so the array
-isn't always the shortest possible. The code is in packing/, and planner.stet there is the overview.
+overlaps, and puts loosely aligned ones in the gaps before strict ones. Sharing with an aligned
+sequence can cost more padding than it saves. So a batch that asks for alignment is also packed with
+only the sharing that can't, and the shorter array is kept. All of that is greedy, so the array isn't
+always the shortest possible. The code is in packing/, and planner.stet there is the overview.
 
 Add sequences together where you can. They pack better, and each `add` reads the whole array once.
 Time is otherwise close to linear in the input: 200,000 sequences with 4 million items took about a
@@ -73,6 +83,5 @@ rather than return a wrong one. It's proved that no location gets past that chec
 wouldn't fit, and everything about how short the array is:
 - An unaligned sequence adds nothing if it's contained, with any terminator, in the array or in
   another of its batch.
-- The array grows by no more than the sequences together, with their terminators, plus at most
-  `alignment - 1` items for each.
+- The array is no longer than the plain layout, and an addition is accepted if that fits.
 - The longest overlaps go first. tests/ compares that with slow, plain versions.

@@ -104,8 +104,9 @@ test "a contained sequence is shared only where it's aligned" {
   expect aligned([("ab", 4), ("ab", 3)], "xabab.abab") == ("xabab.abab", [8, 3])
 }
 
-test "a looser sequence moves to align one that it contains or overlaps" {
-  expect aligned([("xabc", 1), ("ab", 4)]) == ("...xabc", [3, 4])
+test "a looser sequence moves to align one that it contains or overlaps, if that saves room" {
+  expect aligned([("xabc", 1), ("ab", 4)]) == ("abxabc", [2, 0])
+  expect aligned([("xabc", 1), ("ab", 4)], "#") == ("#..xabc", [3, 4])
   expect aligned([("xab", 1), ("abc", 2)]) == (".xabc", [1, 2])
 }
 

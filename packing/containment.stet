@@ -1,6 +1,7 @@
 // Drops the sequences that are found inside others. What's left are the pieces.
 
 import ./phase { Modulus, Phase }
+import ./strategy { Strategy }
 import ./trie { Node, Symbol, Trie, root }
 
 // A run of items that has to be in the array. `end` is the deepest node that it ends with, and
@@ -13,7 +14,7 @@ pub data Home { piece: Size, offset: Size }
 // The first piece is the array that's already there, even if that's empty.
 pub const existing_piece = 0
 
-// The pieces after the first go from longest to shortest. There's a home for each sequence.
+// There's a home for each sequence.
 pub data Nesting { pieces: List<Piece>, homes: List<Home> }
 
 pub fn nest(
@@ -21,6 +22,7 @@ pub fn nest(
   existing: [Symbol],
   sequences: [List<Symbol>],
   alignments: [Modulus],
+  strategy: Strategy,
 ) -> Nesting {
   // Only the first of several equal requests looks for a home, and the others share it.
   var firsts = Map<(Node, Modulus), Size>()
@@ -33,6 +35,10 @@ pub fn nest(
 
   // Whatever contains a sequence is longer, so it has had its turn by the time that one does.
   seekers.sort_by_int(i => -sequences[i].size)
+
+  // If the stricter sequences all have their homes first, none is left to shift a looser piece.
+  if strategy is not :eager { seekers.sort_by_int(i => -alignments[i]) }
+
   for i in seekers {
     if search.homes[i] is none {
       search.add_piece(trie, sequences[i], Phase.multiples_of(alignments[i]))

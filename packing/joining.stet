@@ -4,6 +4,7 @@
 
 import ./containment { Piece, existing_piece }
 import ./phase { Phase }
+import ./strategy { Strategy }
 import ./trie { Node, Trie }
 
 // Pieces that overlap one another in a row, and where the first of them may start.
@@ -15,17 +16,20 @@ pub data Place { chain: Size, offset: Size }
 // The first chain begins with the existing array. There's a place for each piece.
 pub data Joined { chains: List<Chain>, places: List<Place> }
 
-// Where overlaps tie, the earlier tail goes first, and takes the earliest head.
-pub fn join(trie: Trie, pieces: [Piece]) -> Joined {
-  var joiner = Joiner.new(trie, pieces)
-  longest = pieces[1..].first()?.length else 0
+// Where overlaps tie, the existing array goes first, then the longer piece, then the earlier one.
+pub fn join(trie: Trie, pieces: [Piece], strategy: Strategy) -> Joined {
+  var joiner = Joiner.new(trie, pieces, strategy)
 
-  // The pieces are longest first, so those that are long enough for an overlap are the first few.
+  // In this order, the pieces that are long enough for an overlap are the first few.
+  var order = List.filled_by(pieces.size, i => i)
+  order[1..].sort_by_int(piece => -pieces[piece].length)
+  longest = order.get(1).map(piece => pieces[piece].length) else 0
+
   var active = 1
   for overlap in reverse 1..longest {
-    while active < pieces.size and pieces[active].length > overlap { active += 1 }
-    for piece in reverse 1..active { joiner.offer_head(trie, piece) }
-    for piece in 0..active { joiner.extend_tail(trie, piece, overlap) }
+    while active < pieces.size and pieces[order[active]].length > overlap { active += 1 }
+    for piece in reverse order[1..active] { joiner.offer_head(trie, piece) }
+    for piece in order[..active] { joiner.extend_tail(trie, piece, overlap) }
     joiner.cursors.clear()
   }
 
@@ -61,6 +65,7 @@ data Link { piece: Size, overlap: Size }
 data Cursor { first: Size, second: Size }
 
 type Joiner {
+  strategy: Strategy,
   members: List<Member>,
 
   // The first head whose prefix is each node.
@@ -70,7 +75,7 @@ type Joiner {
   cursors: Map<(Node, Phase), Cursor>,
 }
 
-fn Joiner.new(trie: Trie, pieces: [Piece]) -> Joiner {
+fn Joiner.new(trie: Trie, pieces: [Piece], strategy: Strategy) -> Joiner {
   members = List.filled_by(pieces.size, i => {
     piece = pieces[i]
     Member {
@@ -81,7 +86,7 @@ fn Joiner.new(trie: Trie, pieces: [Piece]) -> Joiner {
     }
   })
 
-  Joiner { members, first_heads: List.filled(trie.size(), no_head), cursors: Map() }
+  Joiner { strategy, members, first_heads: List.filled(trie.size(), no_head), cursors: Map() }
 }
 
 // Shortens a head's prefix by one item, and puts it first in that prefix's list.
@@ -104,7 +109,12 @@ fn Joiner.extend_tail(edit self, trie: Trie, piece: Size, overlap: Size) {
 
   own_head = tail.other_end
   chain = @chain_of(own_head)
-  head = @find_head(node, chain.phase.shifted(chain.length - overlap), own_head)
+  phase = chain.phase.shifted(chain.length - overlap)
+
+  // The existing array is in no group, and a chain that isn't shifted has no remainder.
+  if @strategy is :cautious and (piece == existing_piece or phase.remainder != 0) { return }
+
+  head = @find_head(node, phase, own_head)
   if head != no_head { @link(piece, head, overlap) }
 }
 
@@ -127,7 +137,10 @@ fn Joiner.find_head(edit self, node: Node, phase: Phase, own_head: Size) -> Size
 fn Joiner.is_ruled_out(self, head: Size, phase: Phase) -> Bool {
   if head == no_head { return false }
   chain = @members[head].chain else return true
-  chain.phase.combined(phase) is none
+  match @strategy {
+    :eager => chain.phase.combined(phase) is none
+    :cautious => chain.phase != phase
+  }
 }
 
 fn Joiner.link(edit self, tail: Size, head: Size, overlap: Size) {

@@ -1,16 +1,17 @@
 // Decides where each new sequence goes.
 
-import ./containment
+import ./containment { Nesting }
 import ./joining
 import ./layout { lay_out }
 import ./phase { Modulus }
+import ./strategy { Strategy }
 import ./trie { Symbol, Trie }
 
 // An offset for each sequence, and the size that the array has with all of them in it.
 pub data Plan { offsets: List<Size>, size: Size }
 
 // Every symbol in the sequences is less than `symbol_count`. Those in `existing` needn't be.
-// Returns none if the array would be longer than `max_size`.
+// Returns the shortest of the strategies' plans, or none if they're all longer than `max_size`.
 pub fn plan(
   existing: [Symbol],
   sequences: [List<Symbol>],
@@ -21,9 +22,21 @@ pub fn plan(
   claim if result is some(found) { found.size <= max_size }
 
   trie = Trie.new(sequences, symbol_count)
-  nesting = containment.nest(trie, existing, sequences, alignments)
-  joined = joining.join(trie, nesting.pieces)
-  layout = try lay_out(joined.chains, max_size)
+
+  // Without alignment there's no padding, so sharing can't cost anything.
+  is_aligned = alignments.any(alignment => alignment > 1)
+  strategies: List<Strategy> = if is_aligned { Strategy.all } else { [:eager] }
+  plans = strategies.filter_map(strategy => {
+    nesting = containment.nest(trie, existing, sequences, alignments, strategy)
+    arrange(trie, nesting, strategy, max_size)
+  })
+
+  plans.min_by(found => found.size)
+}
+
+fn arrange(trie: Trie, nesting: Nesting, strategy: Strategy, max_size: Size) -> Plan? {
+  joined = joining.join(trie, nesting.pieces, strategy)
+  layout = try lay_out(joined.chains, strategy, max_size)
 
   offsets: List<Size> = nesting.homes.map(home => {
     place = joined.places[home.piece]

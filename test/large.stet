@@ -38,9 +38,12 @@ fn measure(shape: Str, edit pool: Pool<Int>, words: Words, alignments: [Alignmen
     }
   }
 
-  if growth > sequences.sum(sequence => sequence.items.size + sequence.alignment - 1) {
-    fail Wrong { shape, problem: "the array is too long" }
+  var plain_size = before
+  for sequence in sequences.sorted_by(sequence => -sequence.alignment) {
+    plain_size = plain_size.round_up(sequence.alignment) + sequence.items.size
   }
+
+  if pool.items.size > plain_size { fail Wrong { shape, problem: "the plain layout is shorter" } }
 
   if took > 60s { fail Wrong { shape, problem: "it took over a minute" } }
   growth
@@ -71,6 +74,12 @@ fn main() {
   pack("same ends", ringed, size: 2 * count + 1)
   pack("same ends, aligned to 2", ringed, [2], size: 2 * count + 1)
   pack("same ends, aligned to 4", ringed, [4], size: 4 * count - 1)
+
+  // Each table ends as a string begins, and joining those would double the room that it takes.
+  tables: Words = List.filled_by(count / 10, i => List.filled_by(16, at => 18 * i + at))
+  strings: Words = tables.map(table => [table[15], table[15] + 1, table[15] + 2])
+  alignments: List<Alignment> = List.filled(tables.size, 16) + List.filled(strings.size, 1)
+  pack("tables and strings", tables + strings, alignments, size: 19 * tables.size)
 
   // Shuffled windows on a text have to be put together again.
   text = random_words(7, 1, 256, count, count)[0]

@@ -15,6 +15,17 @@ fn run_of(word: Word) -> Run {
   Run { letters: word.letters, starts }
 }
 
+fn Run.alignment(self) -> Int { period / @starts.size }
+
+// The first offset, from this one on, at which the run can start.
+fn Run.start_from(self, offset: Int) -> Int {
+  var start = offset
+  while not @starts.has(start % period) { start += 1 }
+  start
+}
+
+type Way = eager | cautious
+
 // Puts `right` at an offset in `left`, if their letters agree and some start suits both.
 fn merged(left: Run, right: Run, offset: Int) -> Run? {
   shared = min(left.letters.size - offset, right.letters.size)
@@ -25,8 +36,9 @@ fn merged(left: Run, right: Run, offset: Int) -> Run? {
 }
 
 // Returns the runs that are left once each has taken in all the words that it can.
-fn without_contained(existing: List<u8>, words: [Word]) -> List<Run> {
+fn without_contained(existing: List<u8>, words: [Word], way: Way) -> List<Run> {
   var waiting = words.sorted_by(word => -word.letters.size), runs = List<Run>()
+  if way is not :eager { waiting.sort_by(word => -word.alignment) }
   var run = Run { letters: existing, starts: [0] }
   loop {
     for end in 1..=run.letters.size {
@@ -43,38 +55,77 @@ fn without_contained(existing: List<u8>, words: [Word]) -> List<Run> {
   }
 }
 
-// Returns how many letters are stored, not counting padding.
-fn greedy_size(existing: List<u8>, words: [Word]) -> Int {
-  pieces = without_contained(existing, words)
+// Returns the runs that are left once the longest overlaps have been joined.
+fn chains_of(pieces: [Run], way: Way) -> List<Run> {
+  heads = List.filled_by(pieces.size - 1, i => i + 1).sorted_by(i => -pieces[i].letters.size)
+  tails = if way is :cautious { heads } else { [0] + heads }
 
   // Each chain is kept under the number of its first piece, along with the number of its last.
   var chains = Map<Int, (Run, Int)>()
   for i, piece in pieces { chains[i] = (piece, i) }
 
   for overlap in reverse 1..8 {
-    for tail, piece in pieces {
+    for tail in tails {
       // Only the existing array can be overlapped in full.
-      if piece.letters.size < overlap + Int(tail > 0) { continue }
+      if pieces[tail].letters.size < overlap + Int(tail > 0) { continue }
       first = chains.keys().first_where(i => chains[i].1 == tail) else continue
       (left, _) = chains[first]
-      for head in 1..pieces.size {
+      for head in heads {
         if head == first or pieces[head].letters.size <= overlap { continue }
         (right, last) = chains.get(head) else continue
-        chains[first] = (merged(left, right, left.letters.size - overlap) else continue, last)
+        both = merged(left, right, left.letters.size - overlap) else continue
+        if way is :cautious and left.starts != right.starts { continue }
+        chains[first] = (both, last)
         chains.swap_remove(head)
         break
       }
     }
   }
 
-  chains.values().sum(((run, _)) => run.letters.size)
+  chains.keys().sorted().map(first => chains[first].0)
+}
+
+const padding: u8 = 9
+
+fn append(edit array: List<u8>, run: Run) {
+  array.grow_to(run.start_from(array.size), padding)
+  array.extend(run.letters)
+}
+
+// The strictest chain goes next, after those that need the least room, for as long as they fit.
+fn laid_out(chains: [Run], way: Way) -> List<u8> {
+  var array = copy chains[0].letters, waiting = List.filled_by(chains.size - 1, i => i + 1)
+  loop {
+    next = waiting.min_by(i => {
+      gap = chains[i].letters.size.round_up(chains[i].alignment()) - chains[i].letters.size
+      (-chains[i].alignment(), if way is :eager { 0 } else { gap })
+    }) else return array
+
+    start = chains[next].start_from(array.size)
+    var placed: List<Int> = [next]
+    for i in waiting.sorted_by(i => (chains[i].letters.size + chains[i].alignment(), -i)) {
+      if i == next { continue }
+      if chains[i].start_from(array.size) + chains[i].letters.size > start { break }
+      append(edit array, chains[i])
+      placed.push(i)
+    }
+
+    append(edit array, chains[next])
+    waiting = waiting.filter(i => not placed.has(i))
+  }
+}
+
+fn shortest_packing(existing: List<u8>, words: [Word]) -> List<u8> {
+  ways: List<Way> = if words.any(word => word.alignment > 1) { Way.all } else { [:eager] }
+  arrays = ways.map(way => laid_out(chains_of(without_contained(existing, words, way), way), way))
+  arrays.min_by(array => array.size) else panic("there's always a way")
 }
 
 fn random_letters(edit rng: random.Rng, size: Int) -> List<u8> {
   List.filled_by(size, _ => u8(rng.below(2)))
 }
 
-test "it shares as many items as the plain version does" (seed: u64) {
+test "it packs as the plain version does" (seed: u64) {
   var rng = random.new(seed)
 
   // In each set, one of any two alignments divides the other, so nothing stops them sharing.
@@ -86,8 +137,8 @@ test "it shares as many items as the plain version does" (seed: u64) {
       Word { letters: random_letters(edit rng, 1 + rng.below(8)), alignment }
     })
 
-    var pool = Pool<u8>.new(existing, padding: 9)
+    var pool = Pool<u8>.new(existing, padding)
     _ = pool.add(words.map(word => Sequence { items: word.letters, alignment: word.alignment }))
-    expect pool.items.count(item => item != 9) == greedy_size(existing, words)
+    expect pool.items == shortest_packing(existing, words)
   }
 }

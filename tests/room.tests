@@ -105,3 +105,20 @@ test "no three short sequences are longer than their plain layout" {
     }
   }
 }
+
+test "aligned sequences still share with one another, and with the strings that they contain" {
+  trap = [word("0123456789ABCDEF", 16), word("v1.0")]
+  copies = [word("0123456789ABCDEF", 8), word("89AB", 4), word("345"), word("1.")]
+  expect packed(trap[..] + copies) == ("0123456789ABCDEFv1.0", [0, 16, 0, 8, 3, 17])
+  expect packed([word("xabc"), word("ab", 64), word("abc", 64)]) == ("abcxabc", [3, 0, 0])
+  expect packed([word("01234567abcdefgh", 8), word("abcdefghijklmnop", 8), word("v1.0")])
+    == ("01234567abcdefghijklmnopv1.0", [0, 8, 24])
+}
+
+test "overlapping the end of the array doesn't push a table back" {
+  expect packed([word("-x"), word("abcd", 4)], "----") == ("----abcd-x", [8, 4])
+}
+
+test "a huge alignment takes no padding where it can have offset 0" {
+  expect packed([word("xabc"), word("ab", 1 << 56)]) == ("abxabc", [2, 0])
+}
