@@ -17,41 +17,14 @@ pub const existing_piece = 0
 // There's a home for each sequence.
 pub data Nesting { pieces: List<Piece>, homes: List<Home> }
 
-pub fn nest(
-  trie: Trie,
-  existing: [Symbol],
-  sequences: [List<Symbol>],
-  alignments: [Modulus],
-  strategy: Strategy,
-) -> Nesting {
-  // Only the first of several equal requests looks for a home, and the others share it.
-  var firsts = Map<(Node, Modulus), Size>()
-  originals =
-    List.filled_by(sequences.size, i => { firsts.get_or_insert((trie.ends[i], alignments[i]), i) })
-
-  var seekers = firsts.values()
-  var search = Search.new(trie, seekers, alignments)
-  search.add_piece(trie, existing, Phase.at_zero(alignments))
-
-  // Whatever contains a sequence is longer, so it has had its turn by the time that one does.
-  seekers.sort_by_int(i => -sequences[i].size)
-
-  // If the stricter sequences all have their homes first, none is left to shift a looser piece.
-  if strategy is not :eager { seekers.sort_by_int(i => -alignments[i]) }
-
-  for i in seekers {
-    if search.homes[i] is none {
-      search.add_piece(trie, sequences[i], Phase.multiples_of(alignments[i]))
-    }
-  }
-
-  homes = originals.map(i => search.homes[i] else panic("a piece is its own sequence's home"))
-  Nesting { pieces: search.pieces, homes }
-}
-
 data Seeker { sequence: Size, phase: Phase }
 
-type Search {
+pub type Search {
+  // Only the first of several equal requests looks for a home, and the others share it. These are
+  // the first of each kind, and the first of each sequence's kind.
+  seekers: List<Size>,
+  originals: List<Size>,
+
   pieces: List<Piece>,
   homes: List<Home?>,
 
@@ -64,15 +37,22 @@ type Search {
   links: List<Node>,
 }
 
-fn Search.new(trie: Trie, seekers: [Size], alignments: [Modulus]) -> Search {
+// Houses the sequences that are in the existing array, which is the same for every strategy.
+pub fn Search.new(trie: Trie, existing: [Symbol], alignments: [Modulus]) -> Search {
+  var firsts = Map<(Node, Modulus), Size>()
+  originals =
+    List.filled_by(trie.ends.size, i => { firsts.get_or_insert((trie.ends[i], alignments[i]), i) })
+
   var search = Search {
+    seekers: firsts.values(),
+    originals,
     pieces: [],
     homes: List<Home?>.filled(trie.ends.size, none),
     waiting: Map(),
     links: copy trie.fallbacks,
   }
 
-  for i in seekers {
+  for _, i in firsts {
     node = trie.ends[i]
     if node == root {
       search.homes[i] = Home { piece: existing_piece, offset: 0 }
@@ -83,23 +63,58 @@ fn Search.new(trie: Trie, seekers: [Size], alignments: [Modulus]) -> Search {
     }
   }
 
+  var piece = Piece { length: existing.size, end: root, phase: Phase.at_zero(alignments) }
+  for at, symbol in existing {
+    piece.end = trie.step(piece.end, symbol)
+    search.house_suffixes(trie, piece.end, at + 1, edit piece.phase)
+  }
+
+  search.pieces.push(piece)
   search
 }
 
-// Adds a piece, and houses every waiting sequence that it contains and can align.
-fn Search.add_piece(edit self, trie: Trie, symbols: [Symbol], phase: Phase) {
-  var piece = Piece { length: symbols.size, end: root, phase }
-  for at, symbol in symbols {
-    piece.end = trie.step(piece.end, symbol)
-    var found = @nearest_waiting(piece.end)
-    while found != root {
-      home = Home { piece: @pieces.size, offset: at + 1 - trie.depths[found] }
-      @house(trie, found, home, edit piece.phase)
-      found = @nearest_waiting(trie.fallbacks[found])
-    }
+// Makes a piece of each sequence that still has no home when its turn comes.
+pub fn nest(take search: Search, trie: Trie, alignments: [Modulus], strategy: Strategy) -> Nesting {
+  // Whatever contains a sequence is longer, so it has had its turn by the time that one does.
+  var turns = copy search.seekers
+  turns.sort_by_int(i => -trie.depths[trie.ends[i]])
+
+  // If the stricter sequences all have their homes first, none is left to shift a looser piece.
+  if strategy is not :eager { turns.sort_by_int(i => -alignments[i]) }
+
+  for i in turns {
+    if search.homes[i] is none { search.add_piece(trie, trie.ends[i], alignments[i]) }
   }
 
+  homes =
+    search.originals.map(i => search.homes[i] else panic("a piece is its own sequence's home"))
+
+  Nesting { pieces: search.pieces, homes }
+}
+
+// Adds a sequence as a piece, and houses every waiting sequence that it contains and can align.
+fn Search.add_piece(edit self, trie: Trie, end: Node, alignment: Modulus) {
+  var piece = Piece { length: trie.depths[end], end, phase: Phase.multiples_of(alignment) }
+
+  // Most of the time goes on cache misses. Climbing the trie has fewer than stepping down it, and
+  // reading each link on the way lets them overlap.
+  var prefix_links = List.filled(piece.length, root), prefix = end
+  for at in reverse 0..piece.length {
+    prefix_links[at] = @links[prefix]
+    prefix = trie.parents[prefix]
+  }
+
+  for at, link in prefix_links { @house_suffixes(trie, link, at + 1, edit piece.phase) }
   @pieces.push(piece)
+}
+
+// Offers homes to the waiting suffixes of a node, which ends at `end` in the piece being added.
+fn Search.house_suffixes(edit self, trie: Trie, node: Node, end: Size, edit phase: Phase) {
+  var found = @nearest_waiting(node)
+  while found != root {
+    @house(trie, found, Home { piece: @pieces.size, offset: end - trie.depths[found] }, edit phase)
+    found = @nearest_waiting(trie.fallbacks[found])
+  }
 }
 
 // Offers a home to a node's sequences. Each that takes it may make its piece's phase stricter.

@@ -1,6 +1,6 @@
 // Decides where each new sequence goes.
 
-import ./containment { Nesting }
+import ./containment { Nesting, Search, nest }
 import ./joining
 import ./layout { lay_out }
 import ./phase { Modulus }
@@ -22,13 +22,15 @@ pub fn plan(
   claim if result is some(found) { found.size <= max_size }
 
   trie = Trie.new(sequences, symbol_count)
+  search = Search.new(trie, existing, alignments)
 
   // Without alignment there's no padding, so sharing can't cost anything.
-  is_aligned = alignments.any(alignment => alignment > 1)
-  strategies: List<Strategy> = if is_aligned { Strategy.all } else { [:eager] }
-  plans = strategies.filter_map(strategy => {
-    nesting = containment.nest(trie, existing, sequences, alignments, strategy)
-    arrange(trie, nesting, strategy, max_size)
+  if alignments.all(alignment => alignment == 1) {
+    return arrange(trie, nest(search, trie, alignments, :eager), :eager, max_size)
+  }
+
+  plans = Strategy.all.filter_map(strategy => {
+    arrange(trie, nest(search, trie, alignments, strategy), strategy, max_size)
   })
 
   plans.min_by(found => found.size)
