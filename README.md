@@ -57,9 +57,10 @@ when its plain layout fits.**
 ## How it packs
 It drops the sequences that are found in the array or inside others, joins the rest by their longest
 overlaps, and puts loosely aligned ones in the gaps before strict ones. Sharing with an aligned
-sequence can cost more padding than it saves. So a batch that asks for alignment is also packed with
-only the sharing that can't, and the shorter array is kept. All of that is greedy, so the array isn't
-always the shortest possible. The code is in packing/, and planner.stet there is the overview.
+sequence can cost more padding than it saves. So a batch that asks for alignment is packed in three
+ways, from sharing all that it can to sharing only what can't cost room, and the shortest array is
+kept. Each way is greedy, so that isn't always the shortest possible. The code is in packing/, and
+planner.stet there is the overview.
 
 Add sequences together where you can. They pack better, and each `add` reads the whole array once.
 Time is otherwise close to linear in the input: 200,000 sequences with 4 million items took about a

@@ -109,10 +109,16 @@ fn Joiner.extend_tail(edit self, trie: Trie, piece: Size, overlap: Size) {
 
   own_head = tail.other_end
   chain = @chain_of(own_head)
-  phase = chain.phase.shifted(chain.length - overlap)
+  var phase = chain.phase.shifted(chain.length - overlap)
+  match @strategy {
+    :eager => {}
 
-  // The existing array is in no group, and a chain that isn't shifted has no remainder.
-  if @strategy is :cautious and (piece == existing_piece or phase.remainder != 0) { return }
+    // The existing array is in no group, and a chain that isn't shifted has no remainder.
+    :cautious => if piece == existing_piece or phase.remainder != 0 { return }
+
+    // Only the alignment that the phase guarantees matters here, so many tails can share a cursor.
+    :unshifted => phase = Phase.multiples_of(phase.modulus.gcd(phase.remainder))
+  }
 
   head = @find_head(node, phase, own_head)
   if head != no_head { @link(piece, head, overlap) }
@@ -140,6 +146,7 @@ fn Joiner.is_ruled_out(self, head: Size, phase: Phase) -> Bool {
   match @strategy {
     :eager => chain.phase.combined(phase) is none
     :cautious => chain.phase != phase
+    :unshifted => phase.modulus % chain.phase.modulus != 0
   }
 }
 

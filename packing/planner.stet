@@ -29,11 +29,13 @@ pub fn plan(
     return arrange(trie, nest(search, trie, alignments, :eager), :eager, max_size)
   }
 
-  plans = Strategy.all.filter_map(strategy => {
-    arrange(trie, nest(search, trie, alignments, strategy), strategy, max_size)
-  })
+  eager = arrange(trie, nest(search, trie, alignments, :eager), :eager, max_size)
 
-  plans.min_by(found => found.size)
+  // The other two strategies have the same pieces.
+  nesting = nest(search, trie, alignments, :unshifted)
+  cautious = arrange(trie, nesting, :cautious, max_size)
+  unshifted = arrange(trie, nesting, :unshifted, max_size)
+  [eager, cautious, unshifted].filter_map(found => found).min_by(found => found.size)
 }
 
 fn arrange(trie: Trie, nesting: Nesting, strategy: Strategy, max_size: Size) -> Plan? {

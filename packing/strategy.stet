@@ -9,4 +9,7 @@
 //   of equal alignment. Those groups are laid out in the same order.
 // - A group ends no later than it does there. Whatever is shared takes whole multiples of the
 //   alignment out of it, and the chain that would leave the widest gap goes last.
-pub type Strategy = eager | cautious
+//
+// `unshifted` keeps only the first of those rules, so a piece can also overlap the end of a
+// stricter one, or of the existing array.
+pub type Strategy = eager | cautious | unshifted

@@ -24,7 +24,7 @@ fn Run.start_from(self, offset: Int) -> Int {
   start
 }
 
-type Way = eager | cautious
+type Way = eager | cautious | unshifted
 
 // Puts `right` at an offset in `left`, if their letters agree and some start suits both.
 fn merged(left: Run, right: Run, offset: Int) -> Run? {
@@ -74,6 +74,7 @@ fn chains_of(pieces: [Run], way: Way) -> List<Run> {
         if head == first or pieces[head].letters.size <= overlap { continue }
         (right, last) = chains.get(head) else continue
         both = merged(left, right, left.letters.size - overlap) else continue
+        if way is not :eager and both.starts != left.starts { continue }
         if way is :cautious and left.starts != right.starts { continue }
         chains[first] = (both, last)
         chains.swap_remove(head)

@@ -122,3 +122,9 @@ test "overlapping the end of the array doesn't push a table back" {
 test "a huge alignment takes no padding where it can have offset 0" {
   expect packed([word("xabc"), word("ab", 1 << 56)]) == ("abxabc", [2, 0])
 }
+
+test "one overlap that would cost room doesn't undo those between different alignments" {
+  batch = [word("0123456789ABCDEF", 16), word("CDEFGHIJ", 4), word("IJK"), word("v1.0")]
+  expect packed(batch) == ("0123456789ABCDEFGHIJKv1.0", [0, 12, 18, 21])
+  expect packed(batch, "012") == packed(batch)
+}
