@@ -77,13 +77,13 @@ pub fn Search.new(trie: Trie, existing: [Symbol], alignments: [Modulus]) -> Sear
 pub fn nest(take search: Search, trie: Trie, alignments: [Modulus], strategy: Strategy) -> Nesting {
   // Whatever contains a sequence is longer, so it has had its turn by the time that one does.
   var turns = copy search.seekers
-  turns.sort_by_int(i => -trie.depths[trie.ends[i]])
+  turns.sort_by_int(i => -trie.paths[i].size)
 
   // If the stricter sequences all have their homes first, none is left to shift a looser piece.
   if strategy is not :eager { turns.sort_by_int(i => -alignments[i]) }
 
   for i in turns {
-    if search.homes[i] is none { search.add_piece(trie, trie.ends[i], alignments[i]) }
+    if search.homes[i] is none { search.add_piece(trie, i, Phase.multiples_of(alignments[i])) }
   }
 
   homes =
@@ -93,18 +93,13 @@ pub fn nest(take search: Search, trie: Trie, alignments: [Modulus], strategy: St
 }
 
 // Adds a sequence as a piece, and houses every waiting sequence that it contains and can align.
-fn Search.add_piece(edit self, trie: Trie, end: Node, alignment: Modulus) {
-  var piece = Piece { length: trie.depths[end], end, phase: Phase.multiples_of(alignment) }
+fn Search.add_piece(edit self, trie: Trie, sequence: Size, phase: Phase) {
+  path = trie.paths[sequence]
+  var piece = Piece { length: path.size, end: trie.ends[sequence], phase }
 
-  // Most of the time goes on cache misses. Climbing the trie has fewer than stepping down it, and
-  // reading each link on the way lets them overlap.
-  var prefix_links = List.filled(piece.length, root), prefix = end
-  for at in reverse 0..piece.length {
-    prefix_links[at] = @links[prefix]
-    prefix = trie.parents[prefix]
-  }
-
-  for at, link in prefix_links { @house_suffixes(trie, link, at + 1, edit piece.phase) }
+  // Most of the time goes on cache misses, and reading all the links first lets them overlap.
+  links = path.map(node => @links[node])
+  for at, link in links { @house_suffixes(trie, link, at + 1, edit piece.phase) }
   @pieces.push(piece)
 }
 

@@ -14,6 +14,9 @@ pub const root: Node = 0
 pub type Trie {
   // The node of each whole sequence. Equal sequences have the same one.
   pub readonly ends: List<Node>,
+
+  // For each sequence, the node that each of its symbols leads to.
+  pub readonly paths: List<List<Node>>,
   pub readonly parents: List<Node>,
   pub readonly depths: List<Size>,
 
@@ -34,6 +37,7 @@ data Walker { sequence: Size, node: Node, symbol: Symbol }
 pub fn Trie.new(sequences: [List<Symbol>], symbol_count: Size) -> Trie {
   var trie = Trie {
     ends: List.filled(sequences.size, root),
+    paths: sequences.map(sequence => List.filled(sequence.size, root)),
     parents: [root],
     depths: [0],
     fallbacks: [root],
@@ -88,6 +92,7 @@ fn Trie.add_nodes(edit self, sequences: [List<Symbol>], symbol_count: Size) {
 
       walker.node = @size() - 1
       @ends[walker.sequence] = walker.node
+      @paths[walker.sequence][depth - 1] = walker.node
     }
   }
 }

@@ -20,6 +20,7 @@ test "sequences share the nodes of their common prefixes" {
   trie = Trie.new([[0, 1, 2], [0, 1], [], [0, 2], [0, 1]], 3)
   expect trie.size() == 5
   expect trie.ends == [4, 2, root, 3, 2]
+  expect trie.paths == [[1, 2, 4], [1, 2], [], [1, 3], [1, 2]]
 }
 
 test "each node has its depth and its longest known suffix" (words: List<List<Letter>>) {
