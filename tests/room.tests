@@ -128,3 +128,9 @@ test "one overlap that would cost room doesn't undo those between different alig
   expect packed(batch) == ("0123456789ABCDEFGHIJKv1.0", [0, 12, 18, 21])
   expect packed(batch, "012") == packed(batch)
 }
+
+test "an unaligned copy of an aligned sequence adds nothing, even if it's listed first" {
+  batch = [word("a", 2), word("bab", 2), word("aab")]
+  expect packed(batch).0 == "aabab"
+  expect packed([word("bab")][..] + batch).0 == "aabab"
+}
