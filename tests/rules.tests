@@ -77,3 +77,28 @@ test "an unaligned part of a sequence takes no room, whatever the others ask for
   _ = with_parts.add(sequences_of(requests + parts))
   expect with_parts.items == without.items
 }
+
+test "an unaligned part of a sequence changes nothing, wherever it's listed" (seed: u64) {
+  var rng = random.new(seed)
+  requests = random_requests(edit rng, [1, 2, 2, 3, 4, 8])
+  existing = List.filled_by(rng.below(4), _ => "abc"[rng.below(3)])
+  var without = Pool<u8>.new(existing, padding: '.')
+  _ = without.add(sequences_of(requests))
+
+  for whole in requests {
+    for start in 0..=whole.letters.size {
+      letters = copy whole.letters[start..].first_items(1 + rng.below(12))
+      is_terminated = whole.is_terminated and start + letters.size == whole.letters.size
+      part = Request { letters, alignment: 1, is_terminated }
+
+      // A request that's repeated counts where it's first listed, so it stays after its original.
+      original = requests.find(part) else -1
+      var more = copy requests
+      more.insert(max(original + 1, rng.below(requests.size + 1)), part)
+
+      var with_part = Pool<u8>.new(existing, padding: '.')
+      _ = with_part.add(sequences_of(more))
+      expect with_part.items == without.items
+    }
+  }
+}
