@@ -18,7 +18,8 @@ None.
 ## Other rules that a user would notice
 - The same additions, in the same order, always give the same array. Equal overlaps go to the
   longer sequence, and then to the one that's listed first, so reordering a batch can change the
-  array and its size. A sequence that's repeated counts where it's first listed.
+  array and its size. A sequence that's repeated counts where it's first listed, but an unaligned
+  copy of an aligned one doesn't count.
 - An empty sequence with no terminator is at offset 0, whatever its alignment.
 - A sequence that already ends in the terminator that it asks for is refused like any other that
   contains it. To pack sequences that come terminated, ask for no terminator.

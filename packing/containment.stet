@@ -83,7 +83,13 @@ pub fn nest(take search: Search, trie: Trie, alignments: [Modulus], strategy: St
   if strategy is not :eager { turns.sort_by_int(i => -alignments[i]) }
 
   for i in turns {
-    if search.homes[i] is none { search.add_piece(trie, i, Phase.multiples_of(alignments[i])) }
+    if search.homes[i] is not none { continue }
+
+    // An aligned copy will house this one. A piece of its own could be shifted out of that copy's
+    // reach, and then both would be stored.
+    if alignments[i] == 1 and search.waiting[trie.ends[i]].size > 1 { continue }
+
+    search.add_piece(trie, i, Phase.multiples_of(alignments[i]))
   }
 
   homes =

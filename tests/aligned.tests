@@ -35,9 +35,15 @@ fn merged(left: Run, right: Run, offset: Int) -> Run? {
   Run { letters: left.letters + right.letters[shared..], starts }
 }
 
-// Returns the runs that are left once each has taken in all the words that it can.
+// Returns the runs that are left once each has taken in all the words that it can. An unaligned
+// copy of an aligned word goes wherever that does.
 fn without_contained(existing: List<u8>, words: [Word], way: Way) -> List<Run> {
-  var waiting = words.sorted_by(word => -word.letters.size), runs = List<Run>()
+  needed = words.filter(word => {
+    word.alignment > 1
+      or not words.any(other => other.alignment > 1 and other.letters == word.letters)
+  })
+
+  var waiting = needed.sorted_by(word => -word.letters.size), runs = List<Run>()
   if way is not :eager { waiting.sort_by(word => -word.alignment) }
   var run = Run { letters: existing, starts: [0] }
   loop {
