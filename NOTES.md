@@ -17,9 +17,12 @@ None.
 
 ## Other rules that a user would notice
 - The same additions, in the same order, always give the same array. Equal overlaps go to the
-  longer sequence, and then to the one that's listed first, so reordering a batch can change the
-  array and its size. A sequence that's repeated counts where it's first listed, but an unaligned
-  copy of an aligned one doesn't count.
+  longer sequence, and then to the one that's listed first, though in an aligned batch a stricter
+  one may go before that. So reordering a batch can change the array and its size. A sequence that's
+  repeated counts where it's first listed, but an unaligned copy of an aligned one doesn't count.
+- One way of packing is chosen for a whole batch. So where some sharing between different alignments
+  would cost room, other such sharing that would save a little may be left out with it.
+- The size limit only decides whether an addition is accepted, and never how it's packed.
 - An empty sequence with no terminator is at offset 0, whatever its alignment.
 - A sequence that already ends in the terminator that it asks for is refused like any other that
   contains it. To pack sequences that come terminated, ask for no terminator.

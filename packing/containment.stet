@@ -20,9 +20,10 @@ pub data Nesting { pieces: List<Piece>, homes: List<Home> }
 data Seeker { sequence: Size, phase: Phase }
 
 pub type Search {
-  // Only the first of several equal requests looks for a home, and the others share it. These are
-  // the first of each kind, and the first of each sequence's kind.
+  // Only the first of several equal requests looks for a home, and the others share it.
   seekers: List<Size>,
+
+  // For each sequence, the seeker whose home it has.
   originals: List<Size>,
 
   pieces: List<Piece>,

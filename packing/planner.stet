@@ -12,6 +12,7 @@ pub data Plan { offsets: List<Size>, size: Size }
 
 // Every symbol in the sequences is less than `symbol_count`. Those in `existing` needn't be.
 // Returns the shortest of the strategies' plans, or none if they're all longer than `max_size`.
+// strategy.stet says why that's never longer than the plain layout.
 pub fn plan(
   existing: [Symbol],
   sequences: [List<Symbol>],
