@@ -19,7 +19,8 @@ pub data Sequence<T> { items: [T], alignment: Alignment = 1, terminator: T? = no
 // terminator.
 pub data Location { offset: Size, length: Size }
 
-// A sequence has its own terminator among its items, so a reader would stop short there.
+// A sequence has its own terminator among its items, so a reader would stop short there. This
+// is the first such sequence of its batch, and the first such position in it.
 pub data EarlyTerminator { sequence: Size, position: Size }
 
 EarlyTerminator is Shown {
@@ -78,6 +79,8 @@ pub fn Pool.get(self, location: Location) -> [T]? {
 pub fn Pool.add(edit self, sequences: [Sequence<T>]) -> List<Location>
     fails EarlyTerminator | TooLarge {
   claim (fails EarlyTerminator) == sequences.any(sequence => has_own_terminator(sequence))
+  claim if fails EarlyTerminator(found) { is_first_early_terminator(sequences, found) }
+  claim if fails TooLarge(found) { found.max_size == @max_size }
   claim if fails { identical(self, old self) }
   claim (old @items).is_prefix_of(@items)
   claim @max_size == old @max_size and if succeeds { @items.size <= @max_size }
@@ -189,4 +192,17 @@ pub spec fn is_stored<T: Equal>(array: [T], sequence: Sequence<T>, location: Loc
 
 pub spec fn has_own_terminator<T: Equal>(sequence: Sequence<T>) -> Bool {
   sequence.terminator is some(terminator) and sequence.items.has(terminator)
+}
+
+// Whether a report names the first sequence that has its own terminator, and where it first does.
+pub spec fn is_first_early_terminator<T: Equal>(
+  sequences: [Sequence<T>],
+  found: EarlyTerminator,
+) -> Bool {
+  sequence = sequences.get(found.sequence) else return false
+  terminator = sequence.terminator else return false
+  found.position < sequence.items.size
+    and sequence.items[found.position] == terminator
+    and (every at in 0..found.position { sequence.items[at] != terminator })
+    and every i in 0..found.sequence { not has_own_terminator(sequences[i]) }
 }

@@ -170,6 +170,16 @@ test "a sequence that has its own terminator is refused, and nothing is added" {
     == "sequence 1 has its terminator at position 4"
 }
 
+test "the first early terminator is the one that's reported" {
+  var pool = Pool<u8>.new()
+  batch = plain(["$"]) + terminated(["ok", "ab$$c$", "$"])
+  expect pool.add(batch) fails EarlyTerminator { sequence: 2, position: 2 }
+
+  // It's reported even if the addition is also too large.
+  var full = Pool<u8>.new([1], max_size: 0)
+  expect full.add(batch) fails EarlyTerminator { sequence: 2, position: 2 }
+}
+
 test "the check rejects wrong items, a wrong alignment and a missing terminator" {
   pool = Pool<u8>.new(copy "ab$ab".bytes)
   first = Location { offset: 0, length: 2 }
