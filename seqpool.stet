@@ -5,7 +5,7 @@ pub module
 
 import ./packing/phase { Modulus }
 import ./packing/planner { Plan }
-import ./packing/trie { Symbol }
+import ./packing/trie { Symbol, has_symbols_below }
 
 // A number of items, from 1 up, that an offset has to be a multiple of. It needn't be a power of
 // two.
@@ -131,16 +131,39 @@ fn plan_addition<T: Key + Copy + Owned>(
   sequences: [Sequence<T>],
   max_size: Size,
 ) -> Plan? {
-  var alphabet = Map<T, Symbol>()
-  numbered = sequences.map(sequence => {
-    stored_form(sequence).map(item => alphabet.get_or_insert(item, alphabet.size))
-  })
+  var alphabet = Map<T, Symbol>(), numbered = List<List<Symbol>>()
+  numbered.reserve(sequences.size)
+  for sequence in sequences {
+    invariant has_symbols_below(numbered, alphabet.size)
+    invariant every _, symbol in alphabet { symbol < alphabet.size }
+
+    numbered.push(number(stored_form(sequence), edit alphabet))
+  }
 
   // The items that no new sequence has can share one symbol, since none of them matches anything.
   unmatched = alphabet.size
   known: List<Symbol> = existing.map(item => alphabet.get(item) else unmatched)
   alignments = sequences.map(sequence => sequence.alignment)
   planner.plan(known, numbered, alignments, alphabet.size, max_size)
+}
+
+// Returns the items' symbols. An item that's new to the alphabet gets the next one.
+fn number<T: Key + Copy + Owned>(items: [T], edit alphabet: Map<T, Symbol>) -> List<Symbol> {
+  proved require every _, symbol in alphabet { symbol < alphabet.size }
+  claim alphabet.size >= old alphabet.size
+    and every _, symbol in alphabet { symbol < alphabet.size }
+  claim every symbol in result { symbol < alphabet.size }
+
+  var symbols = List<Symbol>.filled(items.size, 0)
+  for at, item in items {
+    invariant alphabet.size >= old alphabet.size
+      and every _, symbol in alphabet { symbol < alphabet.size }
+    invariant every k in 0..at { symbols[k] < alphabet.size }
+
+    symbols[at] = alphabet.get_or_insert(item, alphabet.size)
+  }
+
+  symbols
 }
 
 // Returns all that the array has to hold for a sequence.

@@ -40,6 +40,8 @@ pub type Search {
 
 // Houses the sequences that are in the existing array, which is the same for every strategy.
 pub fn Search.new(trie: Trie, existing: [Symbol], alignments: [Modulus]) -> Search {
+  proved require trie.is_valid()
+
   var firsts = Map<(Node, Modulus), Size>()
   originals =
     List.filled_by(trie.ends.size, i => { firsts.get_or_insert((trie.ends[i], alignments[i]), i) })
@@ -66,6 +68,8 @@ pub fn Search.new(trie: Trie, existing: [Symbol], alignments: [Modulus]) -> Sear
 
   var piece = Piece { length: existing.size, end: root, phase: Phase.at_zero(alignments) }
   for at, symbol in existing {
+    invariant piece.end < trie.size()
+
     piece.end = trie.step(piece.end, symbol)
     search.house_suffixes(trie, piece.end, at + 1, edit piece.phase)
   }

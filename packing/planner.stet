@@ -5,7 +5,7 @@ import ./joining
 import ./layout { lay_out }
 import ./phase { Modulus }
 import ./strategy { Strategy }
-import ./trie { Symbol, Trie }
+import ./trie { Symbol, Trie, has_symbols_below }
 
 // An offset for each sequence, and the size that the array has with all of them in it.
 pub data Plan { offsets: List<Size>, size: Size }
@@ -20,6 +20,7 @@ pub fn plan(
   symbol_count: Size,
   max_size: Size,
 ) -> Plan? {
+  proved require has_symbols_below(sequences, symbol_count)
   claim if result is some(found) { found.size <= max_size }
 
   trie = Trie.new(sequences, symbol_count)

@@ -49,3 +49,14 @@ test "stepping follows a text's longest known suffix" (
 
   expect trie.step(node, 3) == root
 }
+
+test "an alphabet that's too large for one sort key gives the same trie" {
+  // These take more than 128 nodes, and 128 times 2^56 doesn't fit in an Int.
+  sequences: List<List<Symbol>> =
+    List.filled_by(200, i => List.filled_by(8, digit => i * 31 / 3.pow(digit) % 3))
+
+  small = Trie.new(sequences, 3)
+  large = Trie.new(sequences, 1 << 56)
+  expect small.size() > 500
+  expect large.paths == small.paths and large.fallbacks == small.fallbacks
+}

@@ -1,0 +1,417 @@
+// Why the trie is built correctly, and why stepping through it misses nothing.
+
+part of trie
+
+// Each node's word is its parent's and one more symbol. Nodes are in order of their depths, then
+// their parents, and then their labels, so no two have the same word.
+spec fn is_tree(words: [[Int]], parents: [Int], labels: [Int], depths: [Int]) -> Bool {
+  opaque
+
+  claim if result {
+    words.size > 0
+      and parents.size == words.size
+      and labels.size == words.size
+      and depths.size == words.size
+      and words[0].size == 0
+      and parents[0] == 0
+      and (every node in 0..words.size { depths[node] == words[node].size })
+      and every node in 1..words.size { 0 <= parents[node] < node }
+  }
+
+  words.size > 0
+    and parents.size == words.size
+    and labels.size == words.size
+    and depths.size == words.size
+    and words[0].size == 0
+    and parents[0] == 0
+    and (every node in 0..words.size { depths[node] == words[node].size })
+    and (every node in 1..words.size {
+      0 <= parents[node] < node and words[node] == words[parents[node]] + [labels[node]]
+    })
+    and every later in 1..words.size {
+      every node in 1..later {
+        depths[node] <= depths[later]
+          and parents[node] <= parents[later]
+          and (parents[node] < parents[later] or labels[node] < labels[later])
+      }
+    }
+}
+
+spec fn Trie.is_tree(self) -> Bool { is_tree(@words, @parents, @labels, @depths) }
+
+// Whether a node's word is the first `depth` symbols of a sequence.
+spec fn stands_for(words: [[Int]], node: Int, sequence: [Int], depth: Int) -> Bool {
+  0 <= node < words.size and 0 <= depth <= sequence.size and words[node] == sequence[..depth]
+}
+
+// Whether the paths are right as far as this depth.
+spec fn has_paths(words: [[Int]], paths: [[Int]], sequences: [[Int]], depth: Int) -> Bool {
+  paths.size == sequences.size and every i in 0..paths.size {
+    paths[i].size == sequences[i].size and every at in 0..min(depth, paths[i].size) {
+      stands_for(words, paths[i][at], sequences[i], at + 1)
+    }
+  }
+}
+
+spec fn have_walked(words: [[Int]], walkers: [Walker], sequences: [[Int]], depth: Int) -> Bool {
+  every walker in walkers {
+    walker.sequence < sequences.size
+      and stands_for(words, walker.node, sequences[walker.sequence], depth)
+  }
+}
+
+spec fn are_ready(words: [[Int]], walkers: [Walker], sequences: [[Int]], depth: Int) -> Bool {
+  every walker in walkers {
+    walker.sequence < sequences.size
+      and stands_for(words, walker.node, sequences[walker.sequence], depth)
+      and depth < sequences[walker.sequence].size
+      and walker.symbol == sequences[walker.sequence][depth]
+  }
+}
+
+// Whether each sequence that's long enough to reach this depth has a walker.
+spec fn leave_none_out(walkers: [Walker], sequences: [[Int]], depth: Int) -> Bool {
+  every i in 0..sequences.size {
+    if sequences[i].size >= depth {
+      any walker in walkers { walker.sequence == i }
+    }
+  }
+}
+
+spec fn are_in_order(walkers: [Walker]) -> Bool {
+  every k in 1..walkers.size {
+    walkers[k - 1].node < walkers[k].node
+      or (walkers[k - 1].node == walkers[k].node and walkers[k - 1].symbol <= walkers[k].symbol)
+  }
+}
+
+proof fn tree_grows(
+  words: [[Int]],
+  parents: [Int],
+  labels: [Int],
+  depths: [Int],
+  parent: Int,
+  label: Int,
+  depth: Int,
+) {
+  spec last = words.size - 1
+
+  require is_tree(words, parents, labels, depths), 0 <= parent < words.size
+  require is_tree(words, parents, labels, depths)
+    and 0 <= parent < words.size
+    and depths[parent] == depth
+    and depths[last] <= depth + 1
+    and (depths[last] <= depth
+      or parents[last] < parent
+      or (parents[last] == parent and labels[last] < label))
+
+  claim is_tree(
+    words + [words[parent] + [label]],
+    parents + [parent],
+    labels + [label],
+    depths + [depth + 1],
+  )
+
+  unfold is_tree(words, parents, labels, depths)
+  prove last == 0
+      or parents[last] < parent
+      or (parents[last] == parent and labels[last] < label) by {
+    if last > 0 { prove depths[last] == depths[parents[last]] + 1 }
+  }
+
+  unfold is_tree(
+    words + [words[parent] + [label]],
+    parents + [parent],
+    labels + [label],
+    depths + [depth + 1],
+  )
+}
+
+proof fn last_stands_for(
+  words: [[Int]],
+  parents: [Int],
+  labels: [Int],
+  depths: [Int],
+  sequence: [Int],
+  depth: Int,
+) {
+  spec last = words.size - 1
+
+  require is_tree(words, parents, labels, depths)
+    and last > 0
+    and 0 <= depth < sequence.size
+    and stands_for(words, parents[last], sequence, depth)
+    and labels[last] == sequence[depth]
+
+  claim stands_for(words, last, sequence, depth + 1)
+
+  unfold is_tree(words, parents, labels, depths)
+  prove words[last] == words[parents[last]] + [labels[last]]
+}
+
+// Whether `first` divides the nodes whose parents come before this one from the rest.
+spec fn is_first_child(parents: [Int], parent: Int, first: Int) -> Bool {
+  1 <= first <= parents.size
+    and (first == 1 or parents[first - 1] < parent)
+    and (first == parents.size or parents[first] >= parent)
+}
+
+spec fn is_index(firsts: [Int], parents: [Int]) -> Bool {
+  opaque
+
+  firsts.size == parents.size + 1
+    and every parent in 0..firsts.size { is_first_child(parents, parent, firsts[parent]) }
+}
+
+// Whether a node is the last, and so the deepest, whose word a text ends with.
+spec fn is_deepest(words: [[Int]], node: Int, text: [Int]) -> Bool {
+  opaque
+
+  claim if result { 0 <= node < words.size and has_suffix(text, words[node]) }
+
+  0 <= node < words.size
+    and has_suffix(text, words[node])
+    and every other in node + 1..words.size { not has_suffix(text, words[other]) }
+}
+
+spec fn is_fallback(words: [[Int]], node: Int, fallback: Int) -> Bool {
+  opaque
+
+  claim if result {
+    0 <= fallback < node < words.size and has_suffix(words[node], words[fallback])
+  }
+
+  0 <= fallback < node < words.size
+    and has_suffix(words[node], words[fallback])
+    and every other in fallback + 1..node { not has_suffix(words[node], words[other]) }
+}
+
+// Whether the trie is finished, apart from the fallbacks of its last nodes.
+spec fn Trie.can_step(self) -> Bool {
+  @is_tree()
+    and is_index(@first_children, @parents)
+    and 0 < @fallbacks.size <= @size()
+    and @fallbacks[0] == root
+    and every node in 1..@fallbacks.size { is_fallback(@words, node, @fallbacks[node]) }
+}
+
+proof fn node_has_parent(trie: Trie, node: Int) {
+  require trie.is_tree(), 0 < node < trie.size()
+  claim trie.words[node] == trie.words[trie.parents[node]] + [trie.labels[node]]
+
+  unfold is_tree(trie.words, trie.parents, trie.labels, trie.depths)
+}
+
+proof fn nodes_are_in_order(trie: Trie, node: Int, later: Int) {
+  require trie.is_tree(), 0 <= node < later < trie.size()
+  claim trie.words[node].size <= trie.words[later].size
+  claim trie.parents[node] <= trie.parents[later]
+  claim node == root
+    or trie.parents[node] < trie.parents[later]
+    or trie.labels[node] < trie.labels[later]
+
+  unfold is_tree(trie.words, trie.parents, trie.labels, trie.depths)
+}
+
+proof fn words_differ(trie: Trie, node: Int, later: Int) {
+  require trie.is_tree(), 0 <= node < later < trie.size()
+  decreases later
+  claim trie.words[node] != trie.words[later]
+
+  node_has_parent(trie, later)
+  if node > root {
+    node_has_parent(trie, node)
+    nodes_are_in_order(trie, node, later)
+    if trie.parents[node] < trie.parents[later] {
+      words_differ(trie, trie.parents[node], trie.parents[later])
+    }
+
+    spec depth = trie.words[node].size - 1
+    if trie.words[node] == trie.words[later] {
+      prove trie.words[node][depth] == trie.labels[node]
+        and trie.words[later][depth] == trie.labels[later]
+      prove trie.words[node][..depth] == trie.words[trie.parents[node]]
+      prove trie.words[later][..depth] == trie.words[trie.parents[later]]
+    }
+  }
+}
+
+// Of two nodes that a text ends with, the later one is deeper, and ends with the other.
+proof fn suffixes_nest(trie: Trie, text: [Int], node: Int, later: Int) {
+  require trie.is_tree()
+    and 0 <= node <= later < trie.size()
+    and has_suffix(text, trie.words[node])
+    and has_suffix(text, trie.words[later])
+  claim has_suffix(trie.words[later], trie.words[node])
+  claim node == later or trie.words[node].size < trie.words[later].size
+
+  spec short = trie.words[node]
+  spec long = trie.words[later]
+  if node < later { nodes_are_in_order(trie, node, later) }
+  occurs_inside(text, long, text.size - long.size, short, text.size - short.size)
+  if node < later and short.size == long.size {
+    words_differ(trie, node, later)
+    equal_if_as_long(long, short, 0)
+  }
+}
+
+proof fn suffix_comes_first(trie: Trie, node: Int, suffix: Int) {
+  require trie.is_tree() and 0 <= node < trie.size() and 0 <= suffix < trie.size()
+  claim if has_suffix(trie.words[node], trie.words[suffix]) { suffix <= node }
+
+  if has_suffix(trie.words[node], trie.words[suffix]) and suffix > node {
+    occurs_in_itself(trie.words[node])
+    suffixes_nest(trie, trie.words[node], node, suffix)
+  }
+}
+
+proof fn children_are_in_order(trie: Trie, node: Int) {
+  spec firsts = trie.first_children
+
+  require trie.can_step(), 0 <= node < trie.size()
+
+  claim firsts.size == trie.size() + 1
+    and 1 <= firsts[node] <= firsts[node + 1] <= trie.size()
+    and (every child in 1..trie.size() {
+      (trie.parents[child] == node) == (firsts[node] <= child < firsts[node + 1])
+    })
+    and every later in firsts[node]..firsts[node + 1] {
+      every child in firsts[node]..later { trie.labels[child] < trie.labels[later] }
+    }
+
+  unfold is_index(firsts, trie.parents)
+  prove is_first_child(trie.parents, node, firsts[node])
+  prove is_first_child(trie.parents, node + 1, firsts[node + 1])
+  unfold is_tree(trie.words, trie.parents, trie.labels, trie.depths)
+}
+
+// Whether `from` ends with this node, and with no deeper one that has a child for the symbol.
+spec fn may_continue(
+  words: [[Int]],
+  parents: [Int],
+  labels: [Int],
+  node: Int,
+  from: Int,
+  symbol: Int,
+) -> Bool {
+  0 <= node <= from < words.size
+    and parents.size == words.size
+    and labels.size == words.size
+    and has_suffix(words[from], words[node])
+    and every child in 1..words.size {
+      if labels[child] == symbol and node < parents[child] <= from {
+        not has_suffix(words[from], words[parents[child]])
+      }
+    }
+}
+
+// A text that has grown by a symbol ends with a node if it ended with that node's parent.
+proof fn ends_with_child(trie: Trie, text: [Int], symbol: Int, child: Int) {
+  require trie.is_tree(), 0 < child < trie.size()
+  claim has_suffix(text + [symbol], trie.words[child])
+    == (has_suffix(text, trie.words[trie.parents[child]]) and trie.labels[child] == symbol)
+
+  node_has_parent(trie, child)
+  suffix_grows(text, symbol, trie.words[trie.parents[child]], trie.labels[child])
+}
+
+proof fn child_is_deepest(trie: Trie, node: Int, from: Int, child: Int) {
+  require trie.is_tree()
+    and 0 < child < trie.size()
+    and trie.parents[child] == node
+    and may_continue(trie.words, trie.parents, trie.labels, node, from, trie.labels[child])
+  claim is_deepest(trie.words, child, trie.words[from] + [trie.labels[child]])
+
+  spec symbol = trie.labels[child]
+  ends_with_child(trie, trie.words[from], symbol, child)
+  prove every other in child + 1..trie.size() {
+    not has_suffix(trie.words[from] + [symbol], trie.words[other])
+  } by {
+    ends_with_child(trie, trie.words[from], symbol, other)
+    nodes_are_in_order(trie, child, other)
+    suffix_comes_first(trie, from, trie.parents[other])
+  }
+}
+
+proof fn root_is_deepest(trie: Trie, from: Int, symbol: Int) {
+  require trie.is_tree()
+    and may_continue(trie.words, trie.parents, trie.labels, root, from, symbol)
+    and every child in 1..trie.size() {
+      trie.parents[child] != root or trie.labels[child] != symbol
+    }
+
+  claim is_deepest(trie.words, root, trie.words[from] + [symbol])
+
+  prove every other in 1..trie.size() {
+    not has_suffix(trie.words[from] + [symbol], trie.words[other])
+  } by {
+    ends_with_child(trie, trie.words[from], symbol, other)
+    suffix_comes_first(trie, from, trie.parents[other])
+  }
+}
+
+proof fn fallback_may_continue(trie: Trie, node: Int, from: Int, symbol: Int) {
+  require trie.can_step()
+    and 0 < node < trie.fallbacks.size
+    and may_continue(trie.words, trie.parents, trie.labels, node, from, symbol)
+    and every child in 1..trie.size() {
+      trie.parents[child] != node or trie.labels[child] != symbol
+    }
+
+  claim trie.fallbacks[node] < node
+  claim may_continue(trie.words, trie.parents, trie.labels, trie.fallbacks[node], from, symbol)
+
+  spec text = trie.words[from]
+  spec fallback = trie.fallbacks[node]
+  prove is_fallback(trie.words, node, fallback)
+  unfold is_fallback(trie.words, node, fallback)
+  suffix_of_suffix(text, trie.words[node], trie.words[fallback])
+  prove every other in fallback + 1..node { not has_suffix(text, trie.words[other]) } by {
+    if has_suffix(text, trie.words[other]) { suffixes_nest(trie, text, other, node) }
+  }
+}
+
+proof fn fallback_follows(trie: Trie, node: Int, fallback: Int) {
+  require trie.can_step()
+    and 0 < node < trie.size()
+    and trie.fallbacks.size == node
+    and if trie.parents[node] == root {
+      fallback == root
+    } else {
+      trie.is_deepest(fallback, trie.word(trie.fallbacks[trie.parents[node]]) + [trie.labels[node]])
+    }
+
+  claim is_fallback(trie.words, node, fallback)
+
+  spec parent = trie.parents[node]
+  spec symbol = trie.labels[node]
+  node_has_parent(trie, node)
+  if parent == root {
+    prove every other in 1..node { not has_suffix(trie.words[node], trie.words[other]) } by {
+      ends_with_child(trie, trie.words[parent], symbol, other)
+      nodes_are_in_order(trie, other, node)
+    }
+  } else {
+    spec from = trie.fallbacks[parent]
+    prove is_fallback(trie.words, parent, from)
+    unfold is_fallback(trie.words, parent, from)
+    unfold is_deepest(trie.words, fallback, trie.words[from] + [symbol])
+    suffix_grows(trie.words[parent], symbol, trie.words[from], symbol)
+    suffix_of_suffix(trie.words[node], trie.words[from] + [symbol], trie.words[fallback])
+    occurs_in_itself(trie.words[parent])
+    suffixes_nest(trie, trie.words[parent], from, parent)
+    suffix_comes_first(trie, node, fallback)
+    prove fallback < node
+    prove every other in fallback + 1..node {
+      not has_suffix(trie.words[node], trie.words[other])
+    } by {
+      ends_with_child(trie, trie.words[parent], symbol, other)
+      ends_with_child(trie, trie.words[from], symbol, other)
+      nodes_are_in_order(trie, other, node)
+      if has_suffix(trie.words[node], trie.words[other]) {
+        prove trie.parents[other] <= from
+        suffixes_nest(trie, trie.words[parent], trie.parents[other], from)
+      }
+    }
+  }
+}
