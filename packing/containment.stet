@@ -127,7 +127,7 @@ fn Search.house_suffixes(edit self, trie: Trie, node: Node, end: Size, edit phas
 fn Search.house(edit self, trie: Trie, node: Node, home: Home, edit phase: Phase) {
   edit seekers = @waiting[node]
   seekers.retain(seeker => {
-    phase = phase.combined(seeker.phase.shifted(-home.offset)) else return true
+    phase = phase.combined_at(seeker.phase, home.offset) else return true
     @homes[seeker.sequence] = home
     false
   })

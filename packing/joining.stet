@@ -156,7 +156,7 @@ fn Joiner.link(edit self, tail: Size, head: Size, overlap: Size) {
   left = @chain_of(first)
   right = @chain_of(head)
   distance = left.length - overlap
-  phase = left.phase.combined(right.phase.shifted(-distance))
+  phase = left.phase.combined_at(right.phase, distance)
     else panic("a head is only chosen if it can be aligned")
 
   @members[tail].next = Link { piece: head, overlap }

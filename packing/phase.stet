@@ -1,6 +1,13 @@
 // The offsets at which a run of items may start, so that every sequence in it is aligned. A run
 // that has a 4-aligned sequence one item in may start at 3, 7, 11 and so on.
 
+part proofs/phase
+
+import ./multiples {
+  divides, divides_all_but_remainder, divides_product, divides_sum, divides_through,
+  remainder_is_unique,
+}
+
 pub type Modulus = Size where it >= 1
 
 // Allows the offsets that leave this remainder.
@@ -8,25 +15,88 @@ pub data Phase { modulus: Modulus, remainder: Size } where remainder < modulus
 
 pub spec fn Phase.allows(self, offset: Int) -> Bool { offset.floor_mod(@modulus) == @remainder }
 
+// Whether, from any offset that this phase allows, the other allows the one `distance` further on.
+pub spec fn Phase.implies(self, other: Phase, distance: Int) -> Bool {
+  opaque
+
+  claim if result { divides(other.modulus, @modulus) }
+  claim if other.modulus == 1 or (self == other and distance == 0) { result }
+
+  divides(other.modulus, @modulus)
+    and divides(other.modulus, @remainder + distance - other.remainder)
+}
+
+// Whether combining with a phase of the other modulus could make one of this modulus stricter.
+pub spec fn can_tighten(modulus: Int, other: Int) -> Bool {
+  other > modulus and divides(modulus, other)
+}
+
 pub fn Phase.multiples_of(modulus: Modulus) -> Phase { Phase { modulus, remainder: 0 } }
 
 // Returns the phase of the point that's `distance` items further on, or back if that's negative.
 pub fn Phase.shifted(self, distance: Int) -> Phase {
+  require -(1 << 56) <= distance <= 1 << 56
+  claim never panics
+  claim result.modulus == @modulus
+    and @implies(result, distance)
+    and result.implies(self, -distance)
+
+  proof divides_all_but_remainder(@modulus, @remainder + distance)
   Phase { modulus: @modulus, remainder: (@remainder + distance).floor_mod(@modulus) }
 }
 
 // Returns the stricter of two phases, if the other allows all that it does. Moduli such as 7 and 9
 // are never combined, since that could take 62 items of padding where 14 would do for them apart.
 pub fn Phase.combined(self, other: Phase) -> Phase? {
+  claim never panics
+  claim if @implies(other, 0) {
+    result == self
+  } else if other.implies(self, 0) {
+    result == other
+  } else {
+    result is none
+  }
+
   (strict, loose) = if @modulus >= other.modulus { (self, other) } else { (other, self) }
+  proof {
+    remainder_is_unique(loose.modulus, strict.remainder, loose.remainder)
+    remainder_is_unique(loose.modulus, strict.modulus, 0)
+    if loose.implies(strict, 0) { equal_if_as_strict(loose, strict) }
+    unfold strict.implies(loose, 0)
+  }
+
   is_implied =
     strict.modulus % loose.modulus == 0 and strict.remainder % loose.modulus == loose.remainder
 
   if is_implied { strict } else { none }
 }
 
+// As `combined`, for a run of items that has another one `distance` items in.
+pub fn Phase.combined_at(self, other: Phase, distance: Size) -> Phase? {
+  claim never panics
+  claim (result is not none) == (@implies(other, distance) or other.implies(self, -distance))
+  claim if @implies(other, distance) { result == self }
+  claim if result is some(both) {
+    both.implies(self, 0)
+      and both.implies(other, distance)
+      and (both == self or (both.modulus == other.modulus and can_tighten(@modulus, other.modulus)))
+  }
+
+  moved = other.shifted(-distance)
+  proof {
+    implies_through(self, other, distance, moved, -distance)
+    implies_through(self, moved, 0, other, distance)
+    implies_through(other, moved, -distance, self, 0)
+    implies_through(moved, other, distance, self, -distance)
+    if moved.implies(self, 0) and moved.modulus == @modulus { equal_if_as_strict(moved, self) }
+  }
+
+  @combined(moved)
+}
+
 // Returns the first offset that's allowed, from `offset` on.
 pub fn Phase.first_from(self, offset: Size) -> Int {
+  claim never panics
   claim offset <= result < offset + @modulus
   claim @allows(result)
 
@@ -37,9 +107,22 @@ pub fn Phase.first_from(self, offset: Size) -> Int {
 // alignments, so it combines with just the phases that allow 0. One that would take the modulus out
 // of range is left out. It's no multiple of the result, so it combines with nothing stricter.
 pub fn Phase.at_zero(alignments: [Modulus]) -> Phase {
+  claim never panics
+  claim terminates
+  claim result.remainder == 0
+    and every alignment in alignments { not can_tighten(result.modulus, alignment) }
+
   var modulus: Modulus = 1
-  for alignment in alignments {
-    multiple = modulus.checked_mul(alignment / alignment.gcd(modulus)) else continue
+  for at, alignment in alignments {
+    invariant every seen in alignments[..at] { is_settled(modulus, seen) }
+
+    factor = alignment / alignment.gcd(modulus)
+    proof common_multiple(modulus, alignment, factor)
+    multiple = modulus.checked_mul(factor) else continue
+    prove every seen in alignments[..at] { is_settled(multiple, seen) } by {
+      stays_settled(modulus, multiple, seen)
+    }
+
     modulus = Modulus.of(multiple) else continue
   }
 
