@@ -133,8 +133,8 @@ fn plan_addition<T: Key + Copy + Owned>(
 ) -> Plan? {
   var alphabet = Map<T, Symbol>(), numbered = List<List<Symbol>>()
   numbered.reserve(sequences.size)
-  for sequence in sequences {
-    invariant has_symbols_below(numbered, alphabet.size)
+  for i, sequence in sequences {
+    invariant numbered.size == i and has_symbols_below(numbered, alphabet.size)
     invariant every _, symbol in alphabet { symbol < alphabet.size }
 
     numbered.push(number(stored_form(sequence), edit alphabet))

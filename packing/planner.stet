@@ -21,6 +21,7 @@ pub fn plan(
   max_size: Size,
 ) -> Plan? {
   proved require has_symbols_below(sequences, symbol_count)
+  proved require alignments.size == sequences.size
   claim if result is some(found) { found.size <= max_size }
 
   trie = Trie.new(sequences, symbol_count)

@@ -13,6 +13,10 @@ pub spec fn has_suffix(text: [Int], part: [Int]) -> Bool {
   occurs_at(text, part, text.size - part.size)
 }
 
+pub spec fn contains(text: [Int], part: [Int]) -> Bool {
+  any at in 0..=text.size { occurs_at(text, part, at) }
+}
+
 pub proof fn occurs_in_itself(text: [Int]) { claim occurs_at(text, text, 0) }
 
 pub proof fn prefix_occurs(text: [Int], size: Int) {
@@ -72,4 +76,12 @@ pub proof fn suffix_of_suffix(text: [Int], middle: [Int], part: [Int]) {
   claim has_suffix(text, part)
 
   occurs_through(text, middle, text.size - middle.size, part, middle.size - part.size)
+}
+
+pub proof fn suffix_of_prefix(text: [Int], end: Int, part: [Int]) {
+  require 0 <= end <= text.size
+  claim has_suffix(text[..end], part) == occurs_at(text, part, end - part.size)
+
+  unfold occurs_at(text[..end], part, end - part.size)
+  unfold occurs_at(text, part, end - part.size)
 }

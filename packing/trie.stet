@@ -46,7 +46,7 @@ pub fn Trie.new(sequences: [List<Symbol>], symbol_count: Size) -> Trie {
   proved require has_symbols_below(sequences, symbol_count)
   claim never panics
   claim terminates
-  claim result.is_valid() and result.spells(sequences)
+  claim result.is_valid() and result.has_paths() and result.spells(sequences)
 
   var trie = Trie {
     ends: [],
@@ -334,9 +334,18 @@ pub spec fn Trie.is_deepest(self, node: Int, text: [Int]) -> Bool { is_deepest(@
 // Whether the nodes make a tree, and each has its children and its fallback.
 pub spec fn Trie.is_valid(self) -> Bool { @can_step() and @fallbacks.size == @size() }
 
-// Whether `paths` and `ends` have the right nodes for these sequences.
 pub spec fn Trie.spells(self, sequences: [[Int]]) -> Bool {
-  has_paths(@words, @paths, sequences, Int.max_value())
-    and @ends.size == sequences.size
-    and every i, end in @ends { end < @size() and @word(end) == sequences[i] }
+  @ends.size == sequences.size and every i, sequence in sequences { @sequence(i) == sequence }
+}
+
+// The symbols of one of the sequences that the trie was made from.
+pub spec fn Trie.sequence(self, i: Int) -> [Int] { @word(@ends.get(i) else root) }
+
+// Whether each sequence's path has the nodes of its prefixes.
+pub spec fn Trie.has_paths(self) -> Bool {
+  @paths.size == @ends.size and every i, path in @paths {
+    @ends[i] < @size()
+      and path.size == @sequence(i).size
+      and every at, node in path { node < @size() and @word(node) == @sequence(i)[..at + 1] }
+  }
 }

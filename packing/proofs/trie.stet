@@ -15,7 +15,7 @@ spec fn is_tree(words: [[Int]], parents: [Int], labels: [Int], depths: [Int]) ->
       and words[0].size == 0
       and parents[0] == 0
       and (every node in 0..words.size { depths[node] == words[node].size })
-      and every node in 1..words.size { 0 <= parents[node] < node }
+      and every node in 1..words.size { 0 <= parents[node] < node and depths[node] > 0 }
   }
 
   words.size > 0
@@ -237,7 +237,7 @@ proof fn words_differ(trie: Trie, node: Int, later: Int) {
 }
 
 // Of two nodes that a text ends with, the later one is deeper, and ends with the other.
-proof fn suffixes_nest(trie: Trie, text: [Int], node: Int, later: Int) {
+pub proof fn suffixes_nest(trie: Trie, text: [Int], node: Int, later: Int) {
   require trie.is_tree()
     and 0 <= node <= later < trie.size()
     and has_suffix(text, trie.words[node])
@@ -255,7 +255,7 @@ proof fn suffixes_nest(trie: Trie, text: [Int], node: Int, later: Int) {
   }
 }
 
-proof fn suffix_comes_first(trie: Trie, node: Int, suffix: Int) {
+pub proof fn suffix_comes_first(trie: Trie, node: Int, suffix: Int) {
   require trie.is_tree() and 0 <= node < trie.size() and 0 <= suffix < trie.size()
   claim if has_suffix(trie.words[node], trie.words[suffix]) { suffix <= node }
 
@@ -361,14 +361,7 @@ proof fn fallback_may_continue(trie: Trie, node: Int, from: Int, symbol: Int) {
   claim trie.fallbacks[node] < node
   claim may_continue(trie.words, trie.parents, trie.labels, trie.fallbacks[node], from, symbol)
 
-  spec text = trie.words[from]
-  spec fallback = trie.fallbacks[node]
-  prove is_fallback(trie.words, node, fallback)
-  unfold is_fallback(trie.words, node, fallback)
-  suffix_of_suffix(text, trie.words[node], trie.words[fallback])
-  prove every other in fallback + 1..node { not has_suffix(text, trie.words[other]) } by {
-    if has_suffix(text, trie.words[other]) { suffixes_nest(trie, text, other, node) }
-  }
+  fallback_is_next(trie, trie.words[from], node)
 }
 
 proof fn fallback_follows(trie: Trie, node: Int, fallback: Int) {
@@ -412,6 +405,54 @@ proof fn fallback_follows(trie: Trie, node: Int, fallback: Int) {
         prove trie.parents[other] <= from
         suffixes_nest(trie, trie.words[parent], trie.parents[other], from)
       }
+    }
+  }
+}
+
+pub proof fn fallback_is_next(trie: Trie, text: [Int], node: Int) {
+  require trie.can_step() and 0 < node < trie.fallbacks.size and has_suffix(text, trie.word(node))
+  claim trie.fallbacks[node] < node and has_suffix(text, trie.word(trie.fallbacks[node]))
+  claim every other in trie.fallbacks[node] + 1..node { not has_suffix(text, trie.word(other)) }
+
+  spec fallback = trie.fallbacks[node]
+  prove is_fallback(trie.words, node, fallback)
+  unfold is_fallback(trie.words, node, fallback)
+  suffix_of_suffix(text, trie.words[node], trie.words[fallback])
+  prove every other in fallback + 1..node { not has_suffix(text, trie.word(other)) } by {
+    if has_suffix(text, trie.words[other]) { suffixes_nest(trie, text, other, node) }
+  }
+}
+
+pub proof fn node_is_its_deepest(trie: Trie, node: Int) {
+  require trie.is_valid(), 0 <= node < trie.size()
+  claim trie.is_deepest(node, trie.word(node))
+
+  occurs_in_itself(trie.word(node))
+  prove every other in node + 1..trie.size() {
+    not has_suffix(trie.words[node], trie.words[other])
+  } by {
+    suffix_comes_first(trie, node, other)
+  }
+}
+
+// To step from a text's deepest node is to step from the whole text.
+pub proof fn step_follows_text(trie: Trie, text: [Int], from: Int, symbol: Int, node: Int) {
+  require trie.is_valid(),
+    trie.is_deepest(from, text),
+    trie.is_deepest(node, trie.word(from) + [symbol])
+  claim trie.is_deepest(node, text + [symbol])
+
+  unfold is_deepest(trie.words, from, text)
+  unfold is_deepest(trie.words, node, trie.words[from] + [symbol])
+  suffix_grows(text, symbol, trie.words[from], symbol)
+  suffix_of_suffix(text + [symbol], trie.words[from] + [symbol], trie.words[node])
+  prove every other in node + 1..trie.size() {
+    not has_suffix(text + [symbol], trie.words[other])
+  } by {
+    ends_with_child(trie, text, symbol, other)
+    ends_with_child(trie, trie.words[from], symbol, other)
+    if has_suffix(text, trie.words[trie.parents[other]]) {
+      suffixes_nest(trie, text, trie.parents[other], from)
     }
   }
 }

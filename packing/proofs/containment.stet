@@ -1,0 +1,467 @@
+// Why every home is right, and why the search passes over no sequence that it could house.
+
+part of containment
+
+spec fn are_originals(originals: [Int], ends: [Int], alignments: [Int]) -> Bool {
+  originals.size == ends.size
+    and alignments.size == ends.size
+    and (every i, original in originals {
+      0 <= original <= i
+        and originals[original] == original
+        and ends[original] == ends[i]
+        and alignments[original] == alignments[i]
+    })
+    and every i in 0..ends.size {
+      every j in 0..ends.size {
+        if ends[i] == ends[j] and alignments[i] == alignments[j] { originals[i] == originals[j] }
+      }
+    }
+}
+
+// Whether these are the originals among the first `count` sequences.
+spec fn are_seekers(seekers: [Int], originals: [Int], count: Int) -> Bool {
+  0 <= count <= originals.size
+    and (every i in seekers { 0 <= i < count and originals[i] == i })
+    and every i in 0..count {
+      if originals[i] == i { seekers.has(i) }
+    }
+}
+
+// Whether the lists have each of the first `count` originals that has no home, and nothing else.
+spec fn lists_waiting(
+  waiting: Map<Node, List<Seeker>>,
+  ends: [Int],
+  alignments: [Modulus],
+  originals: [Int],
+  homes: [Home?],
+  count: Int,
+) -> Bool {
+  0 <= count <= ends.size
+    and alignments.size == ends.size
+    and originals.size == ends.size
+    and homes.size == ends.size
+    and not waiting.has(root)
+    and (every node, seekers in waiting {
+      seekers.all_distinct(seeker => seeker.sequence) and every seeker in seekers {
+        i = seeker.sequence
+        i < count
+          and originals[i] == i
+          and homes[i] is none
+          and ends[i] == node
+          and seeker.phase == Phase.multiples_of(alignments[i])
+      }
+    })
+    and every i in 0..count {
+      if originals[i] == i and homes[i] is none {
+        waiting.get(ends[i]) is some(seekers) and any seeker in seekers { seeker.sequence == i }
+      }
+    }
+}
+
+// Whether a text ends with a node, and with no deeper one that's waiting.
+spec fn skips_none(trie: Trie, waiting: Map<Node, List<Seeker>>, text: [Int], node: Int) -> Bool {
+  0 <= node < trie.size()
+    and has_suffix(text, trie.word(node))
+    and every other in node + 1..trie.size() {
+      if waiting.has(other) { not has_suffix(text, trie.word(other)) }
+    }
+}
+
+spec fn are_links(trie: Trie, waiting: Map<Node, List<Seeker>>, links: [Int]) -> Bool {
+  opaque
+
+  claim if result {
+    links.size == trie.size() and every node, link in links {
+      0 <= link <= node and (link == node) == (node == root or waiting.has(node))
+    }
+  }
+
+  links.size == trie.size() and every node, link in links {
+    link <= node
+      and (link == node) == (node == root or waiting.has(node))
+      and skips_none(trie, waiting, trie.word(node), link)
+  }
+}
+
+spec fn Search.is_waiting(self, i: Int) -> Bool {
+  0 <= i < @originals.size
+    and i < @homes.size
+    and i < @alignments.size
+    and @originals[i] == i
+    and @homes[i] is none
+}
+
+spec fn Search.newest(self) -> Piece {
+  require @pieces.size > 0
+
+  @pieces[@pieces.size - 1]
+}
+
+// Whether the lists and the links lead to all the sequences that need a home.
+spec fn Search.is_indexed(self, trie: Trie) -> Bool {
+  are_originals(@originals, trie.ends, @alignments)
+    and are_seekers(@seekers, @originals, @originals.size)
+    and (every end in trie.ends { end < trie.size() })
+    and lists_waiting(@waiting, trie.ends, @alignments, @originals, @homes, @homes.size)
+    and are_links(trie, @waiting, @links)
+}
+
+spec fn Search.has_right_homes(self, trie: Trie) -> Bool {
+  @homes.size == @alignments.size and every i, home in @homes {
+    if home is some(found) { found.suits(@pieces, trie.sequence(i), @alignments[i]) }
+  }
+}
+
+spec fn Search.is_valid(self, trie: Trie) -> Bool {
+  @pieces.size > 0 and @is_indexed(trie) and @has_right_homes(trie)
+}
+
+// Whether every piece has been searched to its end, so that no unaligned sequence in one is
+// waiting.
+spec fn Search.is_settled(self, trie: Trie) -> Bool {
+  @is_valid(trie)
+    and are_pieces(@pieces, trie)
+    and (every alignment in @alignments {
+      not can_tighten(@pieces[existing_piece].phase.modulus, alignment)
+    })
+    and every i in 0..@homes.size {
+      if @is_waiting(i) and @alignments[i] == 1 {
+        every piece in @pieces { not contains(piece.text, trie.sequence(i)) }
+      }
+    }
+}
+
+// Whether every sequence that's in the newest piece by `end`, where this phase aligns it, has a
+// home.
+spec fn Search.has_searched(self, trie: Trie, phase: Phase, end: Int) -> Bool {
+  @pieces.size > 0 and every i in 0..@homes.size {
+    every at in 0..=end - trie.sequence(i).size {
+      if @is_waiting(i) and occurs_at(@newest().text, trie.sequence(i), at) {
+        not phase.implies(Phase.multiples_of(@alignments[i]), at)
+      }
+    }
+  }
+}
+
+// Whether the requests are the same, and no sequence has lost its home.
+spec fn Search.keeps_homes(self, before: Search) -> Bool {
+  @seekers == before.seekers
+    and @originals == before.originals
+    and @alignments == before.alignments
+    and @homes.size == before.homes.size
+    and (every i, home in before.homes {
+      if home is not none { @homes[i] == home }
+    })
+    and every node, _ in @waiting { before.waiting.has(node) }
+}
+
+// Whether all that's happened since `before` is that more pieces have been added and searched.
+spec fn Search.extends(self, before: Search) -> Bool {
+  @keeps_homes(before)
+    and before.pieces.size <= @pieces.size
+    and every i, piece in before.pieces { identical(@pieces[i], piece) }
+}
+
+// Whether all that's happened since `before` is that sequences have found homes in the newest
+// piece.
+spec fn Search.follows(self, before: Search) -> Bool {
+  @keeps_homes(before)
+    and @pieces.size == before.pieces.size
+    and @pieces.size > 0
+    and (every i in 0..@pieces.size - 1 { identical(@pieces[i], before.pieces[i]) })
+    and identical(@newest(), Piece { ..before.newest(), phase: @newest().phase })
+    and tightens(before.newest().phase, @newest().phase)
+    and (@newest().phase == before.newest().phase or any i in 0..@homes.size {
+      before.is_waiting(i) and before.alignments[i] == @newest().phase.modulus
+    })
+}
+
+spec fn tightens(before: Phase, after: Phase) -> Bool {
+  after.implies(before, 0) and (after == before or after.modulus > before.modulus)
+}
+
+proof fn tightens_through(first: Phase, second: Phase, third: Phase) {
+  require tightens(first, second), tightens(second, third)
+  claim tightens(first, third)
+
+  implies_through(third, second, 0, first, 0)
+}
+
+proof fn follows_through(first: Search, second: Search, third: Search) {
+  require second.follows(first), third.follows(second)
+  claim third.follows(first)
+
+  tightens_through(first.newest().phase, second.newest().phase, third.newest().phase)
+}
+
+proof fn skips_between(
+  trie: Trie,
+  waiting: Map<Node, List<Seeker>>,
+  text: [Int],
+  node: Int,
+  link: Int,
+) {
+  require trie.is_valid()
+    and 0 <= node < trie.size()
+    and has_suffix(text, trie.word(node))
+    and skips_none(trie, waiting, trie.word(node), link)
+  claim link <= node and has_suffix(text, trie.word(link))
+  claim every other in link + 1..=node {
+    if waiting.has(other) { not has_suffix(text, trie.word(other)) }
+  }
+
+  suffix_comes_first(trie, node, link)
+  suffix_of_suffix(text, trie.word(node), trie.word(link))
+  prove every other in link + 1..=node {
+    if has_suffix(text, trie.word(other)) { not waiting.has(other) }
+  } by {
+    suffixes_nest(trie, text, other, node)
+  }
+}
+
+proof fn skips_through(
+  trie: Trie,
+  waiting: Map<Node, List<Seeker>>,
+  text: [Int],
+  node: Int,
+  link: Int,
+) {
+  require trie.is_valid(),
+    skips_none(trie, waiting, text, node),
+    skips_none(trie, waiting, trie.word(node), link)
+  claim skips_none(trie, waiting, text, link)
+
+  skips_between(trie, waiting, text, node, link)
+}
+
+proof fn fallback_skips_none(trie: Trie, waiting: Map<Node, List<Seeker>>, node: Int) {
+  require trie.is_valid(), 0 <= node < trie.size()
+  claim skips_none(trie, waiting, trie.word(node), node)
+  claim node == root or trie.fallbacks[node] < node
+  claim if not waiting.has(node) {
+    skips_none(trie, waiting, trie.word(node), trie.fallbacks[node])
+  }
+
+  node_is_its_deepest(trie, node)
+  if node != root { fallback_is_next(trie, trie.word(node), node) }
+}
+
+proof fn fallbacks_are_links(trie: Trie, waiting: Map<Node, List<Seeker>>, links: [Int]) {
+  require trie.is_valid() and links.size == trie.size() and every node, link in links {
+    link == if waiting.has(node) { node } else { trie.fallbacks[node] }
+  }
+
+  claim are_links(trie, waiting, links)
+
+  prove every node, link in links {
+    link <= node
+      and (link == node) == (node == root or waiting.has(node))
+      and skips_none(trie, waiting, trie.word(node), link)
+  } by {
+    fallback_skips_none(trie, waiting, node)
+  }
+}
+
+proof fn link_is_shortened(trie: Trie, waiting: Map<Node, List<Seeker>>, links: [Int], node: Int) {
+  require trie.is_valid()
+    and are_links(trie, waiting, links)
+    and 0 <= node < links.size
+    and links[node] != node
+  claim skips_none(trie, waiting, trie.word(node), links[links[node]])
+  claim are_links(trie, waiting, links.with_item_at(node, links[links[node]]))
+
+  unfold are_links(trie, waiting, links)
+  skips_through(trie, waiting, trie.word(node), links[node], links[links[node]])
+}
+
+proof fn link_is_passed(
+  trie: Trie,
+  before: Map<Node, List<Seeker>>,
+  links: [Int],
+  node: Int,
+  waiting: Map<Node, List<Seeker>>,
+) {
+  require trie.is_valid()
+    and are_links(trie, before, links)
+    and root < node < links.size
+    and every other in 0..links.size { waiting.has(other) == (other != node and before.has(other)) }
+  claim are_links(trie, waiting, links.with_item_at(node, trie.fallbacks[node]))
+
+  unfold are_links(trie, before, links)
+  fallback_skips_none(trie, waiting, node)
+}
+
+// Whether just the first `count` seekers have been offered a home, and each took it that had to.
+spec fn was_offered(
+  home: Home,
+  seekers: [Seeker],
+  count: Int,
+  first: Phase,
+  phase: Phase,
+  before: [Home?],
+  homes: [Home?],
+) -> Bool {
+  0 <= count <= seekers.size
+    and homes.size == before.size
+    and tightens(first, phase)
+    and (phase == first or any seeker in seekers { seeker.phase.modulus == phase.modulus })
+    and (every i in 0..homes.size {
+      homes[i] == before[i]
+        or (homes[i] == home and any k in 0..count {
+          seekers[k].sequence == i and phase.implies(seekers[k].phase, home.offset)
+        })
+    })
+    and every k in 0..count {
+      if first.implies(seekers[k].phase, home.offset) {
+        seekers[k].sequence < homes.size and homes[seekers[k].sequence] is not none
+      }
+    }
+}
+
+// Whether these are just the seekers that still have no home.
+spec fn are_left(left: [Seeker], seekers: [Seeker], homes: [Home?]) -> Bool {
+  left.all_distinct(seeker => seeker.sequence)
+    and (every seeker in left {
+      seekers.has(seeker) and seeker.sequence < homes.size and homes[seeker.sequence] is none
+    })
+    and every seeker in seekers {
+      seeker.sequence < homes.size and (homes[seeker.sequence] is not none or left.has(seeker))
+    }
+}
+
+proof fn homes_stay_right(before: Search, after: Search, trie: Trie, node: Node, home: Home) {
+  require before.is_valid(trie)
+    and before.waiting.has(node)
+    and home.piece == before.pieces.size - 1
+    and occurs_at(before.newest().text, trie.word(node), home.offset)
+    and after.alignments == before.alignments
+    and after.pieces.size == before.pieces.size
+    and identical(after.pieces, before.pieces.with_item_at(home.piece, Piece {
+      ..before.newest(),
+      phase: after.newest().phase,
+    }))
+    and was_offered(
+      home,
+      before.waiting[node],
+      before.waiting[node].size,
+      before.newest().phase,
+      after.newest().phase,
+      before.homes,
+      after.homes,
+    )
+  claim after.has_right_homes(trie)
+
+  prove every i, now in after.homes {
+    if now is some(found) {
+      found.suits(after.pieces, trie.sequence(i), after.alignments[i])
+    }
+  } by {
+    if now is some(found) {
+      implies_through(
+        after.newest().phase,
+        before.newest().phase,
+        0,
+        Phase.multiples_of(after.alignments[i]),
+        found.offset,
+      )
+    }
+  }
+}
+
+proof fn lists_stay_right(
+  before: Search,
+  after: Search,
+  trie: Trie,
+  node: Node,
+  home: Home,
+  left: [Seeker],
+) {
+  require before.is_valid(trie)
+    and before.waiting.has(node)
+    and after.pieces.size > 0
+    and was_offered(
+      home,
+      before.waiting[node],
+      before.waiting[node].size,
+      before.newest().phase,
+      after.newest().phase,
+      before.homes,
+      after.homes,
+    )
+    and are_left(left, before.waiting[node], after.homes)
+    and (if left.size == 0 {
+      not after.waiting.has(node)
+    } else {
+      after.waiting.has(node) and after.waiting[node] == left
+    })
+    and every other: Node {
+      other == node or after.waiting.get(other) == before.waiting.get(other)
+    }
+
+  claim lists_waiting(
+    after.waiting, trie.ends, before.alignments, before.originals, after.homes, after.homes.size,
+  )
+}
+
+proof fn piece_settles(before: Search, start: Search, after: Search, trie: Trie, sequence: Int) {
+  require trie.is_valid()
+    and before.is_settled(trie)
+    and before.is_waiting(sequence)
+    and start.pieces.size > 0
+    and identical(start, Search { ..before, pieces: start.pieces })
+    and identical(start.pieces, before.pieces + [start.newest()])
+    and start.newest().text == trie.sequence(sequence)
+    and start.newest().length == trie.sequence(sequence).size
+    and start.newest().end == trie.ends[sequence]
+    and start.newest().phase == Phase.multiples_of(before.alignments[sequence])
+    and after.is_valid(trie)
+    and after.follows(start)
+    and after.has_searched(trie, start.newest().phase, start.newest().length)
+  claim after.is_settled(trie) and after.extends(before) and after.homes[sequence] is not none
+
+  occurs_in_itself(trie.sequence(sequence))
+  prove are_pieces(after.pieces, trie)
+}
+
+spec fn has_aligned_copy(ends: [Int], alignments: [Int], i: Int) -> Bool {
+  0 <= i < ends.size
+    and alignments.size == ends.size
+    and any j in 0..ends.size { ends[j] == ends[i] and alignments[j] > 1 }
+}
+
+spec fn Search.has_had_turn(self, trie: Trie, i: Int) -> Bool {
+  not @is_waiting(i) or (@alignments[i] == 1 and has_aligned_copy(trie.ends, @alignments, i))
+}
+
+// An unaligned sequence shares its list just if it has an aligned copy.
+proof fn waits_with_copy(search: Search, trie: Trie, i: Int) {
+  require search.is_settled(trie), search.is_waiting(i)
+  claim search.waiting.has(trie.ends[i])
+  claim if search.alignments[i] == 1 and search.waiting[trie.ends[i]].size > 1 {
+    has_aligned_copy(trie.ends, search.alignments, i)
+  }
+
+  spec seekers = search.waiting[trie.ends[i]]
+  if seekers.size > 1 {
+    prove seekers[0].sequence != seekers[1].sequence
+    prove search.alignments[seekers[0].sequence] != search.alignments[seekers[1].sequence]
+  }
+}
+
+// Once every aligned sequence has a home, so has each unaligned copy of one.
+proof fn copy_houses_it(search: Search, trie: Trie, i: Int) {
+  require search.is_settled(trie), every j in 0..search.homes.size { search.has_had_turn(trie, j) }
+  claim not search.is_waiting(i)
+
+  if search.is_waiting(i) {
+    prove search.has_had_turn(trie, i)
+    prove every j in 0..trie.ends.size {
+      trie.ends[j] != trie.ends[i] or search.alignments[j] == 1
+    } by {
+      prove search.has_had_turn(trie, search.originals[j])
+      if search.homes[search.originals[j]] is some(home) {
+        prove contains(search.pieces[home.piece].text, trie.sequence(j))
+      }
+    }
+  }
+}
