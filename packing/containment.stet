@@ -4,17 +4,25 @@ part proofs/containment
 
 import ./phase { Modulus, Phase, can_tighten, implies_through }
 import ./text {
-  contains, has_suffix, occurs_at, occurs_in_itself, suffix_of_prefix, suffix_of_suffix,
+  contains, contains_through, equal_if_as_long, has_suffix, occurs_at, occurs_in_itself,
+  suffix_of_prefix, suffix_of_suffix,
 }
 import ./strategy { Strategy }
 import ./trie {
   Node, Symbol, Trie, fallback_is_next, node_is_its_deepest, root, step_follows_text,
-  suffix_comes_first, suffixes_nest,
+  suffix_comes_first, suffixes_nest, words_differ,
 }
 
 // A run of items that has to be in the array. `end` is the deepest node that it ends with, and
-// `phase` says where it may start so that all the sequences that it houses are aligned.
-pub data Piece { length: Size, end: Node, phase: Phase, text: ProofOnly<List<Symbol>> }
+// `phase` says where it may start so that all the sequences that it houses are aligned. Proofs also
+// know its symbols, and the sequence that it was made for, unless it's the existing array.
+pub data Piece {
+  length: Size,
+  end: Node,
+  phase: Phase,
+  text: ProofOnly<List<Symbol>>,
+  sequence: ProofOnly<Size>,
+}
 
 // Where a sequence is, from the start of a piece.
 pub data Home { piece: Size, offset: Size }
@@ -57,7 +65,13 @@ pub fn Search.new(trie: Trie, existing: [Symbol], alignments: [Modulus]) -> Sear
 
   var search = Search.empty(trie, alignments)
   phase = Phase.at_zero(alignments)
-  search.pieces.push(Piece { length: existing.size, end: root, phase, text: proof_only(existing) })
+  search.pieces.push(Piece {
+    length: existing.size,
+    end: root,
+    phase,
+    text: proof_only(existing),
+    sequence: proof_only(0),
+  })
 
   spec start = search
   var node = root
@@ -169,19 +183,15 @@ pub fn nest(take search: Search, trie: Trie, alignments: [Modulus], strategy: St
   claim terminates
   claim result.houses_all(trie, alignments) and are_pieces(result.pieces, trie)
   claim result.pieces[existing_piece].text == existing
+  claim result.has_no_spare_piece(trie, existing, alignments, strategy)
 
-  // Whatever contains a sequence is longer, so it has had its turn by the time that one does.
-  var turns = copy search.seekers
-  turns.sort_by_int(i => -trie.paths[i].size)
-
-  // If the stricter sequences all have their homes first, none is left to shift a looser piece.
-  if strategy is not :eager { turns.sort_by_int(i => -alignments[i]) }
-
+  turns = order_turns(search.seekers, trie, alignments, strategy)
   spec start = search
   prove are_seekers(turns, start.originals, alignments.size)
   for turn, i in turns {
     invariant search.is_settled(trie) and search.extends(start)
     invariant every k in 0..turn { search.has_had_turn(trie, turns[k]) }
+    invariant search.has_no_spare_piece(trie, strategy)
 
     if search.homes[i] is not none { continue }
 
@@ -190,7 +200,14 @@ pub fn nest(take search: Search, trie: Trie, alignments: [Modulus], strategy: St
     proof waits_with_copy(search, trie, i)
     if alignments[i] == 1 and search.waiting[trie.ends[i]].size > 1 { continue }
 
+    proof {
+      turn_has_come(search, trie, turns, turn, strategy)
+      is_needed(search, trie, i)
+    }
+
+    spec before = search
     search.add_piece(trie, i, Phase.multiples_of(alignments[i]))
+    proof no_piece_is_spare(before, search, trie, i, strategy)
   }
 
   prove every original in search.originals { search.homes[original] is not none } by {
@@ -205,6 +222,28 @@ pub fn nest(take search: Search, trie: Trie, alignments: [Modulus], strategy: St
   Nesting { pieces: search.pieces, homes }
 }
 
+fn order_turns(
+  seekers: [Size],
+  trie: Trie,
+  alignments: [Modulus],
+  strategy: Strategy,
+) -> List<Size> {
+  proved require trie.has_paths()
+    and alignments.size == trie.ends.size
+    and every i in seekers { i < alignments.size }
+  claim never panics
+  claim terminates
+  claim is_permutation(result, seekers) and are_in_turn(result, trie, alignments, strategy)
+
+  // Whatever contains a sequence is longer, so it has had its turn by the time that one does.
+  var turns = copy seekers
+  turns.sort_by_int(i => -trie.paths[i].size)
+
+  // If the stricter sequences all have their homes first, none is left to shift a looser piece.
+  if strategy is not :eager { turns.sort_by_int(i => -alignments[i]) }
+  turns
+}
+
 // Adds a sequence as a piece, and houses every waiting sequence that it contains and can align.
 fn Search.add_piece(edit self, trie: Trie, sequence: Size, phase: Phase) {
   proved require trie.is_valid()
@@ -214,12 +253,19 @@ fn Search.add_piece(edit self, trie: Trie, sequence: Size, phase: Phase) {
     and phase == Phase.multiples_of(@alignments[sequence])
   claim never panics
   claim terminates
-  claim @is_settled(trie) and @extends(old self) and @homes[sequence] is not none
+  claim @is_settled(trie) and @extends(old self) and @has_new_piece(old self, trie, sequence)
 
   path = trie.paths[sequence]
   spec text = trie.sequence(sequence)
   spec before = self
-  @pieces.push(Piece { length: path.size, end: trie.ends[sequence], phase, text: proof_only(text) })
+  @pieces.push(Piece {
+    length: path.size,
+    end: trie.ends[sequence],
+    phase,
+    text: proof_only(text),
+    sequence: proof_only(sequence),
+  })
+
   spec start = self
 
   // Most of the time goes on cache misses, and reading all the links first lets them overlap.
@@ -418,6 +464,47 @@ pub spec fn Home.suits(self, pieces: [Piece], symbols: [Int], alignment: Modulus
 pub spec fn Nesting.houses_all(self, trie: Trie, alignments: [Modulus]) -> Bool {
   @homes.size == alignments.size
     and every i, home in @homes { home.suits(@pieces, trie.sequence(i), alignments[i]) }
+}
+
+// Whether a sequence is unaligned, and is in the existing array or in another sequence. Of several
+// equal ones that are all unaligned, the first isn't spare.
+pub spec fn is_spare(trie: Trie, existing: [Int], alignments: [Modulus], i: Int) -> Bool {
+  opaque
+
+  sequence = trie.sequence(i)
+  alignments.get(i) == 1
+    and (contains(existing, sequence) or any j, alignment in alignments {
+      contains(trie.sequence(j), sequence)
+        and (trie.sequence(j).size > sequence.size or alignment > 1 or j < i)
+    })
+}
+
+// Whether a piece is a sequence that isn't spare, and is only shifted if the strategy allows that.
+pub spec fn Piece.is_needed(
+  self,
+  trie: Trie,
+  existing: [Int],
+  alignments: [Modulus],
+  strategy: Strategy,
+) -> Bool {
+  @sequence < alignments.size
+    and @text == trie.sequence(@sequence)
+    and not is_spare(trie, existing, alignments, @sequence)
+    and alignments.has(@phase.modulus)
+    and (strategy is :eager or @phase == Phase.multiples_of(alignments[@sequence]))
+}
+
+pub spec fn Nesting.has_no_spare_piece(
+  self,
+  trie: Trie,
+  existing: [Int],
+  alignments: [Modulus],
+  strategy: Strategy,
+) -> Bool {
+  every at in 1..@pieces.size {
+    @pieces[at].is_needed(trie, existing, alignments, strategy)
+      and @homes.get(@pieces[at].sequence) == Home { piece: at, offset: 0 }
+  }
 }
 
 pub spec fn Search.existing(self) -> [Int] {

@@ -85,3 +85,18 @@ pub proof fn suffix_of_prefix(text: [Int], end: Int, part: [Int]) {
   unfold occurs_at(text[..end], part, end - part.size)
   unfold occurs_at(text, part, end - part.size)
 }
+
+pub proof fn contains_through(text: [Int], middle: [Int], part: [Int]) {
+  require contains(text, middle), contains(middle, part)
+  claim contains(text, part)
+
+  prove every middle_at in 0..=text.size {
+    every at in 0..=middle.size {
+      if occurs_at(text, middle, middle_at) and occurs_at(middle, part, at) {
+        occurs_at(text, part, middle_at + at)
+      }
+    }
+  } by {
+    occurs_through(text, middle, middle_at, part, at)
+  }
+}

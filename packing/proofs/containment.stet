@@ -171,6 +171,9 @@ spec fn Search.follows(self, before: Search) -> Bool {
     and (every i in 0..@pieces.size - 1 { identical(@pieces[i], before.pieces[i]) })
     and identical(@newest(), Piece { ..before.newest(), phase: @newest().phase })
     and tightens(before.newest().phase, @newest().phase)
+    and (every i, home in @homes {
+      if home is some(found) and before.homes[i] is none { found.piece == @pieces.size - 1 }
+    })
     and (@newest().phase == before.newest().phase or any i in 0..@homes.size {
       before.is_waiting(i) and before.alignments[i] == @newest().phase.modulus
     })
@@ -403,6 +406,22 @@ proof fn lists_stay_right(
   )
 }
 
+// Whether there's one more piece, which is this sequence and its home.
+spec fn Search.has_new_piece(self, before: Search, trie: Trie, sequence: Int) -> Bool {
+  @pieces.size == before.pieces.size + 1
+    and before.is_waiting(sequence)
+    and sequence < @homes.size
+    and @newest().sequence == sequence
+    and @newest().text == trie.sequence(sequence)
+    and @homes[sequence] == Home { piece: before.pieces.size, offset: 0 }
+    and (@newest().phase == Phase.multiples_of(before.alignments[sequence])
+      or any i in 0..@homes.size {
+        before.is_waiting(i)
+          and before.alignments[i] == @newest().phase.modulus
+          and before.alignments[i] > before.alignments[sequence]
+      })
+}
+
 proof fn piece_settles(before: Search, start: Search, after: Search, trie: Trie, sequence: Int) {
   require trie.is_valid()
     and before.is_settled(trie)
@@ -412,12 +431,15 @@ proof fn piece_settles(before: Search, start: Search, after: Search, trie: Trie,
     and identical(start.pieces, before.pieces + [start.newest()])
     and start.newest().text == trie.sequence(sequence)
     and start.newest().length == trie.sequence(sequence).size
+    and start.newest().sequence == sequence
     and start.newest().end == trie.ends[sequence]
     and start.newest().phase == Phase.multiples_of(before.alignments[sequence])
     and after.is_valid(trie)
     and after.follows(start)
     and after.has_searched(trie, start.newest().phase, start.newest().length)
-  claim after.is_settled(trie) and after.extends(before) and after.homes[sequence] is not none
+  claim after.is_settled(trie)
+    and after.extends(before)
+    and after.has_new_piece(before, trie, sequence)
 
   occurs_in_itself(trie.sequence(sequence))
   prove are_pieces(after.pieces, trie)
@@ -464,4 +486,124 @@ proof fn copy_houses_it(search: Search, trie: Trie, i: Int) {
       }
     }
   }
+}
+
+spec fn Search.has_no_spare_piece(self, trie: Trie, strategy: Strategy) -> Bool {
+  every at in 1..@pieces.size {
+    piece = @pieces[at]
+    piece.is_needed(trie, @existing(), @alignments, strategy)
+      and piece.sequence < @homes.size
+      and @originals.get(piece.sequence) == piece.sequence
+      and @homes[piece.sequence] == Home { piece: at, offset: 0 }
+  }
+}
+
+// Whether one sequence has to have its turn before another does.
+spec fn goes_first(
+  trie: Trie,
+  alignments: [Int],
+  strategy: Strategy,
+  first: Int,
+  second: Int,
+) -> Bool {
+  0 <= first < alignments.size
+    and 0 <= second < alignments.size
+    and ((alignments[second] == 1 and trie.sequence(first).size > trie.sequence(second).size)
+      or (strategy is not :eager and alignments[first] > alignments[second]))
+}
+
+spec fn are_in_turn(turns: [Int], trie: Trie, alignments: [Int], strategy: Strategy) -> Bool {
+  every later in 0..turns.size {
+    every turn in 0..later {
+      not goes_first(trie, alignments, strategy, turns[later], turns[turn])
+    }
+  }
+}
+
+proof fn turn_has_come(search: Search, trie: Trie, turns: [Int], turn: Int, strategy: Strategy) {
+  require search.is_settled(trie)
+    and 0 <= turn < turns.size
+    and are_seekers(turns, search.originals, search.originals.size)
+    and are_in_turn(turns, trie, search.alignments, strategy)
+    and every k in 0..turn { search.has_had_turn(trie, turns[k]) }
+  claim every j in 0..search.homes.size {
+    if goes_first(trie, search.alignments, strategy, j, turns[turn]) {
+      search.has_had_turn(trie, j)
+    }
+  }
+}
+
+// Whatever contains a waiting, unaligned sequence has no home either.
+proof fn container_is_waiting(search: Search, trie: Trie, i: Int, j: Int) {
+  require search.is_settled(trie)
+    and search.is_waiting(i)
+    and search.alignments[i] == 1
+    and 0 <= j < search.homes.size
+    and contains(trie.sequence(j), trie.sequence(i))
+  claim search.is_waiting(search.originals[j])
+
+  if search.homes[search.originals[j]] is some(home) {
+    prove contains(search.pieces[home.piece].text, trie.sequence(j))
+    contains_through(search.pieces[home.piece].text, trie.sequence(j), trie.sequence(i))
+  }
+}
+
+// A sequence that's still waiting when its turn comes, alone if it's unaligned, isn't spare.
+proof fn is_needed(search: Search, trie: Trie, i: Int) {
+  require trie.is_valid()
+    and search.is_settled(trie)
+    and search.is_waiting(i)
+    and (search.alignments[i] > 1
+      or (search.waiting.has(trie.ends[i])
+        and search.waiting[trie.ends[i]].size <= 1
+        and every j in 0..search.homes.size {
+          if trie.sequence(j).size > trie.sequence(i).size { search.has_had_turn(trie, j) }
+        }))
+
+  claim not is_spare(trie, search.existing(), search.alignments, i)
+
+  spec sequence = trie.sequence(i)
+  unfold is_spare(trie, search.existing(), search.alignments, i)
+  if search.alignments[i] == 1 {
+    prove every j in 0..search.homes.size {
+      if contains(trie.sequence(j), sequence) and trie.sequence(j).size > sequence.size {
+        search.alignments[j] == 1
+      }
+    } by {
+      container_is_waiting(search, trie, i, j)
+      prove search.has_had_turn(trie, search.originals[j])
+    }
+
+    prove every j in 0..search.homes.size {
+      if contains(trie.sequence(j), sequence) { search.originals[j] == i }
+    } by {
+      container_is_waiting(search, trie, i, j)
+      if trie.sequence(j).size > sequence.size {
+        prove search.has_had_turn(trie, search.originals[j])
+        prove false
+      }
+
+      prove occurs_at(trie.sequence(j), sequence, 0)
+      equal_if_as_long(trie.sequence(j), sequence, 0)
+      if trie.ends[j] != trie.ends[i] {
+        words_differ(trie, min(trie.ends[i], trie.ends[j]), max(trie.ends[i], trie.ends[j]))
+      }
+    }
+  }
+}
+
+proof fn no_piece_is_spare(before: Search, after: Search, trie: Trie, i: Int, strategy: Strategy) {
+  require before.pieces.size > 0
+    and before.has_no_spare_piece(trie, strategy)
+    and after.extends(before)
+    and after.has_new_piece(before, trie, i)
+    and not is_spare(trie, before.existing(), before.alignments, i)
+    and every j in 0..before.homes.size {
+      if goes_first(trie, before.alignments, strategy, j, i) { before.has_had_turn(trie, j) }
+    }
+
+  claim after.has_no_spare_piece(trie, strategy)
+
+  prove after.existing() == before.existing()
+  prove after.newest().is_needed(trie, after.existing(), after.alignments, strategy)
 }

@@ -213,7 +213,7 @@ proof fn nodes_are_in_order(trie: Trie, node: Int, later: Int) {
   unfold is_tree(trie.words, trie.parents, trie.labels, trie.depths)
 }
 
-proof fn words_differ(trie: Trie, node: Int, later: Int) {
+pub proof fn words_differ(trie: Trie, node: Int, later: Int) {
   require trie.is_tree(), 0 <= node < later < trie.size()
   decreases later
   claim trie.words[node] != trie.words[later]
