@@ -453,6 +453,10 @@ pub spec fn are_pieces(pieces: [Piece], trie: Trie) -> Bool {
   }
 }
 
+pub spec fn are_unshifted(pieces: [Piece]) -> Bool {
+  every piece in pieces { piece.phase.remainder == 0 }
+}
+
 // Whether a home has these symbols, and aligns them wherever its piece may start.
 pub spec fn Home.suits(self, pieces: [Piece], symbols: [Int], alignment: Modulus) -> Bool {
   @piece < pieces.size

@@ -1,6 +1,6 @@
 // Decides where each new sequence goes.
 
-import ./containment { Nesting, Search, nest }
+import ./containment { Nesting, Search, are_pieces, are_unshifted, nest }
 import ./joining
 import ./layout { lay_out }
 import ./phase { Modulus }
@@ -42,6 +42,12 @@ pub fn plan(
 }
 
 fn arrange(trie: Trie, nesting: Nesting, strategy: Strategy, max_size: Size) -> Plan? {
+  proved require trie.is_valid() and are_pieces(nesting.pieces, trie)
+  proved require strategy is :eager or are_unshifted(nesting.pieces)
+
+  // No memory could hold such pieces, but ruling them out shows that no chain's length overflows.
+  if nesting.pieces.sum(piece => i128(piece.length)) > 1 << 56 { return none }
+
   joined = joining.join(trie, nesting.pieces, strategy)
   layout = try lay_out(joined.chains, strategy, max_size)
 

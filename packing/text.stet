@@ -100,3 +100,18 @@ pub proof fn contains_through(text: [Int], middle: [Int], part: [Int]) {
     occurs_through(text, middle, middle_at, part, at)
   }
 }
+
+// Two texts that overlap are both in the text that joins them.
+pub proof fn overlap_joins(left: [Int], right: [Int], shared: [Int]) {
+  require has_suffix(left, shared), occurs_at(right, shared, 0)
+  claim occurs_at(left + right[shared.size..], left, 0)
+  claim occurs_at(left + right[shared.size..], right, left.size - shared.size)
+
+  spec joined = left + right[shared.size..]
+  spec start = left.size - shared.size
+  unfold occurs_at(left, shared, start)
+  unfold occurs_at(right, shared, 0)
+  prove every k in 0..right.size { joined[start + k] == right[k] } by {
+    if k < shared.size { prove left[start + k] == shared[k] }
+  }
+}

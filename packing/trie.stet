@@ -5,7 +5,8 @@
 part proofs/trie
 
 import ./text {
-  equal_if_as_long, has_suffix, occurs_in_itself, occurs_inside, suffix_grows, suffix_of_suffix,
+  equal_if_as_long, has_suffix, occurs_at, occurs_in_itself, occurs_inside, suffix_grows,
+  suffix_of_suffix,
 }
 
 // An item, as a number from 0 up. Equal items have equal symbols.

@@ -456,3 +456,11 @@ pub proof fn step_follows_text(trie: Trie, text: [Int], from: Int, symbol: Int, 
     }
   }
 }
+
+pub proof fn parent_is_prefix(trie: Trie, node: Int) {
+  require trie.is_valid(), 0 < node < trie.size()
+  claim trie.parents[node] < node and trie.depths[trie.parents[node]] == trie.depths[node] - 1
+  claim occurs_at(trie.word(node), trie.word(trie.parents[node]), 0)
+
+  node_has_parent(trie, node)
+}

@@ -1,0 +1,598 @@
+// Why pieces are only joined where they agree and can be aligned, and why none is left out.
+
+part of joining
+
+// A piece's chain, by the number of its head, and the piece's offset in it.
+spec data Spot { head: Int, offset: Int }
+
+spec data Height { value: Int } where value >= 0
+
+spec fn is_order(order: [Int], pieces: [Piece]) -> Bool {
+  order.size == pieces.size
+    and order.size > 0
+    and order[0] == existing_piece
+    and (every k in 1..order.size { 0 < order[k] < pieces.size })
+    and (every piece in 1..pieces.size {
+      any k in 1..order.size { order[k] == piece }
+    })
+    and every later in 1..order.size {
+      every k in 1..later {
+        order[k] != order[later] and pieces[order[k]].length >= pieces[order[later]].length
+      }
+    }
+}
+
+// Whether these are just the pieces that are longer than the overlap, each once.
+spec fn are_active(active: [Int], pieces: [Piece], overlap: Int) -> Bool {
+  active.all_distinct(piece => piece)
+    and (every piece in active { 0 < piece < pieces.size and pieces[piece].length > overlap })
+    and every piece in 1..pieces.size {
+      if pieces[piece].length > overlap { active.has(piece) }
+    }
+}
+
+spec fn end_of(pieces: [Piece], spots: [Spot], piece: Int) -> Int {
+  if 0 <= piece < min(pieces.size, spots.size) {
+    spots[piece].offset + pieces[piece].length
+  } else {
+    0
+  }
+}
+
+// Whether the links lead from each head through all of its chain's pieces, in the order that they
+// end in, and the head and the tail know each other.
+spec fn are_in_order(pieces: [Piece], members: [Member], spots: [Spot]) -> Bool {
+  opaque
+
+  members.size == pieces.size
+    and spots.size == pieces.size
+    and (every piece, spot in spots {
+      0 <= spot.head < pieces.size
+        and spot.offset >= 0
+        and members[spot.head].chain is some(chain)
+        and end_of(pieces, spots, piece) <= chain.length
+        and (piece == spot.head or end_of(pieces, spots, piece) > end_of(pieces, spots, spot.head))
+        and if members[piece].next is none {
+          members[piece].other_end == spot.head
+            and members[spot.head].other_end == piece
+            and end_of(pieces, spots, piece) == chain.length
+        }
+    })
+    and (every head, member in members {
+      if member.chain is not none {
+        spots[head] == Spot { head, offset: 0 }
+          and member.other_end < pieces.size
+          and spots[member.other_end].head == head
+          and members[member.other_end].next is none
+      }
+    })
+    and every piece, member in members {
+      if member.next is some(link) {
+        link.piece < pieces.size
+          and link.overlap < pieces[link.piece].length
+          and spots[link.piece]
+            == Spot { head: spots[piece].head, offset: end_of(pieces, spots, piece) - link.overlap }
+          and every other, spot in spots {
+            if spot.head == spots[piece].head
+                and end_of(pieces, spots, other) > end_of(pieces, spots, piece) {
+              other == link.piece
+                or end_of(pieces, spots, other) > end_of(pieces, spots, link.piece)
+            }
+          }
+      }
+    }
+}
+
+// Whether each chain has its pieces' symbols, and a phase that suits them all.
+spec fn have_texts(pieces: [Piece], strategy: Strategy, members: [Member], spots: [Spot]) -> Bool {
+  opaque
+
+  members.size == pieces.size
+    and spots.size == pieces.size
+    and pieces.size > 0
+    and members[existing_piece].chain is not none
+    and (every i, piece in pieces {
+      piece.length == piece.text.size
+        and not can_tighten(pieces[existing_piece].phase.modulus, piece.phase.modulus)
+        and (piece.phase.remainder == 0 or (strategy is :eager and i != existing_piece))
+    })
+    and (every piece, spot in spots {
+      0 <= spot.head < pieces.size
+        and members[spot.head].chain is some(chain)
+        and chain.holds(pieces[piece], spot.offset)
+    })
+    and every head, member in members {
+      if member.chain is some(chain) {
+        chain.length == chain.text.size
+          and (head == existing_piece
+            or (chain.length > 0 and has_modulus(pieces, chain.phase.modulus)))
+          and (chain.phase == pieces[head].phase or (strategy is :eager and head != existing_piece))
+      }
+    }
+}
+
+spec fn are_chained(pieces: [Piece], strategy: Strategy, members: [Member], spots: [Spot]) -> Bool {
+  pieces.size > 0
+    and members.size == pieces.size
+    and spots.size == pieces.size
+    and are_in_order(pieces, members, spots)
+    and have_texts(pieces, strategy, members, spots)
+}
+
+spec fn Member.length(self) -> Int {
+  if @chain is some(chain) { chain.length } else { 0 }
+}
+
+spec fn total_length(members: [Member]) -> Int { members.sum(member => member.length()) }
+
+spec fn Joiner.is_valid(self, trie: Trie, pieces: [Piece]) -> Bool {
+  trie.is_valid()
+    and are_chained(pieces, @strategy, @members, @spots)
+    and @first_heads.size == trie.size()
+    and total_length(@members) <= pieces.sum(piece => piece.length) <= 1 << 56
+    and @members[no_head].next_head == no_head
+    and every i, member in @members {
+      member.suffix < trie.size()
+        and has_suffix(pieces[i].text, trie.word(member.suffix))
+        and member.prefix < trie.size()
+        and (i == existing_piece or occurs_at(pieces[i].text, trie.word(member.prefix), 0))
+    }
+}
+
+spec fn Joiner.prefix_depth(self, trie: Trie, piece: Int) -> Int {
+  if 0 <= piece < @members.size { trie.word(@members[piece].prefix).size } else { 0 }
+}
+
+// Whether every head has been offered for this overlap, and nothing has for a shorter one.
+spec fn Joiner.has_offered(self, trie: Trie, pieces: [Piece], overlap: Int) -> Bool {
+  @members.size == pieces.size
+    and (every node, head in @first_heads {
+      if trie.word(node).size < overlap { head == no_head }
+    })
+    and every i in 1..pieces.size {
+      depth = min(overlap, pieces[i].length)
+      @prefix_depth(trie, i) == depth
+        or (@prefix_depth(trie, i) > depth and @members[i].chain is none)
+    }
+}
+
+// Whether a piece belongs in a node's list, or else is the end of one.
+spec fn is_listed(members: [Member], pieces: [Piece], node: Int, overlap: Int, piece: Int) -> Bool {
+  0 <= piece < members.size
+    and members.size == pieces.size
+    and (piece == no_head or (members[piece].prefix == node and pieces[piece].length > overlap))
+}
+
+// Whether `second` comes after `first` in a node's list, unless that has ended.
+spec fn is_cursor(
+  members: [Member],
+  pieces: [Piece],
+  node: Int,
+  overlap: Int,
+  cursor: Cursor,
+) -> Bool {
+  is_listed(members, pieces, node, overlap, cursor.first)
+    and is_listed(members, pieces, node, overlap, cursor.second)
+    and ((cursor.first == no_head and cursor.second == no_head)
+      or (cursor.first != no_head
+        and members[cursor.second].height.value < members[cursor.first].height.value))
+}
+
+// Whether the lists for this overlap only have pieces that start with their nodes, and have no
+// rings.
+spec fn Joiner.has_lists(self, trie: Trie, pieces: [Piece], overlap: Int) -> Bool {
+  @members.size == pieces.size
+    and pieces.size > 0
+    and @members[no_head].next_head == no_head
+    and (every node, head in @first_heads {
+      (trie.word(node).size >= overlap or head == no_head)
+        and if trie.word(node).size == overlap { is_listed(@members, pieces, node, overlap, head) }
+    })
+    and every i in 1..pieces.size {
+      if @prefix_depth(trie, i) == overlap and pieces[i].length > overlap {
+        next = @members[i].next_head
+        is_listed(@members, pieces, @members[i].prefix, overlap, next)
+          and @members[next].height.value < @members[i].height.value
+      }
+    }
+}
+
+spec fn Joiner.has_cursors(self, trie: Trie, pieces: [Piece], overlap: Int) -> Bool {
+  every key, cursor in @cursors {
+    trie.word(key.0).size == overlap and is_cursor(@members, pieces, key.0, overlap, cursor)
+  }
+}
+
+spec fn keeps_chains(after: [Member], before: [Member]) -> Bool {
+  after.size == before.size and every i, member in after {
+    identical(member.chain, before[i].chain)
+      and member.next == before[i].next
+      and member.other_end == before[i].other_end
+  }
+}
+
+spec fn keeps_lists(after: [Member], before: [Member]) -> Bool {
+  after.size == before.size and every i, member in after {
+    member.prefix == before[i].prefix
+      and member.suffix == before[i].suffix
+      and member.next_head == before[i].next_head
+      and member.height == before[i].height
+      and (member.chain is none or before[i].chain is not none)
+  }
+}
+
+proof fn pieces_are_chains(
+  trie: Trie,
+  pieces: [Piece],
+  strategy: Strategy,
+  members: [Member],
+  spots: [Spot],
+) {
+  require can_join(trie, pieces, strategy)
+    and members.size == pieces.size
+    and spots.size == pieces.size
+    and every i, piece in pieces {
+      spots[i] == Spot { head: i, offset: 0 }
+        and members[i].other_end == i
+        and members[i].next is none
+        and members[i].chain is some(chain)
+        and chain.length == piece.length
+        and chain.phase == piece.phase
+        and chain.text == piece.text
+    }
+
+  claim are_chained(pieces, strategy, members, spots)
+  claim total_length(members) == pieces.sum(piece => piece.length)
+
+  prove every piece in pieces { occurs_at(piece.text, piece.text, 0) } by {
+    occurs_in_itself(piece.text)
+  }
+}
+
+proof fn chains_are_kept(
+  pieces: [Piece],
+  strategy: Strategy,
+  before: [Member],
+  after: [Member],
+  spots: [Spot],
+) {
+  require are_chained(pieces, strategy, before, spots), keeps_chains(after, before)
+  claim are_chained(pieces, strategy, after, spots) and total_length(after) == total_length(before)
+
+  unfold are_in_order(pieces, before, spots)
+  unfold have_texts(pieces, strategy, before, spots)
+  prove are_in_order(pieces, after, spots)
+  prove have_texts(pieces, strategy, after, spots)
+}
+
+proof fn tail_ends_chain(
+  pieces: [Piece],
+  strategy: Strategy,
+  members: [Member],
+  spots: [Spot],
+  tail: Int,
+) {
+  require are_chained(pieces, strategy, members, spots)
+    and 0 <= tail < pieces.size
+    and members[tail].next is none
+  claim members[tail].other_end < pieces.size
+    and spots[tail].head == members[tail].other_end
+    and members[spots[tail].head].chain is some(chain)
+    and chain.length == chain.text.size
+    and has_suffix(chain.text, pieces[tail].text)
+
+  unfold are_in_order(pieces, members, spots)
+  unfold have_texts(pieces, strategy, members, spots)
+}
+
+proof fn head_starts_chain(
+  pieces: [Piece],
+  strategy: Strategy,
+  members: [Member],
+  spots: [Spot],
+  head: Int,
+) {
+  require are_chained(pieces, strategy, members, spots)
+    and 0 <= head < pieces.size
+    and members[head].chain is not none
+  claim members[head].other_end < pieces.size
+    and members[head].chain is some(chain)
+    and chain.length == chain.text.size
+    and occurs_at(chain.text, pieces[head].text, 0)
+    and (strategy is :eager or chain.phase.remainder == 0)
+
+  unfold are_in_order(pieces, members, spots)
+  unfold have_texts(pieces, strategy, members, spots)
+}
+
+// Whether a chain can go `distance` items into another, and only shift it if the strategy lets it.
+spec fn can_align(strategy: Strategy, left: Phase, right: Phase, distance: Int) -> Bool {
+  (left.implies(right, distance) or (strategy is :eager and right.implies(left, -distance)))
+    and (strategy is not :cautious or left.modulus == right.modulus)
+}
+
+proof fn head_can_be_aligned(
+  pieces: [Piece],
+  strategy: Strategy,
+  members: [Member],
+  spots: [Spot],
+  left: Phase,
+  distance: Int,
+  exact: Phase,
+  phase: Phase,
+  head: Int,
+) {
+  require are_chained(pieces, strategy, members, spots)
+    and 0 <= head < pieces.size
+    and members[head].chain is some(chain)
+    and can_start(strategy, chain.phase, phase)
+  require left.implies(exact, distance)
+    and exact.implies(left, -distance)
+    and left.modulus == exact.modulus
+  require if strategy is :unshifted {
+    phase.remainder == 0 and phase.modulus == exact.modulus.gcd(exact.remainder)
+  } else {
+    phase == exact
+  }
+
+  claim members[head].chain is some(right) and can_align(strategy, left, right.phase, distance)
+
+  head_starts_chain(pieces, strategy, members, spots, head)
+  if members[head].chain is some(right) {
+    if strategy is :unshifted {
+      prove divides(phase.modulus, exact.modulus) and divides(phase.modulus, exact.remainder)
+      prove exact.implies(phase, 0)
+      prove divides(right.phase.modulus, phase.modulus)
+      prove phase.implies(right.phase, 0)
+      implies_through(exact, phase, 0, right.phase, 0)
+    }
+
+    implies_through(left, exact, distance, right.phase, 0)
+    implies_through(right.phase, exact, 0, left, -distance)
+  }
+}
+
+spec fn can_link(
+  pieces: [Piece],
+  strategy: Strategy,
+  members: [Member],
+  spots: [Spot],
+  tail: Int,
+  head: Int,
+  shared: [Int],
+) -> Bool {
+  are_chained(pieces, strategy, members, spots)
+    and 0 <= tail < pieces.size
+    and 0 < head < pieces.size
+    and members[tail].next is none
+    and members[tail].other_end != head
+    and members[tail].other_end < pieces.size
+    and has_suffix(pieces[tail].text, shared)
+    and occurs_at(pieces[head].text, shared, 0)
+    and 0 < shared.size < pieces[head].length
+    and members[members[tail].other_end].chain is some(left)
+    and members[head].chain is some(right)
+    and can_align(strategy, left.phase, right.phase, left.length - shared.size)
+}
+
+// The spots after one chain has been put `distance` items into another.
+spec fn moved(spots: [Spot], from: Int, to: Int, distance: Int) -> [Spot] {
+  spots.map(spot => if spot.head == from {
+    Spot { head: to, offset: spot.offset + distance }
+  } else {
+    spot
+  })
+}
+
+// Whether a tail and a head have been linked into this chain, and nothing else has changed.
+spec fn are_linked(
+  before: [Member],
+  after: [Member],
+  tail: Int,
+  head: Int,
+  overlap: Int,
+  chain: Chain,
+) -> Bool {
+  after.size == before.size
+    and 0 <= tail < before.size
+    and 0 <= head < before.size
+    and before[tail].other_end < before.size
+    and before[tail].other_end != head
+    and before[before[tail].other_end].chain is some(left)
+    and before[head].chain is some(right)
+    and chain.length == left.length + right.length - overlap
+    and every i, member in after {
+      first = before[tail].other_end
+      last = before[head].other_end
+      (if i == tail {
+        member.next is some(link) and link.piece == head and link.overlap == overlap
+      } else {
+        member.next == before[i].next
+      })
+        and (if i == first {
+          member.chain is some(own) and identical(own, chain)
+        } else if i == head {
+          member.chain is none
+        } else {
+          identical(member.chain, before[i].chain)
+        })
+        and member.other_end
+          == if i == last { first } else if i == first { last } else { before[i].other_end }
+    }
+}
+
+proof fn link_keeps_order(
+  pieces: [Piece],
+  strategy: Strategy,
+  before: [Member],
+  after: [Member],
+  spots: [Spot],
+  tail: Int,
+  head: Int,
+  shared: [Int],
+  chain: Chain,
+) {
+  require can_link(pieces, strategy, before, spots, tail, head, shared),
+    are_linked(before, after, tail, head, shared.size, chain)
+  claim are_in_order(
+    pieces,
+    after,
+    moved(
+      spots,
+      head,
+      before[tail].other_end,
+      before[before[tail].other_end].length() - shared.size,
+    ),
+  )
+
+  spec first = before[tail].other_end
+  spec distance = before[first].length() - shared.size
+  spec now = moved(spots, head, first, distance)
+  tail_ends_chain(pieces, strategy, before, spots, tail)
+  unfold are_in_order(pieces, before, spots)
+  prove every piece in 0..pieces.size {
+    end_of(pieces, now, piece)
+      == end_of(pieces, spots, piece) + if spots[piece].head == head { distance } else { 0 }
+  }
+
+  prove every piece in 0..pieces.size {
+    if spots[piece].head == head { end_of(pieces, now, piece) > before[first].length() }
+  }
+
+  unfold are_in_order(pieces, after, now)
+}
+
+proof fn link_keeps_texts(
+  pieces: [Piece],
+  strategy: Strategy,
+  before: [Member],
+  after: [Member],
+  spots: [Spot],
+  tail: Int,
+  head: Int,
+  shared: [Int],
+  chain: Chain,
+) {
+  require can_link(pieces, strategy, before, spots, tail, head, shared)
+    and are_linked(before, after, tail, head, shared.size, chain)
+    and before[before[tail].other_end].chain is some(left)
+    and before[head].chain is some(right)
+    and shared.size <= right.text.size
+    and chain.text == left.text + right.text[shared.size..]
+    and chain.phase.implies(left.phase, 0)
+    and chain.phase.implies(right.phase, left.length - shared.size)
+    and (chain.phase == left.phase
+      or (strategy is :eager
+        and chain.phase.modulus == right.phase.modulus
+        and can_tighten(left.phase.modulus, right.phase.modulus)))
+  claim have_texts(
+    pieces,
+    strategy,
+    after,
+    moved(
+      spots,
+      head,
+      before[tail].other_end,
+      before[before[tail].other_end].length() - shared.size,
+    ),
+  )
+
+  spec first = before[tail].other_end
+  spec distance = before[first].length() - shared.size
+  spec now = moved(spots, head, first, distance)
+  tail_ends_chain(pieces, strategy, before, spots, tail)
+  head_starts_chain(pieces, strategy, before, spots, head)
+  if before[first].chain is some(front) and before[head].chain is some(back) {
+    occurs_through(
+      front.text,
+      pieces[tail].text,
+      front.length - pieces[tail].text.size,
+      shared,
+      pieces[tail].text.size - shared.size,
+    )
+    occurs_through(back.text, pieces[head].text, 0, shared, 0)
+    overlap_joins(front.text, back.text, shared)
+    unfold have_texts(pieces, strategy, before, spots)
+    prove every piece, spot in now {
+      if spot.head == first { chain.holds(pieces[piece], spot.offset) }
+    } by {
+      if spots[piece].head == head {
+        holds_through(chain, back, distance, pieces[piece], spots[piece].offset)
+      } else {
+        holds_through(chain, front, 0, pieces[piece], spots[piece].offset)
+      }
+    }
+
+    prove first != existing_piece or chain.phase == front.phase
+    unfold have_texts(pieces, strategy, after, now)
+  }
+}
+
+proof fn holds_through(chain: Chain, inner: Chain, distance: Int, piece: Piece, offset: Int) {
+  require occurs_at(chain.text, inner.text, distance),
+    chain.phase.implies(inner.phase, distance),
+    inner.holds(piece, offset)
+  claim chain.holds(piece, distance + offset)
+
+  occurs_through(chain.text, inner.text, distance, piece.text, offset)
+  implies_through(chain.phase, inner.phase, distance, piece.phase, offset)
+}
+
+proof fn two_chains_fit(members: [Member], first: Int, second: Int) {
+  require 0 <= first < members.size, 0 <= second < members.size, first != second
+  claim members[first].length() + members[second].length() <= total_length(members)
+}
+
+proof fn link_saves_length(
+  before: [Member],
+  after: [Member],
+  tail: Int,
+  head: Int,
+  overlap: Int,
+  chain: Chain,
+) {
+  require are_linked(before, after, tail, head, overlap, chain)
+  claim total_length(after) == total_length(before) - overlap
+
+  spec first = before[tail].other_end
+  spec middle = before.with_item_at(head, after[head]).with_item_at(first, after[first])
+  prove every i in 0..after.size { after[i].length() == middle[i].length() }
+  prove total_length(after) == total_length(middle)
+}
+
+// Whether these are the heads among the first `count` members, in order, and their chains.
+spec fn are_heads(heads: [Int], chains: [Chain], members: [Member], count: Int) -> Bool {
+  heads.size == chains.size
+    and count <= members.size
+    and (count == 0 or (heads.size > 0 and heads[0] == existing_piece))
+    and (every i, head in heads {
+      0 <= head < count and members[head].chain is some(chain) and identical(chain, chains[i])
+    })
+    and every later in 0..heads.size {
+      every i in 0..later { heads[i] < heads[later] }
+    }
+}
+
+proof fn all_are_placed(
+  pieces: [Piece],
+  strategy: Strategy,
+  members: [Member],
+  spots: [Spot],
+  heads: [Int],
+  joined: Joined,
+) {
+  require are_chained(pieces, strategy, members, spots)
+    and are_heads(heads, joined.chains, members, members.size)
+    and joined.places.size == pieces.size
+    and every piece, spot in spots {
+      place = joined.places[piece]
+      place.chain < heads.size and heads[place.chain] == spot.head and place.offset == spot.offset
+    }
+
+  claim joined.places_all(pieces)
+
+  unfold have_texts(pieces, strategy, members, spots)
+  prove spots[existing_piece] == Spot { head: existing_piece, offset: 0 } by {
+    unfold are_in_order(pieces, members, spots)
+  }
+}
