@@ -1,50 +1,141 @@
 // Lays chains out one after another, and uses the gaps that alignment leaves.
 
-import ./joining { Chain }
-import ./strategy { Strategy }
+part proofs/layout
 
-// A start for each chain, and where the last one ends.
-pub data Layout { starts: List<Size>, size: Size }
+import ./joining { Chain, are_chains }
+import ./strategy { Strategy }
+import ./text { occurs_at, occurs_at_end, occurs_in_itself, occurs_in_longer }
+import ./trie { Symbol }
+
+// A start for each chain, and where the last one ends. Proofs also know the symbols up to there.
+pub data Layout { starts: List<Size>, size: Size, text: ProofOnly<List<Symbol>> }
+
+// A layout in which some chains have no start yet.
+type Draft { starts: List<Size?>, size: Size, text: ProofOnly<List<Symbol>> }
 
 // The first chain stays at offset 0. The strictest of the others go next, while there are still
 // looser ones to put in the gap before each. Returns none if they'd end past `max_size`.
 pub fn lay_out(chains: [Chain], strategy: Strategy, max_size: Size) -> Layout? {
-  claim if result is some(layout) { layout.size <= max_size }
+  proved require are_chains(chains)
+  claim never panics
+  claim terminates
+  claim if result is some(layout) { layout.size <= max_size and layout.has_all(chains) }
 
   if chains[0].length > max_size { return none }
 
-  others = List.filled_by(chains.size - 1, i => i + 1)
-  strictest_first = others.sorted_by(i => {
+  turns = strictest_first(chains, strategy)
+  var fillers = roomiest_first(chains)
+  var draft = Draft {
+    starts: List<Size?>.filled(chains.size, none),
+    size: chains[0].length,
+    text: chains[0].text,
+  }
+
+  draft.starts[0] = 0
+  proof occurs_in_itself(chains[0].text)
+  for turn, next in turns {
+    invariant draft.is_valid(chains)
+      and draft.size <= max_size
+      and every i in fillers { i < chains.size }
+    invariant every k in 0..turn { draft.starts[turns[k]] is not none }
+
+    if draft.starts[next] is not none { continue }
+    start = chains[next].phase.first_from(draft.size)
+    if start + chains[next].length > max_size { return none }
+    draft.fill_gap(chains, edit fillers, next, start)
+    draft.put(chains, next, start)
+  }
+
+  starts = List<Size>.filled_by(
+    chains.size,
+    i => draft.starts[i] else panic("every chain has had its turn"),
+  )
+  Layout { starts, size: draft.size, text: draft.text }
+}
+
+// Returns the numbers of the chains after the first. Unless the strategy is eager, the one that
+// would leave the widest gap goes last among those of its alignment.
+fn strictest_first(chains: [Chain], strategy: Strategy) -> List<Size> {
+  proved require chains.size > 0
+  claim never panics
+  claim terminates
+  claim (every i in result { 0 < i < chains.size }) and every i in 1..chains.size { result.has(i) }
+
+  var others = List<Size>.filled_by(chains.size - 1, i => i + 1)
+  prove every i in 1..chains.size { others[i - 1] == i }
+  others.sort_by(i => {
     (-chains[i].phase.modulus, if strategy is :eager { 0 } else { gap_after(chains[i]) })
   })
 
-  // The last of these needs the least room, counting the padding that it may take.
-  var fillers = others.sorted_by(i => -(chains[i].length + chains[i].phase.modulus))
+  others
+}
 
-  var starts = List<Size?>.filled(chains.size, none), size = chains[0].length
-  starts[0] = 0
-  for next in strictest_first {
-    if starts[next] is not none { continue }
-    start = chains[next].phase.first_from(size)
-    if start + chains[next].length > max_size { return none }
-    starts[next] = start
+// The last of these needs the least room, counting the padding that it may take.
+fn roomiest_first(chains: [Chain]) -> List<Size> {
+  proved require chains.size > 0
+  claim never panics
+  claim terminates
+  claim every i in result { i < chains.size }
 
-    while fillers.last() is some(filler) {
-      if starts[filler] is none {
-        filler_start = chains[filler].phase.first_from(size)
-        if filler_start + chains[filler].length > start { break }
-        starts[filler] = filler_start
-        size = filler_start + chains[filler].length
-      }
+  var others = List<Size>.filled_by(chains.size - 1, i => i + 1)
+  others.sort_by_int(i => -(chains[i].length + chains[i].phase.modulus))
+  others
+}
 
-      fillers.pop()
+// Puts fillers before the chain that's going to start at `end`, for as long as they fit.
+fn Draft.fill_gap(edit self, chains: [Chain], edit fillers: List<Size>, next: Size, end: Size) {
+  proved require are_chains(chains)
+    and @is_valid(chains)
+    and @size <= end
+    and next < chains.size
+    and every i in fillers { i < chains.size }
+  claim never panics
+  claim terminates
+  claim @is_valid(chains) and @size <= end and every i in fillers { i < chains.size }
+  claim @extends(old self) and @starts[next] == (old @starts)[next]
+
+  while fillers.last() is some(filler) {
+    invariant @is_valid(chains) and @size <= end and every i in fillers { i < chains.size }
+    invariant @extends(old self) and @starts[next] == (old @starts)[next]
+    decreases fillers.size
+
+    if filler != next and @starts[filler] is none {
+      start = chains[filler].phase.first_from(@size)
+      if start + chains[filler].length > end { break }
+      @put(chains, filler, start)
     }
 
-    size = start + chains[next].length
+    fillers.pop()
   }
+}
 
-  Layout { starts: starts.map(start => start else panic("every chain has had its turn")), size }
+fn Draft.put(edit self, chains: [Chain], i: Size, start: Size) {
+  proved require are_chains(chains)
+    and @is_valid(chains)
+    and 0 < i < chains.size
+    and @size <= start
+    and start + chains[i].length <= 1 << 56
+    and chains[i].phase.allows(start)
+  claim never panics
+  claim @is_valid(chains) and @size == start + chains[i].length
+  claim @starts == (old @starts).with_item_at(i, start)
+
+  spec padding = range_list(@size, start).map(_ => 0)
+  proof text_grows(self, chains, padding, chains[i].text)
+  @text = proof_only(@text + padding + chains[i].text)
+  @starts[i] = start
+  @size = start + chains[i].length
 }
 
 // The padding between a chain and a next one of the same phase.
 fn gap_after(chain: Chain) -> Int { (-chain.length).floor_mod(chain.phase.modulus) }
+
+// Whether each chain is whole, at a start that its phase allows, and the first is at offset 0.
+pub spec fn Layout.has_all(self, chains: [Chain]) -> Bool {
+  @starts.size == chains.size
+    and @starts.get(0) == 0
+    and @text.size == @size
+    and every i, start in @starts {
+      occurs_at(@text, chains[i].text, start) and chains[i].phase.allows(start)
+    }
+}

@@ -115,3 +115,14 @@ pub proof fn overlap_joins(left: [Int], right: [Int], shared: [Int]) {
     if k < shared.size { prove left[start + k] == shared[k] }
   }
 }
+
+pub proof fn occurs_in_longer(text: [Int], more: [Int], part: [Int], at: Int) {
+  require occurs_at(text, part, at)
+  claim occurs_at(text + more, part, at)
+
+  unfold occurs_at(text, part, at)
+}
+
+pub proof fn occurs_at_end(text: [Int], part: [Int]) {
+  claim occurs_at(text + part, part, text.size)
+}
