@@ -3,8 +3,11 @@
 
 pub module
 
+part proofs/seqpool
+
 import ./packing/phase { Modulus }
 import ./packing/planner { Plan }
+import ./packing/text { occurs_at }
 import ./packing/trie { Symbol, has_symbols_below }
 
 // A number of items, from 1 up, that an offset has to be a multiple of. It needn't be a power of
@@ -78,6 +81,8 @@ pub fn Pool.get(self, location: Location) -> [T]? {
 // added together pack better than they do one at a time, and each call reads the whole array once.
 pub fn Pool.add(edit self, sequences: [Sequence<T>]) -> List<Location>
     fails EarlyTerminator | TooLarge {
+  claim never panics except [first_item]
+  claim terminates
   claim (fails EarlyTerminator) == sequences.any(sequence => has_own_terminator(sequence))
   claim if fails EarlyTerminator(found) { is_first_early_terminator(sequences, found) }
   claim if fails TooLarge(found) { found.max_size == @max_size }
@@ -102,12 +107,17 @@ pub fn Pool.add(edit self, sequences: [Sequence<T>]) -> List<Location>
     Location { offset: plan.offsets[i], length: sequences[i].items.size }
   })
 
+  spec existing = @items
   if plan.size > @items.size {
     padding = @padding else first_item(sequences)
-    @items.append(new_items(sequences, locations, @items.size, plan.size, padding))
+    @items.append(new_items(sequences, plan, @items.size, padding))
   }
 
-  // The planner isn't proved, so its answer is checked before anyone can rely on it.
+  prove every i, sequence in sequences { is_stored(@items, sequence, locations[i]) } by {
+    written_is_stored(existing, @items, sequence, locations[i])
+  }
+
+  // This is proved to pass, but a program needn't run the proofs for its own type of item.
   for i, sequence in sequences {
     if not @holds(sequence, locations[i]) { panic("sequence {i} was packed wrongly") }
   }
@@ -131,11 +141,17 @@ fn plan_addition<T: Key + Copy + Owned>(
   sequences: [Sequence<T>],
   max_size: Size,
 ) -> Plan? {
+  claim never panics
+  claim terminates
+  claim if result is some(plan) {
+    plan.size <= max_size and can_write(existing, sequences, plan)
+  }
+
   var alphabet = Map<T, Symbol>(), numbered = List<List<Symbol>>()
   numbered.reserve(sequences.size)
   for i, sequence in sequences {
-    invariant numbered.size == i and has_symbols_below(numbered, alphabet.size)
-    invariant every _, symbol in alphabet { symbol < alphabet.size }
+    invariant numbered.size == i and is_alphabet(alphabet)
+    invariant every k in 0..i { are_numbered(alphabet, stored(sequences[k]), numbered[k]) }
 
     numbered.push(number(stored_form(sequence), edit alphabet))
   }
@@ -144,21 +160,25 @@ fn plan_addition<T: Key + Copy + Owned>(
   unmatched = alphabet.size
   known: List<Symbol> = existing.map(item => alphabet.get(item) else unmatched)
   alignments = sequences.map(sequence => sequence.alignment)
-  planner.plan(known, numbered, alignments, alphabet.size, max_size)
+  prove is_numbering(alphabet, existing, sequences, known, numbered)
+  plan = try planner.plan(known, numbered, alignments, alphabet.size, max_size)
+  proof plan_can_be_written(alphabet, existing, sequences, known, numbered, alignments, plan)
+  plan
 }
 
 // Returns the items' symbols. An item that's new to the alphabet gets the next one.
 fn number<T: Key + Copy + Owned>(items: [T], edit alphabet: Map<T, Symbol>) -> List<Symbol> {
-  proved require every _, symbol in alphabet { symbol < alphabet.size }
-  claim alphabet.size >= old alphabet.size
-    and every _, symbol in alphabet { symbol < alphabet.size }
-  claim every symbol in result { symbol < alphabet.size }
+  proved require is_alphabet(alphabet)
+  claim never panics
+  claim terminates
+  claim is_alphabet(alphabet) and are_numbered(alphabet, items, result)
+  claim every item, symbol in old alphabet { alphabet.get(item) == symbol }
 
   var symbols = List<Symbol>.filled(items.size, 0)
   for at, item in items {
-    invariant alphabet.size >= old alphabet.size
-      and every _, symbol in alphabet { symbol < alphabet.size }
-    invariant every k in 0..at { symbols[k] < alphabet.size }
+    invariant is_alphabet(alphabet)
+      and every known, symbol in old alphabet { alphabet.get(known) == symbol }
+    invariant every k in 0..at { alphabet.get(items[k]) == symbols[k] }
 
     symbols[at] = alphabet.get_or_insert(item, alphabet.size)
   }
@@ -167,13 +187,15 @@ fn number<T: Key + Copy + Owned>(items: [T], edit alphabet: Map<T, Symbol>) -> L
 }
 
 // Returns all that the array has to hold for a sequence.
-fn stored_form<T: Copy + Owned>(sequence: Sequence<T>) -> List<T> {
+fn stored_form<T: Key + Copy + Owned>(sequence: Sequence<T>) -> List<T> {
+  claim identical(result, stored(sequence))
+
   var items = copy sequence.items
   if sequence.terminator is some(terminator) { items.push(terminator) }
   items
 }
 
-fn first_item<T: Copy + Owned>(sequences: [Sequence<T>]) -> T {
+fn first_item<T: Key + Copy + Owned>(sequences: [Sequence<T>]) -> T {
   for sequence in sequences {
     if stored_form(sequence).first() is some(item) { return item }
   }
@@ -181,20 +203,37 @@ fn first_item<T: Copy + Owned>(sequences: [Sequence<T>]) -> T {
   panic("the array only grows for a sequence that has items")
 }
 
-// Returns the part of the array from `start` to `end`, given where each sequence goes.
-fn new_items<T: Copy + Owned>(
+// Returns the part of the planned array from `start` on.
+fn new_items<T: Key + Copy + Owned>(
   sequences: [Sequence<T>],
-  locations: [Location],
+  plan: Plan,
   start: Size,
-  end: Size,
   padding: T,
 ) -> List<T> {
-  claim result.size == end - start
+  proved require start <= plan.size <= longest_list and is_consistent(sequences, plan)
+  claim never panics
+  claim terminates
+  claim result.size == plan.size - start
+  claim every i, sequence in sequences {
+    is_written(result, start, stored(sequence), plan.offsets[i])
+  }
 
-  var items = List.filled(end - start, padding)
+  var items = List.filled(plan.size - start, padding)
   for i, sequence in sequences {
+    invariant items.size == plan.size - start
+    invariant every k in 0..i {
+      is_written(items, start, stored(sequences[k]), plan.offsets[k])
+    }
+
     for at, item in stored_form(sequence) {
-      offset = locations[i].offset + at
+      invariant items.size == plan.size - start
+      invariant every k in 0..i {
+        is_written(items, start, stored(sequences[k]), plan.offsets[k])
+      }
+
+      invariant is_written(items, start, stored(sequence)[..at], plan.offsets[i])
+
+      offset = plan.offsets[i] + at
       if offset >= start { items[offset - start] = item }
     }
   }
@@ -211,6 +250,15 @@ pub spec fn is_stored<T: Equal>(array: [T], sequence: Sequence<T>, location: Loc
     and array[location.offset..end] == sequence.items
     and location.offset % sequence.alignment == 0
     and if sequence.terminator is some(terminator) { end < array.size and array[end] == terminator }
+}
+
+// All that the array has to hold for a sequence: its items, and then any terminator.
+pub spec fn stored<T: Equal>(sequence: Sequence<T>) -> [T] {
+  if sequence.terminator is some(terminator) {
+    sequence.items + [terminator]
+  } else {
+    sequence.items
+  }
 }
 
 pub spec fn has_own_terminator<T: Equal>(sequence: Sequence<T>) -> Bool {

@@ -1,16 +1,19 @@
 // Decides where each new sequence goes.
 
-import ./containment { Nesting, Search, are_pieces, are_unshifted, nest }
-import ./joining
-import ./layout { lay_out }
-import ./phase { Modulus }
+part proofs/planner
+
+import ./containment { Nesting, Search, are_pieces, are_unshifted, existing_piece, nest }
+import ./joining { Joined }
+import ./layout { Layout, lay_out }
+import ./phase { Modulus, Phase, allows_through }
 import ./strategy { Strategy }
+import ./text { occurs_at, occurs_through }
 import ./trie { Symbol, Trie, has_symbols_below }
 
-// An offset for each sequence, and the size that the array has with all of them in it.
-pub data Plan { offsets: List<Size>, size: Size }
+// An offset for each sequence, and the size that the array has with all of them in it. Proofs also
+// know that array's symbols.
+pub data Plan { offsets: List<Size>, size: Size, text: ProofOnly<List<Symbol>> }
 
-// Every symbol in the sequences is less than `symbol_count`. Those in `existing` needn't be.
 // Returns the shortest of the strategies' plans, or none if they're all longer than `max_size`.
 // strategy.stet says why that's never longer than the plain layout.
 pub fn plan(
@@ -22,28 +25,52 @@ pub fn plan(
 ) -> Plan? {
   proved require has_symbols_below(sequences, symbol_count)
   proved require alignments.size == sequences.size
-  claim if result is some(found) { found.size <= max_size }
+  claim never panics
+  claim terminates
+  claim if result is some(found) {
+    found.size <= max_size and found.stores(existing, sequences, alignments)
+  }
 
   trie = Trie.new(sequences, symbol_count)
   search = Search.new(trie, existing, alignments)
+  batch: ProofOnly<Batch> = proof_only(Batch { existing, sequences, alignments })
 
   // Without alignment there's no padding, so sharing can't cost anything.
   if alignments.all(alignment => alignment == 1) {
-    return arrange(trie, nest(search, trie, alignments, :eager), :eager, max_size)
+    return arrange(trie, nest(search, trie, alignments, :eager), :eager, max_size, batch)
   }
 
-  eager = arrange(trie, nest(search, trie, alignments, :eager), :eager, max_size)
+  eager = arrange(trie, nest(search, trie, alignments, :eager), :eager, max_size, batch)
 
   // The other two strategies have the same pieces.
   nesting = nest(search, trie, alignments, :unshifted)
-  cautious = arrange(trie, nesting, :cautious, max_size)
-  unshifted = arrange(trie, nesting, :unshifted, max_size)
-  [eager, cautious, unshifted].filter_map(found => found).min_by(found => found.size)
+  cautious = arrange(trie, nesting, :cautious, max_size, batch)
+  unshifted = arrange(trie, nesting, :unshifted, max_size, batch)
+  shorter(shorter(eager, cautious), unshifted)
 }
 
-fn arrange(trie: Trie, nesting: Nesting, strategy: Strategy, max_size: Size) -> Plan? {
-  proved require trie.is_valid() and are_pieces(nesting.pieces, trie)
-  proved require strategy is :eager or are_unshifted(nesting.pieces)
+// The first one wins a tie.
+fn shorter(take first: Plan?, take second: Plan?) -> Plan? {
+  if first is some(a) and second is some(b) and b.size < a.size {
+    second
+  } else {
+    first else second
+  }
+}
+
+fn arrange(
+  trie: Trie,
+  nesting: Nesting,
+  strategy: Strategy,
+  max_size: Size,
+  batch: ProofOnly<Batch>,
+) -> Plan? {
+  proved require batch.is_nested(trie, nesting, strategy)
+  claim never panics
+  claim terminates
+  claim if result is some(found) {
+    found.size <= max_size and found.stores(batch.existing, batch.sequences, batch.alignments)
+  }
 
   // No memory could hold such pieces, but ruling them out shows that no chain's length overflows.
   if nesting.pieces.sum(piece => i128(piece.length)) > 1 << 56 { return none }
@@ -51,10 +78,38 @@ fn arrange(trie: Trie, nesting: Nesting, strategy: Strategy, max_size: Size) -> 
   joined = joining.join(trie, nesting.pieces, strategy)
   layout = try lay_out(joined.chains, strategy, max_size)
 
-  offsets: List<Size> = nesting.homes.map(home => {
+  prove every i in 0..nesting.homes.size {
+    is_placed(
+      layout.text,
+      batch.sequences[i],
+      batch.alignments[i],
+      offset_of(nesting, joined, layout, i),
+    )
+  } by {
+    sequence_is_placed(batch, trie, nesting, strategy, joined, layout, i)
+  }
+
+  proof piece_is_placed(nesting, joined, layout, existing_piece)
+  offsets = List<Size>.filled_by(nesting.homes.size, i => {
+    home = nesting.homes[i]
     place = joined.places[home.piece]
+    prove offset_of(nesting, joined, layout, i)
+      == layout.starts[place.chain] + place.offset + home.offset
     layout.starts[place.chain] + place.offset + home.offset
   })
 
-  Plan { offsets, size: layout.size }
+  Plan { offsets, size: layout.size, text: layout.text }
+}
+
+// Whether one array has the existing one at its start, and each sequence at its offset, aligned.
+pub spec fn Plan.stores(self, existing: [Int], sequences: [[Int]], alignments: [Modulus]) -> Bool {
+  @text.size == @size
+    and occurs_at(@text, existing, 0)
+    and @offsets.size == sequences.size
+    and alignments.size == sequences.size
+    and every i, offset in @offsets { is_placed(@text, sequences[i], alignments[i], offset) }
+}
+
+pub spec fn is_placed(text: [Int], sequence: [Int], alignment: Modulus, offset: Int) -> Bool {
+  occurs_at(text, sequence, offset) and offset % alignment == 0
 }
