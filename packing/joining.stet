@@ -7,6 +7,7 @@ part proofs/joining
 import ./containment { Piece, are_pieces, are_unshifted, existing_piece }
 import ./multiples { divides }
 import ./phase { Phase, can_tighten, implies_through }
+import ./room { Block, no_block }
 import ./strategy { Strategy }
 import ./text { has_suffix, occurs_at, occurs_in_itself, occurs_through, overlap_joins }
 import ./trie { Node, Symbol, Trie, fallback_is_next, parent_is_prefix }
@@ -559,4 +560,17 @@ pub spec fn Joined.places_all(self, pieces: [Piece]) -> Bool {
 // Whether some piece other than the existing array has this modulus.
 pub spec fn has_modulus(pieces: [Piece], modulus: Int) -> Bool {
   any i in 1..pieces.size { pieces[i].phase.modulus == modulus }
+}
+
+pub spec fn Chain.block(self) -> Block { Block { length: @length, alignment: @phase.modulus } }
+
+// The room that each chain needs after the first, which is in no group.
+pub spec fn chain_blocks(chains: [Chain]) -> [Block] {
+  opaque
+
+  claim result.size == chains.size and every i, chain in chains {
+    result[i] == if i == 0 { no_block() } else { chain.block() }
+  }
+
+  range_list(0, chains.size).map(i => if i == 0 { no_block() } else { chains[i].block() })
 }

@@ -2,7 +2,12 @@
 
 part proofs/layout
 
-import ./joining { Chain, are_chains }
+import ./joining { Chain, are_chains, chain_blocks }
+import ./multiples { divides, divides_all_but_remainder, divides_sum, remainder_is_unique }
+import ./room {
+  Block, is_no_larger, is_part_of, max_alignment, narrowest_goes_first, no_block, part_is_no_larger,
+  round_up, round_up_adds, round_up_is_least, span, tight_end, tight_end_grows, tight_size,
+}
 import ./strategy { Strategy }
 import ./text { occurs_at, occurs_at_end, occurs_in_itself, occurs_in_longer }
 import ./trie { Symbol }
@@ -20,6 +25,10 @@ pub fn lay_out(chains: [Chain], strategy: Strategy, max_size: Size) -> Layout? {
   claim never panics
   claim terminates
   claim if result is some(layout) { layout.size <= max_size and layout.has_all(chains) }
+  claim if can_be_tight(chains, strategy) {
+    most = tight_size(chains[0].length, chain_blocks(chains))
+    if result is some(layout) { layout.size <= most } else { most > max_size }
+  }
 
   if chains[0].length > max_size { return none }
 
@@ -33,18 +42,43 @@ pub fn lay_out(chains: [Chain], strategy: Strategy, max_size: Size) -> Layout? {
 
   draft.starts[0] = 0
   proof occurs_in_itself(chains[0].text)
+  spec var group = max_alignment + 1
+  proof draft_starts_on_course(draft, chains)
   for turn, next in turns {
     invariant draft.is_valid(chains)
       and draft.size <= max_size
       and every i in fillers { i < chains.size }
     invariant every k in 0..turn { draft.starts[turns[k]] is not none }
+    invariant group > 0
+      and if can_be_tight(chains, strategy) {
+        is_on_course(chains, draft.left(chains), draft.size, group)
+      }
 
     if draft.starts[next] is not none { continue }
     start = chains[next].phase.first_from(draft.size)
+    spec before = draft
+    spec end = start + chains[next].length
+    proof if can_be_tight(chains, strategy) {
+      next_is_on_course(draft, chains, strategy, turns, turn, group, start)
+    }
+
     if start + chains[next].length > max_size { return none }
     draft.fill_gap(chains, edit fillers, next, start)
     draft.put(chains, next, start)
+
+    spec group = chains[next].phase.modulus
+    proof if can_be_tight(chains, strategy) {
+      fillers_keep_course(
+        chains,
+        before.left(chains).with_item_at(next, no_block()),
+        draft.left(chains),
+        end,
+        group,
+      )
+    }
   }
+
+  proof tight_end_grows(chains[0].length, chain_blocks(chains), 1, group)
 
   starts = List<Size>.filled_by(
     chains.size,
@@ -60,6 +94,7 @@ fn strictest_first(chains: [Chain], strategy: Strategy) -> List<Size> {
   claim never panics
   claim terminates
   claim (every i in result { 0 < i < chains.size }) and every i in 1..chains.size { result.has(i) }
+  claim are_in_turn(result, chains, strategy)
 
   var others = List<Size>.filled_by(chains.size - 1, i => i + 1)
   prove every i in 1..chains.size { others[i - 1] == i }
@@ -128,7 +163,20 @@ fn Draft.put(edit self, chains: [Chain], i: Size, start: Size) {
 }
 
 // The padding between a chain and a next one of the same phase.
-fn gap_after(chain: Chain) -> Int { (-chain.length).floor_mod(chain.phase.modulus) }
+fn gap_after(chain: Chain) -> Int {
+  claim never panics
+  claim result == round_up(chain.length, chain.phase.modulus) - chain.length
+
+  proof gap_is_remainder(chain.length, chain.phase.modulus)
+  (-chain.length).floor_mod(chain.phase.modulus)
+}
+
+// Whether no chain is shifted, and the strategy puts each group's widest gap last.
+pub spec fn can_be_tight(chains: [Chain], strategy: Strategy) -> Bool {
+  every i in 1..chains.size {
+    chains[i].phase.remainder == 0 and (strategy is not :eager or chains[i].phase.modulus == 1)
+  }
+}
 
 // Whether each chain is whole, at a start that its phase allows, and the first is at offset 0.
 pub spec fn Layout.has_all(self, chains: [Chain]) -> Bool {

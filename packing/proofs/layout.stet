@@ -1,4 +1,4 @@
-// Why chains never run into one another.
+// Why chains never run into one another, and why they end no later than the tight layout does.
 
 part of layout
 
@@ -34,4 +34,163 @@ proof fn text_grows(draft: Draft, chains: [Chain], padding: [Int], more: [Int]) 
   }
 
   occurs_at_end(draft.text + padding, more)
+}
+
+// A block for each chain that has no start yet.
+spec fn Draft.left(self, chains: [Chain]) -> [Block] {
+  opaque
+
+  claim result.size == chains.size and every i, chain in chains {
+    result[i]
+      == if i > 0 and i < @starts.size and @starts[i] is none { chain.block() } else { no_block() }
+  }
+
+  range_list(0, chains.size).map(i => if i > 0 and i < @starts.size and @starts[i] is none {
+    chains[i].block()
+  } else {
+    no_block()
+  })
+}
+
+spec fn gap_of(chain: Chain) -> Int { round_up(chain.length, chain.phase.modulus) - chain.length }
+
+spec fn are_in_turn(turns: [Int], chains: [Chain], strategy: Strategy) -> Bool {
+  (every i in turns { 0 < i < chains.size }) and every later in 0..turns.size {
+    every turn in 0..later {
+      first = chains[turns[turn]]
+      second = chains[turns[later]]
+      first.phase.modulus > second.phase.modulus
+        or (first.phase.modulus == second.phase.modulus
+          and (strategy is :eager or gap_of(first) <= gap_of(second)))
+    }
+  }
+}
+
+// Whether an array that has got to `size`, in this group, can take what's left of each group and
+// still end each one no later than the tight layout does.
+spec fn is_on_course(chains: [Chain], left: [Block], size: Int, group: Int) -> Bool {
+  opaque
+
+  claim if result {
+    chains.size > 0
+      and group > 0
+      and 0 <= size <= tight_end(chains[0].length, chain_blocks(chains), group)
+  }
+
+  chains.size > 0
+    and group > 0
+    and 0 <= size <= tight_end(chains[0].length, chain_blocks(chains), group)
+    and is_no_larger(left, chain_blocks(chains))
+    and (every block in left { block.length == 0 or block.alignment <= group })
+    and (group > max_alignment
+      or span(left, group) <= 0
+      or round_up(size, group) + span(left, group)
+        <= tight_end(chains[0].length, chain_blocks(chains), group))
+}
+
+proof fn gap_is_remainder(length: Size, alignment: Size) {
+  require alignment > 0
+  claim (-length).floor_mod(alignment) == round_up(length, alignment) - length
+
+  divides_all_but_remainder(alignment, -length)
+  round_up_is_least(length, alignment, length + (-length).floor_mod(alignment))
+  round_up_adds(length + (-length).floor_mod(alignment), 0, alignment)
+  divides_sum(
+    alignment,
+    round_up(length, alignment),
+    length + (-length).floor_mod(alignment) - round_up(length, alignment),
+  )
+}
+
+proof fn draft_starts_on_course(draft: Draft, chains: [Chain]) {
+  require chains.size > 0 and draft.size == chains[0].length
+  claim is_on_course(chains, draft.left(chains), draft.size, max_alignment + 1)
+
+  part_is_no_larger(draft.left(chains), chain_blocks(chains))
+}
+
+// A filler takes its block out of a later group, which can only help.
+proof fn fillers_keep_course(
+  chains: [Chain],
+  before: [Block],
+  left: [Block],
+  size: Int,
+  group: Int,
+) {
+  require is_on_course(chains, before, size, group), is_part_of(left, before)
+  claim is_on_course(chains, left, size, group)
+
+  unfold is_on_course(chains, before, size, group)
+  part_is_no_larger(left, before)
+}
+
+// The strictest block that's left can go next, if none of its group leaves a narrower gap.
+proof fn block_keeps_course(chains: [Chain], left: [Block], size: Int, group: Int, next: Int) {
+  require is_on_course(chains, left, size, group)
+    and 0 <= next < left.size
+    and left[next].length > 0
+    and every block in left {
+      alignment = left[next].alignment
+      block.length == 0
+        or block.alignment < alignment
+        or (block.alignment == alignment and block.gap(alignment) >= left[next].gap(alignment))
+    }
+
+  claim is_on_course(
+    chains,
+    left.with_item_at(next, no_block()),
+    round_up(size, left[next].alignment) + left[next].length,
+    left[next].alignment,
+  )
+
+  spec (first, blocks) = (chains[0].length, chain_blocks(chains))
+  spec alignment = left[next].alignment
+  spec start = round_up(size, alignment)
+  unfold is_on_course(chains, left, size, group)
+  narrowest_goes_first(left, next, alignment)
+  if alignment < group {
+    tight_end_grows(first, blocks, alignment + 1, group)
+    unfold tight_end(first, blocks, alignment)
+    round_up_is_least(size, alignment, round_up(tight_end(first, blocks, alignment + 1), alignment))
+  }
+
+  prove start + span(left, alignment) <= tight_end(first, blocks, alignment)
+  round_up_adds(start, left[next].length, alignment)
+  part_is_no_larger(left.with_item_at(next, no_block()), left)
+}
+
+proof fn next_is_on_course(
+  draft: Draft,
+  chains: [Chain],
+  strategy: Strategy,
+  turns: [Int],
+  turn: Int,
+  group: Int,
+  start: Int,
+) {
+  require are_chains(chains)
+    and can_be_tight(chains, strategy)
+    and draft.starts.size == chains.size
+    and is_on_course(chains, draft.left(chains), draft.size, group)
+    and are_in_turn(turns, chains, strategy)
+    and (every i in 1..chains.size { turns.has(i) })
+    and 0 <= turn < turns.size
+    and (every k in 0..turn { draft.starts[turns[k]] is not none })
+    and draft.starts[turns[turn]] is none
+    and draft.size <= start < draft.size + chains[turns[turn]].phase.modulus
+    and chains[turns[turn]].phase.allows(start)
+  claim is_on_course(
+    chains,
+    draft.left(chains).with_item_at(turns[turn], no_block()),
+    start + chains[turns[turn]].length,
+    chains[turns[turn]].phase.modulus,
+  )
+  claim start + chains[turns[turn]].length <= tight_size(chains[0].length, chain_blocks(chains))
+
+  spec alignment = chains[turns[turn]].phase.modulus
+  remainder_is_unique(alignment, start, 0)
+  divides_sum(alignment, start, round_up(draft.size, alignment) - start)
+  prove start == round_up(draft.size, alignment)
+  block_keeps_course(chains, draft.left(chains), draft.size, group, turns[turn])
+  tight_end_grows(chains[0].length, chain_blocks(chains), 1, alignment)
 }

@@ -267,3 +267,41 @@ pub proof fn tight_beats_plain(start: Size, blocks: [Block], sorted: [Block]) {
   tight_end_beats_listed(start, sorted, 1, sorted.size)
   prove sorted[..sorted.size] == sorted
 }
+
+// A group's block with the narrowest gap can go first, and the rest then take what's left.
+pub proof fn narrowest_goes_first(blocks: [Block], first: Int, group: Int) {
+  require 0 <= first < blocks.size
+    and blocks[first].alignment == group
+    and blocks[first].length > 0
+    and every block in blocks {
+      if block.room(group) > 0 { block.gap(group) >= blocks[first].gap(group) }
+    }
+
+  claim span(blocks, group) >= blocks[first].length
+  claim span(blocks.with_item_at(first, no_block()), group) <= 0
+    or span(blocks, group)
+      >= blocks[first].room(group) + span(blocks.with_item_at(first, no_block()), group)
+
+  spec rest = blocks.with_item_at(first, no_block())
+  span_covers(blocks, group)
+  unfold span(blocks, group)
+  unfold span(rest, group)
+  if rest.find_where(block => block.room(group) > 0) is some(other) {
+    prove rest[other].gap(group) >= blocks[first].gap(group)
+    prove widest_gap(rest, group) >= widest_gap(blocks, group)
+  } else {
+    prove room(rest, group) == 0
+  }
+}
+
+// The tight layout only grows from one group to the next.
+pub proof fn tight_end_grows(start: Size, blocks: [Block], group: Int, stricter: Int) {
+  require 0 < group <= stricter
+  decreases stricter - group
+  claim tight_end(start, blocks, stricter) <= tight_end(start, blocks, group)
+
+  if group < stricter {
+    unfold tight_end(start, blocks, group)
+    tight_end_grows(start, blocks, group + 1, stricter)
+  }
+}
