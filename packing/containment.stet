@@ -7,6 +7,7 @@ import ./text {
   contains, contains_through, equal_if_as_long, has_suffix, occurs_at, occurs_in_itself,
   suffix_of_prefix, suffix_of_suffix,
 }
+import ./room { Block, no_block }
 import ./strategy { Strategy }
 import ./trie {
   Node, Symbol, Trie, fallback_is_next, node_is_its_deepest, root, step_follows_text,
@@ -455,6 +456,26 @@ pub spec fn are_pieces(pieces: [Piece], trie: Trie) -> Bool {
 
 pub spec fn are_unshifted(pieces: [Piece]) -> Bool {
   every piece in pieces { piece.phase.remainder == 0 }
+}
+
+// The room that each piece needs after the existing array, which is in no group.
+pub spec fn piece_blocks(pieces: [Piece]) -> [Block] {
+  opaque
+
+  claim result.size == pieces.size and every i, piece in pieces {
+    result[i]
+      == if i == existing_piece {
+        no_block()
+      } else {
+        Block { length: piece.length, alignment: piece.phase.modulus }
+      }
+  }
+
+  range_list(0, pieces.size).map(i => if i == existing_piece {
+    no_block()
+  } else {
+    Block { length: pieces[i].length, alignment: pieces[i].phase.modulus }
+  })
 }
 
 // Whether a home has these symbols, and aligns them wherever its piece may start.

@@ -4,10 +4,10 @@
 
 part proofs/joining
 
-import ./containment { Piece, are_pieces, are_unshifted, existing_piece }
+import ./containment { Piece, are_pieces, are_unshifted, existing_piece, piece_blocks }
 import ./multiples { divides }
 import ./phase { Phase, can_tighten, implies_through }
-import ./room { Block, no_block }
+import ./room { Block, is_no_larger, no_block, overlap_is_no_larger, picks_are_no_larger }
 import ./strategy { Strategy }
 import ./text { has_suffix, occurs_at, occurs_in_itself, occurs_through, overlap_joins }
 import ./trie { Node, Symbol, Trie, fallback_is_next, parent_is_prefix }
@@ -28,6 +28,7 @@ pub fn join(trie: Trie, pieces: [Piece], strategy: Strategy) -> Joined {
   claim terminates
   claim result.places_all(pieces)
   claim result.chains.sum(chain => chain.length) <= pieces.sum(piece => piece.length)
+  claim if strategy is :cautious { result.costs_no_room(pieces) }
 
   var joiner = Joiner.new(trie, pieces, strategy)
 
@@ -403,6 +404,12 @@ fn Joiner.link(
   claim terminates
   claim are_chained(pieces, @strategy, @members, @spots)
     and total_length(@members) <= total_length(old @members)
+  claim if @strategy is :cautious
+      and costs_no_room(old @members, pieces)
+      and tail != existing_piece {
+    costs_no_room(@members, pieces)
+  }
+
   claim identical(self, Joiner { ..old self, members: @members, spots: @spots })
     and keeps_lists(@members, old @members)
 
@@ -440,6 +447,9 @@ fn Joiner.link(
     link_keeps_order(pieces, @strategy, before, @members, spots, tail, head, shared, chain)
     link_keeps_texts(pieces, @strategy, before, @members, spots, tail, head, shared, chain)
     link_saves_length(before, @members, tail, head, overlap, chain)
+    if @strategy is :cautious and costs_no_room(before, pieces) and tail != existing_piece {
+      link_costs_no_room(pieces, before, @members, spots, tail, head, shared, chain)
+    }
   }
 }
 
@@ -453,6 +463,9 @@ fn Joiner.finish(self, pieces: [Piece]) -> Joined {
   claim terminates
   claim result.places_all(pieces)
   claim result.chains.sum(chain => chain.length) == total_length(@members)
+  claim if @strategy is :cautious and costs_no_room(@members, pieces) {
+    result.costs_no_room(pieces)
+  }
 
   var chains = List<Chain>(), places = List.filled(@members.size, Place { chain: 0, offset: 0 })
   spec var heads = List<Int>()
@@ -480,6 +493,10 @@ fn Joiner.finish(self, pieces: [Piece]) -> Joined {
   }
 
   proof all_are_placed(pieces, @strategy, @members, @spots, heads, Joined { chains, places })
+  proof if @strategy is :cautious and costs_no_room(@members, pieces) {
+    chains_cost_no_room(pieces, @members, @spots, heads, Joined { chains, places })
+  }
+
   Joined { chains, places }
 }
 
@@ -573,4 +590,13 @@ pub spec fn chain_blocks(chains: [Chain]) -> [Block] {
   }
 
   range_list(0, chains.size).map(i => if i == 0 { no_block() } else { chains[i].block() })
+}
+
+// Whether nothing is joined to the existing array, no chain is shifted, and no group has grown.
+pub spec fn Joined.costs_no_room(self, pieces: [Piece]) -> Bool {
+  @chains.size > 0
+    and pieces.size > 0
+    and @chains[0].length == pieces[existing_piece].length
+    and (every chain in @chains { chain.phase.remainder == 0 })
+    and is_no_larger(chain_blocks(@chains), piece_blocks(pieces))
 }

@@ -125,11 +125,36 @@ spec fn Member.length(self) -> Int {
 
 spec fn total_length(members: [Member]) -> Int { members.sum(member => member.length()) }
 
+spec fn Member.block(self) -> Block {
+  if @chain is some(chain) { chain.block() } else { no_block() }
+}
+
+spec fn member_blocks(members: [Member]) -> [Block] {
+  opaque
+
+  claim result.size == members.size and every i, member in members {
+    result[i] == if i == existing_piece { no_block() } else { member.block() }
+  }
+
+  range_list(0, members.size)
+    .map(i => if i == existing_piece { no_block() } else { members[i].block() })
+}
+
+// Whether nothing is joined to the existing array, and no group has grown.
+spec fn costs_no_room(members: [Member], pieces: [Piece]) -> Bool {
+  opaque
+
+  members.size > 0
+    and members[existing_piece].next is none
+    and is_no_larger(member_blocks(members), piece_blocks(pieces))
+}
+
 spec fn Joiner.is_valid(self, trie: Trie, pieces: [Piece]) -> Bool {
   trie.is_valid()
     and are_chained(pieces, @strategy, @members, @spots)
     and @first_heads.size == trie.size()
     and total_length(@members) <= pieces.sum(piece => piece.length) <= 1 << 56
+    and (@strategy is not :cautious or costs_no_room(@members, pieces))
     and @members[no_head].next_head == no_head
     and every i, member in @members {
       member.suffix < trie.size()
@@ -243,7 +268,9 @@ proof fn pieces_are_chains(
 
   claim are_chained(pieces, strategy, members, spots)
   claim total_length(members) == pieces.sum(piece => piece.length)
+  claim costs_no_room(members, pieces)
 
+  prove member_blocks(members) == piece_blocks(pieces)
   prove every piece in pieces { occurs_at(piece.text, piece.text, 0) } by {
     occurs_in_itself(piece.text)
   }
@@ -258,7 +285,11 @@ proof fn chains_are_kept(
 ) {
   require are_chained(pieces, strategy, before, spots), keeps_chains(after, before)
   claim are_chained(pieces, strategy, after, spots) and total_length(after) == total_length(before)
+  claim if costs_no_room(before, pieces) { costs_no_room(after, pieces) }
 
+  prove member_blocks(after) == member_blocks(before)
+
+  unfold costs_no_room(before, pieces)
   unfold are_in_order(pieces, before, spots)
   unfold have_texts(pieces, strategy, before, spots)
   prove are_in_order(pieces, after, spots)
@@ -595,4 +626,59 @@ proof fn all_are_placed(
   prove spots[existing_piece] == Spot { head: existing_piece, offset: 0 } by {
     unfold are_in_order(pieces, members, spots)
   }
+}
+
+// A cautious link is within one group, and at a multiple of its alignment.
+proof fn link_costs_no_room(
+  pieces: [Piece],
+  before: [Member],
+  after: [Member],
+  spots: [Spot],
+  tail: Int,
+  head: Int,
+  shared: [Int],
+  chain: Chain,
+) {
+  require can_link(pieces, :cautious, before, spots, tail, head, shared)
+    and are_linked(before, after, tail, head, shared.size, chain)
+    and costs_no_room(before, pieces)
+    and tail != existing_piece
+    and before[before[tail].other_end].chain is some(left)
+    and chain.phase == left.phase
+  claim costs_no_room(after, pieces)
+
+  spec first = before[tail].other_end
+  spec distance = before[first].length() - shared.size
+  unfold costs_no_room(before, pieces)
+  tail_ends_chain(pieces, :cautious, before, spots, tail)
+  head_starts_chain(pieces, :cautious, before, spots, first)
+  head_starts_chain(pieces, :cautious, before, spots, head)
+  prove first != existing_piece by { unfold are_in_order(pieces, before, spots) }
+  if before[head].chain is some(right) { unfold chain.phase.implies(right.phase, distance) }
+  prove divides(chain.phase.modulus, distance)
+  overlap_is_no_larger(member_blocks(before), first, head, distance, member_blocks(after))
+}
+
+proof fn chains_cost_no_room(
+  pieces: [Piece],
+  members: [Member],
+  spots: [Spot],
+  heads: [Int],
+  joined: Joined,
+) {
+  require are_chained(pieces, :cautious, members, spots)
+    and costs_no_room(members, pieces)
+    and are_heads(heads, joined.chains, members, members.size)
+  claim joined.costs_no_room(pieces)
+
+  unfold costs_no_room(members, pieces)
+  prove every chain in joined.chains { chain.phase.remainder == 0 } by {
+    unfold have_texts(pieces, :cautious, members, spots)
+  }
+
+  prove joined.chains[0].length == pieces[existing_piece].length by {
+    unfold are_in_order(pieces, members, spots)
+  }
+
+  picks_are_no_larger(chain_blocks(joined.chains), member_blocks(members), heads)
 }
