@@ -6,7 +6,11 @@ pub module
 part proofs/seqpool
 
 import ./packing/phase { Modulus }
-import ./packing/planner { Plan }
+import ./packing/planner { Plan, is_within, needed_blocks }
+import ./packing/room {
+  Block, are_picked, end_to_end, picks_are_no_larger, tight_beats_plain, tight_end_shrinks,
+  tight_size,
+}
 import ./packing/text { occurs_at }
 import ./packing/trie { Symbol, has_symbols_below }
 
@@ -81,7 +85,7 @@ pub fn Pool.get(self, location: Location) -> [T]? {
 // added together pack better than they do one at a time, and each call reads the whole array once.
 pub fn Pool.add(edit self, sequences: [Sequence<T>]) -> List<Location>
     fails EarlyTerminator | TooLarge {
-  claim never panics except [first_item]
+  claim never panics
   claim terminates
   claim (fails EarlyTerminator) == sequences.any(sequence => has_own_terminator(sequence))
   claim if fails EarlyTerminator(found) { is_first_early_terminator(sequences, found) }
@@ -93,6 +97,10 @@ pub fn Pool.add(edit self, sequences: [Sequence<T>]) -> List<Location>
     result.size == sequences.size
       and every i, sequence in sequences { is_stored(@items, sequence, result[i]) }
   }
+
+  // It takes no more room than the plain layout, and is only too large if that would be.
+  claim if succeeds { @items.size <= plain_size(old @items.size, sequences) }
+  claim if fails TooLarge(_) { plain_size(old @items.size, sequences) > @max_size }
 
   for i, sequence in sequences {
     if sequence.terminator is some(terminator) and sequence.items.find(terminator) is some(at) {
@@ -109,6 +117,7 @@ pub fn Pool.add(edit self, sequences: [Sequence<T>]) -> List<Location>
 
   spec existing = @items
   if plan.size > @items.size {
+    proof plain_size_needs_items(@items.size, sequences)
     padding = @padding else first_item(sequences)
     @items.append(new_items(sequences, plan, @items.size, padding))
   }
@@ -161,6 +170,12 @@ fn plan_addition<T: Key + Copy + Owned>(
   known: List<Symbol> = existing.map(item => alphabet.get(item) else unmatched)
   alignments = sequences.map(sequence => sequence.alignment)
   prove is_numbering(alphabet, existing, sequences, known, numbered)
+  proof plain_is_no_shorter(
+    existing.size,
+    needed_blocks(known, numbered, alignments),
+    sequences,
+    range_list(0, sequences.size),
+  )
   plan = try planner.plan(known, numbered, alignments, alphabet.size, max_size)
   proof plan_can_be_written(alphabet, existing, sequences, known, numbered, alignments, plan)
   plan
@@ -196,7 +211,13 @@ fn stored_form<T: Key + Copy + Owned>(sequence: Sequence<T>) -> List<T> {
 }
 
 fn first_item<T: Key + Copy + Owned>(sequences: [Sequence<T>]) -> T {
-  for sequence in sequences {
+  proved require any sequence in sequences { stored(sequence).size > 0 }
+  claim never panics
+  claim terminates
+
+  for i, sequence in sequences {
+    invariant every k in 0..i { stored(sequences[k]).size == 0 }
+
     if stored_form(sequence).first() is some(item) { return item }
   }
 
@@ -259,6 +280,21 @@ pub spec fn stored<T: Equal>(sequence: Sequence<T>) -> [T] {
   } else {
     sequence.items
   }
+}
+
+// The size of an array that had `start` items, with the sequences after it in their plain layout:
+// largest alignment first, and each that takes any room at the next multiple of its alignment.
+pub spec fn plain_size<T: Key + Copy>(start: Size, sequences: [Sequence<T>]) -> Int {
+  claim result >= start
+
+  end_to_end(
+    start,
+    sequences.sorted_by(sequence => -sequence.alignment).map(sequence => block_of(sequence)),
+  )
+}
+
+spec fn block_of<T: Equal>(sequence: Sequence<T>) -> Block {
+  Block { length: stored(sequence).size, alignment: sequence.alignment }
 }
 
 pub spec fn has_own_terminator<T: Equal>(sequence: Sequence<T>) -> Bool {

@@ -493,14 +493,14 @@ pub spec fn Nesting.houses_all(self, trie: Trie, alignments: [Modulus]) -> Bool 
 
 // Whether a sequence is unaligned, and is in the existing array or in another sequence. Of several
 // equal ones that are all unaligned, the first isn't spare.
-pub spec fn is_spare(trie: Trie, existing: [Int], alignments: [Modulus], i: Int) -> Bool {
+pub spec fn is_spare(existing: [Int], sequences: [[Int]], alignments: [Modulus], i: Int) -> Bool {
   opaque
 
-  sequence = trie.sequence(i)
-  alignments.get(i) == 1
-    and (contains(existing, sequence) or any j, alignment in alignments {
-      contains(trie.sequence(j), sequence)
-        and (trie.sequence(j).size > sequence.size or alignment > 1 or j < i)
+  sequence = sequences.get(i) else return false
+  alignments.size == sequences.size
+    and alignments[i] == 1
+    and (contains(existing, sequence) or any j, other in sequences {
+      contains(other, sequence) and (other.size > sequence.size or alignments[j] > 1 or j < i)
     })
 }
 
@@ -514,7 +514,7 @@ pub spec fn Piece.is_needed(
 ) -> Bool {
   @sequence < alignments.size
     and @text == trie.sequence(@sequence)
-    and not is_spare(trie, existing, alignments, @sequence)
+    and not is_spare(existing, trie.sequences(), alignments, @sequence)
     and alignments.has(@phase.modulus)
     and (strategy is :eager or @phase == Phase.multiples_of(alignments[@sequence]))
 }

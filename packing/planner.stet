@@ -2,10 +2,15 @@
 
 part proofs/planner
 
-import ./containment { Nesting, Search, are_pieces, are_unshifted, existing_piece, nest }
-import ./joining { Joined }
-import ./layout { Layout, lay_out }
+import ./containment {
+  Nesting, Search, are_pieces, are_unshifted, existing_piece, is_spare, nest, piece_blocks,
+}
+import ./joining { Joined, chain_blocks }
+import ./layout { Layout, can_be_tight, lay_out }
 import ./phase { Modulus, Phase, allows_through }
+import ./room {
+  Block, no_block, picks_are_no_larger, tight_end_shrinks, tight_size, tight_size_covers,
+}
 import ./strategy { Strategy }
 import ./text { occurs_at, occurs_through }
 import ./trie { Symbol, Trie, has_symbols_below }
@@ -15,7 +20,7 @@ import ./trie { Symbol, Trie, has_symbols_below }
 pub data Plan { offsets: List<Size>, size: Size, text: ProofOnly<List<Symbol>> }
 
 // Returns the shortest of the strategies' plans, or none if they're all longer than `max_size`.
-// strategy.stet says why that's never longer than the plain layout.
+// That's never longer than the tight layout of room.stet, and strategy.stet says why.
 pub fn plan(
   existing: [Symbol],
   sequences: [List<Symbol>],
@@ -30,6 +35,12 @@ pub fn plan(
   claim if result is some(found) {
     found.size <= max_size and found.stores(existing, sequences, alignments)
   }
+
+  claim is_within(
+    result,
+    tight_size(existing.size, needed_blocks(existing, sequences, alignments)),
+    max_size,
+  )
 
   trie = Trie.new(sequences, symbol_count)
   search = Search.new(trie, existing, alignments)
@@ -72,10 +83,18 @@ fn arrange(
     found.size <= max_size and found.stores(batch.existing, batch.sequences, batch.alignments)
   }
 
+  claim if batch.is_safe_with(strategy) { is_within(result, batch.tight_size(), max_size) }
+
+  proof if batch.is_safe_with(strategy) { pieces_are_within(batch, trie, nesting, strategy) }
+
   // No memory could hold such pieces, but ruling them out shows that no chain's length overflows.
   if nesting.pieces.sum(piece => i128(piece.length)) > 1 << 56 { return none }
 
   joined = joining.join(trie, nesting.pieces, strategy)
+  proof if batch.is_safe_with(strategy) {
+    chains_are_within(batch, trie, nesting, strategy, joined)
+  }
+
   layout = try lay_out(joined.chains, strategy, max_size)
 
   prove every i in 0..nesting.homes.size {
@@ -112,4 +131,31 @@ pub spec fn Plan.stores(self, existing: [Int], sequences: [[Int]], alignments: [
 
 pub spec fn is_placed(text: [Int], sequence: [Int], alignment: Modulus, offset: Int) -> Bool {
   occurs_at(text, sequence, offset) and offset % alignment == 0
+}
+
+// Whether a plan has at most this many items, or else that many wouldn't have fitted.
+pub spec fn is_within(found: Plan?, most: Int, max_size: Int) -> Bool {
+  if found is some(fitted) { fitted.size <= most } else { most > max_size }
+}
+
+// The room that each sequence needs, which is none if it's spare.
+pub spec fn needed_blocks(existing: [Int], sequences: [[Int]], alignments: [Modulus]) -> [Block] {
+  opaque
+
+  claim result.size == min(sequences.size, alignments.size) and every i, block in result {
+    block
+      == if is_spare(existing, sequences, alignments, i) {
+        no_block()
+      } else {
+        Block { length: sequences[i].size, alignment: alignments[i] }
+      }
+  }
+
+  range_list(0, min(sequences.size, alignments.size)).map(i => {
+    if is_spare(existing, sequences, alignments, i) {
+      no_block()
+    } else {
+      Block { length: sequences[i].size, alignment: alignments[i] }
+    }
+  })
 }

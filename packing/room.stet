@@ -33,6 +33,7 @@ pub spec fn round_up(size: Int, alignment: Int) -> Int {
 // The size of an array that had `start` items, with these blocks after it in their listed order.
 pub spec fn end_to_end(start: Size, blocks: [Block]) -> Int {
   claim result >= start
+  claim result == start or any block in blocks { block.length > 0 }
 
   last = blocks.last() else return start
   before = end_to_end(start, blocks[..blocks.size - 1])

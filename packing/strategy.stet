@@ -3,7 +3,8 @@
 //
 // `eager` shares wherever the alignments can be met, and shifts a sequence to meet another's.
 //
-// `cautious` is never longer than the plain layout, because it keeps to these rules:
+// `cautious` is never longer than the plain layout, because it keeps to these rules, which
+// are proved in the terms of room.stet:
 // - No sequence is shifted for another, so each piece starts at a multiple of its own alignment.
 // - Only pieces of equal alignment overlap, so each chain stays in one of the plain layout's groups
 //   of equal alignment. Those groups are laid out in the same order.

@@ -47,7 +47,7 @@ pub fn Trie.new(sequences: [List<Symbol>], symbol_count: Size) -> Trie {
   proved require has_symbols_below(sequences, symbol_count)
   claim never panics
   claim terminates
-  claim result.is_valid() and result.has_paths() and result.spells(sequences)
+  claim result.is_valid() and result.has_paths() and result.sequences() == sequences
 
   var trie = Trie {
     ends: [],
@@ -335,12 +335,16 @@ pub spec fn Trie.is_deepest(self, node: Int, text: [Int]) -> Bool { is_deepest(@
 // Whether the nodes make a tree, and each has its children and its fallback.
 pub spec fn Trie.is_valid(self) -> Bool { @can_step() and @fallbacks.size == @size() }
 
-pub spec fn Trie.spells(self, sequences: [[Int]]) -> Bool {
-  @ends.size == sequences.size and every i, sequence in sequences { @sequence(i) == sequence }
-}
-
 // The symbols of one of the sequences that the trie was made from.
 pub spec fn Trie.sequence(self, i: Int) -> [Int] { @word(@ends.get(i) else root) }
+
+pub spec fn Trie.sequences(self) -> [[Int]] {
+  opaque
+
+  claim result.size == @ends.size and every i, sequence in result { sequence == @sequence(i) }
+
+  range_list(0, @ends.size).map(i => @sequence(i))
+}
 
 // Whether each sequence's path has the nodes of its prefixes.
 pub spec fn Trie.has_paths(self) -> Bool {

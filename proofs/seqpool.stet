@@ -161,3 +161,26 @@ proof fn written_is_stored<T: Key>(
     prove stored(sequence)[location.length] == terminator
   }
 }
+
+// The tight layout of some of the sequences is no longer than the plain layout of them all.
+proof fn plain_is_no_shorter<T: Key + Copy>(
+  start: Size,
+  needed: [Block],
+  sequences: [Sequence<T>],
+  picks: [Int],
+) {
+  require are_picked(needed, sequences.map(sequence => block_of(sequence)), picks)
+  claim tight_size(start, needed) <= plain_size(start, sequences)
+
+  spec blocks = sequences.map(sequence => block_of(sequence))
+  spec sorted = sequences.sorted_by(sequence => -sequence.alignment)
+  picks_are_no_larger(needed, blocks, picks)
+  tight_end_shrinks(start, needed, blocks, 1)
+  permutation_map(sorted, sequences, sequence => block_of(sequence))
+  tight_beats_plain(start, blocks, sorted.map(sequence => block_of(sequence)))
+}
+
+proof fn plain_size_needs_items<T: Key + Copy>(start: Size, sequences: [Sequence<T>]) {
+  claim plain_size(start, sequences) == start
+    or any sequence in sequences { stored(sequence).size > 0 }
+}

@@ -560,10 +560,10 @@ proof fn is_needed(search: Search, trie: Trie, i: Int) {
           if trie.sequence(j).size > trie.sequence(i).size { search.has_had_turn(trie, j) }
         }))
 
-  claim not is_spare(trie, search.existing(), search.alignments, i)
+  claim not is_spare(search.existing(), trie.sequences(), search.alignments, i)
 
   spec sequence = trie.sequence(i)
-  unfold is_spare(trie, search.existing(), search.alignments, i)
+  unfold is_spare(search.existing(), trie.sequences(), search.alignments, i)
   if search.alignments[i] == 1 {
     prove every j in 0..search.homes.size {
       if contains(trie.sequence(j), sequence) and trie.sequence(j).size > sequence.size {
@@ -597,7 +597,7 @@ proof fn no_piece_is_spare(before: Search, after: Search, trie: Trie, i: Int, st
     and before.has_no_spare_piece(trie, strategy)
     and after.extends(before)
     and after.has_new_piece(before, trie, i)
-    and not is_spare(trie, before.existing(), before.alignments, i)
+    and not is_spare(before.existing(), trie.sequences(), before.alignments, i)
     and every j in 0..before.homes.size {
       if goes_first(trie, before.alignments, strategy, j, i) { before.has_had_turn(trie, j) }
     }

@@ -1,4 +1,5 @@
-// Why what's proved of each stage adds up to a plan that stores every sequence.
+// Why what's proved of each stage adds up to a plan that stores every sequence, and is
+// short enough.
 
 part of planner
 
@@ -8,7 +9,7 @@ spec data Batch { existing: List<Int>, sequences: List<List<Int>>, alignments: L
 // Whether the trie and the nesting were made from this batch, in a way that suits the strategy.
 spec fn Batch.is_nested(self, trie: Trie, nesting: Nesting, strategy: Strategy) -> Bool {
   trie.is_valid()
-    and trie.spells(@sequences)
+    and trie.sequences() == @sequences
     and @alignments.size == @sequences.size
     and are_pieces(nesting.pieces, trie)
     and nesting.pieces[existing_piece].text == @existing
@@ -74,5 +75,64 @@ proof fn sequence_is_placed(
   occurs_through(layout.text, piece.text, start, batch.sequences[i], home.offset)
   if home.piece != existing_piece or home.offset != 0 {
     allows_through(piece.phase, start, Phase.multiples_of(batch.alignments[i]), home.offset)
+  }
+}
+
+// Whether a strategy is sure to cost this batch no room.
+spec fn Batch.is_safe_with(self, strategy: Strategy) -> Bool {
+  strategy is :cautious
+    or (strategy is :eager and every alignment in @alignments { alignment == 1 })
+}
+
+spec fn Batch.tight_size(self) -> Int {
+  tight_size(min(@existing.size, 1 << 56), needed_blocks(@existing, @sequences, @alignments))
+}
+
+// Each piece is a sequence that's needed, so the pieces take no more room than those do.
+proof fn pieces_are_within(batch: Batch, trie: Trie, nesting: Nesting, strategy: Strategy) {
+  spec pieces = nesting.pieces
+
+  require batch.is_nested(trie, nesting, strategy), batch.is_safe_with(strategy)
+
+  claim tight_size(pieces[existing_piece].length, piece_blocks(pieces)) <= batch.tight_size()
+  claim pieces.sum(piece => piece.length) <= batch.tight_size()
+
+  spec start = pieces[existing_piece].length
+  spec needed = needed_blocks(batch.existing, batch.sequences, batch.alignments)
+  spec picks = pieces.map(piece => Int(piece.sequence))
+  prove every i in 1..pieces.size { needed[picks[i]] == piece_blocks(pieces)[i] }
+  picks_are_no_larger(piece_blocks(pieces), needed, picks)
+  tight_end_shrinks(start, piece_blocks(pieces), needed, 1)
+  tight_size_covers(start, piece_blocks(pieces))
+  prove pieces[1..].sum(piece => piece.length)
+    == piece_blocks(pieces)[1..].sum(block => block.length)
+}
+
+proof fn chains_are_within(
+  batch: Batch,
+  trie: Trie,
+  nesting: Nesting,
+  strategy: Strategy,
+  joined: Joined,
+) {
+  spec chains = joined.chains
+
+  require batch.is_nested(trie, nesting, strategy)
+    and batch.is_safe_with(strategy)
+    and joined.places_all(nesting.pieces)
+    and chains.sum(chain => chain.length) <= nesting.pieces.sum(piece => piece.length)
+    and (strategy is not :cautious or joined.costs_no_room(nesting.pieces))
+
+  claim can_be_tight(chains, strategy)
+  claim tight_size(chains[0].length, chain_blocks(chains)) <= batch.tight_size()
+
+  pieces_are_within(batch, trie, nesting, strategy)
+  if strategy is :cautious {
+    tight_end_shrinks(chains[0].length, chain_blocks(chains), piece_blocks(nesting.pieces), 1)
+  } else {
+    prove every i in 1..chains.size { chains[i].phase.modulus == 1 }
+    tight_size_covers(chains[0].length, chain_blocks(chains))
+    prove chains[1..].sum(chain => chain.length)
+      == chain_blocks(chains)[1..].sum(block => block.length)
   }
 }
