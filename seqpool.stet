@@ -5,13 +5,14 @@ pub module
 
 part proofs/seqpool
 
+import ./packing/containment { is_spare }
 import ./packing/phase { Modulus }
 import ./packing/planner { Plan, is_within, needed_blocks }
 import ./packing/room {
   Block, are_picked, end_to_end, picks_are_no_larger, tight_beats_plain, tight_end_shrinks,
   tight_size,
 }
-import ./packing/text { occurs_at }
+import ./packing/text { contains, occurs_at }
 import ./packing/trie { Symbol, has_symbols_below }
 
 // A number of items, from 1 up, that an offset has to be a multiple of. It needn't be a power of
@@ -102,6 +103,15 @@ pub fn Pool.add(edit self, sequences: [Sequence<T>]) -> List<Location>
   claim if succeeds { @items.size <= plain_size(old @items.size, sequences) }
   claim if fails TooLarge(_) { plain_size(old @items.size, sequences) > @max_size }
 
+  // A contained sequence takes no room of its own, and doesn't count toward that limit.
+  spec needed = without_contained(old @items, sequences)
+  claim if succeeds {
+    are_hidden(old @items, sequences, result.map(location => location.offset))
+  }
+
+  claim if succeeds { @items.size <= plain_size(old @items.size, needed) }
+  claim if fails TooLarge(_) { plain_size(old @items.size, needed) > @max_size }
+
   for i, sequence in sequences {
     if sequence.terminator is some(terminator) and sequence.items.find(terminator) is some(at) {
       fail EarlyTerminator { sequence: i, position: at }
@@ -115,6 +125,7 @@ pub fn Pool.add(edit self, sequences: [Sequence<T>]) -> List<Location>
     Location { offset: plan.offsets[i], length: sequences[i].items.size }
   })
 
+  prove locations.map(location => location.offset) == plan.offsets
   spec existing = @items
   if plan.size > @items.size {
     proof plain_size_needs_items(@items.size, sequences)
@@ -176,8 +187,10 @@ fn plan_addition<T: Key + Copy + Owned>(
     sequences,
     range_list(0, sequences.size),
   )
+  proof contained_need_no_room(alphabet, existing, sequences, known, numbered, alignments)
   plan = try planner.plan(known, numbered, alignments, alphabet.size, max_size)
   proof plan_can_be_written(alphabet, existing, sequences, known, numbered, alignments, plan)
+  proof contained_are_hidden(alphabet, existing, sequences, known, numbered, alignments, plan)
   plan
 }
 
@@ -295,6 +308,42 @@ pub spec fn plain_size<T: Key + Copy>(start: Size, sequences: [Sequence<T>]) -> 
 
 spec fn block_of<T: Equal>(sequence: Sequence<T>) -> Block {
   Block { length: stored(sequence).size, alignment: sequence.alignment }
+}
+
+// Whether a sequence is unaligned, and is found, with any terminator, in the array or in another of
+// its batch. Of several that are equal and all unaligned, the first isn't contained in the rest.
+pub spec fn is_contained<T: Equal>(array: [T], sequences: [Sequence<T>], i: Int) -> Bool {
+  sequence = sequences.get(i) else return false
+  run = stored(sequence)
+  sequence.alignment == 1
+    and (has_run(array, run) or any j, other in sequences {
+      has_run(stored(other), run)
+        and (stored(other).size > run.size or other.alignment > 1 or j < i)
+    })
+}
+
+pub spec fn has_run<T: Equal>(items: [T], run: [T]) -> Bool {
+  any at in 0..=items.size - run.size { items[at..at + run.size] == run }
+}
+
+pub spec fn without_contained<T: Equal>(array: [T], sequences: [Sequence<T>]) -> [Sequence<T>] {
+  claim result.size <= sequences.size
+
+  range_list(0, sequences.size)
+    .filter(i => not is_contained(array, sequences, i))
+    .map(i => sequences[i])
+}
+
+// Whether each contained sequence lies within the array, or within a sequence that isn't contained.
+pub spec fn are_hidden<T: Equal>(array: [T], sequences: [Sequence<T>], offsets: [Int]) -> Bool {
+  offsets.size == sequences.size and every i, offset in offsets {
+    end = offset + stored(sequences[i]).size
+    not is_contained(array, sequences, i) or end <= array.size or any j, start in offsets {
+      not is_contained(array, sequences, j)
+        and start <= offset
+        and end <= start + stored(sequences[j]).size
+    }
+  }
 }
 
 pub spec fn has_own_terminator<T: Equal>(sequence: Sequence<T>) -> Bool {

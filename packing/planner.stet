@@ -41,6 +41,7 @@ pub fn plan(
     tight_size(existing.size, needed_blocks(existing, sequences, alignments)),
     max_size,
   )
+  claim if result is some(found) { found.hides_spares(existing, sequences, alignments) }
 
   trie = Trie.new(sequences, symbol_count)
   search = Search.new(trie, existing, alignments)
@@ -83,6 +84,10 @@ fn arrange(
     found.size <= max_size and found.stores(batch.existing, batch.sequences, batch.alignments)
   }
 
+  claim if result is some(found) {
+    found.hides_spares(batch.existing, batch.sequences, batch.alignments)
+  }
+
   claim if batch.is_safe_with(strategy) { is_within(result, batch.tight_size(), max_size) }
 
   proof if batch.is_safe_with(strategy) { pieces_are_within(batch, trie, nesting, strategy) }
@@ -117,7 +122,9 @@ fn arrange(
     layout.starts[place.chain] + place.offset + home.offset
   })
 
-  Plan { offsets, size: layout.size, text: layout.text }
+  found = Plan { offsets, size: layout.size, text: layout.text }
+  proof spares_are_hidden(batch, trie, nesting, strategy, joined, layout, found)
+  found
 }
 
 // Whether one array has the existing one at its start, and each sequence at its offset, aligned.
@@ -131,6 +138,25 @@ pub spec fn Plan.stores(self, existing: [Int], sequences: [[Int]], alignments: [
 
 pub spec fn is_placed(text: [Int], sequence: [Int], alignment: Modulus, offset: Int) -> Bool {
   occurs_at(text, sequence, offset) and offset % alignment == 0
+}
+
+// Whether each sequence lies within the existing array, or within one that isn't spare.
+pub spec fn Plan.hides_spares(
+  self,
+  existing: [Int],
+  sequences: [[Int]],
+  alignments: [Modulus],
+) -> Bool {
+  opaque
+
+  @offsets.size == sequences.size and every i, offset in @offsets {
+    end = offset + sequences[i].size
+    end <= existing.size or any j, start in @offsets {
+      not is_spare(existing, sequences, alignments, j)
+        and start <= offset
+        and end <= start + sequences[j].size
+    }
+  }
 }
 
 // Whether a plan has at most this many items, or else that many wouldn't have fitted.

@@ -184,3 +184,103 @@ proof fn plain_size_needs_items<T: Key + Copy>(start: Size, sequences: [Sequence
   claim plain_size(start, sequences) == start
     or any sequence in sequences { stored(sequence).size > 0 }
 }
+
+proof fn run_has_symbols<T: Key>(
+  alphabet: Map<T, Symbol>,
+  items: [T],
+  symbols: [Int],
+  run: [T],
+  run_symbols: [Int],
+) {
+  require are_numbered(alphabet, run, run_symbols)
+    and symbols.size == items.size
+    and every at, item in items { symbols[at] == (alphabet.get(item) else alphabet.size) }
+  claim if has_run(items, run) { contains(symbols, run_symbols) }
+
+  prove every at in 0..=items.size - run.size {
+    if items[at..at + run.size] == run { occurs_at(symbols, run_symbols, at) }
+  } by {
+    prove every k in 0..run.size { items[at + k] == run[k] } by {
+      prove items[at..at + run.size][k] == run[k]
+    }
+
+    unfold occurs_at(symbols, run_symbols, at)
+  }
+}
+
+proof fn contained_are_spare<T: Key>(
+  alphabet: Map<T, Symbol>,
+  existing: [T],
+  sequences: [Sequence<T>],
+  known: [Int],
+  numbered: [[Int]],
+  alignments: [Alignment],
+) {
+  require is_numbering(alphabet, existing, sequences, known, numbered)
+    and alignments.size == sequences.size
+    and every i, sequence in sequences { alignments[i] == sequence.alignment }
+  claim every i, sequence in sequences {
+    if is_contained(existing, sequences, i) { is_spare(known, numbered, alignments, i) }
+  } by {
+    run_has_symbols(alphabet, existing, known, stored(sequence), numbered[i])
+    prove every j, other in sequences {
+      if has_run(stored(other), stored(sequence)) { contains(numbered[j], numbered[i]) }
+    } by {
+      run_has_symbols(alphabet, stored(other), numbered[j], stored(sequence), numbered[i])
+    }
+
+    unfold is_spare(known, numbered, alignments, i)
+  }
+}
+
+proof fn contained_need_no_room<T: Key + Copy>(
+  alphabet: Map<T, Symbol>,
+  existing: [T],
+  sequences: [Sequence<T>],
+  known: [Int],
+  numbered: [[Int]],
+  alignments: [Alignment],
+) {
+  require is_numbering(alphabet, existing, sequences, known, numbered)
+    and alignments.size == sequences.size
+    and existing.size <= longest_list
+    and sequences.size <= longest_list
+    and every i, sequence in sequences { alignments[i] == sequence.alignment }
+  claim tight_size(existing.size, needed_blocks(known, numbered, alignments))
+    <= plain_size(existing.size, without_contained(existing, sequences))
+
+  spec kept = range_list(0, sequences.size).filter(i => not is_contained(existing, sequences, i))
+  spec picks = range_list(0, sequences.size).map(i => kept.find_where(k => k == i) else 0)
+  contained_are_spare(alphabet, existing, sequences, known, numbered, alignments)
+  prove every i in 0..sequences.size {
+    is_contained(existing, sequences, i) or (picks[i] < kept.size and kept[picks[i]] == i)
+  } by {
+    prove range_list(0, sequences.size)[i] == i
+  }
+
+  plain_is_no_shorter(
+    existing.size,
+    needed_blocks(known, numbered, alignments),
+    without_contained(existing, sequences),
+    picks,
+  )
+}
+
+proof fn contained_are_hidden<T: Key>(
+  alphabet: Map<T, Symbol>,
+  existing: [T],
+  sequences: [Sequence<T>],
+  known: [Int],
+  numbered: [[Int]],
+  alignments: [Alignment],
+  plan: Plan,
+) {
+  require is_numbering(alphabet, existing, sequences, known, numbered)
+    and alignments.size == sequences.size
+    and plan.hides_spares(known, numbered, alignments)
+    and every i, sequence in sequences { alignments[i] == sequence.alignment }
+  claim are_hidden(existing, sequences, plan.offsets)
+
+  contained_are_spare(alphabet, existing, sequences, known, numbered, alignments)
+  unfold plan.hides_spares(known, numbered, alignments)
+}

@@ -136,3 +136,32 @@ proof fn chains_are_within(
       == chain_blocks(chains)[1..].sum(block => block.length)
   }
 }
+
+// A sequence lies within its piece, which is the existing array or a sequence that's needed.
+proof fn spares_are_hidden(
+  batch: Batch,
+  trie: Trie,
+  nesting: Nesting,
+  strategy: Strategy,
+  joined: Joined,
+  layout: Layout,
+  plan: Plan,
+) {
+  require batch.is_nested(trie, nesting, strategy)
+    and start_of(joined, layout, existing_piece) == 0
+    and plan.offsets.size == nesting.homes.size
+    and every i, offset in plan.offsets { offset == offset_of(nesting, joined, layout, i) }
+  claim plan.hides_spares(batch.existing, batch.sequences, batch.alignments)
+
+  prove every i, home in nesting.homes {
+    piece = nesting.pieces[home.piece]
+    plan.offsets[i] + batch.sequences[i].size
+        <= start_of(joined, layout, home.piece) + piece.text.size
+      and (home.piece == existing_piece
+        or (plan.offsets[piece.sequence] == start_of(joined, layout, home.piece)
+          and piece.text.size == batch.sequences[piece.sequence].size
+          and not is_spare(batch.existing, batch.sequences, batch.alignments, piece.sequence)))
+  }
+
+  unfold plan.hides_spares(batch.existing, batch.sequences, batch.alignments)
+}
