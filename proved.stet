@@ -1,11 +1,11 @@
-// This file is only here for its proofs. A generic function is proved for the item types that it's
-// called with, so it calls the package with bytes and with texts.
+// Rules that follow from the claims in seqpool.stet, in a caller's terms. This file is only here
+// for its proofs.
 import ./seqpool { Location, Pool, Sequence, is_stored }
 
 // Whatever is added later, and whether or not that's refused, a sequence stays where it was put.
-pub fn add_later(edit pool: Pool<u8>, additions: [List<Sequence<u8>>]) {
+pub fn add_later<T: Key + Copy + Owned>(edit pool: Pool<T>, additions: [List<Sequence<T>>]) {
   claim (old pool.items).is_prefix_of(pool.items)
-  claim every sequence: Sequence<u8>, location: Location {
+  claim every sequence: Sequence<T>, location: Location {
     if is_stored(old pool.items, sequence, location) { is_stored(pool.items, sequence, location) }
   }
 
@@ -15,7 +15,10 @@ pub fn add_later(edit pool: Pool<u8>, additions: [List<Sequence<u8>>]) {
 }
 
 // A caller who goes through `get` sees each sequence's own items.
-pub fn add_texts(edit pool: Pool<Text>, sequences: [Sequence<Text>]) -> List<Location> {
+pub fn add_and_get<T: Key + Copy + Owned>(
+  edit pool: Pool<T>,
+  sequences: [Sequence<T>],
+) -> List<Location> {
   claim if succeeds {
     every i, sequence in sequences {
       pool.get(result[i]) is some(found) and found == sequence.items

@@ -3,7 +3,7 @@
 
 pub module
 
-part proofs/seqpool
+part lemmas/seqpool
 
 import ./packing/containment { is_spare }
 import ./packing/phase { Modulus }
@@ -298,6 +298,7 @@ pub spec fn stored<T: Equal>(sequence: Sequence<T>) -> [T] {
 // The size of an array that had `start` items, with the sequences after it in their plain layout:
 // largest alignment first, and each that takes any room at the next multiple of its alignment.
 pub spec fn plain_size<T: Key + Copy>(start: Size, sequences: [Sequence<T>]) -> Int {
+  require sequences.size <= longest_list
   claim result >= start
 
   end_to_end(

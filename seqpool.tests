@@ -62,6 +62,40 @@ test "items only have to be keys" {
   expect locations[0] == Location { offset: 1, length: 2 }
 }
 
+// Items that are equal pack alike, whatever their type. Each is made afresh, so none shares memory.
+fn expect_to_pack_as_bytes<T: Key + Copy + Owned>(item_for: fn(u8) -> T) {
+  words = ["restart", "start", "target", "", "tar"]
+  rows = words.map(word => word.bytes.map(letter => item_for(letter)))
+  var pool = Pool<T>.new("tea".bytes.map(letter => item_for(letter)), padding: item_for('.'))
+  locations = pool.add(List.filled_by(rows.size, i => {
+    terminator: T? = if i == 2 { item_for('$') } else { none }
+    Sequence { items: rows[i], alignment: if i == 0 { 4 } else { 1 }, terminator }
+  }))
+
+  expect pool.items == "tea.restartarget$".bytes.map(letter => item_for(letter))
+  expect locations.map(location => location.offset) == [4, 6, 10, 0, 7]
+}
+
+data Glyph { name: Text, width: Int? }
+
+test "every kind of item packs as bytes do" {
+  expect_to_pack_as_bytes(letter => letter)
+  expect_to_pack_as_bytes(letter => -(i128(letter) << 100))
+  expect_to_pack_as_bytes(letter => "letter {letter}")
+  expect_to_pack_as_bytes(letter => (letter % 2 == 0, letter / 2))
+  expect_to_pack_as_bytes(letter => List.filled(letter, true))
+  expect_to_pack_as_bytes(letter => Glyph { name: "glyph {letter}", width: none })
+  expect_to_pack_as_bytes(letter => if letter == 't' { Opcode.halt } else { :push(letter) })
+}
+
+test "an item can be optional, and none can be a terminator" {
+  row: List<u8?> = [1, 2]
+  ending: u8? = none
+  var pool = Pool<u8?>.new()
+  _ = pool.add([Sequence<u8?> { items: row, terminator: some(ending) }])
+  expect pool.items == row + [ending]
+}
+
 test "sequences are joined where one ends as another begins" {
   expect packed(["cdef", "abcd", "fg"]) == ("abcdefg", [2, 0, 5])
 }

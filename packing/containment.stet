@@ -1,6 +1,6 @@
 // Drops the sequences that are found inside others. What's left are the pieces.
 
-part proofs/containment
+part lemmas/containment
 
 import ./phase { Modulus, Phase, can_tighten, implies_through }
 import ./text {

@@ -2,7 +2,7 @@
 // short common superstring. A piece is a head while nothing is joined before it, and a tail while
 // nothing is joined after it.
 
-part proofs/joining
+part lemmas/joining
 
 import ./containment { Piece, are_pieces, are_unshifted, existing_piece, piece_blocks }
 import ./multiples { divides }

@@ -1,6 +1,6 @@
 // Lays chains out one after another, and uses the gaps that alignment leaves.
 
-part proofs/layout
+part lemmas/layout
 
 import ./joining { Chain, are_chains, chain_blocks }
 import ./multiples { divides, divides_all_but_remainder, divides_sum, remainder_is_unique }

@@ -1,7 +1,7 @@
 // The offsets at which a run of items may start, so that every sequence in it is aligned. A run
 // that has a 4-aligned sequence one item in may start at 3, 7, 11 and so on.
 
-part proofs/phase
+part lemmas/phase
 
 import ./multiples {
   divides, divides_all_but_remainder, divides_product, divides_sum, divides_through,

@@ -1,6 +1,6 @@
 // Decides where each new sequence goes.
 
-part proofs/planner
+part lemmas/planner
 
 import ./containment {
   Nesting, Search, are_pieces, are_unshifted, existing_piece, is_spare, nest, piece_blocks,

@@ -5,7 +5,7 @@
 // it's no longer, and its size doesn't depend on the blocks' order. The planner is proved to do at
 // least as well as that.
 
-part proofs/room
+part lemmas/room
 
 import ./multiples { divides, divides_product, divides_sum }
 import ./phase { Modulus }

@@ -2,7 +2,7 @@
 // sequence, so one pass over a text finds the sequences inside it, and those that begin where it
 // ends.
 
-part proofs/trie
+part lemmas/trie
 
 import ./text {
   equal_if_as_long, has_suffix, occurs_at, occurs_in_itself, occurs_inside, suffix_grows,

@@ -169,7 +169,8 @@ proof fn plain_is_no_shorter<T: Key + Copy>(
   sequences: [Sequence<T>],
   picks: [Int],
 ) {
-  require are_picked(needed, sequences.map(sequence => block_of(sequence)), picks)
+  require sequences.size <= longest_list,
+    are_picked(needed, sequences.map(sequence => block_of(sequence)), picks)
   claim tight_size(start, needed) <= plain_size(start, sequences)
 
   spec blocks = sequences.map(sequence => block_of(sequence))
@@ -181,6 +182,7 @@ proof fn plain_is_no_shorter<T: Key + Copy>(
 }
 
 proof fn plain_size_needs_items<T: Key + Copy>(start: Size, sequences: [Sequence<T>]) {
+  require sequences.size <= longest_list
   claim plain_size(start, sequences) == start
     or any sequence in sequences { stored(sequence).size > 0 }
 }

@@ -1,0 +1,19 @@
+#!/bin/sh
+# Proves the package's claims for every type of item at once.
+#
+# `stet prove` only covers the item types that this project happens to use. Publishing proves the
+# claims for a type about which nothing is known but its traits, so this publishes to a folder that
+# it then throws away. That only warns if a claim isn't proved, so the verdict has to be read.
+set -eu
+
+folder=$(mktemp -d)
+trap 'rm -rf "$folder"' EXIT
+
+if stet publish "$folder/release" seqpool 0 >"$folder/report" 2>&1 &&
+  grep -qF 'Programs that trust seqpool will assume its claims.' "$folder/report" &&
+  ! grep -qF 'not-assumed' "$folder/report"; then
+  echo "The claims are proved for any type of item."
+else
+  cat "$folder/report"
+  exit 1
+fi
