@@ -1,6 +1,10 @@
 // Rules that follow from the claims in seqpool.stet, in a caller's terms. This file is only here
 // for its proofs.
-import ./seqpool { Location, Pool, Sequence, is_stored }
+import ./packing/room { end_to_end_without_alignment }
+import ./seqpool {
+  block_of, without_contained, Location, Pool, Sequence, has_own_terminator, has_run, is_stored,
+  plain_size, stored,
+}
 
 // Whatever is added later, and whether or not that's refused, a sequence stays where it was put.
 pub fn add_later<T: Key + Copy + Owned>(edit pool: Pool<T>, additions: [List<Sequence<T>>]) {
@@ -26,4 +30,57 @@ pub fn add_and_get<T: Key + Copy + Owned>(
   }
 
   pool.add(sequences)
+}
+
+// Without alignment, a valid batch is accepted if there's room for its items and terminators
+// together, and it never takes more than that.
+pub fn add_unaligned<T: Key + Copy + Owned>(edit pool: Pool<T>, sequences: [Sequence<T>]) {
+  spec most = old pool.items.size + sequences.sum(sequence => stored(sequence).size)
+  require sequences.all(sequence => sequence.alignment == 1)
+  claim never panics
+  claim pool.items.size <= most
+  claim if most <= pool.max_size and not sequences.any(sequence => has_own_terminator(sequence)) {
+    succeeds
+  }
+
+  proof plain_size_without_alignment(pool.items.size, sequences)
+  _ = pool.add(sequences)
+}
+
+// Unaligned sequences that the array already has leave it as it is, and even a full pool takes
+// them.
+pub fn add_again<T: Key + Copy + Owned>(edit pool: Pool<T>, sequences: [Sequence<T>]) {
+  spec is_known = every sequence in sequences {
+    sequence.alignment == 1
+      and has_run(old pool.items, stored(sequence))
+      and not has_own_terminator(sequence)
+  }
+
+  require pool.items.size <= pool.max_size
+  claim if is_known { succeeds and pool.items == old pool.items }
+
+  prove if is_known { without_contained(pool.items, sequences).size == 0 }
+  _ = pool.add(sequences)
+}
+
+// The claims are only as good as their definition of the plain layout, so these check that.
+
+pub proof fn plain_size_without_alignment<T: Key + Copy>(start: Size, sequences: [Sequence<T>]) {
+  require sequences.size <= 1 << 48, sequences.all(sequence => sequence.alignment == 1)
+  claim plain_size(start, sequences) == start + sequences.sum(sequence => stored(sequence).size)
+
+  spec sorted = sequences.sorted_by(sequence => -sequence.alignment)
+  end_to_end_without_alignment(start, sorted.map(sequence => block_of(sequence)))
+  permutation_sum(sorted, sequences, sequence => stored(sequence).size)
+}
+
+// After 3 items, the table goes at 8, "abc" and its terminator at 16, "z" at 20, and "v1" at 21.
+pub proof fn plain_size_of_an_example() {
+  claim plain_size(3, [
+    Sequence<u8> { items: ['v', '1'] },
+    Sequence<u8> { items: ['a', 'b', 'c'], alignment: 4, terminator: 0 },
+    Sequence<u8> { items: [], alignment: 64 },
+    Sequence<u8> { items: [1, 2, 3, 4, 5], alignment: 8 },
+    Sequence<u8> { items: ['z'], alignment: 4 },
+  ]) == 23
 }

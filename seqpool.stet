@@ -307,7 +307,7 @@ pub spec fn plain_size<T: Key + Copy>(start: Size, sequences: [Sequence<T>]) -> 
   )
 }
 
-spec fn block_of<T: Equal>(sequence: Sequence<T>) -> Block {
+internal spec fn block_of<T: Equal>(sequence: Sequence<T>) -> Block {
   Block { length: stored(sequence).size, alignment: sequence.alignment }
 }
 

@@ -305,3 +305,8 @@ pub proof fn tight_end_grows(start: Size, blocks: [Block], group: Int, stricter:
     tight_end_grows(start, blocks, group + 1, stricter)
   }
 }
+
+pub proof fn end_to_end_without_alignment(start: Size, blocks: [Block]) {
+  require blocks.all(block => block.alignment == 1)
+  claim end_to_end(start, blocks) == start + blocks.sum(block => block.length)
+}
