@@ -132,6 +132,17 @@ test "with no padding item, a gap has the addition's first item" {
   expect pool.items == [9, 1, 1, 1, 1, 2]
 }
 
+test "a later sequence may be found in padding, but never overwrites it" {
+  var pool = Pool<u8>.new(padding: '.')
+  _ = pool.add(["ab", "cd"].map(word => Sequence { items: word.bytes, alignment: 4 }))
+  expect pool.add(plain(["..", "x"])).map(location => location.offset) == [2, 6]
+  expect text(pool) == "ab..cdx"
+}
+
+test "sequences are stored apart if neither alignment divides the other" {
+  expect aligned([("ab", 2), ("ab", 3)], "x") == ("x..ab.ab", [6, 3])
+}
+
 test "a contained sequence is shared only where it's aligned" {
   expect aligned([("abcd", 2), ("cd", 2), ("bc", 2)]) == ("abcdbc", [0, 2, 4])
   expect aligned([("xabyab", 2), ("ab", 2)]) == ("xabyab", [0, 4])

@@ -63,12 +63,19 @@ test "a string still overlaps a table where that saves room" {
   expect packed([word("0123", 4), word("v1.0")], "x") == ("xv1.0123", [4, 1])
 }
 
-// The plain layout bounds the array, and a limit that it just fits changes nothing.
+// The plain layout bounds the array. A limit changes nothing if the packed array fits it, and
+// refuses the addition if it's one item short.
 fn expect_no_room_lost(sequences: [Sequence<u8>], existing: Str) {
   plain = plain_size(existing.size, sequences)
   unlimited = packed(sequences, existing)
   expect unlimited.0.size <= plain
   expect packed(sequences, existing, limit: plain) == unlimited
+
+  size = unlimited.0.size
+  expect packed(sequences, existing, limit: size) == unlimited
+  if size > 0 {
+    expect packed(sequences, existing, limit: size - 1) fails TooLarge { .. }
+  }
 }
 
 fn random_text(edit rng: random.Rng, letters: Str, longest: Int) -> Text {

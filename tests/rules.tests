@@ -54,6 +54,24 @@ test "no addition takes more than its sequences and the padding that each may ne
   }
 }
 
+test "what an addition leaves unused is padding, and none of it is at the end" (seed: u64) {
+  var rng = random.new(seed), pool = Pool<u8>.new(padding: '.')
+  for _ in 0..3 {
+    requests = random_requests(edit rng, [1, 1, 2, 3, 4, 7, 16])
+    var expected = copy pool.items
+    for i, location in pool.add(sequences_of(requests)) {
+      for at, letter in stored(requests[i]) {
+        expected.grow_to(location.offset + at + 1, '.')
+        expected[location.offset + at] = letter
+      }
+
+      if stored(requests[i]).is_empty() { expect location.offset == 0 }
+    }
+
+    expect pool.items == expected
+  }
+}
+
 test "adding the same sequences again takes no room" (seed: u64) {
   var rng = random.new(seed), pool = Pool<u8>.new()
   requests = random_requests(edit rng, [1, 2, 3, 4, 7, 9])
