@@ -2,8 +2,8 @@
 // for its proofs.
 import ./packing/room { end_to_end_without_alignment }
 import ./seqpool {
-  block_of, without_contained, Location, Pool, Sequence, has_own_terminator, has_run, is_stored,
-  plain_size, stored,
+  Location, Pool, Sequence, block_of, has_own_terminator, has_run, is_stored, plain_size, stored,
+  without_contained,
 }
 
 // Whatever is added later, and whether or not that's refused, a sequence stays where it was put.

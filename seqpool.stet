@@ -12,8 +12,8 @@ import ./packing/room {
   Block, are_picked, end_to_end, picks_are_no_larger, tight_beats_plain, tight_end_shrinks,
   tight_size,
 }
-import ./packing/text { contains, occurs_at }
-import ./packing/trie { Symbol, has_symbols_below }
+import ./packing/text { contains }
+import ./packing/trie { Symbol }
 
 // A number of items, from 1 up, that an offset has to be a multiple of. It needn't be a power of
 // two.
@@ -126,18 +126,13 @@ pub fn Pool.add(edit self, sequences: [Sequence<T>]) -> List<Location>
   })
 
   prove locations.map(location => location.offset) == plan.offsets
-  spec existing = @items
   if plan.size > @items.size {
     proof plain_size_needs_items(@items.size, sequences)
     padding = @padding else first_item(sequences)
     @items.append(new_items(sequences, plan, @items.size, padding))
   }
 
-  prove every i, sequence in sequences { is_stored(@items, sequence, locations[i]) } by {
-    written_is_stored(existing, @items, sequence, locations[i])
-  }
-
-  // This is proved to pass, but a program needn't run the proofs for its own type of item.
+  // This is proved to pass. It's cheap, and still guards a build of code that hasn't been proved.
   for i, sequence in sequences {
     if not @holds(sequence, locations[i]) { panic("sequence {i} was packed wrongly") }
   }
@@ -167,6 +162,14 @@ fn plan_addition<T: Key + Copy + Owned>(
     plan.size <= max_size and can_write(existing, sequences, plan)
   }
 
+  claim if result is some(plan) { are_hidden(existing, sequences, plan.offsets) }
+  claim is_within(result, plain_size(existing.size, sequences), max_size)
+  claim is_within(
+    result,
+    plain_size(existing.size, without_contained(existing, sequences)),
+    max_size,
+  )
+
   var alphabet = Map<T, Symbol>(), numbered = List<List<Symbol>>()
   numbered.reserve(sequences.size)
   for i, sequence in sequences {
@@ -180,7 +183,6 @@ fn plan_addition<T: Key + Copy + Owned>(
   unmatched = alphabet.size
   known: List<Symbol> = existing.map(item => alphabet.get(item) else unmatched)
   alignments = sequences.map(sequence => sequence.alignment)
-  prove is_numbering(alphabet, existing, sequences, known, numbered)
   proof plain_is_no_shorter(
     existing.size,
     needed_blocks(known, numbered, alignments),
@@ -204,8 +206,6 @@ fn number<T: Key + Copy + Owned>(items: [T], edit alphabet: Map<T, Symbol>) -> L
 
   var symbols = List<Symbol>.filled(items.size, 0)
   for at, item in items {
-    invariant is_alphabet(alphabet)
-      and every known, symbol in old alphabet { alphabet.get(known) == symbol }
     invariant every k in 0..at { alphabet.get(items[k]) == symbols[k] }
 
     symbols[at] = alphabet.get_or_insert(item, alphabet.size)
@@ -228,9 +228,7 @@ fn first_item<T: Key + Copy + Owned>(sequences: [Sequence<T>]) -> T {
   claim never panics
   claim terminates
 
-  for i, sequence in sequences {
-    invariant every k in 0..i { stored(sequences[k]).size == 0 }
-
+  for sequence in sequences {
     if stored_form(sequence).first() is some(item) { return item }
   }
 
@@ -254,19 +252,12 @@ fn new_items<T: Key + Copy + Owned>(
 
   var items = List.filled(plan.size - start, padding)
   for i, sequence in sequences {
-    invariant items.size == plan.size - start
+    // A sequence may write over an earlier one, but only with the same items.
     invariant every k in 0..i {
       is_written(items, start, stored(sequences[k]), plan.offsets[k])
     }
 
     for at, item in stored_form(sequence) {
-      invariant items.size == plan.size - start
-      invariant every k in 0..i {
-        is_written(items, start, stored(sequences[k]), plan.offsets[k])
-      }
-
-      invariant is_written(items, start, stored(sequence)[..at], plan.offsets[i])
-
       offset = plan.offsets[i] + at
       if offset >= start { items[offset - start] = item }
     }

@@ -60,40 +60,6 @@ spec fn is_written<T: Key>(items: [T], start: Int, run: [T], offset: Int) -> Boo
   offset + run.size <= start + items.size and agree(run, offset, items, start)
 }
 
-// Two runs of items agree if their symbols are in one text.
-proof fn runs_agree<T: Key>(
-  alphabet: Map<T, Symbol>,
-  text: [Int],
-  first: [T],
-  first_symbols: [Int],
-  first_offset: Int,
-  second: [T],
-  second_symbols: [Int],
-  second_offset: Int,
-) {
-  require is_alphabet(alphabet)
-    and are_numbered(alphabet, first, first_symbols)
-    and second_symbols.size == second.size
-    and (every at, item in second {
-      second_symbols[at] == (alphabet.get(item) else alphabet.size)
-    })
-    and occurs_at(text, first_symbols, first_offset)
-    and occurs_at(text, second_symbols, second_offset)
-  claim agree(first, first_offset, second, second_offset)
-
-  unfold occurs_at(text, first_symbols, first_offset)
-  unfold occurs_at(text, second_symbols, second_offset)
-  prove every at, item in first {
-    if 0 <= first_offset + at - second_offset < second.size {
-      second[first_offset + at - second_offset] == item
-    }
-  } by {
-    prove text[first_offset + at] == first_symbols[at]
-    prove text[second_offset + (first_offset + at - second_offset)]
-      == second_symbols[first_offset + at - second_offset]
-  }
-}
-
 proof fn plan_can_be_written<T: Key>(
   alphabet: Map<T, Symbol>,
   existing: [T],
@@ -107,59 +73,6 @@ proof fn plan_can_be_written<T: Key>(
     and plan.stores(known, numbered, alignments)
     and every i, sequence in sequences { alignments[i] == sequence.alignment }
   claim can_write(existing, sequences, plan)
-
-  prove every i, sequence in sequences {
-    agree(stored(sequence), plan.offsets[i], existing, 0)
-  } by {
-    runs_agree(
-      alphabet,
-      plan.text,
-      stored(sequence),
-      numbered[i],
-      plan.offsets[i],
-      existing,
-      known,
-      0,
-    )
-  }
-
-  prove every i, sequence in sequences {
-    every j, other in sequences {
-      agree(stored(sequence), plan.offsets[i], stored(other), plan.offsets[j])
-    }
-  } by {
-    runs_agree(
-      alphabet,
-      plan.text,
-      stored(sequence),
-      numbered[i],
-      plan.offsets[i],
-      stored(other),
-      numbered[j],
-      plan.offsets[j],
-    )
-  }
-}
-
-proof fn written_is_stored<T: Key>(
-  existing: [T],
-  array: [T],
-  sequence: Sequence<T>,
-  location: Location,
-) {
-  require existing.is_prefix_of(array)
-    and location.length == sequence.items.size
-    and location.offset % sequence.alignment == 0
-    and agree(stored(sequence), location.offset, existing, 0)
-    and is_written(array[existing.size..], existing.size, stored(sequence), location.offset)
-  claim is_stored(array, sequence, location)
-
-  prove every at, item in stored(sequence) { array[location.offset + at] == item }
-  prove every at, item in sequence.items { stored(sequence)[at] == item }
-
-  if sequence.terminator is some(terminator) {
-    prove stored(sequence)[location.length] == terminator
-  }
 }
 
 // The tight layout of some of the sequences is no longer than the plain layout of them all.
@@ -198,16 +111,6 @@ proof fn run_has_symbols<T: Key>(
     and symbols.size == items.size
     and every at, item in items { symbols[at] == (alphabet.get(item) else alphabet.size) }
   claim if has_run(items, run) { contains(symbols, run_symbols) }
-
-  prove every at in 0..=items.size - run.size {
-    if items[at..at + run.size] == run { occurs_at(symbols, run_symbols, at) }
-  } by {
-    prove every k in 0..run.size { items[at + k] == run[k] } by {
-      prove items[at..at + run.size][k] == run[k]
-    }
-
-    unfold occurs_at(symbols, run_symbols, at)
-  }
 }
 
 proof fn contained_are_spare<T: Key>(
@@ -225,13 +128,6 @@ proof fn contained_are_spare<T: Key>(
     if is_contained(existing, sequences, i) { is_spare(known, numbered, alignments, i) }
   } by {
     run_has_symbols(alphabet, existing, known, stored(sequence), numbered[i])
-    prove every j, other in sequences {
-      if has_run(stored(other), stored(sequence)) { contains(numbered[j], numbered[i]) }
-    } by {
-      run_has_symbols(alphabet, stored(other), numbered[j], stored(sequence), numbered[i])
-    }
-
-    unfold is_spare(known, numbered, alignments, i)
   }
 }
 
@@ -284,5 +180,4 @@ proof fn contained_are_hidden<T: Key>(
   claim are_hidden(existing, sequences, plan.offsets)
 
   contained_are_spare(alphabet, existing, sequences, known, numbered, alignments)
-  unfold plan.hides_spares(known, numbered, alignments)
 }

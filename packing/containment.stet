@@ -4,14 +4,13 @@ part lemmas/containment
 
 import ./phase { Modulus, Phase, can_tighten, implies_through }
 import ./text {
-  contains, contains_through, equal_if_as_long, has_suffix, occurs_at, occurs_in_itself,
-  suffix_of_prefix, suffix_of_suffix,
+  contains, contains_through, equal_if_as_long, has_suffix, occurs_at, suffix_of_prefix,
 }
 import ./room { Block, no_block }
 import ./strategy { Strategy }
 import ./trie {
   Node, Symbol, Trie, fallback_is_next, node_is_its_deepest, root, step_follows_text,
-  suffix_comes_first, suffixes_nest, words_differ,
+  suffix_comes_first,
 }
 
 // A run of items that has to be in the array. `end` is the deepest node that it ends with, and
@@ -192,6 +191,8 @@ pub fn nest(take search: Search, trie: Trie, alignments: [Modulus], strategy: St
   for turn, i in turns {
     invariant search.is_settled(trie) and search.extends(start)
     invariant every k in 0..turn { search.has_had_turn(trie, turns[k]) }
+
+    // Whatever contains a spare sequence has housed it by its turn, or is about to.
     invariant search.has_no_spare_piece(trie, strategy)
 
     if search.homes[i] is not none { continue }
@@ -212,7 +213,6 @@ pub fn nest(take search: Search, trie: Trie, alignments: [Modulus], strategy: St
   }
 
   prove every original in search.originals { search.homes[original] is not none } by {
-    prove search.has_had_turn(trie, original)
     copy_houses_it(search, trie, original)
   }
 
@@ -390,10 +390,7 @@ fn offer(home: Home, seekers: [Seeker], edit phase: Phase, edit homes: List<Home
   claim result or homes == old homes
 
   var is_taken = false
-  for at, seeker in seekers {
-    invariant was_offered(home, seekers, at, old phase, phase, old homes, homes)
-    invariant is_taken or homes == old homes
-
+  for seeker in seekers {
     spec before = phase
     proof implies_through(phase, old phase, 0, seeker.phase, home.offset)
     phase = phase.combined_at(seeker.phase, home.offset) else continue
@@ -425,12 +422,10 @@ fn nearest_waiting(
   claim result == root or waiting.has(result)
 
   var node = from
-  proof node_is_its_deepest(trie, from)
   while links[node] != node {
     invariant are_links(trie, waiting, links) and skips_none(trie, waiting, trie.word(from), node)
     decreases node
 
-    proof link_is_shortened(trie, waiting, links, node)
     spec before = node
     links[node] = links[links[node]]
     node = links[node]

@@ -9,8 +9,8 @@ import ./multiples { divides }
 import ./phase { Phase, can_tighten, implies_through }
 import ./room { Block, is_no_larger, no_block, overlap_is_no_larger, picks_are_no_larger }
 import ./strategy { Strategy }
-import ./text { has_suffix, occurs_at, occurs_in_itself, occurs_through, overlap_joins }
-import ./trie { Node, Symbol, Trie, fallback_is_next, parent_is_prefix }
+import ./text { has_suffix, occurs_at, occurs_through }
+import ./trie { Node, Symbol, Trie, parent_is_prefix }
 
 // Pieces that overlap one another in a row, and where the first of them may start.
 pub data Chain { length: Size, phase: Phase, text: ProofOnly<List<Symbol>> }
@@ -41,8 +41,6 @@ pub fn join(trie: Trie, pieces: [Piece], strategy: Strategy) -> Joined {
     invariant joiner.is_valid(trie, pieces)
       and joiner.cursors.is_empty()
       and joiner.strategy == strategy
-    invariant 1 <= active <= pieces.size
-      and every k in 1..active { pieces[order[k]].length > overlap }
     invariant joiner.has_offered(trie, pieces, overlap)
 
     while active < pieces.size and pieces[order[active]].length > overlap {
@@ -57,7 +55,6 @@ pub fn join(trie: Trie, pieces: [Piece], strategy: Strategy) -> Joined {
       invariant joiner.is_valid(trie, pieces) and joiner.strategy == strategy
       invariant joiner.has_offered(trie, pieces, overlap)
         and joiner.has_lists(trie, pieces, overlap)
-      invariant joiner.has_cursors(trie, pieces, overlap)
 
       joiner.extend_tail(trie, piece, overlap, proof_only(pieces))
     }
@@ -76,9 +73,7 @@ fn longest_first(pieces: [Piece]) -> List<Size> {
   claim is_order(result, pieces)
 
   var others = List<Size>.filled_by(pieces.size - 1, i => i + 1)
-  prove every piece in 1..pieces.size { others[piece - 1] == piece }
   others.sort_by_int(piece => -pieces[piece].length)
-  prove every piece in 1..pieces.size { others.has(piece) }
   others.insert(0, existing_piece)
   others
 }
@@ -148,9 +143,6 @@ fn Joiner.new(trie: Trie, pieces: [Piece], strategy: Strategy) -> Joiner {
 
   spec spots = range_list(0, pieces.size).map(i => Spot { head: i, offset: 0 })
   proof pieces_are_chains(trie, pieces, strategy, members, spots)
-  prove every piece in pieces { occurs_at(piece.text, piece.text, 0) } by {
-    occurs_in_itself(piece.text)
-  }
 
   first_heads = List<Size>.filled(trie.size(), no_head)
   Joiner { strategy, members, first_heads, cursors: Map(), spots: proof_only(spots) }
@@ -175,16 +167,6 @@ fn Joiner.offer_heads(
   claim @strategy == old @strategy and identical(@cursors, old @cursors)
 
   for at, piece in reverse active {
-    invariant @is_valid(trie, pieces) and @has_lists(trie, pieces, overlap)
-    invariant @strategy == old @strategy and identical(@cursors, old @cursors)
-    invariant every i in 1..pieces.size {
-      (@members[i].chain is none) == ((old @members)[i].chain is none)
-    }
-
-    invariant every i in 1..pieces.size {
-      if pieces[i].length <= overlap { @members[i].prefix == (old @members)[i].prefix }
-    }
-
     invariant every i in 1..pieces.size { @prefix_depth(trie, i) >= min(overlap, pieces[i].length) }
     invariant every k in 0..active.size {
       if @members[active[k]].chain is not none {
@@ -225,16 +207,7 @@ fn Joiner.offer_head(
   spec before = self
   edit head = @members[piece]
   if head.chain is none { return }
-  proof {
-    parent_is_prefix(trie, head.prefix)
-    occurs_through(
-      pieces[piece].text,
-      trie.word(head.prefix),
-      0,
-      trie.word(trie.parents[head.prefix]),
-      0,
-    )
-  }
+  proof { parent_is_prefix(trie, head.prefix) }
 
   head.prefix = trie.parents[head.prefix]
   head.next_head = replace(edit @first_heads[head.prefix], piece)
@@ -273,7 +246,6 @@ fn Joiner.extend_tail(
   proof chains_are_kept(pieces, @strategy, before, @members, @spots)
   if trie.depths[node] < overlap or @first_heads[node] == no_head { return }
 
-  proof tail_ends_chain(pieces, @strategy, @members, @spots, piece)
   chain = @chain_of(own_head)
   var phase = chain.phase.shifted(chain.length - overlap)
   spec exact = phase
@@ -314,10 +286,8 @@ fn shorten_suffix(trie: Trie, suffix: Node, overlap: Size, text: ProofOnly<List<
 
   var node = suffix
   while trie.depths[node] > overlap {
-    invariant node < trie.size() and has_suffix(text, trie.word(node))
     decreases node
 
-    proof fallback_is_next(trie, text, node)
     node = trie.fallbacks[node]
   }
 
@@ -492,7 +462,6 @@ fn Joiner.finish(self, pieces: [Piece]) -> Joined {
     spec heads = heads + [head]
   }
 
-  proof all_are_placed(pieces, @strategy, @members, @spots, heads, Joined { chains, places })
   proof if @strategy is :cautious and costs_no_room(@members, pieces) {
     chains_cost_no_room(pieces, @members, @spots, heads, Joined { chains, places })
   }
@@ -517,7 +486,6 @@ fn Joiner.place_chain(self, pieces: [Piece], head: Size, chain: Size, edit place
   }
 
   var piece = head, offset = 0
-  proof unfold are_in_order(pieces, @members, @spots)
   loop {
     invariant places.size == pieces.size
       and piece < pieces.size

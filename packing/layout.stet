@@ -3,13 +3,12 @@
 part lemmas/layout
 
 import ./joining { Chain, are_chains, chain_blocks }
-import ./multiples { divides, divides_all_but_remainder, divides_sum, remainder_is_unique }
 import ./room {
   Block, is_no_larger, is_part_of, max_alignment, narrowest_goes_first, no_block, part_is_no_larger,
   round_up, round_up_adds, round_up_is_least, span, tight_end, tight_end_grows, tight_size,
 }
 import ./strategy { Strategy }
-import ./text { occurs_at, occurs_at_end, occurs_in_itself, occurs_in_longer }
+import ./text { occurs_at }
 import ./trie { Symbol }
 
 // A start for each chain, and where the last one ends. Proofs also know the symbols up to there.
@@ -41,14 +40,11 @@ pub fn lay_out(chains: [Chain], strategy: Strategy, max_size: Size) -> Layout? {
   }
 
   draft.starts[0] = 0
-  proof occurs_in_itself(chains[0].text)
   spec var group = max_alignment + 1
-  proof draft_starts_on_course(draft, chains)
   for turn, next in turns {
-    invariant draft.is_valid(chains)
-      and draft.size <= max_size
-      and every i in fillers { i < chains.size }
     invariant every k in 0..turn { draft.starts[turns[k]] is not none }
+
+    // What's left of each group still fits in the room that the tight layout gives it.
     invariant group > 0
       and if can_be_tight(chains, strategy) {
         is_on_course(chains, draft.left(chains), draft.size, group)
@@ -77,8 +73,6 @@ pub fn lay_out(chains: [Chain], strategy: Strategy, max_size: Size) -> Layout? {
       )
     }
   }
-
-  proof tight_end_grows(chains[0].length, chain_blocks(chains), 1, group)
 
   starts = List<Size>.filled_by(
     chains.size,
@@ -130,8 +124,6 @@ fn Draft.fill_gap(edit self, chains: [Chain], edit fillers: List<Size>, next: Si
   claim @extends(old self) and @starts[next] == (old @starts)[next]
 
   while fillers.last() is some(filler) {
-    invariant @is_valid(chains) and @size <= end and every i in fillers { i < chains.size }
-    invariant @extends(old self) and @starts[next] == (old @starts)[next]
     decreases fillers.size
 
     if filler != next and @starts[filler] is none {
@@ -156,7 +148,6 @@ fn Draft.put(edit self, chains: [Chain], i: Size, start: Size) {
   claim @starts == (old @starts).with_item_at(i, start)
 
   spec padding = range_list(@size, start).map(_ => 0)
-  proof text_grows(self, chains, padding, chains[i].text)
   @text = proof_only(@text + padding + chains[i].text)
   @starts[i] = start
   @size = start + chains[i].length
@@ -167,7 +158,6 @@ fn gap_after(chain: Chain) -> Int {
   claim never panics
   claim result == round_up(chain.length, chain.phase.modulus) - chain.length
 
-  proof gap_is_remainder(chain.length, chain.phase.modulus)
   (-chain.length).floor_mod(chain.phase.modulus)
 }
 

@@ -3,10 +3,7 @@
 
 part lemmas/phase
 
-import ./multiples {
-  divides, divides_all_but_remainder, divides_product, divides_sum, divides_through,
-  remainder_is_unique,
-}
+import ./multiples { divides, remainder_is_unique }
 
 pub type Modulus = Size where it >= 1
 
@@ -41,7 +38,6 @@ pub fn Phase.shifted(self, distance: Int) -> Phase {
     and @implies(result, distance)
     and result.implies(self, -distance)
 
-  proof divides_all_but_remainder(@modulus, @remainder + distance)
   Phase { modulus: @modulus, remainder: (@remainder + distance).floor_mod(@modulus) }
 }
 
@@ -60,9 +56,6 @@ pub fn Phase.combined(self, other: Phase) -> Phase? {
   (strict, loose) = if @modulus >= other.modulus { (self, other) } else { (other, self) }
   proof {
     remainder_is_unique(loose.modulus, strict.remainder, loose.remainder)
-    remainder_is_unique(loose.modulus, strict.modulus, 0)
-    if loose.implies(strict, 0) { equal_if_as_strict(loose, strict) }
-    unfold strict.implies(loose, 0)
   }
 
   is_implied =
@@ -88,7 +81,6 @@ pub fn Phase.combined_at(self, other: Phase, distance: Size) -> Phase? {
     implies_through(self, moved, 0, other, distance)
     implies_through(other, moved, -distance, self, 0)
     implies_through(moved, other, distance, self, -distance)
-    if moved.implies(self, 0) and moved.modulus == @modulus { equal_if_as_strict(moved, self) }
   }
 
   @combined(moved)

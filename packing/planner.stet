@@ -2,9 +2,7 @@
 
 part lemmas/planner
 
-import ./containment {
-  Nesting, Search, are_pieces, are_unshifted, existing_piece, is_spare, nest, piece_blocks,
-}
+import ./containment { Nesting, Search, are_pieces, existing_piece, is_spare, nest, piece_blocks }
 import ./joining { Joined, chain_blocks }
 import ./layout { Layout, can_be_tight, lay_out }
 import ./phase { Modulus, Phase, allows_through }
@@ -12,7 +10,7 @@ import ./room {
   Block, no_block, picks_are_no_larger, tight_end_shrinks, tight_size, tight_size_covers,
 }
 import ./strategy { Strategy }
-import ./text { occurs_at, occurs_through }
+import ./text { occurs_at }
 import ./trie { Symbol, Trie, has_symbols_below }
 
 // An offset for each sequence, and the size that the array has with all of them in it. Proofs also
@@ -117,8 +115,6 @@ fn arrange(
   offsets = List<Size>.filled_by(nesting.homes.size, i => {
     home = nesting.homes[i]
     place = joined.places[home.piece]
-    prove offset_of(nesting, joined, layout, i)
-      == layout.starts[place.chain] + place.offset + home.offset
     layout.starts[place.chain] + place.offset + home.offset
   })
 

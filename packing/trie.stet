@@ -4,10 +4,7 @@
 
 part lemmas/trie
 
-import ./text {
-  equal_if_as_long, has_suffix, occurs_at, occurs_in_itself, occurs_inside, suffix_grows,
-  suffix_of_suffix,
-}
+import ./text { has_suffix, occurs_at, suffix_of_suffix }
 
 // An item, as a number from 0 up. Equal items have equal symbols.
 pub type Symbol = Size
@@ -78,7 +75,6 @@ pub fn Trie.step(self, from: Node, symbol: Symbol) -> Node {
   claim @is_deepest(result, @word(from) + [symbol])
 
   var node = from
-  proof occurs_in_itself(@word(from))
   loop {
     invariant node <= from and may_continue(@words, @parents, @labels, node, from, symbol)
     decreases node
@@ -93,7 +89,6 @@ pub fn Trie.step(self, from: Node, symbol: Symbol) -> Node {
       return root
     }
 
-    proof fallback_may_continue(self, node, from, symbol)
     node = @fallbacks[node]
   }
 }
@@ -110,12 +105,9 @@ fn Trie.child(self, node: Node, symbol: Symbol) -> Node? {
     every child in 1..@size() { @parents[child] != node or @labels[child] != symbol }
   }
 
-  proof children_are_in_order(self, node)
   first = @first_children[node]
   labels = @labels[first..@first_children[node + 1]]
-  prove labels.is_partitioned(label => label < symbol)
   at = labels.partition_point(label => label < symbol)
-  prove every child in first..first + labels.size { labels[child - first] == @labels[child] }
   if at < labels.size and labels[at] == symbol { first + at } else { none }
 }
 
@@ -131,12 +123,10 @@ fn Trie.add_nodes(edit self, sequences: [List<Symbol>], symbol_count: Size) {
 
   var walkers = List.filled_by(sequences.size, i => Walker { sequence: i, node: root, symbol: 0 })
   var depth: Size = 0
-  prove every i in 0..sequences.size { walkers[i].sequence == i }
   while not walkers.is_empty() {
-    invariant @is_tree() and @depths[@size() - 1] <= depth and @fallbacks == old @fallbacks
-    invariant has_paths(@words, @paths, sequences, depth)
+    // Every sequence that reaches this depth has a walker, at the node of its prefix.
     invariant have_walked(@words, walkers, sequences, depth)
-    invariant leave_none_out(walkers, sequences, depth)
+      and leave_none_out(walkers, sequences, depth)
     decreases (1 << 56) - depth
 
     read_symbols(edit walkers, sequences, depth, @words)
@@ -201,7 +191,6 @@ fn sort_walkers(
     and leave_none_out(walkers, sequences, depth + 1)
   claim are_in_order(walkers)
 
-  prove every walker in walkers { walker.node < node_count and walker.symbol < symbol_count }
   if node_count.checked_mul(symbol_count) is none {
     walkers.sort_by(walker => (walker.node, walker.symbol))
   } else {
@@ -234,13 +223,8 @@ fn Trie.add_level(
   spec ready = walkers
   spec known = @words
   for at, edit walker in walkers {
-    invariant @is_tree() and @depths[@size() - 1] <= depth + 1 and @fallbacks == old @fallbacks
     invariant known.size <= @words.size
       and every node in 0..known.size { @words[node] == known[node] }
-    invariant walkers.size == ready.size
-    invariant every k in 0..ready.size { walkers[k].sequence == ready[k].sequence }
-    invariant every k in at..ready.size { walkers[k] == ready[k] }
-    invariant if at == 0 { @depths[@size() - 1] <= depth }
     invariant if at > 0 {
       @size() > 1
         and @parents[@size() - 1] == ready[at - 1].node
@@ -286,13 +270,7 @@ fn index_children(parents: [Node]) -> List<Node> {
   claim is_index(result, parents)
 
   var firsts = List<Node>()
-  for node in 1..parents.size {
-    invariant firsts.size == if node == 1 { 0 } else { parents[node - 1] + 1 }
-    invariant every parent in 0..firsts.size { is_first_child(parents, parent, firsts[parent]) }
-
-    firsts.grow_to(parents[node] + 1, node)
-  }
-
+  for node in 1..parents.size { firsts.grow_to(parents[node] + 1, node) }
   firsts.grow_to(parents.size + 1, parents.size)
   firsts
 }
@@ -305,10 +283,9 @@ fn Trie.link_fallbacks(edit self) {
   claim identical(self, Trie { ..old self, fallbacks: @fallbacks })
 
   for node in 1..@size() {
-    invariant identical(self, Trie { ..old self, fallbacks: @fallbacks })
+    // A step from a shallower node only needs the fallbacks that are already there.
     invariant @fallbacks.size == node and @can_step()
 
-    proof node_has_parent(self, node)
     parent = @parents[node]
     fallback = if parent == root { root } else { @step(@fallbacks[parent], @labels[node]) }
     proof fallback_follows(self, node, fallback)

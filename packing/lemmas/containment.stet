@@ -186,8 +186,6 @@ spec fn tightens(before: Phase, after: Phase) -> Bool {
 proof fn tightens_through(first: Phase, second: Phase, third: Phase) {
   require tightens(first, second), tightens(second, third)
   claim tightens(first, third)
-
-  implies_through(third, second, 0, first, 0)
 }
 
 proof fn follows_through(first: Search, second: Search, third: Search) {
@@ -214,12 +212,6 @@ proof fn skips_between(
   }
 
   suffix_comes_first(trie, node, link)
-  suffix_of_suffix(text, trie.word(node), trie.word(link))
-  prove every other in link + 1..=node {
-    if has_suffix(text, trie.word(other)) { not waiting.has(other) }
-  } by {
-    suffixes_nest(trie, text, other, node)
-  }
 }
 
 proof fn skips_through(
@@ -233,8 +225,6 @@ proof fn skips_through(
     skips_none(trie, waiting, text, node),
     skips_none(trie, waiting, trie.word(node), link)
   claim skips_none(trie, waiting, text, link)
-
-  skips_between(trie, waiting, text, node, link)
 }
 
 proof fn fallback_skips_none(trie: Trie, waiting: Map<Node, List<Seeker>>, node: Int) {
@@ -246,7 +236,6 @@ proof fn fallback_skips_none(trie: Trie, waiting: Map<Node, List<Seeker>>, node:
   }
 
   node_is_its_deepest(trie, node)
-  if node != root { fallback_is_next(trie, trie.word(node), node) }
 }
 
 proof fn fallbacks_are_links(trie: Trie, waiting: Map<Node, List<Seeker>>, links: [Int]) {
@@ -265,18 +254,6 @@ proof fn fallbacks_are_links(trie: Trie, waiting: Map<Node, List<Seeker>>, links
   }
 }
 
-proof fn link_is_shortened(trie: Trie, waiting: Map<Node, List<Seeker>>, links: [Int], node: Int) {
-  require trie.is_valid()
-    and are_links(trie, waiting, links)
-    and 0 <= node < links.size
-    and links[node] != node
-  claim skips_none(trie, waiting, trie.word(node), links[links[node]])
-  claim are_links(trie, waiting, links.with_item_at(node, links[links[node]]))
-
-  unfold are_links(trie, waiting, links)
-  skips_through(trie, waiting, trie.word(node), links[node], links[links[node]])
-}
-
 proof fn link_is_passed(
   trie: Trie,
   before: Map<Node, List<Seeker>>,
@@ -289,9 +266,6 @@ proof fn link_is_passed(
     and root < node < links.size
     and every other in 0..links.size { waiting.has(other) == (other != node and before.has(other)) }
   claim are_links(trie, waiting, links.with_item_at(node, trie.fallbacks[node]))
-
-  unfold are_links(trie, before, links)
-  fallback_skips_none(trie, waiting, node)
 }
 
 // Whether just the first `count` seekers have been offered a home, and each took it that had to.
@@ -441,7 +415,6 @@ proof fn piece_settles(before: Search, start: Search, after: Search, trie: Trie,
     and after.extends(before)
     and after.has_new_piece(before, trie, sequence)
 
-  occurs_in_itself(trie.sequence(sequence))
   prove are_pieces(after.pieces, trie)
 }
 
@@ -464,28 +437,13 @@ proof fn waits_with_copy(search: Search, trie: Trie, i: Int) {
   }
 
   spec seekers = search.waiting[trie.ends[i]]
-  if seekers.size > 1 {
-    prove seekers[0].sequence != seekers[1].sequence
-    prove search.alignments[seekers[0].sequence] != search.alignments[seekers[1].sequence]
-  }
+  if seekers.size > 1 { prove seekers[0].sequence != seekers[1].sequence }
 }
 
 // Once every aligned sequence has a home, so has each unaligned copy of one.
 proof fn copy_houses_it(search: Search, trie: Trie, i: Int) {
   require search.is_settled(trie), every j in 0..search.homes.size { search.has_had_turn(trie, j) }
   claim not search.is_waiting(i)
-
-  if search.is_waiting(i) {
-    prove search.has_had_turn(trie, i)
-    prove every j in 0..trie.ends.size {
-      trie.ends[j] != trie.ends[i] or search.alignments[j] == 1
-    } by {
-      prove search.has_had_turn(trie, search.originals[j])
-      if search.homes[search.originals[j]] is some(home) {
-        prove contains(search.pieces[home.piece].text, trie.sequence(j))
-      }
-    }
-  }
 }
 
 spec fn Search.has_no_spare_piece(self, trie: Trie, strategy: Strategy) -> Bool {
@@ -543,7 +501,6 @@ proof fn container_is_waiting(search: Search, trie: Trie, i: Int, j: Int) {
   claim search.is_waiting(search.originals[j])
 
   if search.homes[search.originals[j]] is some(home) {
-    prove contains(search.pieces[home.piece].text, trie.sequence(j))
     contains_through(search.pieces[home.piece].text, trie.sequence(j), trie.sequence(i))
   }
 }
@@ -563,7 +520,6 @@ proof fn is_needed(search: Search, trie: Trie, i: Int) {
   claim not is_spare(search.existing(), trie.sequences(), search.alignments, i)
 
   spec sequence = trie.sequence(i)
-  unfold is_spare(search.existing(), trie.sequences(), search.alignments, i)
   if search.alignments[i] == 1 {
     prove every j in 0..search.homes.size {
       if contains(trie.sequence(j), sequence) and trie.sequence(j).size > sequence.size {
@@ -571,23 +527,15 @@ proof fn is_needed(search: Search, trie: Trie, i: Int) {
       }
     } by {
       container_is_waiting(search, trie, i, j)
-      prove search.has_had_turn(trie, search.originals[j])
     }
 
     prove every j in 0..search.homes.size {
       if contains(trie.sequence(j), sequence) { search.originals[j] == i }
     } by {
       container_is_waiting(search, trie, i, j)
-      if trie.sequence(j).size > sequence.size {
-        prove search.has_had_turn(trie, search.originals[j])
-        prove false
-      }
+      if trie.sequence(j).size > sequence.size { prove false }
 
-      prove occurs_at(trie.sequence(j), sequence, 0)
       equal_if_as_long(trie.sequence(j), sequence, 0)
-      if trie.ends[j] != trie.ends[i] {
-        words_differ(trie, min(trie.ends[i], trie.ends[j]), max(trie.ends[i], trie.ends[j]))
-      }
     }
   }
 }
@@ -603,7 +551,4 @@ proof fn no_piece_is_spare(before: Search, after: Search, trie: Trie, i: Int, st
     }
 
   claim after.has_no_spare_piece(trie, strategy)
-
-  prove after.existing() == before.existing()
-  prove after.newest().is_needed(trie, after.existing(), after.alignments, strategy)
 }

@@ -271,9 +271,6 @@ proof fn pieces_are_chains(
   claim costs_no_room(members, pieces)
 
   prove member_blocks(members) == piece_blocks(pieces)
-  prove every piece in pieces { occurs_at(piece.text, piece.text, 0) } by {
-    occurs_in_itself(piece.text)
-  }
 }
 
 proof fn chains_are_kept(
@@ -288,12 +285,6 @@ proof fn chains_are_kept(
   claim if costs_no_room(before, pieces) { costs_no_room(after, pieces) }
 
   prove member_blocks(after) == member_blocks(before)
-
-  unfold costs_no_room(before, pieces)
-  unfold are_in_order(pieces, before, spots)
-  unfold have_texts(pieces, strategy, before, spots)
-  prove are_in_order(pieces, after, spots)
-  prove have_texts(pieces, strategy, after, spots)
 }
 
 proof fn tail_ends_chain(
@@ -311,9 +302,6 @@ proof fn tail_ends_chain(
     and members[spots[tail].head].chain is some(chain)
     and chain.length == chain.text.size
     and has_suffix(chain.text, pieces[tail].text)
-
-  unfold are_in_order(pieces, members, spots)
-  unfold have_texts(pieces, strategy, members, spots)
 }
 
 proof fn head_starts_chain(
@@ -331,9 +319,6 @@ proof fn head_starts_chain(
     and chain.length == chain.text.size
     and occurs_at(chain.text, pieces[head].text, 0)
     and (strategy is :eager or chain.phase.remainder == 0)
-
-  unfold are_in_order(pieces, members, spots)
-  unfold have_texts(pieces, strategy, members, spots)
 }
 
 // Whether a chain can go `distance` items into another, and only shift it if the strategy lets it.
@@ -371,15 +356,12 @@ proof fn head_can_be_aligned(
   head_starts_chain(pieces, strategy, members, spots, head)
   if members[head].chain is some(right) {
     if strategy is :unshifted {
-      prove divides(phase.modulus, exact.modulus) and divides(phase.modulus, exact.remainder)
       prove exact.implies(phase, 0)
-      prove divides(right.phase.modulus, phase.modulus)
       prove phase.implies(right.phase, 0)
       implies_through(exact, phase, 0, right.phase, 0)
     }
 
     implies_through(left, exact, distance, right.phase, 0)
-    implies_through(right.phase, exact, 0, left, -distance)
   }
 }
 
@@ -480,7 +462,6 @@ proof fn link_keeps_order(
   spec distance = before[first].length() - shared.size
   spec now = moved(spots, head, first, distance)
   tail_ends_chain(pieces, strategy, before, spots, tail)
-  unfold are_in_order(pieces, before, spots)
   prove every piece in 0..pieces.size {
     end_of(pieces, now, piece)
       == end_of(pieces, spots, piece) + if spots[piece].head == head { distance } else { 0 }
@@ -489,8 +470,6 @@ proof fn link_keeps_order(
   prove every piece in 0..pieces.size {
     if spots[piece].head == head { end_of(pieces, now, piece) > before[first].length() }
   }
-
-  unfold are_in_order(pieces, after, now)
 }
 
 proof fn link_keeps_texts(
@@ -531,7 +510,6 @@ proof fn link_keeps_texts(
   spec first = before[tail].other_end
   spec distance = before[first].length() - shared.size
   spec now = moved(spots, head, first, distance)
-  tail_ends_chain(pieces, strategy, before, spots, tail)
   head_starts_chain(pieces, strategy, before, spots, head)
   if before[first].chain is some(front) and before[head].chain is some(back) {
     occurs_through(
@@ -541,9 +519,6 @@ proof fn link_keeps_texts(
       shared,
       pieces[tail].text.size - shared.size,
     )
-    occurs_through(back.text, pieces[head].text, 0, shared, 0)
-    overlap_joins(front.text, back.text, shared)
-    unfold have_texts(pieces, strategy, before, spots)
     prove every piece, spot in now {
       if spot.head == first { chain.holds(pieces[piece], spot.offset) }
     } by {
@@ -553,9 +528,6 @@ proof fn link_keeps_texts(
         holds_through(chain, front, 0, pieces[piece], spots[piece].offset)
       }
     }
-
-    prove first != existing_piece or chain.phase == front.phase
-    unfold have_texts(pieces, strategy, after, now)
   }
 }
 
@@ -564,9 +536,6 @@ proof fn holds_through(chain: Chain, inner: Chain, distance: Int, piece: Piece, 
     chain.phase.implies(inner.phase, distance),
     inner.holds(piece, offset)
   claim chain.holds(piece, distance + offset)
-
-  occurs_through(chain.text, inner.text, distance, piece.text, offset)
-  implies_through(chain.phase, inner.phase, distance, piece.phase, offset)
 }
 
 proof fn two_chains_fit(members: [Member], first: Int, second: Int) {
@@ -584,11 +553,6 @@ proof fn link_saves_length(
 ) {
   require are_linked(before, after, tail, head, overlap, chain)
   claim total_length(after) == total_length(before) - overlap
-
-  spec first = before[tail].other_end
-  spec middle = before.with_item_at(head, after[head]).with_item_at(first, after[first])
-  prove every i in 0..after.size { after[i].length() == middle[i].length() }
-  prove total_length(after) == total_length(middle)
 }
 
 // Whether these are the heads among the first `count` members, in order, and their chains.
@@ -602,30 +566,6 @@ spec fn are_heads(heads: [Int], chains: [Chain], members: [Member], count: Int) 
     and every later in 0..heads.size {
       every i in 0..later { heads[i] < heads[later] }
     }
-}
-
-proof fn all_are_placed(
-  pieces: [Piece],
-  strategy: Strategy,
-  members: [Member],
-  spots: [Spot],
-  heads: [Int],
-  joined: Joined,
-) {
-  require are_chained(pieces, strategy, members, spots)
-    and are_heads(heads, joined.chains, members, members.size)
-    and joined.places.size == pieces.size
-    and every piece, spot in spots {
-      place = joined.places[piece]
-      place.chain < heads.size and heads[place.chain] == spot.head and place.offset == spot.offset
-    }
-
-  claim joined.places_all(pieces)
-
-  unfold have_texts(pieces, strategy, members, spots)
-  prove spots[existing_piece] == Spot { head: existing_piece, offset: 0 } by {
-    unfold are_in_order(pieces, members, spots)
-  }
 }
 
 // A cautious link is within one group, and at a multiple of its alignment.
@@ -649,12 +589,7 @@ proof fn link_costs_no_room(
 
   spec first = before[tail].other_end
   spec distance = before[first].length() - shared.size
-  unfold costs_no_room(before, pieces)
   tail_ends_chain(pieces, :cautious, before, spots, tail)
-  head_starts_chain(pieces, :cautious, before, spots, first)
-  head_starts_chain(pieces, :cautious, before, spots, head)
-  prove first != existing_piece by { unfold are_in_order(pieces, before, spots) }
-  if before[head].chain is some(right) { unfold chain.phase.implies(right.phase, distance) }
   prove divides(chain.phase.modulus, distance)
   overlap_is_no_larger(member_blocks(before), first, head, distance, member_blocks(after))
 }
@@ -670,15 +605,6 @@ proof fn chains_cost_no_room(
     and costs_no_room(members, pieces)
     and are_heads(heads, joined.chains, members, members.size)
   claim joined.costs_no_room(pieces)
-
-  unfold costs_no_room(members, pieces)
-  prove every chain in joined.chains { chain.phase.remainder == 0 } by {
-    unfold have_texts(pieces, :cautious, members, spots)
-  }
-
-  prove joined.chains[0].length == pieces[existing_piece].length by {
-    unfold are_in_order(pieces, members, spots)
-  }
 
   picks_are_no_larger(chain_blocks(joined.chains), member_blocks(members), heads)
 }

@@ -21,21 +21,6 @@ spec fn Draft.extends(self, before: Draft) -> Bool {
   }
 }
 
-proof fn text_grows(draft: Draft, chains: [Chain], padding: [Int], more: [Int]) {
-  require draft.is_valid(chains)
-  claim occurs_at(draft.text + padding + more, more, draft.size + padding.size)
-  claim every i, start in draft.starts {
-    if start is some(at) { occurs_at(draft.text + padding + more, chains[i].text, at) }
-  } by {
-    if start is some(at) {
-      occurs_in_longer(draft.text, padding, chains[i].text, at)
-      occurs_in_longer(draft.text + padding, more, chains[i].text, at)
-    }
-  }
-
-  occurs_at_end(draft.text + padding, more)
-}
-
 // A block for each chain that has no start yet.
 spec fn Draft.left(self, chains: [Chain]) -> [Block] {
   opaque
@@ -88,27 +73,6 @@ spec fn is_on_course(chains: [Chain], left: [Block], size: Int, group: Int) -> B
         <= tight_end(chains[0].length, chain_blocks(chains), group))
 }
 
-proof fn gap_is_remainder(length: Size, alignment: Size) {
-  require alignment > 0
-  claim (-length).floor_mod(alignment) == round_up(length, alignment) - length
-
-  divides_all_but_remainder(alignment, -length)
-  round_up_is_least(length, alignment, length + (-length).floor_mod(alignment))
-  round_up_adds(length + (-length).floor_mod(alignment), 0, alignment)
-  divides_sum(
-    alignment,
-    round_up(length, alignment),
-    length + (-length).floor_mod(alignment) - round_up(length, alignment),
-  )
-}
-
-proof fn draft_starts_on_course(draft: Draft, chains: [Chain]) {
-  require chains.size > 0 and draft.size == chains[0].length
-  claim is_on_course(chains, draft.left(chains), draft.size, max_alignment + 1)
-
-  part_is_no_larger(draft.left(chains), chain_blocks(chains))
-}
-
 // A filler takes its block out of a later group, which can only help.
 proof fn fillers_keep_course(
   chains: [Chain],
@@ -120,7 +84,6 @@ proof fn fillers_keep_course(
   require is_on_course(chains, before, size, group), is_part_of(left, before)
   claim is_on_course(chains, left, size, group)
 
-  unfold is_on_course(chains, before, size, group)
   part_is_no_larger(left, before)
 }
 
@@ -146,15 +109,11 @@ proof fn block_keeps_course(chains: [Chain], left: [Block], size: Int, group: In
   spec (first, blocks) = (chains[0].length, chain_blocks(chains))
   spec alignment = left[next].alignment
   spec start = round_up(size, alignment)
-  unfold is_on_course(chains, left, size, group)
   narrowest_goes_first(left, next, alignment)
   if alignment < group {
-    tight_end_grows(first, blocks, alignment + 1, group)
-    unfold tight_end(first, blocks, alignment)
     round_up_is_least(size, alignment, round_up(tight_end(first, blocks, alignment + 1), alignment))
   }
 
-  prove start + span(left, alignment) <= tight_end(first, blocks, alignment)
   round_up_adds(start, left[next].length, alignment)
   part_is_no_larger(left.with_item_at(next, no_block()), left)
 }
@@ -188,9 +147,6 @@ proof fn next_is_on_course(
   claim start + chains[turns[turn]].length <= tight_size(chains[0].length, chain_blocks(chains))
 
   spec alignment = chains[turns[turn]].phase.modulus
-  remainder_is_unique(alignment, start, 0)
-  divides_sum(alignment, start, round_up(draft.size, alignment) - start)
-  prove start == round_up(draft.size, alignment)
   block_keeps_course(chains, draft.left(chains), draft.size, group, turns[turn])
   tight_end_grows(chains[0].length, chain_blocks(chains), 1, alignment)
 }

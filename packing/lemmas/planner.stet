@@ -35,17 +35,6 @@ proof fn piece_is_placed(nesting: Nesting, joined: Joined, layout: Layout, i: In
     0 <= i < nesting.pieces.size
   claim occurs_at(layout.text, nesting.pieces[i].text, start_of(joined, layout, i))
   claim nesting.pieces[i].phase.allows(start_of(joined, layout, i))
-
-  spec place = joined.places[i]
-  spec chain = joined.chains[place.chain]
-  occurs_through(
-    layout.text,
-    chain.text,
-    layout.starts[place.chain],
-    nesting.pieces[i].text,
-    place.offset,
-  )
-  allows_through(chain.phase, layout.starts[place.chain], nesting.pieces[i].phase, place.offset)
 }
 
 proof fn sequence_is_placed(
@@ -71,8 +60,6 @@ proof fn sequence_is_placed(
   spec home = nesting.homes[i]
   spec piece = nesting.pieces[home.piece]
   spec start = start_of(joined, layout, home.piece)
-  piece_is_placed(nesting, joined, layout, home.piece)
-  occurs_through(layout.text, piece.text, start, batch.sequences[i], home.offset)
   if home.piece != existing_piece or home.offset != 0 {
     allows_through(piece.phase, start, Phase.multiples_of(batch.alignments[i]), home.offset)
   }
@@ -100,7 +87,6 @@ proof fn pieces_are_within(batch: Batch, trie: Trie, nesting: Nesting, strategy:
   spec start = pieces[existing_piece].length
   spec needed = needed_blocks(batch.existing, batch.sequences, batch.alignments)
   spec picks = pieces.map(piece => Int(piece.sequence))
-  prove every i in 1..pieces.size { needed[picks[i]] == piece_blocks(pieces)[i] }
   picks_are_no_larger(piece_blocks(pieces), needed, picks)
   tight_end_shrinks(start, piece_blocks(pieces), needed, 1)
   tight_size_covers(start, piece_blocks(pieces))
@@ -130,7 +116,6 @@ proof fn chains_are_within(
   if strategy is :cautious {
     tight_end_shrinks(chains[0].length, chain_blocks(chains), piece_blocks(nesting.pieces), 1)
   } else {
-    prove every i in 1..chains.size { chains[i].phase.modulus == 1 }
     tight_size_covers(chains[0].length, chain_blocks(chains))
     prove chains[1..].sum(chain => chain.length)
       == chain_blocks(chains)[1..].sum(block => block.length)
@@ -152,16 +137,4 @@ proof fn spares_are_hidden(
     and plan.offsets.size == nesting.homes.size
     and every i, offset in plan.offsets { offset == offset_of(nesting, joined, layout, i) }
   claim plan.hides_spares(batch.existing, batch.sequences, batch.alignments)
-
-  prove every i, home in nesting.homes {
-    piece = nesting.pieces[home.piece]
-    plan.offsets[i] + batch.sequences[i].size
-        <= start_of(joined, layout, home.piece) + piece.text.size
-      and (home.piece == existing_piece
-        or (plan.offsets[piece.sequence] == start_of(joined, layout, home.piece)
-          and piece.text.size == batch.sequences[piece.sequence].size
-          and not is_spare(batch.existing, batch.sequences, batch.alignments, piece.sequence)))
-  }
-
-  unfold plan.hides_spares(batch.existing, batch.sequences, batch.alignments)
 }

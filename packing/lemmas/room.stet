@@ -5,8 +5,6 @@ part of room
 pub proof fn round_up_is_least(size: Int, alignment: Int, multiple: Int) {
   require 0 <= size <= multiple, divides(alignment, multiple)
   claim round_up(size, alignment) <= multiple
-
-  divides_sum(alignment, multiple, round_up(size, alignment) - multiple)
 }
 
 pub proof fn round_up_adds(multiple: Int, size: Int, alignment: Int) {
@@ -14,9 +12,6 @@ pub proof fn round_up_adds(multiple: Int, size: Int, alignment: Int) {
   claim round_up(multiple + size, alignment) == multiple + round_up(size, alignment)
 
   divides_sum(alignment, multiple, round_up(size, alignment))
-  divides_sum(alignment, multiple, round_up(multiple + size, alignment) - multiple)
-  round_up_is_least(multiple + size, alignment, multiple + round_up(size, alignment))
-  round_up_is_least(size, alignment, round_up(multiple + size, alignment) - multiple)
 }
 
 // A group takes at least its blocks' items, and nothing if it has none.
@@ -28,10 +23,7 @@ proof fn span_covers(blocks: [Block], group: Int) {
   }
 
   unfold span(blocks, group)
-  if blocks.size > 0 {
-    span_covers(blocks[..blocks.size - 1], group)
-    unfold span(blocks[..blocks.size - 1], group)
-  }
+  if blocks.size > 0 { span_covers(blocks[..blocks.size - 1], group) }
 }
 
 // A group is no larger if it has saved a whole multiple of its alignment, or kept its widest gap.
@@ -41,9 +33,6 @@ proof fn span_shrinks(after: [Block], before: [Block], group: Int) {
     or (room(after, group) <= room(before, group)
       and every block in before { block.gap(group) <= widest_gap(after, group) })
   claim span(after, group) <= span(before, group)
-
-  unfold span(after, group)
-  unfold span(before, group)
 }
 
 // Whether each block is empty, or else is the one that `picks` names, and none is picked twice.
@@ -79,12 +68,9 @@ pub proof fn picks_are_no_larger(after: [Block], before: [Block], picks: [Int]) 
   claim is_no_larger(after, before)
 
   prove every group in 1..=max_alignment { span(after, group) <= span(before, group) } by {
-    picks_take_less(after, before, picks, group)
     if before.find_where(block => block.gap(group) > widest_gap(after, group)) is some(dropped) {
       picks_take_less(after, before.with_item_at(dropped, no_block()), picks, group)
     }
-
-    span_shrinks(after, before, group)
   }
 }
 
@@ -128,7 +114,6 @@ pub proof fn overlap_is_no_larger(
         - before[left].room(group)
         - before[right].room(group)
         + after[left].room(group)
-    span_shrinks(after, before, group)
   }
 }
 
@@ -137,16 +122,7 @@ pub proof fn tight_end_shrinks(start: Size, after: [Block], before: [Block], gro
   decreases max_alignment + 1 - group
   claim tight_end(start, after, group) <= tight_end(start, before, group)
 
-  unfold tight_end(start, after, group)
-  unfold tight_end(start, before, group)
-  if group <= max_alignment {
-    tight_end_shrinks(start, after, before, group + 1)
-    round_up_is_least(
-      tight_end(start, after, group + 1),
-      group,
-      round_up(tight_end(start, before, group + 1), group),
-    )
-  }
+  if group <= max_alignment { tight_end_shrinks(start, after, before, group + 1) }
 }
 
 // The tight layout has room for every item, and without alignment it has no more.
@@ -161,13 +137,9 @@ proof fn tight_end_covers(start: Size, blocks: [Block], group: Int) {
     tight_end(start, blocks, group) == start + items
   }
 
-  unfold tight_end(start, blocks, group)
   if group <= max_alignment {
     tight_end_covers(start, blocks, group + 1)
     span_covers(blocks, group)
-    prove items
-      == blocks.sum(block => if block.alignment >= group + 1 { block.length } else { 0 })
-        + blocks.sum(block => if block.alignment == group { block.length } else { 0 })
   }
 }
 
@@ -195,12 +167,9 @@ proof fn listed_group_ends(start: Size, blocks: [Block], from: Int, group: Int) 
         <= widest_gap(blocks, group)
   }
 
-  if from == blocks.size {
-    prove blocks[..from] == blocks
-  } else {
+  if from == blocks.size {} else {
     spec rest = blocks[..blocks.size - 1]
     listed_group_ends(start, rest, from, group)
-    prove rest[..from] == blocks[..from]
     round_up_adds(round_up(end_to_end(start, rest), group), blocks[blocks.size - 1].length, group)
   }
 }
@@ -216,12 +185,7 @@ proof fn end_to_end_grows(start: Size, blocks: [Block], count: Int) {
   decreases blocks.size
   claim end_to_end(start, blocks[..count]) <= end_to_end(start, blocks)
 
-  if count == blocks.size {
-    prove blocks[..count] == blocks
-  } else {
-    end_to_end_grows(start, blocks[..blocks.size - 1], count)
-    prove blocks[..blocks.size - 1][..count] == blocks[..count]
-  }
+  if count == blocks.size {} else { end_to_end_grows(start, blocks[..blocks.size - 1], count) }
 }
 
 proof fn tight_end_beats_listed(start: Size, blocks: [Block], group: Int, count: Int) {
@@ -232,16 +196,13 @@ proof fn tight_end_beats_listed(start: Size, blocks: [Block], group: Int, count:
   decreases max_alignment + 1 - group
   claim tight_end(start, blocks, group) <= end_to_end(start, blocks[..count])
 
-  unfold tight_end(start, blocks, group)
   if group <= max_alignment {
     spec from = blocks.find_where(block => block.alignment <= group) else blocks.size
     spec done = blocks[..count]
     tight_end_beats_listed(start, blocks, group + 1, from)
     listed_group_ends(start, done, from, group)
     end_to_end_grows(start, done, from)
-    prove done[..from] == blocks[..from]
     prove room(blocks[count..], group) == 0
-    prove room(blocks, group) == room(done, group)
     span_shrinks(blocks, done, group)
     unfold span(done, group)
     round_up_is_least(
@@ -257,15 +218,8 @@ pub proof fn tight_beats_plain(start: Size, blocks: [Block], sorted: [Block]) {
   require is_permutation(sorted, blocks), is_strictest_first(sorted)
   claim tight_size(start, blocks) <= end_to_end(start, sorted)
 
-  prove every group in 1..=max_alignment { span(blocks, group) <= span(sorted, group) } by {
-    permutation_sum(sorted, blocks, block => block.room(group))
-    permutation_has_same_items(sorted, blocks)
-    span_shrinks(blocks, sorted, group)
-  }
-
   tight_end_shrinks(start, blocks, sorted, 1)
   tight_end_beats_listed(start, sorted, 1, sorted.size)
-  prove sorted[..sorted.size] == sorted
 }
 
 // A group's block with the narrowest gap can go first, and the rest then take what's left.
@@ -283,8 +237,6 @@ pub proof fn narrowest_goes_first(blocks: [Block], first: Int, group: Int) {
       >= blocks[first].room(group) + span(blocks.with_item_at(first, no_block()), group)
 
   spec rest = blocks.with_item_at(first, no_block())
-  span_covers(blocks, group)
-  unfold span(blocks, group)
   unfold span(rest, group)
   if rest.find_where(block => block.room(group) > 0) is some(other) {
     prove rest[other].gap(group) >= blocks[first].gap(group)
@@ -300,10 +252,7 @@ pub proof fn tight_end_grows(start: Size, blocks: [Block], group: Int, stricter:
   decreases stricter - group
   claim tight_end(start, blocks, stricter) <= tight_end(start, blocks, group)
 
-  if group < stricter {
-    unfold tight_end(start, blocks, group)
-    tight_end_grows(start, blocks, group + 1, stricter)
-  }
+  if group < stricter { tight_end_grows(start, blocks, group + 1, stricter) }
 }
 
 pub proof fn end_to_end_without_alignment(start: Size, blocks: [Block]) {

@@ -111,20 +111,6 @@ proof fn tree_grows(
     labels + [label],
     depths + [depth + 1],
   )
-
-  unfold is_tree(words, parents, labels, depths)
-  prove last == 0
-      or parents[last] < parent
-      or (parents[last] == parent and labels[last] < label) by {
-    if last > 0 { prove depths[last] == depths[parents[last]] + 1 }
-  }
-
-  unfold is_tree(
-    words + [words[parent] + [label]],
-    parents + [parent],
-    labels + [label],
-    depths + [depth + 1],
-  )
 }
 
 proof fn last_stands_for(
@@ -144,9 +130,6 @@ proof fn last_stands_for(
     and labels[last] == sequence[depth]
 
   claim stands_for(words, last, sequence, depth + 1)
-
-  unfold is_tree(words, parents, labels, depths)
-  prove words[last] == words[parents[last]] + [labels[last]]
 }
 
 // Whether `first` divides the nodes whose parents come before this one from the rest.
@@ -195,43 +178,14 @@ spec fn Trie.can_step(self) -> Bool {
     and every node in 1..@fallbacks.size { is_fallback(@words, node, @fallbacks[node]) }
 }
 
-proof fn node_has_parent(trie: Trie, node: Int) {
-  require trie.is_tree(), 0 < node < trie.size()
-  claim trie.words[node] == trie.words[trie.parents[node]] + [trie.labels[node]]
-
-  unfold is_tree(trie.words, trie.parents, trie.labels, trie.depths)
-}
-
-proof fn nodes_are_in_order(trie: Trie, node: Int, later: Int) {
-  require trie.is_tree(), 0 <= node < later < trie.size()
-  claim trie.words[node].size <= trie.words[later].size
-  claim trie.parents[node] <= trie.parents[later]
-  claim node == root
-    or trie.parents[node] < trie.parents[later]
-    or trie.labels[node] < trie.labels[later]
-
-  unfold is_tree(trie.words, trie.parents, trie.labels, trie.depths)
-}
-
 pub proof fn words_differ(trie: Trie, node: Int, later: Int) {
   require trie.is_tree(), 0 <= node < later < trie.size()
   decreases later
   claim trie.words[node] != trie.words[later]
 
-  node_has_parent(trie, later)
   if node > root {
-    node_has_parent(trie, node)
-    nodes_are_in_order(trie, node, later)
     if trie.parents[node] < trie.parents[later] {
       words_differ(trie, trie.parents[node], trie.parents[later])
-    }
-
-    spec depth = trie.words[node].size - 1
-    if trie.words[node] == trie.words[later] {
-      prove trie.words[node][depth] == trie.labels[node]
-        and trie.words[later][depth] == trie.labels[later]
-      prove trie.words[node][..depth] == trie.words[trie.parents[node]]
-      prove trie.words[later][..depth] == trie.words[trie.parents[later]]
     }
   }
 }
@@ -247,12 +201,7 @@ pub proof fn suffixes_nest(trie: Trie, text: [Int], node: Int, later: Int) {
 
   spec short = trie.words[node]
   spec long = trie.words[later]
-  if node < later { nodes_are_in_order(trie, node, later) }
-  occurs_inside(text, long, text.size - long.size, short, text.size - short.size)
-  if node < later and short.size == long.size {
-    words_differ(trie, node, later)
-    equal_if_as_long(long, short, 0)
-  }
+  if node < later and short.size == long.size { words_differ(trie, node, later) }
 }
 
 pub proof fn suffix_comes_first(trie: Trie, node: Int, suffix: Int) {
@@ -260,29 +209,8 @@ pub proof fn suffix_comes_first(trie: Trie, node: Int, suffix: Int) {
   claim if has_suffix(trie.words[node], trie.words[suffix]) { suffix <= node }
 
   if has_suffix(trie.words[node], trie.words[suffix]) and suffix > node {
-    occurs_in_itself(trie.words[node])
     suffixes_nest(trie, trie.words[node], node, suffix)
   }
-}
-
-proof fn children_are_in_order(trie: Trie, node: Int) {
-  spec firsts = trie.first_children
-
-  require trie.can_step(), 0 <= node < trie.size()
-
-  claim firsts.size == trie.size() + 1
-    and 1 <= firsts[node] <= firsts[node + 1] <= trie.size()
-    and (every child in 1..trie.size() {
-      (trie.parents[child] == node) == (firsts[node] <= child < firsts[node + 1])
-    })
-    and every later in firsts[node]..firsts[node + 1] {
-      every child in firsts[node]..later { trie.labels[child] < trie.labels[later] }
-    }
-
-  unfold is_index(firsts, trie.parents)
-  prove is_first_child(trie.parents, node, firsts[node])
-  prove is_first_child(trie.parents, node + 1, firsts[node + 1])
-  unfold is_tree(trie.words, trie.parents, trie.labels, trie.depths)
 }
 
 // Whether `from` ends with this node, and with no deeper one that has a child for the symbol.
@@ -310,9 +238,6 @@ proof fn ends_with_child(trie: Trie, text: [Int], symbol: Int, child: Int) {
   require trie.is_tree(), 0 < child < trie.size()
   claim has_suffix(text + [symbol], trie.words[child])
     == (has_suffix(text, trie.words[trie.parents[child]]) and trie.labels[child] == symbol)
-
-  node_has_parent(trie, child)
-  suffix_grows(text, symbol, trie.words[trie.parents[child]], trie.labels[child])
 }
 
 proof fn child_is_deepest(trie: Trie, node: Int, from: Int, child: Int) {
@@ -323,12 +248,9 @@ proof fn child_is_deepest(trie: Trie, node: Int, from: Int, child: Int) {
   claim is_deepest(trie.words, child, trie.words[from] + [trie.labels[child]])
 
   spec symbol = trie.labels[child]
-  ends_with_child(trie, trie.words[from], symbol, child)
   prove every other in child + 1..trie.size() {
     not has_suffix(trie.words[from] + [symbol], trie.words[other])
   } by {
-    ends_with_child(trie, trie.words[from], symbol, other)
-    nodes_are_in_order(trie, child, other)
     suffix_comes_first(trie, from, trie.parents[other])
   }
 }
@@ -345,23 +267,8 @@ proof fn root_is_deepest(trie: Trie, from: Int, symbol: Int) {
   prove every other in 1..trie.size() {
     not has_suffix(trie.words[from] + [symbol], trie.words[other])
   } by {
-    ends_with_child(trie, trie.words[from], symbol, other)
     suffix_comes_first(trie, from, trie.parents[other])
   }
-}
-
-proof fn fallback_may_continue(trie: Trie, node: Int, from: Int, symbol: Int) {
-  require trie.can_step()
-    and 0 < node < trie.fallbacks.size
-    and may_continue(trie.words, trie.parents, trie.labels, node, from, symbol)
-    and every child in 1..trie.size() {
-      trie.parents[child] != node or trie.labels[child] != symbol
-    }
-
-  claim trie.fallbacks[node] < node
-  claim may_continue(trie.words, trie.parents, trie.labels, trie.fallbacks[node], from, symbol)
-
-  fallback_is_next(trie, trie.words[from], node)
 }
 
 proof fn fallback_follows(trie: Trie, node: Int, fallback: Int) {
@@ -378,31 +285,14 @@ proof fn fallback_follows(trie: Trie, node: Int, fallback: Int) {
 
   spec parent = trie.parents[node]
   spec symbol = trie.labels[node]
-  node_has_parent(trie, node)
-  if parent == root {
-    prove every other in 1..node { not has_suffix(trie.words[node], trie.words[other]) } by {
-      ends_with_child(trie, trie.words[parent], symbol, other)
-      nodes_are_in_order(trie, other, node)
-    }
-  } else {
+  if parent == root {} else {
     spec from = trie.fallbacks[parent]
-    prove is_fallback(trie.words, parent, from)
-    unfold is_fallback(trie.words, parent, from)
-    unfold is_deepest(trie.words, fallback, trie.words[from] + [symbol])
-    suffix_grows(trie.words[parent], symbol, trie.words[from], symbol)
-    suffix_of_suffix(trie.words[node], trie.words[from] + [symbol], trie.words[fallback])
-    occurs_in_itself(trie.words[parent])
     suffixes_nest(trie, trie.words[parent], from, parent)
-    suffix_comes_first(trie, node, fallback)
-    prove fallback < node
     prove every other in fallback + 1..node {
       not has_suffix(trie.words[node], trie.words[other])
     } by {
       ends_with_child(trie, trie.words[parent], symbol, other)
-      ends_with_child(trie, trie.words[from], symbol, other)
-      nodes_are_in_order(trie, other, node)
       if has_suffix(trie.words[node], trie.words[other]) {
-        prove trie.parents[other] <= from
         suffixes_nest(trie, trie.words[parent], trie.parents[other], from)
       }
     }
@@ -413,21 +303,12 @@ pub proof fn fallback_is_next(trie: Trie, text: [Int], node: Int) {
   require trie.can_step() and 0 < node < trie.fallbacks.size and has_suffix(text, trie.word(node))
   claim trie.fallbacks[node] < node and has_suffix(text, trie.word(trie.fallbacks[node]))
   claim every other in trie.fallbacks[node] + 1..node { not has_suffix(text, trie.word(other)) }
-
-  spec fallback = trie.fallbacks[node]
-  prove is_fallback(trie.words, node, fallback)
-  unfold is_fallback(trie.words, node, fallback)
-  suffix_of_suffix(text, trie.words[node], trie.words[fallback])
-  prove every other in fallback + 1..node { not has_suffix(text, trie.word(other)) } by {
-    if has_suffix(text, trie.words[other]) { suffixes_nest(trie, text, other, node) }
-  }
 }
 
 pub proof fn node_is_its_deepest(trie: Trie, node: Int) {
   require trie.is_valid(), 0 <= node < trie.size()
   claim trie.is_deepest(node, trie.word(node))
 
-  occurs_in_itself(trie.word(node))
   prove every other in node + 1..trie.size() {
     not has_suffix(trie.words[node], trie.words[other])
   } by {
@@ -442,25 +323,11 @@ pub proof fn step_follows_text(trie: Trie, text: [Int], from: Int, symbol: Int, 
     trie.is_deepest(node, trie.word(from) + [symbol])
   claim trie.is_deepest(node, text + [symbol])
 
-  unfold is_deepest(trie.words, from, text)
-  unfold is_deepest(trie.words, node, trie.words[from] + [symbol])
-  suffix_grows(text, symbol, trie.words[from], symbol)
   suffix_of_suffix(text + [symbol], trie.words[from] + [symbol], trie.words[node])
-  prove every other in node + 1..trie.size() {
-    not has_suffix(text + [symbol], trie.words[other])
-  } by {
-    ends_with_child(trie, text, symbol, other)
-    ends_with_child(trie, trie.words[from], symbol, other)
-    if has_suffix(text, trie.words[trie.parents[other]]) {
-      suffixes_nest(trie, text, trie.parents[other], from)
-    }
-  }
 }
 
 pub proof fn parent_is_prefix(trie: Trie, node: Int) {
   require trie.is_valid(), 0 < node < trie.size()
   claim trie.parents[node] < node and trie.depths[trie.parents[node]] == trie.depths[node] - 1
   claim occurs_at(trie.word(node), trie.word(trie.parents[node]), 0)
-
-  node_has_parent(trie, node)
 }
