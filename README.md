@@ -40,8 +40,8 @@ A `Sequence` has `items`, and may have:
   from 1 up. Gaps take real memory, so set `max_size` if alignments come from outside.
 - a `terminator`, which is stored after the items and isn't counted in the location's length.
 
-`add` fails with `EarlyTerminator` if a sequence has its own terminator among its items, and with
-`TooLarge` if the array would pass `max_size`.
+`add` fails with `EarlyTerminator` if a sequence has its own terminator among its items, and
+otherwise with `TooLarge` if the array would pass `max_size`.
 
 An item can be of any type that can be a Map's key: numbers, texts, tuples, or your own records and
 variants. For floats, pack `x.bits()`, and map the array back with `F64.from_bits`.
@@ -68,21 +68,45 @@ second and 250 MB. It grows with the variety of alignments in one batch. The sam
 seconds with every power of two up to 4096, and minutes with every alignment from 1 to 256.
 
 ## What's proved
-The proofs are checked for pools of bytes, and cover the calls that return.
+These hold for every array, batch and alignment, and **for every type of item** that a pool accepts.
+They're the claims in seqpool.stet and proved.stet.
+- `add` always ends, and never panics. It refuses an addition only with one of its two failures.
+- Each sequence reads back exactly from its location, with its alignment and its terminator.
 - Adding never changes or removes an item that's in the array, so whatever is added later, a
   sequence stays readable at its location.
 - An addition that's refused changes nothing, and one that's accepted leaves the array within
   `max_size`.
-- `EarlyTerminator` is reported exactly when a sequence has its own terminator among its items.
+- No addition leaves the array longer than its plain layout would, and none is refused as too large
+  when that fits. Without alignment, that's the sequences and their terminators together.
+- An unaligned sequence takes no room of its own if it's contained, with any terminator, in the
+  array or in another of its batch. Its location lies within the array as it was, or within a
+  sequence that isn't contained. And the limit above still holds when all such sequences are left
+  out of the plain layout. Of several equal, unaligned sequences, the first one counts.
+- `EarlyTerminator` is reported exactly when a sequence has its own terminator among its items. It
+  names the first such sequence, and the first such position in it.
 - `get` and `holds` answer as the table says.
 
-**Checked on every call:** each new sequence reads back exactly from its location, with its alignment
-and its terminator. The search for locations isn't proved, so `add` checks them, and would panic
-rather than return a wrong one. It's proved that no location gets past that check.
+**Where the proofs stop.** They don't cover running out of memory, or how long a call takes. They
+take Stet's standard library, such as its sorts and Maps, to work as it says.
 
-**Only tested:** that the check always passes, that `TooLarge` is reported only when the packed array
-wouldn't fit, and everything about how short the array is:
-- An unaligned sequence adds nothing if it's contained, with any terminator, in the array or in
-  another of its batch.
-- The array is no longer than the plain layout, and an addition is accepted if that fits.
-- The longest overlaps go first. tests/ compares that with slow, plain versions.
+**Item types.** `stet prove` checks the claims for the types that this project uses.
+test/any_item_type, which `stet test --scripts` runs, has them proved for a type about which nothing
+is known except that it's a key. So there's nothing more to prove for yours. If a claim of your own
+relies on these, `stet prove` in your project proves them again for your type.
+
+**Checked on every call as well:** that each new sequence reads back. That check is proved to pass.
+
+**Only tested:**
+- How much shorter than the plain layout the array is: that sequences overlap at all, that the
+  longest overlaps go first, that aligned sequences share, and that gaps are used. tests/ compares
+  the array with slow, plain versions.
+- That a batch packs to the very same array with a contained, unaligned sequence as without it.
+- That `max_size` never changes how a batch is packed, and that an addition is accepted if its
+  packed array fits though its plain layout doesn't.
+- What gaps are filled with, that there's none at the end, and that an empty sequence with no
+  terminator is at offset 0.
+- Speed, on the large inputs in test/large.stet.
+
+To change the code, start from the claims of `plan` in packing/planner.stet. Each stage has claims
+of its own, and its lemmas are in packing/lemmas/. Nothing that's `spec`, `proof` or `ProofOnly` is
+compiled, and `stet doc FILE --code` prints a file without its proofs.
