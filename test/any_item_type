@@ -9,6 +9,11 @@ set -eu
 folder=$(mktemp -d)
 trap 'rm -rf "$folder"' EXIT
 
+# Publishing writes its verdict beside the source, so it gets a copy.
+mkdir "$folder/seqpool"
+cp -R package.stet proved.stet seqpool.stet lemmas packing "$folder/seqpool"
+cd "$folder/seqpool"
+
 if stet publish "$folder/release" seqpool 0 >"$folder/report" 2>&1 &&
   grep -qF 'Programs that trust seqpool will assume its claims.' "$folder/report" &&
   ! grep -qF 'not-assumed' "$folder/report"; then
