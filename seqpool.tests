@@ -149,6 +149,23 @@ test "a contained sequence is shared only where it's aligned" {
   expect aligned([("ab", 4), ("ab", 3)], "xabab.abab") == ("xabab.abab", [8, 3])
 }
 
+test "sequences with every alignment up to 41 are all found in the array again" {
+  rows: List<List<u8>> = List.filled_by(41, i => [u8(i), u8(i + 100)])
+  batch = List.filled_by(rows.size, i => Sequence { items: rows[i], alignment: i + 1 })
+  var pool = Pool<u8>.new()
+  locations = pool.add(batch)
+
+  var full = Pool<u8>.new(pool.items, max_size: pool.items.size)
+  expect full.add(batch) == locations
+}
+
+test "one sequence's alignment doesn't keep another from sharing with the array" {
+  // No number up to 2^56 is a multiple of both of these alignments.
+  odd = (1 << 56) - 1
+  expect aligned([("ab", odd), ("cd", 2)], "abcd") == ("abcd", [0, 2])
+  expect aligned([("ab", odd), ("cdef", 2)], "abcd") == ("abcdef", [0, 2])
+}
+
 test "a looser sequence moves to align one that it contains or overlaps, if that saves room" {
   expect aligned([("xabc", 1), ("ab", 4)]) == ("abxabc", [2, 0])
   expect aligned([("xabc", 1), ("ab", 4)], "#") == ("#..xabc", [3, 4])
