@@ -47,12 +47,11 @@ pub fn add_unaligned<T: Key + Copy + Owned>(edit pool: Pool<T>, sequences: [Sequ
   _ = pool.add(sequences)
 }
 
-// Unaligned sequences that the array already has leave it as it is, and even a full pool takes
-// them.
+// Sequences that the array already has, aligned and terminated as they ask, leave it as it is, and
+// even a full pool takes them.
 pub fn add_again<T: Key + Copy + Owned>(edit pool: Pool<T>, sequences: [Sequence<T>]) {
   spec is_known = every sequence in sequences {
-    sequence.alignment == 1
-      and has_run(old pool.items, stored(sequence))
+    has_run(old pool.items, stored(sequence), sequence.alignment)
       and not has_own_terminator(sequence)
   }
 
@@ -61,6 +60,27 @@ pub fn add_again<T: Key + Copy + Owned>(edit pool: Pool<T>, sequences: [Sequence
 
   prove if is_known { without_contained(pool.items, sequences).size == 0 }
   _ = pool.add(sequences)
+}
+
+// A batch that has been accepted is accepted again, and leaves the array as it was the first time.
+pub fn add_twice<T: Key + Copy + Owned>(edit pool: Pool<T>, sequences: [Sequence<T>]) -> List<T>? {
+  claim succeeds and if result is some(once) { pool.items == once }
+
+  locations = pool.add(sequences) catch _ { return none }
+  once = copy pool.items
+  prove every i, sequence in sequences { has_run(once, stored(sequence), sequence.alignment) } by {
+    stored_is_run(once, sequence, locations[i])
+  }
+
+  add_again(edit pool, sequences)
+  once
+}
+
+proof fn stored_is_run<T: Key + Copy>(array: [T], sequence: Sequence<T>, location: Location) {
+  require is_stored(array, sequence, location)
+  claim has_run(array, stored(sequence), sequence.alignment)
+
+  prove array[location.offset..location.offset + stored(sequence).size] == stored(sequence)
 }
 
 // The claims are only as good as their definition of the plain layout, so these check that.

@@ -12,7 +12,7 @@ import ./packing/room {
   Block, are_picked, end_to_end, picks_are_no_larger, tight_beats_plain, tight_end_shrinks,
   tight_size,
 }
-import ./packing/text { contains }
+import ./packing/text { contains, contains_aligned }
 import ./packing/trie { Symbol }
 
 // A number of items, from 1 up, that an offset has to be a multiple of. It needn't be a power of
@@ -302,20 +302,22 @@ internal spec fn block_of<T: Equal>(sequence: Sequence<T>) -> Block {
   Block { length: stored(sequence).size, alignment: sequence.alignment }
 }
 
-// Whether a sequence is unaligned, and is found, with any terminator, in the array or in another of
-// its batch. Of several that are equal and all unaligned, the first isn't contained in the rest.
+// Whether a sequence is in the array as it asks to be, or is unaligned and is found, with any
+// terminator, in another of its batch. Of several that are equal and all unaligned, the first isn't
+// contained in the rest.
 pub spec fn is_contained<T: Equal>(array: [T], sequences: [Sequence<T>], i: Int) -> Bool {
   sequence = sequences.get(i) else return false
   run = stored(sequence)
-  sequence.alignment == 1
-    and (has_run(array, run) or any j, other in sequences {
-      has_run(stored(other), run)
+  has_run(array, run, sequence.alignment)
+    or (sequence.alignment == 1 and any j, other in sequences {
+      has_run(stored(other), run, 1)
         and (stored(other).size > run.size or other.alignment > 1 or j < i)
     })
 }
 
-pub spec fn has_run<T: Equal>(items: [T], run: [T]) -> Bool {
-  any at in 0..=items.size - run.size { items[at..at + run.size] == run }
+// Whether a run is among the items, at a multiple of the alignment.
+pub spec fn has_run<T: Equal>(items: [T], run: [T], alignment: Alignment) -> Bool {
+  any at in 0..=items.size - run.size { items[at..at + run.size] == run and at % alignment == 0 }
 }
 
 pub spec fn without_contained<T: Equal>(array: [T], sequences: [Sequence<T>]) -> [Sequence<T>] {

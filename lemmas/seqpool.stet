@@ -106,11 +106,12 @@ proof fn run_has_symbols<T: Key>(
   symbols: [Int],
   run: [T],
   run_symbols: [Int],
+  alignment: Alignment,
 ) {
   require are_numbered(alphabet, run, run_symbols)
     and symbols.size == items.size
     and every at, item in items { symbols[at] == (alphabet.get(item) else alphabet.size) }
-  claim if has_run(items, run) { contains(symbols, run_symbols) }
+  claim if has_run(items, run, alignment) { contains_aligned(symbols, run_symbols, alignment) }
 }
 
 proof fn contained_are_spare<T: Key>(
@@ -127,7 +128,7 @@ proof fn contained_are_spare<T: Key>(
   claim every i, sequence in sequences {
     if is_contained(existing, sequences, i) { is_spare(known, numbered, alignments, i) }
   } by {
-    run_has_symbols(alphabet, existing, known, stored(sequence), numbered[i])
+    run_has_symbols(alphabet, existing, known, stored(sequence), numbered[i], sequence.alignment)
   }
 }
 

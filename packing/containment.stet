@@ -4,7 +4,8 @@ part lemmas/containment
 
 import ./phase { Modulus, Phase, can_tighten, implies_through }
 import ./text {
-  contains, contains_through, equal_if_as_long, has_suffix, occurs_at, suffix_of_prefix,
+  contains, contains_aligned, contains_through, equal_if_as_long, has_suffix, occurs_at,
+  suffix_of_prefix,
 }
 import ./room { Block, no_block }
 import ./strategy { Strategy }
@@ -486,17 +487,17 @@ pub spec fn Nesting.houses_all(self, trie: Trie, alignments: [Modulus]) -> Bool 
     and every i, home in @homes { home.suits(@pieces, trie.sequence(i), alignments[i]) }
 }
 
-// Whether a sequence is unaligned, and is in the existing array or in another sequence. Of several
-// equal ones that are all unaligned, the first isn't spare.
+// Whether a sequence is in the existing array at its alignment, or is unaligned and in another
+// sequence. Of several equal ones that are all unaligned, the first isn't spare.
 pub spec fn is_spare(existing: [Int], sequences: [[Int]], alignments: [Modulus], i: Int) -> Bool {
   opaque
 
   sequence = sequences.get(i) else return false
   alignments.size == sequences.size
-    and alignments[i] == 1
-    and (contains(existing, sequence) or any j, other in sequences {
-      contains(other, sequence) and (other.size > sequence.size or alignments[j] > 1 or j < i)
-    })
+    and (contains_aligned(existing, sequence, alignments[i])
+      or (alignments[i] == 1 and any j, other in sequences {
+        contains(other, sequence) and (other.size > sequence.size or alignments[j] > 1 or j < i)
+      }))
 }
 
 // Whether a piece is a sequence that isn't spare, and is only shifted if the strategy allows that.

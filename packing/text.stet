@@ -1,5 +1,7 @@
 // Words for saying where one run of symbols is in another. Only proofs use them.
 
+import ./multiples { divides }
+
 pub spec fn occurs_at(text: [Int], part: [Int], at: Int) -> Bool {
   opaque
 
@@ -15,6 +17,10 @@ pub spec fn has_suffix(text: [Int], part: [Int]) -> Bool {
 
 pub spec fn contains(text: [Int], part: [Int]) -> Bool {
   any at in 0..=text.size { occurs_at(text, part, at) }
+}
+
+pub spec fn contains_aligned(text: [Int], part: [Int], alignment: Int) -> Bool {
+  any at in 0..=text.size { occurs_at(text, part, at) and divides(alignment, at) }
 }
 
 pub proof fn equal_if_as_long(text: [Int], part: [Int], at: Int) {

@@ -1,6 +1,6 @@
 // Tries the rules in NOTES.md on series of additions that mix every option.
 import random
-import seqpool { Location, Pool, Sequence }
+import seqpool { Alignment, Location, Pool, Sequence }
 
 data Request { letters: List<u8>, alignment: Int, is_terminated: Bool }
 
@@ -79,6 +79,37 @@ test "adding the same sequences again takes no room" (seed: u64) {
   before = copy pool.items
   _ = pool.add(sequences_of(requests))
   expect pool.items == before
+}
+
+test "what the array has or ends with is shared, whatever the alignments" (
+  others: List<Alignment>,
+  seed: u64,
+) {
+  var rng = random.new(seed)
+  existing = List.filled_by(1 + rng.below(200), i => u8(i))
+  var requests = others.map(alignment => {
+    Request { letters: copy existing[..1], alignment, is_terminated: false }
+  })
+
+  // Each part asks for the strictest alignment that its place has. Only the last one is new.
+  for start in 1..existing.size {
+    letters = copy existing[start..].first_items(1 + rng.below(4))
+    requests.push(Request { letters, alignment: start, is_terminated: false })
+  }
+
+  start = rng.below(existing.size)
+  ending = Request {
+    letters: copy existing[start..],
+    alignment: max(start, 1),
+    is_terminated: false,
+  }
+
+  requests.push(Request { ..ending, letters: ending.letters + [255] })
+  rng.shuffle(edit requests)
+
+  var pool = Pool<u8>.new(existing, max_size: existing.size + 1)
+  _ = pool.add(sequences_of(requests))
+  expect pool.items == existing + [255]
 }
 
 test "an unaligned part of a sequence takes no room, whatever the others ask for" (seed: u64) {

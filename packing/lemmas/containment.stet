@@ -117,12 +117,17 @@ spec fn Search.is_valid(self, trie: Trie) -> Bool {
 }
 
 // Whether every piece has been searched to its end, so that no unaligned sequence in one is
-// waiting.
+// waiting, and nor is any that the existing array has at its alignment.
 spec fn Search.is_settled(self, trie: Trie) -> Bool {
   @is_valid(trie)
     and are_pieces(@pieces, trie)
     and (every alignment in @alignments {
       not can_tighten(@pieces[existing_piece].phase.modulus, alignment)
+    })
+    and (every i in 0..@homes.size {
+      if @is_waiting(i) {
+        not contains_aligned(@existing(), trie.sequence(i), @alignments[i])
+      }
     })
     and every i in 0..@homes.size {
       if @is_waiting(i) and @alignments[i] == 1 {
