@@ -6,8 +6,9 @@ None.
 ## Rules that must always hold
 1. Every sequence reads back exactly from its location, with its terminator if it asked for one.
 2. Every sequence starts at a multiple of the alignment that it asked for.
-3. An unaligned sequence that's contained in another of its batch, or in the array, adds nothing.
-   One with a terminator is only contained where its terminator is found too.
+3. An unaligned sequence that's contained in another of its batch adds nothing. Nor does any sequence
+   that the array already has at its alignment. One with a terminator is only contained where its
+   terminator is found too.
 4. An addition never leaves the array longer than its plain layout would, whatever the alignments.
    README.md says what that is. Without alignment, it's the sequences and terminators together.
 5. An addition whose plain layout fits the size limit is never refused as too large.

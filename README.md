@@ -78,10 +78,12 @@ They're the claims in seqpool.stet and proved.stet.
   `max_size`.
 - No addition leaves the array longer than its plain layout would, and none is refused as too large
   when that fits. Without alignment, that's the sequences and their terminators together.
-- An unaligned sequence takes no room of its own if it's contained, with any terminator, in the
-  array or in another of its batch. Its location lies within the array as it was, or within a
-  sequence that isn't contained. And the limit above still holds when all such sequences are left
-  out of the plain layout. Of several equal, unaligned sequences, the first one counts.
+- A sequence takes no room of its own if it's contained, with any terminator: in the array, at its
+  alignment, or in another of its batch, if it's unaligned. Its location lies within the array as it
+  was, or within a sequence that isn't contained. And the limit above still holds when all such
+  sequences are left out of the plain layout. Of several equal, unaligned sequences, the first one
+  counts.
+- A batch that has been accepted is accepted again, and leaves the array as it is.
 - `EarlyTerminator` is reported exactly when a sequence has its own terminator among its items. It
   names the first such sequence, and the first such position in it.
 - `get` and `holds` answer as the table says.
@@ -98,7 +100,7 @@ relies on these, `stet prove` in your project proves them again for your type.
 
 **Only tested:**
 - How much shorter than the plain layout the array is: that sequences overlap at all, that the
-  longest overlaps go first, that aligned sequences share, and that gaps are used. tests/ compares
+  longest overlaps go first, that aligned sequences of one batch share, and that gaps are used. tests/ compares
   the array with slow, plain versions.
 - That a batch packs to the very same array with a contained, unaligned sequence as without it.
 - That `max_size` never changes how a batch is packed, and that an addition is accepted if its

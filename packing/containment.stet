@@ -2,7 +2,7 @@
 
 part lemmas/containment
 
-import ./phase { Modulus, Phase, can_tighten, implies_through }
+import ./phase { Modulus, Phase, implies_through }
 import ./text {
   contains, contains_aligned, contains_through, equal_if_as_long, has_suffix, occurs_at,
   suffix_of_prefix,
@@ -65,7 +65,7 @@ pub fn Search.new(trie: Trie, existing: [Symbol], alignments: [Modulus]) -> Sear
   claim result.is_ready(trie, existing, alignments)
 
   var search = Search.empty(trie, alignments)
-  phase = Phase.at_zero(alignments)
+  phase = Phase.fixed_at(0)
   search.pieces.push(Piece {
     length: existing.size,
     end: root,
@@ -381,7 +381,7 @@ fn Search.house(edit self, trie: Trie, node: Node, home: Home, first: ProofOnly<
 // Gives a home to each seeker that can be aligned there. Returns false if none can.
 fn offer(home: Home, seekers: [Seeker], edit phase: Phase, edit homes: List<Home?>) -> Bool {
   proved require every seeker in seekers {
-    seeker.sequence < homes.size and homes[seeker.sequence] is none
+    seeker.sequence < homes.size and homes[seeker.sequence] is none and not seeker.phase.is_fixed()
   }
 
   proved require seekers.all_distinct(seeker => seeker.sequence)
@@ -438,20 +438,26 @@ fn nearest_waiting(
 
 // Other modules' claims are written in terms of these definitions.
 
-// Whether each piece has the length and the end that its text does. The existing array's phase is
-// so strict that no other piece's can tighten it, which would move it from offset 0.
+// Whether each piece has the length and the end that its text does. The existing array is fixed
+// at offset 0, and no other piece is fixed.
 pub spec fn are_pieces(pieces: [Piece], trie: Trie) -> Bool {
-  pieces.size > 0 and pieces[existing_piece].phase.remainder == 0 and every i, piece in pieces {
-    piece.length == piece.text.size
-      and piece.end < trie.size()
-      and has_suffix(piece.text, trie.word(piece.end))
-      and (i == existing_piece or (piece.text == trie.word(piece.end) and piece.length > 0))
-      and not can_tighten(pieces[existing_piece].phase.modulus, piece.phase.modulus)
-  }
+  pieces.size > 0
+    and pieces[existing_piece].phase == Phase.fixed_at(0)
+    and every i, piece in pieces {
+      piece.length == piece.text.size
+        and piece.end < trie.size()
+        and has_suffix(piece.text, trie.word(piece.end))
+        and (i == existing_piece or (piece.text == trie.word(piece.end) and piece.length > 0))
+        and (i == existing_piece or not piece.phase.is_fixed())
+    }
 }
 
 pub spec fn are_unshifted(pieces: [Piece]) -> Bool {
   every piece in pieces { piece.phase.remainder == 0 }
+}
+
+pub spec fn Piece.block(self) -> Block {
+  Block { length: @length, alignment: max(@phase.modulus, 1) }
 }
 
 // The room that each piece needs after the existing array, which is in no group.
@@ -459,27 +465,18 @@ pub spec fn piece_blocks(pieces: [Piece]) -> [Block] {
   opaque
 
   claim result.size == pieces.size and every i, piece in pieces {
-    result[i]
-      == if i == existing_piece {
-        no_block()
-      } else {
-        Block { length: piece.length, alignment: piece.phase.modulus }
-      }
+    result[i] == if i == existing_piece { no_block() } else { piece.block() }
   }
 
-  range_list(0, pieces.size).map(i => if i == existing_piece {
-    no_block()
-  } else {
-    Block { length: pieces[i].length, alignment: pieces[i].phase.modulus }
-  })
+  range_list(0, pieces.size)
+    .map(i => if i == existing_piece { no_block() } else { pieces[i].block() })
 }
 
 // Whether a home has these symbols, and aligns them wherever its piece may start.
 pub spec fn Home.suits(self, pieces: [Piece], symbols: [Int], alignment: Modulus) -> Bool {
   @piece < pieces.size
     and occurs_at(pieces[@piece].text, symbols, @offset)
-    and ((@piece == existing_piece and @offset == 0)
-      or pieces[@piece].phase.implies(Phase.multiples_of(alignment), @offset))
+    and pieces[@piece].phase.implies(Phase.multiples_of(alignment), @offset)
 }
 
 pub spec fn Nesting.houses_all(self, trie: Trie, alignments: [Modulus]) -> Bool {

@@ -6,7 +6,7 @@ part lemmas/joining
 
 import ./containment { Piece, are_pieces, are_unshifted, existing_piece, piece_blocks }
 import ./multiples { divides }
-import ./phase { Phase, can_tighten, implies_through }
+import ./phase { Phase, implies_through }
 import ./room { Block, is_no_larger, no_block, overlap_is_no_larger, picks_are_no_larger }
 import ./strategy { Strategy }
 import ./text { has_suffix, occurs_at, occurs_through }
@@ -307,6 +307,7 @@ fn Joiner.find_head(
 ) -> Size {
   proved require @has_lists(trie, pieces, overlap)
     and @has_cursors(trie, pieces, overlap)
+    and can_move(@members)
     and node < @first_heads.size
     and trie.word(node).size == overlap
   claim never panics
@@ -350,8 +351,10 @@ fn Joiner.is_ruled_out(self, head: Size, phase: Phase) -> Bool {
 
 // Whether the strategy lets a chain that has the phase `own` start at another.
 fn can_start(strategy: Strategy, own: Phase, phase: Phase) -> Bool {
+  require not own.is_fixed()
+
   match strategy {
-    :eager => own.combined(phase) is not none
+    :eager => phase.combined(own) is not none
     :cautious => own == phase
     :unshifted => phase.modulus % own.modulus == 0
   }
@@ -527,7 +530,8 @@ pub spec fn Chain.holds(self, piece: Piece, offset: Int) -> Bool {
 // Whether each chain is as long as its text, and the first can start at offset 0.
 pub spec fn are_chains(chains: [Chain]) -> Bool {
   chains.size > 0 and chains[0].phase.remainder == 0 and every i, chain in chains {
-    chain.length == chain.text.size and (i == 0 or chain.length > 0)
+    chain.length == chain.text.size
+      and (i == 0 or (chain.length > 0 and not chain.phase.is_fixed()))
   }
 }
 
@@ -547,7 +551,9 @@ pub spec fn has_modulus(pieces: [Piece], modulus: Int) -> Bool {
   any i in 1..pieces.size { pieces[i].phase.modulus == modulus }
 }
 
-pub spec fn Chain.block(self) -> Block { Block { length: @length, alignment: @phase.modulus } }
+pub spec fn Chain.block(self) -> Block {
+  Block { length: @length, alignment: max(@phase.modulus, 1) }
+}
 
 // The room that each chain needs after the first, which is in no group.
 pub spec fn chain_blocks(chains: [Chain]) -> [Block] {

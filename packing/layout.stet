@@ -84,7 +84,7 @@ pub fn lay_out(chains: [Chain], strategy: Strategy, max_size: Size) -> Layout? {
 // Returns the numbers of the chains after the first. Unless the strategy is eager, the one that
 // would leave the widest gap goes last among those of its alignment.
 fn strictest_first(chains: [Chain], strategy: Strategy) -> List<Size> {
-  proved require chains.size > 0
+  proved require are_chains(chains)
   claim never panics
   claim terminates
   claim (every i in result { 0 < i < chains.size }) and every i in 1..chains.size { result.has(i) }
@@ -155,6 +155,7 @@ fn Draft.put(edit self, chains: [Chain], i: Size, start: Size) {
 
 // The padding between a chain and a next one of the same phase.
 fn gap_after(chain: Chain) -> Int {
+  proved require not chain.phase.is_fixed()
   claim never panics
   claim result == round_up(chain.length, chain.phase.modulus) - chain.length
 

@@ -7,43 +7,52 @@ import ./multiples { divides, remainder_is_unique }
 
 pub type Modulus = Size where it >= 1
 
-// Allows the offsets that leave this remainder.
-pub data Phase { modulus: Modulus, remainder: Size } where remainder < modulus
+// Allows the offsets that leave this remainder. Every number divides 0, so that's the strictest
+// modulus. It fixes a run in place, and its remainder is the one offset that it allows.
+pub data Phase { modulus: Size, remainder: Size } where modulus == 0 or remainder < modulus
 
-pub spec fn Phase.allows(self, offset: Int) -> Bool { offset.floor_mod(@modulus) == @remainder }
+pub spec fn Phase.allows(self, offset: Int) -> Bool {
+  @remainder == if @is_fixed() { offset } else { offset.floor_mod(@modulus) }
+}
 
 // Whether, from any offset that this phase allows, the other allows the one `distance` further on.
 pub spec fn Phase.implies(self, other: Phase, distance: Int) -> Bool {
   opaque
 
-  claim if result { divides(other.modulus, @modulus) }
+  claim if result { @is_fixed() or divides(other.modulus, @modulus) }
   claim if other.modulus == 1 or (self == other and distance == 0) { result }
+
+  if other.is_fixed() {
+    return @is_fixed() and @remainder + distance == other.remainder
+  }
 
   divides(other.modulus, @modulus)
     and divides(other.modulus, @remainder + distance - other.remainder)
 }
 
-// Whether combining with a phase of the other modulus could make one of this modulus stricter.
-pub spec fn can_tighten(modulus: Int, other: Int) -> Bool {
-  other > modulus and divides(modulus, other)
-}
+pub fn Phase.multiples_of(modulus: Size) -> Phase { Phase { modulus, remainder: 0 } }
 
-pub fn Phase.multiples_of(modulus: Modulus) -> Phase { Phase { modulus, remainder: 0 } }
+pub fn Phase.fixed_at(offset: Size) -> Phase { Phase { modulus: 0, remainder: offset } }
+
+pub fn Phase.is_fixed(self) -> Bool { @modulus == 0 }
 
 // Returns the phase of the point that's `distance` items further on, or back if that's negative.
 pub fn Phase.shifted(self, distance: Int) -> Phase {
   require -(1 << 56) <= distance <= 1 << 56
+  require not @is_fixed() or 0 <= @remainder + distance <= 1 << 56
   claim never panics
   claim result.modulus == @modulus
     and @implies(result, distance)
     and result.implies(self, -distance)
 
+  if @is_fixed() { return Phase.fixed_at(@remainder + distance) }
   Phase { modulus: @modulus, remainder: (@remainder + distance).floor_mod(@modulus) }
 }
 
 // Returns the stricter of two phases, if the other allows all that it does. Moduli such as 7 and 9
 // are never combined, since that could take 62 items of padding where 14 would do for them apart.
 pub fn Phase.combined(self, other: Phase) -> Phase? {
+  require not other.is_fixed()
   claim never panics
   claim if @implies(other, 0) {
     result == self
@@ -53,7 +62,12 @@ pub fn Phase.combined(self, other: Phase) -> Phase? {
     result is none
   }
 
-  (strict, loose) = if @modulus >= other.modulus { (self, other) } else { (other, self) }
+  (strict, loose) = if @is_fixed() or @modulus >= other.modulus {
+    (self, other)
+  } else {
+    (other, self)
+  }
+
   proof {
     remainder_is_unique(loose.modulus, strict.remainder, loose.remainder)
   }
@@ -66,13 +80,14 @@ pub fn Phase.combined(self, other: Phase) -> Phase? {
 
 // As `combined`, for a run of items that has another one `distance` items in.
 pub fn Phase.combined_at(self, other: Phase, distance: Size) -> Phase? {
+  require not other.is_fixed()
   claim never panics
   claim (result is not none) == (@implies(other, distance) or other.implies(self, -distance))
   claim if @implies(other, distance) { result == self }
   claim if result is some(both) {
     both.implies(self, 0)
       and both.implies(other, distance)
-      and (both == self or (both.modulus == other.modulus and can_tighten(@modulus, other.modulus)))
+      and (both == self or 0 < @modulus < both.modulus == other.modulus)
   }
 
   moved = other.shifted(-distance)
@@ -88,35 +103,10 @@ pub fn Phase.combined_at(self, other: Phase, distance: Size) -> Phase? {
 
 // Returns the first offset that's allowed, from `offset` on.
 pub fn Phase.first_from(self, offset: Size) -> Int {
+  require not @is_fixed()
   claim never panics
   claim offset <= result < offset + @modulus
   claim @allows(result)
 
   offset + (@remainder - offset).floor_mod(@modulus)
-}
-
-// Returns a phase for something that stays at offset 0. Its modulus is a common multiple of the
-// alignments, so it combines with just the phases that allow 0. One that would take the modulus out
-// of range is left out. It's no multiple of the result, so it combines with nothing stricter.
-pub fn Phase.at_zero(alignments: [Modulus]) -> Phase {
-  claim never panics
-  claim terminates
-  claim result.remainder == 0
-    and every alignment in alignments { not can_tighten(result.modulus, alignment) }
-
-  var modulus: Modulus = 1
-  for at, alignment in alignments {
-    invariant every seen in alignments[..at] { is_settled(modulus, seen) }
-
-    factor = alignment / alignment.gcd(modulus)
-    proof common_multiple(modulus, alignment, factor)
-    multiple = modulus.checked_mul(factor) else continue
-    prove every seen in alignments[..at] { is_settled(multiple, seen) } by {
-      stays_settled(modulus, multiple, seen)
-    }
-
-    modulus = Modulus.of(multiple) else continue
-  }
-
-  Phase.multiples_of(modulus)
 }

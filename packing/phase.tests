@@ -26,15 +26,13 @@ test "a phase shifts both ways" {
   expect Phase.multiples_of(4).shifted(9) == Phase { modulus: 4, remainder: 1 }
 }
 
-test "offset 0 suits every alignment" {
-  expect Phase.at_zero([]) == Phase.multiples_of(1)
-  expect Phase.at_zero([4, 3, 6]) == Phase.multiples_of(12)
-}
-
-test "no alignment can move what's at offset 0" (alignments: List<Modulus>, distance: i32) {
-  fixed = Phase.at_zero(alignments)
-  for alignment in alignments {
-    combined = fixed.combined(Phase.multiples_of(alignment).shifted(distance))
-    expect combined is none or combined == fixed
-  }
+test "a fixed phase combines with just those that allow its offset, and stays put" (
+  offset: Size,
+  alignment: Modulus,
+  distance: Size,
+) {
+  fixed = Phase.fixed_at(offset)
+  expected: Phase? = if (offset + distance) % alignment == 0 { fixed } else { none }
+  expect fixed.combined_at(Phase.multiples_of(alignment), distance) == expected
+  expect Phase.fixed_at(0).shifted(offset) == fixed
 }

@@ -121,9 +121,6 @@ spec fn Search.is_valid(self, trie: Trie) -> Bool {
 spec fn Search.is_settled(self, trie: Trie) -> Bool {
   @is_valid(trie)
     and are_pieces(@pieces, trie)
-    and (every alignment in @alignments {
-      not can_tighten(@pieces[existing_piece].phase.modulus, alignment)
-    })
     and (every i in 0..@homes.size {
       if @is_waiting(i) {
         not contains_aligned(@existing(), trie.sequence(i), @alignments[i])
@@ -185,7 +182,7 @@ spec fn Search.follows(self, before: Search) -> Bool {
 }
 
 spec fn tightens(before: Phase, after: Phase) -> Bool {
-  after.implies(before, 0) and (after == before or after.modulus > before.modulus)
+  after.implies(before, 0) and (after == before or 0 < before.modulus < after.modulus)
 }
 
 proof fn tightens_through(first: Phase, second: Phase, third: Phase) {

@@ -93,7 +93,7 @@ spec fn have_texts(pieces: [Piece], strategy: Strategy, members: [Member], spots
     and members[existing_piece].chain is not none
     and (every i, piece in pieces {
       piece.length == piece.text.size
-        and not can_tighten(pieces[existing_piece].phase.modulus, piece.phase.modulus)
+        and piece.phase.is_fixed() == (i == existing_piece)
         and (piece.phase.remainder == 0 or (strategy is :eager and i != existing_piece))
     })
     and (every piece, spot in spots {
@@ -117,6 +117,13 @@ spec fn are_chained(pieces: [Piece], strategy: Strategy, members: [Member], spot
     and spots.size == pieces.size
     and are_in_order(pieces, members, spots)
     and have_texts(pieces, strategy, members, spots)
+}
+
+// Whether no chain is fixed, apart from the existing array's.
+spec fn can_move(members: [Member]) -> Bool {
+  every head in 1..members.size {
+    if members[head].chain is some(chain) { not chain.phase.is_fixed() }
+  }
 }
 
 spec fn Member.length(self) -> Int {
@@ -494,7 +501,7 @@ proof fn link_keeps_texts(
     and (chain.phase == left.phase
       or (strategy is :eager
         and chain.phase.modulus == right.phase.modulus
-        and can_tighten(left.phase.modulus, right.phase.modulus)))
+        and not left.phase.is_fixed()))
   claim have_texts(
     pieces,
     strategy,

@@ -1,4 +1,4 @@
-// How one phase follows from another, and why nothing can move what's at offset 0.
+// How one phase follows from another.
 
 part of phase
 
@@ -17,20 +17,4 @@ pub proof fn implies_through(
 pub proof fn allows_through(first: Phase, offset: Int, second: Phase, distance: Int) {
   require first.allows(offset), first.implies(second, distance)
   claim second.allows(offset + distance)
-}
-
-// Whether an alignment can tighten neither this modulus nor any multiple of it.
-spec fn is_settled(modulus: Int, alignment: Int) -> Bool {
-  divides(alignment, modulus) or not divides(modulus, alignment)
-}
-
-proof fn stays_settled(modulus: Int, multiple: Int, alignment: Int) {
-  require is_settled(modulus, alignment), divides(modulus, multiple)
-  claim is_settled(multiple, alignment)
-}
-
-proof fn common_multiple(modulus: Modulus, alignment: Modulus, factor: Int) {
-  require factor == alignment / alignment.gcd(modulus)
-  claim divides(modulus, modulus * factor) and divides(alignment, modulus * factor)
-  claim if divides(modulus, alignment) { modulus * factor == alignment }
 }

@@ -60,9 +60,7 @@ proof fn sequence_is_placed(
   spec home = nesting.homes[i]
   spec piece = nesting.pieces[home.piece]
   spec start = start_of(joined, layout, home.piece)
-  if home.piece != existing_piece or home.offset != 0 {
-    allows_through(piece.phase, start, Phase.multiples_of(batch.alignments[i]), home.offset)
-  }
+  allows_through(piece.phase, start, Phase.multiples_of(batch.alignments[i]), home.offset)
 }
 
 // Whether a strategy is sure to cost this batch no room.
