@@ -65,9 +65,8 @@ fn main() {
   pack("nested runs", List.filled_by(2_000, i => List.filled(i + 1, 0)), size: 2_000)
   pack("copies", List.filled(count, [1, 2, 3]), [4], size: 3)
 
-  // Heads are searched once for each phase that a tail has, and this many alignments give nearly
-  // every tail its own. That's the one shape that's known to be quadratic, so it's smaller.
-  pack("bits, 256 alignments", random_words(5, 10_000, 2, 8, 32), List.filled_by(256, i => i + 1))
+  // This many alignments give nearly every word its own phase, so few overlaps can be aligned.
+  pack("bits, 256 alignments", random_words(5, count, 2, 8, 32), List.filled_by(256, i => i + 1))
 
   // Every word overlaps every other, and the alignment rules all of those overlaps out or in.
   ringed: Words = List.filled_by(count, i => [0, i + 1, 0])
