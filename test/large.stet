@@ -55,7 +55,30 @@ fn pack(shape: Str, words: Words, alignments: [Alignment] = [1], size: Int? = no
   if size is some(best) and growth != best { fail Wrong { shape, problem: "{best} would do" } }
 }
 
+fn time_to_pack(shape: Str, words: Words, alignments: [Alignment]) -> Duration {
+  start = Clock.monotonic()
+  pack(shape, words, alignments)
+  Clock.monotonic() - start
+}
+
+// Alignments rule overlaps out, and a packer that tries each of those in turn is quadratic. So
+// whichever alignments are drawn, they may only make the same words a few times slower to pack.
+fn pack_with_drawn_alignments(seed: u64) {
+  var rng = random.new(seed)
+  words = random_words(seed, 100_000, 2 + rng.below(3), 4, 16 + rng.below(24))
+  step = 1 + rng.below(2)
+  alignments: List<Alignment> = List.filled_by(1 << (2 + seed), _ => step * (1 + rng.below(256)))
+
+  shape = "{alignments.size} drawn alignments"
+  unaligned = time_to_pack("words for {shape}", words, [1])
+  if time_to_pack(shape, words, alignments) > unaligned * 30 {
+    fail Wrong { shape, problem: "it took over 30 times as long as with no alignment" }
+  }
+}
+
 fn main() {
+  for seed in 0..8 { pack_with_drawn_alignments(u64(seed)) }
+
   count = 200_000
   pack("bytes", random_words(1, count, 256, 2, 16))
   pack("bits", random_words(2, count, 2, 8, 32))
