@@ -176,6 +176,12 @@ test "a shorter overlap is used where the longest would break an alignment" {
   expect aligned([("xaaa", 2), ("aaay", 2)]) == ("xaaaay", [0, 2])
 }
 
+test "an overlap is used where an earlier one has made it possible" {
+  // "ba" can't overlap "acc" alone, since 3 and 2 are never combined, but can once "cb" follows it.
+  words = [("cb", 6), ("ab", 3), ("ba", 3), ("acc", 2), ("bcbca", 3)]
+  expect aligned(words) == ("ab.baccb.bcbca", [6, 0, 3, 4, 9])
+}
+
 test "equal sequences share the stricter of their alignments" {
   expect aligned([("ab", 2), ("ab", 4), ("ab", 1)], "x") == ("x...ab", [4, 4, 4])
 }
