@@ -26,12 +26,13 @@ fn Run.start_from(self, offset: Int) -> Int {
 
 type Way = eager | cautious | unshifted
 
-// Puts `right` at an offset in `left`, if their letters agree and some start suits both.
+// Puts `right` at an offset in `left`, if their letters agree, and every start that suits one of
+// them suits the other.
 fn merged(left: Run, right: Run, offset: Int) -> Run? {
   shared = min(left.letters.size - offset, right.letters.size)
   if not left.letters[offset..].starts_with(right.letters[..shared]) { return none }
   starts = left.starts.filter(start => right.starts.has((start + offset) % period))
-  if starts.is_empty() { return none }
+  if starts.size < min(left.starts.size, right.starts.size) { return none }
   Run { letters: left.letters + right.letters[shared..], starts }
 }
 
@@ -134,9 +135,7 @@ fn random_letters(edit rng: random.Rng, size: Int) -> List<u8> {
 
 test "it packs as the plain version does" (seed: u64) {
   var rng = random.new(seed)
-
-  // In each set, one of any two alignments divides the other, so nothing stops them sharing.
-  sets: List<List<Int>> = [[2], [3], [1, 4], [1, 2, 4], [1, 3, 6, 12]]
+  sets: List<List<Int>> = [[2], [3], [1, 4], [1, 2, 4], [1, 3, 6, 12], [1, 2, 3], [2, 3, 4, 6, 12]]
   for alignments in sets {
     existing = random_letters(edit rng, rng.below(8))
     words = List.filled_by(rng.below(20), _ => {
