@@ -64,8 +64,8 @@ planner.stet there is the overview.
 
 Add sequences together where you can. They pack better, and each `add` reads the whole array once.
 Time is otherwise close to linear in the input: 200,000 sequences with 4 million items took about a
-second and 250 MB. It grows with the variety of alignments in one batch. The same input took 5
-seconds with every power of two up to 4096, and minutes with every alignment from 1 to 256.
+second and 250 MB. The same input took 3 seconds with every power of two up to 4096, and 6 with
+every alignment from 1 to 256.
 
 ## What's proved
 These hold for every array, batch and alignment, and **for every type of item** that a pool accepts.

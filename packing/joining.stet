@@ -5,12 +5,13 @@
 part lemmas/joining
 
 import ./containment { Piece, are_pieces, are_unshifted, existing_piece, piece_blocks }
+import ./heads { Head, Heads, Listing }
 import ./multiples { divides }
 import ./phase { Phase, implies_through }
 import ./room { Block, is_no_larger, no_block, overlap_is_no_larger, picks_are_no_larger }
 import ./strategy { Strategy }
 import ./text { has_suffix, occurs_at, occurs_through }
-import ./trie { Node, Symbol, Trie, parent_is_prefix }
+import ./trie { Node, Symbol, Trie, parent_is_prefix, root }
 
 // Pieces that overlap one another in a row, and where the first of them may start.
 pub data Chain { length: Size, phase: Phase, text: ProofOnly<List<Symbol>> }
@@ -38,28 +39,14 @@ pub fn join(trie: Trie, pieces: [Piece], strategy: Strategy) -> Joined {
 
   var active = 1
   for overlap in reverse 1..longest {
-    invariant joiner.is_valid(trie, pieces)
-      and joiner.cursors.is_empty()
-      and joiner.strategy == strategy
-    invariant joiner.has_offered(trie, pieces, overlap)
+    invariant joiner.is_valid(trie, pieces) and joiner.heads.strategy == strategy
 
-    while active < pieces.size and pieces[order[active]].length > overlap {
-      invariant 1 <= active <= pieces.size
-        and every k in 1..active { pieces[order[k]].length > overlap }
+    while active < pieces.size and pieces[order[active]].length > overlap { active += 1 }
 
-      active += 1
-    }
-
-    joiner.offer_heads(trie, order[1..active], overlap, proof_only(pieces))
-    for piece in order[..active] {
-      invariant joiner.is_valid(trie, pieces) and joiner.strategy == strategy
-      invariant joiner.has_offered(trie, pieces, overlap)
-        and joiner.has_lists(trie, pieces, overlap)
-
-      joiner.extend_tail(trie, piece, overlap, proof_only(pieces))
-    }
-
-    joiner.cursors.clear()
+    for piece in order[..active] { joiner.shorten_tail(trie, pieces, piece, overlap) }
+    for piece in order[1..active] { joiner.offer_head(trie, pieces, piece) }
+    for piece in order[..active] { joiner.extend_tail(trie, pieces, piece, overlap) }
+    joiner.heads.clear()
   }
 
   joiner.finish(pieces)
@@ -78,9 +65,6 @@ fn longest_first(pieces: [Piece]) -> List<Size> {
   others
 }
 
-// Nothing can go before the existing array, so its number is free to end a list of heads.
-const no_head = existing_piece
-
 type Member {
   // For a head, the node of its first items, and for a tail, the deepest node that it ends with.
   // Both get shallower as the overlap that's being tried gets shorter.
@@ -95,29 +79,17 @@ type Member {
 
   // The piece that's joined after this one.
   next: Link? = none,
-
-  // The next head that has the same prefix.
-  next_head: Size = no_head,
-
-  // How many heads that list has, from this one on.
-  height: ProofOnly<Height> = proof_only(Height { value: 0 }),
 }
 
 data Link { piece: Size, overlap: Size }
 
-// The first two heads in a node's list that haven't been ruled out. A tail may have to pass over
-// the head of its own chain, so one position wouldn't keep it from searching the list again.
-data Cursor { first: Size, second: Size }
-
 type Joiner {
-  strategy: Strategy,
   members: List<Member>,
+  heads: Heads,
 
-  // The first head whose prefix is each node.
-  first_heads: List<Size>,
-
-  // The tails that end with one node, at one phase, can all use the same heads.
-  cursors: Map<(Node, Phase), Cursor>,
+  // Whether a tail has ended with each node. Most heads start with none that has, and aren't
+  // listed.
+  is_wanted: List<Bool>,
 
   // Where each piece is so far.
   spots: ProofOnly<List<Spot>>,
@@ -127,9 +99,7 @@ fn Joiner.new(trie: Trie, pieces: [Piece], strategy: Strategy) -> Joiner {
   proved require can_join(trie, pieces, strategy)
   claim never panics
   claim terminates
-  claim result.is_valid(trie, pieces) and result.cursors.is_empty() and result.strategy == strategy
-  claim every head in result.first_heads { head == no_head }
-  claim every i, member in result.members { member.prefix == pieces[i].end }
+  claim result.is_valid(trie, pieces) and result.heads.strategy == strategy
 
   members = List.filled_by(pieces.size, i => {
     piece = pieces[i]
@@ -144,135 +114,78 @@ fn Joiner.new(trie: Trie, pieces: [Piece], strategy: Strategy) -> Joiner {
   spec spots = range_list(0, pieces.size).map(i => Spot { head: i, offset: 0 })
   proof pieces_are_chains(trie, pieces, strategy, members, spots)
 
-  first_heads = List<Size>.filled(trie.size(), no_head)
-  Joiner { strategy, members, first_heads, cursors: Map(), spots: proof_only(spots) }
-}
-
-// Lists the heads among these pieces, which are all those that are longer than the overlap.
-fn Joiner.offer_heads(
-  edit self,
-  trie: Trie,
-  active: [Size],
-  overlap: Size,
-  pieces: ProofOnly<List<Piece>>,
-) {
-  proved require @is_valid(trie, pieces)
-    and @has_offered(trie, pieces, overlap + 1)
-    and are_active(active, pieces, overlap)
-  claim never panics
-  claim terminates
-  claim @is_valid(trie, pieces)
-    and @has_offered(trie, pieces, overlap)
-    and @has_lists(trie, pieces, overlap)
-  claim @strategy == old @strategy and identical(@cursors, old @cursors)
-
-  for at, piece in reverse active {
-    invariant every i in 1..pieces.size { @prefix_depth(trie, i) >= min(overlap, pieces[i].length) }
-    invariant every k in 0..active.size {
-      if @members[active[k]].chain is not none {
-        @prefix_depth(trie, active[k]) == if k < at { overlap + 1 } else { overlap }
-      }
-    }
-
-    @offer_head(trie, piece, proof_only(overlap), pieces)
+  Joiner {
+    members,
+    heads: Heads.new(pieces.map(piece => piece.phase.modulus), strategy),
+    is_wanted: List.filled(trie.size(), false),
+    spots: proof_only(spots),
   }
 }
 
-// Shortens a head's prefix by one item, and puts it first in that prefix's list.
-fn Joiner.offer_head(
-  edit self,
-  trie: Trie,
-  piece: Size,
-  overlap: ProofOnly<Size>,
-  pieces: ProofOnly<List<Piece>>,
-) {
-  proved require @is_valid(trie, pieces)
-    and @has_lists(trie, pieces, overlap)
-    and 0 < piece < pieces.size
-    and pieces[piece].length > overlap
-    and (@members[piece].chain is none or @prefix_depth(trie, piece) == overlap + 1)
+// Shortens a tail's suffix to fit in the overlap, and asks for the heads that start with it.
+fn Joiner.shorten_tail(edit self, trie: Trie, pieces: [Piece], piece: Size, overlap: Size) {
+  proved require @is_valid(trie, pieces) and piece < pieces.size
   claim never panics
   claim terminates
-  claim @is_valid(trie, pieces) and @has_lists(trie, pieces, overlap)
-  claim @strategy == old @strategy and identical(@cursors, old @cursors)
-  claim keeps_chains(@members, old @members)
-  claim every i in 0..pieces.size {
-    if i == piece and @members[i].chain is not none {
-      @prefix_depth(trie, i) == overlap
-    } else {
-      @members[i].prefix == (old @members)[i].prefix
-    }
-  }
-
-  spec before = self
-  edit head = @members[piece]
-  if head.chain is none { return }
-  proof { parent_is_prefix(trie, head.prefix) }
-
-  head.prefix = trie.parents[head.prefix]
-  head.next_head = replace(edit @first_heads[head.prefix], piece)
-  head.height = proof_only(Height { value: before.members[head.next_head].height.value + 1 })
-  proof chains_are_kept(pieces, @strategy, before.members, @members, @spots)
-}
-
-// Joins a head after a tail, if there's one that overlaps it by exactly this much, and can be
-// aligned there.
-fn Joiner.extend_tail(
-  edit self,
-  trie: Trie,
-  piece: Size,
-  overlap: Size,
-  pieces: ProofOnly<List<Piece>>,
-) {
-  proved require @is_valid(trie, pieces)
-    and @has_offered(trie, pieces, overlap)
-    and @has_lists(trie, pieces, overlap)
-    and @has_cursors(trie, pieces, overlap)
-    and piece < pieces.size
-    and overlap > 0
-  claim never panics
-  claim terminates
-  claim @is_valid(trie, pieces)
-    and @has_offered(trie, pieces, overlap)
-    and @has_lists(trie, pieces, overlap)
-  claim @has_cursors(trie, pieces, overlap) and @strategy == old @strategy
+  claim @is_valid(trie, pieces) and @heads.strategy == old @heads.strategy
 
   spec before = @members
   edit tail = @members[piece]
   if tail.next is not none { return }
-  node = shorten_suffix(trie, tail.suffix, overlap, proof_only(pieces[piece].text))
-  tail.suffix = node
-  own_head = tail.other_end
-  proof chains_are_kept(pieces, @strategy, before, @members, @spots)
-  if trie.depths[node] < overlap or @first_heads[node] == no_head { return }
+  tail.suffix = shorten_suffix(trie, tail.suffix, overlap, proof_only(pieces[piece].text))
+  if trie.depths[tail.suffix] == overlap { @is_wanted[tail.suffix] = true }
+  proof chains_are_kept(pieces, @heads.strategy, before, @members, @spots)
+}
 
-  chain = @chain_of(own_head)
-  var phase = chain.phase.shifted(chain.length - overlap)
-  spec exact = phase
-  match @strategy {
-    :eager => {}
+// Shortens a head's prefix by one item, and lists it if a tail ends with that.
+fn Joiner.offer_head(edit self, trie: Trie, pieces: [Piece], piece: Size) {
+  proved require @is_valid(trie, pieces) and 0 < piece < pieces.size
+  claim never panics
+  claim terminates
+  claim @is_valid(trie, pieces) and @heads.strategy == old @heads.strategy
 
-    // The existing array is in no group, and a chain that isn't shifted has no remainder.
-    :cautious => if piece == existing_piece or phase.remainder != 0 { return }
-
-    // Only the alignment that the phase guarantees matters here, so many tails can share a cursor.
-    :unshifted => phase = Phase.multiples_of(phase.modulus.gcd(phase.remainder))
+  spec before = @members
+  edit member = @members[piece]
+  phase = member.chain?.phase else return
+  proof if member.prefix != root { parent_is_prefix(trie, member.prefix) }
+  node = trie.parents[member.prefix]
+  member.prefix = node
+  proof chains_are_kept(pieces, @heads.strategy, before, @members, @spots)
+  if @is_wanted[node] {
+    @heads.list(Head { length: pieces[piece].length, piece }, Listing { node, phase })
   }
+}
 
-  head = @find_head(node, phase, own_head, proof_only(trie), pieces, proof_only(overlap))
-  if head == no_head { return }
-  proof head_can_be_aligned(
-    pieces,
-    @strategy,
-    @members,
-    @spots,
-    chain.phase,
-    chain.length - overlap,
-    exact,
-    phase,
-    head,
-  )
-  @link(piece, head, overlap, pieces, proof_only(trie.word(node)))
+// Joins a head after a tail, if there's one that overlaps it by exactly this much, and can be
+// aligned there.
+fn Joiner.extend_tail(edit self, trie: Trie, pieces: [Piece], piece: Size, overlap: Size) {
+  proved require @is_valid(trie, pieces) and piece < pieces.size and overlap > 0
+  claim never panics
+  claim terminates
+  claim @is_valid(trie, pieces) and @heads.strategy == old @heads.strategy
+
+  tail = @members[piece]
+  node = tail.suffix
+  own_head = tail.other_end
+  if tail.next is not none or trie.depths[node] != overlap { return }
+
+  // The existing array is in none of the plain layout's groups, so overlapping it could cost room.
+  if @heads.strategy is :cautious and piece == existing_piece { return }
+
+  proof tail_ends_chain(pieces, @heads.strategy, @members, @spots, piece)
+  chain = @chain_of(own_head)
+  phase = chain.phase.shifted(chain.length - overlap)
+  head = @heads.find(node, phase, own_head) else return
+  proof head_can_be_aligned(@heads, chain.phase, chain.length - overlap, phase, node, head)
+  @link(piece, head, overlap, proof_only(pieces), proof_only(trie.word(node)))
+  @heads.unlist(head)
+
+  // If the chain was shifted to suit that head, its own head now suits other tails.
+  joined = @chain_of(own_head).phase
+  if joined != chain.phase and @heads.listings[own_head] is some(listing) {
+    own = Head { length: pieces[own_head].length, piece: own_head }
+    @heads.list(own, Listing { node: listing.node, phase: joined })
+  }
 }
 
 // Returns the deepest node that a text ends with, from this one up, that fits in the overlap.
@@ -294,72 +207,6 @@ fn shorten_suffix(trie: Trie, suffix: Node, overlap: Size, text: ProofOnly<List<
   node
 }
 
-// Returns the first head in a node's list that can start at this phase, or else `no_head`. It
-// passes over the tail's own head, which would close their chain into a ring.
-fn Joiner.find_head(
-  edit self,
-  node: Node,
-  phase: Phase,
-  own_head: Size,
-  trie: ProofOnly<Trie>,
-  pieces: ProofOnly<List<Piece>>,
-  overlap: ProofOnly<Size>,
-) -> Size {
-  proved require @has_lists(trie, pieces, overlap)
-    and @has_cursors(trie, pieces, overlap)
-    and can_move(@members)
-    and node < @first_heads.size
-    and trie.word(node).size == overlap
-  claim never panics
-  claim terminates
-  claim identical(self, Joiner { ..old self, cursors: @cursors })
-    and @has_cursors(trie, pieces, overlap)
-  claim is_listed(@members, pieces, node, overlap, result)
-  claim result == no_head
-    or (result != own_head
-      and @members[result].chain is some(chain)
-      and can_start(@strategy, chain.phase, phase))
-
-  first = @first_heads[node]
-  var cursor = @cursors.get((node, phase)) else Cursor { first, second: @members[first].next_head }
-
-  while @is_ruled_out(cursor.first, phase) {
-    invariant is_cursor(@members, pieces, node, overlap, cursor)
-    decreases @members[cursor.first].height.value
-
-    cursor = Cursor { first: cursor.second, second: @members[cursor.second].next_head }
-  }
-
-  spec found = cursor.first
-  while @is_ruled_out(cursor.second, phase) {
-    invariant is_cursor(@members, pieces, node, overlap, cursor) and cursor.first == found
-    decreases @members[cursor.second].height.value
-
-    cursor.second = @members[cursor.second].next_head
-  }
-
-  @cursors[(node, phase)] = cursor
-
-  if cursor.first == own_head { cursor.second } else { cursor.first }
-}
-
-fn Joiner.is_ruled_out(self, head: Size, phase: Phase) -> Bool {
-  if head == no_head { return false }
-  chain = @members[head].chain else return true
-  not can_start(@strategy, chain.phase, phase)
-}
-
-// Whether the strategy lets a chain that has the phase `own` start at another.
-fn can_start(strategy: Strategy, own: Phase, phase: Phase) -> Bool {
-  require not own.is_fixed()
-
-  match strategy {
-    :eager => phase.combined(own) is not none
-    :cautious => own == phase
-    :unshifted => phase.modulus % own.modulus == 0
-  }
-}
-
 // Joins a head after a tail. The tail ends with the `shared` symbols, and the head starts with
 // them.
 fn Joiner.link(
@@ -370,27 +217,27 @@ fn Joiner.link(
   pieces: ProofOnly<List<Piece>>,
   shared: ProofOnly<List<Symbol>>,
 ) {
-  proved require can_link(pieces, @strategy, @members, @spots, tail, head, shared)
+  proved require can_link(pieces, @heads.strategy, @members, @spots, tail, head, shared)
     and shared.size == overlap
     and total_length(@members) <= 1 << 56
   claim never panics
   claim terminates
-  claim are_chained(pieces, @strategy, @members, @spots)
+  claim are_chained(pieces, @heads.strategy, @members, @spots)
     and total_length(@members) <= total_length(old @members)
-  claim if @strategy is :cautious
+  claim if @heads.strategy is :cautious
       and costs_no_room(old @members, pieces)
       and tail != existing_piece {
     costs_no_room(@members, pieces)
   }
 
   claim identical(self, Joiner { ..old self, members: @members, spots: @spots })
-    and keeps_lists(@members, old @members)
+    and keeps_heads(@members, old @members, head, (old @members)[tail].other_end)
 
   spec before = @members
   spec spots = @spots
   proof {
-    tail_ends_chain(pieces, @strategy, before, spots, tail)
-    head_starts_chain(pieces, @strategy, before, spots, head)
+    tail_ends_chain(pieces, @heads.strategy, before, spots, tail)
+    head_starts_chain(pieces, @heads.strategy, before, spots, head)
     two_chains_fit(before, before[tail].other_end, head)
   }
 
@@ -417,10 +264,10 @@ fn Joiner.link(
 
   proof {
     prove are_linked(before, @members, tail, head, overlap, chain)
-    link_keeps_order(pieces, @strategy, before, @members, spots, tail, head, shared, chain)
-    link_keeps_texts(pieces, @strategy, before, @members, spots, tail, head, shared, chain)
+    link_keeps_order(pieces, @heads.strategy, before, @members, spots, tail, head, shared, chain)
+    link_keeps_texts(pieces, @heads.strategy, before, @members, spots, tail, head, shared, chain)
     link_saves_length(before, @members, tail, head, overlap, chain)
-    if @strategy is :cautious and costs_no_room(before, pieces) and tail != existing_piece {
+    if @heads.strategy is :cautious and costs_no_room(before, pieces) and tail != existing_piece {
       link_costs_no_room(pieces, before, @members, spots, tail, head, shared, chain)
     }
   }
@@ -431,12 +278,12 @@ fn Joiner.chain_of(self, head: Size) -> Chain {
 }
 
 fn Joiner.finish(self, pieces: [Piece]) -> Joined {
-  proved require are_chained(pieces, @strategy, @members, @spots)
+  proved require are_chained(pieces, @heads.strategy, @members, @spots)
   claim never panics
   claim terminates
   claim result.places_all(pieces)
   claim result.chains.sum(chain => chain.length) == total_length(@members)
-  claim if @strategy is :cautious and costs_no_room(@members, pieces) {
+  claim if @heads.strategy is :cautious and costs_no_room(@members, pieces) {
     result.costs_no_room(pieces)
   }
 
@@ -445,7 +292,7 @@ fn Joiner.finish(self, pieces: [Piece]) -> Joined {
   prove @members[existing_piece].chain is not none and every spot in @spots {
     0 <= spot.head < pieces.size and @members[spot.head].chain is not none
   } by {
-    unfold have_texts(pieces, @strategy, @members, @spots)
+    unfold have_texts(pieces, @heads.strategy, @members, @spots)
   }
 
   for head, member in @members {
@@ -465,7 +312,7 @@ fn Joiner.finish(self, pieces: [Piece]) -> Joined {
     spec heads = heads + [head]
   }
 
-  proof if @strategy is :cautious and costs_no_room(@members, pieces) {
+  proof if @heads.strategy is :cautious and costs_no_room(@members, pieces) {
     chains_cost_no_room(pieces, @members, @spots, heads, Joined { chains, places })
   }
 
@@ -474,7 +321,7 @@ fn Joiner.finish(self, pieces: [Piece]) -> Joined {
 
 // Places the pieces of the chain that starts at a head.
 fn Joiner.place_chain(self, pieces: [Piece], head: Size, chain: Size, edit places: List<Place>) {
-  proved require are_chained(pieces, @strategy, @members, @spots)
+  proved require are_chained(pieces, @heads.strategy, @members, @spots)
     and places.size == pieces.size
     and head < pieces.size
     and @members[head].chain is not none

@@ -49,6 +49,11 @@ pub fn Phase.shifted(self, distance: Int) -> Phase {
   Phase { modulus: @modulus, remainder: (@remainder + distance).floor_mod(@modulus) }
 }
 
+// Returns the phase that this one lies within, given a modulus that divides its own.
+pub fn Phase.loosened(self, modulus: Modulus) -> Phase {
+  Phase { modulus, remainder: @remainder % modulus }
+}
+
 // Returns the stricter of two phases, if the other allows all that it does. Moduli such as 7 and 9
 // are never combined, since that could take 62 items of padding where 14 would do for them apart.
 pub fn Phase.combined(self, other: Phase) -> Phase? {

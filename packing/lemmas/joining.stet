@@ -5,8 +5,6 @@ part of joining
 // A piece's chain, by the number of its head, and the piece's offset in it.
 spec data Spot { head: Int, offset: Int }
 
-spec data Height { value: Int } where value >= 0
-
 spec fn is_order(order: [Int], pieces: [Piece]) -> Bool {
   order.size == pieces.size
     and order.size > 0
@@ -19,15 +17,6 @@ spec fn is_order(order: [Int], pieces: [Piece]) -> Bool {
       every k in 1..later {
         order[k] != order[later] and pieces[order[k]].length >= pieces[order[later]].length
       }
-    }
-}
-
-// Whether these are just the pieces that are longer than the overlap, each once.
-spec fn are_active(active: [Int], pieces: [Piece], overlap: Int) -> Bool {
-  active.all_distinct(piece => piece)
-    and (every piece in active { 0 < piece < pieces.size and pieces[piece].length > overlap })
-    and every piece in 1..pieces.size {
-      if pieces[piece].length > overlap { active.has(piece) }
     }
 }
 
@@ -119,13 +108,6 @@ spec fn are_chained(pieces: [Piece], strategy: Strategy, members: [Member], spot
     and have_texts(pieces, strategy, members, spots)
 }
 
-// Whether no chain is fixed, apart from the existing array's.
-spec fn can_move(members: [Member]) -> Bool {
-  every head in 1..members.size {
-    if members[head].chain is some(chain) { not chain.phase.is_fixed() }
-  }
-}
-
 spec fn Member.length(self) -> Int {
   if @chain is some(chain) { chain.length } else { 0 }
 }
@@ -158,80 +140,32 @@ spec fn costs_no_room(members: [Member], pieces: [Piece]) -> Bool {
 
 spec fn Joiner.is_valid(self, trie: Trie, pieces: [Piece]) -> Bool {
   trie.is_valid()
-    and are_chained(pieces, @strategy, @members, @spots)
-    and @first_heads.size == trie.size()
+    and are_chained(pieces, @heads.strategy, @members, @spots)
+    and @is_wanted.size == trie.size()
     and total_length(@members) <= pieces.sum(piece => piece.length) <= 1 << 56
-    and (@strategy is not :cautious or costs_no_room(@members, pieces))
-    and @members[no_head].next_head == no_head
+    and (@heads.strategy is not :cautious or costs_no_room(@members, pieces))
+    and @heads.is_valid()
+    and (every piece in pieces { @heads.knows(piece.phase.modulus) })
+    and are_listed(trie, pieces, @members, @heads.listings)
     and every i, member in @members {
       member.suffix < trie.size()
         and has_suffix(pieces[i].text, trie.word(member.suffix))
         and member.prefix < trie.size()
-        and (i == existing_piece or occurs_at(pieces[i].text, trie.word(member.prefix), 0))
+        and (i == existing_piece
+          or (pieces[i].length > 0 and occurs_at(pieces[i].text, trie.word(member.prefix), 0)))
     }
 }
 
-spec fn Joiner.prefix_depth(self, trie: Trie, piece: Int) -> Int {
-  if 0 <= piece < @members.size { trie.word(@members[piece].prefix).size } else { 0 }
-}
-
-// Whether every head has been offered for this overlap, and nothing has for a shorter one.
-spec fn Joiner.has_offered(self, trie: Trie, pieces: [Piece], overlap: Int) -> Bool {
-  @members.size == pieces.size
-    and (every node, head in @first_heads {
-      if trie.word(node).size < overlap { head == no_head }
-    })
-    and every i in 1..pieces.size {
-      depth = min(overlap, pieces[i].length)
-      @prefix_depth(trie, i) == depth
-        or (@prefix_depth(trie, i) > depth and @members[i].chain is none)
+// Whether each listing is of a head, and has its chain's phase and a proper prefix of it.
+spec fn are_listed(trie: Trie, pieces: [Piece], members: [Member], listings: [Listing?]) -> Bool {
+  listings.size == pieces.size and members.size == pieces.size and every i, listing in listings {
+    if listing is some(own) {
+      i != existing_piece
+        and members[i].chain is some(chain)
+        and chain.phase == own.phase
+        and occurs_at(pieces[i].text, trie.word(own.node), 0)
+        and trie.word(own.node).size < pieces[i].length
     }
-}
-
-// Whether a piece belongs in a node's list, or else is the end of one.
-spec fn is_listed(members: [Member], pieces: [Piece], node: Int, overlap: Int, piece: Int) -> Bool {
-  0 <= piece < members.size
-    and members.size == pieces.size
-    and (piece == no_head or (members[piece].prefix == node and pieces[piece].length > overlap))
-}
-
-// Whether `second` comes after `first` in a node's list, unless that has ended.
-spec fn is_cursor(
-  members: [Member],
-  pieces: [Piece],
-  node: Int,
-  overlap: Int,
-  cursor: Cursor,
-) -> Bool {
-  is_listed(members, pieces, node, overlap, cursor.first)
-    and is_listed(members, pieces, node, overlap, cursor.second)
-    and ((cursor.first == no_head and cursor.second == no_head)
-      or (cursor.first != no_head
-        and members[cursor.second].height.value < members[cursor.first].height.value))
-}
-
-// Whether the lists for this overlap only have pieces that start with their nodes, and have no
-// rings.
-spec fn Joiner.has_lists(self, trie: Trie, pieces: [Piece], overlap: Int) -> Bool {
-  @members.size == pieces.size
-    and pieces.size > 0
-    and @members[no_head].next_head == no_head
-    and (every node, head in @first_heads {
-      (trie.word(node).size >= overlap or head == no_head)
-        and if trie.word(node).size == overlap { is_listed(@members, pieces, node, overlap, head) }
-    })
-    and every i in 1..pieces.size {
-      if @prefix_depth(trie, i) == overlap and pieces[i].length > overlap {
-        next = @members[i].next_head
-        is_listed(@members, pieces, @members[i].prefix, overlap, next)
-          and @members[next].height.value < @members[i].height.value
-      }
-    }
-}
-
-spec fn Joiner.has_cursors(self, trie: Trie, pieces: [Piece], overlap: Int) -> Bool {
-  every key, cursor in @cursors {
-    trie.word(key.0).size == overlap and is_cursor(@members, pieces, key.0, overlap, cursor)
   }
 }
 
@@ -243,13 +177,16 @@ spec fn keeps_chains(after: [Member], before: [Member]) -> Bool {
   }
 }
 
-spec fn keeps_lists(after: [Member], before: [Member]) -> Bool {
+// Whether all that's changed of the heads is that one has been taken, and another has a new chain.
+spec fn keeps_heads(after: [Member], before: [Member], taken: Int, extended: Int) -> Bool {
   after.size == before.size and every i, member in after {
     member.prefix == before[i].prefix
       and member.suffix == before[i].suffix
-      and member.next_head == before[i].next_head
-      and member.height == before[i].height
-      and (member.chain is none or before[i].chain is not none)
+      and if i == extended {
+        member.chain is not none
+      } else {
+        i == taken or identical(member.chain, before[i].chain)
+      }
   }
 }
 
@@ -335,40 +272,23 @@ spec fn can_align(strategy: Strategy, left: Phase, right: Phase, distance: Int) 
 }
 
 proof fn head_can_be_aligned(
-  pieces: [Piece],
-  strategy: Strategy,
-  members: [Member],
-  spots: [Spot],
+  heads: Heads,
   left: Phase,
   distance: Int,
-  exact: Phase,
   phase: Phase,
-  head: Int,
+  node: Node,
+  head: Size,
 ) {
-  require are_chained(pieces, strategy, members, spots)
-    and 0 <= head < pieces.size
-    and members[head].chain is some(chain)
-    and can_start(strategy, chain.phase, phase)
-  require left.implies(exact, distance)
-    and exact.implies(left, -distance)
-    and left.modulus == exact.modulus
-  require if strategy is :unshifted {
-    phase.remainder == 0 and phase.modulus == exact.modulus.gcd(exact.remainder)
-  } else {
-    phase == exact
-  }
+  require heads.suits(head, node, phase)
+    and left.implies(phase, distance)
+    and phase.implies(left, -distance)
+    and left.modulus == phase.modulus
+  claim heads.listings[head] is some(right)
+    and can_align(heads.strategy, left, right.phase, distance)
 
-  claim members[head].chain is some(right) and can_align(strategy, left, right.phase, distance)
-
-  head_starts_chain(pieces, strategy, members, spots, head)
-  if members[head].chain is some(right) {
-    if strategy is :unshifted {
-      prove exact.implies(phase, 0)
-      prove phase.implies(right.phase, 0)
-      implies_through(exact, phase, 0, right.phase, 0)
-    }
-
-    implies_through(left, exact, distance, right.phase, 0)
+  if heads.listings[head] is some(right) {
+    implies_through(left, phase, distance, right.phase, 0)
+    implies_through(right.phase, phase, 0, left, -distance)
   }
 }
 
