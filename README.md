@@ -63,9 +63,14 @@ kept. Each way is greedy, so that isn't always the shortest possible. The code i
 planner.stet there is the overview.
 
 Add sequences together where you can. They pack better, and each `add` reads the whole array once.
-Time is otherwise close to linear in the input: 200,000 sequences with 4 million items took about a
-second and 250 MB. The same input took 3 seconds with every power of two up to 4096, and 6 with
-every alignment from 1 to 256.
+Time is otherwise usually close to linear in the input: 200,000 sequences with 4 million items took
+about a second and 250 MB. The same input took 3 seconds with every power of two up to 4096, and 6
+with every alignment from 1 to 256. Two things are slower, and `max_size` limits neither:
+- An aligned sequence costs time at each place where it's found but isn't aligned. 255 runs of
+  zeros, aligned to 256, took 6 seconds to add to 4 million items that were zero everywhere but at
+  the multiples of 256.
+- Time can grow with the square of the number of different alignments in a batch. 40,000 of them
+  took up to 16 seconds.
 
 ## What's proved
 These hold for every array, batch and alignment, and **for every type of item** that a pool accepts.
@@ -100,9 +105,10 @@ relies on these, `stet prove` in your project proves them again for your type.
 
 **Only tested:**
 - How much shorter than the plain layout the array is: that sequences overlap at all, that the
-  longest overlaps go first, that aligned sequences of one batch share, and that gaps are used. tests/ compares
-  the array with slow, plain versions.
-- That a batch packs to the very same array with a contained, unaligned sequence as without it.
+  longest overlaps go first, that aligned sequences of one batch share, and that gaps are used.
+  tests/ compares the array with slow, plain versions.
+- That a batch packs to the very same array with a contained, unaligned sequence as without it. That
+  takes a `padding`, since otherwise gaps have the batch's first item, whichever sequence that's in.
 - That `max_size` never changes how a batch is packed, and that an addition is accepted if its
   packed array fits though its plain layout doesn't.
 - What gaps are filled with, that there's none at the end, and that an empty sequence with no
