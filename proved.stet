@@ -79,8 +79,6 @@ pub fn add_twice<T: Key + Copy + Owned>(edit pool: Pool<T>, sequences: [Sequence
 proof fn stored_is_run<T: Key + Copy>(array: [T], sequence: Sequence<T>, location: Location) {
   require is_stored(array, sequence, location)
   claim has_run(array, stored(sequence), sequence.alignment)
-
-  prove array[location.offset..location.offset + stored(sequence).size] == stored(sequence)
 }
 
 // The claims are only as good as their definition of the plain layout, so these check that.

@@ -125,7 +125,6 @@ pub fn Pool.add(edit self, sequences: [Sequence<T>]) -> List<Location>
     Location { offset: plan.offsets[i], length: sequences[i].items.size }
   })
 
-  prove locations.map(location => location.offset) == plan.offsets
   if plan.size > @items.size {
     proof plain_size_needs_items(@items.size, sequences)
     padding = @padding else first_item(sequences)

@@ -151,11 +151,6 @@ proof fn contained_need_no_room<T: Key + Copy>(
   spec kept = range_list(0, sequences.size).filter(i => not is_contained(existing, sequences, i))
   spec picks = range_list(0, sequences.size).map(i => kept.find_where(k => k == i) else 0)
   contained_are_spare(alphabet, existing, sequences, known, numbered, alignments)
-  prove every i in 0..sequences.size {
-    is_contained(existing, sequences, i) or (picks[i] < kept.size and kept[picks[i]] == i)
-  } by {
-    prove range_list(0, sequences.size)[i] == i
-  }
 
   plain_is_no_shorter(
     existing.size,

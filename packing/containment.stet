@@ -4,8 +4,7 @@ part lemmas/containment
 
 import ./phase { Modulus, Phase, implies_through }
 import ./text {
-  contains, contains_aligned, contains_through, equal_if_as_long, has_suffix, occurs_at,
-  suffix_of_prefix,
+  contains, contains_aligned, contains_through, has_suffix, occurs_at, suffix_of_prefix,
 }
 import ./room { Block, no_block }
 import ./strategy { Strategy }
@@ -326,13 +325,6 @@ fn Search.house_suffixes(edit self, trie: Trie, node: Node, end: Size, first: Pr
     found =
       nearest_waiting(edit @links, trie.fallbacks[found], proof_only(trie), proof_only(@waiting))
     proof skips_between(trie, @waiting, text[..end], trie.fallbacks[offered], found)
-  }
-
-  prove every i in 0..trie.ends.size {
-    has_suffix(text[..end], trie.sequence(i))
-      == occurs_at(text, trie.sequence(i), end - trie.sequence(i).size)
-  } by {
-    suffix_of_prefix(text, end, trie.sequence(i))
   }
 }
 

@@ -93,9 +93,6 @@ pub fn Heads.find(edit self, node: Node, phase: Phase, own_head: Size) -> Size? 
 
   var best = @first_in(Group { node, phase, is_stricter: true }, phase, own_head)
   for modulus in copy @divisors[phase.modulus] {
-    invariant @is_like(old self) and @listings == old @listings
-    invariant if best is some(head) { head.piece != own_head and @suits(head.piece, node, phase) }
-
     group = Group { node, phase: phase.loosened(modulus), is_stricter: false }
     head = @first_in(group, phase, own_head) else continue
     if best is some(other) and goes_before(other, head) { continue }

@@ -238,7 +238,6 @@ fn Joiner.link(
   proof {
     tail_ends_chain(pieces, @heads.strategy, before, spots, tail)
     head_starts_chain(pieces, @heads.strategy, before, spots, head)
-    two_chains_fit(before, before[tail].other_end, head)
   }
 
   first = @members[tail].other_end
@@ -263,7 +262,6 @@ fn Joiner.link(
   @spots = proof_only(moved(spots, head, first, distance))
 
   proof {
-    prove are_linked(before, @members, tail, head, overlap, chain)
     link_keeps_order(pieces, @heads.strategy, before, @members, spots, tail, head, shared, chain)
     link_keeps_texts(pieces, @heads.strategy, before, @members, spots, tail, head, shared, chain)
     link_saves_length(before, @members, tail, head, overlap, chain)
@@ -291,13 +289,10 @@ fn Joiner.finish(self, pieces: [Piece]) -> Joined {
   spec var heads = List<Int>()
   prove @members[existing_piece].chain is not none and every spot in @spots {
     0 <= spot.head < pieces.size and @members[spot.head].chain is not none
-  } by {
-    unfold have_texts(pieces, @heads.strategy, @members, @spots)
   }
 
   for head, member in @members {
     invariant places.size == pieces.size and are_heads(heads, chains, @members, head)
-    invariant chains.sum(chain => chain.length) == total_length(@members[..head])
     invariant every piece, spot in @spots {
       if spot.head < head {
         places[piece].chain < heads.size

@@ -21,9 +21,3 @@ pub proof fn divides_sum(divisor: Int, multiple: Int, other: Int) {
   require divides(divisor, multiple)
   claim divides(divisor, other + multiple) == divides(divisor, other)
 }
-
-// A remainder is the only one that leaves a multiple.
-pub proof fn remainder_is_unique(divisor: Int, number: Int, remainder: Int) {
-  require 0 <= remainder < divisor
-  claim divides(divisor, number - remainder) == (number.floor_mod(divisor) == remainder)
-}

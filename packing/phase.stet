@@ -3,7 +3,7 @@
 
 part lemmas/phase
 
-import ./multiples { divides, remainder_is_unique }
+import ./multiples { divides }
 
 pub type Modulus = Size where it >= 1
 
@@ -73,10 +73,6 @@ pub fn Phase.combined(self, other: Phase) -> Phase? {
     (other, self)
   }
 
-  proof {
-    remainder_is_unique(loose.modulus, strict.remainder, loose.remainder)
-  }
-
   is_implied =
     strict.modulus % loose.modulus == 0 and strict.remainder % loose.modulus == loose.remainder
 
@@ -97,9 +93,7 @@ pub fn Phase.combined_at(self, other: Phase, distance: Size) -> Phase? {
 
   moved = other.shifted(-distance)
   proof {
-    implies_through(self, other, distance, moved, -distance)
     implies_through(self, moved, 0, other, distance)
-    implies_through(other, moved, -distance, self, 0)
     implies_through(moved, other, distance, self, -distance)
   }
 

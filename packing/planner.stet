@@ -111,7 +111,6 @@ fn arrange(
     sequence_is_placed(batch, trie, nesting, strategy, joined, layout, i)
   }
 
-  proof piece_is_placed(nesting, joined, layout, existing_piece)
   offsets = List<Size>.filled_by(nesting.homes.size, i => {
     home = nesting.homes[i]
     place = joined.places[home.piece]

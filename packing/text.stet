@@ -23,11 +23,6 @@ pub spec fn contains_aligned(text: [Int], part: [Int], alignment: Int) -> Bool {
   any at in 0..=text.size { occurs_at(text, part, at) and divides(alignment, at) }
 }
 
-pub proof fn equal_if_as_long(text: [Int], part: [Int], at: Int) {
-  require occurs_at(text, part, at), part.size == text.size
-  claim text == part
-}
-
 // A part of a part is a part of the whole.
 pub proof fn occurs_through(text: [Int], middle: [Int], middle_at: Int, part: [Int], at: Int) {
   require occurs_at(text, middle, middle_at), occurs_at(middle, part, at)

@@ -533,11 +533,6 @@ proof fn is_needed(search: Search, trie: Trie, i: Int) {
 
     prove every j in 0..search.homes.size {
       if contains(trie.sequence(j), sequence) { search.originals[j] == i }
-    } by {
-      container_is_waiting(search, trie, i, j)
-      if trie.sequence(j).size > sequence.size { prove false }
-
-      equal_if_as_long(trie.sequence(j), sequence, 0)
     }
   }
 }

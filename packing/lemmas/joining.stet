@@ -286,10 +286,7 @@ proof fn head_can_be_aligned(
   claim heads.listings[head] is some(right)
     and can_align(heads.strategy, left, right.phase, distance)
 
-  if heads.listings[head] is some(right) {
-    implies_through(left, phase, distance, right.phase, 0)
-    implies_through(right.phase, phase, 0, left, -distance)
-  }
+  if heads.listings[head] is some(right) { implies_through(left, phase, distance, right.phase, 0) }
 }
 
 spec fn can_link(
@@ -465,11 +462,6 @@ proof fn holds_through(chain: Chain, inner: Chain, distance: Int, piece: Piece, 
   claim chain.holds(piece, distance + offset)
 }
 
-proof fn two_chains_fit(members: [Member], first: Int, second: Int) {
-  require 0 <= first < members.size, 0 <= second < members.size, first != second
-  claim members[first].length() + members[second].length() <= total_length(members)
-}
-
 proof fn link_saves_length(
   before: [Member],
   after: [Member],
@@ -517,7 +509,6 @@ proof fn link_costs_no_room(
   spec first = before[tail].other_end
   spec distance = before[first].length() - shared.size
   tail_ends_chain(pieces, :cautious, before, spots, tail)
-  prove divides(chain.phase.modulus, distance)
   overlap_is_no_larger(member_blocks(before), first, head, distance, member_blocks(after))
 }
 

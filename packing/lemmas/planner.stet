@@ -29,14 +29,6 @@ spec fn offset_of(nesting: Nesting, joined: Joined, layout: Layout, i: Int) -> I
   start_of(joined, layout, home.piece) + home.offset
 }
 
-proof fn piece_is_placed(nesting: Nesting, joined: Joined, layout: Layout, i: Int) {
-  require joined.places_all(nesting.pieces),
-    layout.has_all(joined.chains),
-    0 <= i < nesting.pieces.size
-  claim occurs_at(layout.text, nesting.pieces[i].text, start_of(joined, layout, i))
-  claim nesting.pieces[i].phase.allows(start_of(joined, layout, i))
-}
-
 proof fn sequence_is_placed(
   batch: Batch,
   trie: Trie,

@@ -288,6 +288,8 @@ proof fn fallback_follows(trie: Trie, node: Int, fallback: Int) {
   if parent == root {} else {
     spec from = trie.fallbacks[parent]
     suffixes_nest(trie, trie.words[parent], from, parent)
+
+    // A longer suffix would have a parent that's a longer suffix of this node's parent.
     prove every other in fallback + 1..node {
       not has_suffix(trie.words[node], trie.words[other])
     } by {
