@@ -1,32 +1,29 @@
 # Notes
 
 ## Open questions about the spec
-- **Does "any comparable item" include floats, and types with an `==` of their own?** Items have to
-  be Map keys, so neither compiles. Floats can be packed by their bits. Sharing by `==` would read
-  0.0 back for -0.0, so the alternative is a second kind of pool that's given a key for each item.
-- **Should sequences share when neither one's alignment divides the other's?** They don't within a
-  batch, so "ab" at 2 and "ab" at 3 give "abab", where "ab" would do. The alternative is a fourth
-  way of packing that aligns them to a common multiple, which would make such batches slower.
-- **Does `add` have to be safe on input that isn't trusted?** It's taken to run at build time. With
-  no `max_size`, one huge alignment ends the program for lack of memory, and README.md has two
-  shapes of input that are slow with any `max_size`. The alternative is a default limit on the
-  array's size, and limits on a sequence's length and on the number of different alignments.
-- **Do sequences have to be quick to add one at a time?** Each `add` reads the whole array, about 20
-  ms for a million items. The alternative is an index that the pool keeps, at several times its
-  size.
+- **Is a sequence that the array already matches one of the "contained sequences set aside"?** It's
+  taken to be, since it adds nothing either. Packing is greedy, so on rare inputs one more sequence
+  makes an array shorter, and marking the holes that let the array match it then loses that luck.
+  The alternative is to let such a sequence change how the others are packed.
 
 ## Rules that must always hold
-1. Every sequence reads back exactly from its location, with its terminator if it asked for one.
-2. Every sequence starts at a multiple of the alignment that it asked for.
-3. An unaligned sequence that's contained in another of its batch adds nothing. Nor does any
-   sequence that the array already has at its alignment. One with a terminator is only contained
-   where its terminator is found too.
+1. Every item that isn't at a hole reads back exactly from its location, whatever lies in the holes,
+   and so does any terminator. The whole location, holes included, lies within the array.
+2. Every sequence starts at a multiple of the alignment that it asked for, even if it starts with a
+   hole.
+3. An unaligned sequence that's contained in another of its batch adds nothing, whichever of them
+   has holes. Nor does any sequence that the array already matches at its alignment. To be contained
+   in another, each item that it cares about has to be on an equal one that the other cares about.
+   One with a terminator is only contained where its terminator is found too.
 4. An addition never leaves the array longer than its plain layout would, whatever the alignments.
-   README.md says what that is. Without alignment, it's the sequences and terminators together.
+   README.md says what that is. Without alignment, it's the sequences, at their full lengths, and
+   their terminators together.
 5. An addition whose plain layout fits the size limit is never refused as too large.
-6. A later addition never changes what an earlier location holds. So a sequence that's already
-   placed keeps its room, even if a later one contains it.
+6. A later addition never changes what an earlier location holds, even in its holes. So a sequence
+   that's already placed keeps its room, even if a later one contains it.
 7. An addition that's refused changes nothing.
+8. With the contained sequences set aside, marking holes never makes the array longer.
+9. An addition with no holes gives the same array and locations as it did before there were holes.
 
 ## Other rules that a user would notice
 - The same additions, in the same order, always give the same array. Equal overlaps go to the
@@ -41,7 +38,14 @@
   contains it. To pack sequences that come terminated, ask for no terminator.
 - Sequences of one batch may be stored apart, even if they're equal, when neither one's alignment
   divides the other's, as with 2 and 3. Sharing could take more padding than it saves.
-- With no `padding`, a gap is filled with the first item of the addition that made it.
+- With no `padding`, a gap is filled with the first item of the addition that made it, even if that
+  was given for a hole.
 - Padding is part of the array. A later sequence may be found in it, but never overwrites it.
   There's none after the last sequence.
+- Of unaligned sequences that differ only in the items given for their holes, the first listed
+  counts, and the others are contained in it.
+- A new place that only holes cover has the item given by the last listed of those sequences that
+  isn't contained.
+- `holds` ignores a hole that `add` would refuse as outside the items, and checks any terminator
+  whatever holes are listed.
 - A saved array that's already longer than `max_size` refuses every addition.
