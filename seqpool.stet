@@ -20,8 +20,14 @@ import ./packing/trie { Symbol }
 pub type Alignment = Modulus
 
 // A sequence to store, and how to store it. A terminator is stored after the items, for readers
-// that only have the offset.
-pub data Sequence<T> { items: [T], alignment: Alignment = 1, terminator: T? = none }
+// that only have the offset. Holes are the positions among the items, in any order, where it
+// doesn't matter what's stored.
+pub data Sequence<T> {
+  items: [T],
+  alignment: Alignment = 1,
+  terminator: T? = none,
+  holes: [Int] = [],
+}
 
 // Where a sequence is in a pool's array. Both numbers count items, and the length leaves out any
 // terminator.
@@ -34,6 +40,17 @@ pub data EarlyTerminator { sequence: Size, position: Size }
 EarlyTerminator is Shown {
   fn text(self) -> LogLine {
     "sequence {@sequence} has its terminator at position {@position}"
+  }
+}
+
+// A sequence lists a hole that's outside its items, or has a hole as well as a terminator, where a
+// reader could stop. This is the first such sequence of its batch, and its first such hole as
+// listed.
+pub data BadHole { sequence: Size, position: Int }
+
+BadHole is Shown {
+  fn text(self) -> LogLine {
+    "sequence {@sequence} can't have a hole at position {@position}"
   }
 }
 
@@ -85,11 +102,14 @@ pub fn Pool.get(self, location: Location) -> [T]? {
 // Stores the sequences, and returns a location for each, in the same order. Sequences that are
 // added together pack better than they do one at a time, and each call reads the whole array once.
 pub fn Pool.add(edit self, sequences: [Sequence<T>]) -> List<Location>
-    fails EarlyTerminator | TooLarge {
+    fails EarlyTerminator | BadHole | TooLarge {
   claim never panics
   claim terminates
   claim (fails EarlyTerminator) == sequences.any(sequence => has_own_terminator(sequence))
   claim if fails EarlyTerminator(found) { is_first_early_terminator(sequences, found) }
+  claim (fails BadHole)
+    == (not (fails EarlyTerminator) and sequences.any(sequence => has_bad_hole(sequence)))
+  claim if fails BadHole(found) { is_first_bad_hole(sequences, found) }
   claim if fails TooLarge(found) { found.max_size == @max_size }
   claim if fails { identical(self, old self) }
   claim (old @items).is_prefix_of(@items)
@@ -118,6 +138,14 @@ pub fn Pool.add(edit self, sequences: [Sequence<T>]) -> List<Location>
     }
   }
 
+  for i, sequence in sequences {
+    for position in sequence.holes {
+      if sequence.terminator is not none or not (0 <= position < sequence.items.size) {
+        fail BadHole { sequence: i, position }
+      }
+    }
+  }
+
   if @items.size > @max_size { fail TooLarge { max_size: @max_size } }
   plan = plan_addition(@items, sequences, @max_size) else fail TooLarge { max_size: @max_size }
 
@@ -139,14 +167,46 @@ pub fn Pool.add(edit self, sequences: [Sequence<T>]) -> List<Location>
   locations
 }
 
-// Whether a location has the sequence, in the way that it asked to be stored.
+// Whether a location has the sequence, in the way that it asked to be stored. Its holes may have
+// anything.
 pub fn Pool.holds(self, sequence: Sequence<T>, location: Location) -> Bool {
   claim result == is_stored(@items, sequence, location)
 
   found = @get(location) else return false
-  if found != sequence.items or location.offset % sequence.alignment != 0 { return false }
+  if not is_match(found, sequence) or location.offset % sequence.alignment != 0 { return false }
   terminator = sequence.terminator else return true
   @items.get(location.offset + location.length) is some(next) and next == terminator
+}
+
+fn is_match<T: Key + Copy + Owned>(found: [T], sequence: Sequence<T>) -> Bool {
+  claim never panics
+  claim terminates
+  claim result == matches(found, sequence.items, sequence.holes)
+
+  if sequence.holes.is_empty() { return found == sequence.items }
+  if found.size != sequence.items.size { return false }
+
+  is_hole = mark_holes(found.size, sequence.holes)
+  for at, item in sequence.items {
+    if not is_hole[at] and found[at] != item { return false }
+  }
+
+  true
+}
+
+// Returns whether each of the first `size` positions is a hole.
+fn mark_holes(size: Size, holes: [Int]) -> List<Bool> {
+  proved require size <= longest_list
+  claim never panics
+  claim terminates
+  claim result.size == size and every at, is_hole in result { is_hole == holes.has(at) }
+
+  var is_hole = List.filled(size, false)
+  for position in holes {
+    if 0 <= position < size { is_hole[position] = true }
+  }
+
+  is_hole
 }
 
 // Numbers the items, so that the planner needn't know their type.
@@ -271,9 +331,14 @@ fn new_items<T: Key + Copy + Owned>(
 pub spec fn is_stored<T: Equal>(array: [T], sequence: Sequence<T>, location: Location) -> Bool {
   end = location.offset + location.length
   end <= array.size
-    and array[location.offset..end] == sequence.items
+    and matches(array[location.offset..end], sequence.items, sequence.holes)
     and location.offset % sequence.alignment == 0
     and if sequence.terminator is some(terminator) { end < array.size and array[end] == terminator }
+}
+
+// Whether two runs are equally long, and have the same items everywhere but at the holes.
+pub spec fn matches<T: Equal>(found: [T], run: [T], holes: [Int]) -> Bool {
+  found.size == run.size and every at, item in run { holes.has(at) or found[at] == item }
 }
 
 // All that the array has to hold for a sequence: its items, and then any terminator.
@@ -354,4 +419,22 @@ pub spec fn is_first_early_terminator<T: Equal>(
     and sequence.items[found.position] == terminator
     and (every at in 0..found.position { sequence.items[at] != terminator })
     and every i in 0..found.sequence { not has_own_terminator(sequences[i]) }
+}
+
+pub spec fn is_bad_hole<T: Equal>(sequence: Sequence<T>, position: Int) -> Bool {
+  position < 0 or position >= sequence.items.size or sequence.terminator is not none
+}
+
+pub spec fn has_bad_hole<T: Equal>(sequence: Sequence<T>) -> Bool {
+  any position in sequence.holes { is_bad_hole(sequence, position) }
+}
+
+// Whether a report names the first sequence that has a bad hole, and the first that it lists.
+pub spec fn is_first_bad_hole<T: Equal>(sequences: [Sequence<T>], found: BadHole) -> Bool {
+  sequence = sequences.get(found.sequence) else return false
+  (any at, position in sequence.holes {
+    position == found.position
+      and is_bad_hole(sequence, position)
+      and every earlier in 0..at { not is_bad_hole(sequence, sequence.holes[earlier]) }
+  }) and every i in 0..found.sequence { not has_bad_hole(sequences[i]) }
 }

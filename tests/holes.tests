@@ -1,0 +1,92 @@
+// Sequences with holes, by example. In a word, _ is a hole whose given item is that character.
+import seqpool { BadHole, EarlyTerminator, Location, Pool, Sequence }
+
+// A sequence only borrows its holes, so this owns them.
+data Word { text: Text, holes: List<Int>, alignment: Int = 1, terminator: u8? = none }
+
+fn word(text: Str, alignment: Int = 1) -> Word {
+  holes = List.filled_by(text.size, at => at).filter(at => text[at] == '_')
+  Word { text, holes, alignment }
+}
+
+fn Word.sequence(self) -> Sequence<u8> {
+  Sequence { items: @text.bytes, alignment: @alignment, terminator: @terminator, holes: @holes }
+}
+
+// Returns the words' offsets.
+fn add(edit pool: Pool<u8>, words: [Word]) -> List<Int> {
+  locations = pool.add(words.map(word => word.sequence()))
+  for i, word in words { expect locations[i].length == word.text.size }
+  locations.map(location => location.offset)
+}
+
+// Returns the array that the words are packed into, with dots for padding, and their offsets.
+fn packed(words: [Word], existing: Str = "", limit: Int = 9999) -> (Text, List<Int>) {
+  var pool = Pool<u8>.new(copy existing.bytes, padding: '.', max_size: limit)
+  offsets = add(edit pool, words)
+  (pool.items.utf8_lossy(), offsets)
+}
+
+test "the check ignores a sequence's holes, and nothing else" {
+  pool = Pool<u8>.new(copy "abcde".bytes)
+  location = Location { offset: 1, length: 3 }
+  expect pool.holds(word("b_d").sequence(), location)
+  expect pool.holds(word("___").sequence(), location)
+  expect not pool.holds(word("b_e").sequence(), location)
+  expect not pool.holds(word("b_").sequence(), location)
+  expect not pool.holds(word("b_d_").sequence(), location)
+  expect not pool.holds(word("__d", 2).sequence(), location)
+  expect not pool.holds(word("de_").sequence(), Location { offset: 3, length: 3 })
+}
+
+test "a bad hole doesn't let the check pass over an item or a terminator" {
+  pool = Pool<u8>.new(copy "abc".bytes)
+  location = Location { offset: 0, length: 2 }
+  expect pool.holds(Word { text: "ab", holes: [-1, 2] }.sequence(), location)
+  expect not pool.holds(Word { text: "ax", holes: [-1, 2] }.sequence(), location)
+  expect not pool.holds(Word { text: "ab", holes: [2], terminator: '$' }.sequence(), location)
+}
+
+test "a sequence of nothing but holes still lies within the array" {
+  expect packed([word("___")]) == ("___", [0])
+}
+
+test "a later sequence may be found in a hole, but never overwrites it" {
+  var pool = Pool<u8>.new()
+  expect add(edit pool, [word("a_c")]) == [0]
+  expect pool.items == "a_c".bytes
+  expect add(edit pool, [word("b")]) == [3]
+  expect add(edit pool, [Word { text: "_c", holes: [] }]) == [1]
+  expect pool.items == "a_cb".bytes
+}
+
+test "marking a hole doesn't lose an overlap" {
+  words = [word("target"), Word { text: "restart", holes: [1] }]
+  expect packed(words, limit: 12) == ("restartarget", [6, 0])
+}
+
+test "a bad hole is refused after an early terminator, and before being too large" {
+  var pool = Pool<u8>.new(max_size: 0)
+  expect add(edit pool, [word("xy"), Word { text: "abc", holes: [1, 7, 3] }]) fails BadHole {
+    sequence: 1,
+    position: 7,
+  }
+
+  terminated = Word { ..word("a_c"), terminator: '$' }
+  expect add(edit pool, [terminated]) fails BadHole { sequence: 0, position: 1 }
+  expect add(edit pool, [
+    terminated,
+    Word { ..word("p$q"), terminator: '$' },
+  ]) fails EarlyTerminator { sequence: 1, position: 1 }
+  expect pool.items.is_empty()
+
+  expect packed([terminated], "old", limit: 2) fails BadHole { sequence: 0, position: 1 }
+  expect "{BadHole { sequence: 1, position: 7 }}" == "sequence 1 can't have a hole at position 7"
+}
+
+test "a hole on either side of the items is bad, and the first such sequence is named" {
+  position = each(-1, 3, Int.min_value(), Int.max_value())
+  words = [word("_"), Word { text: "abc", holes: [2, 0, position] }, Word { text: "", holes: [0] }]
+  expect packed(words) fails BadHole(found) and found == BadHole { sequence: 1, position }
+  expect packed(words[2..]) fails BadHole { sequence: 0, position: 0 }
+}
