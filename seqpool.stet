@@ -3,9 +3,11 @@
 
 pub module
 
-part lemmas/seqpool
+part holes, lemmas/seqpool
 
 import ./packing/containment { is_spare }
+import ./packing/hosts { Host, find_hosts }
+import ./packing/pattern { Pattern, hole }
 import ./packing/phase { Modulus }
 import ./packing/planner { Plan, is_within, needed_blocks }
 import ./packing/room {
@@ -147,17 +149,11 @@ pub fn Pool.add(edit self, sequences: [Sequence<T>]) -> List<Location>
   }
 
   if @items.size > @max_size { fail TooLarge { max_size: @max_size } }
-  plan = plan_addition(@items, sequences, @max_size) else fail TooLarge { max_size: @max_size }
+  offsets = if have_holes(sequences) { @store_with_holes(sequences) } else { @store(sequences) }
 
   locations = List.filled_by(sequences.size, i => {
-    Location { offset: plan.offsets[i], length: sequences[i].items.size }
+    Location { offset: offsets[i], length: sequences[i].items.size }
   })
-
-  if plan.size > @items.size {
-    proof plain_size_needs_items(@items.size, sequences)
-    padding = @padding else first_item(sequences)
-    @items.append(new_items(sequences, plan, @items.size, padding))
-  }
 
   // This is proved to pass. It's cheap, and still guards a build of code that hasn't been proved.
   for i, sequence in sequences {
@@ -207,6 +203,22 @@ fn mark_holes(size: Size, holes: [Int]) -> List<Bool> {
   }
 
   is_hole
+}
+
+fn have_holes<T: Key + Copy + Owned>(sequences: [Sequence<T>]) -> Bool {
+  sequences.any(sequence => not sequence.holes.is_empty())
+}
+
+// Packs a batch that has no holes, and returns an offset for each sequence.
+fn Pool.store(edit self, sequences: [Sequence<T>]) -> List<Size> fails TooLarge {
+  plan = plan_addition(@items, sequences, @max_size) else fail TooLarge { max_size: @max_size }
+  if plan.size > @items.size {
+    proof plain_size_needs_items(@items.size, sequences)
+    padding = @padding else first_item(sequences)
+    @items.append(new_items(sequences, plan, @items.size, padding))
+  }
+
+  plan.offsets
 }
 
 // Numbers the items, so that the planner needn't know their type.

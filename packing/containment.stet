@@ -14,14 +14,14 @@ import ./trie {
 }
 
 // A run of items that has to be in the array. `end` is the deepest node that it ends with, and
-// `phase` says where it may start so that all the sequences that it houses are aligned. Proofs also
-// know its symbols, and the sequence that it was made for, unless it's the existing array.
+// `phase` says where it may start so that all the sequences that it houses are aligned. Unless it's
+// the existing array, it was made for `sequence`. Proofs also know its symbols.
 pub data Piece {
   length: Size,
   end: Node,
   phase: Phase,
   text: ProofOnly<List<Symbol>>,
-  sequence: ProofOnly<Size>,
+  sequence: Size,
 }
 
 // Where a sequence is, from the start of a piece.
@@ -70,7 +70,7 @@ pub fn Search.new(trie: Trie, existing: [Symbol], alignments: [Modulus]) -> Sear
     end: root,
     phase,
     text: proof_only(existing),
-    sequence: proof_only(0),
+    sequence: 0,
   })
 
   spec start = search
@@ -264,7 +264,7 @@ fn Search.add_piece(edit self, trie: Trie, sequence: Size, phase: Phase) {
     end: trie.ends[sequence],
     phase,
     text: proof_only(text),
-    sequence: proof_only(sequence),
+    sequence,
   })
 
   spec start = self

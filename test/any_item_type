@@ -11,7 +11,7 @@ trap 'rm -rf "$folder"' EXIT
 
 # Publishing writes its verdict beside the source, so it gets a copy.
 mkdir "$folder/seqpool"
-cp -R package.stet proved.stet seqpool.stet lemmas packing "$folder/seqpool"
+cp -R holes.stet package.stet proved.stet seqpool.stet lemmas packing "$folder/seqpool"
 cd "$folder/seqpool"
 
 if stet publish "$folder/release" seqpool 0 >"$folder/report" 2>&1 &&

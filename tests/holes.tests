@@ -1,5 +1,5 @@
 // Sequences with holes, by example. In a word, _ is a hole whose given item is that character.
-import seqpool { BadHole, EarlyTerminator, Location, Pool, Sequence }
+import seqpool { BadHole, EarlyTerminator, Location, Pool, Sequence, TooLarge }
 
 // A sequence only borrows its holes, so this owns them.
 data Word { text: Text, holes: List<Int>, alignment: Int = 1, terminator: u8? = none }
@@ -89,4 +89,27 @@ test "a hole on either side of the items is bad, and the first such sequence is 
   words = [word("_"), Word { text: "abc", holes: [2, 0, position] }, Word { text: "", holes: [0] }]
   expect packed(words) fails BadHole(found) and found == BadHole { sequence: 1, position }
   expect packed(words[2..]) fails BadHole { sequence: 0, position: 0 }
+}
+
+test "a sequence that the array already matches at its alignment adds nothing" {
+  expect packed([word("s_a_t")], "restart", limit: 7) == ("restart", [2])
+  expect packed([word("s_a_t", 4)], "restart", limit: 7) fails TooLarge { max_size: 7 }
+  expect packed([word("a_", 4), word("______", 8)], "abacad", limit: 6) == ("abacad", [0, 0])
+  expect packed([word("b_", 4)], "abacbd", limit: 6) == ("abacbd", [4])
+}
+
+test "a contained sequence adds nothing, whichever of them has holes" {
+  expect packed([word("ef"), word("b___f"), word("ab__ef")]) == ("ab__ef", [4, 1, 0])
+  expect packed([word("_c_"), word("b_d_"), word("abcde"), word("_____"), word("")])
+    == ("abcde", [1, 1, 0, 0, 0])
+}
+
+test "the first of several sequences that differ only in their holes is the one that's stored" {
+  words = [Word { text: "axc", holes: [1] }, Word { text: "ayc", holes: [1, 1] }]
+  expect packed(words) == ("axc", [0, 0])
+  expect packed([words[0], Word { ..words[1], alignment: 2 }], "#") == ("#.ayc", [2, 2])
+}
+
+test "a sequence is stored whole, even where another's holes were given the same items" {
+  expect packed([word("a__d"), Word { text: "__", holes: [] }]) == ("a__d", [0, 1])
 }

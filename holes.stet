@@ -1,0 +1,58 @@
+// Packs a batch in which some sequence has holes. The contained sequences are set aside, and the
+// rest are packed as they would be with no holes marked.
+
+part of seqpool
+
+// Returns an offset for each sequence.
+fn Pool.store_with_holes(edit self, sequences: [Sequence<T>]) -> List<Size> fails TooLarge {
+  symbols = Symbols.of(@items, sequences)
+  hosts = find_hosts(symbols.existing, symbols.patterns, symbols.alignments, symbols.count)
+  kept = List<Size>.filled_by(sequences.size, i => i).filter(i => hosts[i] is none)
+  rest = kept.map(i => sequences[i])
+  plan = plan_addition(@items, unmarked(rest), @max_size) else fail TooLarge { max_size: @max_size }
+
+  padding = @padding else first_item(sequences)
+  @items.append(new_items(rest, plan, @items.size, padding))
+
+  var starts = List<Size>.filled(sequences.size, 0)
+  for turn, i in kept { starts[i] = plan.offsets[turn] }
+  List<Size>.filled_by(sequences.size, i => {
+    host = hosts[i] else Host { sequence: i, offset: 0 }
+    if host.sequence is some(j) { starts[j] + host.offset } else { host.offset }
+  })
+}
+
+// The array and a batch, without their item type. Every symbol is below `count`.
+data Symbols {
+  existing: List<Symbol>,
+  patterns: List<Pattern>,
+  alignments: List<Alignment>,
+  count: Size,
+}
+
+// An item's symbol is one more than its number in the alphabet, which leaves 0 for `hole`.
+fn Symbols.of<T: Key + Copy + Owned>(existing: [T], sequences: [Sequence<T>]) -> Symbols {
+  var alphabet = Map<T, Symbol>(), patterns = List<Pattern>()
+  for sequence in sequences {
+    numbers = number(stored_form(sequence), edit alphabet)
+    is_hole = mark_holes(numbers.size, sequence.holes)
+    patterns.push(List.filled_by(numbers.size, at => if is_hole[at] {
+      hole
+    } else {
+      numbers[at] + 1
+    }))
+  }
+
+  unmatched = alphabet.size
+  Symbols {
+    existing: existing.map(item => (alphabet.get(item) else unmatched) + 1),
+    patterns,
+    alignments: sequences.map(sequence => sequence.alignment),
+    count: unmatched + 2,
+  }
+}
+
+// Returns the same sequences, with no holes marked.
+fn unmarked<T: Key + Copy + Owned>(sequences: [Sequence<T>]) -> List<Sequence<T>> {
+  sequences.map(sequence => Sequence { ..sequence, holes: [] })
+}

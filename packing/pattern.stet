@@ -1,0 +1,43 @@
+// Sequences with holes, as symbols.
+
+import ./trie { Symbol }
+
+// A sequence's symbols, with `hole` wherever it doesn't care what's stored.
+pub type Pattern = List<Symbol>
+
+// No item has this symbol.
+pub const hole: Symbol = 0
+
+// A symbol that a pattern cares about, and its position.
+pub data Entry { at: Size, symbol: Symbol }
+
+pub fn entries_of(pattern: [Symbol]) -> List<Entry> {
+  claim never panics
+  claim terminates
+  claim are_entries(result, pattern)
+
+  var entries = List<Entry>()
+  for at, symbol in pattern {
+    if symbol != hole { entries.push(Entry { at, symbol }) }
+  }
+
+  entries
+}
+
+// Whether these are all the symbols that a pattern cares about, and nothing else.
+pub spec fn are_entries(entries: [Entry], pattern: [Int]) -> Bool {
+  (every entry in entries {
+    entry.symbol != hole and pattern.get(entry.at) == entry.symbol
+  })
+    and every at, symbol in pattern {
+      symbol == hole or any entry in entries { entry.at == at }
+    }
+}
+
+// Whether a pattern lies wholly within a text, with each symbol that it cares about on an equal
+// one. So none of those is on a hole of the text's.
+pub spec fn lies_at(text: [Int], pattern: [Int], offset: Int) -> Bool {
+  0 <= offset
+    and offset + pattern.size <= text.size
+    and every at, symbol in pattern { symbol == hole or text[offset + at] == symbol }
+}

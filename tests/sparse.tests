@@ -1,0 +1,144 @@
+// Tries the rules about holes on drawn additions, by slow definitions taken from their wording.
+import random
+import seqpool { Location, Pool, Sequence, TooLarge }
+
+data Request { letters: List<u8>, holes: List<Int>, alignment: Int, is_terminated: Bool }
+
+fn Request.stored(self) -> List<u8> {
+  concat([@letters, if @is_terminated { "$" } else { "" }])
+}
+
+// What a request cares about at each position.
+fn Request.wishes(self) -> List<u8?> {
+  stored = @stored()
+  List<u8?>.filled_by(stored.size, at => if @holes.has(at) { none } else { stored[at] })
+}
+
+fn sequences_of(requests: [Request]) -> List<Sequence<u8>> {
+  requests.map(request => {
+    terminator: u8? = if request.is_terminated { '$' } else { none }
+    Sequence {
+      items: request.letters,
+      alignment: request.alignment,
+      terminator,
+      holes: request.holes,
+    }
+  })
+}
+
+// Holes are given letters that other requests care about, and are listed in any order, with
+// repeats.
+fn random_requests(edit rng: random.Rng) -> List<Request> {
+  alignments: List<Int> = if rng.below(2) == 0 { [1] } else { [1, 1, 1, 2, 3, 4, 8] }
+  letter_count = 2 + rng.below(4)
+  List.filled_by(rng.below(9), _ => {
+    letters = List.filled_by(rng.below(8), _ => "abcde"[rng.below(letter_count)])
+    is_terminated = rng.below(6) == 0
+    hole_count = if is_terminated or letters.is_empty() { 0 } else { rng.below(letters.size + 2) }
+    holes = List.filled_by(hole_count, _ => rng.below(letters.size))
+    Request { letters, holes, alignment: alignments[rng.below(alignments.size)], is_terminated }
+  })
+}
+
+fn random_array(edit rng: random.Rng) -> List<u8> {
+  List.filled_by(rng.below(2) * rng.below(12), _ => "abc"[rng.below(3)])
+}
+
+fn lies_within(outer: [u8?], inner: [u8?], alignment: Int = 1) -> Bool {
+  for offset in 0..=outer.size - inner.size by alignment {
+    clashes =
+      List.filled_by(inner.size, at => inner[at] is not none and inner[at] != outer[offset + at])
+    if not clashes.has(true) { return true }
+  }
+
+  false
+}
+
+// Of unaligned requests that contain one another, the first is kept.
+fn without_contained(array: [u8], requests: [Request]) -> List<Request> {
+  var rest = List<Request>()
+  for i, request in requests {
+    wishes = request.wishes()
+    var is_contained = lies_within(array.map(item => some(item)), wishes, request.alignment)
+    for j, other in requests {
+      if request.alignment == 1 and j != i and lies_within(other.wishes(), wishes) {
+        is_mutual = other.alignment == 1 and lies_within(wishes, other.wishes())
+        if j < i or not is_mutual { is_contained = true }
+      }
+    }
+
+    if not is_contained { rest.push(request) }
+  }
+
+  rest
+}
+
+fn packed(array: [u8], requests: [Request], limit: Int = 9999) -> (List<u8>, List<Location>) {
+  var pool = Pool<u8>.new(copy array, padding: '.', max_size: limit)
+  locations = pool.add(sequences_of(requests))
+  (pool.items, locations)
+}
+
+test "what a sequence cares about reads back, and later additions change nothing" (seed: u64) {
+  var rng = random.new(seed), pool = Pool<u8>.new(random_array(edit rng))
+  for _ in 0..4 {
+    requests = random_requests(edit rng)
+    before = copy pool.items
+    locations = pool.add(sequences_of(requests))
+    expect pool.items.starts_with(before)
+    for i, request in requests {
+      expect locations[i].length == request.letters.size
+      expect locations[i].offset % request.alignment == 0
+      for at, wish in request.wishes() {
+        found = pool.items[locations[i].offset + at]
+        expect wish is none or wish == found
+      }
+    }
+
+    expect packed(pool.items, requests).0 == pool.items
+  }
+}
+
+test "a new place has an item that was given for it, or else padding" (seed: u64) {
+  var rng = random.new(seed)
+  for _ in 0..10 {
+    array = random_array(edit rng)
+    requests = random_requests(edit rng)
+    (items, locations) = packed(array, requests)
+    var given = List.filled(items.size, List<u8>())
+    for i, request in requests {
+      for at, item in request.stored() { given[locations[i].offset + at].push(item) }
+    }
+
+    for at in array.size..items.size {
+      expect given[at].has(items[at])
+        or (given[at].is_empty() and items[at] == '.' and at < items.size - 1)
+    }
+  }
+}
+
+test "contained sequences change nothing, and marking holes costs the rest no room" (seed: u64) {
+  var rng = random.new(seed)
+  for _ in 0..10 {
+    array = random_array(edit rng)
+    requests = random_requests(edit rng)
+    rest = without_contained(array, requests)
+    items = packed(array, requests).0
+    expect items == packed(array, rest).0
+    expect items.size <= packed(array, rest.map(request => Request { ..request, holes: [] })).0.size
+  }
+}
+
+test "the size limit only decides whether an addition with holes is accepted" (seed: u64) {
+  var rng = random.new(seed)
+  for _ in 0..10 {
+    array = random_array(edit rng)
+    requests = random_requests(edit rng)
+    unlimited = packed(array, requests)
+    size = unlimited.0.size
+    expect packed(array, requests, limit: size + rng.below(2) * rng.below(9)) == unlimited
+    if size > 0 {
+      expect packed(array, requests, limit: size - 1) fails TooLarge { .. }
+    }
+  }
+}
