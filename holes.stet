@@ -1,5 +1,6 @@
 // Packs a batch in which some sequence has holes. The contained sequences are set aside, and the
-// rest are packed as they would be with no holes marked.
+// rest are packed twice: as they would be with no holes marked, and by sliding them into one
+// another's holes. The shorter array is kept, so marking holes can't cost room.
 
 part of seqpool
 
@@ -9,7 +10,22 @@ fn Pool.store_with_holes(edit self, sequences: [Sequence<T>]) -> List<Size> fail
   hosts = find_hosts(symbols.existing, symbols.patterns, symbols.alignments, symbols.count)
   kept = List<Size>.filled_by(sequences.size, i => i).filter(i => hosts[i] is none)
   rest = kept.map(i => sequences[i])
-  plan = plan_addition(@items, unmarked(rest), @max_size) else fail TooLarge { max_size: @max_size }
+  unmarked_plan = plan_addition(@items, unmarked(rest), @max_size)
+
+  // Sliding builds its array, so it gives up once that's longer than the plan to beat.
+  other_plan = if have_holes(rest) {
+    slide(
+      symbols.existing,
+      kept.map(i => symbols.patterns[i]),
+      kept.map(i => symbols.alignments[i]),
+      symbols.count,
+      unmarked_plan?.size else @max_size,
+    )
+  } else {
+    none
+  }
+
+  plan = shorter(unmarked_plan, other_plan) else fail TooLarge { max_size: @max_size }
 
   padding = @padding else first_item(sequences)
   @items.append(new_items(rest, plan, @items.size, padding))

@@ -9,11 +9,12 @@ import ./packing/containment { is_spare }
 import ./packing/hosts { Host, find_hosts }
 import ./packing/pattern { Pattern, hole }
 import ./packing/phase { Modulus }
-import ./packing/planner { Plan, is_within, needed_blocks }
+import ./packing/planner { Plan, is_within, needed_blocks, shorter }
 import ./packing/room {
   Block, are_picked, end_to_end, picks_are_no_larger, tight_beats_plain, tight_end_shrinks,
   tight_size,
 }
+import ./packing/sliding { slide }
 import ./packing/text { contains, contains_aligned }
 import ./packing/trie { Symbol }
 
@@ -322,15 +323,26 @@ fn new_items<T: Key + Copy + Owned>(
   }
 
   var items = List.filled(plan.size - start, padding)
+
+  // The holes are filled first, so that any item that's cared about replaces what they were given.
+  for i, sequence in sequences {
+    for at in sequence.holes {
+      offset = plan.offsets[i] + at
+      if offset >= start { items[offset - start] = sequence.items[at] }
+    }
+  }
+
   for i, sequence in sequences {
     // A sequence may write over an earlier one, but only with the same items.
     invariant every k in 0..i {
       is_written(items, start, stored(sequences[k]), plan.offsets[k])
     }
 
-    for at, item in stored_form(sequence) {
+    run = stored_form(sequence)
+    is_hole = mark_holes(run.size, sequence.holes)
+    for at, item in run {
       offset = plan.offsets[i] + at
-      if offset >= start { items[offset - start] = item }
+      if offset >= start and not is_hole[at] { items[offset - start] = item }
     }
   }
 

@@ -60,7 +60,7 @@ pub fn plan(
 }
 
 // The first one wins a tie.
-fn shorter(take first: Plan?, take second: Plan?) -> Plan? {
+pub fn shorter(take first: Plan?, take second: Plan?) -> Plan? {
   if first is some(a) and second is some(b) and b.size < a.size {
     second
   } else {

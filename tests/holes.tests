@@ -113,3 +113,67 @@ test "the first of several sequences that differ only in their holes is the one 
 test "a sequence is stored whole, even where another's holes were given the same items" {
   expect packed([word("a__d"), Word { text: "__", holes: [] }]) == ("a__d", [0, 1])
 }
+
+test "sequences lie in one another's holes, and a location reads back what the array has" {
+  words = [word("a_c_e"), word("b_d")]
+  expect packed(words) == ("abcde", [0, 1])
+
+  var pool = Pool<u8>.new()
+  location = pool.add(words.map(word => word.sequence()))[1]
+  expect pool.get(location) is some(found) and found == "bcd".bytes
+  expect pool.holds(word("b_d").sequence(), location)
+  expect not pool.holds(word("b_e").sequence(), location)
+}
+
+test "alignment applies to position 0, and holes at the end count" {
+  expect packed([word("a_c_"), word("b_d_")]) == ("abcd_", [0, 1])
+  expect packed([word("a_c_", 2), word("b_d_", 2)]) == ("a_c_b_d_", [0, 4])
+  expect packed([word("a_c_", 4), word("_b_d", 4)]) == ("abcd", [0, 0])
+}
+
+test "sequences share a place where the items that they care about agree" {
+  expect packed([word("ab_d"), word("a_cd")]) == ("abcd", [0, 0])
+}
+
+test "holes may lie over the end of the array, and leave it as it is" {
+  expect packed([word("_b_de")], "xabc") == ("xabcde", [1])
+}
+
+test "a hole can have a sequence that has none, with its terminator, and isn't a gap" {
+  expect packed([Word { ..word("bc"), terminator: '$' }, word("a____f")]) == ("abc$_f", [1, 0])
+  expect packed([word("a_c_e", 8), word("b", 8), word("x_y__")]) == ("axcye_..b", [0, 8, 1])
+}
+
+test "sequences with no holes keep their overlaps beside those that have some" {
+  words = ["target", "a_c_e", "restart", "b_d", "getup"].map(text => word(text))
+  expect packed(words).0 == "abcderestartargetup"
+}
+
+test "a huge alignment takes no memory where the sequences can share offset 0" {
+  expect packed([word("a_", 1 << 56), word("_b", 1 << 56)]) == ("ab", [0, 0])
+  expect packed([word("a_", 1 << 56), word("b_", 1 << 56)]) fails TooLarge { .. }
+}
+
+data Entry { row: Int, value: Int }
+
+// This is the example in README.md.
+test "a reader tells its own entries from another row's by a tag" {
+  vacant = Entry { row: -1, value: 0 }
+  rows: List<List<Entry>> = [
+    [Entry { row: 0, value: 10 }, vacant, Entry { row: 0, value: 12 }, vacant],
+    [vacant, vacant, Entry { row: 1, value: 22 }, vacant],
+    [Entry { row: 2, value: 30 }, vacant, vacant, Entry { row: 2, value: 33 }],
+  ]
+
+  holes: List<List<Int>> = [[1, 3], [0, 1, 3], [1, 2]]
+  var pool = Pool<Entry>.new()
+  locations = pool.add(List.filled_by(3, row => Sequence { items: rows[row], holes: holes[row] }))
+  expect pool.items.map(entry => entry.value) == [10, 30, 12, 22, 33]
+
+  for row, location in locations {
+    for column, given in rows[row] {
+      found = pool.items[location.offset + column]
+      expect (if found.row == row { found } else { vacant }) == given
+    }
+  }
+}
