@@ -22,7 +22,7 @@ fn Pool.store_with_holes(edit self, sequences: [Sequence<T>]) -> List<Size> fail
       unmarked_plan?.size else @max_size,
     )
   } else {
-    none
+    plan_without_holes(@items, sequences, kept, @max_size)
   }
 
   plan = shorter(unmarked_plan, other_plan) else fail TooLarge { max_size: @max_size }
@@ -36,6 +36,24 @@ fn Pool.store_with_holes(edit self, sequences: [Sequence<T>]) -> List<Size> fail
     host = hosts[i] else Host { sequence: i, offset: 0 }
     if host.sequence is some(j) { starts[j] + host.offset } else { host.offset }
   })
+}
+
+// Where only contained sequences have holes, they mustn't make the array longer than the others
+// alone would. Those can pack better than the kept ones do, because any alignment, even that of a
+// contained sequence, has the planner try more ways. So this returns the kept sequences' part of
+// the others' plan.
+fn plan_without_holes<T: Key + Copy + Owned>(
+  existing: [T],
+  sequences: [Sequence<T>],
+  kept: [Size],
+  max_size: Size,
+) -> Plan? {
+  others = sequences.map(sequence => {
+    if sequence.holes.is_empty() { sequence } else { Sequence<T> { items: [] } }
+  })
+
+  plan = try plan_addition(existing, others, max_size)
+  Plan { offsets: kept.map(i => plan.offsets[i]), size: plan.size, text: plan.text }
 }
 
 // The array and a batch, without their item type. Every symbol is below `count`.

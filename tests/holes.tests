@@ -177,3 +177,11 @@ test "a reader tells its own entries from another row's by a tag" {
     }
   }
 }
+
+test "a contained sequence with holes doesn't change how a batch with none is packed" {
+  // The alignment of "c" has this batch packed in three ways, and one of those happens to save an
+  // item. That has to stay so, although "c" is in the array and is set aside.
+  words = [word("c", 2)][..] + ["bb", "cab", "acb", "bc"].map(text => word(text))
+  expect packed(words, "cb").0 == "cbacbcabb"
+  expect packed(words + [word("c_b")], "cb").0 == "cbacbcabb"
+}

@@ -124,7 +124,14 @@ test "contained sequences change nothing, and marking holes costs the rest no ro
     requests = random_requests(edit rng)
     rest = without_contained(array, requests)
     items = packed(array, requests).0
-    expect items == packed(array, rest).0
+    expect items.size <= packed(array, rest).0.size
+
+    // With no holes, an alignment can change how a batch is packed, even if its sequence is found.
+    aligned = requests.filter(request => {
+      request.alignment > 1 and request.holes.is_empty() and not rest.has(request)
+    })
+
+    expect items == packed(array, rest + aligned).0
     expect items.size <= packed(array, rest.map(request => Request { ..request, holes: [] })).0.size
   }
 }
