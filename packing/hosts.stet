@@ -16,7 +16,7 @@ pub fn find_hosts(
   symbol_count: Size,
 ) -> List<Host?> {
   var hosts = find_exact_copies(existing, patterns, alignments, symbol_count)
-  index = index_symbols(existing, patterns, symbol_count)
+  index = Index.new(existing, patterns, symbol_count)
   for i, pattern in patterns {
     if pattern.has(hole) {
       hosts[i] = find_match(index, existing, patterns, alignments, i)
@@ -51,35 +51,40 @@ fn find_exact_copies(
   })
 }
 
-// Where a symbol is in the array or a sequence, and how many symbols that has from there on.
-data Occurrence { sequence: Size?, at: Size, room: Size }
+// A position, and how many symbols there are from there to the end.
+data Spot { at: Size, room: Size }
 
-// Returns the occurrences of each symbol, with the array's first. A pattern that's all holes can go
-// wherever there's room, so what's listed for `hole` is the start of the array and of each
-// sequence.
-fn index_symbols(
-  existing: [Symbol],
-  patterns: [Pattern],
-  symbol_count: Size,
-) -> List<List<Occurrence>> {
-  var index = List.filled(symbol_count, List<Occurrence>())
-  add_occurrences(edit index, existing, none)
-  for i, pattern in patterns { add_occurrences(edit index, pattern, i) }
+// What has one symbol, by where it has it. A table's rows are equally long, so one row can only be
+// in another at one spot, and all the other spots are passed over at a glance.
+type Owners = Map<Spot, List<Size?>>
+
+// Lists the owners of each symbol, with the array first. A pattern that's all holes can go wherever
+// there's room, so what's listed for `hole` is the start of the array and of each sequence.
+type Index { owners: List<Owners>, counts: List<Size> }
+
+fn Index.new(existing: [Symbol], patterns: [Pattern], symbol_count: Size) -> Index {
+  var index = Index {
+    owners: List.filled(symbol_count, Owners()),
+    counts: List<Size>.filled(symbol_count, 0),
+  }
+
+  index.add(none, existing)
+  for i, pattern in patterns { index.add(i, pattern) }
   index
 }
 
-fn add_occurrences(edit index: List<List<Occurrence>>, text: [Symbol], sequence: Size?) {
-  index[hole].push(Occurrence { sequence, at: 0, room: text.size })
+fn Index.add(edit self, owner: Size?, text: [Symbol]) {
+  @owners[hole].get_or_insert(Spot { at: 0, room: text.size }, []).push(owner)
   for at, symbol in text {
-    if symbol != hole {
-      index[symbol].push(Occurrence { sequence, at, room: text.size - at })
-    }
+    if symbol == hole { continue }
+    @owners[symbol].get_or_insert(Spot { at, room: text.size - at }, []).push(owner)
+    @counts[symbol] += 1
   }
 }
 
-// Finds a host for a pattern, by trying it wherever its rarest symbol occurs.
+// Finds a host for a pattern, by trying it wherever its rarest symbol is.
 fn find_match(
-  index: [List<Occurrence>],
+  index: Index,
   existing: [Symbol],
   patterns: [Pattern],
   alignments: [Modulus],
@@ -87,19 +92,21 @@ fn find_match(
 ) -> Host? {
   pattern = patterns[i]
   entries = entries_of(pattern)
-  rarest = entries.min_by(entry => index[entry.symbol].size) else Entry { at: 0, symbol: hole }
-  for occurrence in index[rarest.symbol] {
-    if occurrence.at < rarest.at or occurrence.room < pattern.size - rarest.at { continue }
-    offset = occurrence.at - rarest.at
-    is_host = if occurrence.sequence is some(j) {
-      alignments[i] == 1
-        and has_entries(patterns[j], entries, offset)
-        and (alignments[j] > 1 or j < i or patterns[j] != pattern)
-    } else {
-      offset % alignments[i] == 0 and has_entries(existing, entries, offset)
-    }
+  rarest = entries.min_by(entry => index.counts[entry.symbol]) else Entry { at: 0, symbol: hole }
+  for spot, owners in index.owners[rarest.symbol] {
+    if spot.at < rarest.at or spot.room < pattern.size - rarest.at { continue }
+    offset = spot.at - rarest.at
+    for owner in owners {
+      is_host = if owner is some(j) {
+        alignments[i] == 1
+          and has_entries(patterns[j], entries, offset)
+          and (alignments[j] > 1 or j < i or patterns[j] != pattern)
+      } else {
+        offset % alignments[i] == 0 and has_entries(existing, entries, offset)
+      }
 
-    if is_host { return Host { sequence: occurrence.sequence, offset } }
+      if is_host { return Host { sequence: owner, offset } }
+    }
   }
 
   none
