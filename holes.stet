@@ -6,21 +6,15 @@ part of seqpool
 
 // Returns an offset for each sequence.
 fn Pool.store_with_holes(edit self, sequences: [Sequence<T>]) -> List<Size> fails TooLarge {
-  symbols = Symbols.of(@items, sequences)
-  hosts = find_hosts(symbols.existing, symbols.patterns, symbols.alignments, symbols.count)
+  batch = batch_of(@items, sequences)
+  hosts = find_hosts(batch)
   kept = List<Size>.filled_by(sequences.size, i => i).filter(i => hosts[i] is none)
   rest = kept.map(i => sequences[i])
   unmarked_plan = plan_addition(@items, unmarked(rest), @max_size)
 
   // Sliding builds its array, so it gives up once that's longer than the plan to beat.
   other_plan = if have_holes(rest) {
-    slide(
-      symbols.existing,
-      kept.map(i => symbols.patterns[i]),
-      kept.map(i => symbols.alignments[i]),
-      symbols.count,
-      unmarked_plan?.size else @max_size,
-    )
+    slide(batch.only(kept), unmarked_plan?.size else @max_size)
   } else {
     plan_without_holes(@items, sequences, kept, @max_size)
   }
@@ -56,16 +50,8 @@ fn plan_without_holes<T: Key + Copy + Owned>(
   Plan { offsets: kept.map(i => plan.offsets[i]), size: plan.size, text: plan.text }
 }
 
-// The array and a batch, without their item type. Every symbol is below `count`.
-data Symbols {
-  existing: List<Symbol>,
-  patterns: List<Pattern>,
-  alignments: List<Alignment>,
-  count: Size,
-}
-
 // An item's symbol is one more than its number in the alphabet, which leaves 0 for `hole`.
-fn Symbols.of<T: Key + Copy + Owned>(existing: [T], sequences: [Sequence<T>]) -> Symbols {
+fn batch_of<T: Key + Copy + Owned>(existing: [T], sequences: [Sequence<T>]) -> Batch {
   var alphabet = Map<T, Symbol>(), patterns = List<Pattern>()
   for sequence in sequences {
     numbers = number(stored_form(sequence), edit alphabet)
@@ -78,11 +64,11 @@ fn Symbols.of<T: Key + Copy + Owned>(existing: [T], sequences: [Sequence<T>]) ->
   }
 
   unmatched = alphabet.size
-  Symbols {
+  Batch {
     existing: existing.map(item => (alphabet.get(item) else unmatched) + 1),
     patterns,
     alignments: sequences.map(sequence => sequence.alignment),
-    count: unmatched + 2,
+    symbol_count: unmatched + 2,
   }
 }
 

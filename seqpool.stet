@@ -7,7 +7,7 @@ part holes, lemmas/seqpool
 
 import ./packing/containment { is_spare }
 import ./packing/hosts { Host, find_hosts }
-import ./packing/pattern { Pattern, hole }
+import ./packing/pattern { Batch, Pattern, hole }
 import ./packing/phase { Modulus }
 import ./packing/planner { Plan, is_within, needed_blocks, shorter }
 import ./packing/room {

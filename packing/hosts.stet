@@ -1,26 +1,18 @@
 // Finds the contained sequences of a batch that has holes, so that they can be set aside.
 
 import ./containment { Search, existing_piece, nest }
-import ./pattern { Entry, Pattern, entries_of, hole }
-import ./phase { Modulus }
+import ./pattern { Batch, Entry, entries_of, hole }
 import ./trie { Symbol, Trie }
 
 // An offset in a sequence of the batch, or if that's none, in the existing array.
 pub data Host { sequence: Size?, offset: Size }
 
 // Returns a host for each sequence that's contained. No host is contained itself.
-pub fn find_hosts(
-  existing: [Symbol],
-  patterns: [Pattern],
-  alignments: [Modulus],
-  symbol_count: Size,
-) -> List<Host?> {
-  var hosts = find_exact_copies(existing, patterns, alignments, symbol_count)
-  index = Index.new(existing, patterns, symbol_count)
-  for i, pattern in patterns {
-    if pattern.has(hole) {
-      hosts[i] = find_match(index, existing, patterns, alignments, i)
-    }
+pub fn find_hosts(batch: Batch) -> List<Host?> {
+  var hosts = find_exact_copies(batch)
+  index = Index.new(batch)
+  for i, pattern in batch.patterns {
+    if pattern.has(hole) { hosts[i] = find_match(index, batch, i) }
   }
 
   List.filled_by(hosts.size, i => hosts[i].map(host => outermost(host, hosts)))
@@ -28,22 +20,19 @@ pub fn find_hosts(
 
 // Finds the hosts of the patterns that have no holes. The trie does that in linear time, where
 // `find_match` could take minutes over a large batch of words.
-fn find_exact_copies(
-  existing: [Symbol],
-  patterns: [Pattern],
-  alignments: [Modulus],
-  symbol_count: Size,
-) -> List<Host?> {
-  if patterns.all(pattern => pattern.has(hole)) { return List.filled(patterns.size, none) }
+fn find_exact_copies(batch: Batch) -> List<Host?> {
+  if batch.patterns.all(pattern => pattern.has(hole)) {
+    return List.filled(batch.patterns.size, none)
+  }
 
-  trie = Trie.new(patterns, symbol_count)
-  nesting = nest(Search.new(trie, existing, alignments), trie, alignments, :eager)
-  List<Host?>.filled_by(patterns.size, i => {
+  trie = Trie.new(batch.patterns, batch.symbol_count)
+  nesting = nest(Search.new(trie, batch.existing, batch.alignments), trie, batch.alignments, :eager)
+  List<Host?>.filled_by(batch.patterns.size, i => {
     home = nesting.homes[i]
     sequence = nesting.pieces[home.piece].sequence
     if home.piece == existing_piece {
       Host { sequence: none, offset: home.offset }
-    } else if alignments[i] == 1 and sequence != i {
+    } else if batch.alignments[i] == 1 and sequence != i {
       Host { sequence, offset: home.offset }
     } else {
       none
@@ -62,14 +51,14 @@ type Owners = Map<Spot, List<Size?>>
 // there's room, so what's listed for `hole` is the start of the array and of each sequence.
 type Index { owners: List<Owners>, counts: List<Size> }
 
-fn Index.new(existing: [Symbol], patterns: [Pattern], symbol_count: Size) -> Index {
+fn Index.new(batch: Batch) -> Index {
   var index = Index {
-    owners: List.filled(symbol_count, Owners()),
-    counts: List<Size>.filled(symbol_count, 0),
+    owners: List.filled(batch.symbol_count, Owners()),
+    counts: List<Size>.filled(batch.symbol_count, 0),
   }
 
-  index.add(none, existing)
-  for i, pattern in patterns { index.add(i, pattern) }
+  index.add(none, batch.existing)
+  for i, pattern in batch.patterns { index.add(i, pattern) }
   index
 }
 
@@ -83,14 +72,8 @@ fn Index.add(edit self, owner: Size?, text: [Symbol]) {
 }
 
 // Finds a host for a pattern, by trying it wherever its rarest symbol is.
-fn find_match(
-  index: Index,
-  existing: [Symbol],
-  patterns: [Pattern],
-  alignments: [Modulus],
-  i: Size,
-) -> Host? {
-  pattern = patterns[i]
+fn find_match(index: Index, batch: Batch, i: Size) -> Host? {
+  pattern = batch.patterns[i]
   entries = entries_of(pattern)
   rarest = entries.min_by(entry => index.counts[entry.symbol]) else Entry { at: 0, symbol: hole }
   for spot, owners in index.owners[rarest.symbol] {
@@ -98,11 +81,11 @@ fn find_match(
     offset = spot.at - rarest.at
     for owner in owners {
       is_host = if owner is some(j) {
-        alignments[i] == 1
-          and has_entries(patterns[j], entries, offset)
-          and (alignments[j] > 1 or j < i or patterns[j] != pattern)
+        batch.alignments[i] == 1
+          and has_entries(batch.patterns[j], entries, offset)
+          and (batch.alignments[j] > 1 or j < i or batch.patterns[j] != pattern)
       } else {
-        offset % alignments[i] == 0 and has_entries(existing, entries, offset)
+        offset % batch.alignments[i] == 0 and has_entries(batch.existing, entries, offset)
       }
 
       if is_host { return Host { sequence: owner, offset } }

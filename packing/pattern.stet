@@ -1,5 +1,6 @@
 // Sequences with holes, as symbols.
 
+import ./phase { Modulus }
 import ./trie { Symbol }
 
 // A sequence's symbols, with `hole` wherever it doesn't care what's stored.
@@ -7,6 +8,24 @@ pub type Pattern = List<Symbol>
 
 // No item has this symbol.
 pub const hole: Symbol = 0
+
+// The existing array, and the sequences to add to it. Every symbol is below `symbol_count`.
+pub data Batch {
+  existing: List<Symbol>,
+  patterns: List<Pattern>,
+  alignments: List<Modulus>,
+  symbol_count: Size,
+}
+
+// Returns a batch of just these sequences.
+pub fn Batch.only(self, kept: [Size]) -> Batch {
+  Batch {
+    existing: @existing,
+    patterns: kept.map(i => @patterns[i]),
+    alignments: kept.map(i => @alignments[i]),
+    symbol_count: @symbol_count,
+  }
+}
 
 // A symbol that a pattern cares about, and its position.
 pub data Entry { at: Size, symbol: Symbol }
