@@ -6,28 +6,127 @@ part of seqpool
 
 // Returns an offset for each sequence.
 fn Pool.store_with_holes(edit self, sequences: [Sequence<T>]) -> List<Size> fails TooLarge {
-  batch = batch_of(@items, sequences)
-  hosts = find_hosts(batch)
-  kept = List<Size>.filled_by(sequences.size, i => i).filter(i => hosts[i] is none)
-  rest = kept.map(i => sequences[i])
-  unmarked_plan = plan_addition(@items, unmarked(rest), @max_size)
-
-  // Sliding builds its array, so it gives up once that's longer than the plan to beat.
-  other_plan = if have_holes(rest) {
-    slide(batch.only(kept), unmarked_plan?.size else @max_size)
-  } else {
-    plan_without_holes(@items, sequences, kept, @max_size)
+  proved require have_holes(sequences)
+    and not sequences.any(sequence => has_bad_hole(sequence))
+    and @items.size <= @max_size
+  claim never panics
+  claim terminates
+  claim @max_size == old @max_size
+  claim if fails TooLarge(found) {
+    found.max_size == @max_size
+      and identical(self, old self)
+      and has_no_room(@items, sequences, @max_size)
   }
 
-  plan = shorter(unmarked_plan, other_plan) else fail TooLarge { max_size: @max_size }
+  claim if succeeds {
+    @items.size <= @max_size and was_added(old @items, sequences, @items, result)
+  }
 
+  claim is_no_longer(
+    if succeeds { some(@items.size) } else { none },
+    size_without_holes(old @items, without_contained(old @items, sequences), @max_size),
+  )
+
+  batch = batch_of(@items, sequences)
+  hosts = find_hosts(batch)
+  proof hosts_are_right(@items, sequences, batch, hosts)
+  kept = unhosted(hosts)
+  rest = kept.map(i => sequences[i])
+  proof rest_is_needed(@items, sequences, hosts, kept, rest)
+  plan = plan_rest(@items, sequences, kept, rest, batch, @max_size)
+    else fail TooLarge { max_size: @max_size }
+
+  proof holes_need_items(sequences)
   padding = @padding else first_item(sequences)
-  @items.append(new_items(rest, plan, @items.size, padding))
+  added = new_items(rest, plan, @items.size, padding)
+  proof written_are_placed(@items, rest, plan, added)
+  @items.append(added)
 
-  var starts = List<Size>.filled(sequences.size, 0)
-  for turn, i in kept { starts[i] = plan.offsets[turn] }
-  List<Size>.filled_by(sequences.size, i => {
-    host = hosts[i] else Host { sequence: i, offset: 0 }
+  offsets = offsets_through(hosts, kept, plan.offsets)
+  proof hosts_place_all(old @items, sequences, hosts, kept, rest, plan.offsets, @items, offsets)
+  offsets
+}
+
+// Returns the numbers of the sequences that have no host.
+fn unhosted(hosts: [Host?]) -> List<Size> {
+  claim never panics
+  claim terminates
+  claim result == range_list(0, hosts.size).filter(i => hosts[i] is none)
+
+  var kept = List<Size>()
+  for i, host in hosts {
+    invariant kept == range_list(0, i).filter(k => hosts[k] is none)
+
+    if host is none { kept.push(i) }
+  }
+
+  kept
+}
+
+// Plans `rest`, which is the kept sequences.
+fn plan_rest<T: Key + Copy + Owned>(
+  existing: [T],
+  sequences: [Sequence<T>],
+  kept: [Size],
+  rest: [Sequence<T>],
+  batch: Batch,
+  max_size: MaxSize,
+) -> Plan? {
+  proved require is_batch_of(batch, existing, sequences) and are_kept(sequences, kept, rest)
+  claim never panics
+  claim terminates
+  claim if result is some(plan) { plan.size <= max_size and can_write(existing, rest, plan) }
+  claim is_within(result, tight_size(existing.size, blocks_of(rest)), max_size)
+  claim if size_without_holes(existing, rest, max_size) is some(most) {
+    result is some(plan) and plan.size <= most
+  }
+
+  unmarked_plan = plan_addition(existing, unmarked(rest), max_size)
+  prove blocks_of(unmarked(rest)) == blocks_of(rest)
+  prove if unmarked_plan is some(plan) { can_write(existing, rest, plan) }
+  if not have_holes(rest) {
+    return shorter(
+      unmarked_plan,
+      plan_without_holes(existing, sequences, kept, max_size, proof_only(rest)),
+    )
+  }
+
+  // Sliding builds its array, so it gives up once that's longer than the plan to beat.
+  part = batch.only(kept)
+  slid_plan = slide(part, unmarked_plan?.size else max_size)
+  proof {
+    part_is_batch(batch, existing, sequences, kept, rest, part)
+    if slid_plan is some(plan) { slid_can_be_written(part, existing, rest, plan) }
+  }
+
+  shorter(unmarked_plan, slid_plan)
+}
+
+// Returns an offset for every sequence, given those of the kept ones.
+fn offsets_through(hosts: [Host?], kept: [Size], kept_offsets: [Size]) -> List<Size> {
+  proved require kept_offsets.size == kept.size
+    and (every offset in kept_offsets { offset <= longest_list })
+    and are_unhosted(hosts, kept)
+    and every found in hosts {
+      if found is some(host) {
+        host.offset <= 1 << 50 and if host.sequence is some(j) { j < hosts.size }
+      }
+    }
+
+  claim never panics
+  claim terminates
+  claim are_offsets_through(hosts, kept, kept_offsets, result)
+
+  var starts = List<Size>.filled(hosts.size, 0)
+  for turn, i in kept {
+    invariant starts.size == hosts.size and every start in starts { start <= longest_list }
+    invariant every k in 0..turn { starts[kept[k]] == kept_offsets[k] }
+
+    starts[i] = kept_offsets[turn]
+  }
+
+  List<Size>.filled_by(hosts.size, i => {
+    host = hosts[i] else return starts[i]
     if host.sequence is some(j) { starts[j] + host.offset } else { host.offset }
   })
 }
@@ -41,7 +140,14 @@ fn plan_without_holes<T: Key + Copy + Owned>(
   sequences: [Sequence<T>],
   kept: [Size],
   max_size: Size,
+  rest: ProofOnly<List<Sequence<T>>>,
 ) -> Plan? {
+  proved require are_kept(sequences, kept, rest)
+    and every sequence in rest { sequence.holes.is_empty() }
+  claim never panics
+  claim terminates
+  claim if result is some(plan) { plan.size <= max_size and can_write(existing, rest, plan) }
+
   others = sequences.map(sequence => {
     if sequence.holes.is_empty() { sequence } else { Sequence<T> { items: [] } }
   })
@@ -52,15 +158,20 @@ fn plan_without_holes<T: Key + Copy + Owned>(
 
 // An item's symbol is one more than its number in the alphabet, which leaves 0 for `hole`.
 fn batch_of<T: Key + Copy + Owned>(existing: [T], sequences: [Sequence<T>]) -> Batch {
+  claim never panics
+  claim terminates
+  claim is_batch_of(result, existing, sequences)
+
   var alphabet = Map<T, Symbol>(), patterns = List<Pattern>()
-  for sequence in sequences {
+  for i, sequence in sequences {
+    invariant patterns.size == i and is_alphabet(alphabet)
+    invariant every k in 0..i { is_pattern_of(alphabet, sequences[k], patterns[k]) }
+
     numbers = number(stored_form(sequence), edit alphabet)
     is_hole = mark_holes(numbers.size, sequence.holes)
-    patterns.push(List.filled_by(numbers.size, at => if is_hole[at] {
-      hole
-    } else {
-      numbers[at] + 1
-    }))
+    pattern =
+      Pattern.filled_by(numbers.size, at => if is_hole[at] { hole } else { numbers[at] + 1 })
+    patterns.push(pattern)
   }
 
   unmatched = alphabet.size
@@ -74,5 +185,10 @@ fn batch_of<T: Key + Copy + Owned>(existing: [T], sequences: [Sequence<T>]) -> B
 
 // Returns the same sequences, with no holes marked.
 fn unmarked<T: Key + Copy + Owned>(sequences: [Sequence<T>]) -> List<Sequence<T>> {
+  claim never panics
+  claim terminates
+  claim result.size == sequences.size
+    and every i, sequence in sequences { identical(result[i], Sequence { ..sequence, holes: [] }) }
+
   sequences.map(sequence => Sequence { ..sequence, holes: [] })
 }

@@ -2,8 +2,8 @@
 // for its proofs.
 import ./packing/room { end_to_end_without_alignment }
 import ./seqpool {
-  Location, Pool, Sequence, block_of, has_own_terminator, has_run, is_stored, plain_size, stored,
-  without_contained,
+  Location, Pool, Sequence, block_of, has_bad_hole, has_match, has_own_terminator, is_stored,
+  matches, matches_at, plain_size, stored, without_contained,
 }
 
 // Whatever is added later, and whether or not that's refused, a sequence stays where it was put.
@@ -18,14 +18,14 @@ pub fn add_later<T: Key + Copy + Owned>(edit pool: Pool<T>, additions: [List<Seq
   }
 }
 
-// A caller who goes through `get` sees each sequence's own items.
+// A caller who goes through `get` sees each sequence's own items, everywhere but at its holes.
 pub fn add_and_get<T: Key + Copy + Owned>(
   edit pool: Pool<T>,
   sequences: [Sequence<T>],
 ) -> List<Location> {
   claim if succeeds {
     every i, sequence in sequences {
-      pool.get(result[i]) is some(found) and found == sequence.items
+      pool.get(result[i]) is some(found) and matches(found, sequence.items, sequence.holes)
     }
   }
 
@@ -39,20 +39,17 @@ pub fn add_unaligned<T: Key + Copy + Owned>(edit pool: Pool<T>, sequences: [Sequ
   require sequences.all(sequence => sequence.alignment == 1)
   claim never panics
   claim pool.items.size <= most
-  claim if most <= pool.max_size and not sequences.any(sequence => has_own_terminator(sequence)) {
-    succeeds
-  }
+  claim if most <= pool.max_size and sequences.all(sequence => is_valid(sequence)) { succeeds }
 
   proof plain_size_without_alignment(pool.items.size, sequences)
   _ = pool.add(sequences)
 }
 
-// Sequences that the array already has, aligned and terminated as they ask, leave it as it is, and
-// even a full pool takes them.
+// Sequences that the array already matches, aligned and terminated as they ask, leave it as it is,
+// and even a full pool takes them.
 pub fn add_again<T: Key + Copy + Owned>(edit pool: Pool<T>, sequences: [Sequence<T>]) {
   spec is_known = every sequence in sequences {
-    has_run(old pool.items, stored(sequence), sequence.alignment)
-      and not has_own_terminator(sequence)
+    has_match(old pool.items, sequence) and is_valid(sequence)
   }
 
   require pool.items.size <= pool.max_size
@@ -68,17 +65,43 @@ pub fn add_twice<T: Key + Copy + Owned>(edit pool: Pool<T>, sequences: [Sequence
 
   locations = pool.add(sequences) catch _ { return none }
   once = copy pool.items
-  prove every i, sequence in sequences { has_run(once, stored(sequence), sequence.alignment) } by {
-    stored_is_run(once, sequence, locations[i])
+  prove every i, sequence in sequences { has_match(once, sequence) } by {
+    stored_is_match(once, sequence, locations[i])
   }
 
   add_again(edit pool, sequences)
   once
 }
 
-proof fn stored_is_run<T: Key + Copy>(array: [T], sequence: Sequence<T>, location: Location) {
+// With the contained sequences set aside, marking holes never makes the array longer, or has a
+// batch refused as too large. `rest` is those that aren't contained, with no holes marked.
+pub fn add_with_and_without_holes<T: Key + Copy + Owned>(
+  edit marked: Pool<T>,
+  edit unmarked: Pool<T>,
+  sequences: [Sequence<T>],
+  rest: [Sequence<T>],
+) -> Bool {
+  spec needed = without_contained(old marked.items, sequences)
+  proved require identical(marked, unmarked)
+    and sequences.any(sequence => not sequence.holes.is_empty())
+    and sequences.all(sequence => is_valid(sequence))
+    and identical(rest, needed.map(sequence => Sequence { ..sequence, holes: [] }))
+  claim result
+
+  _ = unmarked.add(rest) catch _ { return true }
+  _ = marked.add(sequences) catch _ { return false }
+  marked.items.size <= unmarked.items.size
+}
+
+spec fn is_valid<T: Equal>(sequence: Sequence<T>) -> Bool {
+  not has_own_terminator(sequence) and not has_bad_hole(sequence)
+}
+
+proof fn stored_is_match<T: Key + Copy>(array: [T], sequence: Sequence<T>, location: Location) {
   require is_stored(array, sequence, location)
-  claim has_run(array, stored(sequence), sequence.alignment)
+  claim has_match(array, sequence)
+
+  prove matches_at(array, sequence, location.offset)
 }
 
 // The claims are only as good as their definition of the plain layout, so these check that.

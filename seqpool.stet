@@ -3,19 +3,19 @@
 
 pub module
 
-part holes, lemmas/seqpool
+part holes, lemmas/holes, lemmas/seqpool
 
 import ./packing/containment { is_spare }
-import ./packing/hosts { Host, find_hosts }
-import ./packing/pattern { Batch, Pattern, hole }
+import ./packing/hosts { Host, find_hosts, has_host, is_host, is_outermost }
+import ./packing/pattern { Batch, Pattern, hole, lies_at }
 import ./packing/phase { Modulus }
 import ./packing/planner { Plan, is_within, needed_blocks, shorter }
 import ./packing/room {
   Block, are_picked, end_to_end, picks_are_no_larger, tight_beats_plain, tight_end_shrinks,
   tight_size,
 }
-import ./packing/sliding { slide }
-import ./packing/text { contains, contains_aligned }
+import ./packing/sliding { has_all, slide }
+import ./packing/text { contains, contains_aligned, occurs_at }
 import ./packing/trie { Symbol }
 
 // A number of items, from 1 up, that an offset has to be a multiple of. It needn't be a power of
@@ -135,6 +135,16 @@ pub fn Pool.add(edit self, sequences: [Sequence<T>]) -> List<Location>
   claim if succeeds { @items.size <= plain_size(old @items.size, needed) }
   claim if fails TooLarge(_) { plain_size(old @items.size, needed) > @max_size }
 
+  // With those set aside, holes cost no room. proved.stet says so by comparing two calls.
+  claim if succeeds or fails TooLarge(_) {
+    size = if succeeds { some(@items.size) } else { none }
+    if sequences.any(sequence => not sequence.holes.is_empty()) {
+      is_no_longer(size, size_without_holes(old @items, needed, @max_size))
+    } else {
+      size == size_without_holes(old @items, sequences, @max_size)
+    }
+  }
+
   for i, sequence in sequences {
     if sequence.terminator is some(terminator) and sequence.items.find(terminator) is some(at) {
       fail EarlyTerminator { sequence: i, position: at }
@@ -207,11 +217,32 @@ fn mark_holes(size: Size, holes: [Int]) -> List<Bool> {
 }
 
 fn have_holes<T: Key + Copy + Owned>(sequences: [Sequence<T>]) -> Bool {
+  claim never panics
+  claim terminates
+
   sequences.any(sequence => not sequence.holes.is_empty())
 }
 
 // Packs a batch that has no holes, and returns an offset for each sequence.
 fn Pool.store(edit self, sequences: [Sequence<T>]) -> List<Size> fails TooLarge {
+  proved require not have_holes(sequences) and @items.size <= @max_size
+  claim never panics
+  claim terminates
+  claim @max_size == old @max_size
+  claim if fails TooLarge(found) {
+    found.max_size == @max_size
+      and identical(self, old self)
+      and has_no_room(@items, sequences, @max_size)
+  }
+
+  claim if succeeds {
+    @items.size <= @max_size and was_added(old @items, sequences, @items, result)
+  }
+
+  claim size_without_holes(old @items, sequences, @max_size)
+    == if succeeds { some(@items.size) } else { none }
+
+  prove identical(unmarked(sequences), sequences)
   plan = plan_addition(@items, sequences, @max_size) else fail TooLarge { max_size: @max_size }
   if plan.size > @items.size {
     proof plain_size_needs_items(@items.size, sequences)
@@ -228,6 +259,7 @@ fn plan_addition<T: Key + Copy + Owned>(
   sequences: [Sequence<T>],
   max_size: Size,
 ) -> Plan? {
+  proved require not have_holes(sequences)
   claim never panics
   claim terminates
   claim if result is some(plan) {
@@ -235,6 +267,7 @@ fn plan_addition<T: Key + Copy + Owned>(
   }
 
   claim if result is some(plan) { are_hidden(existing, sequences, plan.offsets) }
+  claim is_within(result, tight_size(existing.size, blocks_of(sequences)), max_size)
   claim is_within(result, plain_size(existing.size, sequences), max_size)
   claim is_within(
     result,
@@ -261,6 +294,7 @@ fn plan_addition<T: Key + Copy + Owned>(
     sequences,
     range_list(0, sequences.size),
   )
+  proof needed_are_no_larger(existing.size, known, numbered, alignments, sequences)
   proof contained_need_no_room(alphabet, existing, sequences, known, numbered, alignments)
   plan = try planner.plan(known, numbered, alignments, alphabet.size, max_size)
   proof plan_can_be_written(alphabet, existing, sequences, known, numbered, alignments, plan)
@@ -315,12 +349,11 @@ fn new_items<T: Key + Copy + Owned>(
   padding: T,
 ) -> List<T> {
   proved require start <= plan.size <= longest_list and is_consistent(sequences, plan)
+  proved require not sequences.any(sequence => has_bad_hole(sequence))
   claim never panics
   claim terminates
   claim result.size == plan.size - start
-  claim every i, sequence in sequences {
-    is_written(result, start, stored(sequence), plan.offsets[i])
-  }
+  claim every i, sequence in sequences { is_written(result, start, sequence, plan.offsets[i]) }
 
   var items = List.filled(plan.size - start, padding)
 
@@ -334,9 +367,7 @@ fn new_items<T: Key + Copy + Owned>(
 
   for i, sequence in sequences {
     // A sequence may write over an earlier one, but only with the same items.
-    invariant every k in 0..i {
-      is_written(items, start, stored(sequences[k]), plan.offsets[k])
-    }
+    invariant every k in 0..i { is_written(items, start, sequences[k], plan.offsets[k]) }
 
     run = stored_form(sequence)
     is_hole = mark_holes(run.size, sequence.holes)
@@ -391,21 +422,56 @@ internal spec fn block_of<T: Equal>(sequence: Sequence<T>) -> Block {
 }
 
 // Whether a sequence is in the array as it asks to be, or is unaligned and is found, with any
-// terminator, in another of its batch. Of several that are equal and all unaligned, the first isn't
-// contained in the rest.
+// terminator, in another of its batch. Of several that are all unaligned and lie within one
+// another, the first isn't contained in the rest.
 pub spec fn is_contained<T: Equal>(array: [T], sequences: [Sequence<T>], i: Int) -> Bool {
   sequence = sequences.get(i) else return false
-  run = stored(sequence)
-  has_run(array, run, sequence.alignment)
+  has_match(array, sequence)
     or (sequence.alignment == 1 and any j, other in sequences {
-      has_run(stored(other), run, 1)
-        and (stored(other).size > run.size or other.alignment > 1 or j < i)
+      (any offset in 0..=stored(other).size { lies_within(other, sequence, offset) })
+        and (other.alignment > 1 or j < i or not lies_within(sequence, other, 0))
     })
 }
 
-// Whether a run is among the items, at a multiple of the alignment.
-pub spec fn has_run<T: Equal>(items: [T], run: [T], alignment: Alignment) -> Bool {
-  any at in 0..=items.size - run.size { items[at..at + run.size] == run and at % alignment == 0 }
+// Whether an array matches a sequence at some multiple of its alignment.
+pub spec fn has_match<T: Equal>(array: [T], sequence: Sequence<T>) -> Bool {
+  any offset in 0..=array.size {
+    matches_at(array, sequence, offset) and offset % sequence.alignment == 0
+  }
+}
+
+// Whether a sequence and any terminator lie wholly within some items, and equal them everywhere but
+// at its holes.
+pub spec fn matches_at<T: Equal>(items: [T], sequence: Sequence<T>, offset: Int) -> Bool {
+  0 <= offset
+    and offset + stored(sequence).size <= items.size
+    and every at, item in stored(sequence) { sequence.holes.has(at) or items[offset + at] == item }
+}
+
+// Whether each item that a sequence cares about is on an equal one that the outer one cares about.
+pub spec fn lies_within<T: Equal>(outer: Sequence<T>, sequence: Sequence<T>, offset: Int) -> Bool {
+  matches_at(stored(outer), sequence, offset) and every at in 0..stored(sequence).size {
+    sequence.holes.has(at) or not outer.holes.has(offset + at)
+  }
+}
+
+// The size that the array would have with the sequences added and no holes marked, or none if it
+// would be too large.
+pub spec fn size_without_holes<T: Key + Copy + Owned>(
+  array: [T],
+  sequences: [Sequence<T>],
+  max_size: Size,
+) -> Int? {
+  require array.size <= longest_list, sequences.size <= longest_list
+
+  if array.size > max_size { return none }
+  plan = plan_addition(array, unmarked(sequences), max_size) else return none
+  plan.size
+}
+
+// Compares two sizes, of which none is the largest.
+pub spec fn is_no_longer(size: Int?, other: Int?) -> Bool {
+  if other is some(most) { size is some(found) and found <= most }
 }
 
 pub spec fn without_contained<T: Equal>(array: [T], sequences: [Sequence<T>]) -> [Sequence<T>] {

@@ -25,16 +25,26 @@ spec fn is_numbering<T: Key>(
 ) -> Bool {
   is_alphabet(alphabet)
     and known.size == existing.size
+    and (every sequence in sequences { sequence.holes.is_empty() })
     and numbered.size == sequences.size
     and (every at, item in existing { known[at] == (alphabet.get(item) else alphabet.size) })
     and every i, sequence in sequences { are_numbered(alphabet, stored(sequence), numbered[i]) }
 }
 
-// Whether two runs of items, at these offsets, have the same item wherever they meet.
-spec fn agree<T: Key>(first: [T], first_offset: Int, second: [T], second_offset: Int) -> Bool {
-  every at, item in first {
-    other = first_offset + at - second_offset
-    if 0 <= other < second.size { second[other] == item }
+// Whether a sequence and a run of items, at these offsets, have the same item wherever they meet
+// and neither has a hole.
+spec fn agree<T: Key>(
+  sequence: Sequence<T>,
+  offset: Int,
+  run: [T],
+  holes: [Int],
+  start: Int,
+) -> Bool {
+  every at, item in stored(sequence) {
+    other = offset + at - start
+    if 0 <= other < run.size and not sequence.holes.has(at) and not holes.has(other) {
+      run[other] == item
+    }
   }
 }
 
@@ -44,7 +54,7 @@ spec fn is_consistent<T: Key>(sequences: [Sequence<T>], plan: Plan) -> Bool {
     plan.offsets[i] + stored(sequence).size <= plan.size
       and plan.offsets[i] % sequence.alignment == 0
       and every j, other in sequences {
-        agree(stored(sequence), plan.offsets[i], stored(other), plan.offsets[j])
+        agree(sequence, plan.offsets[i], stored(other), other.holes, plan.offsets[j])
       }
   }
 }
@@ -52,12 +62,63 @@ spec fn is_consistent<T: Key>(sequences: [Sequence<T>], plan: Plan) -> Bool {
 spec fn can_write<T: Key>(existing: [T], sequences: [Sequence<T>], plan: Plan) -> Bool {
   existing.size <= plan.size
     and is_consistent(sequences, plan)
-    and every i, sequence in sequences { agree(stored(sequence), plan.offsets[i], existing, 0) }
+    and every i, sequence in sequences { agree(sequence, plan.offsets[i], existing, [], 0) }
 }
 
-// Whether the part of an array from `start` on has its share of a run of items.
-spec fn is_written<T: Key>(items: [T], start: Int, run: [T], offset: Int) -> Bool {
-  offset + run.size <= start + items.size and agree(run, offset, items, start)
+// Whether the part of an array from `start` on has its share of a sequence.
+spec fn is_written<T: Key>(items: [T], start: Int, sequence: Sequence<T>, offset: Int) -> Bool {
+  offset + stored(sequence).size <= start + items.size and agree(sequence, offset, items, [], start)
+}
+
+spec fn are_placed<T: Key>(array: [T], sequences: [Sequence<T>], offsets: [Int]) -> Bool {
+  offsets.size == sequences.size and every i, sequence in sequences {
+    matches_at(array, sequence, offsets[i]) and offsets[i] % sequence.alignment == 0
+  }
+}
+
+// What `add` claims of a batch that's accepted, in terms of its offsets.
+spec fn was_added<T: Key + Copy>(
+  before: [T],
+  sequences: [Sequence<T>],
+  after: [T],
+  offsets: [Int],
+) -> Bool {
+  require before.size <= longest_list, sequences.size <= longest_list
+
+  before.is_prefix_of(after)
+    and are_placed(after, sequences, offsets)
+    and are_hidden(before, sequences, offsets)
+    and after.size <= plain_size(before.size, sequences)
+    and after.size <= plain_size(before.size, without_contained(before, sequences))
+}
+
+// What `add` claims of a batch that's too large.
+spec fn has_no_room<T: Key + Copy>(array: [T], sequences: [Sequence<T>], max_size: Int) -> Bool {
+  require array.size <= longest_list, sequences.size <= longest_list
+
+  plain_size(array.size, sequences) > max_size
+    and plain_size(array.size, without_contained(array, sequences)) > max_size
+}
+
+spec fn blocks_of<T: Key>(sequences: [Sequence<T>]) -> [Block] {
+  sequences.map(sequence => block_of(sequence))
+}
+
+proof fn needed_are_no_larger<T: Key>(
+  start: Size,
+  known: [Int],
+  numbered: [[Int]],
+  alignments: [Alignment],
+  sequences: [Sequence<T>],
+) {
+  spec needed = needed_blocks(known, numbered, alignments)
+
+  require are_picked(needed, blocks_of(sequences), range_list(0, sequences.size))
+
+  claim tight_size(start, needed) <= tight_size(start, blocks_of(sequences))
+
+  picks_are_no_larger(needed, blocks_of(sequences), range_list(0, sequences.size))
+  tight_end_shrinks(start, needed, blocks_of(sequences), 1)
 }
 
 proof fn plan_can_be_written<T: Key>(
@@ -100,18 +161,19 @@ proof fn plain_size_needs_items<T: Key + Copy>(start: Size, sequences: [Sequence
     or any sequence in sequences { stored(sequence).size > 0 }
 }
 
-proof fn run_has_symbols<T: Key>(
+proof fn match_has_symbols<T: Key>(
   alphabet: Map<T, Symbol>,
   items: [T],
   symbols: [Int],
-  run: [T],
-  run_symbols: [Int],
-  alignment: Alignment,
+  sequence: Sequence<T>,
+  run: [Int],
+  offset: Int,
 ) {
-  require are_numbered(alphabet, run, run_symbols)
+  require are_numbered(alphabet, stored(sequence), run)
+    and sequence.holes.is_empty()
     and symbols.size == items.size
     and every at, item in items { symbols[at] == (alphabet.get(item) else alphabet.size) }
-  claim if has_run(items, run, alignment) { contains_aligned(symbols, run_symbols, alignment) }
+  claim if matches_at(items, sequence, offset) { occurs_at(symbols, run, offset) }
 }
 
 proof fn contained_are_spare<T: Key>(
@@ -128,7 +190,24 @@ proof fn contained_are_spare<T: Key>(
   claim every i, sequence in sequences {
     if is_contained(existing, sequences, i) { is_spare(known, numbered, alignments, i) }
   } by {
-    run_has_symbols(alphabet, existing, known, stored(sequence), numbered[i], sequence.alignment)
+    prove every offset in 0..=existing.size {
+      if matches_at(existing, sequence, offset) and offset % sequence.alignment == 0 {
+        contains_aligned(known, numbered[i], sequence.alignment)
+      }
+    } by {
+      match_has_symbols(alphabet, existing, known, sequence, numbered[i], offset)
+    }
+
+    prove every j, other in sequences {
+      every offset in 0..=stored(other).size {
+        if lies_within(other, sequence, offset) {
+          contains(numbered[j], numbered[i])
+            and (numbered[j].size > numbered[i].size or lies_within(sequence, other, 0))
+        }
+      }
+    } by {
+      match_has_symbols(alphabet, stored(other), numbered[j], sequence, numbered[i], offset)
+    }
   }
 }
 

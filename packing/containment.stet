@@ -184,6 +184,9 @@ pub fn nest(take search: Search, trie: Trie, alignments: [Modulus], strategy: St
   claim result.houses_all(trie, alignments) and are_pieces(result.pieces, trie)
   claim result.pieces[existing_piece].text == existing
   claim result.has_no_spare_piece(trie, existing, alignments, strategy)
+  claim every i, home in result.homes {
+    if contains_aligned(existing, trie.sequence(i), alignments[i]) { home.piece == existing_piece }
+  }
 
   turns = order_turns(search.seekers, trie, alignments, strategy)
   spec start = search

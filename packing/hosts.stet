@@ -1,7 +1,12 @@
 // Finds the contained sequences of a batch that has holes, so that they can be set aside.
 
-import ./containment { Search, existing_piece, nest }
-import ./pattern { Batch, Entry, entries_of, hole }
+part lemmas/hosts
+
+import ./containment { Nesting, Search, are_pieces, existing_piece, is_spare, nest }
+import ./multiples { divides }
+import ./phase { Phase }
+import ./text { contains, contains_aligned, occurs_at }
+import ./pattern { Batch, Entry, are_entries, entries_of, hole, lies_at, lies_through }
 import ./trie { Symbol, Trie }
 
 // An offset in a sequence of the batch, or if that's none, in the existing array.
@@ -9,35 +14,62 @@ pub data Host { sequence: Size?, offset: Size }
 
 // Returns a host for each sequence that's contained. No host is contained itself.
 pub fn find_hosts(batch: Batch) -> List<Host?> {
-  var hosts = find_exact_copies(batch)
-  index = Index.new(batch)
-  for i, pattern in batch.patterns {
-    if pattern.has(hole) { hosts[i] = find_match(index, batch, i) }
+  proved require batch.is_valid()
+  claim never panics
+  claim terminates
+  claim result.size == batch.patterns.size and every i, found in result {
+    (found is not none) == has_host(batch, i)
+      and if found is some(host) { is_outermost(batch, i, host) }
   }
 
-  List.filled_by(hosts.size, i => hosts[i].map(host => outermost(host, hosts)))
+  var hosts = find_exact_copies(batch)
+  index = Index.new(batch)
+  counts = index.owners.map(spots => spots.map((_, owners) => owners.size).sum(size => i128(size)))
+  for i, pattern in batch.patterns {
+    invariant hosts.size == batch.patterns.size and every k, found in hosts {
+      if k < i or not batch.patterns[k].has(hole) { is_answer(batch, k, found) }
+    }
+
+    if pattern.has(hole) { hosts[i] = find_match(index, counts, batch, i) }
+  }
+
+  searched: ProofOnly<Batch> = proof_only(batch)
+  List<Host?>.filled_by(hosts.size, i => outermost(hosts, i, searched))
 }
 
 // Finds the hosts of the patterns that have no holes. The trie does that in linear time, where
 // `find_match` could take minutes over a large batch of words.
 fn find_exact_copies(batch: Batch) -> List<Host?> {
+  proved require batch.is_valid()
+  claim never panics
+  claim terminates
+  claim result.size == batch.patterns.size
+    and every i, found in result { batch.patterns[i].has(hole) or is_answer(batch, i, found) }
+
   if batch.patterns.all(pattern => pattern.has(hole)) {
     return List.filled(batch.patterns.size, none)
   }
 
   trie = Trie.new(batch.patterns, batch.symbol_count)
   nesting = nest(Search.new(trie, batch.existing, batch.alignments), trie, batch.alignments, :eager)
-  List<Host?>.filled_by(batch.patterns.size, i => {
-    home = nesting.homes[i]
-    sequence = nesting.pieces[home.piece].sequence
-    if home.piece == existing_piece {
-      Host { sequence: none, offset: home.offset }
-    } else if batch.alignments[i] == 1 and sequence != i {
-      Host { sequence, offset: home.offset }
-    } else {
-      none
-    }
-  })
+  searched: ProofOnly<Trie> = proof_only(trie)
+  List<Host?>.filled_by(batch.patterns.size, i => host_at_home(nesting, batch, i, searched))
+}
+
+fn host_at_home(nesting: Nesting, batch: Batch, i: Size, trie: ProofOnly<Trie>) -> Host? {
+  proved require is_nested(batch, trie, nesting) and i < batch.patterns.size
+  claim never panics
+  claim batch.patterns[i].has(hole) or is_answer(batch, i, result)
+
+  proof if not batch.patterns[i].has(hole) { home_is_answer(batch, trie, nesting, i) }
+  home = nesting.homes[i]
+  if home.piece == existing_piece { return Host { sequence: none, offset: home.offset } }
+  sequence = nesting.pieces[home.piece].sequence
+  if batch.alignments[i] == 1 and sequence != i {
+    Host { sequence, offset: home.offset }
+  } else {
+    none
+  }
 }
 
 // A position, and how many symbols there are from there to the end.
@@ -49,62 +81,172 @@ type Owners = Map<Spot, List<Size?>>
 
 // Lists the owners of each symbol, with the array first. A pattern that's all holes can go wherever
 // there's room, so what's listed for `hole` is the start of the array and of each sequence.
-type Index { owners: List<Owners>, counts: List<Size> }
+type Index { owners: List<Owners> }
 
 fn Index.new(batch: Batch) -> Index {
-  var index = Index {
-    owners: List.filled(batch.symbol_count, Owners()),
-    counts: List<Size>.filled(batch.symbol_count, 0),
+  proved require batch.is_valid()
+  claim never panics
+  claim terminates
+  claim result.is_sound(batch) and result.lists(none, batch.existing)
+  claim every j in 0..batch.patterns.size { result.lists(j, batch.patterns[j]) }
+
+  var index = Index { owners: List.filled(batch.symbol_count, Owners()) }
+  index.add(none, batch.existing, proof_only(batch))
+  for i, pattern in batch.patterns {
+    invariant index.is_sound(batch) and index.lists(none, batch.existing)
+    invariant every j in 0..i { index.lists(j, batch.patterns[j]) }
+
+    index.add(i, pattern, proof_only(batch))
   }
 
-  index.add(none, batch.existing)
-  for i, pattern in batch.patterns { index.add(i, pattern) }
   index
 }
 
-fn Index.add(edit self, owner: Size?, text: [Symbol]) {
-  @owners[hole].get_or_insert(Spot { at: 0, room: text.size }, []).push(owner)
+fn Index.add(edit self, owner: Size?, text: [Symbol], batch: ProofOnly<Batch>) {
+  proved require batch.is_valid() and @is_sound(batch) and is_text_of(batch, owner, text)
+  claim never panics
+  claim terminates
+  claim @is_sound(batch) and @lists(owner, text) and @extends(old self)
+
+  @list(hole, Spot { at: 0, room: text.size }, owner, batch)
   for at, symbol in text {
-    if symbol == hole { continue }
-    @owners[symbol].get_or_insert(Spot { at, room: text.size - at }, []).push(owner)
-    @counts[symbol] += 1
+    invariant @is_sound(batch) and @extends(old self) and @has(hole, 0, text.size, owner)
+    invariant every k in 0..at { text[k] == hole or @has(text[k], k, text.size - k, owner) }
+
+    if symbol != hole {
+      @list(symbol, Spot { at, room: text.size - at }, owner, batch)
+    }
   }
 }
 
+fn Index.list(edit self, symbol: Symbol, spot: Spot, owner: Size?, batch: ProofOnly<Batch>) {
+  proved require @is_sound(batch) and symbol < batch.symbol_count and is_spot_of(batch, owner, spot)
+  claim never panics
+  claim @is_sound(batch) and @has(symbol, spot.at, spot.room, owner) and @extends(old self)
+
+  @owners[symbol].get_or_insert(spot, []).push(owner)
+}
+
 // Finds a host for a pattern, by trying it wherever its rarest symbol is.
-fn find_match(index: Index, batch: Batch, i: Size) -> Host? {
+fn find_match(index: Index, counts: [i128], batch: Batch, i: Size) -> Host? {
+  proved require batch.is_valid() and i < batch.patterns.size and index.is_sound(batch)
+  proved require counts.size == batch.symbol_count
+  proved require index.lists(none, batch.existing)
+    and every j in 0..batch.patterns.size { index.lists(j, batch.patterns[j]) }
+  claim never panics
+  claim terminates
+  claim is_answer(batch, i, result)
+
   pattern = batch.patterns[i]
   entries = entries_of(pattern)
-  rarest = entries.min_by(entry => index.counts[entry.symbol]) else Entry { at: 0, symbol: hole }
+  rarest = entries.min_by(entry => counts[entry.symbol]) else Entry { at: 0, symbol: hole }
   for spot, owners in index.owners[rarest.symbol] {
     if spot.at < rarest.at or spot.room < pattern.size - rarest.at { continue }
-    offset = spot.at - rarest.at
-    for owner in owners {
-      is_host = if owner is some(j) {
-        batch.alignments[i] == 1
-          and has_entries(batch.patterns[j], entries, offset)
-          and (batch.alignments[j] > 1 or j < i or batch.patterns[j] != pattern)
-      } else {
-        offset % batch.alignments[i] == 0 and has_entries(batch.existing, entries, offset)
-      }
+    if first_host(batch, i, entries, owners, spot.at - rarest.at) is some(host) { return host }
+  }
 
-      if is_host { return Host { sequence: owner, offset } }
+  proof none_is_missed(index, batch, i, rarest)
+  none
+}
+
+// Returns the first of these owners that hosts a pattern at this offset. They all have room for it.
+fn first_host(batch: Batch, i: Size, entries: [Entry], owners: [Size?], offset: Size) -> Host? {
+  proved require batch.is_valid()
+    and i < batch.patterns.size
+    and are_entries(entries, batch.patterns[i])
+    and every owner in owners { has_room(batch, owner, offset + batch.patterns[i].size) }
+  claim never panics
+  claim terminates
+  claim if result is some(host) {
+    is_host(batch, i, host.sequence, host.offset)
+  } else {
+    every owner in owners { not is_host(batch, i, owner, offset) }
+  }
+
+  for owner in owners {
+    proof entries_decide(batch, i, entries, owner, offset)
+    is_found = if owner is some(j) {
+      batch.alignments[i] == 1
+        and has_entries(batch.patterns[j], entries, offset)
+        and (batch.alignments[j] > 1 or j < i or batch.patterns[j] != batch.patterns[i])
+    } else {
+      offset % batch.alignments[i] == 0 and has_entries(batch.existing, entries, offset)
     }
+
+    if is_found { return Host { sequence: owner, offset } }
   }
 
   none
 }
 
 fn has_entries(text: [Symbol], entries: [Entry], offset: Size) -> Bool {
+  proved require every entry in entries { offset + entry.at < text.size }
+  claim never panics
+  claim terminates
+  claim result == every entry in entries { text[offset + entry.at] == entry.symbol }
+
   entries.all(entry => text[offset + entry.at] == entry.symbol)
 }
 
-// Follows a host to its own host, and so on, until one isn't contained.
-fn outermost(first: Host, hosts: [Host?]) -> Host {
-  var host = first
+// Follows a sequence to its host, and that to its own, until one isn't contained.
+fn outermost(hosts: [Host?], i: Size, batch: ProofOnly<Batch>) -> Host? {
+  proved require batch.is_valid()
+    and hosts.size == batch.patterns.size
+    and (every k, found in hosts { is_answer(batch, k, found) })
+    and i < hosts.size
+  claim never panics
+  claim terminates
+  claim (result is not none) == has_host(batch, i)
+  claim if result is some(host) { is_outermost(batch, i, host) }
+
+  var host = try hosts[i]
   while host.sequence is some(j) and hosts[j] is some(outer) {
+    invariant lies_in(batch, i, host.sequence, host.offset)
+    decreases (
+      room_above(batch, host.sequence),
+      hole_count(batch, host.sequence),
+      rank(batch, host.sequence),
+    )
+
+    proof host_is_nearer(batch, i, host, j, outer)
     host = Host { sequence: outer.sequence, offset: outer.offset + host.offset }
   }
 
   host
+}
+
+// Other modules' claims are written in terms of these definitions.
+
+// Whether a pattern lies at an offset in the existing array, aligned, or is unaligned and lies at
+// that offset in a sequence.
+pub spec fn lies_in(batch: Batch, i: Int, owner: Size?, offset: Int) -> Bool {
+  0 <= i < min(batch.patterns.size, batch.alignments.size)
+    and if owner is some(j) {
+      j < batch.patterns.size
+        and batch.alignments[i] == 1
+        and lies_at(batch.patterns[j], batch.patterns[i], offset)
+    } else {
+      lies_at(batch.existing, batch.patterns[i], offset) and offset % batch.alignments[i] == 0
+    }
+}
+
+// Of several equal patterns that are all unaligned, the first has no host among the others.
+pub spec fn is_host(batch: Batch, i: Int, owner: Size?, offset: Int) -> Bool {
+  lies_in(batch, i, owner, offset)
+    and if owner is some(j) {
+      j < batch.alignments.size
+        and (batch.alignments[j] > 1 or j < i or batch.patterns[j] != batch.patterns[i])
+    }
+}
+
+pub spec fn has_host(batch: Batch, i: Int) -> Bool {
+  (any offset in 0..=batch.existing.size { is_host(batch, i, none, offset) })
+    or any j in 0..batch.patterns.size {
+      any offset in 0..=batch.patterns[j].size { is_host(batch, i, j, offset) }
+    }
+}
+
+pub spec fn is_outermost(batch: Batch, i: Int, host: Host) -> Bool {
+  lies_in(batch, i, host.sequence, host.offset)
+    and if host.sequence is some(j) { not has_host(batch, j) }
 }

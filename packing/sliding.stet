@@ -1,7 +1,7 @@
 // Slides sequences into one another's holes. Each in turn goes at the first offset where all that
 // it cares about is free or already equal.
 
-import ./pattern { Batch, Entry, entries_of, hole }
+import ./pattern { Batch, Entry, are_entries, entries_of, hole, lies_at, lies_through }
 import ./phase { Modulus, Phase }
 import ./planner { Plan }
 import ./trie { Symbol }
@@ -13,6 +13,11 @@ const look_back = 2048
 
 // Returns none if the array would be longer than `max_size`, which has no other effect.
 pub fn slide(batch: Batch, max_size: Size) -> Plan? {
+  proved require batch.is_valid() and max_size <= 1 << 48
+  claim never panics
+  claim terminates
+  claim if result is some(plan) { plan.size <= max_size and has_all(plan, batch) }
+
   if batch.existing.size > max_size { return none }
 
   // A place is free for as long as it has `hole`.
@@ -20,7 +25,12 @@ pub fn slide(batch: Batch, max_size: Size) -> Plan? {
 
   // Where the search starts for each alignment and number of entries.
   var starts = Map<(Modulus, Size), Size>()
-  for i in order_turns(batch) {
+  turns = order_turns(batch)
+  for turn, i in turns {
+    invariant batch.existing.is_prefix_of(text) and text.size <= max_size
+    invariant offsets.size == batch.patterns.size
+    invariant every k in 0..turn { is_placed(text, batch, turns[k], offsets[turns[k]]) }
+
     entries = entries_of(batch.patterns[i])
     edit start = starts.get_or_insert((batch.alignments[i], entries.size), 0)
 
@@ -33,8 +43,13 @@ pub fn slide(batch: Batch, max_size: Size) -> Plan? {
       start = offset - look_back * batch.alignments[i]
     }
 
+    spec before = text
     text.grow_to(offset + batch.patterns[i].size, hole)
-    for entry in entries { text[offset + entry.at] = entry.symbol }
+    write(edit text, entries, offset, proof_only(batch.patterns[i]))
+    prove every k in 0..turn { is_placed(text, batch, turns[k], offsets[turns[k]]) } by {
+      lies_through(text, before, 0, batch.patterns[turns[k]], offsets[turns[k]])
+    }
+
     offsets[i] = offset
   }
 
@@ -44,7 +59,14 @@ pub fn slide(batch: Batch, max_size: Size) -> Plan? {
 // The strictest go first, as in the plain layout. Within an alignment, those with holes go first,
 // the longest and then the fullest of them leading, since those are the hardest to fit in later.
 fn order_turns(batch: Batch) -> List<Size> {
+  proved require batch.is_valid()
+  claim never panics
+  claim terminates
+  claim every i in result { i < batch.patterns.size }
+  claim every i in 0..batch.patterns.size { result.has(i) }
+
   var turns = List<Size>.filled_by(batch.patterns.size, i => i)
+  prove every i in 0..batch.patterns.size { turns[i] == i }
   hole_counts = batch.patterns.map(pattern => pattern.count(symbol => symbol == hole))
   turns.sort_by(i => (-batch.patterns[i].size, hole_counts[i]))
 
@@ -60,14 +82,69 @@ fn order_turns(batch: Batch) -> List<Size> {
 }
 
 fn first_fit(text: [Symbol], entries: [Entry], alignment: Modulus, from: Size) -> Int {
+  claim never panics
+  claim terminates
+  claim result >= from and result % alignment == 0 and has_room(text, entries, result)
+  claim result <= 1 << 58
+
   var offset = Phase.multiples_of(alignment).first_from(from)
-  while not has_room(text, entries, offset) { offset += alignment }
+  while not has_room(text, entries, offset) {
+    invariant from <= offset <= 1 << 58 and offset % alignment == 0
+    decreases text.size - offset
+
+    offset += alignment
+  }
+
   offset
 }
 
 fn has_room(text: [Symbol], entries: [Entry], offset: Int) -> Bool {
+  proved require 0 <= offset <= 1 << 58
+  claim never panics
+  claim terminates
+  claim result == every entry in entries {
+    at = offset + entry.at
+    at >= text.size or text[at] == hole or text[at] == entry.symbol
+  }
+
   entries.all(entry => {
     at = offset + entry.at
     at >= text.size or text[at] == hole or text[at] == entry.symbol
   })
+}
+
+fn write(
+  edit text: List<Symbol>,
+  entries: [Entry],
+  offset: Size,
+  pattern: ProofOnly<List<Symbol>>,
+) {
+  proved require are_entries(entries, pattern)
+    and offset + pattern.size <= text.size
+    and has_room(text, entries, offset)
+  claim never panics
+  claim terminates
+  claim text.size == old text.size and lies_at(text, pattern, offset) and lies_at(text, old text, 0)
+
+  for done, entry in entries {
+    invariant text.size == old text.size
+    invariant every k in 0..done { text[offset + entries[k].at] == entries[k].symbol }
+    invariant every at, symbol in old text { symbol == hole or text[at] == symbol }
+
+    text[offset + entry.at] = entry.symbol
+  }
+}
+
+spec fn is_placed(text: [Int], batch: Batch, i: Int, offset: Int) -> Bool {
+  0 <= i < min(batch.patterns.size, batch.alignments.size)
+    and lies_at(text, batch.patterns[i], offset)
+    and offset % batch.alignments[i] == 0
+}
+
+// Whether one array has the existing one at its start, and each pattern at its offset, aligned.
+pub spec fn has_all(plan: Plan, batch: Batch) -> Bool {
+  plan.text.size == plan.size
+    and batch.existing.is_prefix_of(plan.text)
+    and plan.offsets.size == batch.patterns.size
+    and every i, offset in plan.offsets { is_placed(plan.text, batch, i, offset) }
 }

@@ -1,0 +1,312 @@
+// Why what's proved of a batch's patterns is true of the sequences that they stand for.
+
+part of seqpool
+
+spec fn is_pattern_of<T: Key>(
+  alphabet: Map<T, Symbol>,
+  sequence: Sequence<T>,
+  pattern: [Int],
+) -> Bool {
+  pattern.size == stored(sequence).size and every at, item in stored(sequence) {
+    alphabet.get(item) is some(symbol)
+      and pattern[at] == if sequence.holes.has(at) { hole } else { symbol + 1 }
+  }
+}
+
+// Whether a pattern has a sequence's holes, and its other symbols are equal to those of a text just
+// where the items are.
+spec fn compares_alike<T: Key>(
+  sequence: Sequence<T>,
+  pattern: [Int],
+  items: [T],
+  text: [Int],
+) -> Bool {
+  pattern.size == stored(sequence).size
+    and text.size == items.size
+    and every at, symbol in pattern {
+      (symbol == hole) == sequence.holes.has(at) and every other, other_symbol in text {
+        symbol == hole
+          or other_symbol == hole
+          or (symbol == other_symbol) == (stored(sequence)[at] == items[other])
+      }
+    }
+}
+
+spec fn is_batch_of<T: Key>(batch: Batch, existing: [T], sequences: [Sequence<T>]) -> Bool {
+  batch.is_valid()
+    and batch.existing.size == existing.size
+    and batch.patterns.size == sequences.size
+    and every i, sequence in sequences {
+      batch.alignments[i] == sequence.alignment
+        and compares_alike(sequence, batch.patterns[i], existing, batch.existing)
+        and every j, other in sequences {
+          compares_alike(sequence, batch.patterns[i], stored(other), batch.patterns[j])
+        }
+    }
+}
+
+proof fn lies_in_array<T: Key>(
+  batch: Batch,
+  existing: [T],
+  sequences: [Sequence<T>],
+  i: Int,
+  offset: Int,
+) {
+  require is_batch_of(batch, existing, sequences), 0 <= i < sequences.size
+  claim lies_at(batch.existing, batch.patterns[i], offset)
+    == matches_at(existing, sequences[i], offset)
+
+  unfold lies_at(batch.existing, batch.patterns[i], offset)
+}
+
+proof fn lies_in_sequence<T: Key>(
+  batch: Batch,
+  existing: [T],
+  sequences: [Sequence<T>],
+  i: Int,
+  j: Int,
+  offset: Int,
+) {
+  require is_batch_of(batch, existing, sequences), 0 <= i < sequences.size, 0 <= j < sequences.size
+  claim lies_at(batch.patterns[j], batch.patterns[i], offset)
+    == lies_within(sequences[j], sequences[i], offset)
+
+  unfold lies_at(batch.patterns[j], batch.patterns[i], offset)
+}
+
+proof fn mutual_are_equal(text: [Int], pattern: [Int], offset: Int) {
+  require lies_at(text, pattern, offset)
+  claim lies_at(pattern, text, 0) == (text == pattern)
+}
+
+proof fn hosted_is_contained<T: Key>(
+  batch: Batch,
+  existing: [T],
+  sequences: [Sequence<T>],
+  i: Int,
+) {
+  require is_batch_of(batch, existing, sequences), 0 <= i < sequences.size
+  claim has_host(batch, i) == is_contained(existing, sequences, i)
+
+  spec sequence = sequences[i]
+  prove every offset in 0..=existing.size {
+    is_host(batch, i, none, offset)
+      == (matches_at(existing, sequence, offset) and offset % sequence.alignment == 0)
+  } by {
+    lies_in_array(batch, existing, sequences, i, offset)
+  }
+
+  prove every j, other in sequences {
+    every offset in 0..=stored(other).size {
+      is_host(batch, i, j, offset)
+        == (sequence.alignment == 1
+          and lies_within(other, sequence, offset)
+          and (other.alignment > 1 or j < i or not lies_within(sequence, other, 0)))
+    }
+  } by {
+    lies_in_sequence(batch, existing, sequences, i, j, offset)
+    lies_in_sequence(batch, existing, sequences, j, i, 0)
+    if lies_at(batch.patterns[j], batch.patterns[i], offset) {
+      mutual_are_equal(batch.patterns[j], batch.patterns[i], offset)
+    }
+  }
+}
+
+// Whether just the contained sequences have hosts, in the array or in sequences that have none.
+spec fn are_hosts<T: Key>(existing: [T], sequences: [Sequence<T>], hosts: [Host?]) -> Bool {
+  hosts.size == sequences.size and every i, found in hosts {
+    (found is not none) == is_contained(existing, sequences, i)
+      and if found is some(host) {
+        if host.sequence is some(j) {
+          j < hosts.size
+            and hosts[j] is none
+            and sequences[i].alignment == 1
+            and lies_within(sequences[j], sequences[i], host.offset)
+        } else {
+          matches_at(existing, sequences[i], host.offset)
+            and host.offset % sequences[i].alignment == 0
+        }
+      }
+  }
+}
+
+proof fn hosts_are_right<T: Key>(
+  existing: [T],
+  sequences: [Sequence<T>],
+  batch: Batch,
+  hosts: [Host?],
+) {
+  require is_batch_of(batch, existing, sequences)
+    and hosts.size == sequences.size
+    and every i, found in hosts {
+      (found is not none) == has_host(batch, i)
+        and if found is some(host) { is_outermost(batch, i, host) }
+    }
+
+  claim are_hosts(existing, sequences, hosts)
+
+  prove every i, found in hosts { (found is not none) == is_contained(existing, sequences, i) } by {
+    hosted_is_contained(batch, existing, sequences, i)
+  }
+
+  prove every i, found in hosts {
+    if found is some(host) {
+      if host.sequence is some(j) {
+        j < hosts.size and lies_within(sequences[j], sequences[i], host.offset)
+      } else {
+        matches_at(existing, sequences[i], host.offset)
+      }
+    }
+  } by {
+    if found is some(host) {
+      lies_in_array(batch, existing, sequences, i, host.offset)
+      if host.sequence is some(j) {
+        lies_in_sequence(batch, existing, sequences, i, j, host.offset)
+      }
+    }
+  }
+}
+
+spec fn are_kept<T: Key>(sequences: [Sequence<T>], kept: [Int], rest: [Sequence<T>]) -> Bool {
+  rest.size == kept.size and every turn, i in kept {
+    0 <= i < sequences.size and identical(rest[turn], sequences[i])
+  }
+}
+
+// Whether these are the sequences that have no host, each once.
+spec fn are_unhosted(hosts: [Host?], kept: [Int]) -> Bool {
+  (every turn, i in kept {
+    0 <= i < hosts.size and hosts[i] is none and every earlier in 0..turn { kept[earlier] != i }
+  }) and every i, host in hosts { host is not none or kept.has(i) }
+}
+
+// The kept sequences are those that aren't contained, so neither plain layout is shorter than their
+// tight one.
+proof fn rest_is_needed<T: Key + Copy>(
+  existing: [T],
+  sequences: [Sequence<T>],
+  hosts: [Host?],
+  kept: [Int],
+  rest: [Sequence<T>],
+) {
+  require existing.size <= longest_list
+    and sequences.size <= longest_list
+    and are_hosts(existing, sequences, hosts)
+    and kept == range_list(0, hosts.size).filter(i => hosts[i] is none)
+    and are_kept(sequences, kept, rest)
+  claim are_unhosted(hosts, kept) and identical(rest, without_contained(existing, sequences))
+  claim tight_size(existing.size, blocks_of(rest)) <= plain_size(existing.size, sequences)
+  claim tight_size(existing.size, blocks_of(rest)) <= plain_size(existing.size, rest)
+
+  prove kept == range_list(0, sequences.size).filter(i => not is_contained(existing, sequences, i))
+  prove are_unhosted(hosts, kept)
+
+  plain_is_no_shorter(existing.size, blocks_of(rest), sequences, kept)
+  plain_is_no_shorter(existing.size, blocks_of(rest), rest, range_list(0, rest.size))
+}
+
+proof fn part_is_batch<T: Key>(
+  batch: Batch,
+  existing: [T],
+  sequences: [Sequence<T>],
+  kept: [Int],
+  rest: [Sequence<T>],
+  part: Batch,
+) {
+  require is_batch_of(batch, existing, sequences)
+    and are_kept(sequences, kept, rest)
+    and part.is_valid()
+    and part.existing == batch.existing
+    and part.patterns.size == kept.size
+    and every turn, i in kept {
+      part.patterns[turn] == batch.patterns[i] and part.alignments[turn] == batch.alignments[i]
+    }
+
+  claim is_batch_of(part, existing, rest)
+}
+
+proof fn slid_can_be_written<T: Key>(
+  batch: Batch,
+  existing: [T],
+  sequences: [Sequence<T>],
+  plan: Plan,
+) {
+  require is_batch_of(batch, existing, sequences), has_all(plan, batch)
+  claim can_write(existing, sequences, plan)
+
+  prove every i, pattern in batch.patterns {
+    every at, symbol in pattern { symbol == hole or plan.text[plan.offsets[i] + at] == symbol }
+  } by {
+    unfold lies_at(plan.text, pattern, plan.offsets[i])
+  }
+}
+
+spec fn are_offsets_through(
+  hosts: [Host?],
+  kept: [Int],
+  kept_offsets: [Int],
+  offsets: [Int],
+) -> Bool {
+  offsets.size == hosts.size
+    and kept_offsets.size == kept.size
+    and (every turn, i in kept { offsets.get(i) == kept_offsets[turn] })
+    and every i, found in hosts {
+      if found is some(host) {
+        if host.sequence is some(j) {
+          j < hosts.size and (hosts[j] is not none or offsets[i] == offsets[j] + host.offset)
+        } else {
+          offsets[i] == host.offset
+        }
+      }
+    }
+}
+
+// Once the kept sequences are in the array, so are those that they contain.
+proof fn hosts_place_all<T: Key>(
+  existing: [T],
+  sequences: [Sequence<T>],
+  hosts: [Host?],
+  kept: [Int],
+  rest: [Sequence<T>],
+  kept_offsets: [Int],
+  array: [T],
+  offsets: [Int],
+) {
+  require are_hosts(existing, sequences, hosts)
+    and are_unhosted(hosts, kept)
+    and are_kept(sequences, kept, rest)
+    and existing.is_prefix_of(array)
+    and are_placed(array, rest, kept_offsets)
+    and are_offsets_through(hosts, kept, kept_offsets, offsets)
+  claim are_placed(array, sequences, offsets) and are_hidden(existing, sequences, offsets)
+
+  prove every i, found in hosts {
+    if found is none {
+      matches_at(array, sequences[i], offsets[i]) and offsets[i] % sequences[i].alignment == 0
+    }
+  }
+}
+
+proof fn holes_need_items<T: Key>(sequences: [Sequence<T>]) {
+  require sequences.any(sequence => not sequence.holes.is_empty())
+    and not sequences.any(sequence => has_bad_hole(sequence))
+  claim any sequence in sequences { stored(sequence).size > 0 }
+
+  if sequences.find_where(sequence => not sequence.holes.is_empty()) is some(i) {
+    prove not is_bad_hole(sequences[i], sequences[i].holes[0])
+    prove stored(sequences[i]).size > 0
+  }
+}
+
+proof fn written_are_placed<T: Key>(
+  existing: [T],
+  sequences: [Sequence<T>],
+  plan: Plan,
+  added: [T],
+) {
+  require can_write(existing, sequences, plan) and every i, sequence in sequences {
+    is_written(added, existing.size, sequence, plan.offsets[i])
+  }
+
+  claim are_placed(existing + added, sequences, plan.offsets)
+}
