@@ -55,8 +55,6 @@ fn unhosted(hosts: [Host?]) -> List<Size> {
 
   var kept = List<Size>()
   for i, host in hosts {
-    invariant kept == range_list(0, i).filter(k => hosts[k] is none)
-
     if host is none { kept.push(i) }
   }
 

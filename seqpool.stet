@@ -15,7 +15,7 @@ import ./packing/room {
   tight_size,
 }
 import ./packing/sliding { has_all, slide }
-import ./packing/text { contains, contains_aligned, occurs_at }
+import ./packing/text { contains_aligned }
 import ./packing/trie { Symbol }
 
 // A number of items, from 1 up, that an offset has to be a multiple of. It needn't be a power of

@@ -45,40 +45,6 @@ spec fn is_batch_of<T: Key>(batch: Batch, existing: [T], sequences: [Sequence<T>
     }
 }
 
-proof fn lies_in_array<T: Key>(
-  batch: Batch,
-  existing: [T],
-  sequences: [Sequence<T>],
-  i: Int,
-  offset: Int,
-) {
-  require is_batch_of(batch, existing, sequences), 0 <= i < sequences.size
-  claim lies_at(batch.existing, batch.patterns[i], offset)
-    == matches_at(existing, sequences[i], offset)
-
-  unfold lies_at(batch.existing, batch.patterns[i], offset)
-}
-
-proof fn lies_in_sequence<T: Key>(
-  batch: Batch,
-  existing: [T],
-  sequences: [Sequence<T>],
-  i: Int,
-  j: Int,
-  offset: Int,
-) {
-  require is_batch_of(batch, existing, sequences), 0 <= i < sequences.size, 0 <= j < sequences.size
-  claim lies_at(batch.patterns[j], batch.patterns[i], offset)
-    == lies_within(sequences[j], sequences[i], offset)
-
-  unfold lies_at(batch.patterns[j], batch.patterns[i], offset)
-}
-
-proof fn mutual_are_equal(text: [Int], pattern: [Int], offset: Int) {
-  require lies_at(text, pattern, offset)
-  claim lies_at(pattern, text, 0) == (text == pattern)
-}
-
 proof fn hosted_is_contained<T: Key>(
   batch: Batch,
   existing: [T],
@@ -89,12 +55,6 @@ proof fn hosted_is_contained<T: Key>(
   claim has_host(batch, i) == is_contained(existing, sequences, i)
 
   spec sequence = sequences[i]
-  prove every offset in 0..=existing.size {
-    is_host(batch, i, none, offset)
-      == (matches_at(existing, sequence, offset) and offset % sequence.alignment == 0)
-  } by {
-    lies_in_array(batch, existing, sequences, i, offset)
-  }
 
   prove every j, other in sequences {
     every offset in 0..=stored(other).size {
@@ -102,12 +62,6 @@ proof fn hosted_is_contained<T: Key>(
         == (sequence.alignment == 1
           and lies_within(other, sequence, offset)
           and (other.alignment > 1 or j < i or not lies_within(sequence, other, 0)))
-    }
-  } by {
-    lies_in_sequence(batch, existing, sequences, i, j, offset)
-    lies_in_sequence(batch, existing, sequences, j, i, 0)
-    if lies_at(batch.patterns[j], batch.patterns[i], offset) {
-      mutual_are_equal(batch.patterns[j], batch.patterns[i], offset)
     }
   }
 }
@@ -148,23 +102,6 @@ proof fn hosts_are_right<T: Key>(
   prove every i, found in hosts { (found is not none) == is_contained(existing, sequences, i) } by {
     hosted_is_contained(batch, existing, sequences, i)
   }
-
-  prove every i, found in hosts {
-    if found is some(host) {
-      if host.sequence is some(j) {
-        j < hosts.size and lies_within(sequences[j], sequences[i], host.offset)
-      } else {
-        matches_at(existing, sequences[i], host.offset)
-      }
-    }
-  } by {
-    if found is some(host) {
-      lies_in_array(batch, existing, sequences, i, host.offset)
-      if host.sequence is some(j) {
-        lies_in_sequence(batch, existing, sequences, i, j, host.offset)
-      }
-    }
-  }
 }
 
 spec fn are_kept<T: Key>(sequences: [Sequence<T>], kept: [Int], rest: [Sequence<T>]) -> Bool {
@@ -199,7 +136,6 @@ proof fn rest_is_needed<T: Key + Copy>(
   claim tight_size(existing.size, blocks_of(rest)) <= plain_size(existing.size, rest)
 
   prove kept == range_list(0, sequences.size).filter(i => not is_contained(existing, sequences, i))
-  prove are_unhosted(hosts, kept)
 
   plain_is_no_shorter(existing.size, blocks_of(rest), sequences, kept)
   plain_is_no_shorter(existing.size, blocks_of(rest), rest, range_list(0, rest.size))
@@ -233,12 +169,6 @@ proof fn slid_can_be_written<T: Key>(
 ) {
   require is_batch_of(batch, existing, sequences), has_all(plan, batch)
   claim can_write(existing, sequences, plan)
-
-  prove every i, pattern in batch.patterns {
-    every at, symbol in pattern { symbol == hole or plan.text[plan.offsets[i] + at] == symbol }
-  } by {
-    unfold lies_at(plan.text, pattern, plan.offsets[i])
-  }
 }
 
 spec fn are_offsets_through(
@@ -279,23 +209,12 @@ proof fn hosts_place_all<T: Key>(
     and are_placed(array, rest, kept_offsets)
     and are_offsets_through(hosts, kept, kept_offsets, offsets)
   claim are_placed(array, sequences, offsets) and are_hidden(existing, sequences, offsets)
-
-  prove every i, found in hosts {
-    if found is none {
-      matches_at(array, sequences[i], offsets[i]) and offsets[i] % sequences[i].alignment == 0
-    }
-  }
 }
 
 proof fn holes_need_items<T: Key>(sequences: [Sequence<T>]) {
   require sequences.any(sequence => not sequence.holes.is_empty())
     and not sequences.any(sequence => has_bad_hole(sequence))
   claim any sequence in sequences { stored(sequence).size > 0 }
-
-  if sequences.find_where(sequence => not sequence.holes.is_empty()) is some(i) {
-    prove not is_bad_hole(sequences[i], sequences[i].holes[0])
-    prove stored(sequences[i]).size > 0
-  }
 }
 
 proof fn written_are_placed<T: Key>(

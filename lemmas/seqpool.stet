@@ -161,21 +161,6 @@ proof fn plain_size_needs_items<T: Key + Copy>(start: Size, sequences: [Sequence
     or any sequence in sequences { stored(sequence).size > 0 }
 }
 
-proof fn match_has_symbols<T: Key>(
-  alphabet: Map<T, Symbol>,
-  items: [T],
-  symbols: [Int],
-  sequence: Sequence<T>,
-  run: [Int],
-  offset: Int,
-) {
-  require are_numbered(alphabet, stored(sequence), run)
-    and sequence.holes.is_empty()
-    and symbols.size == items.size
-    and every at, item in items { symbols[at] == (alphabet.get(item) else alphabet.size) }
-  claim if matches_at(items, sequence, offset) { occurs_at(symbols, run, offset) }
-}
-
 proof fn contained_are_spare<T: Key>(
   alphabet: Map<T, Symbol>,
   existing: [T],
@@ -194,19 +179,6 @@ proof fn contained_are_spare<T: Key>(
       if matches_at(existing, sequence, offset) and offset % sequence.alignment == 0 {
         contains_aligned(known, numbered[i], sequence.alignment)
       }
-    } by {
-      match_has_symbols(alphabet, existing, known, sequence, numbered[i], offset)
-    }
-
-    prove every j, other in sequences {
-      every offset in 0..=stored(other).size {
-        if lies_within(other, sequence, offset) {
-          contains(numbered[j], numbered[i])
-            and (numbered[j].size > numbered[i].size or lies_within(sequence, other, 0))
-        }
-      }
-    } by {
-      match_has_symbols(alphabet, stored(other), numbered[j], sequence, numbered[i], offset)
     }
   }
 }

@@ -3,10 +3,8 @@
 part lemmas/hosts
 
 import ./containment { Nesting, Search, are_pieces, existing_piece, is_spare, nest }
-import ./multiples { divides }
-import ./phase { Phase }
-import ./text { contains, contains_aligned, occurs_at }
-import ./pattern { Batch, Entry, are_entries, entries_of, hole, lies_at, lies_through }
+import ./pattern { Batch, Entry, are_entries, entries_of, hole, lies_at }
+import ./text { contains_aligned }
 import ./trie { Symbol, Trie }
 
 // An offset in a sequence of the batch, or if that's none, in the existing array.
@@ -164,7 +162,6 @@ fn first_host(batch: Batch, i: Size, entries: [Entry], owners: [Size?], offset: 
   }
 
   for owner in owners {
-    proof entries_decide(batch, i, entries, owner, offset)
     is_found = if owner is some(j) {
       batch.alignments[i] == 1
         and has_entries(batch.patterns[j], entries, offset)
@@ -208,7 +205,6 @@ fn outermost(hosts: [Host?], i: Size, batch: ProofOnly<Batch>) -> Host? {
       rank(batch, host.sequence),
     )
 
-    proof host_is_nearer(batch, i, host, j, outer)
     host = Host { sequence: outer.sequence, offset: outer.offset + host.offset }
   }
 

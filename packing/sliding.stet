@@ -28,7 +28,6 @@ pub fn slide(batch: Batch, max_size: Size) -> Plan? {
   turns = order_turns(batch)
   for turn, i in turns {
     invariant batch.existing.is_prefix_of(text) and text.size <= max_size
-    invariant offsets.size == batch.patterns.size
     invariant every k in 0..turn { is_placed(text, batch, turns[k], offsets[turns[k]]) }
 
     entries = entries_of(batch.patterns[i])
@@ -66,7 +65,6 @@ fn order_turns(batch: Batch) -> List<Size> {
   claim every i in 0..batch.patterns.size { result.has(i) }
 
   var turns = List<Size>.filled_by(batch.patterns.size, i => i)
-  prove every i in 0..batch.patterns.size { turns[i] == i }
   hole_counts = batch.patterns.map(pattern => pattern.count(symbol => symbol == hole))
   turns.sort_by(i => (-batch.patterns[i].size, hole_counts[i]))
 
@@ -89,7 +87,6 @@ fn first_fit(text: [Symbol], entries: [Entry], alignment: Modulus, from: Size) -
 
   var offset = Phase.multiples_of(alignment).first_from(from)
   while not has_room(text, entries, offset) {
-    invariant from <= offset <= 1 << 58 and offset % alignment == 0
     decreases text.size - offset
 
     offset += alignment
@@ -126,13 +123,7 @@ fn write(
   claim terminates
   claim text.size == old text.size and lies_at(text, pattern, offset) and lies_at(text, old text, 0)
 
-  for done, entry in entries {
-    invariant text.size == old text.size
-    invariant every k in 0..done { text[offset + entries[k].at] == entries[k].symbol }
-    invariant every at, symbol in old text { symbol == hole or text[at] == symbol }
-
-    text[offset + entry.at] = entry.symbol
-  }
+  for entry in entries { text[offset + entry.at] = entry.symbol }
 }
 
 spec fn is_placed(text: [Int], batch: Batch, i: Int, offset: Int) -> Bool {

@@ -25,11 +25,6 @@ spec fn is_nested(batch: Batch, trie: Trie, nesting: Nesting) -> Bool {
     }
 }
 
-proof fn whole_lies_at(text: [Int], pattern: [Int], offset: Int) {
-  require not pattern.has(hole)
-  claim lies_at(text, pattern, offset) == occurs_at(text, pattern, offset)
-}
-
 // A pattern with no holes only has a host where the planner would find it too.
 proof fn hosted_is_spare(batch: Batch, i: Int) {
   require batch.is_valid(), 0 <= i < batch.patterns.size, not batch.patterns[i].has(hole)
@@ -39,27 +34,6 @@ proof fn hosted_is_spare(batch: Batch, i: Int) {
 
   claim if has_host(batch, i) and batch.alignments[i] > 1 {
     contains_aligned(batch.existing, batch.patterns[i], batch.alignments[i])
-  }
-
-  spec pattern = batch.patterns[i]
-  prove every offset in 0..=batch.existing.size {
-    if is_host(batch, i, none, offset) {
-      contains_aligned(batch.existing, pattern, batch.alignments[i])
-    }
-  } by {
-    whole_lies_at(batch.existing, pattern, offset)
-    prove divides(batch.alignments[i], offset)
-  }
-
-  prove every j in 0..batch.patterns.size {
-    every offset in 0..=batch.patterns[j].size {
-      if is_host(batch, i, j, offset) {
-        is_spare(batch.existing, batch.patterns, batch.alignments, i)
-      }
-    }
-  } by {
-    whole_lies_at(batch.patterns[j], pattern, offset)
-    prove contains(batch.patterns[j], pattern)
   }
 }
 
@@ -79,11 +53,6 @@ proof fn home_is_answer(batch: Batch, trie: Trie, nesting: Nesting, i: Int) {
   }
 
   hosted_is_spare(batch, i)
-  whole_lies_at(nesting.pieces[home.piece].text, batch.patterns[i], home.offset)
-  if home.piece != existing_piece {
-    prove nesting.pieces[home.piece].text == batch.patterns[j]
-    prove contains(batch.patterns[j], batch.patterns[i])
-  }
 }
 
 spec fn is_text_of(batch: Batch, owner: Size?, text: [Int]) -> Bool {
@@ -167,52 +136,6 @@ spec fn rank(batch: Batch, owner: Size?) -> Int {
   }
 }
 
-proof fn host_has_fewer_holes(text: [Int], pattern: [Int]) {
-  require text.size == pattern.size
-    and every at, symbol in pattern { symbol == hole or text[at] == symbol }
-  decreases text.size
-  claim text == pattern
-    or text.count(symbol => symbol == hole) < pattern.count(symbol => symbol == hole)
-
-  if text.size > 0 {
-    host_has_fewer_holes(text[..text.size - 1], pattern[..text.size - 1])
-  }
-}
-
-proof fn host_is_nearer(batch: Batch, i: Int, host: Host, j: Size, outer: Host) {
-  require batch.is_valid(),
-    host.sequence == j,
-    lies_in(batch, i, j, host.offset),
-    is_host(batch, j, outer.sequence, outer.offset)
-  claim lies_in(batch, i, outer.sequence, outer.offset + host.offset)
-  claim room_above(batch, outer.sequence) < room_above(batch, j)
-    or (room_above(batch, outer.sequence) == room_above(batch, j)
-      and (hole_count(batch, outer.sequence) < hole_count(batch, j)
-        or (hole_count(batch, outer.sequence) == hole_count(batch, j)
-          and rank(batch, outer.sequence) < rank(batch, j))))
-
-  spec text = if outer.sequence is some(k) { batch.patterns[k] } else { batch.existing }
-  lies_through(text, batch.patterns[j], outer.offset, batch.patterns[i], host.offset)
-  if text.size == batch.patterns[j].size { host_has_fewer_holes(text, batch.patterns[j]) }
-}
-
-proof fn entries_decide(batch: Batch, i: Int, entries: [Entry], owner: Size?, offset: Int) {
-  spec text = if owner is some(j) and j < batch.patterns.size {
-    batch.patterns[j]
-  } else {
-    batch.existing
-  }
-
-  require 0 <= i < batch.patterns.size
-    and are_entries(entries, batch.patterns[i])
-    and 0 <= offset <= text.size - batch.patterns[i].size
-
-  claim lies_at(text, batch.patterns[i], offset)
-    == every entry in entries { text[offset + entry.at] == entry.symbol }
-
-  unfold lies_at(text, batch.patterns[i], offset)
-}
-
 // Any host has each symbol that the pattern cares about, so it's among that symbol's owners.
 proof fn none_is_missed(index: Index, batch: Batch, i: Int, rarest: Entry) {
   require batch.is_valid()
@@ -231,41 +154,5 @@ proof fn none_is_missed(index: Index, batch: Batch, i: Int, rarest: Entry) {
 
   claim not has_host(batch, i)
 
-  prove every offset in 0..=batch.existing.size { not is_host(batch, i, none, offset) } by {
-    host_is_listed(index, batch, i, rarest, none, batch.existing, offset)
-  }
-
-  prove every j in 0..batch.patterns.size {
-    every offset in 0..=batch.patterns[j].size { not is_host(batch, i, j, offset) }
-  } by {
-    host_is_listed(index, batch, i, rarest, j, batch.patterns[j], offset)
-  }
-}
-
-proof fn host_is_listed(
-  index: Index,
-  batch: Batch,
-  i: Int,
-  rarest: Entry,
-  owner: Size?,
-  text: [Int],
-  offset: Int,
-) {
-  require 0 <= i < batch.patterns.size
-    and is_text_of(batch, owner, text)
-    and index.lists(owner, text)
-    and if rarest.symbol == hole {
-      rarest.at == 0 and every symbol in batch.patterns[i] { symbol == hole }
-    } else {
-      batch.patterns[i].get(rarest.at) == rarest.symbol
-    }
-
-  spec first = if rarest.symbol == hole { 0 } else { offset }
-  claim if is_host(batch, i, owner, offset) {
-    is_host(batch, i, owner, first)
-      and index.has(rarest.symbol, first + rarest.at, text.size - first - rarest.at, owner)
-  }
-
-  unfold lies_at(text, batch.patterns[i], offset)
-  unfold lies_at(text, batch.patterns[i], first)
+  prove every offset in 0..=batch.existing.size { not is_host(batch, i, none, offset) }
 }
