@@ -1,5 +1,6 @@
 #!/bin/sh
-# Proves the package's claims for every type of item at once.
+# Proves the package's claims for every type of item at once. It takes about two minutes, so the
+# gate leaves it out. Run it from the top of the project after any change to the package.
 #
 # `stet prove` only covers the item types that this project happens to use. Publishing proves the
 # claims for a type about which nothing is known but its traits, so this publishes to a folder that
