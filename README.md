@@ -33,26 +33,76 @@ demo/main.stet is a longer program, which draws where each word goes.
 | `pool.add(sequences)` | Packs a batch, and returns a `Location { offset, length }` for each sequence, in order. |
 | `pool.items` | The array. |
 | `pool.get(location)` | The items at a location, or none if it reaches past the array. |
-| `pool.holds(sequence, location)` | Whether the location has that sequence, aligned and terminated as it asks. |
+| `pool.holds(sequence, location)` | Whether the location has that sequence, aligned and terminated as it asks. Its holes are ignored. |
 
 A `Sequence` has `items`, and may have:
 - an `alignment`, which its offset will be a multiple of. It counts items, and can be any number
   from 1 up. Gaps take real memory, so set `max_size` if alignments come from outside.
 - a `terminator`, which is stored after the items and isn't counted in the location's length.
+- `holes`, the positions among its items where it doesn't matter what's stored. They count from 0,
+  in any order, and may repeat. See "Sparse tables".
 
-`add` fails with `EarlyTerminator` if a sequence has its own terminator among its items, and
-otherwise with `TooLarge` if the array would pass `max_size`.
+`add` fails with the first of these that applies:
+- `EarlyTerminator`, if a sequence has its own terminator among its items.
+- `BadHole`, if a hole is outside its sequence's items, or is in a sequence that has a terminator.
+- `TooLarge`, if the array would pass `max_size`.
 
 An item can be of any type that can be a Map's key: numbers, texts, tuples, or your own records and
 variants. For floats, pack `x.bits()`, and map the array back with `F64.from_bits`.
 
+## Sparse tables
+Sequences of one addition may lie in one another's holes. So what you read at a hole may be another
+row's entry. To tell your own from another's, tag each entry with its row, and give the holes a tag
+that no row has:
+
+```stet
+import local/seqpool { Pool, Sequence }
+
+data Entry { row: Int, value: Int }
+
+fn look_up(array: [Entry], offsets: [Int], row: Int, column: Int) -> Int? {
+  found = array[offsets[row] + column]
+  if found.row == row { found.value } else { none }
+}
+
+fn main() {
+  vacant = Entry { row: -1, value: 0 }
+  rows: List<List<Entry>> = [
+    [Entry { row: 0, value: 10 }, vacant, Entry { row: 0, value: 12 }, vacant],
+    [vacant, vacant, Entry { row: 1, value: 22 }, vacant],
+    [Entry { row: 2, value: 30 }, vacant, vacant, Entry { row: 2, value: 33 }],
+  ]
+
+  holes: List<List<Int>> = [[1, 3], [0, 1, 3], [1, 2]]
+  var pool = Pool<Entry>.new()
+  locations = pool.add(List.filled_by(3, row => Sequence { items: rows[row], holes: holes[row] }))
+  offsets: List<Int> = locations.map(location => location.offset)
+  Console.print("{pool.items.map(entry => entry.value)}")  // [10, 30, 12, 22, 33]
+
+  Console.print("{look_up(pool.items, offsets, 0, 2) else -1}")  // 12
+  Console.print("{look_up(pool.items, offsets, 0, 1) else -1}")  // -1, since that 30 is row 2's
+}
+```
+
+- A location's length counts its holes, and all of it is within the array, so any column can be
+  read. Alignment applies to position 0, hole or not.
+- A sequence still gives an item at each hole. A new place that only holes cover holds one of those.
+- Once an addition is done, what its holes hold is part of the array. A later sequence may be found
+  there, but never overwrites it. So add a table's rows together.
+
 ## How much room it takes
 The *plain layout* of an addition puts its sequences one after another, after the existing array:
 largest alignment first, in listed order where alignments are equal, each with its terminator, at
-the next multiple of its alignment. An empty sequence with no terminator takes no room.
+the next multiple of its alignment. Holes count as items, and an empty sequence with no terminator
+takes no room.
 
 **No addition leaves the array longer than its plain layout would, and none is refused as too large
 when its plain layout fits.**
+
+A sequence is *contained* in another if it can lie wholly within it, with each item that it cares
+about on an equal item that the other cares about. An unaligned one that's contained in another of
+its batch adds nothing, and nor does one that the array already matches at its alignment. **With
+those set aside, the rest never take more room than they would with no holes marked.**
 
 ## How it packs
 It drops the sequences that are found in the array or inside others, joins the rest by their longest
@@ -62,21 +112,31 @@ ways, from sharing all that it can to sharing only what can't cost room, and the
 kept. Each way is greedy, so that isn't always the shortest possible. The code is in packing/, and
 planner.stet there is the overview.
 
+A batch with holes has its contained sequences set aside first. The rest are packed as above, with
+no holes marked, and also by sliding each along the array until it fits. The shorter array is kept.
+That starts in holes.stet.
+
 Add sequences together where you can. They pack better, and each `add` reads the whole array once.
 Time is otherwise usually close to linear in the input: 200,000 sequences with 4 million items took
 about a second and 250 MB. The same input took 3 seconds with every power of two up to 4096, and 6
-with every alignment from 1 to 256. Two things are slower, and `max_size` limits neither:
+with every alignment from 1 to 256. 10,000 rows of 128 items, with 29,777 entries among their holes,
+took 30,097 items and half a second. One hole makes a large batch of words take three or four times
+as long. Three things are slower, and `max_size` limits none of them:
 - An aligned sequence costs time at each place where it's found but isn't aligned. 255 runs of
   zeros, aligned to 256, took 6 seconds to add to 4 million items that were zero everywhere but at
   the multiples of 256.
 - Time can grow with the square of the number of different alignments in a batch. 40,000 of them
   took up to 16 seconds.
+- A sequence with holes is tried wherever its rarest item occurs, and then along the array. So time
+  can grow with the square of the input, if there are few different items or long repeats. 200,000
+  short words of random bytes, a fifth of them holes, took 18 seconds.
 
 ## What's proved
 These hold for every array, batch and alignment, and **for every type of item** that a pool accepts.
 They're the claims in seqpool.stet and proved.stet.
-- `add` always ends, and never panics. It refuses an addition only with one of its two failures.
-- Each sequence reads back exactly from its location, with its alignment and its terminator.
+- `add` always ends, and never panics. It refuses an addition only with one of its three failures.
+- Each sequence reads back exactly from its location, everywhere but at its holes, with its
+  alignment and its terminator. The whole location is within the array.
 - Adding never changes or removes an item that's in the array, so whatever is added later, a
   sequence stays readable at its location.
 - An addition that's refused changes nothing, and one that's accepted leaves the array within
@@ -86,11 +146,15 @@ They're the claims in seqpool.stet and proved.stet.
 - A sequence takes no room of its own if it's contained, with any terminator: in the array, at its
   alignment, or in another of its batch, if it's unaligned. Its location lies within the array as it
   was, or within a sequence that isn't contained. And the limit above still holds when all such
-  sequences are left out of the plain layout. Of several equal, unaligned sequences, the first one
-  counts.
+  sequences are left out of the plain layout. Of several unaligned sequences that contain one
+  another, the first one counts.
+- A batch with holes never leaves the array longer than it would with those contained sequences left
+  out and no holes marked, and isn't refused as too large if that would be accepted.
 - A batch that has been accepted is accepted again, and leaves the array as it is.
 - `EarlyTerminator` is reported exactly when a sequence has its own terminator among its items. It
   names the first such sequence, and the first such position in it.
+- `BadHole` is reported exactly when there's a bad hole and no early terminator. It names the first
+  such sequence, and its first bad hole as listed.
 - `get` and `holds` answer as the table says.
 
 **Where the proofs stop.** They don't cover running out of memory, or how long a call takes. They
@@ -107,6 +171,8 @@ relies on these, `stet prove` in your project proves them again for your type.
 - How much shorter than the plain layout the array is: that sequences overlap at all, that the
   longest overlaps go first, that aligned sequences of one batch share, and that gaps are used.
   tests/ compares the array with slow, plain versions.
+- That holes save room beyond what's contained, and what a place holds if only holes cover it.
+- That a batch with no holes packs just as it did before there were holes.
 - That a batch packs to the very same array with a contained, unaligned sequence as without it. That
   takes a `padding`, since otherwise gaps have the batch's first item, whichever sequence that's in.
 - That `max_size` never changes how a batch is packed, and that an addition is accepted if its
@@ -115,6 +181,7 @@ relies on these, `stet prove` in your project proves them again for your type.
   terminator is at offset 0.
 - Speed, on the large inputs in test/large.stet.
 
-To change the code, start from the claims of `plan` in packing/planner.stet. Each stage has claims
-of its own, and its lemmas are in packing/lemmas/. Nothing that's `spec`, `proof` or `ProofOnly` is
-compiled, and `stet doc FILE --code` prints a file without its proofs.
+To change the code, start from the claims of `plan` in packing/planner.stet, or for holes, from
+those in holes.stet. Each stage has claims of its own, and its lemmas are in packing/lemmas/.
+Nothing that's `spec`, `proof` or `ProofOnly` is compiled, and `stet doc FILE --code` prints a file
+without its proofs.
