@@ -135,6 +135,11 @@ test "sequences share a place where the items that they care about agree" {
   expect packed([word("ab_d"), word("a_cd")]) == ("abcd", [0, 0])
 }
 
+test "a place that only holes cover has the last item that was given, unless that's contained" {
+  words = [Word { text: "ax_", holes: [1, 2] }, Word { text: "_yc", holes: [0, 1] }, word("a__")]
+  expect packed(words) == ("ayc", [0, 0, 0])
+}
+
 test "holes may lie over the end of the array, and leave it as it is" {
   expect packed([word("_b_de")], "xabc") == ("xabcde", [1])
 }
