@@ -1,16 +1,21 @@
 # Notes
 
 ## Open questions about the spec
-- **Is a sequence that the array already matches one of the "contained sequences set aside"?** It's
-  taken to be, since it adds nothing either. Packing is greedy, so on rare inputs one more sequence
-  makes an array shorter, and marking the holes that let the array match it then loses that luck.
-  The alternative is to let such a sequence change how the others are packed.
+- **May a merge take more room to keep the other pool's sequences aligned?** The ticket on merging
+  doesn't mention alignment, and says that nothing is added if this array already has the other. Rule
+  2 is taken to outrank that. So the shift is a multiple of every alignment that the other pool's
+  sequences asked for, and a copy or an overlap anywhere else isn't used. That can take padding, or
+  have the merge refused as too large. The alternative is to let a merge misalign them.
+- **Should a saved array come with its alignment?** It doesn't, since the ticket counts it as
+  ordinary items. So a merge keeps the sequences in it aligned only if the pool has since been given
+  a sequence with their alignment, which may be an empty one. The alternative is one more parameter
+  of `Pool.new`.
 
 ## Rules that must always hold
 1. Every item that isn't at a hole reads back exactly from its location, whatever lies in the holes,
    and so does any terminator. The whole location, holes included, lies within the array.
 2. Every sequence starts at a multiple of the alignment that it asked for, even if it starts with a
-   hole.
+   hole, and however many merges it has been through.
 3. An unaligned sequence that's contained in another of its batch adds nothing, whichever of them
    has holes. Nor does any sequence that the array already matches at its alignment. To be contained
    in another, each item that it cares about has to be on an equal one that the other cares about.
@@ -19,11 +24,14 @@
    README.md says what that is. Without alignment, it's the sequences, at their full lengths, and
    their terminators together.
 5. An addition whose plain layout fits the size limit is never refused as too large.
-6. A later addition never changes what an earlier location holds, even in its holes. So a sequence
-   that's already placed keeps its room, even if a later one contains it.
-7. An addition that's refused changes nothing.
-8. With the contained sequences set aside, marking holes never makes the array longer.
+6. A later addition or merge never changes what an earlier location holds, even in its holes. So a
+   sequence that's already placed keeps its room, even if a later one contains it.
+7. An addition or a merge that's refused changes nothing.
+8. With the contained sequences set aside, and those that the array already matches, marking holes
+   never makes the array longer.
 9. An addition with no holes gives the same array and locations as it did before there were holes.
+10. After a merge, every sequence of the other pool reads back from its shifted location, and is this
+    pool's own. The other pool is unchanged.
 
 ## Other rules that a user would notice
 - The same additions, in the same order, always give the same array. Equal overlaps go to the
@@ -33,13 +41,15 @@
 - One way of packing is chosen for a whole batch. So where some sharing between different alignments
   would cost room, other such sharing that would save a little may be left out with it.
 - The size limit only decides whether an addition is accepted, and never how it's packed.
-- An empty sequence with no terminator is at offset 0, whatever its alignment.
+- An empty sequence with no terminator is added at offset 0, whatever its alignment. A merge shifts
+  it like any other, so its alignment counts there.
 - A sequence that already ends in the terminator that it asks for is refused like any other that
   contains it. To pack sequences that come terminated, ask for no terminator.
 - Sequences of one batch may be stored apart, even if they're equal, when neither one's alignment
   divides the other's, as with 2 and 3. Sharing could take more padding than it saves.
 - With no `padding`, a gap is filled with the first item of the addition that made it, even if that
-  was given for a hole.
+  was given for a hole. The gap before a merged array has this pool's `padding`, or else that
+  array's first item.
 - Padding is part of the array. A later sequence may be found in it, but never overwrites it.
   There's none after the last sequence.
 - Of unaligned sequences that differ only in the items given for their holes, the first listed
@@ -48,4 +58,6 @@
   isn't contained.
 - `holds` ignores a hole that `add` would refuse as outside the items, and checks any terminator
   whatever holes are listed.
-- A saved array that's already longer than `max_size` refuses every addition.
+- A saved array that's already longer than `max_size` refuses every addition and every merge, even
+  an empty one.
+- A merge takes the least shift that it can.
