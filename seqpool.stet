@@ -14,6 +14,7 @@ import ./packing/room {
   Block, are_picked, end_to_end, picks_are_no_larger, tight_beats_plain, tight_end_shrinks,
   tight_size,
 }
+import ./packing/shifts { common_alignment }
 import ./packing/sliding { has_all, slide }
 import ./packing/text { contains_aligned }
 import ./packing/trie { Symbol }
@@ -76,6 +77,9 @@ pub type Pool<T: Key + Copy + Owned> {
   pub readonly items: List<T>,
   padding: T?,
   pub readonly max_size: MaxSize,
+
+  // Shifting the array by a multiple of this keeps all of the pool's sequences aligned.
+  alignment: Alignment = 1,
 }
 
 // Makes a pool. To add to an array that was packed earlier, pass it as `items`. Gaps that
@@ -161,6 +165,9 @@ pub fn Pool.add(edit self, sequences: [Sequence<T>]) -> List<Location>
 
   if @items.size > @max_size { fail TooLarge { max_size: @max_size } }
   offsets = if have_holes(sequences) { @store_with_holes(sequences) } else { @store(sequences) }
+  for sequence in sequences {
+    @alignment = common_alignment(@alignment, sequence.alignment)
+  }
 
   locations = List.filled_by(sequences.size, i => {
     Location { offset: offsets[i], length: sequences[i].items.size }

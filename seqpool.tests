@@ -312,3 +312,13 @@ test "floats read back exactly when they're packed by their bits" {
   expected: List<F64> = [1.5, 0.0, 4.0, -0.0, 2.5]
   expect pool.items == expected.map(x => x.bits())
 }
+
+test "a pool remembers the alignments of the additions that it accepts" {
+  var pool = Pool<u8>.new(copy "abcd".bytes, max_size: 4)
+  expect pool.alignment == 1
+  _ = pool.add([Sequence { items: "ab".bytes, alignment: 4 }, Sequence { items: [], alignment: 6 }])
+  expect pool.alignment == 12
+  expect pool.add([Sequence { items: "x".bytes, alignment: 7 }]) fails TooLarge { .. }
+  _ = pool.add([Sequence { items: "a_c".bytes, alignment: 5, holes: [1] }])
+  expect pool.alignment == 60
+}

@@ -1,0 +1,13 @@
+// How far an array can be shifted, and still have all of its sequences aligned.
+
+import ./phase { Modulus }
+
+// No array is this long, so the only multiple of it that's an offset is 0.
+const beyond_any_array = 1 << 56
+
+// Returns the alignment that allows just the offsets that both of these do. That's their least
+// common multiple. One that's too large for an alignment allows only 0, as `beyond_any_array` does.
+pub fn common_alignment(first: Modulus, second: Modulus) -> Modulus {
+  least = i128(first / first.gcd(second)) * second
+  if least < beyond_any_array { Modulus(least) } else { beyond_any_array }
+}
