@@ -181,6 +181,18 @@ pub fn Pool.add(edit self, sequences: [Sequence<T>]) -> List<Location>
   locations
 }
 
+// Stores another pool's whole array as one sequence, and returns the shift to add to the offsets of
+// its locations. That's a multiple of every alignment that its sequences asked for, and they're
+// then this pool's own.
+pub fn Pool.merge(edit self, other: Pool<T>) -> Size fails TooLarge {
+  whole = Sequence { items: other.items, alignment: other.alignment }
+  locations = @add([whole]) catch EarlyTerminator(_) | BadHole(_) {
+    panic("a whole array has no terminator and no holes")
+  }
+
+  locations[0].offset
+}
+
 // Whether a location has the sequence, in the way that it asked to be stored. Its holes may have
 // anything.
 pub fn Pool.holds(self, sequence: Sequence<T>, location: Location) -> Bool {
