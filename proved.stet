@@ -1,5 +1,6 @@
 // Rules that follow from the claims in seqpool.stet, in a caller's terms. This file is only here
 // for its proofs.
+import ./packing/multiples { divides, divides_sum }
 import ./packing/room { end_to_end_without_alignment }
 import ./seqpool {
   Location, Pool, Sequence, block_of, has_bad_hole, has_match, has_own_terminator, is_stored,
@@ -91,6 +92,52 @@ pub fn add_with_and_without_holes<T: Key + Copy + Owned>(
   _ = unmarked.add(rest) catch _ { return true }
   _ = marked.add(sequences) catch _ { return false }
   marked.items.size <= unmarked.items.size
+}
+
+// A sequence that's added is the pool's own, and so is each that was before.
+pub fn add_and_own<T: Key + Copy + Owned>(
+  edit pool: Pool<T>,
+  sequences: [Sequence<T>],
+) -> List<Location> {
+  claim if succeeds {
+    every i, sequence in sequences { is_own(pool, sequence, result[i]) }
+  }
+
+  claim every sequence: Sequence<T>, location: Location {
+    if is_own(old pool, sequence, location) { is_own(pool, sequence, location) }
+  }
+
+  pool.add(sequences)
+}
+
+// A merge makes the other pool's sequences this pool's own, at their shifted locations, and this
+// pool keeps those that it had. So they read back after any series of additions and merges.
+pub fn merge_and_own<T: Key + Copy + Owned>(edit pool: Pool<T>, other: Pool<T>) -> Size {
+  claim if succeeds {
+    every sequence: Sequence<T>, location: Location {
+      if is_own(other, sequence, location) {
+        is_own(pool, sequence, Location { ..location, offset: location.offset + result })
+      }
+    }
+  }
+
+  claim every sequence: Sequence<T>, location: Location {
+    if is_own(old pool, sequence, location) { is_own(pool, sequence, location) }
+  }
+
+  pool.merge(other)
+}
+
+// Whether a pool has a sequence at a location, as it asked to be stored, and allows no shift that
+// would misalign it.
+spec fn is_own<T: Key + Copy + Owned>(
+  pool: Pool<T>,
+  sequence: Sequence<T>,
+  location: Location,
+) -> Bool {
+  is_stored(pool.items, sequence, location) and every shift in 0..=1 << 48 {
+    if pool.allows(shift) { divides(sequence.alignment, shift) }
+  }
 }
 
 spec fn is_valid<T: Equal>(sequence: Sequence<T>) -> Bool {

@@ -7,6 +7,7 @@ part holes, lemmas/holes, lemmas/seqpool
 
 import ./packing/containment { is_spare }
 import ./packing/hosts { Host, find_hosts, has_host, is_host, is_outermost }
+import ./packing/multiples { divides, divides_sum }
 import ./packing/pattern { Batch, Pattern, hole, lies_at }
 import ./packing/phase { Modulus }
 import ./packing/planner { Plan, is_within, needed_blocks, shorter }
@@ -92,6 +93,7 @@ pub fn Pool.new(
   max_size: MaxSize = longest_list,
 ) -> Pool<T> {
   claim result.items == old items and result.max_size == max_size
+  claim every shift in 0..=longest_list { result.allows(shift) }
 
   Pool { items, padding, max_size }
 }
@@ -149,6 +151,13 @@ pub fn Pool.add(edit self, sequences: [Sequence<T>]) -> List<Location>
     }
   }
 
+  // The pool remembers the batch's alignments for when it's merged, and asks for no more than them.
+  claim if succeeds {
+    every shift in 0..=longest_list {
+      @allows(shift) == ((old self).allows(shift) and are_aligned_by(sequences, shift))
+    }
+  }
+
   for i, sequence in sequences {
     if sequence.terminator is some(terminator) and sequence.items.find(terminator) is some(at) {
       fail EarlyTerminator { sequence: i, position: at }
@@ -165,9 +174,7 @@ pub fn Pool.add(edit self, sequences: [Sequence<T>]) -> List<Location>
 
   if @items.size > @max_size { fail TooLarge { max_size: @max_size } }
   offsets = if have_holes(sequences) { @store_with_holes(sequences) } else { @store(sequences) }
-  for sequence in sequences {
-    @alignment = common_alignment(@alignment, sequence.alignment)
-  }
+  @alignment = alignment_with(@alignment, sequences)
 
   locations = List.filled_by(sequences.size, i => {
     Location { offset: offsets[i], length: sequences[i].items.size }
@@ -185,6 +192,34 @@ pub fn Pool.add(edit self, sequences: [Sequence<T>]) -> List<Location>
 // its locations. That's a multiple of every alignment that its sequences asked for, and they're
 // then this pool's own.
 pub fn Pool.merge(edit self, other: Pool<T>) -> Size fails TooLarge {
+  claim never panics
+  claim terminates
+  claim if fails TooLarge(found) { found.max_size == @max_size and identical(self, old self) }
+  claim (old @items).is_prefix_of(@items)
+  claim @max_size == old @max_size and if succeeds { @items.size <= @max_size }
+  claim if succeeds { has_whole(@items, other, result) }
+  claim if succeeds {
+    every shift in 0..=longest_list {
+      @allows(shift) == ((old self).allows(shift) and other.allows(shift))
+    }
+  }
+
+  // It takes no more room than the other array would at any shift past the end of this one that
+  // keeps it aligned, and is only too large if that would be.
+  claim every shift in (old @items.size)..=longest_list {
+    end = shift + other.items.size
+    if other.allows(shift) {
+      if succeeds { @items.size <= end } else { end > @max_size }
+    }
+  }
+
+  // It takes none if this array already has the other.
+  claim every shift in 0..=old @items.size {
+    if has_whole(old @items, other, shift) and old @items.size <= @max_size {
+      succeeds and @items == old @items
+    }
+  }
+
   whole = Sequence { items: other.items, alignment: other.alignment }
   locations = @add([whole]) catch EarlyTerminator(_) | BadHole(_) {
     panic("a whole array has no terminator and no holes")
@@ -233,6 +268,31 @@ fn mark_holes(size: Size, holes: [Int]) -> List<Bool> {
   }
 
   is_hole
+}
+
+// Returns the alignment that meets this one, and each that the sequences ask for.
+fn alignment_with<T: Key + Copy + Owned>(
+  alignment: Alignment,
+  sequences: [Sequence<T>],
+) -> Alignment {
+  claim never panics
+  claim terminates
+  claim every shift in 0..=longest_list {
+    divides(result, shift) == (divides(alignment, shift) and are_aligned_by(sequences, shift))
+  }
+
+  var common = alignment
+  for i, sequence in sequences {
+    invariant every shift in 0..=longest_list {
+      divides(common, shift)
+        == (divides(alignment, shift)
+          and every k in 0..i { divides(sequences[k].alignment, shift) })
+    }
+
+    common = common_alignment(common, sequence.alignment)
+  }
+
+  common
 }
 
 fn have_holes<T: Key + Copy + Owned>(sequences: [Sequence<T>]) -> Bool {
@@ -408,6 +468,19 @@ pub spec fn is_stored<T: Equal>(array: [T], sequence: Sequence<T>, location: Loc
     and matches(array[location.offset..end], sequence.items, sequence.holes)
     and location.offset % sequence.alignment == 0
     and if sequence.terminator is some(terminator) { end < array.size and array[end] == terminator }
+}
+
+// Whether a merge may shift a pool's array this far. The claims of `new`, `add` and `merge` say
+// that it may just if that's a multiple of the alignment of each of the pool's sequences.
+pub spec fn Pool.allows(self, shift: Int) -> Bool { divides(@alignment, shift) }
+
+pub spec fn are_aligned_by<T: Equal>(sequences: [Sequence<T>], shift: Int) -> Bool {
+  every sequence in sequences { divides(sequence.alignment, shift) }
+}
+
+// Whether an array has all of a pool's, at a shift that the pool allows.
+pub spec fn has_whole<T: Key + Copy + Owned>(array: [T], pool: Pool<T>, shift: Int) -> Bool {
+  matches_at(array, Sequence { items: pool.items }, shift) and pool.allows(shift)
 }
 
 // Whether two runs are equally long, and have the same items everywhere but at the holes.
