@@ -7,13 +7,13 @@ part holes, lemmas/holes, lemmas/seqpool
 
 import ./packing/containment { is_spare }
 import ./packing/hosts { Host, find_hosts, has_host, is_host, is_outermost }
-import ./packing/multiples { divides, divides_sum }
+import ./packing/multiples { divides }
 import ./packing/pattern { Batch, Pattern, hole, lies_at }
 import ./packing/phase { Modulus }
 import ./packing/planner { Plan, is_within, needed_blocks, shorter }
 import ./packing/room {
-  Block, are_picked, end_to_end, picks_are_no_larger, tight_beats_plain, tight_end_shrinks,
-  tight_size,
+  Block, are_picked, end_to_end, picks_are_no_larger, round_up, round_up_is_least,
+  tight_beats_plain, tight_end_shrinks, tight_size,
 }
 import ./packing/shifts { common_alignment }
 import ./packing/sliding { has_all, slide }
@@ -221,6 +221,22 @@ pub fn Pool.merge(edit self, other: Pool<T>) -> Size fails TooLarge {
   }
 
   whole = Sequence { items: other.items, alignment: other.alignment }
+
+  // The claims are proved without these steps, but only by a long search.
+  proof {
+    plain_size_of_one(@items.size, whole)
+    prove every shift in 0..=@items.size {
+      if has_whole(@items, other, shift) {
+        matches_at(@items, whole, shift) and has_match(@items, whole)
+      }
+    }
+
+    prove if has_match(@items, whole) { without_contained(@items, [whole]).size == 0 }
+    prove if has_match(@items, whole) {
+      plain_size(@items.size, without_contained(@items, [whole])) == @items.size
+    }
+  }
+
   locations = @add([whole]) catch EarlyTerminator(_) | BadHole(_) {
     panic("a whole array has no terminator and no holes")
   }
