@@ -1,6 +1,6 @@
 // Rules that follow from the claims in seqpool.stet, in a caller's terms. This file is only here
 // for its proofs.
-import ./packing/multiples { divides, divides_sum }
+import ./packing/multiples { divides }
 import ./packing/room { end_to_end_without_alignment }
 import ./seqpool {
   Location, Pool, Sequence, block_of, has_bad_hole, has_match, has_own_terminator, is_stored,

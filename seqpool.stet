@@ -12,8 +12,8 @@ import ./packing/pattern { Batch, Pattern, hole, lies_at }
 import ./packing/phase { Modulus }
 import ./packing/planner { Plan, is_within, needed_blocks, shorter }
 import ./packing/room {
-  Block, are_picked, end_to_end, picks_are_no_larger, round_up, round_up_is_least,
-  tight_beats_plain, tight_end_shrinks, tight_size,
+  Block, are_picked, end_to_end, picks_are_no_larger, tight_beats_plain, tight_end_shrinks,
+  tight_size,
 }
 import ./packing/shifts { common_alignment }
 import ./packing/sliding { has_all, slide }

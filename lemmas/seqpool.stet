@@ -236,13 +236,4 @@ proof fn plain_size_of_one<T: Key + Copy>(start: Size, sequence: Sequence<T>) {
       plain_size(start, [sequence]) <= offset + stored(sequence).size
     }
   }
-
-  spec first = round_up(start, sequence.alignment)
-  prove plain_size(start, [sequence]) == end_to_end(start, [block_of(sequence)])
-  prove end_to_end(start, [block_of(sequence)]) <= first + stored(sequence).size
-  prove every offset in start..=longest_list {
-    if divides(sequence.alignment, offset) { first <= offset }
-  } by {
-    round_up_is_least(start, sequence.alignment, offset)
-  }
 }
