@@ -222,19 +222,10 @@ pub fn Pool.merge(edit self, other: Pool<T>) -> Size fails TooLarge {
 
   whole = Sequence { items: other.items, alignment: other.alignment }
 
-  // The claims are proved without these steps, but only by a long search.
+  // The claims are proved without these lemmas, but only by a long search.
   proof {
     plain_size_of_one(@items.size, whole)
-    prove every shift in 0..=@items.size {
-      if has_whole(@items, other, shift) {
-        matches_at(@items, whole, shift) and has_match(@items, whole)
-      }
-    }
-
-    prove if has_match(@items, whole) { without_contained(@items, [whole]).size == 0 }
-    prove if has_match(@items, whole) {
-      plain_size(@items.size, without_contained(@items, [whole])) == @items.size
-    }
+    known_whole_needs_no_room(@items, other, whole)
   }
 
   locations = @add([whole]) catch EarlyTerminator(_) | BadHole(_) {

@@ -237,3 +237,19 @@ proof fn plain_size_of_one<T: Key + Copy>(start: Size, sequence: Sequence<T>) {
     }
   }
 }
+
+proof fn known_whole_needs_no_room<T: Key + Copy + Owned>(
+  array: [T],
+  pool: Pool<T>,
+  whole: Sequence<T>,
+) {
+  require identical(whole, Sequence { items: pool.items, alignment: pool.alignment })
+  claim every shift in 0..=array.size {
+    if has_whole(array, pool, shift) { without_contained(array, [whole]).size == 0 }
+  }
+
+  // The array matches it, so it's contained.
+  prove every shift in 0..=array.size {
+    if has_whole(array, pool, shift) { matches_at(array, whole, shift) and has_match(array, whole) }
+  }
+}
