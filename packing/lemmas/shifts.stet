@@ -8,7 +8,6 @@ proof fn least_common_multiple(first: Modulus, second: Modulus, number: Int) {
   claim divides(least, number) == (divides(first, number) and divides(second, number))
 
   gcd_is_euclid(first, second)
-  divides_product(second, first / greatest)
 
   // `first * second` divides both `first * number` and `second * number`. So it divides
   // `greatest * number`, and `greatest` cancels out.
