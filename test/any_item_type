@@ -1,6 +1,6 @@
 #!/bin/sh
-# Proves the package's claims for every type of item at once. It takes about two minutes, so the
-# gate leaves it out. Run it from the top of the project after any change to the package.
+# Proves the package's claims for every type of item at once. It takes under a minute after
+# `stet prove`, whose work it reuses, and twice that otherwise.
 #
 # `stet prove` only covers the item types that this project happens to use. Publishing proves the
 # claims for a type about which nothing is known but its traits, so this publishes to a folder that
@@ -10,10 +10,12 @@ set -eu
 folder=$(mktemp -d)
 trap 'rm -rf "$folder"' EXIT
 
-# Publishing writes its verdict beside the source, so it gets a copy.
+# Publishing writes its verdict beside the source, so it gets a copy. Without proofs/, it would
+# search again for the slowest proofs. The tests are left out, since the gate runs those.
 mkdir "$folder/seqpool"
-cp -R holes.stet package.stet proved.stet seqpool.stet lemmas packing "$folder/seqpool"
+cp -R holes.stet package.stet proved.stet seqpool.stet lemmas packing proofs "$folder/seqpool"
 cd "$folder/seqpool"
+rm packing/*.tests
 
 if stet publish "$folder/release" seqpool 0 >"$folder/report" 2>&1 &&
   grep -qF 'Programs that trust seqpool will assume its claims.' "$folder/report" &&
