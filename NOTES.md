@@ -2,10 +2,10 @@
 
 ## Open questions about the spec
 - **May a merge take more room to keep the other pool's sequences aligned?** The ticket on merging
-  doesn't mention alignment, and says that nothing is added if this array already has the other. Rule
-  2 is taken to outrank that. So the shift is a multiple of every alignment that the other pool's
-  sequences asked for, and a copy or an overlap anywhere else isn't used. That can take padding, or
-  have the merge refused as too large. The alternative is to let a merge misalign them.
+  doesn't mention alignment, and says that nothing is added if this array already has the other.
+  Rule 2 is taken to outrank that. So the shift is a multiple of every alignment that the other
+  pool's sequences asked for, and a copy or an overlap anywhere else isn't used. That can take
+  padding, or have the merge refused as too large. The alternative is to let a merge misalign them.
 - **Should a saved array come with its alignment?** It doesn't, since the ticket counts it as
   ordinary items. So a merge keeps the sequences in it aligned only if the pool has since been given
   a sequence with their alignment, which may be an empty one. The alternative is one more parameter
@@ -30,8 +30,8 @@
 8. With the contained sequences set aside, and those that the array already matches, marking holes
    never makes the array longer.
 9. An addition with no holes gives the same array and locations as it did before there were holes.
-10. After a merge, every sequence of the other pool reads back from its shifted location, and is this
-    pool's own. The other pool is unchanged.
+10. After a merge, every sequence of the other pool reads back from its shifted location, and is
+    this pool's own. The other pool is unchanged.
 
 ## Other rules that a user would notice
 - The same additions, in the same order, always give the same array. Equal overlaps go to the

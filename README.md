@@ -31,6 +31,7 @@ demo/main.stet is a longer program, which draws where each word goes.
 |-|-|
 | `Pool<T>.new(items, padding, max_size)` | Makes a pool. All three are optional: an array packed earlier to add to, the item that fills gaps, and the most items that the array may have. |
 | `pool.add(sequences)` | Packs a batch, and returns a `Location { offset, length }` for each sequence, in order. |
+| `pool.merge(other)` | Stores another pool's array, and returns the shift to add to its offsets. See "Merging pools". |
 | `pool.items` | The array. |
 | `pool.get(location)` | The items at a location, or none if it reaches past the array. |
 | `pool.holds(sequence, location)` | Whether the location has that sequence, aligned and terminated as it asks. Its holes are ignored. |
@@ -89,6 +90,41 @@ fn main() {
 - A sequence still gives an item at each hole. A new place that only holes cover holds one of those.
 - Once an addition is done, what its holes hold is part of the array. A later sequence may be found
   there, but never overwrites it. So add a table's rows together.
+
+## Merging pools
+If each module packs its own pool, merge them to get one array. `merge` returns a *shift*. Add that
+to the offset of any location from the other pool, and keep its length.
+
+```stet
+import local/seqpool { Location, Pool, Sequence }
+
+fn main() {
+  var program = Pool<u8>.new(), menu = Pool<u8>.new()
+  _ = program.add([Sequence { items: "restart".bytes }])
+  locations = menu.add(["target", "get"].map(word => Sequence { items: word.bytes }))
+
+  shift = program.merge(menu)
+  Console.print(program.items.utf8_lossy())  // restartarget
+
+  moved = locations.map(location => Location { ..location, offset: location.offset + shift })
+  Console.print("{moved[1]}")  // Location { offset: 9, length: 3 }
+}
+```
+
+- The other array goes in whole, as one sequence would, and isn't repacked. If this array already
+  has it, nothing is added. Otherwise it may overlap this array's end. All of it counts as ordinary
+  items, including what its holes hold and any saved array that it started from.
+- The other pool is unchanged, and its sequences become this pool's own. This pool can take more
+  additions and merges, and can be merged into a third.
+- **Sequences stay aligned.** The shift is a multiple of every alignment that the other pool's
+  sequences asked for, so a copy or an overlap anywhere else isn't used. With 4 and 6, it's a
+  multiple of 12. Many alignments that aren't powers of two can need a huge gap, which takes real
+  memory, so set `max_size` if there may be such.
+- A saved array doesn't say how its sequences were aligned. To keep them so in a merge, first give
+  its pool an empty sequence with each alignment, as in `Sequence { items: [], alignment: 4 }`.
+- `merge` only fails with `TooLarge`, if this array would pass this pool's `max_size`.
+
+Each merge reads both arrays. Two of a million numbers each took about a tenth of a second.
 
 ## How much room it takes
 The *plain layout* of an addition puts its sequences one after another, after the existing array:
@@ -155,6 +191,15 @@ They're the claims in seqpool.stet and proved.stet.
   names the first such sequence, and the first such position in it.
 - `BadHole` is reported exactly when there's a bad hole and no early terminator. It names the first
   such sequence, and its first bad hole as listed.
+- `merge` always ends, and never panics. Each sequence of the other pool reads back from its shifted
+  location, with its alignment and its terminator, and still does after any further additions and
+  merges, including those into another pool.
+- Merging never changes or removes an item that's in this array, and can only read the other pool.
+  A merge that's refused changes nothing, and one that's accepted leaves the array within
+  `max_size`.
+- No merge leaves the array longer than it would be with the other one after it, at the first shift
+  that suits that pool's alignments, and none is refused when that fits. If this array is within
+  `max_size`, and already has the other at such a shift, the merge is accepted and adds nothing.
 - `get` and `holds` answer as the table says.
 
 **Where the proofs stop.** They don't cover running out of memory, or how long a call takes. They
@@ -165,21 +210,24 @@ test/any_item_type has them proved for a type about which nothing is known excep
 So there's nothing more to prove for yours. If a claim of your own relies on these, `stet prove` in
 your project proves them again for your type.
 
-**Checked on every call as well:** that each new sequence reads back. That check is proved to pass.
+**Checked on every call as well:** that each new sequence or merged array reads back. That check is
+proved to pass.
 
 **Only tested:**
 - How much shorter than the plain layout the array is: that sequences overlap at all, that the
   longest overlaps go first, that aligned sequences of one batch share, and that gaps are used.
   tests/ compares the array with slow, plain versions.
 - That holes save room beyond what's contained, and what a place holds if only holes cover it.
+- That a merge takes the least shift that it can, and so overlaps this array's end, and that the
+  shift is 0 for an empty pool.
 - That a batch with no holes packs just as it did before there were holes.
 - That a batch packs to the very same array with a contained, unaligned sequence as without it. That
   takes a `padding`, since otherwise gaps have the batch's first item, whichever sequence that's in.
 - That `max_size` never changes how a batch is packed, and that an addition is accepted if its
   packed array fits though its plain layout doesn't.
 - What gaps are filled with, that there's none at the end, and that an empty sequence with no
-  terminator is at offset 0.
-- Speed, on the large inputs in test/large.stet.
+  terminator is added at offset 0.
+- Speed, on the large inputs in test/large.stet and test/large_merges.stet.
 
 To change the code, start from the claims of `plan` in packing/planner.stet, or for holes, from
 those in holes.stet. Each stage has claims of its own, and its lemmas are in packing/lemmas/.
