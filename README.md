@@ -170,40 +170,45 @@ as long. Three things are slower, and `max_size` limits none of them:
 ## What's proved
 These hold for every array, batch and alignment, and **for every type of item** that a pool accepts.
 They're the claims in seqpool.stet and proved.stet.
-- `add` always ends, and never panics. It refuses an addition only with one of its three failures.
-- Each sequence reads back exactly from its location, everywhere but at its holes, with its
-  alignment and its terminator. The whole location is within the array.
-- Adding never changes or removes an item that's in the array, so whatever is added later, a
-  sequence stays readable at its location.
-- An addition that's refused changes nothing, and one that's accepted leaves the array within
-  `max_size`.
+
+Adding and merging:
+- `add` and `merge` always end, and never panic. They fail only in the ways listed above.
+- Neither changes or removes an item that's in the array. A merge can only read the other pool.
+- A call that's refused changes nothing. One that's accepted leaves the array within `max_size`.
+
+Reading back:
+- Each sequence that's added reads back exactly from its location, everywhere but at its holes, with
+  its alignment and its terminator. The whole location is within the array.
+- It still does after any further additions and merges. Once its pool is merged into another, it
+  does there too, at its shifted location.
+- `get` and `holds` answer as the table says.
+
+Room:
 - No addition leaves the array longer than its plain layout would, and none is refused as too large
   when that fits. Without alignment, that's the sequences and their terminators together.
-- A sequence takes no room of its own if it's contained, with any terminator: in the array, at its
-  alignment, or in another of its batch, if it's unaligned. Its location lies within the array as it
-  was, or within a sequence that isn't contained. And the limit above still holds when all such
-  sequences are left out of the plain layout. Of several unaligned sequences that contain one
-  another, the first one counts.
-- A batch with holes never leaves the array longer than it would with those contained sequences left
+- A contained sequence takes no room of its own, and the limit above holds with it left out. Here
+  that means one that the array already matches at its alignment, or an unaligned one that's inside
+  another of its batch, with its terminator if it has one. Of unaligned copies, the first counts.
+- A batch with holes never leaves the array longer than it would with its contained sequences left
   out and no holes marked, and isn't refused as too large if that would be accepted.
 - A batch that has been accepted is accepted again, and leaves the array as it is.
+- A merge takes no more room than putting the other array after this one, at the first shift that
+  keeps it aligned, and isn't refused when that fits.
+- A merge adds nothing if this array already has the other at a shift that keeps it aligned. It's
+  then refused only if this array was over `max_size` to begin with.
+
+Bad input:
 - `EarlyTerminator` is reported exactly when a sequence has its own terminator among its items. It
   names the first such sequence, and the first such position in it.
 - `BadHole` is reported exactly when there's a bad hole and no early terminator. It names the first
   such sequence, and its first bad hole as listed.
-- `merge` always ends, and never panics. Each sequence of the other pool reads back from its shifted
-  location, with its alignment and its terminator, and still does after any further additions and
-  merges, including those into another pool.
-- Merging never changes or removes an item that's in this array, and can only read the other pool.
-  A merge that's refused changes nothing, and one that's accepted leaves the array within
-  `max_size`.
-- No merge leaves the array longer than it would be with the other one after it, at the first shift
-  that suits that pool's alignments, and none is refused when that fits. If this array is within
-  `max_size`, and already has the other at such a shift, the merge is accepted and adds nothing.
-- `get` and `holds` answer as the table says.
 
-**Where the proofs stop.** They don't cover running out of memory, or how long a call takes. They
-take Stet's standard library, such as its sorts and Maps, to work as it says.
+**Where the proofs stop.**
+- A pool doesn't know the sequences in a saved array that it started from. A merge keeps their
+  items, but **can misalign them**. "Merging pools" says how to prevent that.
+- The proofs don't cover how long a call takes, or running out of memory, which ends the program.
+  With no `max_size`, the gap for an alignment can be enough to do that, even in a small merge.
+- They take Stet's standard library, such as its sorts and Maps, to work as it says.
 
 **Item types.** `stet prove` checks the claims for the types that this project uses.
 test/any_item_type has them proved for a type about which nothing is known except that it's a key.
