@@ -59,3 +59,95 @@ README.md or NOTES.md names each of these, so I don't count them as bugs.
   numbers, one at a time, took 15 s.
 - In a scratch copy, test/any_item_type passes, and fails once proved.stet has a false claim, or one
   that holds for Int but not for every type.
+
+## 2027-01-09, a second review, at b48b7d3
+Three more bugs, all in large batches that have both holes and alignment. The code hasn't changed
+since the review above, so its bug is still open too.
+
+### Bug 1: a repeated aligned row is stored again, and README.md's `look_up` can then invent a value
+With `Entry` and `look_up` from "Sparse tables" in README.md, list one row of a table twice:
+
+```stet
+vacant = Entry { row: -1, value: 0 }
+rows: List<List<Entry>> = List.filled_by(2051, row => {
+  entry = Entry { row, value: 10 }
+  if row == 0 { [vacant, entry, vacant, vacant] } else { [entry, vacant, vacant, vacant] }
+})
+
+holes = rows.map(row => List.filled_by(4, at => at).filter(at => row[at] == vacant))
+table = List.filled_by(rows.size, i => Sequence { items: rows[i], holes: holes[i], alignment: 2 })
+var pool = Pool<Entry>.new(padding: vacant)
+offsets: List<Int> = pool.add(table + [table[0]]).map(location => location.offset)
+look_up(pool.items, offsets, 0, 3)
+```
+
+- **The right answer** is none, since row 0 has a hole at column 3, and offset 0 for both listings.
+  NOTES.md says "A sequence that's repeated counts where it's first listed", and only lets equal
+  sequences be stored apart if neither alignment divides the other. That's what happens with 2,050
+  rows, or with no alignment.
+- **What it did:** `look_up` returned **10**, with no warning. The repeat got offset 2, so its entry
+  lies in the first copy's hole, with the same tag.
+- It happens by chance too. I listed 500 to 3,000 random rows, and then three times as many repeats,
+  as for states that share rows. Of 54 such tables aligned to 2 or 4, five gave wrong values. None
+  of 27 unaligned ones did.
+- **The repeats also take room,** in most of those aligned tables. Here are the array's sizes for
+  `sparse_table(5_000, r => r)` of test/large.stet, with each 0 a hole. A line's should be equal.
+
+| The whole table is listed | Once | Twice | Ten times |
+|-|-|-|-|
+| Unaligned | 15,095 | 15,095 | 15,095 |
+| Aligned to 2 | 15,214 | **30,140** | **149,430** |
+
+### Bug 2: words of mixed alignments take up to twice the room if a sparse table is added with them
+The words have no holes, and take the alignments in turn. The rows are unaligned, and have holes
+everywhere but at position 0.
+
+```stet
+var rng = random.new(1)
+words = List.filled_by(20_000, _ => List.filled_by(8 + rng.below(24), _ => 1 + rng.below(2)))
+rows = List.filled_by(3_000, i => [1000 + i] + List.filled(127, 0))
+```
+
+| The words' alignments | Words, and then rows, in two calls | In one call |
+|-|-|-|
+| 1 | 130,471 | 130,344 |
+| 4 | 161,792 | 161,771 |
+| 1, 4 | 145,263 | **219,433** |
+| 1, 2, 4, 8 | 152,559 | **279,483** |
+
+- **The right answer** is about the size that two calls give. README.md says "Add sequences together
+  where you can. They pack better". Greedy packing may miss by a little, but these rows have only
+  3,000 entries, and share no item with the words.
+- **What it did:** the array was 51% and 83% longer, and with a `max_size` of 200,000 both were
+  refused as too large. With random slices of one text as the words, and another table, it was 109%
+  longer. No limit that README.md calls proved is broken.
+
+### Bug 3: an aligned table with many empty rows takes minutes
+Row i of n has 8 items, all holes with a 0 given, except that an even row has the entry `i + 1` at
+column `i / 2 % 8`. So half of the rows are empty. These times are from an optimized build.
+
+| n | Unaligned | Aligned to 2, without the empty rows | Aligned to 2 |
+|-|-|-|-|
+| 200,000 | 0.35 s | 0.32 s | **9.6 s** |
+| 400,000 | 0.72 s | 0.66 s | **34 s** |
+| 800,000 | 1.7 s | not tried | **156 s** |
+
+- **The right answer** takes a few seconds. The array has n / 2 items every time, and the empty rows
+  are all the same row. README.md warns of a search for a sequence's "rarest item", among few
+  different items or long repeats. Here every entry is different, and the slow rows have none.
+
+### For the owner to decide
+- **With holes, a refusal can take a lot of memory.** Three sequences of 2 items, each with a hole
+  and aligned to 2^28, took 2 GB to be refused by a `Pool<Int>` whose `max_size` was 2^29. That's
+  within the room that `max_size` allows, but README.md could lead one to think that only gaps that
+  are stored take memory.
+
+### What I tried
+- The first review's random runs were of small batches, so I tried thousands of rows: repeated,
+  empty, 4 to 8,192 wide, and beside aligned or terminated words. I compared sizes and times with
+  one thing changed, and looked up every hole of the tagged tables. With no row repeated, or with no
+  alignment, no look-up was wrong.
+- Items that differ only in their high bits pack as fast as others.
+- In a separate project that adds the package: additions, holes and a merge work in a `const`, at
+  build time, and give the same array as at run time. `stet release` and `stet prove deps` pass
+  there, though `stet add` doesn't copy proofs/.
