@@ -232,7 +232,7 @@ proved to pass.
   packed array fits though its plain layout doesn't.
 - What gaps are filled with, that there's none at the end, and that an empty sequence with no
   terminator is added at offset 0.
-- Speed, on the large inputs in test/large.stet and test/large_merges.stet.
+- Speed, on the large inputs in test/large.stet, test/large_holes.stet and test/large_merges.stet.
 
 To change the code, start from the claims of `plan` in packing/planner.stet, or for holes, from
 those in holes.stet. Each stage has claims of its own, and its lemmas are in packing/lemmas/.

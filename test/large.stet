@@ -2,21 +2,7 @@
 // search that turned quadratic would take minutes on these, where they need seconds.
 import random
 import seqpool { Alignment, Pool, Sequence }
-
-type Words = List<List<Int>>
-
-data Wrong { shape: Text, problem: Text }
-
-Wrong is Shown {
-  fn text(self) -> LogLine { "{@shape}: {@problem}" }
-}
-
-fn random_words(seed: u64, count: Int, letters: Int, shortest: Int, longest: Int) -> Words {
-  var rng = random.new(seed)
-  List.filled_by(count, _ => {
-    List.filled_by(shortest + rng.below(longest - shortest + 1), _ => rng.below(letters))
-  })
-}
+import ./words { Words, Wrong, random_words }
 
 // Adds the words, which take the alignments in turn, and returns how much the array grew.
 fn measure(shape: Str, edit pool: Pool<Int>, words: Words, alignments: [Alignment]) -> Int {
@@ -76,57 +62,7 @@ fn pack_with_drawn_alignments(seed: u64) {
   }
 }
 
-// Packs the words with each 0 marked as a hole, and checks the time, the size and every other item.
-fn pack_sparse(shape: Str, words: Words, most: Int, time_limit: Duration = 60s) {
-  holes = words.map(word => List.filled_by(word.size, at => at).filter(at => word[at] == 0))
-  sequences = List.filled_by(words.size, i => Sequence { items: words[i], holes: holes[i] })
-  var pool = Pool<Int>.new()
-  start = Clock.monotonic()
-  locations = pool.add(sequences)
-  took = Clock.monotonic() - start
-  entries = words.sum(word => word.count(item => item != 0))
-  Console.print("{shape}: {entries} entries took {pool.items.size}, in {took.ms()} ms")
-
-  for i, location in locations {
-    found = pool.items[location.offset..][..location.length]
-    for at, item in words[i] {
-      if item != 0 and found[at] != item {
-        fail Wrong { shape, problem: "word {i} doesn't read back" }
-      }
-    }
-  }
-
-  if pool.items.size > most { fail Wrong { shape, problem: "{most} would do" } }
-  if took > time_limit { fail Wrong { shape, problem: "it took over {time_limit}" } }
-}
-
-// Each row has up to three entries among its 128 places.
-fn sparse_table(count: Int, value_of: fn(Int) -> Int) -> Words {
-  List.filled_by(count, i => {
-    r = i + 1
-    var row = List.filled(128, 0)
-    for at in [r % 128, 7 * r % 127, r * r % 113] { row[at] = value_of(r) }
-    row
-  })
-}
-
-fn pack_with_holes() {
-  rows = sparse_table(10_000, r => r)
-  pack_sparse("sparse table", rows, most: 33_000, time_limit: 10s)
-  pack("sparse table, with no holes marked", rows, size: 986_860)
-  pack_sparse("larger sparse table", sparse_table(50_000, r => r), most: 165_000)
-  pack_sparse("sparse table of two values", sparse_table(20_000, r => 1 + r % 2), most: 60_000)
-  pack_sparse("copies with a hole", List.filled(200_000, [1, 0, 2]), most: 3)
-
-  // The words have no holes, and beside the table they have to stay as quick to pack, and as small.
-  words = random_words(12, 200_000, 2, 8, 32).map(word => word.map(bit => -1 - bit))
-  var pool = Pool<Int>.new()
-  alone = measure("words with no table", edit pool, words, [1])
-  pack_sparse("words and a sparse table", words + rows, most: alone + 33_000)
-}
-
 fn main() {
-  pack_with_holes()
   for seed in 0..8 { pack_with_drawn_alignments(u64(seed)) }
 
   count = 200_000

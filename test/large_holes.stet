@@ -1,0 +1,86 @@
+// Packs large batches with holes, and prints what each took. In a row, each 0 is a hole.
+import seqpool { Alignment, Pool, Sequence }
+import ./words { Words, Wrong, random_words }
+
+// A sequence only borrows its items and its holes, so this owns them.
+data Row { items: List<Int>, holes: List<Int>, alignment: Alignment }
+
+// The words take the alignments in turn.
+fn rows_of(words: Words, alignments: [Alignment] = [1]) -> List<Row> {
+  List.filled_by(words.size, i => Row {
+    items: words[i],
+    holes: List.filled_by(words[i].size, at => at).filter(at => words[i][at] == 0),
+    alignment: alignments[i % alignments.size],
+  })
+}
+
+fn unmarked(rows: [Row]) -> List<Row> { rows.map(row => Row { ..row, holes: [] }) }
+
+data Packed { shape: Text, items: List<Int>, offsets: List<Int>, took: Duration }
+
+// Adds the rows in one call, and checks that they read back.
+fn pack(shape: Str, rows: [Row]) -> Packed {
+  sequences = rows.map(row => {
+    Sequence { items: row.items, alignment: row.alignment, holes: row.holes }
+  })
+
+  var pool = Pool<Int>.new(padding: 0)
+  start = Clock.monotonic()
+  locations = pool.add(sequences)
+  took = Clock.monotonic() - start
+  entries = rows.sum(row => row.items.size - row.holes.size)
+  Console.print("{shape}: {entries} entries took {pool.items.size}, in {took.ms()} ms")
+
+  for i, location in locations {
+    var found = copy pool.items[location.offset..][..location.length]
+    for at in rows[i].holes { found[at] = rows[i].items[at] }
+    if found != rows[i].items or location.offset % rows[i].alignment != 0 {
+      fail Wrong { shape, problem: "row {i} doesn't read back" }
+    }
+  }
+
+  Packed { shape, items: pool.items, offsets: locations.map(location => location.offset), took }
+}
+
+fn Packed.expect_within(self, most: Int, time_limit: Duration = 60s) {
+  if @items.size > most { fail Wrong { shape: @shape, problem: "{most} would do" } }
+  if @took > time_limit {
+    fail Wrong { shape: @shape, problem: "it took over {time_limit}" }
+  }
+}
+
+fn Packed.expect_size(self, size: Int, time_limit: Duration = 60s) {
+  if @items.size != size {
+    fail Wrong { shape: @shape, problem: "it should take {size}" }
+  }
+
+  @expect_within(size, time_limit)
+}
+
+// Each row has up to three entries among its 128 places.
+fn sparse_table(count: Int, value_of: fn(Int) -> Int) -> Words {
+  List.filled_by(count, i => {
+    r = i + 1
+    var row = List.filled(128, 0)
+    for at in [r % 128, 7 * r % 127, r * r % 113] { row[at] = value_of(r) }
+    row
+  })
+}
+
+fn pack_tables() {
+  table = rows_of(sparse_table(10_000, r => r))
+  pack("sparse table", table).expect_within(33_000, 10s)
+  pack("sparse table, with no holes marked", unmarked(table)).expect_size(986_860)
+  pack("larger sparse table", rows_of(sparse_table(50_000, r => r))).expect_within(165_000)
+  two_values = rows_of(sparse_table(20_000, r => 1 + r % 2))
+  pack("sparse table of two values", two_values).expect_within(60_000)
+  pack("copies with a hole", rows_of(List.filled(200_000, [1, 0, 2]))).expect_within(3)
+
+  // The words have no holes, and beside the table they have to stay as quick to pack, and as small.
+  words = rows_of(random_words(12, 200_000, 2, 8, 32).map(word => word.map(bit => -1 - bit)))
+  alone = pack("words with no table", words)
+  alone.expect_within(words.sum(word => word.items.size))
+  pack("words and a sparse table", words + table).expect_within(alone.items.size + 33_000)
+}
+
+fn main() { pack_tables() }
