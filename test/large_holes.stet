@@ -83,4 +83,15 @@ fn pack_tables() {
   pack("words and a sparse table", words + table).expect_within(alone.items.size + 33_000)
 }
 
-fn main() { pack_tables() }
+fn pack_empty_rows() {
+  words = List.filled_by(400_000, i => {
+    List.filled_by(8, at => if i % 2 == 0 and at == i / 2 % 8 { i + 1 } else { 0 })
+  })
+
+  pack("aligned table, half of it empty", rows_of(words, [2])).expect_size(200_000, 10s)
+}
+
+fn main() {
+  pack_tables()
+  pack_empty_rows()
+}
