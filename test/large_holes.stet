@@ -1,4 +1,5 @@
 // Packs large batches with holes, and prints what each took. In a row, each 0 is a hole.
+import random
 import seqpool { Alignment, Pool, Sequence }
 import ./words { Words, Wrong, random_words }
 
@@ -91,7 +92,32 @@ fn pack_empty_rows() {
   pack("aligned table, half of it empty", rows_of(words, [2])).expect_size(200_000, 10s)
 }
 
+// With no holes marked, a table takes time in step with its rows. Whatever its alignments, and
+// however many of its rows are empty or alike, marking them may only make it a few times slower.
+fn pack_drawn_aligned_table(seed: u64) {
+  var rng = random.new(seed)
+  alignments: List<Alignment> = List.filled_by(1 + rng.below(3), _ => 2 + rng.below(7))
+  width = 4 + rng.below(12)
+  extra_widths = 1 + rng.below(2) * rng.below(8)
+  value_count = if seed % 2 == 0 { 1 << 40 } else { 1 + rng.below(3) }
+  percent_empty = 10 + rng.below(80)
+  words = List.filled_by(150_000, _ => {
+    var row = List.filled(width + rng.below(extra_widths), 0)
+    if rng.below(100) >= percent_empty {
+      for _ in 0..2 { row[rng.below(row.size)] = 1 + rng.below(value_count) }
+    }
+
+    row
+  })
+
+  shape = "table aligned to {alignments}, {percent_empty}% empty"
+  rows = rows_of(words, alignments)
+  plain = pack("{shape}, with no holes marked", unmarked(rows))
+  pack(shape, rows).expect_within(plain.items.size, plain.took * 15)
+}
+
 fn main() {
   pack_tables()
   pack_empty_rows()
+  for seed in 0..6 { pack_drawn_aligned_table(u64(seed)) }
 }
