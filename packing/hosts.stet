@@ -21,15 +21,13 @@ pub fn find_hosts(batch: Batch) -> List<Host?> {
   }
 
   var hosts = find_exact_copies(batch)
-  index = Index.new(batch)
-  counts = index.owners.map(spots => spots.map((_, owners) => owners.size).sum(size => i128(size)))
-  for i, pattern in batch.patterns {
-    invariant hosts.size == batch.patterns.size and every k, found in hosts {
-      if k < i or not batch.patterns[k].has(hole) { is_answer(batch, k, found) }
-    }
+  counts = count_symbols(batch)
 
-    if pattern.has(hole) { hosts[i] = find_match(index, counts, batch, i) }
-  }
+  // An aligned pattern can only be in the array, so it's looked for while nothing else is listed.
+  var index = Index.new(batch)
+  find_matches(edit hosts, index, counts, batch, are_aligned: true)
+  index.add_patterns(batch)
+  find_matches(edit hosts, index, counts, batch, are_aligned: false)
 
   searched: ProofOnly<Batch> = proof_only(batch)
   List<Host?>.filled_by(hosts.size, i => outermost(hosts, i, searched))
@@ -86,18 +84,25 @@ fn Index.new(batch: Batch) -> Index {
   claim never panics
   claim terminates
   claim result.is_sound(batch) and result.lists(none, batch.existing)
-  claim every j in 0..batch.patterns.size { result.lists(j, batch.patterns[j]) }
 
   var index = Index { owners: List.filled(batch.symbol_count, Owners()) }
   index.add(none, batch.existing, proof_only(batch))
-  for i, pattern in batch.patterns {
-    invariant index.is_sound(batch) and index.lists(none, batch.existing)
-    invariant every j in 0..i { index.lists(j, batch.patterns[j]) }
-
-    index.add(i, pattern, proof_only(batch))
-  }
-
   index
+}
+
+fn Index.add_patterns(edit self, batch: Batch) {
+  proved require batch.is_valid() and @is_sound(batch) and @lists(none, batch.existing)
+  claim never panics
+  claim terminates
+  claim @is_sound(batch) and @lists(none, batch.existing)
+  claim every j in 0..batch.patterns.size { @lists(j, batch.patterns[j]) }
+
+  for i, pattern in batch.patterns {
+    invariant @is_sound(batch) and @lists(none, batch.existing)
+    invariant every j in 0..i { @lists(j, batch.patterns[j]) }
+
+    @add(i, pattern, proof_only(batch))
+  }
 }
 
 fn Index.add(edit self, owner: Size?, text: [Symbol], batch: ProofOnly<Batch>) {
@@ -125,12 +130,73 @@ fn Index.list(edit self, symbol: Symbol, spot: Spot, owner: Size?, batch: ProofO
   @owners[symbol].get_or_insert(spot, []).push(owner)
 }
 
+// Returns how often the array and the patterns have each symbol.
+fn count_symbols(batch: Batch) -> List<i128> {
+  proved require batch.is_valid()
+  claim never panics
+  claim terminates
+  claim result.size == batch.symbol_count
+
+  var counts = List<i128>.filled(batch.symbol_count, 0)
+  tally(edit counts, batch.existing)
+  for i, pattern in batch.patterns {
+    invariant every count in counts { count <= (i + 1) * (1 << 56) }
+
+    tally(edit counts, pattern)
+  }
+
+  counts
+}
+
+fn tally(edit counts: List<i128>, text: [Symbol]) {
+  proved require every symbol in text { symbol < counts.size }
+  proved require every count in counts { count <= 1 << 120 }
+  claim never panics
+  claim terminates
+  claim counts.size == old counts.size
+  claim every symbol, count in counts { count <= (old counts)[symbol] + text.size }
+
+  for at, symbol in text {
+    invariant every k, count in counts { count <= (old counts)[k] + at }
+
+    counts[symbol] += 1
+  }
+}
+
+// Finds the hosts of the patterns with holes that are aligned, or else of those that aren't.
+fn find_matches(
+  edit hosts: List<Host?>,
+  index: Index,
+  counts: [i128],
+  batch: Batch,
+  are_aligned: Bool,
+) {
+  proved require batch.is_valid()
+    and index.is_sound(batch)
+    and index.lists_hosts(batch, are_aligned)
+  proved require counts.size == batch.symbol_count and hosts.size == batch.patterns.size
+  claim never panics
+  claim terminates
+  claim hosts.size == batch.patterns.size and every i, found in hosts {
+    if batch.patterns[i].has(hole) and (batch.alignments[i] > 1) == are_aligned {
+      is_answer(batch, i, found)
+    } else {
+      found == (old hosts)[i]
+    }
+  }
+
+  for i, pattern in batch.patterns {
+    if (batch.alignments[i] > 1) == are_aligned and pattern.has(hole) {
+      hosts[i] = find_match(index, counts, batch, i)
+    }
+  }
+}
+
 // Finds a host for a pattern, by trying it wherever its rarest symbol is.
 fn find_match(index: Index, counts: [i128], batch: Batch, i: Size) -> Host? {
   proved require batch.is_valid() and i < batch.patterns.size and index.is_sound(batch)
   proved require counts.size == batch.symbol_count
-  proved require index.lists(none, batch.existing)
-    and every j in 0..batch.patterns.size { index.lists(j, batch.patterns[j]) }
+  proved require index.lists_hosts(batch, batch.alignments[i] > 1)
   claim never panics
   claim terminates
   claim is_answer(batch, i, result)

@@ -102,6 +102,12 @@ spec fn Index.lists(self, owner: Size?, text: [Int]) -> Bool {
     and every at, symbol in text { symbol == hole or @has(symbol, at, text.size - at, owner) }
 }
 
+// Whether all that could host such a pattern is listed.
+spec fn Index.lists_hosts(self, batch: Batch, is_aligned: Bool) -> Bool {
+  @lists(none, batch.existing)
+    and (is_aligned or every j in 0..batch.patterns.size { @lists(j, batch.patterns[j]) })
+}
+
 spec fn Index.extends(self, before: Index) -> Bool {
   @owners.size == before.owners.size and every symbol, spots in before.owners {
     every spot, owners in spots {
@@ -140,8 +146,7 @@ spec fn rank(batch: Batch, owner: Size?) -> Int {
 proof fn none_is_missed(index: Index, batch: Batch, i: Int, rarest: Entry) {
   require batch.is_valid()
     and 0 <= i < batch.patterns.size
-    and index.lists(none, batch.existing)
-    and (every j in 0..batch.patterns.size { index.lists(j, batch.patterns[j]) })
+    and index.lists_hosts(batch, batch.alignments[i] > 1)
     and rarest.symbol < index.owners.size
     and (if rarest.symbol == hole {
       rarest.at == 0 and every symbol in batch.patterns[i] { symbol == hole }
