@@ -116,8 +116,49 @@ fn pack_drawn_aligned_table(seed: u64) {
   pack(shape, rows).expect_within(plain.items.size, plain.took * 15)
 }
 
+// Packs the rows with some repeats after them, which are of the first rows in turn.
+fn pack_with_repeats(shape: Str, rows: [Row], repeats: [Row], once: Packed) -> Packed {
+  packed = pack(shape, rows + repeats)
+  if packed.items != once.items {
+    fail Wrong { shape, problem: "the repeats changed the array" }
+  }
+
+  for i, offset in packed.offsets {
+    if offset != packed.offsets[i % rows.size] {
+      fail Wrong { shape, problem: "listing {i} has a location of its own" }
+    }
+  }
+
+  packed
+}
+
+fn pack_repeated_row(count: Int) {
+  rows =
+    rows_of(List.filled_by(count, i => if i == 0 { [0, 1, 0, 0] } else { [i + 1, 0, 0, 0] }), [2])
+  shape = "{count} aligned rows, and the first again"
+  packed = pack_with_repeats(shape, rows, rows[..1], pack("{count} aligned rows", rows))
+  if rows[0].holes.any(at => packed.items[packed.offsets[0] + at] == 1) {
+    fail Wrong { shape, problem: "the first row has its own tag in a hole" }
+  }
+}
+
+fn pack_repeated_table() {
+  rows = rows_of(sparse_table(5_000, r => r), [2])
+  once = pack("aligned table", rows)
+  once.expect_within(15_214)
+  _ = pack_with_repeats("aligned table, twice", rows, rows, once)
+  nine = List.filled_by(9 * rows.size, i => rows[i % rows.size])
+  _ = pack_with_repeats("aligned table, ten times", rows, nine, once)
+
+  others =
+    rows.map(row => Row { ..row, items: row.items.map(item => if item == 0 { -1 } else { item }) })
+  _ = pack_with_repeats("aligned table, and again with -1 at its holes", rows, others, once)
+}
+
 fn main() {
   pack_tables()
+  for count in [2_051, 20_000] { pack_repeated_row(count) }
+  pack_repeated_table()
   pack_empty_rows()
   for seed in 0..6 { pack_drawn_aligned_table(u64(seed)) }
 }

@@ -190,3 +190,12 @@ test "a contained sequence with holes doesn't change how a batch with none is pa
   expect packed(words, "cb").0 == "cbacbcabb"
   expect packed(words + [word("c_b")], "cb").0 == "cbacbcabb"
 }
+
+test "a repeat with a looser alignment leaves the array as it would be without it" {
+  expect packed([word("_b", 4), word("d_ccb"), word("_b", 2)], "ddc") == ("ddccbb", [4, 0, 4])
+  expect packed([word("bc", 4), word("b_", 4), word("b_", 2)], "x") == ("x...bc", [4, 4, 4])
+}
+
+test "a looser copy takes no room of its own when the stricter one is listed later" {
+  expect packed([word("bc", 4), word("b_", 2), word("b_", 4)], "x") == ("x...bc", [4, 4, 4])
+}
