@@ -128,6 +128,9 @@ pub fn Pool.add(edit self, sequences: [Sequence<T>]) -> List<Location>
       and every i, sequence in sequences { is_stored(@items, sequence, result[i]) }
   }
 
+  // A sequence that's listed again at the same alignment isn't stored again.
+  claim if succeeds { are_stored_once(sequences, result.map(location => location.offset)) }
+
   // It takes no more room than the plain layout, and is only too large if that would be.
   claim if succeeds { @items.size <= plain_size(old @items.size, sequences) }
   claim if fails TooLarge(_) { plain_size(old @items.size, sequences) > @max_size }
@@ -551,6 +554,23 @@ pub spec fn matches_at<T: Equal>(items: [T], sequence: Sequence<T>, offset: Int)
 pub spec fn lies_within<T: Equal>(outer: Sequence<T>, sequence: Sequence<T>, offset: Int) -> Bool {
   matches_at(stored(outer), sequence, offset) and every at in 0..stored(sequence).size {
     sequence.holes.has(at) or not outer.holes.has(offset + at)
+  }
+}
+
+// Whether two sequences are equally long, with any terminator, and care about the same items at the
+// same positions.
+pub spec fn is_copy<T: Equal>(sequence: Sequence<T>, other: Sequence<T>) -> Bool {
+  lies_within(sequence, other, 0) and lies_within(other, sequence, 0)
+}
+
+// Whether copies that ask for the same alignment have the same offset.
+pub spec fn are_stored_once<T: Equal>(sequences: [Sequence<T>], offsets: [Int]) -> Bool {
+  offsets.size == sequences.size and every i, sequence in sequences {
+    every j, other in sequences {
+      if is_copy(sequence, other) and sequence.alignment == other.alignment {
+        offsets[i] == offsets[j]
+      }
+    }
   }
 }
 

@@ -149,3 +149,81 @@ test "the size limit only decides whether an addition with holes is accepted" (s
     }
   }
 }
+
+// Returns the same request, but for what it gives at its holes and how it lists them.
+fn random_copy(edit rng: random.Rng, request: Request, alignment: Int) -> Request {
+  var letters = copy request.letters, holes = request.holes + request.holes.first_items(1)
+  for at in holes { letters[at] = "abcde"[rng.below(5)] }
+  rng.shuffle(edit holes)
+  Request { ..request, letters, holes, alignment }
+}
+
+fn random_divisor(edit rng: random.Rng, number: Int) -> Int {
+  divisors = List.filled_by(number, i => i + 1).filter(divisor => number % divisor == 0)
+  divisors[rng.below(divisors.size)]
+}
+
+test "a repeat changes nothing in the array, and at its alignment has its location" (seed: u64) {
+  var rng = random.new(seed)
+  for _ in 0..20 {
+    array = random_array(edit rng)
+    var requests = random_requests(edit rng)
+    if requests.is_empty() { continue }
+    items = packed(array, requests).0
+    for _ in 0..3 {
+      i = rng.below(requests.size)
+      later = i + 1 + rng.below(requests.size - i)
+      alignment = random_divisor(edit rng, requests[i].alignment)
+      requests.insert(later, random_copy(edit rng, requests[i], alignment))
+      (found, locations) = packed(array, requests)
+      expect found == items
+      expect alignment != requests[i].alignment or locations[later] == locations[i]
+    }
+  }
+}
+
+test "a looser copy costs a batch with holes no room, wherever it's listed" (seed: u64) {
+  var rng = random.new(seed)
+  for _ in 0..20 {
+    array = random_array(edit rng)
+    var requests = random_requests(edit rng)
+    if requests.all(request => request.holes.is_empty()) { continue }
+    size = packed(array, requests).0.size
+    strict = requests[rng.below(requests.size)]
+    if strict.alignment == 1 { continue }
+    looser = random_copy(edit rng, strict, random_divisor(edit rng, strict.alignment / 2))
+    requests.insert(rng.below(requests.size + 1), looser)
+    expect packed(array, requests).0.size <= size
+  }
+}
+
+// Sliding only looks back a few thousand places, so some of these tables have to be larger.
+test "however often a row is listed, it has one location, and its tag is in no hole" (seed: u64) {
+  var rng = random.new(seed)
+  width = 2 + rng.below(6)
+  alignments: List<Int> = List.filled_by(1 + rng.below(2), _ => 1 + rng.below(width))
+  rarity = 1 << rng.below(8)
+  rows = List.filled_by(1 + rng.below(if rng.below(4) == 0 { 4_000 } else { 40 }), tag => {
+    // Rows that only use their first column leave room for others in their holes.
+    var row = List.filled(width, -1)
+    if rng.below(rarity) > 0 {
+      row[0] = tag
+    } else {
+      for _ in 0..rng.below(3) { row[rng.below(width)] = tag }
+    }
+
+    row
+  })
+
+  holes = rows.map(row => List.filled_by(width, at => at).filter(at => row[at] == -1))
+  tags = List.filled_by(2 * rows.size, i => if i < rows.size { i } else { rng.below(rows.size) })
+  var pool = Pool<Int>.new()
+  locations = pool.add(tags.map(tag => {
+    Sequence { items: rows[tag], holes: holes[tag], alignment: alignments[tag % alignments.size] }
+  }))
+
+  for i, tag in tags {
+    expect locations[i] == locations[tag]
+    expect holes[tag].all(at => pool.items[locations[i].offset + at] != tag)
+  }
+}
