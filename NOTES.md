@@ -27,11 +27,16 @@
 6. A later addition or merge never changes what an earlier location holds, even in its holes. So a
    sequence that's already placed keeps its room, even if a later one contains it.
 7. An addition or a merge that's refused changes nothing.
-8. With the contained sequences set aside, and those that the array already matches, marking holes
-   never makes the array longer.
+8. With the contained sequences and the repeats set aside, and those that the array already matches,
+   marking holes never makes the array longer.
 9. An addition with no holes gives the same array and locations as it did before there were holes.
 10. After a merge, every sequence of the other pool reads back from its shifted location, and is
     this pool's own. The other pool is unchanged.
+11. In any batch, listing a sequence again at the same alignment gives it the same location, and
+    changes nothing in the array. In one with holes, no repeat changes the array, and a looser copy
+    costs no room even if it's listed first. README.md says what a repeat is.
+12. If each row's entries carry its own tag, and its holes a tag that no row has, a look-up at a hole
+    never finds that row's tag, however often its batch lists the row at one alignment.
 
 ## Other rules that a user would notice
 - The same additions, in the same order, always give the same array. Equal overlaps go to the
@@ -52,10 +57,13 @@
   array's first item.
 - Padding is part of the array. A later sequence may be found in it, but never overwrites it.
   There's none after the last sequence.
-- Of unaligned sequences that differ only in the items given for their holes, the first listed
-  counts, and the others are contained in it.
+- Of sequences that differ only in the items given for their holes, the first listed counts, and the
+  others are repeats. A terminator counts as a last item there, so `ab` ended by `$` repeats `ab$`.
+- In a batch with holes, a repeat has the offset of the first copy whose alignment is a multiple of
+  its own. A looser copy that's listed first, and isn't contained, has a stricter one's offset,
+  unless it's stored as with no holes marked, and the array is no longer for that.
 - A new place that only holes cover has the item given by the last listed of those sequences that
-  isn't contained.
+  isn't contained or a repeat.
 - `holds` ignores a hole that `add` would refuse as outside the items, and checks any terminator
   whatever holes are listed.
 - A saved array that's already longer than `max_size` refuses every addition and every merge, even

@@ -90,6 +90,10 @@ fn main() {
 - A sequence still gives an item at each hole. A new place that only holes cover holds one of those.
 - Once an addition is done, what its holes hold is part of the array. A later sequence may be found
   there, but never overwrites it. So add a table's rows together.
+- A row may be listed any number of times at one alignment, and is stored once. At two alignments it
+  may be stored twice, and one copy's entries may then lie in the other's holes.
+- With no `padding`, a gap is filled with the batch's first item, which may have a row's tag. If that
+  row is listed again in a later call, it may be found in the gap. So then set `padding: vacant`.
 
 ## Merging pools
 If each module packs its own pool, merge them to get one array. `merge` returns a *shift*. Add that
@@ -137,8 +141,13 @@ when its plain layout fits.**
 
 A sequence is *contained* in another if it can lie wholly within it, with each item that it cares
 about on an equal item that the other cares about. An unaligned one that's contained in another of
-its batch adds nothing, and nor does one that the array already matches at its alignment. **With
-those set aside, the rest never take more room than they would with no holes marked.**
+its batch adds nothing, and nor does one that the array already matches at its alignment.
+
+In a batch with holes, a *repeat* has the same length, holes and terminator as an earlier sequence,
+the same items outside its holes, and an alignment that equals or divides the earlier one's. It
+leaves the array exactly as it would be without it. If the stricter copy is listed later, the looser
+one takes no room of its own. **With the contained sequences and the repeats set aside, the rest
+never take more room than they would with no holes marked.**
 
 ## How it packs
 It drops the sequences that are found in the array or inside others, joins the rest by their longest
@@ -148,9 +157,9 @@ ways, from sharing all that it can to sharing only what can't cost room, and the
 kept. Each way is greedy, so that isn't always the shortest possible. The code is in packing/, and
 planner.stet there is the overview.
 
-A batch with holes has its contained sequences set aside first. The rest are packed as above, with
-no holes marked, and also by sliding each along the array until it fits. The shorter array is kept.
-That starts in holes.stet.
+A batch with holes has its contained sequences and its repeats set aside first. The rest are packed
+as above, with no holes marked, and also by sliding each along the array until it fits. The shorter
+array is kept. That starts in holes.stet.
 
 Add sequences together where you can. They pack better, and each `add` reads the whole array once.
 Time is otherwise usually close to linear in the input: 200,000 sequences with 4 million items took
@@ -179,8 +188,10 @@ Adding and merging:
 Reading back:
 - Each sequence that's added reads back exactly from its location, everywhere but at its holes, with
   its alignment and its terminator. The whole location is within the array.
-- It still does after any further additions and merges. Once its pool is merged into another, it
-  does there too, at its shifted location.
+- Sequences of one batch that have the same alignment, and differ at most in what they give at their
+  holes, have the same location.
+- A sequence still reads back after any further additions and merges. Once its pool is merged into
+  another, it does there too, at its shifted location.
 - `get` and `holds` answer as the table says.
 
 Room:
@@ -189,6 +200,7 @@ Room:
 - A contained sequence takes no room of its own, and the limit above holds with it left out. Here
   that means one that the array already matches at its alignment, or an unaligned one that's inside
   another of its batch, with its terminator if it has one. Of unaligned copies, the first counts.
+  In a batch with holes, it also means a repeat.
 - A batch with holes never leaves the array longer than it would with its contained sequences left
   out and no holes marked, and isn't refused as too large if that would be accepted.
 - A batch that has been accepted is accepted again, and leaves the array as it is.
@@ -228,6 +240,9 @@ proved to pass.
 - That a batch with no holes packs just as it did before there were holes.
 - That a batch packs to the very same array with a contained, unaligned sequence as without it. That
   takes a `padding`, since otherwise gaps have the batch's first item, whichever sequence that's in.
+  If it has the batch's only holes, and another has a stricter copy, the array may be shorter.
+- That a repeat leaves the very same array, that a looser copy that's listed first costs no room, and
+  that a look-up never finds a row's tag at one of its holes.
 - That `max_size` never changes how a batch is packed, and that an addition is accepted if its
   packed array fits though its plain layout doesn't.
 - What gaps are filled with, that there's none at the end, and that an empty sequence with no

@@ -1,6 +1,6 @@
-// Packs a batch in which some sequence has holes. The contained sequences are set aside, and the
-// rest are packed twice: as they would be with no holes marked, and by sliding them into one
-// another's holes. The shorter array is kept, so marking holes can't cost room.
+// Packs a batch in which some sequence has holes. The contained sequences and the repeats are set
+// aside, and the rest are packed twice: as they would be with no holes marked, and by sliding them
+// into one another's holes. The shorter array is kept, so marking holes can't cost room.
 
 part of seqpool
 
@@ -44,6 +44,7 @@ fn Pool.store_with_holes(edit self, sequences: [Sequence<T>]) -> List<Size> fail
 
   offsets = offsets_through(hosts, kept, plan.offsets)
   proof hosts_place_all(old @items, sequences, hosts, kept, rest, plan.offsets, @items, offsets)
+  proof copies_are_together(old @items, sequences, batch, hosts, kept, plan.offsets, offsets)
   offsets
 }
 
@@ -74,30 +75,104 @@ fn plan_rest<T: Key + Copy + Owned>(
   claim never panics
   claim terminates
   claim if result is some(plan) { plan.size <= max_size and can_write(existing, rest, plan) }
-  claim is_within(result, tight_size(existing.size, blocks_of(rest)), max_size)
-  claim if size_without_holes(existing, rest, max_size) is some(most) {
-    result is some(plan) and plan.size <= most
+  claim is_as_short_as_unmarked(result, existing, rest, max_size)
+
+  part = batch.only(kept)
+  proof part_is_batch(batch, existing, sequences, kept, rest, part)
+  strictest = find_strictest(part)
+  if strictest != List<Size>.filled_by(rest.size, i => i) {
+    return plan_looser_copies(existing, rest, part, strictest, max_size)
   }
 
-  unmarked_plan = plan_addition(existing, unmarked(rest), max_size)
-  prove blocks_of(unmarked(rest)) == blocks_of(rest)
-  prove if unmarked_plan is some(plan) { can_write(existing, rest, plan) }
-  if not have_holes(rest) {
-    return shorter(
-      unmarked_plan,
-      plan_without_holes(existing, sequences, kept, max_size, proof_only(rest)),
-    )
+  plan = plan_both_ways(existing, rest, part, max_size)
+  if have_holes(rest) { return plan }
+  shorter(plan, plan_without_holes(existing, sequences, kept, max_size, proof_only(rest)))
+}
+
+// Gives each looser copy the offset of the strictest one, and plans the others without it. By luck,
+// all of them with no holes marked can still be shorter than that, so that's tried too.
+fn plan_looser_copies<T: Key + Copy + Owned>(
+  existing: [T],
+  sequences: [Sequence<T>],
+  batch: Batch,
+  strictest: [Size],
+  max_size: MaxSize,
+) -> Plan? {
+  proved require is_batch_of(batch, existing, sequences) and are_strictest(strictest, batch)
+  claim never panics
+  claim terminates
+  claim if result is some(plan) {
+    plan.size <= max_size and can_write(existing, sequences, plan)
   }
+
+  claim is_as_short_as_unmarked(result, existing, sequences, max_size)
+
+  hosts = List<Host?>.filled_by(strictest.size, i => {
+    if strictest[i] == i { none } else { Host { sequence: strictest[i], offset: 0 } }
+  })
+
+  kept = unhosted(hosts)
+  rest = kept.map(i => sequences[i])
+  part = batch.only(kept)
+  proof part_is_batch(batch, existing, sequences, kept, rest, part)
+  var shared_plan = plan_both_ways(existing, rest, part, max_size)
+  if edit shared_plan is some(plan) {
+    offsets = offsets_through(hosts, kept, plan.offsets)
+    proof copies_can_be_written(
+      existing, sequences, batch, strictest, hosts, kept, rest, plan, offsets,
+    )
+    plan.offsets = offsets
+  }
+
+  // If only contained sequences have holes, a tie leaves the array as it would be without those.
+  unmarked_plan = plan_unmarked(existing, sequences, max_size)
+  if have_holes(sequences) {
+    shorter(shared_plan, unmarked_plan)
+  } else {
+    shorter(unmarked_plan, shared_plan)
+  }
+}
+
+// Plans the sequences with no holes marked, and by sliding, and returns the shorter plan.
+fn plan_both_ways<T: Key + Copy + Owned>(
+  existing: [T],
+  sequences: [Sequence<T>],
+  batch: Batch,
+  max_size: MaxSize,
+) -> Plan? {
+  proved require is_batch_of(batch, existing, sequences)
+  claim never panics
+  claim terminates
+  claim if result is some(plan) {
+    plan.size <= max_size and can_write(existing, sequences, plan)
+  }
+
+  claim is_as_short_as_unmarked(result, existing, sequences, max_size)
+
+  unmarked_plan = plan_unmarked(existing, sequences, max_size)
+  if not have_holes(sequences) { return unmarked_plan }
 
   // Sliding builds its array, so it gives up once that's longer than the plan to beat.
-  part = batch.only(kept)
-  slid_plan = slide(part, unmarked_plan?.size else max_size)
-  proof {
-    part_is_batch(batch, existing, sequences, kept, rest, part)
-    if slid_plan is some(plan) { slid_can_be_written(part, existing, rest, plan) }
+  slid_plan = slide(batch, unmarked_plan?.size else max_size)
+  proof if slid_plan is some(plan) { slid_can_be_written(batch, existing, sequences, plan) }
+  shorter(unmarked_plan, slid_plan)
+}
+
+fn plan_unmarked<T: Key + Copy + Owned>(
+  existing: [T],
+  sequences: [Sequence<T>],
+  max_size: MaxSize,
+) -> Plan? {
+  claim never panics
+  claim terminates
+  claim if result is some(plan) {
+    plan.size <= max_size and can_write(existing, sequences, plan)
   }
 
-  shorter(unmarked_plan, slid_plan)
+  claim is_as_short_as_unmarked(result, existing, sequences, max_size)
+
+  prove blocks_of(unmarked(sequences)) == blocks_of(sequences)
+  plan_addition(existing, unmarked(sequences), max_size)
 }
 
 // Returns an offset for every sequence, given those of the kept ones.

@@ -5,12 +5,13 @@ pub module
 
 part holes, lemmas/holes, lemmas/seqpool
 
-import ./packing/containment { is_spare }
-import ./packing/hosts { Host, find_hosts, has_host, is_host, is_outermost }
+import ./packing/containment { are_shared, is_spare }
+import ./packing/hosts { Host, are_together, find_hosts, has_host, is_host, is_outermost, place_of }
 import ./packing/multiples { divides }
 import ./packing/pattern { Batch, Pattern, hole, lies_at }
 import ./packing/phase { Modulus }
 import ./packing/planner { Plan, is_within, needed_blocks, shorter }
+import ./packing/repeats { are_strictest, find_strictest, stands_for }
 import ./packing/room {
   Block, are_picked, end_to_end, picks_are_no_larger, tight_beats_plain, tight_end_shrinks,
   tight_size,
@@ -129,7 +130,9 @@ pub fn Pool.add(edit self, sequences: [Sequence<T>]) -> List<Location>
   }
 
   // A sequence that's listed again at the same alignment isn't stored again.
-  claim if succeeds { are_stored_once(sequences, result.map(location => location.offset)) }
+  claim if succeeds {
+    are_stored_once(sequences, result.map(location => location.offset))
+  }
 
   // It takes no more room than the plain layout, and is only too large if that would be.
   claim if succeeds { @items.size <= plain_size(old @items.size, sequences) }
@@ -356,6 +359,7 @@ fn plan_addition<T: Key + Copy + Owned>(
   }
 
   claim if result is some(plan) { are_hidden(existing, sequences, plan.offsets) }
+  claim if result is some(plan) { are_stored_once(sequences, plan.offsets) }
   claim is_within(result, tight_size(existing.size, blocks_of(sequences)), max_size)
   claim is_within(result, plain_size(existing.size, sequences), max_size)
   claim is_within(
@@ -388,6 +392,7 @@ fn plan_addition<T: Key + Copy + Owned>(
   plan = try planner.plan(known, numbered, alignments, alphabet.size, max_size)
   proof plan_can_be_written(alphabet, existing, sequences, known, numbered, alignments, plan)
   proof contained_are_hidden(alphabet, existing, sequences, known, numbered, alignments, plan)
+  proof copies_are_shared(alphabet, existing, sequences, known, numbered, alignments, plan)
   plan
 }
 
@@ -525,14 +530,27 @@ internal spec fn block_of<T: Equal>(sequence: Sequence<T>) -> Block {
 
 // Whether a sequence is in the array as it asks to be, or is unaligned and is found, with any
 // terminator, in another of its batch. Of several that are all unaligned and lie within one
-// another, the first isn't contained in the rest.
+// another, the first isn't contained in the rest. In a batch with holes, a repeat counts too.
 pub spec fn is_contained<T: Equal>(array: [T], sequences: [Sequence<T>], i: Int) -> Bool {
   sequence = sequences.get(i) else return false
   has_match(array, sequence)
+    or (has_any_hole(sequences) and is_repeat(sequences, i))
     or (sequence.alignment == 1 and any j, other in sequences {
       (any offset in 0..=stored(other).size { lies_within(other, sequence, offset) })
         and (other.alignment > 1 or j < i or not lies_within(sequence, other, 0))
     })
+}
+
+pub spec fn has_any_hole<T: Equal>(sequences: [Sequence<T>]) -> Bool {
+  any sequence in sequences { not sequence.holes.is_empty() }
+}
+
+// Whether a sequence is a copy of an earlier one, whose alignment its own divides.
+pub spec fn is_repeat<T: Equal>(sequences: [Sequence<T>], i: Int) -> Bool {
+  sequence = sequences.get(i) else return false
+  any j in 0..i {
+    is_copy(sequences[j], sequence) and divides(sequence.alignment, sequences[j].alignment)
+  }
 }
 
 // Whether an array matches a sequence at some multiple of its alignment.

@@ -45,23 +45,36 @@ spec fn is_batch_of<T: Key>(batch: Batch, existing: [T], sequences: [Sequence<T>
     }
 }
 
+proof fn copies_have_equal_patterns<T: Key>(batch: Batch, existing: [T], sequences: [Sequence<T>]) {
+  require is_batch_of(batch, existing, sequences)
+  claim every i, sequence in sequences {
+    every j, other in sequences {
+      is_copy(sequence, other) == (batch.patterns[i] == batch.patterns[j])
+    }
+  }
+}
+
 proof fn hosted_is_contained<T: Key>(
   batch: Batch,
   existing: [T],
   sequences: [Sequence<T>],
   i: Int,
 ) {
-  require is_batch_of(batch, existing, sequences), 0 <= i < sequences.size
+  require is_batch_of(batch, existing, sequences), has_any_hole(sequences), 0 <= i < sequences.size
   claim has_host(batch, i) == is_contained(existing, sequences, i)
 
   spec sequence = sequences[i]
 
+  copies_have_equal_patterns(batch, existing, sequences)
   prove every j, other in sequences {
     every offset in 0..=stored(other).size {
       is_host(batch, i, j, offset)
-        == (sequence.alignment == 1
-          and lies_within(other, sequence, offset)
-          and (other.alignment > 1 or j < i or not lies_within(sequence, other, 0)))
+        == (lies_within(other, sequence, offset)
+          and if sequence.alignment == 1 {
+            other.alignment > 1 or j < i or not lies_within(sequence, other, 0)
+          } else {
+            j < i and is_copy(other, sequence) and divides(sequence.alignment, other.alignment)
+          })
     }
   }
 }
@@ -74,7 +87,8 @@ spec fn are_hosts<T: Key>(existing: [T], sequences: [Sequence<T>], hosts: [Host?
         if host.sequence is some(j) {
           j < hosts.size
             and hosts[j] is none
-            and sequences[i].alignment == 1
+            and divides(sequences[i].alignment, sequences[j].alignment)
+            and divides(sequences[i].alignment, host.offset)
             and lies_within(sequences[j], sequences[i], host.offset)
         } else {
           matches_at(existing, sequences[i], host.offset)
@@ -91,6 +105,7 @@ proof fn hosts_are_right<T: Key>(
   hosts: [Host?],
 ) {
   require is_batch_of(batch, existing, sequences)
+    and has_any_hole(sequences)
     and hosts.size == sequences.size
     and every i, found in hosts {
       (found is not none) == has_host(batch, i)
@@ -139,6 +154,21 @@ proof fn rest_is_needed<T: Key + Copy>(
 
   plain_is_no_shorter(existing.size, blocks_of(rest), sequences, kept)
   plain_is_no_shorter(existing.size, blocks_of(rest), rest, range_list(0, rest.size))
+}
+
+// Whether a plan is within the tight layout, and no longer than with no holes marked.
+spec fn is_as_short_as_unmarked<T: Key + Copy + Owned>(
+  found: Plan?,
+  existing: [T],
+  sequences: [Sequence<T>],
+  max_size: Size,
+) -> Bool {
+  require existing.size <= longest_list, sequences.size <= longest_list
+
+  is_within(found, tight_size(existing.size, blocks_of(sequences)), max_size)
+    and if size_without_holes(existing, sequences, max_size) is some(most) {
+      found is some(plan) and plan.size <= most
+    }
 }
 
 proof fn part_is_batch<T: Key>(
@@ -209,6 +239,63 @@ proof fn hosts_place_all<T: Key>(
     and are_placed(array, rest, kept_offsets)
     and are_offsets_through(hosts, kept, kept_offsets, offsets)
   claim are_placed(array, sequences, offsets) and are_hidden(existing, sequences, offsets)
+}
+
+proof fn copies_are_together<T: Key>(
+  existing: [T],
+  sequences: [Sequence<T>],
+  batch: Batch,
+  hosts: [Host?],
+  kept: [Int],
+  kept_offsets: [Int],
+  offsets: [Int],
+) {
+  require is_batch_of(batch, existing, sequences)
+    and are_hosts(existing, sequences, hosts)
+    and are_together(batch, hosts)
+    and are_offsets_through(hosts, kept, kept_offsets, offsets)
+  claim are_stored_once(sequences, offsets)
+
+  copies_have_equal_patterns(batch, existing, sequences)
+}
+
+// A looser copy cares about nothing that the strictest one doesn't, so it can have its offset.
+proof fn copies_can_be_written<T: Key>(
+  existing: [T],
+  sequences: [Sequence<T>],
+  batch: Batch,
+  strictest: [Int],
+  hosts: [Host?],
+  kept: [Int],
+  rest: [Sequence<T>],
+  plan: Plan,
+  offsets: List<Size>,
+) {
+  require is_batch_of(batch, existing, sequences)
+    and are_strictest(strictest, batch)
+    and hosts.size == strictest.size
+    and (every i, found in hosts {
+      if found is some(host) {
+        host.sequence == strictest[i] and host.offset == 0 and strictest[i] != i
+      } else {
+        strictest[i] == i
+      }
+    })
+    and are_unhosted(hosts, kept)
+    and are_kept(sequences, kept, rest)
+    and can_write(existing, rest, plan)
+    and are_offsets_through(hosts, kept, plan.offsets, offsets)
+  claim can_write(existing, sequences, Plan { ..plan, offsets })
+
+  copies_have_equal_patterns(batch, existing, sequences)
+  prove every i, sequence in sequences {
+    any turn, j in kept {
+      j == strictest[i]
+        and offsets[i] == plan.offsets[turn]
+        and is_copy(rest[turn], sequence)
+        and divides(sequence.alignment, offsets[i])
+    }
+  }
 }
 
 proof fn holes_need_items<T: Key>(sequences: [Sequence<T>]) {

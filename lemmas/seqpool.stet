@@ -88,6 +88,7 @@ spec fn was_added<T: Key + Copy>(
   before.is_prefix_of(after)
     and are_placed(after, sequences, offsets)
     and are_hidden(before, sequences, offsets)
+    and are_stored_once(sequences, offsets)
     and after.size <= plain_size(before.size, sequences)
     and after.size <= plain_size(before.size, without_contained(before, sequences))
 }
@@ -227,6 +228,22 @@ proof fn contained_are_hidden<T: Key>(
   claim are_hidden(existing, sequences, plan.offsets)
 
   contained_are_spare(alphabet, existing, sequences, known, numbered, alignments)
+}
+
+proof fn copies_are_shared<T: Key>(
+  alphabet: Map<T, Symbol>,
+  existing: [T],
+  sequences: [Sequence<T>],
+  known: [Int],
+  numbered: [[Int]],
+  alignments: [Alignment],
+  plan: Plan,
+) {
+  require is_numbering(alphabet, existing, sequences, known, numbered)
+    and alignments.size == sequences.size
+    and are_shared(plan.offsets, numbered, alignments)
+    and every i, sequence in sequences { alignments[i] == sequence.alignment }
+  claim are_stored_once(sequences, plan.offsets)
 }
 
 // One sequence's plain layout has it at the first aligned offset, so no other ends sooner.

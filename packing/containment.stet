@@ -9,8 +9,8 @@ import ./text {
 import ./room { Block, no_block }
 import ./strategy { Strategy }
 import ./trie {
-  Node, Symbol, Trie, fallback_is_next, node_is_its_deepest, root, step_follows_text,
-  suffix_comes_first,
+  Node, Symbol, Trie, equal_sequences_end_alike, fallback_is_next, node_is_its_deepest, root,
+  step_follows_text, suffix_comes_first,
 }
 
 // A run of items that has to be in the array. `end` is the deepest node that it ends with, and
@@ -183,6 +183,7 @@ pub fn nest(take search: Search, trie: Trie, alignments: [Modulus], strategy: St
   claim terminates
   claim result.houses_all(trie, alignments) and are_pieces(result.pieces, trie)
   claim result.pieces[existing_piece].text == existing
+  claim are_shared(result.homes, trie.sequences(), alignments)
   claim result.has_no_spare_piece(trie, existing, alignments, strategy)
   claim every i, home in result.homes {
     if contains_aligned(existing, trie.sequence(i), alignments[i]) { home.piece == existing_piece }
@@ -223,6 +224,7 @@ pub fn nest(take search: Search, trie: Trie, alignments: [Modulus], strategy: St
     search.homes[search.originals[i]] else panic("a piece is its own sequence's home")
   })
 
+  proof equal_sequences_end_alike(trie)
   Nesting { pieces: search.pieces, homes }
 }
 
@@ -477,6 +479,21 @@ pub spec fn Home.suits(self, pieces: [Piece], symbols: [Int], alignment: Modulus
 pub spec fn Nesting.houses_all(self, trie: Trie, alignments: [Modulus]) -> Bool {
   @homes.size == alignments.size
     and every i, home in @homes { home.suits(@pieces, trie.sequence(i), alignments[i]) }
+}
+
+// Whether equal sequences with the same alignment have the same place.
+pub spec fn are_shared<T: Exact + Equal>(
+  places: [T],
+  sequences: [[Int]],
+  alignments: [Modulus],
+) -> Bool {
+  opaque
+
+  places.size == sequences.size and alignments.size == sequences.size and every i, place in places {
+    every j, other in places {
+      if sequences[i] == sequences[j] and alignments[i] == alignments[j] { place == other }
+    }
+  }
 }
 
 // Whether a sequence is in the existing array at its alignment, or is unaligned and in another

@@ -1,9 +1,12 @@
-// Finds the contained sequences of a batch that has holes, so that they can be set aside.
+// Finds the contained sequences of a batch that has holes, so that they can be set aside. A repeat
+// counts as contained in its original.
 
 part lemmas/hosts
 
 import ./containment { Nesting, Search, are_pieces, existing_piece, is_spare, nest }
+import ./multiples { divides, divides_through }
 import ./pattern { Batch, Entry, are_entries, entries_of, hole, lies_at }
+import ./repeats { are_originals, find_originals, stands_for }
 import ./text { contains_aligned }
 import ./trie { Symbol, Trie }
 
@@ -20,17 +23,45 @@ pub fn find_hosts(batch: Batch) -> List<Host?> {
       and if found is some(host) { is_outermost(batch, i, host) }
   }
 
+  claim are_together(batch, result)
+
+  originals = find_originals(batch.patterns, batch.alignments)
+  hosts = find_any_hosts(batch, originals)
+  searched: ProofOnly<Batch> = proof_only(batch)
+  places = List.filled_by(hosts.size, i => {
+    outermost(hosts, i, searched) else Host { sequence: i, offset: 0 }
+  })
+
+  found = List<Host?>.filled_by(hosts.size, i => {
+    if hosts[i] is none { none } else { places[originals[i]] }
+  })
+
+  proof originals_give_places(batch, originals, places, found)
+  found
+}
+
+// Returns a host for each sequence that's contained, which may be contained itself. Repeats take no
+// part in the search, so they can't change what it finds for the others.
+fn find_any_hosts(batch: Batch, originals: [Size]) -> List<Host?> {
+  proved require batch.is_valid() and are_originals(originals, batch.patterns, batch.alignments)
+  claim never panics
+  claim terminates
+  claim result.size == batch.patterns.size
+    and every i, found in result { is_answer(batch, i, found) }
+
   var hosts = find_exact_copies(batch)
-  counts = count_symbols(batch)
+  counts = count_symbols(batch, originals)
 
   // An aligned pattern can only be in the array, so it's looked for while nothing else is listed.
   var index = Index.new(batch)
-  find_matches(edit hosts, index, counts, batch, are_aligned: true)
-  index.add_patterns(batch)
-  find_matches(edit hosts, index, counts, batch, are_aligned: false)
+  find_matches(edit hosts, index, counts, batch, originals, are_aligned: true)
+  index.add_patterns(batch, originals)
+  find_matches(edit hosts, index, counts, batch, originals, are_aligned: false)
 
-  searched: ProofOnly<Batch> = proof_only(batch)
-  List<Host?>.filled_by(hosts.size, i => outermost(hosts, i, searched))
+  prove every i in 0..hosts.size { originals[i] == i or is_host(batch, i, originals[i], 0) }
+  List<Host?>.filled_by(hosts.size, i => {
+    if originals[i] == i { hosts[i] } else { Host { sequence: originals[i], offset: 0 } }
+  })
 }
 
 // Finds the hosts of the patterns that have no holes. The trie does that in linear time, where
@@ -40,7 +71,7 @@ fn find_exact_copies(batch: Batch) -> List<Host?> {
   claim never panics
   claim terminates
   claim result.size == batch.patterns.size
-    and every i, found in result { batch.patterns[i].has(hole) or is_answer(batch, i, found) }
+    and every i, found in result { not is_for_trie(batch, i) or is_answer(batch, i, found) }
 
   if batch.patterns.all(pattern => pattern.has(hole)) {
     return List.filled(batch.patterns.size, none)
@@ -55,9 +86,9 @@ fn find_exact_copies(batch: Batch) -> List<Host?> {
 fn host_at_home(nesting: Nesting, batch: Batch, i: Size, trie: ProofOnly<Trie>) -> Host? {
   proved require is_nested(batch, trie, nesting) and i < batch.patterns.size
   claim never panics
-  claim batch.patterns[i].has(hole) or is_answer(batch, i, result)
+  claim not is_for_trie(batch, i) or is_answer(batch, i, result)
 
-  proof if not batch.patterns[i].has(hole) { home_is_answer(batch, trie, nesting, i) }
+  proof if is_for_trie(batch, i) { home_is_answer(batch, trie, nesting, i) }
   home = nesting.homes[i]
   if home.piece == existing_piece { return Host { sequence: none, offset: home.offset } }
   sequence = nesting.pieces[home.piece].sequence
@@ -90,18 +121,18 @@ fn Index.new(batch: Batch) -> Index {
   index
 }
 
-fn Index.add_patterns(edit self, batch: Batch) {
+fn Index.add_patterns(edit self, batch: Batch, originals: [Size]) {
   proved require batch.is_valid() and @is_sound(batch) and @lists(none, batch.existing)
+  proved require are_originals(originals, batch.patterns, batch.alignments)
   claim never panics
   claim terminates
-  claim @is_sound(batch) and @lists(none, batch.existing)
-  claim every j in 0..batch.patterns.size { @lists(j, batch.patterns[j]) }
+  claim @is_sound(batch) and @lists_hosts(batch, false)
 
   for i, pattern in batch.patterns {
     invariant @is_sound(batch) and @lists(none, batch.existing)
-    invariant every j in 0..i { @lists(j, batch.patterns[j]) }
+    invariant every j in 0..i { originals[j] != j or @lists(j, batch.patterns[j]) }
 
-    @add(i, pattern, proof_only(batch))
+    if originals[i] == i { @add(i, pattern, proof_only(batch)) }
   }
 }
 
@@ -130,9 +161,9 @@ fn Index.list(edit self, symbol: Symbol, spot: Spot, owner: Size?, batch: ProofO
   @owners[symbol].get_or_insert(spot, []).push(owner)
 }
 
-// Returns how often the array and the patterns have each symbol.
-fn count_symbols(batch: Batch) -> List<i128> {
-  proved require batch.is_valid()
+// Returns how often the array and the patterns have each symbol, but for the repeats.
+fn count_symbols(batch: Batch, originals: [Size]) -> List<i128> {
+  proved require batch.is_valid() and originals.size == batch.patterns.size
   claim never panics
   claim terminates
   claim result.size == batch.symbol_count
@@ -142,7 +173,7 @@ fn count_symbols(batch: Batch) -> List<i128> {
   for i, pattern in batch.patterns {
     invariant every count in counts { count <= (i + 1) * (1 << 56) }
 
-    tally(edit counts, pattern)
+    if originals[i] == i { tally(edit counts, pattern) }
   }
 
   counts
@@ -169,16 +200,20 @@ fn find_matches(
   index: Index,
   counts: [i128],
   batch: Batch,
+  originals: [Size],
   are_aligned: Bool,
 ) {
   proved require batch.is_valid()
     and index.is_sound(batch)
     and index.lists_hosts(batch, are_aligned)
+    and are_originals(originals, batch.patterns, batch.alignments)
   proved require counts.size == batch.symbol_count and hosts.size == batch.patterns.size
   claim never panics
   claim terminates
   claim hosts.size == batch.patterns.size and every i, found in hosts {
-    if batch.patterns[i].has(hole) and (batch.alignments[i] > 1) == are_aligned {
+    if originals[i] == i
+        and batch.patterns[i].has(hole)
+        and (batch.alignments[i] > 1) == are_aligned {
       is_answer(batch, i, found)
     } else {
       found == (old hosts)[i]
@@ -186,7 +221,7 @@ fn find_matches(
   }
 
   for i, pattern in batch.patterns {
-    if (batch.alignments[i] > 1) == are_aligned and pattern.has(hole) {
+    if originals[i] == i and (batch.alignments[i] > 1) == are_aligned and pattern.has(hole) {
       hosts[i] = find_match(index, counts, batch, i)
     }
   }
@@ -195,7 +230,7 @@ fn find_matches(
 // Finds a host for a pattern, by trying it wherever its rarest symbol is.
 fn find_match(index: Index, counts: [i128], batch: Batch, i: Size) -> Host? {
   proved require batch.is_valid() and i < batch.patterns.size and index.is_sound(batch)
-  proved require counts.size == batch.symbol_count
+  proved require counts.size == batch.symbol_count and not is_repeat(batch, i)
   proved require index.lists_hosts(batch, batch.alignments[i] > 1)
   claim never panics
   claim terminates
@@ -217,6 +252,7 @@ fn find_match(index: Index, counts: [i128], batch: Batch, i: Size) -> Host? {
 fn first_host(batch: Batch, i: Size, entries: [Entry], owners: [Size?], offset: Size) -> Host? {
   proved require batch.is_valid()
     and i < batch.patterns.size
+    and not is_repeat(batch, i)
     and are_entries(entries, batch.patterns[i])
     and every owner in owners { has_room(batch, owner, offset + batch.patterns[i].size) }
   claim never panics
@@ -279,25 +315,28 @@ fn outermost(hosts: [Host?], i: Size, batch: ProofOnly<Batch>) -> Host? {
 
 // Other modules' claims are written in terms of these definitions.
 
-// Whether a pattern lies at an offset in the existing array, aligned, or is unaligned and lies at
-// that offset in a sequence.
+// Whether a pattern lies at an offset in the existing array, aligned, or at that offset in a
+// sequence. For that it has to be unaligned, unless the sequence can stand for it.
 pub spec fn lies_in(batch: Batch, i: Int, owner: Size?, offset: Int) -> Bool {
   0 <= i < min(batch.patterns.size, batch.alignments.size)
     and if owner is some(j) {
       j < batch.patterns.size
-        and batch.alignments[i] == 1
+        and (batch.alignments[i] == 1 or stands_for(batch.patterns, batch.alignments, j, i))
         and lies_at(batch.patterns[j], batch.patterns[i], offset)
     } else {
       lies_at(batch.existing, batch.patterns[i], offset) and offset % batch.alignments[i] == 0
     }
 }
 
-// Of several equal patterns that are all unaligned, the first has no host among the others.
+// Of several equal patterns that are all unaligned, the first has no host among the others. An
+// aligned pattern's host is never listed after it.
 pub spec fn is_host(batch: Batch, i: Int, owner: Size?, offset: Int) -> Bool {
   lies_in(batch, i, owner, offset)
     and if owner is some(j) {
       j < batch.alignments.size
-        and (batch.alignments[j] > 1 or j < i or batch.patterns[j] != batch.patterns[i])
+        and (j < i
+          or (batch.alignments[i] == 1
+            and (batch.alignments[j] > 1 or batch.patterns[j] != batch.patterns[i])))
     }
 }
 
@@ -305,6 +344,24 @@ pub spec fn has_host(batch: Batch, i: Int) -> Bool {
   (any offset in 0..=batch.existing.size { is_host(batch, i, none, offset) })
     or any j in 0..batch.patterns.size {
       any offset in 0..=batch.patterns[j].size { is_host(batch, i, j, offset) }
+    }
+}
+
+// A sequence's host, or else its own start.
+pub spec fn place_of(hosts: [Host?], i: Size) -> Host {
+  if i < hosts.size and hosts[i] is some(host) { host } else { Host { sequence: i, offset: 0 } }
+}
+
+// Whether equal patterns with the same alignment have the same place.
+pub spec fn are_together(batch: Batch, hosts: [Host?]) -> Bool {
+  batch.patterns.size == hosts.size
+    and batch.alignments.size == hosts.size
+    and every i in 0..hosts.size {
+      every j in 0..hosts.size {
+        if batch.patterns[i] == batch.patterns[j] and batch.alignments[i] == batch.alignments[j] {
+          place_of(hosts, i) == place_of(hosts, j)
+        }
+      }
     }
 }
 

@@ -2,7 +2,9 @@
 
 part lemmas/planner
 
-import ./containment { Nesting, Search, are_pieces, existing_piece, is_spare, nest, piece_blocks }
+import ./containment {
+  Nesting, Search, are_pieces, are_shared, existing_piece, is_spare, nest, piece_blocks,
+}
 import ./joining { Joined, chain_blocks }
 import ./layout { Layout, can_be_tight, lay_out }
 import ./phase { Modulus, Phase, allows_through }
@@ -40,6 +42,7 @@ pub fn plan(
     max_size,
   )
   claim if result is some(found) { found.hides_spares(existing, sequences, alignments) }
+  claim if result is some(found) { are_shared(found.offsets, sequences, alignments) }
 
   trie = Trie.new(sequences, symbol_count)
   search = Search.new(trie, existing, alignments)
@@ -84,6 +87,7 @@ fn arrange(
 
   claim if result is some(found) {
     found.hides_spares(batch.existing, batch.sequences, batch.alignments)
+      and are_shared(found.offsets, batch.sequences, batch.alignments)
   }
 
   claim if batch.is_safe_with(strategy) { is_within(result, batch.tight_size(), max_size) }

@@ -199,3 +199,8 @@ test "a repeat with a looser alignment leaves the array as it would be without i
 test "a looser copy takes no room of its own when the stricter one is listed later" {
   expect packed([word("bc", 4), word("b_", 2), word("b_", 4)], "x") == ("x...bc", [4, 4, 4])
 }
+
+test "a looser copy with no holes costs no room either, once its batch has any" {
+  others = [word("baaa", 4), word("bbaa", 2), word("ba", 3), word("aabb", 8), word("_")]
+  expect packed([word("aabb", 2)][..] + others, "abab").0 == packed(others, "abab").0
+}

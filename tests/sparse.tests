@@ -54,13 +54,18 @@ fn lies_within(outer: [u8?], inner: [u8?], alignment: Int = 1) -> Bool {
   false
 }
 
-// Of unaligned requests that contain one another, the first is kept.
+fn Request.is_copy_of(self, other: Request) -> Bool {
+  @wishes() == other.wishes() and other.alignment % @alignment == 0
+}
+
+// Of unaligned requests that contain one another, the first is kept. Repeats are set aside too.
 fn without_contained(array: [u8], requests: [Request]) -> List<Request> {
   var rest = List<Request>()
   for i, request in requests {
     wishes = request.wishes()
     var is_contained = lies_within(array.map(item => some(item)), wishes, request.alignment)
     for j, other in requests {
+      if j < i and request.is_copy_of(other) { is_contained = true }
       if request.alignment == 1 and j != i and lies_within(other.wishes(), wishes) {
         is_mutual = other.alignment == 1 and lies_within(wishes, other.wishes())
         if j < i or not is_mutual { is_contained = true }
@@ -131,7 +136,11 @@ test "contained sequences change nothing, and marking holes costs the rest no ro
       request.alignment > 1 and request.holes.is_empty() and not rest.has(request)
     })
 
-    expect items == packed(array, rest + aligned).0
+    // Nor are looser copies then left out, which can save room.
+    alone = packed(array, rest + aligned).0
+    has_looser_copy = rest.any(request => rest.count(other => request.is_copy_of(other)) > 1)
+    is_whole = rest.all(request => request.holes.is_empty())
+    expect items == alone or (is_whole and has_looser_copy and items.size < alone.size)
     expect items.size <= packed(array, rest.map(request => Request { ..request, holes: [] })).0.size
   }
 }

@@ -11,6 +11,14 @@ spec fn is_answer(batch: Batch, i: Int, found: Host?) -> Bool {
   }
 }
 
+spec fn is_repeat(batch: Batch, i: Int) -> Bool {
+  any j in 0..i { stands_for(batch.patterns, batch.alignments, j, i) }
+}
+
+spec fn is_for_trie(batch: Batch, i: Int) -> Bool {
+  0 <= i < batch.patterns.size and not batch.patterns[i].has(hole) and not is_repeat(batch, i)
+}
+
 spec fn is_nested(batch: Batch, trie: Trie, nesting: Nesting) -> Bool {
   batch.is_valid()
     and trie.sequences() == batch.patterns
@@ -27,7 +35,7 @@ spec fn is_nested(batch: Batch, trie: Trie, nesting: Nesting) -> Bool {
 
 // A pattern with no holes only has a host where the planner would find it too.
 proof fn hosted_is_spare(batch: Batch, i: Int) {
-  require batch.is_valid(), 0 <= i < batch.patterns.size, not batch.patterns[i].has(hole)
+  require batch.is_valid(), is_for_trie(batch, i)
   claim if has_host(batch, i) {
     is_spare(batch.existing, batch.patterns, batch.alignments, i)
   }
@@ -38,9 +46,7 @@ proof fn hosted_is_spare(batch: Batch, i: Int) {
 }
 
 proof fn home_is_answer(batch: Batch, trie: Trie, nesting: Nesting, i: Int) {
-  require is_nested(batch, trie, nesting),
-    0 <= i < batch.patterns.size,
-    not batch.patterns[i].has(hole)
+  require is_nested(batch, trie, nesting), is_for_trie(batch, i)
 
   spec home = nesting.homes[i]
   spec j = nesting.pieces[home.piece].sequence
@@ -102,10 +108,15 @@ spec fn Index.lists(self, owner: Size?, text: [Int]) -> Bool {
     and every at, symbol in text { symbol == hole or @has(symbol, at, text.size - at, owner) }
 }
 
-// Whether all that could host such a pattern is listed.
+// Whether all that could host such a pattern is listed, itself or by its original.
 spec fn Index.lists_hosts(self, batch: Batch, is_aligned: Bool) -> Bool {
   @lists(none, batch.existing)
-    and (is_aligned or every j in 0..batch.patterns.size { @lists(j, batch.patterns[j]) })
+    and (is_aligned or every j in 0..batch.patterns.size {
+      any original in 0..=j {
+        stands_for(batch.patterns, batch.alignments, original, j)
+          and @lists(original, batch.patterns[original])
+      }
+    })
 }
 
 spec fn Index.extends(self, before: Index) -> Bool {
@@ -135,8 +146,8 @@ spec fn hole_count(batch: Batch, owner: Size?) -> Int {
 }
 
 spec fn rank(batch: Batch, owner: Size?) -> Int {
-  if owner is some(j) and j < batch.alignments.size and batch.alignments[j] == 1 {
-    j + 1
+  if owner is some(j) and j < batch.alignments.size {
+    j + 1 + if batch.alignments[j] == 1 { batch.alignments.size } else { 0 }
   } else {
     0
   }
@@ -146,6 +157,7 @@ spec fn rank(batch: Batch, owner: Size?) -> Int {
 proof fn none_is_missed(index: Index, batch: Batch, i: Int, rarest: Entry) {
   require batch.is_valid()
     and 0 <= i < batch.patterns.size
+    and not is_repeat(batch, i)
     and index.lists_hosts(batch, batch.alignments[i] > 1)
     and rarest.symbol < index.owners.size
     and (if rarest.symbol == hole {
@@ -160,4 +172,31 @@ proof fn none_is_missed(index: Index, batch: Batch, i: Int, rarest: Entry) {
   claim not has_host(batch, i)
 
   prove every offset in 0..=batch.existing.size { not is_host(batch, i, none, offset) }
+}
+
+// A repeat can go wherever its original does, and copies with one alignment have one original.
+proof fn originals_give_places(batch: Batch, originals: [Int], places: [Host], hosts: [Host?]) {
+  require batch.is_valid()
+    and are_originals(originals, batch.patterns, batch.alignments)
+    and places.size == batch.patterns.size
+    and hosts.size == batch.patterns.size
+    and (every i, place in places {
+      if has_host(batch, i) {
+        is_outermost(batch, i, place)
+      } else {
+        place.sequence == i and place.offset == 0
+      }
+    })
+    and every i, found in hosts {
+      if has_host(batch, i) { found == places[originals[i]] } else { found is none }
+    }
+
+  claim every i, found in hosts {
+    if found is some(host) { is_outermost(batch, i, host) }
+  }
+
+  claim are_together(batch, hosts)
+
+  prove every i in 0..hosts.size { originals[i] == i or is_host(batch, i, originals[i], 0) }
+  prove every i in 0..hosts.size { place_of(hosts, i) == places[originals[i]] }
 }

@@ -14,6 +14,7 @@ spec fn Batch.is_nested(self, trie: Trie, nesting: Nesting, strategy: Strategy) 
     and are_pieces(nesting.pieces, trie)
     and nesting.pieces[existing_piece].text == @existing
     and nesting.houses_all(trie, @alignments)
+    and are_shared(nesting.homes, @sequences, @alignments)
     and nesting.has_no_spare_piece(trie, @existing, @alignments, strategy)
 }
 
@@ -127,4 +128,5 @@ proof fn spares_are_hidden(
     and plan.offsets.size == nesting.homes.size
     and every i, offset in plan.offsets { offset == offset_of(nesting, joined, layout, i) }
   claim plan.hides_spares(batch.existing, batch.sequences, batch.alignments)
+  claim are_shared(plan.offsets, batch.sequences, batch.alignments)
 }

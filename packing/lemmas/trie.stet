@@ -333,3 +333,16 @@ pub proof fn parent_is_prefix(trie: Trie, node: Int) {
   claim trie.parents[node] < node and trie.depths[trie.parents[node]] == trie.depths[node] - 1
   claim occurs_at(trie.word(node), trie.word(trie.parents[node]), 0)
 }
+
+pub proof fn equal_sequences_end_alike(trie: Trie) {
+  require trie.is_valid(), trie.has_paths()
+  claim every i, end in trie.ends {
+    every j, other in trie.ends {
+      if trie.sequence(i) == trie.sequence(j) { end == other }
+    }
+  }
+
+  prove every end in trie.ends { trie.is_deepest(end, trie.word(end)) } by {
+    node_is_its_deepest(trie, end)
+  }
+}
