@@ -20,12 +20,12 @@ fn unmarked(rows: [Row]) -> List<Row> { rows.map(row => Row { ..row, holes: [] }
 data Packed { shape: Text, items: List<Int>, offsets: List<Int>, took: Duration }
 
 // Adds the rows in one call, and checks that they read back.
-fn pack(shape: Str, rows: [Row]) -> Packed {
+fn pack(shape: Str, rows: [Row], existing: [Int] = [], max_size: Int = 1 << 48) -> Packed {
   sequences = rows.map(row => {
     Sequence { items: row.items, alignment: row.alignment, holes: row.holes }
   })
 
-  var pool = Pool<Int>.new(padding: 0)
+  var pool = Pool<Int>.new(copy existing, padding: 0, max_size)
   start = Clock.monotonic()
   locations = pool.add(sequences)
   took = Clock.monotonic() - start
@@ -82,6 +82,30 @@ fn pack_tables() {
   alone = pack("words with no table", words)
   alone.expect_within(words.sum(word => word.items.size))
   pack("words and a sparse table", words + table).expect_within(alone.items.size + 33_000)
+}
+
+fn words_of_ones_and_twos() -> Words {
+  var words = Words(), x = 1
+  for i in 0..20_000 {
+    var word = List<Int>()
+    for _ in 0..8 + i % 24 {
+      x = 48_271 * x % 2_147_483_647
+      word.push(1 + x % 2)
+    }
+
+    words.push(word)
+  }
+
+  words
+}
+
+fn pack_mixed_words_and_table(alignments: [Alignment], most: Int) {
+  words = rows_of(words_of_ones_and_twos(), alignments)
+  table = rows_of(List.filled_by(3_000, i => [1_000 + i] + List.filled(127, 0)))
+  pack("words aligned to {alignments}, and a table", words + table, max_size: 200_000)
+    .expect_within(most)
+  pack("a table, and words aligned to {alignments}", table + words, max_size: 200_000)
+    .expect_within(most)
 }
 
 fn pack_empty_rows() {
@@ -159,6 +183,8 @@ fn main() {
   pack_tables()
   for count in [2_051, 20_000] { pack_repeated_row(count) }
   pack_repeated_table()
+  pack_mixed_words_and_table([1, 4], most: 147_000)
+  pack_mixed_words_and_table([1, 2, 4, 8], most: 155_000)
   pack_empty_rows()
   for seed in 0..6 { pack_drawn_aligned_table(u64(seed)) }
 }
