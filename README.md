@@ -158,10 +158,21 @@ kept. Each way is greedy, so that isn't always the shortest possible. The code i
 planner.stet there is the overview.
 
 A batch with holes has its contained sequences and its repeats set aside first. The rest are packed
-as above, with no holes marked, and also by sliding each along the array until it fits. The shorter
-array is kept. That starts in holes.stet.
+as above, with no holes marked, and also by sliding each along the array until it fits. If only some
+have holes, they're also packed as two calls would pack them, with the others first, unless the batch
+is large and that could save little. The shortest array is kept. That starts in holes.stet.
 
-Add sequences together where you can. They pack better, and each `add` reads the whole array once.
+Add sequences together where you can, since they usually pack better. Where those with holes share no
+item with the rest, one call takes about what two do with the rest added first, and in tests at most
+a 32nd more. **Adding together can still be worse,** by more than luck:
+- Those with holes are never split up. So words that have a hole each, and overlap one another, can
+  take much more room when a sparse table is added with them. Add such words first.
+- One way of packing is chosen for all the aligned sequences, though two groups may suit different
+  ones.
+- A later call drops a sequence that it finds where two earlier ones meet, or in padding. One call
+  may store it.
+
+Each `add` reads the whole array once.
 Time is otherwise usually close to linear in the input: 200,000 sequences with 4 million items took
 about a second and 250 MB. The same input took 3 seconds with every power of two up to 4096, and 6
 with every alignment from 1 to 256. 10,000 rows of 128 items, with 29,777 entries among their holes,
@@ -234,6 +245,7 @@ proved to pass.
 - How much shorter than the plain layout the array is: that sequences overlap at all, that the
   longest overlaps go first, that aligned sequences of one batch share, and that gaps are used.
   tests/ compares the array with slow, plain versions.
+- That one call takes about what two do, where the sequences with holes share no item with the rest.
 - That holes save room beyond what's contained, and what a place holds if only holes cover it.
 - That a merge takes the least shift that it can, and so overlaps this array's end, and that the
   shift is 0 for an empty pool.

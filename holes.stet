@@ -1,6 +1,7 @@
 // Packs a batch in which some sequence has holes. The contained sequences and the repeats are set
-// aside, and the rest are packed twice: as they would be with no holes marked, and by sliding them
-// into one another's holes. The shorter array is kept, so marking holes can't cost room.
+// aside, and the rest are packed in up to three ways: as they would be with no holes marked, by
+// sliding them into one another's holes, and as two calls would pack them, with those that have no
+// holes first. The shortest array is kept, so marking holes can't cost room.
 
 part of seqpool
 
@@ -84,7 +85,7 @@ fn plan_rest<T: Key + Copy + Owned>(
     return plan_looser_copies(existing, rest, part, strictest, max_size)
   }
 
-  plan = plan_both_ways(existing, rest, part, max_size)
+  plan = plan_every_way(existing, rest, part, max_size)
   if have_holes(rest) { return plan }
   shorter(plan, plan_without_holes(existing, sequences, kept, max_size, proof_only(rest)))
 }
@@ -115,7 +116,7 @@ fn plan_looser_copies<T: Key + Copy + Owned>(
   rest = kept.map(i => sequences[i])
   part = batch.only(kept)
   proof part_is_batch(batch, existing, sequences, kept, rest, part)
-  var shared_plan = plan_both_ways(existing, rest, part, max_size)
+  var shared_plan = plan_every_way(existing, rest, part, max_size)
   if edit shared_plan is some(plan) {
     offsets = offsets_through(hosts, kept, plan.offsets)
     proof copies_can_be_written(
@@ -133,8 +134,8 @@ fn plan_looser_copies<T: Key + Copy + Owned>(
   }
 }
 
-// Plans the sequences with no holes marked, and by sliding, and returns the shorter plan.
-fn plan_both_ways<T: Key + Copy + Owned>(
+// Returns the shortest of the three ways' plans.
+fn plan_every_way<T: Key + Copy + Owned>(
   existing: [T],
   sequences: [Sequence<T>],
   batch: Batch,
@@ -149,11 +150,93 @@ fn plan_both_ways<T: Key + Copy + Owned>(
 
   claim is_as_short_as_unmarked(result, existing, sequences, max_size)
 
+  if not have_holes(sequences) { return plan_unmarked(existing, sequences, max_size) }
+
+  whole = sequences.map(sequence => {
+    if sequence.holes.is_empty() {
+      sequence
+    } else {
+      Sequence<T> { items: [], alignment: sequence.alignment }
+    }
+  })
+
+  if whole.all(sequence => stored_form(sequence).is_empty()) {
+    return plan_together(existing, sequences, batch, none, max_size)
+  }
+
+  // This plan also orders the sliding, so the size limit mustn't have a say in it.
+  whole_plan = plan_addition(existing, whole, 1 << 56)
+  together = plan_together(existing, sequences, batch, whole_plan, max_size)
+  to_beat = together?.size else max_size
+  if whole_plan is some(first) and first.size <= to_beat and may_lose_much(batch, first) {
+    shorter(together, plan_in_turn(existing, sequences, whole, first, to_beat))
+  } else {
+    together
+  }
+}
+
+// Plans the sequences that have holes as a later call would, once the `whole` ones are in the
+// array.
+fn plan_in_turn<T: Key + Copy + Owned>(
+  existing: [T],
+  sequences: [Sequence<T>],
+  whole: [Sequence<T>],
+  first: Plan,
+  max_size: MaxSize,
+) -> Plan? {
+  proved require are_whole_of(whole, sequences) and can_write(existing, whole, first)
+  proved require first.size <= max_size and any sequence in whole { stored(sequence).size > 0 }
+  claim never panics
+  claim terminates
+  claim if result is some(plan) {
+    plan.size <= max_size and can_write(existing, sequences, plan)
+  }
+
+  var array = copy existing
+  array.append(new_items(whole, first, existing.size, first_item(whole)))
+
+  // A later call would find a sequence that's all holes at the start of the array.
+  early_offsets = List<Size?>.filled_by(sequences.size, i => {
+    if sequences[i].holes.is_empty() { return first.offsets[i] }
+    size = stored_form(sequences[i]).size
+    if size <= array.size and not mark_holes(size, sequences[i].holes).has(false) {
+      0
+    } else {
+      none
+    }
+  })
+
+  later = List.filled_by(sequences.size, i => {
+    if early_offsets[i] is none { sequences[i] } else { Sequence<T> { items: [] } }
+  })
+
+  second = try plan_together(array, later, batch_of(array, later), none, max_size)
+  offsets = List<Size>.filled_by(sequences.size, i => early_offsets[i] else second.offsets[i])
+  Plan { ..second, offsets }
+}
+
+// Plans the sequences with no holes marked, and by sliding, and returns the shorter plan.
+fn plan_together<T: Key + Copy + Owned>(
+  existing: [T],
+  sequences: [Sequence<T>],
+  batch: Batch,
+  whole_plan: Plan?,
+  max_size: MaxSize,
+) -> Plan? {
+  proved require is_batch_of(batch, existing, sequences)
+  proved require if whole_plan is some(plan) { plan.offsets.size == sequences.size }
+  claim never panics
+  claim terminates
+  claim if result is some(plan) {
+    plan.size <= max_size and can_write(existing, sequences, plan)
+  }
+
+  claim is_as_short_as_unmarked(result, existing, sequences, max_size)
+
   unmarked_plan = plan_unmarked(existing, sequences, max_size)
-  if not have_holes(sequences) { return unmarked_plan }
 
   // Sliding builds its array, so it gives up once that's longer than the plan to beat.
-  slid_plan = slide(batch, unmarked_plan?.size else max_size)
+  slid_plan = slide(batch, whole_plan, unmarked_plan?.size else max_size)
   proof if slid_plan is some(plan) { slid_can_be_written(batch, existing, sequences, plan) }
   shorter(unmarked_plan, slid_plan)
 }

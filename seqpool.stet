@@ -17,7 +17,7 @@ import ./packing/room {
   tight_size,
 }
 import ./packing/shifts { common_alignment }
-import ./packing/sliding { has_all, slide }
+import ./packing/sliding { has_all, may_lose_much, slide }
 import ./packing/text { contains_aligned }
 import ./packing/trie { Symbol }
 

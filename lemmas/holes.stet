@@ -298,6 +298,13 @@ proof fn copies_can_be_written<T: Key>(
   }
 }
 
+// Whether `whole` has no holes, and has each of the sequences that has none.
+spec fn are_whole_of<T: Key>(whole: [Sequence<T>], sequences: [Sequence<T>]) -> Bool {
+  whole.size == sequences.size and every i, sequence in sequences {
+    whole[i].holes.is_empty() and if sequence.holes.is_empty() { identical(whole[i], sequence) }
+  }
+}
+
 proof fn holes_need_items<T: Key>(sequences: [Sequence<T>]) {
   require sequences.any(sequence => not sequence.holes.is_empty())
     and not sequences.any(sequence => has_bad_hole(sequence))

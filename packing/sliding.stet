@@ -11,9 +11,14 @@ import ./trie { Symbol }
 // place where the last such one went.
 const look_back = 2048
 
-// Returns none if the array would be longer than `max_size`, which has no other effect.
-pub fn slide(batch: Batch, max_size: Size) -> Plan? {
+// A batch with fewer items than this takes only milliseconds to pack.
+const small_batch = 1 << 16
+
+// Returns none if the array would be longer than `max_size`, which has no other effect. The
+// patterns that have no holes follow their order in `whole_plan`, to keep their overlaps.
+pub fn slide(batch: Batch, whole_plan: Plan?, max_size: Size) -> Plan? {
   proved require batch.is_valid() and max_size <= 1 << 48
+  proved require if whole_plan is some(plan) { plan.offsets.size == batch.patterns.size }
   claim never panics
   claim terminates
   claim if result is some(plan) { plan.size <= max_size and has_all(plan, batch) }
@@ -25,7 +30,7 @@ pub fn slide(batch: Batch, max_size: Size) -> Plan? {
 
   // Where the search starts for each alignment and number of entries.
   var starts = Map<(Modulus, Size), Size>()
-  turns = order_turns(batch)
+  turns = order_turns(batch, whole_plan)
   for turn, i in turns {
     invariant batch.existing.is_prefix_of(text) and text.size <= max_size
     invariant every k in 0..turn { is_placed(text, batch, turns[k], offsets[turns[k]]) }
@@ -55,10 +60,33 @@ pub fn slide(batch: Batch, max_size: Size) -> Plan? {
   Plan { offsets, size: text.size, text: proof_only(text) }
 }
 
+// Whether sliding could take much more room than putting the patterns that have holes after the
+// others' plan. It can lose what that plan saves, and the room under one pattern's first holes, and
+// in a small batch luck counts too. None of those matters in a large table with some full rows, so
+// that isn't packed again.
+pub fn may_lose_much(batch: Batch, whole_plan: Plan) -> Bool {
+  proved require batch.is_valid()
+  claim never panics
+  claim terminates
+
+  if batch.patterns.sum(pattern => i128(pattern.size)) < small_batch { return true }
+
+  var unshared: i128 = 0, entry_count: i128 = 0, widest = 0
+  for i, pattern in batch.patterns {
+    widest = max(widest, pattern.size + batch.alignments[i])
+    entry_count += pattern.count(symbol => symbol != hole)
+    if not pattern.has(hole) { unshared += pattern.size.round_up(batch.alignments[i]) }
+  }
+
+  saved = unshared - (whole_plan.size - batch.existing.size)
+  saved > whole_plan.size / 64 or widest > entry_count / 64
+}
+
 // The strictest go first, as in the plain layout. Within an alignment, those with holes go first,
 // the longest and then the fullest of them leading, since those are the hardest to fit in later.
-fn order_turns(batch: Batch) -> List<Size> {
+fn order_turns(batch: Batch, whole_plan: Plan?) -> List<Size> {
   proved require batch.is_valid()
+  proved require if whole_plan is some(plan) { plan.offsets.size == batch.patterns.size }
   claim never panics
   claim terminates
   claim every i in result { i < batch.patterns.size }
@@ -67,11 +95,7 @@ fn order_turns(batch: Batch) -> List<Size> {
   var turns = List<Size>.filled_by(batch.patterns.size, i => i)
   hole_counts = batch.patterns.map(pattern => pattern.count(symbol => symbol == hole))
   turns.sort_by(i => (-batch.patterns[i].size, hole_counts[i]))
-
-  // The others follow in the order that the planner gives them, so that they keep their overlaps.
-  whole = batch.patterns.map(pattern => if pattern.has(hole) { List<Symbol>() } else { pattern })
-  if planner.plan(batch.existing, whole, batch.alignments, batch.symbol_count, 1 << 56)
-      is some(plan) {
+  if whole_plan is some(plan) {
     turns.sort_by_int(i => if hole_counts[i] > 0 { -1 } else { plan.offsets[i] })
   }
 

@@ -108,6 +108,20 @@ fn pack_mixed_words_and_table(alignments: [Alignment], most: Int) {
     .expect_within(most)
 }
 
+// Few letters make the words overlap, and with many they're like the full rows of a table.
+fn pack_drawn_words_and_table(seed: u64) {
+  var rng = random.new(seed)
+  alignments: List<Alignment> = List.filled_by(2 + rng.below(3), _ => 1 << rng.below(5))
+  letters = if seed % 2 == 0 { 2 + rng.below(3) } else { 1 << 30 }
+  drawn = random_words(seed, 1 << (4 + rng.below(11)), letters, 16, 32 + rng.below(97))
+  words = rows_of(drawn.map(word => word.map(letter => -1 - letter)), alignments)
+  table = rows_of(sparse_table(1_000 + rng.below(9_000), r => r), [1 << rng.below(3)])
+
+  shape = "{words.size} words of {letters} letters, aligned to {alignments}"
+  apart = pack("{shape}, and then a table", table, existing: pack(shape, words).items).items.size
+  pack("{shape}, with a table", words + table).expect_within(apart + apart / 32)
+}
+
 fn pack_empty_rows() {
   words = List.filled_by(400_000, i => {
     List.filled_by(8, at => if i % 2 == 0 and at == i / 2 % 8 { i + 1 } else { 0 })
@@ -185,6 +199,7 @@ fn main() {
   pack_repeated_table()
   pack_mixed_words_and_table([1, 4], most: 147_000)
   pack_mixed_words_and_table([1, 2, 4, 8], most: 155_000)
+  for seed in 0..8 { pack_drawn_words_and_table(u64(seed)) }
   pack_empty_rows()
   for seed in 0..6 { pack_drawn_aligned_table(u64(seed)) }
 }

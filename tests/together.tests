@@ -38,6 +38,15 @@ fn random_rows(edit rng: random.Rng, count: Int) -> List<Row> {
   })
 }
 
+// A batch with holes is packed without these, which by luck can make a few items' difference.
+fn without_looser_copies(words: [Row]) -> List<Row> {
+  words.filter(word => not words.any(other => {
+    other.alignment > word.alignment
+      and other.alignment % word.alignment == 0
+      and other.items == word.items
+  }))
+}
+
 fn packed(array: [Int], rows: [Row], limit: Int = 999_999) -> List<Int> {
   var pool = Pool<Int>.new(copy array, padding: 0, max_size: limit)
   _ = pool.add(rows.map(row => {
@@ -52,7 +61,7 @@ test "one call takes about what two take, with the words added first" (seed: u64
   array = List.filled_by(rng.below(2) * rng.below(9), _ => -1 - rng.below(2))
   words = random_words(edit rng, 1 + rng.below(1 << rng.below(10)))
   rows = random_rows(edit rng, 1 + rng.below(1 << rng.below(10)))
-  apart = packed(packed(array, words), rows).size
+  apart = packed(packed(array, without_looser_copies(words)), rows).size
 
   var batch = words + rows
   if rng.below(2) == 0 { batch = rows + words }
