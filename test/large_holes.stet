@@ -122,6 +122,27 @@ fn pack_drawn_words_and_table(seed: u64) {
   pack("{shape}, with a table", words + table).expect_within(apart + apart / 32)
 }
 
+// Packs long sequences that have no holes, with a short word last that has one.
+fn pack_with_one_hole(shape: Str, words: Words) -> Packed {
+  word = Row { items: "qwerty_uiop".bytes.map(byte => Int(byte)), holes: [6], alignment: 1 }
+  pack("{shape}, and one hole", unmarked(rows_of(words)) + [word])
+}
+
+fn pack_long_sequences() {
+  bitmaps = List.filled_by(40, i => {
+    List.filled_by(65_536, at => if at / 64 == 1_000 - 3 * i { i + 1 } else { 0 })
+  })
+
+  pack_with_one_hole("bitmaps", bitmaps).expect_within(2_414_283, 10s)
+
+  runs = [1, 2].map(last => List.filled(200_000, 0) + [last])
+  pack_with_one_hole("two runs of zeros", runs).expect_size(400_013, 10s)
+
+  var rng = random.new(1)
+  blobs = List.filled_by(4_000, i => List.filled_by(i + 1, _ => rng.below(256)))
+  pack_with_one_hole("blobs of every length", blobs).expect_within(8_002_011, 10s)
+}
+
 fn pack_empty_rows() {
   words = List.filled_by(400_000, i => {
     List.filled_by(8, at => if i % 2 == 0 and at == i / 2 % 8 { i + 1 } else { 0 })
@@ -200,6 +221,7 @@ fn main() {
   pack_mixed_words_and_table([1, 4], most: 147_000)
   pack_mixed_words_and_table([1, 2, 4, 8], most: 155_000)
   for seed in 0..8 { pack_drawn_words_and_table(u64(seed)) }
+  pack_long_sequences()
   pack_empty_rows()
   for seed in 0..6 { pack_drawn_aligned_table(u64(seed)) }
 }
