@@ -143,6 +143,26 @@ fn pack_long_sequences() {
   pack_with_one_hole("blobs of every length", blobs).expect_within(8_002_011, 10s)
 }
 
+// However long, alike or uneven the other sequences are, and whichever of their items it has, one
+// hole in a short word may only make a batch a few times slower.
+fn pack_drawn_with_one_hole(seed: u64) {
+  var rng = random.new(seed)
+  count = 1 << (2 + 3 * (seed / 2))
+  letters = [2, 16, 256][rng.below(3)]
+  rarity = if seed % 2 == 0 { 1 } else { 1 << (6 + rng.below(10)) }
+  words = List.filled_by(count, _ => {
+    List.filled_by(1 + rng.below(3_000_000 / count), _ => {
+      if rng.below(rarity) == 0 { 1 + rng.below(letters) } else { 1 }
+    })
+  })
+
+  short = List.filled_by(11, at => if at == 6 { 0 } else { 1 + rng.below(letters) })
+  rows = rows_of(words + [short], [1, 1 << rng.below(3)])
+  shape = "{count} sequences of {letters} letters, 1 item in {rarity} drawn"
+  plain = pack(shape, unmarked(rows))
+  pack("{shape}, and one hole", rows).expect_within(plain.items.size, plain.took * 15)
+}
+
 fn pack_empty_rows() {
   words = List.filled_by(400_000, i => {
     List.filled_by(8, at => if i % 2 == 0 and at == i / 2 % 8 { i + 1 } else { 0 })
@@ -222,6 +242,7 @@ fn main() {
   pack_mixed_words_and_table([1, 2, 4, 8], most: 155_000)
   for seed in 0..8 { pack_drawn_words_and_table(u64(seed)) }
   pack_long_sequences()
+  for seed in 0..10 { pack_drawn_with_one_hole(u64(seed)) }
   pack_empty_rows()
   for seed in 0..6 { pack_drawn_aligned_table(u64(seed)) }
 }
