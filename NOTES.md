@@ -66,6 +66,8 @@
   isn't contained or a repeat.
 - `holds` ignores a hole that `add` would refuse as outside the items, and checks any terminator
   whatever holes are listed.
+- In a large batch with holes, only so much time goes on fitting the sequences that have none into
+  the others' holes. If they're long, and alike or of many lengths, some aren't tried there.
 - A saved array that's already longer than `max_size` refuses every addition and every merge, even
   an empty one.
 - A merge takes the least shift that it can.

@@ -11,6 +11,14 @@ import ./trie { Symbol }
 // place where the last such one went.
 const look_back = 2048
 
+// A sequence with no holes seldom fits among the others, and looking can take quadratic time if
+// they're long. So all such searches together may only compare this many symbols for each item of
+// the batch, and for each offset that a sequence looks back over. After that, they go at the end.
+const effort_per_item = 8
+
+// That's never less than this, which takes only milliseconds.
+const least_effort = 1 << 24
+
 // A batch with fewer items than this takes only milliseconds to pack.
 const small_batch = 1 << 16
 
@@ -30,6 +38,8 @@ pub fn slide(batch: Batch, whole_plan: Plan?, max_size: Size) -> Plan? {
 
   // Where the search starts for each alignment and number of entries.
   var starts = Map<(Modulus, Size), Size>()
+  var effort =
+    least_effort + effort_per_item * batch.patterns.sum(pattern => i128(pattern.size + look_back))
   turns = order_turns(batch, whole_plan)
   for turn, i in turns {
     invariant batch.existing.is_prefix_of(text) and text.size <= max_size
@@ -39,7 +49,11 @@ pub fn slide(batch: Batch, whole_plan: Plan?, max_size: Size) -> Plan? {
     edit start = starts.get_or_insert((batch.alignments[i], entries.size), 0)
 
     // What fits wholly within the existing array has been set aside.
-    from = max(start, batch.existing.size - batch.patterns[i].size)
+    var from = max(start, batch.existing.size - batch.patterns[i].size)
+    if entries.size == batch.patterns[i].size {
+      from = search_briefly(text, entries, batch.alignments[i], from, edit effort) else text.size
+    }
+
     offset = first_fit(text, entries, batch.alignments[i], from)
     if offset + batch.patterns[i].size > max_size { return none }
 
@@ -103,6 +117,30 @@ fn order_turns(batch: Batch, whole_plan: Plan?) -> List<Size> {
   turns
 }
 
+// As `first_fit`, but takes the symbols that it compares from `effort`, and gives up once that's
+// gone.
+fn search_briefly(
+  text: [Symbol],
+  entries: [Entry],
+  alignment: Modulus,
+  from: Size,
+  edit effort: i128,
+) -> Size? {
+  claim never panics
+  claim terminates
+
+  var offset = Phase.multiples_of(alignment).first_from(from)
+  while effort > 0 and offset < text.size {
+    decreases text.size - offset
+
+    clash = entries.find_where(entry => not is_open(text, entry, offset)) else return offset
+    effort -= clash + 1
+    offset += alignment
+  }
+
+  none
+}
+
 fn first_fit(text: [Symbol], entries: [Entry], alignment: Modulus, from: Size) -> Int {
   claim never panics
   claim terminates
@@ -128,10 +166,12 @@ fn has_room(text: [Symbol], entries: [Entry], offset: Int) -> Bool {
     at >= text.size or text[at] == hole or text[at] == entry.symbol
   }
 
-  entries.all(entry => {
-    at = offset + entry.at
-    at >= text.size or text[at] == hole or text[at] == entry.symbol
-  })
+  entries.all(entry => is_open(text, entry, offset))
+}
+
+fn is_open(text: [Symbol], entry: Entry, offset: Int) -> Bool {
+  at = offset + entry.at
+  at >= text.size or text[at] == hole or text[at] == entry.symbol
 }
 
 fn write(
