@@ -50,13 +50,13 @@ fn find_any_hosts(batch: Batch, originals: [Size]) -> List<Host?> {
     and every i, found in result { is_answer(batch, i, found) }
 
   var hosts = find_exact_copies(batch)
-  counts = count_symbols(batch, originals)
+  keys = find_keys(batch, originals)
 
   // An aligned pattern can only be in the array, so it's looked for while nothing else is listed.
-  var index = Index.new(batch)
-  find_matches(edit hosts, index, counts, batch, originals, are_aligned: true)
+  var index = Index.new(batch, keys)
+  find_matches(edit hosts, index, keys, batch, are_aligned: true)
   index.add_patterns(batch, originals)
-  find_matches(edit hosts, index, counts, batch, originals, are_aligned: false)
+  find_matches(edit hosts, index, keys, batch, are_aligned: false)
 
   prove every i in 0..hosts.size { originals[i] == i or is_host(batch, i, originals[i], 0) }
   List<Host?>.filled_by(hosts.size, i => {
@@ -106,17 +106,23 @@ data Spot { at: Size, room: Size }
 // in another at one spot, and all the other spots are passed over at a glance.
 type Owners = Map<Spot, List<Size?>>
 
-// Lists the owners of each symbol, with the array first. A pattern that's all holes can go wherever
-// there's room, so what's listed for `hole` is the start of the array and of each sequence.
-type Index { owners: List<Owners> }
+// Lists the owners of each symbol that a key has, with the array first. A pattern that's all holes
+// can go wherever there's room, so what's listed for `hole` is the start of the array and of each
+// sequence.
+type Index { owners: List<Owners>, is_wanted: List<Bool> }
 
-fn Index.new(batch: Batch) -> Index {
-  proved require batch.is_valid()
+fn Index.new(batch: Batch, keys: [Entry?]) -> Index {
+  proved require batch.is_valid() and are_keys(keys, batch)
   claim never panics
   claim terminates
-  claim result.is_sound(batch) and result.lists(none, batch.existing)
+  claim result.is_sound(batch) and result.lists(none, batch.existing) and result.wants(keys)
 
-  var index = Index { owners: List.filled(batch.symbol_count, Owners()) }
+  var is_wanted = List.filled(batch.symbol_count, false)
+  for key in keys {
+    if key is some(rarest) { is_wanted[rarest.symbol] = true }
+  }
+
+  var index = Index { owners: List.filled(batch.symbol_count, Owners()), is_wanted }
   index.add(none, batch.existing, proof_only(batch))
   index
 }
@@ -126,10 +132,10 @@ fn Index.add_patterns(edit self, batch: Batch, originals: [Size]) {
   proved require are_originals(originals, batch.patterns, batch.alignments)
   claim never panics
   claim terminates
-  claim @is_sound(batch) and @lists_hosts(batch, false)
+  claim @is_sound(batch) and @lists_hosts(batch, false) and @is_wanted == old @is_wanted
 
   for i, pattern in batch.patterns {
-    invariant @is_sound(batch) and @lists(none, batch.existing)
+    invariant @is_sound(batch) and @lists(none, batch.existing) and @is_wanted == old @is_wanted
     invariant every j in 0..i { originals[j] != j or @lists(j, batch.patterns[j]) }
 
     if originals[i] == i { @add(i, pattern, proof_only(batch)) }
@@ -145,9 +151,11 @@ fn Index.add(edit self, owner: Size?, text: [Symbol], batch: ProofOnly<Batch>) {
   @list(hole, Spot { at: 0, room: text.size }, owner, batch)
   for at, symbol in text {
     invariant @is_sound(batch) and @extends(old self) and @has(hole, 0, text.size, owner)
-    invariant every k in 0..at { text[k] == hole or @has(text[k], k, text.size - k, owner) }
+    invariant every k in 0..at {
+      text[k] == hole or not @is_wanted[text[k]] or @has(text[k], k, text.size - k, owner)
+    }
 
-    if symbol != hole {
+    if symbol != hole and @is_wanted[symbol] {
       @list(symbol, Spot { at, room: text.size - at }, owner, batch)
     }
   }
@@ -159,6 +167,31 @@ fn Index.list(edit self, symbol: Symbol, spot: Spot, owner: Size?, batch: ProofO
   claim @is_sound(batch) and @has(symbol, spot.at, spot.room, owner) and @extends(old self)
 
   @owners[symbol].get_or_insert(spot, []).push(owner)
+}
+
+// Returns the entry to look each pattern up by, which is its rarest. A repeat isn't looked up, and
+// nor is a pattern with no holes.
+fn find_keys(batch: Batch, originals: [Size]) -> List<Entry?> {
+  proved require batch.is_valid() and are_originals(originals, batch.patterns, batch.alignments)
+  claim never panics
+  claim terminates
+  claim are_keys(result, batch)
+
+  counts = count_symbols(batch, originals)
+  List<Entry?>.filled_by(batch.patterns.size, i => {
+    pattern = batch.patterns[i]
+    if originals[i] != i or not pattern.has(hole) { return none }
+    rarest_entry(pattern, counts)
+  })
+}
+
+fn rarest_entry(pattern: [Symbol], counts: [i128]) -> Entry {
+  proved require every symbol in pattern { symbol < counts.size }
+  claim never panics
+  claim terminates
+  claim is_key(result, pattern)
+
+  entries_of(pattern).min_by(entry => counts[entry.symbol]) else Entry { at: 0, symbol: hole }
 }
 
 // Returns how often the array and the patterns have each symbol, but for the repeats.
@@ -194,51 +227,46 @@ fn tally(edit counts: List<i128>, text: [Symbol]) {
   }
 }
 
-// Finds the hosts of the patterns with holes that are aligned, or else of those that aren't.
+// Finds the hosts of the patterns that have keys and are aligned, or else of those that aren't.
 fn find_matches(
   edit hosts: List<Host?>,
   index: Index,
-  counts: [i128],
+  keys: [Entry?],
   batch: Batch,
-  originals: [Size],
   are_aligned: Bool,
 ) {
   proved require batch.is_valid()
     and index.is_sound(batch)
     and index.lists_hosts(batch, are_aligned)
-    and are_originals(originals, batch.patterns, batch.alignments)
-  proved require counts.size == batch.symbol_count and hosts.size == batch.patterns.size
+  proved require are_keys(keys, batch) and index.wants(keys) and hosts.size == batch.patterns.size
   claim never panics
   claim terminates
   claim hosts.size == batch.patterns.size and every i, found in hosts {
-    if originals[i] == i
-        and batch.patterns[i].has(hole)
-        and (batch.alignments[i] > 1) == are_aligned {
+    if keys[i] is not none and (batch.alignments[i] > 1) == are_aligned {
       is_answer(batch, i, found)
     } else {
       found == (old hosts)[i]
     }
   }
 
-  for i, pattern in batch.patterns {
-    if originals[i] == i and (batch.alignments[i] > 1) == are_aligned and pattern.has(hole) {
-      hosts[i] = find_match(index, counts, batch, i)
+  for i, key in keys {
+    if key is some(rarest) and (batch.alignments[i] > 1) == are_aligned {
+      hosts[i] = find_match(index, batch, i, rarest)
     }
   }
 }
 
 // Finds a host for a pattern, by trying it wherever its rarest symbol is.
-fn find_match(index: Index, counts: [i128], batch: Batch, i: Size) -> Host? {
+fn find_match(index: Index, batch: Batch, i: Size, rarest: Entry) -> Host? {
   proved require batch.is_valid() and i < batch.patterns.size and index.is_sound(batch)
-  proved require counts.size == batch.symbol_count and not is_repeat(batch, i)
-  proved require index.lists_hosts(batch, batch.alignments[i] > 1)
+  proved require is_key(rarest, batch.patterns[i]) and index.is_wanted.get(rarest.symbol) == true
+  proved require index.lists_hosts(batch, batch.alignments[i] > 1) and not is_repeat(batch, i)
   claim never panics
   claim terminates
   claim is_answer(batch, i, result)
 
   pattern = batch.patterns[i]
   entries = entries_of(pattern)
-  rarest = entries.min_by(entry => counts[entry.symbol]) else Entry { at: 0, symbol: hole }
   for spot, owners in index.owners[rarest.symbol] {
     if spot.at < rarest.at or spot.room < pattern.size - rarest.at { continue }
     if first_host(batch, i, entries, owners, spot.at - rarest.at) is some(host) { return host }

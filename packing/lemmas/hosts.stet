@@ -85,13 +85,37 @@ spec fn has_room(batch: Batch, owner: Size?, end: Int) -> Bool {
   }
 }
 
+spec fn is_key(key: Entry, pattern: [Int]) -> Bool {
+  if key.symbol == hole {
+    key.at == 0 and every symbol in pattern { symbol == hole }
+  } else {
+    pattern.get(key.at) == key.symbol
+  }
+}
+
+// Whether just the patterns that have holes, and aren't repeats, have keys.
+spec fn are_keys(keys: [Entry?], batch: Batch) -> Bool {
+  keys.size == batch.patterns.size and every i, found in keys {
+    (found is not none) == (batch.patterns[i].has(hole) and not is_repeat(batch, i))
+      and if found is some(key) { is_key(key, batch.patterns[i]) }
+  }
+}
+
+spec fn Index.wants(self, keys: [Entry?]) -> Bool {
+  every found in keys {
+    if found is some(key) { @is_wanted.get(key.symbol) == true }
+  }
+}
+
 // Whether every spot that's listed is in its owner.
 spec fn Index.is_sound(self, batch: Batch) -> Bool {
-  @owners.size == batch.symbol_count and every spots in @owners {
-    every spot, owners in spots {
-      every owner in owners { is_spot_of(batch, owner, spot) }
+  @owners.size == batch.symbol_count
+    and @is_wanted.size == batch.symbol_count
+    and every spots in @owners {
+      every spot, owners in spots {
+        every owner in owners { is_spot_of(batch, owner, spot) }
+      }
     }
-  }
 }
 
 spec fn Index.has(self, symbol: Int, at: Int, room: Int, owner: Size?) -> Bool {
@@ -102,10 +126,11 @@ spec fn Index.has(self, symbol: Int, at: Int, room: Int, owner: Size?) -> Bool {
     and owners.has(owner)
 }
 
-// Whether a text's start is listed, and each of its symbols.
+// Whether a text's start is listed, and each of its symbols that's wanted.
 spec fn Index.lists(self, owner: Size?, text: [Int]) -> Bool {
-  @has(hole, 0, text.size, owner)
-    and every at, symbol in text { symbol == hole or @has(symbol, at, text.size - at, owner) }
+  @has(hole, 0, text.size, owner) and every at, symbol in text {
+    symbol == hole or @is_wanted.get(symbol) != true or @has(symbol, at, text.size - at, owner)
+  }
 }
 
 // Whether all that could host such a pattern is listed, itself or by its original.
@@ -120,11 +145,13 @@ spec fn Index.lists_hosts(self, batch: Batch, is_aligned: Bool) -> Bool {
 }
 
 spec fn Index.extends(self, before: Index) -> Bool {
-  @owners.size == before.owners.size and every symbol, spots in before.owners {
-    every spot, owners in spots {
-      @owners[symbol].get(spot) is some(now) and every owner in owners { now.has(owner) }
+  @is_wanted == before.is_wanted
+    and @owners.size == before.owners.size
+    and every symbol, spots in before.owners {
+      every spot, owners in spots {
+        @owners[symbol].get(spot) is some(now) and every owner in owners { now.has(owner) }
+      }
     }
-  }
 }
 
 // A host's own host is longer, or has fewer holes, or is equal and has a lower rank. The array
@@ -160,11 +187,8 @@ proof fn none_is_missed(index: Index, batch: Batch, i: Int, rarest: Entry) {
     and not is_repeat(batch, i)
     and index.lists_hosts(batch, batch.alignments[i] > 1)
     and rarest.symbol < index.owners.size
-    and (if rarest.symbol == hole {
-      rarest.at == 0 and every symbol in batch.patterns[i] { symbol == hole }
-    } else {
-      batch.patterns[i].get(rarest.at) == rarest.symbol
-    })
+    and is_key(rarest, batch.patterns[i])
+    and index.is_wanted.get(rarest.symbol) == true
     and every spot, owners in index.owners[rarest.symbol] {
       every owner in owners { not is_host(batch, i, owner, spot.at - rarest.at) }
     }
