@@ -223,7 +223,7 @@ fn tally(edit counts: List<i128>, text: [Symbol]) {
   for at, symbol in text {
     invariant every k, count in counts { count <= (old counts)[k] + at }
 
-    counts[symbol] += 1
+    if symbol != hole { counts[symbol] += 1 }
   }
 }
 

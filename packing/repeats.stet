@@ -13,7 +13,7 @@ pub fn find_originals(patterns: [Pattern], alignments: [Modulus]) -> List<Size> 
   claim are_originals(result, patterns, alignments)
 
   // Each pattern's copies so far, but for the repeats.
-  var copies = Map<Pattern, List<Size>>(), originals = List<Size>()
+  var copies = Map<[Size], List<Size>>(), originals = List<Size>()
   for i, pattern in patterns {
     invariant originals.size == i and every k, original in originals {
       is_original(originals, patterns, alignments, original, k)

@@ -11,14 +11,6 @@ import ./trie { Symbol }
 // place where the last such one went.
 const look_back = 2048
 
-// A sequence with no holes seldom fits among the others, and looking can take quadratic time if
-// they're long. So all such searches together may only compare this many symbols for each item of
-// the batch, and for each offset that a sequence looks back over. After that, they go at the end.
-const effort_per_item = 8
-
-// That's never less than this, which takes only milliseconds.
-const least_effort = 1 << 24
-
 // A batch with fewer items than this takes only milliseconds to pack.
 const small_batch = 1 << 16
 
@@ -38,8 +30,7 @@ pub fn slide(batch: Batch, whole_plan: Plan?, max_size: Size) -> Plan? {
 
   // Where the search starts for each alignment and number of entries.
   var starts = Map<(Modulus, Size), Size>()
-  var effort =
-    least_effort + effort_per_item * batch.patterns.sum(pattern => i128(pattern.size + look_back))
+  var effort = allowed_effort(batch)
   turns = order_turns(batch, whole_plan)
   for turn, i in turns {
     invariant batch.existing.is_prefix_of(text) and text.size <= max_size
@@ -75,8 +66,8 @@ pub fn slide(batch: Batch, whole_plan: Plan?, max_size: Size) -> Plan? {
 }
 
 // Whether sliding could take much more room than putting the patterns that have holes after the
-// others' plan. It can lose what that plan saves, and the room under one pattern's first holes, and
-// in a small batch luck counts too. None of those matters in a large table with some full rows, so
+// others' plan. It can lose what that plan saves, a gap, and the room under the first holes, and in
+// a small batch luck counts too. None of those matters in a large table with some full rows, so
 // that isn't packed again.
 pub fn may_lose_much(batch: Batch, whole_plan: Plan) -> Bool {
   proved require batch.is_valid()
@@ -85,15 +76,42 @@ pub fn may_lose_much(batch: Batch, whole_plan: Plan) -> Bool {
 
   if batch.patterns.sum(pattern => i128(pattern.size)) < small_batch { return true }
 
-  var unshared: i128 = 0, entry_count: i128 = 0, widest = 0
+  var unshared: i128 = 0, strictest: Modulus = 1, is_used = List.filled(batch.symbol_count, false)
   for i, pattern in batch.patterns {
-    widest = max(widest, pattern.size + batch.alignments[i])
-    entry_count += pattern.count(symbol => symbol != hole)
-    if not pattern.has(hole) { unshared += pattern.size.round_up(batch.alignments[i]) }
+    strictest = max(strictest, batch.alignments[i])
+    if pattern.has(hole) {
+      for symbol in pattern { is_used[symbol] = true }
+    } else {
+      unshared += pattern.size.round_up(batch.alignments[i])
+    }
   }
 
   saved = unshared - (whole_plan.size - batch.existing.size)
-  saved > whole_plan.size / 64 or widest > entry_count / 64
+  at_stake = saved + min(unshared, strictest - 1 + unfilled_start(batch))
+  at_stake > (whole_plan.size + is_used.count(used => used)) / 64
+}
+
+// Returns how many places at the start the patterns with holes are sure to leave free, since too
+// few of them have entries so early.
+fn unfilled_start(batch: Batch) -> Size {
+  claim never panics
+  claim terminates
+
+  var starts = List<(Size, Size)>()
+  for pattern in batch.patterns {
+    if pattern.has(hole) and pattern.find_where(symbol => symbol != hole) is some(first) {
+      starts.push((first, pattern.count(symbol => symbol != hole)))
+    }
+  }
+
+  starts.sort()
+  var filled: i128 = 0, unfilled: Size = 0
+  for (first, entry_count) in starts {
+    if first > filled { unfilled = max(unfilled, first - Int(filled)) }
+    filled += entry_count
+  }
+
+  unfilled
 }
 
 // The strictest go first, as in the plain layout. Within an alignment, those with holes go first,
@@ -117,6 +135,22 @@ fn order_turns(batch: Batch, whole_plan: Plan?) -> List<Size> {
   turns
 }
 
+// A pattern with no holes seldom fits among the others, and looking can take quadratic time if
+// they're long. So this is how many symbols all such searches together may compare, after which
+// those patterns go at the end. It's more where there are holes to find, and never so little that a
+// small batch runs out. Using it all takes about as long as the rest of the packing.
+fn allowed_effort(batch: Batch) -> Int {
+  claim never panics
+  claim terminates
+
+  effort = (1 << 24) + batch.patterns.sum(pattern => {
+    size = i128(pattern.size)
+    if pattern.has(hole) { 256 * size } else { 8 * (size + look_back) }
+  })
+
+  Int.of(effort) else Int.max_value()
+}
+
 // As `first_fit`, but takes the symbols that it compares from `effort`, and gives up once that's
 // gone.
 fn search_briefly(
@@ -124,7 +158,7 @@ fn search_briefly(
   entries: [Entry],
   alignment: Modulus,
   from: Size,
-  edit effort: i128,
+  edit effort: Int,
 ) -> Size? {
   claim never panics
   claim terminates

@@ -122,6 +122,13 @@ fn pack_drawn_words_and_table(seed: u64) {
   pack("{shape}, with a table", words + table).expect_within(apart + apart / 32)
 }
 
+// The word doesn't fit in the row's holes, but the holes can lie over the word.
+fn pack_long_word_and_late_entry() {
+  word = List.filled_by(150_000, i => i + 2)
+  row = List.filled(100_000, 0) + [1]
+  pack("a long word, and a row with one late entry", rows_of([row, word])).expect_size(150_001)
+}
+
 // Packs long sequences that have no holes, with a short word last that has one.
 fn pack_with_one_hole(shape: Str, words: Words) -> Packed {
   word = Row { items: "qwerty_uiop".bytes.map(byte => Int(byte)), holes: [6], alignment: 1 }
@@ -241,6 +248,7 @@ fn main() {
   pack_mixed_words_and_table([1, 4], most: 147_000)
   pack_mixed_words_and_table([1, 2, 4, 8], most: 155_000)
   for seed in 0..8 { pack_drawn_words_and_table(u64(seed)) }
+  pack_long_word_and_late_entry()
   pack_long_sequences()
   for seed in 0..10 { pack_drawn_with_one_hole(u64(seed)) }
   pack_empty_rows()
