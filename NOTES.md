@@ -1,15 +1,14 @@
 # Notes
 
 ## Open questions about the spec
-- **May a merge take more room to keep the other pool's sequences aligned?** The ticket on merging
-  doesn't mention alignment, and says that nothing is added if this array already has the other.
-  Rule 2 is taken to outrank that. So the shift is a multiple of every alignment that the other
-  pool's sequences asked for, and a copy or an overlap anywhere else isn't used. That can take
-  padding, or have the merge refused as too large. The alternative is to let a merge misalign them.
-- **Should a saved array come with its alignment?** It doesn't, since the ticket counts it as
-  ordinary items. So a merge keeps the sequences in it aligned only if the pool has since been given
-  a sequence with their alignment, which may be an empty one. The alternative is one more parameter
-  of `Pool.new`.
+- **Should a gap ever have a row's tag?** With no `padding`, a gap is filled with its batch's first
+  item, as it always was. If that's a row's entry, and a *later* call lists the row again, it may be
+  found in the gap, where its holes have its own tag. So rule 12 is taken to be about one batch, and
+  README.md says to set `padding`. The alternative is to fill gaps with an item given for a hole.
+- **Does rule 8 set aside a looser copy that's listed before the stricter one?** It's taken not to,
+  since that isn't a repeat. So the array is no longer than with it left out, and also no longer
+  than with it kept and no holes marked. The alternative is to always give it the stricter one's
+  offset.
 
 ## Rules that must always hold
 1. Every item that isn't at a hole reads back exactly from its location, whatever lies in the holes,
@@ -35,8 +34,8 @@
 11. In any batch, listing a sequence again at the same alignment gives it the same location, and
     changes nothing in the array. In one with holes, no repeat changes the array, and a looser copy
     costs no room even if it's listed first. README.md says what a repeat is.
-12. If each row's entries carry its own tag, and its holes a tag that no row has, a look-up at a hole
-    never finds that row's tag, however often its batch lists the row at one alignment.
+12. If each row's entries carry its own tag, and its holes a tag that no row has, a look-up at a
+    hole never finds that row's tag, however often its batch lists the row at one alignment.
 
 ## Other rules that a user would notice
 - The same additions, in the same order, always give the same array. Equal overlaps go to the
@@ -70,4 +69,4 @@
   the others' holes. If they're long, and alike or of many lengths, some aren't tried there.
 - A saved array that's already longer than `max_size` refuses every addition and every merge, even
   an empty one.
-- A merge takes the least shift that it can.
+- A merge takes the least shift that it can, however large the gap that alignment then needs.

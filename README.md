@@ -92,8 +92,9 @@ fn main() {
   there, but never overwrites it. So add a table's rows together.
 - A row may be listed any number of times at one alignment, and is stored once. At two alignments it
   may be stored twice, and one copy's entries may then lie in the other's holes.
-- With no `padding`, a gap is filled with the batch's first item, which may have a row's tag. If that
-  row is listed again in a later call, it may be found in the gap. So then set `padding: vacant`.
+- With no `padding`, a gap is filled with the batch's first item, which may have a row's tag. If
+  that row is listed again in a later call, it may be found in the gap, with its own tag in its
+  holes. To prevent that, set `padding: vacant`.
 
 ## Merging pools
 If each module packs its own pool, merge them to get one array. `merge` returns a *shift*. Add that
@@ -159,12 +160,12 @@ planner.stet there is the overview.
 
 A batch with holes has its contained sequences and its repeats set aside first. The rest are packed
 as above, with no holes marked, and also by sliding each along the array until it fits. If only some
-have holes, they're also packed as two calls would pack them, with the others first, unless the batch
-is large and that could save little. The shortest array is kept. That starts in holes.stet.
+have holes, they're also packed as two calls would pack them, with the others first, unless the
+batch is large and that could save little. The shortest array is kept. That starts in holes.stet.
 
-Add sequences together where you can, since they usually pack better. Where those with holes share no
-item with the rest, one call takes about what two do with the rest added first, and in tests at most
-a 32nd more. **Adding together can still be worse,** by more than luck:
+Add sequences together where you can, since they usually pack better. Where those with holes share
+no item with the rest, one call takes about what two do with the rest added first, and in tests at
+most a 32nd more. **Adding together can still be worse,** by more than luck:
 - Those with holes are never split up. So words that have a hole each, and overlap one another, can
   take much more room when a sparse table is added with them. Add such words first.
 - One way of packing is chosen for all the aligned sequences, though two groups may suit different
@@ -172,12 +173,13 @@ a 32nd more. **Adding together can still be worse,** by more than luck:
 - A later call drops a sequence that it finds where two earlier ones meet, or in padding. One call
   may store it.
 
-Each `add` reads the whole array once.
-Time is otherwise usually close to linear in the input: 200,000 sequences with 4 million items took
-about a second and 250 MB. The same input took 3 seconds with every power of two up to 4096, and 6
-with every alignment from 1 to 256. 10,000 rows of 128 items, with 29,777 entries among their holes,
-took 30,097 items and half a second. One hole makes a large batch of words take three or four times
-as long. Three things are slower, and `max_size` limits none of them:
+## Time and memory
+Each `add` reads the whole array once. Time is otherwise usually close to linear in the input:
+200,000 sequences with 4 million items took about a second and 250 MB. The same input took 3 seconds
+with every power of two up to 4096, and 6 with every alignment from 1 to 256. 10,000 rows of 128
+items, with 29,777 entries among their holes, took 30,097 items and half a second. One hole in a
+short sequence makes a large batch take three to five times as long, or up to ten if the others are
+mostly runs of its items. Three things are slower, and `max_size` limits none of them:
 - An aligned sequence costs time at each place where it's found but isn't aligned. 255 runs of
   zeros, aligned to 256, took 6 seconds to add to 4 million items that were zero everywhere but at
   the multiples of 256.
@@ -186,6 +188,13 @@ as long. Three things are slower, and `max_size` limits none of them:
 - A sequence with holes is tried wherever its rarest item occurs, and then along the array. So time
   can grow with the square of the input, if there are few different items or long repeats. 200,000
   short words of random bytes, a fifth of them holes, took 18 seconds.
+
+**With holes, gaps take memory even if the addition is refused.** It tries arrays out, and each can
+be as long as the plain layout or `max_size`, whichever is less. Allow 24 bytes and two items for
+each place in that. So three rows of two numbers, aligned to 2^28, took 2 GB to be refused under a
+`max_size` of 2^29. With no holes, only the gaps that are stored take memory. Besides that, allow an
+addition with holes 150 bytes for each item of the batch and of the existing array, and 700 for each
+sequence.
 
 ## What's proved
 These hold for every array, batch and alignment, and **for every type of item** that a pool accepts.
@@ -253,8 +262,8 @@ proved to pass.
 - That a batch packs to the very same array with a contained, unaligned sequence as without it. That
   takes a `padding`, since otherwise gaps have the batch's first item, whichever sequence that's in.
   If it has the batch's only holes, and another has a stricter copy, the array may be shorter.
-- That a repeat leaves the very same array, that a looser copy that's listed first costs no room, and
-  that a look-up never finds a row's tag at one of its holes.
+- That a repeat leaves the very same array, that a looser copy that's listed first costs no room,
+  and that a look-up never finds a row's tag at one of its holes.
 - That `max_size` never changes how a batch is packed, and that an addition is accepted if its
   packed array fits though its plain layout doesn't.
 - What gaps are filled with, that there's none at the end, and that an empty sequence with no

@@ -204,3 +204,10 @@ test "a looser copy with no holes costs no room either, once its batch has any" 
   others = [word("baaa", 4), word("bbaa", 2), word("ba", 3), word("aabb", 8), word("_")]
   expect packed([word("aabb", 2)][..] + others, "abab").0 == packed(others, "abab").0
 }
+
+test "rows whose gaps pass the size limit are refused, and leave the array empty" {
+  var pool = Pool<u8>.new(max_size: 1 << 17)
+  rows = ["a_", "b_", "c_"].map(text => word(text, 1 << 16))
+  expect add(edit pool, rows) fails TooLarge(found) and found.max_size == 1 << 17
+  expect pool.items.is_empty()
+}
