@@ -79,7 +79,6 @@ fn plan_rest<T: Key + Copy + Owned>(
   claim is_as_short_as_unmarked(result, existing, rest, max_size)
 
   part = batch.only(kept)
-  proof part_is_batch(batch, existing, sequences, kept, rest, part)
   strictest = find_strictest(part)
   if strictest != List<Size>.filled_by(rest.size, i => i) {
     return plan_looser_copies(existing, rest, part, strictest, max_size)

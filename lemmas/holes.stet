@@ -255,8 +255,6 @@ proof fn copies_are_together<T: Key>(
     and are_together(batch, hosts)
     and are_offsets_through(hosts, kept, kept_offsets, offsets)
   claim are_stored_once(sequences, offsets)
-
-  copies_have_equal_patterns(batch, existing, sequences)
 }
 
 // A looser copy cares about nothing that the strictest one doesn't, so it can have its offset.
@@ -287,7 +285,6 @@ proof fn copies_can_be_written<T: Key>(
     and are_offsets_through(hosts, kept, plan.offsets, offsets)
   claim can_write(existing, sequences, Plan { ..plan, offsets })
 
-  copies_have_equal_patterns(batch, existing, sequences)
   prove every i, sequence in sequences {
     any turn, j in kept {
       j == strictest[i]

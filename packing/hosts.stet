@@ -4,7 +4,6 @@
 part lemmas/hosts
 
 import ./containment { Nesting, Search, are_pieces, existing_piece, is_spare, nest }
-import ./multiples { divides, divides_through }
 import ./pattern { Batch, Entry, are_entries, entries_of, hole, lies_at }
 import ./repeats { are_originals, find_originals, stands_for }
 import ./text { contains_aligned }
@@ -58,7 +57,6 @@ fn find_any_hosts(batch: Batch, originals: [Size]) -> List<Host?> {
   index.add_patterns(batch, originals)
   find_matches(edit hosts, index, keys, batch, are_aligned: false)
 
-  prove every i in 0..hosts.size { originals[i] == i or is_host(batch, i, originals[i], 0) }
   List<Host?>.filled_by(hosts.size, i => {
     if originals[i] == i { hosts[i] } else { Host { sequence: originals[i], offset: 0 } }
   })

@@ -21,8 +21,3 @@ pub proof fn divides_sum(divisor: Int, multiple: Int, other: Int) {
   require divides(divisor, multiple)
   claim divides(divisor, other + multiple) == divides(divisor, other)
 }
-
-pub proof fn divides_through(divisor: Int, middle: Int, number: Int) {
-  require divides(divisor, middle), divides(middle, number)
-  claim divides(divisor, number)
-}

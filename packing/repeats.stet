@@ -1,7 +1,7 @@
 // Finds the copies in a batch that has holes. Copies have equal patterns, and one can stand for
 // another if its alignment is a multiple of the other's.
 
-import ./multiples { divides, divides_through }
+import ./multiples { divides }
 import ./pattern { Batch, Pattern }
 import ./phase { Modulus }
 
