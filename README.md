@@ -243,9 +243,9 @@ Bad input:
 - They take Stet's standard library, such as its sorts and Maps, to work as it says.
 
 **Item types.** `stet prove` checks the claims for the types that this project uses.
-test/any_item_type has them proved for a type about which nothing is known except that it's a key.
-So there's nothing more to prove for yours. If a claim of your own relies on these, `stet prove` in
-your project proves them again for your type.
+slow/any_item_type, which is run by hand, has them proved for a type about which nothing is known
+except that it's a key. So there's nothing more to prove for yours. If a claim of your own relies on
+these, `stet prove` in your project proves them again for your type.
 
 **Checked on every call as well:** that each new sequence or merged array reads back. That check is
 proved to pass.

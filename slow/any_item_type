@@ -1,6 +1,6 @@
 #!/bin/sh
-# Proves the package's claims for every type of item at once. It takes under a minute after
-# `stet prove`, whose work it reuses, and twice that otherwise.
+# Proves the package's claims for every type of item at once. It takes just over a minute after
+# `stet prove`, whose work it reuses, and twice that otherwise. Run it from the project's top.
 #
 # `stet prove` only covers the item types that this project happens to use. Publishing proves the
 # claims for a type about which nothing is known but its traits, so this publishes to a folder that
