@@ -1,41 +1,28 @@
 # Notes
 
-## Open questions about the spec
-- **Should a gap ever have a row's tag?** With no `padding`, a gap is filled with its batch's first
-  item, as it always was. If that's a row's entry, and a *later* call lists the row again, it may be
-  found in the gap, where its holes have its own tag. So rule 12 is taken to be about one batch, and
-  README.md says to set `padding`. The alternative is to fill gaps with an item given for a hole.
-- **Does rule 8 set aside a looser copy that's listed before the stricter one?** It's taken not to,
-  since that isn't a repeat. So the array is no longer than with it left out, and also no longer
-  than with it kept and no holes marked. The alternative is to always give it the stricter one's
-  offset.
-
 ## Rules that must always hold
+README.md defines *contained*, *repeat*, *looser copy* and the *plain layout*.
+
 1. Every item that isn't at a hole reads back exactly from its location, whatever lies in the holes,
    and so does any terminator. The whole location, holes included, lies within the array.
 2. Every sequence starts at a multiple of the alignment that it asked for, even if it starts with a
    hole, and however many merges it has been through.
-3. An unaligned sequence that's contained in another of its batch adds nothing, whichever of them
-   has holes. Nor does any sequence that the array already matches at its alignment. To be contained
-   in another, each item that it cares about has to be on an equal one that the other cares about.
-   One with a terminator is only contained where its terminator is found too.
-4. An addition never leaves the array longer than its plain layout would, whatever the alignments.
-   README.md says what that is. Without alignment, it's the sequences, at their full lengths, and
-   their terminators together.
-5. An addition whose plain layout fits the size limit is never refused as too large.
-6. A later addition or merge never changes what an earlier location holds, even in its holes. So a
+3. A later addition or merge never changes what an earlier location holds, even in its holes. So a
    sequence that's already placed keeps its room, even if a later one contains it.
-7. An addition or a merge that's refused changes nothing.
-8. With the contained sequences and the repeats set aside, and those that the array already matches,
-   marking holes never makes the array longer.
-9. An addition with no holes gives the same array and locations as it did before there were holes.
-10. After a merge, every sequence of the other pool reads back from its shifted location, and is
-    this pool's own. The other pool is unchanged.
-11. In any batch, listing a sequence again at the same alignment gives it the same location, and
-    changes nothing in the array. In one with holes, no repeat changes the array, and a looser copy
-    costs no room even if it's listed first. README.md says what a repeat is.
-12. If each row's entries carry its own tag, and its holes a tag that no row has, a look-up at a
-    hole never finds that row's tag, however often its batch lists the row at one alignment.
+4. An addition or a merge that's refused changes nothing.
+5. After a merge, every sequence of the other pool reads back from its shifted location, and is
+   this pool's own. The other pool is unchanged.
+6. An addition never leaves the array longer than its plain layout would, whatever the alignments,
+   and is never refused as too large if that layout fits.
+7. What's already stored takes no more room. A contained sequence adds nothing, whichever sequences
+   have holes, and in any batch, one that's listed again at the same alignment has the same location
+   and changes nothing in the array. In a batch with holes, no repeat changes the array, and a
+   looser copy costs no room even if it's listed first.
+8. With the contained sequences and the repeats set aside, marking holes never makes the array
+   longer. A looser copy that's listed first isn't a repeat, so it isn't set aside for this rule.
+9. If each row's entries carry its own tag, and its holes a tag that no row has, a look-up at a hole
+   never finds that row's tag, however often its batch lists the row at one alignment. This is a
+   promise about one batch, and not about a row that a later call lists again.
 
 ## Other rules that a user would notice
 - The same additions, in the same order, always give the same array. Equal overlaps go to the
