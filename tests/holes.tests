@@ -211,3 +211,53 @@ test "rows whose gaps pass the size limit are refused, and leave the array empty
   expect add(edit pool, rows) fails TooLarge(found) and found.max_size == 1 << 17
   expect pool.items.is_empty()
 }
+
+test "the array with no holes marked wins a tie" {
+  // "a_bcdef" is as short.
+  expect packed([word("a_b"), word("cdef")]) == ("cdefa_b", [4, 0])
+}
+
+test "a batch packs as two calls would where that's shortest, with the words with holes last" {
+  words = [word("aa", 2), word("aaa"), word("x_"), word("y_")]
+  expect packed(words) == ("aaaxy_", [0, 0, 3, 4])
+  expect packed(words[..2]) == ("aaa", [0, 0])
+  expect packed(words[2..], "aaa") == ("aaaxy_", [3, 4])
+}
+
+test "a terminator counts as a last item of a repeat, but not in its length" {
+  words = [word("ab$", 2), word("c_d"), Word { ..word("ab", 2), terminator: '$' }]
+  var pool = Pool<u8>.new(copy "x".bytes, padding: '.')
+  locations = pool.add(words.map(word => word.sequence()))
+  expect pool.items == "x.ab$c_d".bytes
+  expect locations.map(location => (location.offset, location.length)) == [(2, 3), (5, 3), (2, 2)]
+  expect packed(words[..2], "x").0 == "x.ab$c_d"
+}
+
+test "a repeat has the offset of the first copy whose alignment is a multiple of its own" {
+  expect packed([word("a_", 3), word("a_", 2), word("a_")], "x") == ("x.aa_", [3, 2, 3])
+  expect packed([word("a_", 2), word("a_", 3), word("a_")], "x") == ("x.aa_", [2, 3, 2])
+}
+
+test "a looser copy that's listed first may have an offset of its own, where that costs no room" {
+  words = [word("a", 2), word("baa", 4), word("_"), word("a", 4)]
+  expect packed(words) == ("baa.a", [2, 0, 2, 4])
+  expect packed(words[1..]).0 == "baa.a"
+}
+
+test "with no padding item, a gap has the first item, even if that was given for a hole" {
+  var pool = Pool<u8>.new(copy "xy".bytes)
+  expect add(edit pool, [word("_b", 4)]) == [4]
+  expect pool.items == "xy___b".bytes
+}
+
+test "a later call may find a row in a gap, unless the pool has a padding item" {
+  words = [word("a__"), word("b", 4), word("c", 4)]
+  var pool = Pool<u8>.new(copy "xx".bytes)
+  expect add(edit pool, words) == [5, 4, 8]
+  expect pool.items == "xxaaba__c".bytes
+  expect add(edit pool, words[..1]) == [2]
+  expect pool.items == "xxaaba__c".bytes
+
+  expect packed(words, "xx") == ("xx..ba__c", [5, 4, 8])
+  expect packed(words[..1], "xx..ba__c") == ("xx..ba__c", [5])
+}
