@@ -5,6 +5,8 @@
 
 part of seqpool
 
+const no_size_limit = largest_size
+
 // Returns an offset for each sequence.
 fn Pool.store_with_holes(edit self, sequences: [Sequence<T>]) -> List<Size> fails TooLarge {
   proved require have_holes(sequences)
@@ -164,7 +166,7 @@ fn plan_every_way<T: Key + Copy + Owned>(
   }
 
   // This plan also orders the sliding, so the size limit mustn't have a say in it.
-  whole_plan = plan_addition(existing, whole, 1 << 56)
+  whole_plan = plan_addition(existing, whole, no_size_limit)
   together = plan_together(existing, sequences, batch, whole_plan, max_size)
   to_beat = together?.size else max_size
   if whole_plan is some(first) and first.size <= to_beat and may_lose_much(batch, first) {
@@ -264,7 +266,7 @@ fn offsets_through(hosts: [Host?], kept: [Size], kept_offsets: [Size]) -> List<S
     and are_unhosted(hosts, kept)
     and every found in hosts {
       if found is some(host) {
-        host.offset <= 1 << 50 and if host.sequence is some(j) { j < hosts.size }
+        host.offset <= 4 * longest_list and if host.sequence is some(j) { j < hosts.size }
       }
     }
 

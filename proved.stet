@@ -1,5 +1,6 @@
 // Rules that follow from the claims in seqpool.stet, in a caller's terms. This file is only here
 // for its proofs.
+import ./packing/limits { longest_list }
 import ./packing/multiples { divides }
 import ./packing/room { end_to_end_without_alignment }
 import ./seqpool {
@@ -135,7 +136,7 @@ spec fn is_own<T: Key + Copy + Owned>(
   sequence: Sequence<T>,
   location: Location,
 ) -> Bool {
-  is_stored(pool.items, sequence, location) and every shift in 0..=1 << 48 {
+  is_stored(pool.items, sequence, location) and every shift in 0..=longest_list {
     if pool.allows(shift) { divides(sequence.alignment, shift) }
   }
 }
@@ -154,7 +155,7 @@ proof fn stored_is_match<T: Key + Copy>(array: [T], sequence: Sequence<T>, locat
 // The claims are only as good as their definition of the plain layout, so these check that.
 
 pub proof fn plain_size_without_alignment<T: Key + Copy>(start: Size, sequences: [Sequence<T>]) {
-  require sequences.size <= 1 << 48, sequences.all(sequence => sequence.alignment == 1)
+  require sequences.size <= longest_list, sequences.all(sequence => sequence.alignment == 1)
   claim plain_size(start, sequences) == start + sequences.sum(sequence => stored(sequence).size)
 
   spec sorted = sequences.sorted_by(sequence => -sequence.alignment)

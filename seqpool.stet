@@ -7,6 +7,7 @@ part holes, lemmas/holes, lemmas/seqpool
 
 import ./packing/containment { are_shared, is_spare }
 import ./packing/hosts { Host, are_together, find_hosts, has_host, is_host, is_outermost }
+import ./packing/limits { largest_size, longest_list }
 import ./packing/multiples { divides }
 import ./packing/pattern { Batch, Pattern, hole, lies_at }
 import ./packing/phase { Modulus }
@@ -68,9 +69,6 @@ TooLarge is Shown {
     "the array would have more than its max_size of {@max_size} items"
   }
 }
-
-// No List can be longer than this.
-const longest_list = 1 << 48
 
 pub type MaxSize = Size where it <= longest_list
 

@@ -1,4 +1,5 @@
 import random
+import ./limits { largest_size }
 
 fn expect_divisors(moduli: [Size]) {
   divisors = find_divisors(moduli)
@@ -10,7 +11,7 @@ fn expect_divisors(moduli: [Size]) {
 
 test "each modulus has just the others that divide it" (small: List<u8>, large: List<Size>) {
   expect_divisors(small.map(modulus => modulus))
-  expect_divisors(large + small.map(modulus => modulus) + [0, 1 << 56])
+  expect_divisors(large + small.map(modulus => modulus) + [0, largest_size])
 }
 
 const some_moduli: List<Size> = [1, 2, 3, 4, 5, 6, 8, 12, 24]

@@ -4,6 +4,7 @@
 part lemmas/hosts
 
 import ./containment { Nesting, Search, are_pieces, existing_piece, is_spare, nest }
+import ./limits { largest_size }
 import ./pattern { Batch, Entry, are_entries, entries_of, hole, lies_at }
 import ./repeats { are_originals, find_originals, stands_for }
 import ./text { contains_aligned }
@@ -202,7 +203,7 @@ fn count_symbols(batch: Batch, originals: [Size]) -> List<i128> {
   var counts = List<i128>.filled(batch.symbol_count, 0)
   tally(edit counts, batch.existing)
   for i, pattern in batch.patterns {
-    invariant every count in counts { count <= (i + 1) * (1 << 56) }
+    invariant every count in counts { count <= (i + 1) * largest_size }
 
     if originals[i] == i { tally(edit counts, pattern) }
   }

@@ -6,6 +6,7 @@ part lemmas/joining
 
 import ./containment { Piece, are_pieces, are_unshifted, existing_piece, piece_blocks }
 import ./heads { Head, Heads, Listing }
+import ./limits { largest_size }
 import ./multiples { divides }
 import ./phase { Phase, implies_through }
 import ./room { Block, is_no_larger, no_block, overlap_is_no_larger, picks_are_no_larger }
@@ -219,7 +220,7 @@ fn Joiner.link(
 ) {
   proved require can_link(pieces, @heads.strategy, @members, @spots, tail, head, shared)
     and shared.size == overlap
-    and total_length(@members) <= 1 << 56
+    and total_length(@members) <= largest_size
   claim never panics
   claim terminates
   claim are_chained(pieces, @heads.strategy, @members, @spots)
@@ -346,7 +347,7 @@ fn Joiner.place_chain(self, pieces: [Piece], head: Size, chain: Size, edit place
       }
     }
 
-    decreases (1 << 56) - end_of(pieces, @spots, piece)
+    decreases largest_size - end_of(pieces, @spots, piece)
 
     places[piece] = Place { chain, offset }
     link = @members[piece].next else break
@@ -361,7 +362,7 @@ pub spec fn can_join(trie: Trie, pieces: [Piece], strategy: Strategy) -> Bool {
   trie.is_valid()
     and are_pieces(pieces, trie)
     and (strategy is :eager or are_unshifted(pieces))
-    and pieces.sum(piece => piece.length) <= 1 << 56
+    and pieces.sum(piece => piece.length) <= largest_size
 }
 
 // Whether a chain has a piece at this offset, and aligns it wherever the chain may start.

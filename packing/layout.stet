@@ -3,6 +3,7 @@
 part lemmas/layout
 
 import ./joining { Chain, are_chains, chain_blocks }
+import ./limits { largest_size }
 import ./room {
   Block, is_no_larger, is_part_of, max_alignment, narrowest_goes_first, no_block, part_is_no_larger,
   round_up, round_up_adds, round_up_is_least, span, tight_end, tight_end_grows, tight_size,
@@ -141,7 +142,7 @@ fn Draft.put(edit self, chains: [Chain], i: Size, start: Size) {
     and @is_valid(chains)
     and 0 < i < chains.size
     and @size <= start
-    and start + chains[i].length <= 1 << 56
+    and start + chains[i].length <= largest_size
     and chains[i].phase.allows(start)
   claim never panics
   claim @is_valid(chains) and @size == start + chains[i].length

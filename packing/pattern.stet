@@ -1,5 +1,6 @@
 // Sequences with holes, as symbols.
 
+import ./limits { longest_list }
 import ./phase { Modulus }
 import ./trie { Symbol, has_symbols_below }
 
@@ -54,7 +55,7 @@ pub fn entries_of(pattern: [Symbol]) -> List<Entry> {
 // Whether there's an alignment for each pattern, and the existing array has no holes.
 pub spec fn Batch.is_valid(self) -> Bool {
   @alignments.size == @patterns.size
-    and 0 < @symbol_count <= 1 << 48
+    and 0 < @symbol_count <= longest_list
     and has_symbols_below(@patterns, @symbol_count)
     and every symbol in @existing { hole < symbol < @symbol_count }
 }

@@ -3,6 +3,7 @@
 
 part lemmas/phase
 
+import ./limits { largest_size }
 import ./multiples { divides }
 
 pub type Modulus = Size where it >= 1
@@ -38,8 +39,8 @@ pub fn Phase.is_fixed(self) -> Bool { @modulus == 0 }
 
 // Returns the phase of the point that's `distance` items further on, or back if that's negative.
 pub fn Phase.shifted(self, distance: Int) -> Phase {
-  require -(1 << 56) <= distance <= 1 << 56
-  require not @is_fixed() or 0 <= @remainder + distance <= 1 << 56
+  require -largest_size <= distance <= largest_size
+  require not @is_fixed() or 0 <= @remainder + distance <= largest_size
   claim never panics
   claim result.modulus == @modulus
     and @implies(result, distance)

@@ -7,6 +7,7 @@ import ./containment {
 }
 import ./joining { Joined, chain_blocks }
 import ./layout { Layout, can_be_tight, lay_out }
+import ./limits { largest_size }
 import ./phase { Modulus, Phase, allows_through }
 import ./room {
   Block, no_block, picks_are_no_larger, tight_end_shrinks, tight_size, tight_size_covers,
@@ -95,7 +96,7 @@ fn arrange(
   proof if batch.is_safe_with(strategy) { pieces_are_within(batch, trie, nesting, strategy) }
 
   // No memory could hold such pieces, but ruling them out shows that no chain's length overflows.
-  if nesting.pieces.sum(piece => i128(piece.length)) > 1 << 56 { return none }
+  if nesting.pieces.sum(piece => i128(piece.length)) > largest_size { return none }
 
   joined = joining.join(trie, nesting.pieces, strategy)
   proof if batch.is_safe_with(strategy) {

@@ -7,10 +7,11 @@
 
 part lemmas/room
 
+import ./limits { largest_size }
 import ./multiples { divides, divides_product, divides_sum }
 import ./phase { Modulus }
 
-pub const max_alignment = 1 << 56
+pub const max_alignment = largest_size
 
 // A run of items, by all that its room depends on. One of length 0 takes none.
 pub spec data Block { length: Int, alignment: Modulus } where length >= 0

@@ -2,11 +2,12 @@
 
 part lemmas/shifts
 
+import ./limits { largest_size }
 import ./multiples { divides, divides_product, divides_sum }
 import ./phase { Modulus }
 
 // No array is this long, so the only multiple of it that's an offset is 0.
-const beyond_any_array = 1 << 56
+const beyond_any_array = largest_size
 
 // Returns the alignment that allows just the offsets that both of these do. That's their least
 // common multiple. One that's too large for an alignment allows only 0, as `beyond_any_array` does.

@@ -1,6 +1,7 @@
 // Slides sequences into one another's holes. Each in turn goes at the first offset where all that
 // it cares about is free or already equal.
 
+import ./limits { largest_size, longest_list }
 import ./pattern { Batch, Entry, are_entries, entries_of, hole, lies_at, lies_through }
 import ./phase { Modulus, Phase }
 import ./planner { Plan }
@@ -17,7 +18,7 @@ const small_batch = 1 << 16
 // Returns none if the array would be longer than `max_size`, which has no other effect. The
 // patterns that have no holes follow their order in `whole_plan`, to keep their overlaps.
 pub fn slide(batch: Batch, whole_plan: Plan?, max_size: Size) -> Plan? {
-  proved require batch.is_valid() and max_size <= 1 << 48
+  proved require batch.is_valid() and max_size <= longest_list
   proved require if whole_plan is some(plan) { plan.offsets.size == batch.patterns.size }
   claim never panics
   claim terminates
@@ -179,7 +180,7 @@ fn first_fit(text: [Symbol], entries: [Entry], alignment: Modulus, from: Size) -
   claim never panics
   claim terminates
   claim result >= from and result % alignment == 0 and has_room(text, entries, result)
-  claim result <= 1 << 58
+  claim result <= 4 * largest_size
 
   var offset = Phase.multiples_of(alignment).first_from(from)
   while not has_room(text, entries, offset) {
@@ -192,7 +193,7 @@ fn first_fit(text: [Symbol], entries: [Entry], alignment: Modulus, from: Size) -
 }
 
 fn has_room(text: [Symbol], entries: [Entry], offset: Int) -> Bool {
-  proved require 0 <= offset <= 1 << 58
+  proved require 0 <= offset <= 4 * largest_size
   claim never panics
   claim terminates
   claim result == every entry in entries {

@@ -4,6 +4,7 @@
 
 part lemmas/trie
 
+import ./limits { largest_size }
 import ./text { has_suffix, occurs_at, suffix_of_suffix }
 
 // An item, as a number from 0 up. Equal items have equal symbols.
@@ -127,7 +128,7 @@ fn Trie.add_nodes(edit self, sequences: [List<Symbol>], symbol_count: Size) {
     // Every sequence that reaches this depth has a walker, at the node of its prefix.
     invariant have_walked(@words, walkers, sequences, depth)
       and leave_none_out(walkers, sequences, depth)
-    decreases (1 << 56) - depth
+    decreases largest_size - depth
 
     read_symbols(edit walkers, sequences, depth, @words)
     sort_walkers(

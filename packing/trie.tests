@@ -56,7 +56,7 @@ test "an alphabet that's too large for one sort key gives the same trie" {
     List.filled_by(200, i => List.filled_by(8, digit => i * 31 / 3.pow(digit) % 3))
 
   small = Trie.new(sequences, 3)
-  large = Trie.new(sequences, 1 << 56)
+  large = Trie.new(sequences, largest_size)
   expect small.size() > 500
   expect large.paths == small.paths and large.fallbacks == small.fallbacks
 }

@@ -120,8 +120,8 @@ spec fn Index.is_sound(self, batch: Batch) -> Bool {
 
 spec fn Index.has(self, symbol: Int, at: Int, room: Int, owner: Size?) -> Bool {
   0 <= symbol < @owners.size
-    and 0 <= at <= 1 << 56
-    and 0 <= room <= 1 << 56
+    and 0 <= at <= largest_size
+    and 0 <= room <= largest_size
     and @owners[symbol].get(Spot { at, room }) is some(owners)
     and owners.has(owner)
 }
@@ -158,7 +158,7 @@ spec fn Index.extends(self, before: Index) -> Bool {
 // comes last by all three.
 spec fn room_above(batch: Batch, owner: Size?) -> Int {
   if owner is some(j) and j < batch.patterns.size {
-    max((1 << 57) - batch.patterns[j].size, 0)
+    max(2 * largest_size - batch.patterns[j].size, 0)
   } else {
     0
   }

@@ -142,7 +142,7 @@ spec fn Joiner.is_valid(self, trie: Trie, pieces: [Piece]) -> Bool {
   trie.is_valid()
     and are_chained(pieces, @heads.strategy, @members, @spots)
     and @is_wanted.size == trie.size()
-    and total_length(@members) <= pieces.sum(piece => piece.length) <= 1 << 56
+    and total_length(@members) <= pieces.sum(piece => piece.length) <= largest_size
     and (@heads.strategy is not :cautious or costs_no_room(@members, pieces))
     and @heads.is_valid()
     and (every piece in pieces { @heads.knows(piece.phase.modulus) })

@@ -63,7 +63,7 @@ spec fn Batch.is_safe_with(self, strategy: Strategy) -> Bool {
 }
 
 spec fn Batch.tight_size(self) -> Int {
-  tight_size(min(@existing.size, 1 << 56), needed_blocks(@existing, @sequences, @alignments))
+  tight_size(min(@existing.size, largest_size), needed_blocks(@existing, @sequences, @alignments))
 }
 
 // Each piece is a sequence that's needed, so the pieces take no more room than those do.
