@@ -153,7 +153,7 @@ fn plan_every_way<T: Key + Copy + Owned>(
 
   if not have_holes(sequences) { return plan_unmarked(existing, sequences, max_size) }
 
-  whole = sequences.map(sequence => {
+  solid = sequences.map(sequence => {
     if sequence.holes.is_empty() {
       sequence
     } else {
@@ -161,32 +161,32 @@ fn plan_every_way<T: Key + Copy + Owned>(
     }
   })
 
-  if whole.all(sequence => stored_form(sequence).is_empty()) {
+  if solid.all(sequence => stored_form(sequence).is_empty()) {
     return plan_together(existing, sequences, batch, none, max_size)
   }
 
   // This plan also orders the sliding, so the size limit mustn't have a say in it.
-  whole_plan = plan_addition(existing, whole, no_size_limit)
-  together = plan_together(existing, sequences, batch, whole_plan, max_size)
+  solid_plan = plan_addition(existing, solid, no_size_limit)
+  together = plan_together(existing, sequences, batch, solid_plan, max_size)
   to_beat = together?.size else max_size
-  if whole_plan is some(first) and first.size <= to_beat and may_lose_much(batch, first) {
-    shorter(together, plan_in_turn(existing, sequences, whole, first, to_beat))
+  if solid_plan is some(first) and first.size <= to_beat and may_lose_much(batch, first) {
+    shorter(together, plan_in_turn(existing, sequences, solid, first, to_beat))
   } else {
     together
   }
 }
 
-// Plans the sequences that have holes as a later call would, once the `whole` ones are in the
+// Plans the sequences that have holes as a later call would, once the `solid` ones are in the
 // array.
 fn plan_in_turn<T: Key + Copy + Owned>(
   existing: [T],
   sequences: [Sequence<T>],
-  whole: [Sequence<T>],
+  solid: [Sequence<T>],
   first: Plan,
   max_size: MaxSize,
 ) -> Plan? {
-  proved require are_whole_of(whole, sequences) and can_write(existing, whole, first)
-  proved require first.size <= max_size and any sequence in whole { stored(sequence).size > 0 }
+  proved require are_solid_of(solid, sequences) and can_write(existing, solid, first)
+  proved require first.size <= max_size and any sequence in solid { stored(sequence).size > 0 }
   claim never panics
   claim terminates
   claim if result is some(plan) {
@@ -194,7 +194,7 @@ fn plan_in_turn<T: Key + Copy + Owned>(
   }
 
   var array = copy existing
-  array.append(new_items(whole, first, existing.size, first_item(whole)))
+  array.append(new_items(solid, first, existing.size, first_item(solid)))
 
   // A later call would find a sequence that's all holes at the start of the array.
   early_offsets = List<Size?>.filled_by(sequences.size, i => {
@@ -221,11 +221,11 @@ fn plan_together<T: Key + Copy + Owned>(
   existing: [T],
   sequences: [Sequence<T>],
   batch: Batch,
-  whole_plan: Plan?,
+  solid_plan: Plan?,
   max_size: MaxSize,
 ) -> Plan? {
   proved require is_batch_of(batch, existing, sequences)
-  proved require if whole_plan is some(plan) { plan.offsets.size == sequences.size }
+  proved require if solid_plan is some(plan) { plan.offsets.size == sequences.size }
   claim never panics
   claim terminates
   claim if result is some(plan) {
@@ -237,7 +237,7 @@ fn plan_together<T: Key + Copy + Owned>(
   unmarked_plan = plan_unmarked(existing, sequences, max_size)
 
   // Sliding builds its array, so it gives up once that's longer than the plan to beat.
-  slid_plan = slide(batch, whole_plan, unmarked_plan?.size else max_size)
+  slid_plan = slide(batch, solid_plan, unmarked_plan?.size else max_size)
   proof if slid_plan is some(plan) { slid_can_be_written(batch, existing, sequences, plan) }
   shorter(unmarked_plan, slid_plan)
 }

@@ -295,10 +295,10 @@ proof fn copies_can_be_written<T: Key>(
   }
 }
 
-// Whether `whole` has no holes, and has each of the sequences that has none.
-spec fn are_whole_of<T: Key>(whole: [Sequence<T>], sequences: [Sequence<T>]) -> Bool {
-  whole.size == sequences.size and every i, sequence in sequences {
-    whole[i].holes.is_empty() and if sequence.holes.is_empty() { identical(whole[i], sequence) }
+// Whether `solid` has no holes, and has each of the sequences that has none.
+spec fn are_solid_of<T: Key>(solid: [Sequence<T>], sequences: [Sequence<T>]) -> Bool {
+  solid.size == sequences.size and every i, sequence in sequences {
+    solid[i].holes.is_empty() and if sequence.holes.is_empty() { identical(solid[i], sequence) }
   }
 }
 

@@ -36,11 +36,12 @@ pub data Nesting { pieces: List<Piece>, homes: List<Home> }
 data Seeker { sequence: Size, phase: Phase }
 
 pub type Search {
-  // Only the first of several equal requests looks for a home, and the others share it.
+  // Of equal sequences with the same alignment, only the first looks for a home. That's their
+  // leader, and the others share its home.
   seekers: List<Size>,
 
-  // For each sequence, the seeker whose home it has.
-  originals: List<Size>,
+  // For each sequence, its leader.
+  leaders: List<Size>,
 
   pieces: List<Piece>,
   homes: List<Home?>,
@@ -110,13 +111,13 @@ fn Search.empty(trie: Trie, alignments: [Modulus]) -> Search {
     }
   }
 
-  originals = find_originals(trie.ends, alignments)
+  leaders = find_leaders(trie.ends, alignments)
   var seekers = List<Size>(), waiting = Map<Node, List<Seeker>>(), links = copy trie.fallbacks
-  var homes = List<Home?>.filled(originals.size, none)
-  for i, original in originals {
-    invariant homes.size == originals.size and links.size == trie.size()
-    invariant are_seekers(seekers, originals, i)
-    invariant lists_waiting(waiting, trie.ends, alignments, originals, homes, i)
+  var homes = List<Home?>.filled(leaders.size, none)
+  for i, leader in leaders {
+    invariant homes.size == leaders.size and links.size == trie.size()
+    invariant are_seekers(seekers, leaders, i)
+    invariant lists_waiting(waiting, trie.ends, alignments, leaders, homes, i)
     invariant every k, home in homes {
       if home is some(found) {
         k < i and trie.ends[k] == root and found == Home { piece: existing_piece, offset: 0 }
@@ -127,7 +128,7 @@ fn Search.empty(trie: Trie, alignments: [Modulus]) -> Search {
       link == if waiting.has(node) { node } else { trie.fallbacks[node] }
     }
 
-    if original != i { continue }
+    if leader != i { continue }
     seekers.push(i)
     prove seekers[seekers.size - 1] == i
     node = trie.ends[i]
@@ -142,35 +143,27 @@ fn Search.empty(trie: Trie, alignments: [Modulus]) -> Search {
   }
 
   proof fallbacks_are_links(trie, waiting, links)
-  Search {
-    seekers,
-    originals,
-    pieces: [],
-    homes,
-    waiting,
-    links,
-    alignments: proof_only(alignments),
-  }
+  Search { seekers, leaders, pieces: [], homes, waiting, links, alignments: proof_only(alignments) }
 }
 
 // Returns, for each request, the first one that has the same node and the same alignment.
-fn find_originals(ends: [Node], alignments: [Modulus]) -> List<Size> {
+fn find_leaders(ends: [Node], alignments: [Modulus]) -> List<Size> {
   proved require alignments.size == ends.size
   claim never panics
   claim terminates
-  claim are_originals(result, ends, alignments)
+  claim are_leaders(result, ends, alignments)
 
-  var firsts = Map<(Node, Modulus), Size>(), originals = List<Size>.filled(ends.size, 0)
+  var firsts = Map<(Node, Modulus), Size>(), leaders = List<Size>.filled(ends.size, 0)
   for i, end in ends {
     invariant every key, first in firsts { first < i and key == (ends[first], alignments[first]) }
     invariant every k in 0..i {
-      originals[k] <= k and firsts.get((ends[k], alignments[k])) == originals[k]
+      leaders[k] <= k and firsts.get((ends[k], alignments[k])) == leaders[k]
     }
 
-    originals[i] = firsts.get_or_insert((end, alignments[i]), i)
+    leaders[i] = firsts.get_or_insert((end, alignments[i]), i)
   }
 
-  originals
+  leaders
 }
 
 // Makes a piece of each sequence that still has no home when its turn comes.
@@ -191,7 +184,7 @@ pub fn nest(take search: Search, trie: Trie, alignments: [Modulus], strategy: St
 
   turns = order_turns(search.seekers, trie, alignments, strategy)
   spec start = search
-  prove are_seekers(turns, start.originals, alignments.size)
+  prove are_seekers(turns, start.leaders, alignments.size)
   for turn, i in turns {
     invariant search.is_settled(trie) and search.extends(start)
     invariant every k in 0..turn { search.has_had_turn(trie, turns[k]) }
@@ -216,12 +209,12 @@ pub fn nest(take search: Search, trie: Trie, alignments: [Modulus], strategy: St
     proof no_piece_is_spare(before, search, trie, i, strategy)
   }
 
-  prove every original in search.originals { search.homes[original] is not none } by {
-    copy_houses_it(search, trie, original)
+  prove every leader in search.leaders { search.homes[leader] is not none } by {
+    copy_houses_it(search, trie, leader)
   }
 
-  homes = List.filled_by(search.originals.size, i => {
-    search.homes[search.originals[i]] else panic("a piece is its own sequence's home")
+  homes = List.filled_by(search.leaders.size, i => {
+    search.homes[search.leaders[i]] else panic("a piece is its own sequence's home")
   })
 
   proof equal_sequences_end_alike(trie)

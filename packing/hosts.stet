@@ -49,7 +49,7 @@ fn find_any_hosts(batch: Batch, originals: [Size]) -> List<Host?> {
   claim result.size == batch.patterns.size
     and every i, found in result { is_answer(batch, i, found) }
 
-  var hosts = find_exact_copies(batch)
+  var hosts = find_solid_hosts(batch)
   keys = find_keys(batch, originals)
 
   // An aligned pattern can only be in the array, so it's looked for while nothing else is listed.
@@ -63,9 +63,9 @@ fn find_any_hosts(batch: Batch, originals: [Size]) -> List<Host?> {
   })
 }
 
-// Finds the hosts of the patterns that have no holes. The trie does that in linear time, where
-// `find_match` could take minutes over a large batch of words.
-fn find_exact_copies(batch: Batch) -> List<Host?> {
+// Finds the hosts of the solid patterns. The trie does that in linear time, where `find_match`
+// could take minutes over a large batch of words.
+fn find_solid_hosts(batch: Batch) -> List<Host?> {
   proved require batch.is_valid()
   claim never panics
   claim terminates
@@ -169,7 +169,7 @@ fn Index.list(edit self, symbol: Symbol, spot: Spot, owner: Size?, batch: ProofO
 }
 
 // Returns the entry to look each pattern up by, which is its rarest. A repeat isn't looked up, and
-// nor is a pattern with no holes.
+// nor is a solid pattern.
 fn find_keys(batch: Batch, originals: [Size]) -> List<Entry?> {
   proved require batch.is_valid() and are_originals(originals, batch.patterns, batch.alignments)
   claim never panics

@@ -4,7 +4,8 @@ import ./limits { longest_list }
 import ./phase { Modulus }
 import ./trie { Symbol, has_symbols_below }
 
-// A sequence's symbols, with `hole` wherever it doesn't care what's stored.
+// A sequence's symbols, with `hole` wherever it doesn't care what's stored. A sequence or a pattern
+// that has no holes is *solid*.
 pub type Pattern = List<Symbol>
 
 // No item has this symbol.

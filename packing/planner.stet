@@ -47,19 +47,19 @@ pub fn plan(
 
   trie = Trie.new(sequences, symbol_count)
   search = Search.new(trie, existing, alignments)
-  batch: ProofOnly<Batch> = proof_only(Batch { existing, sequences, alignments })
+  inputs: ProofOnly<Inputs> = proof_only(Inputs { existing, sequences, alignments })
 
   // Without alignment there's no padding, so sharing can't cost anything.
   if alignments.all(alignment => alignment == 1) {
-    return arrange(trie, nest(search, trie, alignments, :eager), :eager, max_size, batch)
+    return arrange(trie, nest(search, trie, alignments, :eager), :eager, max_size, inputs)
   }
 
-  eager = arrange(trie, nest(search, trie, alignments, :eager), :eager, max_size, batch)
+  eager = arrange(trie, nest(search, trie, alignments, :eager), :eager, max_size, inputs)
 
   // The other two strategies have the same pieces.
   nesting = nest(search, trie, alignments, :unshifted)
-  cautious = arrange(trie, nesting, :cautious, max_size, batch)
-  unshifted = arrange(trie, nesting, :unshifted, max_size, batch)
+  cautious = arrange(trie, nesting, :cautious, max_size, inputs)
+  unshifted = arrange(trie, nesting, :unshifted, max_size, inputs)
   shorter(shorter(eager, cautious), unshifted)
 }
 
@@ -77,30 +77,30 @@ fn arrange(
   nesting: Nesting,
   strategy: Strategy,
   max_size: Size,
-  batch: ProofOnly<Batch>,
+  inputs: ProofOnly<Inputs>,
 ) -> Plan? {
-  proved require batch.is_nested(trie, nesting, strategy)
+  proved require inputs.is_nested(trie, nesting, strategy)
   claim never panics
   claim terminates
   claim if result is some(found) {
-    found.size <= max_size and found.stores(batch.existing, batch.sequences, batch.alignments)
+    found.size <= max_size and found.stores(inputs.existing, inputs.sequences, inputs.alignments)
   }
 
   claim if result is some(found) {
-    found.hides_spares(batch.existing, batch.sequences, batch.alignments)
-      and are_shared(found.offsets, batch.sequences, batch.alignments)
+    found.hides_spares(inputs.existing, inputs.sequences, inputs.alignments)
+      and are_shared(found.offsets, inputs.sequences, inputs.alignments)
   }
 
-  claim if batch.is_safe_with(strategy) { is_within(result, batch.tight_size(), max_size) }
+  claim if inputs.is_safe_with(strategy) { is_within(result, inputs.tight_size(), max_size) }
 
-  proof if batch.is_safe_with(strategy) { pieces_are_within(batch, trie, nesting, strategy) }
+  proof if inputs.is_safe_with(strategy) { pieces_are_within(inputs, trie, nesting, strategy) }
 
   // No memory could hold such pieces, but ruling them out shows that no chain's length overflows.
   if nesting.pieces.sum(piece => i128(piece.length)) > largest_size { return none }
 
   joined = joining.join(trie, nesting.pieces, strategy)
-  proof if batch.is_safe_with(strategy) {
-    chains_are_within(batch, trie, nesting, strategy, joined)
+  proof if inputs.is_safe_with(strategy) {
+    chains_are_within(inputs, trie, nesting, strategy, joined)
   }
 
   layout = try lay_out(joined.chains, strategy, max_size)
@@ -108,12 +108,12 @@ fn arrange(
   prove every i in 0..nesting.homes.size {
     is_placed(
       layout.text,
-      batch.sequences[i],
-      batch.alignments[i],
+      inputs.sequences[i],
+      inputs.alignments[i],
       offset_of(nesting, joined, layout, i),
     )
   } by {
-    sequence_is_placed(batch, trie, nesting, strategy, joined, layout, i)
+    sequence_is_placed(inputs, trie, nesting, strategy, joined, layout, i)
   }
 
   offsets = List<Size>.filled_by(nesting.homes.size, i => {
@@ -123,7 +123,7 @@ fn arrange(
   })
 
   found = Plan { offsets, size: layout.size, text: layout.text }
-  proof spares_are_hidden(batch, trie, nesting, strategy, joined, layout, found)
+  proof spares_are_hidden(inputs, trie, nesting, strategy, joined, layout, found)
   found
 }
 

@@ -5,7 +5,8 @@ import ./multiples { divides }
 import ./pattern { Batch, Pattern }
 import ./phase { Modulus }
 
-// Returns, for each pattern, the first that can stand for it. That's itself, unless it's a repeat.
+// Returns each pattern's original, which is the first that can stand for it. That's itself, unless
+// it's a repeat.
 pub fn find_originals(patterns: [Pattern], alignments: [Modulus]) -> List<Size> {
   proved require alignments.size == patterns.size
   claim never panics

@@ -16,10 +16,10 @@ const look_back = 2048
 const small_batch = 1 << 16
 
 // Returns none if the array would be longer than `max_size`, which has no other effect. The
-// patterns that have no holes follow their order in `whole_plan`, to keep their overlaps.
-pub fn slide(batch: Batch, whole_plan: Plan?, max_size: Size) -> Plan? {
+// patterns that have no holes follow their order in `solid_plan`, to keep their overlaps.
+pub fn slide(batch: Batch, solid_plan: Plan?, max_size: Size) -> Plan? {
   proved require batch.is_valid() and max_size <= longest_list
-  proved require if whole_plan is some(plan) { plan.offsets.size == batch.patterns.size }
+  proved require if solid_plan is some(plan) { plan.offsets.size == batch.patterns.size }
   claim never panics
   claim terminates
   claim if result is some(plan) { plan.size <= max_size and has_all(plan, batch) }
@@ -32,7 +32,7 @@ pub fn slide(batch: Batch, whole_plan: Plan?, max_size: Size) -> Plan? {
   // Where the search starts for each alignment and number of entries.
   var starts = Map<(Modulus, Size), Size>()
   var effort = allowed_effort(batch)
-  turns = order_turns(batch, whole_plan)
+  turns = order_turns(batch, solid_plan)
   for turn, i in turns {
     invariant batch.existing.is_prefix_of(text) and text.size <= max_size
     invariant every k in 0..turn { is_placed(text, batch, turns[k], offsets[turns[k]]) }
@@ -70,7 +70,7 @@ pub fn slide(batch: Batch, whole_plan: Plan?, max_size: Size) -> Plan? {
 // others' plan. It can lose what that plan saves, a gap, and the room under the first holes, and in
 // a small batch luck counts too. None of those matters in a large table with some full rows, so
 // that isn't packed again.
-pub fn may_lose_much(batch: Batch, whole_plan: Plan) -> Bool {
+pub fn may_lose_much(batch: Batch, solid_plan: Plan) -> Bool {
   proved require batch.is_valid()
   claim never panics
   claim terminates
@@ -87,9 +87,9 @@ pub fn may_lose_much(batch: Batch, whole_plan: Plan) -> Bool {
     }
   }
 
-  saved = unshared - (whole_plan.size - batch.existing.size)
+  saved = unshared - (solid_plan.size - batch.existing.size)
   at_stake = saved + min(unshared, strictest - 1 + unfilled_start(batch))
-  at_stake > (whole_plan.size + is_used.count(used => used)) / 64
+  at_stake > (solid_plan.size + is_used.count(used => used)) / 64
 }
 
 // Returns how many places at the start the patterns with holes are sure to leave free, since too
@@ -117,9 +117,9 @@ fn unfilled_start(batch: Batch) -> Size {
 
 // The strictest go first, as in the plain layout. Within an alignment, those with holes go first,
 // the longest and then the fullest of them leading, since those are the hardest to fit in later.
-fn order_turns(batch: Batch, whole_plan: Plan?) -> List<Size> {
+fn order_turns(batch: Batch, solid_plan: Plan?) -> List<Size> {
   proved require batch.is_valid()
-  proved require if whole_plan is some(plan) { plan.offsets.size == batch.patterns.size }
+  proved require if solid_plan is some(plan) { plan.offsets.size == batch.patterns.size }
   claim never panics
   claim terminates
   claim every i in result { i < batch.patterns.size }
@@ -128,7 +128,7 @@ fn order_turns(batch: Batch, whole_plan: Plan?) -> List<Size> {
   var turns = List<Size>.filled_by(batch.patterns.size, i => i)
   hole_counts = batch.patterns.map(pattern => pattern.count(symbol => symbol == hole))
   turns.sort_by(i => (-batch.patterns[i].size, hole_counts[i]))
-  if whole_plan is some(plan) {
+  if solid_plan is some(plan) {
     turns.sort_by_int(i => if hole_counts[i] > 0 { -1 } else { plan.offsets[i] })
   }
 

@@ -2,57 +2,57 @@
 
 part of containment
 
-spec fn are_originals(originals: [Int], ends: [Int], alignments: [Int]) -> Bool {
-  originals.size == ends.size
+spec fn are_leaders(leaders: [Int], ends: [Int], alignments: [Int]) -> Bool {
+  leaders.size == ends.size
     and alignments.size == ends.size
-    and (every i, original in originals {
-      0 <= original <= i
-        and originals[original] == original
-        and ends[original] == ends[i]
-        and alignments[original] == alignments[i]
+    and (every i, leader in leaders {
+      0 <= leader <= i
+        and leaders[leader] == leader
+        and ends[leader] == ends[i]
+        and alignments[leader] == alignments[i]
     })
     and every i in 0..ends.size {
       every j in 0..ends.size {
-        if ends[i] == ends[j] and alignments[i] == alignments[j] { originals[i] == originals[j] }
+        if ends[i] == ends[j] and alignments[i] == alignments[j] { leaders[i] == leaders[j] }
       }
     }
 }
 
-// Whether these are the originals among the first `count` sequences.
-spec fn are_seekers(seekers: [Int], originals: [Int], count: Int) -> Bool {
-  0 <= count <= originals.size
-    and (every i in seekers { 0 <= i < count and originals[i] == i })
+// Whether these are the leaders among the first `count` sequences.
+spec fn are_seekers(seekers: [Int], leaders: [Int], count: Int) -> Bool {
+  0 <= count <= leaders.size
+    and (every i in seekers { 0 <= i < count and leaders[i] == i })
     and every i in 0..count {
-      if originals[i] == i { seekers.has(i) }
+      if leaders[i] == i { seekers.has(i) }
     }
 }
 
-// Whether the lists have each of the first `count` originals that has no home, and nothing else.
+// Whether the lists have each of the first `count` leaders that has no home, and nothing else.
 spec fn lists_waiting(
   waiting: Map<Node, List<Seeker>>,
   ends: [Int],
   alignments: [Modulus],
-  originals: [Int],
+  leaders: [Int],
   homes: [Home?],
   count: Int,
 ) -> Bool {
   0 <= count <= ends.size
     and alignments.size == ends.size
-    and originals.size == ends.size
+    and leaders.size == ends.size
     and homes.size == ends.size
     and not waiting.has(root)
     and (every node, seekers in waiting {
       seekers.all_distinct(seeker => seeker.sequence) and every seeker in seekers {
         i = seeker.sequence
         i < count
-          and originals[i] == i
+          and leaders[i] == i
           and homes[i] is none
           and ends[i] == node
           and seeker.phase == Phase.multiples_of(alignments[i])
       }
     })
     and every i in 0..count {
-      if originals[i] == i and homes[i] is none {
+      if leaders[i] == i and homes[i] is none {
         waiting.get(ends[i]) is some(seekers) and any seeker in seekers { seeker.sequence == i }
       }
     }
@@ -84,10 +84,10 @@ spec fn are_links(trie: Trie, waiting: Map<Node, List<Seeker>>, links: [Int]) ->
 }
 
 spec fn Search.is_waiting(self, i: Int) -> Bool {
-  0 <= i < @originals.size
+  0 <= i < @leaders.size
     and i < @homes.size
     and i < @alignments.size
-    and @originals[i] == i
+    and @leaders[i] == i
     and @homes[i] is none
 }
 
@@ -99,10 +99,10 @@ spec fn Search.newest(self) -> Piece {
 
 // Whether the lists and the links lead to all the sequences that need a home.
 spec fn Search.is_indexed(self, trie: Trie) -> Bool {
-  are_originals(@originals, trie.ends, @alignments)
-    and are_seekers(@seekers, @originals, @originals.size)
+  are_leaders(@leaders, trie.ends, @alignments)
+    and are_seekers(@seekers, @leaders, @leaders.size)
     and (every end in trie.ends { end < trie.size() })
-    and lists_waiting(@waiting, trie.ends, @alignments, @originals, @homes, @homes.size)
+    and lists_waiting(@waiting, trie.ends, @alignments, @leaders, @homes, @homes.size)
     and are_links(trie, @waiting, @links)
 }
 
@@ -148,7 +148,7 @@ spec fn Search.has_searched(self, trie: Trie, phase: Phase, end: Int) -> Bool {
 // Whether the requests are the same, and no sequence has lost its home.
 spec fn Search.keeps_homes(self, before: Search) -> Bool {
   @seekers == before.seekers
-    and @originals == before.originals
+    and @leaders == before.leaders
     and @alignments == before.alignments
     and @homes.size == before.homes.size
     and (every i, home in before.homes {
@@ -378,7 +378,7 @@ proof fn lists_stay_right(
     }
 
   claim lists_waiting(
-    after.waiting, trie.ends, before.alignments, before.originals, after.homes, after.homes.size,
+    after.waiting, trie.ends, before.alignments, before.leaders, after.homes, after.homes.size,
   )
 }
 
@@ -453,7 +453,7 @@ spec fn Search.has_no_spare_piece(self, trie: Trie, strategy: Strategy) -> Bool 
     piece = @pieces[at]
     piece.is_needed(trie, @existing(), @alignments, strategy)
       and piece.sequence < @homes.size
-      and @originals.get(piece.sequence) == piece.sequence
+      and @leaders.get(piece.sequence) == piece.sequence
       and @homes[piece.sequence] == Home { piece: at, offset: 0 }
   }
 }
@@ -483,7 +483,7 @@ spec fn are_in_turn(turns: [Int], trie: Trie, alignments: [Int], strategy: Strat
 proof fn turn_has_come(search: Search, trie: Trie, turns: [Int], turn: Int, strategy: Strategy) {
   require search.is_settled(trie)
     and 0 <= turn < turns.size
-    and are_seekers(turns, search.originals, search.originals.size)
+    and are_seekers(turns, search.leaders, search.leaders.size)
     and are_in_turn(turns, trie, search.alignments, strategy)
     and every k in 0..turn { search.has_had_turn(trie, turns[k]) }
   claim every j in 0..search.homes.size {
@@ -500,9 +500,9 @@ proof fn container_is_waiting(search: Search, trie: Trie, i: Int, j: Int) {
     and search.alignments[i] == 1
     and 0 <= j < search.homes.size
     and contains(trie.sequence(j), trie.sequence(i))
-  claim search.is_waiting(search.originals[j])
+  claim search.is_waiting(search.leaders[j])
 
-  if search.homes[search.originals[j]] is some(home) {
+  if search.homes[search.leaders[j]] is some(home) {
     contains_through(search.pieces[home.piece].text, trie.sequence(j), trie.sequence(i))
   }
 }
@@ -532,7 +532,7 @@ proof fn is_needed(search: Search, trie: Trie, i: Int) {
     }
 
     prove every j in 0..search.homes.size {
-      if contains(trie.sequence(j), sequence) { search.originals[j] == i }
+      if contains(trie.sequence(j), sequence) { search.leaders[j] == i }
     }
   }
 }

@@ -4,10 +4,10 @@
 part of planner
 
 // What the planner was asked for.
-spec data Batch { existing: List<Int>, sequences: List<List<Int>>, alignments: List<Modulus> }
+spec data Inputs { existing: List<Int>, sequences: List<List<Int>>, alignments: List<Modulus> }
 
-// Whether the trie and the nesting were made from this batch, in a way that suits the strategy.
-spec fn Batch.is_nested(self, trie: Trie, nesting: Nesting, strategy: Strategy) -> Bool {
+// Whether the trie and the nesting were made from these inputs, in a way that suits the strategy.
+spec fn Inputs.is_nested(self, trie: Trie, nesting: Nesting, strategy: Strategy) -> Bool {
   trie.is_valid()
     and trie.sequences() == @sequences
     and @alignments.size == @sequences.size
@@ -31,7 +31,7 @@ spec fn offset_of(nesting: Nesting, joined: Joined, layout: Layout, i: Int) -> I
 }
 
 proof fn sequence_is_placed(
-  batch: Batch,
+  inputs: Inputs,
   trie: Trie,
   nesting: Nesting,
   strategy: Strategy,
@@ -39,44 +39,44 @@ proof fn sequence_is_placed(
   layout: Layout,
   i: Int,
 ) {
-  require batch.is_nested(trie, nesting, strategy)
+  require inputs.is_nested(trie, nesting, strategy)
     and joined.places_all(nesting.pieces)
     and layout.has_all(joined.chains)
-    and 0 <= i < batch.sequences.size
+    and 0 <= i < inputs.sequences.size
   claim is_placed(
     layout.text,
-    batch.sequences[i],
-    batch.alignments[i],
+    inputs.sequences[i],
+    inputs.alignments[i],
     offset_of(nesting, joined, layout, i),
   )
 
   spec home = nesting.homes[i]
   spec piece = nesting.pieces[home.piece]
   spec start = start_of(joined, layout, home.piece)
-  allows_through(piece.phase, start, Phase.multiples_of(batch.alignments[i]), home.offset)
+  allows_through(piece.phase, start, Phase.multiples_of(inputs.alignments[i]), home.offset)
 }
 
-// Whether a strategy is sure to cost this batch no room.
-spec fn Batch.is_safe_with(self, strategy: Strategy) -> Bool {
+// Whether a strategy is sure to cost these inputs no room.
+spec fn Inputs.is_safe_with(self, strategy: Strategy) -> Bool {
   strategy is :cautious
     or (strategy is :eager and every alignment in @alignments { alignment == 1 })
 }
 
-spec fn Batch.tight_size(self) -> Int {
+spec fn Inputs.tight_size(self) -> Int {
   tight_size(min(@existing.size, largest_size), needed_blocks(@existing, @sequences, @alignments))
 }
 
 // Each piece is a sequence that's needed, so the pieces take no more room than those do.
-proof fn pieces_are_within(batch: Batch, trie: Trie, nesting: Nesting, strategy: Strategy) {
+proof fn pieces_are_within(inputs: Inputs, trie: Trie, nesting: Nesting, strategy: Strategy) {
   spec pieces = nesting.pieces
 
-  require batch.is_nested(trie, nesting, strategy), batch.is_safe_with(strategy)
+  require inputs.is_nested(trie, nesting, strategy), inputs.is_safe_with(strategy)
 
-  claim tight_size(pieces[existing_piece].length, piece_blocks(pieces)) <= batch.tight_size()
-  claim pieces.sum(piece => piece.length) <= batch.tight_size()
+  claim tight_size(pieces[existing_piece].length, piece_blocks(pieces)) <= inputs.tight_size()
+  claim pieces.sum(piece => piece.length) <= inputs.tight_size()
 
   spec start = pieces[existing_piece].length
-  spec needed = needed_blocks(batch.existing, batch.sequences, batch.alignments)
+  spec needed = needed_blocks(inputs.existing, inputs.sequences, inputs.alignments)
   spec picks = pieces.map(piece => Int(piece.sequence))
   picks_are_no_larger(piece_blocks(pieces), needed, picks)
   tight_end_shrinks(start, piece_blocks(pieces), needed, 1)
@@ -86,7 +86,7 @@ proof fn pieces_are_within(batch: Batch, trie: Trie, nesting: Nesting, strategy:
 }
 
 proof fn chains_are_within(
-  batch: Batch,
+  inputs: Inputs,
   trie: Trie,
   nesting: Nesting,
   strategy: Strategy,
@@ -94,16 +94,16 @@ proof fn chains_are_within(
 ) {
   spec chains = joined.chains
 
-  require batch.is_nested(trie, nesting, strategy)
-    and batch.is_safe_with(strategy)
+  require inputs.is_nested(trie, nesting, strategy)
+    and inputs.is_safe_with(strategy)
     and joined.places_all(nesting.pieces)
     and chains.sum(chain => chain.length) <= nesting.pieces.sum(piece => piece.length)
     and (strategy is not :cautious or joined.costs_no_room(nesting.pieces))
 
   claim can_be_tight(chains, strategy)
-  claim tight_size(chains[0].length, chain_blocks(chains)) <= batch.tight_size()
+  claim tight_size(chains[0].length, chain_blocks(chains)) <= inputs.tight_size()
 
-  pieces_are_within(batch, trie, nesting, strategy)
+  pieces_are_within(inputs, trie, nesting, strategy)
   if strategy is :cautious {
     tight_end_shrinks(chains[0].length, chain_blocks(chains), piece_blocks(nesting.pieces), 1)
   } else {
@@ -115,7 +115,7 @@ proof fn chains_are_within(
 
 // A sequence lies within its piece, which is the existing array or a sequence that's needed.
 proof fn spares_are_hidden(
-  batch: Batch,
+  inputs: Inputs,
   trie: Trie,
   nesting: Nesting,
   strategy: Strategy,
@@ -123,10 +123,10 @@ proof fn spares_are_hidden(
   layout: Layout,
   plan: Plan,
 ) {
-  require batch.is_nested(trie, nesting, strategy)
+  require inputs.is_nested(trie, nesting, strategy)
     and start_of(joined, layout, existing_piece) == 0
     and plan.offsets.size == nesting.homes.size
     and every i, offset in plan.offsets { offset == offset_of(nesting, joined, layout, i) }
-  claim plan.hides_spares(batch.existing, batch.sequences, batch.alignments)
-  claim are_shared(plan.offsets, batch.sequences, batch.alignments)
+  claim plan.hides_spares(inputs.existing, inputs.sequences, inputs.alignments)
+  claim are_shared(plan.offsets, inputs.sequences, inputs.alignments)
 }
