@@ -169,7 +169,7 @@ fn plan_every_way<T: Key + Copy + Owned>(
   solid_plan = plan_addition(existing, solid, no_size_limit)
   together = plan_together(existing, sequences, batch, solid_plan, max_size)
   to_beat = together?.size else max_size
-  if solid_plan is some(first) and first.size <= to_beat and may_lose_much(batch, first) {
+  if solid_plan is some(first) and first.size <= to_beat and is_worth_two_calls(batch, first) {
     shorter(together, plan_in_turn(existing, sequences, solid, first, to_beat))
   } else {
     together

@@ -18,9 +18,10 @@ import ./packing/room {
   tight_size,
 }
 import ./packing/shifts { common_alignment }
-import ./packing/sliding { has_all, may_lose_much, slide }
+import ./packing/sliding { has_all, slide }
 import ./packing/text { contains_aligned }
 import ./packing/trie { Symbol }
+import ./packing/two_calls { is_worth_two_calls }
 
 // A number of items, from 1 up, that an offset has to be a multiple of. It needn't be a power of
 // two.

@@ -12,9 +12,6 @@ import ./trie { Symbol }
 // place where the last such one went.
 const look_back = 2048
 
-// A batch with fewer items than this takes only milliseconds to pack.
-const small_batch = 1 << 16
-
 // Returns none if the array would be longer than `max_size`, which has no other effect. The
 // patterns that have no holes follow their order in `solid_plan`, to keep their overlaps.
 pub fn slide(batch: Batch, solid_plan: Plan?, max_size: Size) -> Plan? {
@@ -64,55 +61,6 @@ pub fn slide(batch: Batch, solid_plan: Plan?, max_size: Size) -> Plan? {
   }
 
   Plan { offsets, size: text.size, text: proof_only(text) }
-}
-
-// Whether sliding could take much more room than putting the patterns that have holes after the
-// others' plan. It can lose what that plan saves, a gap, and the room under the first holes, and in
-// a small batch luck counts too. None of those matters in a large table with some full rows, so
-// that isn't packed again.
-pub fn may_lose_much(batch: Batch, solid_plan: Plan) -> Bool {
-  proved require batch.is_valid()
-  claim never panics
-  claim terminates
-
-  if batch.patterns.sum(pattern => i128(pattern.size)) < small_batch { return true }
-
-  var unshared: i128 = 0, strictest: Modulus = 1, is_used = List.filled(batch.symbol_count, false)
-  for i, pattern in batch.patterns {
-    strictest = max(strictest, batch.alignments[i])
-    if pattern.has(hole) {
-      for symbol in pattern { is_used[symbol] = true }
-    } else {
-      unshared += pattern.size.round_up(batch.alignments[i])
-    }
-  }
-
-  saved = unshared - (solid_plan.size - batch.existing.size)
-  at_stake = saved + min(unshared, strictest - 1 + unfilled_start(batch))
-  at_stake > (solid_plan.size + is_used.count(used => used)) / 64
-}
-
-// Returns how many places at the start the patterns with holes are sure to leave free, since too
-// few of them have entries so early.
-fn unfilled_start(batch: Batch) -> Size {
-  claim never panics
-  claim terminates
-
-  var starts = List<(Size, Size)>()
-  for pattern in batch.patterns {
-    if pattern.has(hole) and pattern.find_where(symbol => symbol != hole) is some(first) {
-      starts.push((first, pattern.count(symbol => symbol != hole)))
-    }
-  }
-
-  starts.sort()
-  var filled: i128 = 0, unfilled: Size = 0
-  for (first, entry_count) in starts {
-    if first > filled { unfilled = max(unfilled, first - Int(filled)) }
-    filled += entry_count
-  }
-
-  unfilled
 }
 
 // The strictest go first, as in the plain layout. Within an alignment, those with holes go first,
