@@ -1,5 +1,9 @@
-// Slides sequences into one another's holes. Each in turn goes at the first offset where all that
-// it cares about is free or already equal.
+// Slides sequences into one another's holes. Each in turn goes at an offset where all that it cares
+// about is free or already equal. That's the first that its search finds, but there may be an
+// earlier one, since two limits keep the searches from taking quadratic time:
+// - A search starts a little before the place where the last similar sequence went.
+// - The solid sequences share a limited effort, and go at the end once it's used up. They seldom
+//   fit among the others, and looking is slow if they're long.
 
 import ./limits { largest_size, longest_list }
 import ./pattern { Batch, Entry, are_entries, entries_of, hole, lies_at, lies_through }
@@ -7,13 +11,27 @@ import ./phase { Modulus, Phase }
 import ./planner { Plan }
 import ./trie { Symbol }
 
-// Searching the whole array for every sequence would take quadratic time. But where one sequence
-// didn't fit, a similar one seldom does, so its search starts this many aligned offsets before the
-// place where the last such one went.
+// Where one sequence didn't fit, a similar one seldom does. So its search starts this many aligned
+// offsets before the place where the last such one went.
 const look_back = 2048
 
+// Effort counts the symbols that are compared. Every batch gets this much, which takes only
+// milliseconds, so that a small one doesn't run out.
+const base_effort = 1 << 24
+
+// A solid pattern adds this much for each of its symbols, and each offset that it looks back over.
+// Most offsets are ruled out by their first few symbols, so that's enough for an ordinary search.
+const solid_effort = 8
+
+// A pattern with holes adds this much for each of its places. It's far more, since that's where a
+// solid one can save room, and a table with full rows of many lengths needs a search for each.
+const sparse_effort = 256
+
+// No search could live to use this up.
+const unlimited_effort = Int.max_value()
+
 // Returns none if the array would be longer than `max_size`, which has no other effect. The
-// patterns that have no holes follow their order in `solid_plan`, to keep their overlaps.
+// solid patterns follow their order in `solid_plan`, to keep their overlaps.
 pub fn slide(batch: Batch, solid_plan: Plan?, max_size: Size) -> Plan? {
   proved require batch.is_valid() and max_size <= longest_list
   proved require if solid_plan is some(plan) { plan.offsets.size == batch.patterns.size }
@@ -28,7 +46,7 @@ pub fn slide(batch: Batch, solid_plan: Plan?, max_size: Size) -> Plan? {
 
   // Where the search starts for each alignment and number of entries.
   var starts = Map<(Modulus, Size), Size>()
-  var effort = allowed_effort(batch)
+  var effort_left = allowed_effort(batch)
   turns = order_turns(batch, solid_plan)
   for turn, i in turns {
     invariant batch.existing.is_prefix_of(text) and text.size <= max_size
@@ -38,12 +56,11 @@ pub fn slide(batch: Batch, solid_plan: Plan?, max_size: Size) -> Plan? {
     edit start = starts.get_or_insert((batch.alignments[i], entries.size), 0)
 
     // What fits wholly within the existing array has been set aside.
-    var from = max(start, batch.existing.size - batch.patterns[i].size)
-    if entries.size == batch.patterns[i].size {
-      from = search_briefly(text, entries, batch.alignments[i], from, edit effort) else text.size
-    }
-
-    offset = first_fit(text, entries, batch.alignments[i], from)
+    from = max(start, batch.existing.size - batch.patterns[i].size)
+    is_solid = entries.size == batch.patterns[i].size
+    var effort = if is_solid { effort_left } else { unlimited_effort }
+    offset = find_fit(text, entries, batch.alignments[i], from, edit effort)
+    if is_solid { effort_left = effort }
     if offset + batch.patterns[i].size > max_size { return none }
 
     if (offset - start) / batch.alignments[i] > look_back {
@@ -84,72 +101,46 @@ fn order_turns(batch: Batch, solid_plan: Plan?) -> List<Size> {
   turns
 }
 
-// A pattern with no holes seldom fits among the others, and looking can take quadratic time if
-// they're long. So this is how many symbols all such searches together may compare, after which
-// those patterns go at the end. It's more where there are holes to find, and never so little that a
-// small batch runs out. Using it all takes about as long as the rest of the packing.
+// Returns how many symbols the searches for all the solid patterns may compare between them. Using
+// it all takes about as long as the rest of the packing.
 fn allowed_effort(batch: Batch) -> Int {
   claim never panics
   claim terminates
 
-  effort = (1 << 24) + batch.patterns.sum(pattern => {
+  effort = base_effort + batch.patterns.sum(pattern => {
     size = i128(pattern.size)
-    if pattern.has(hole) { 256 * size } else { 8 * (size + look_back) }
+    if pattern.has(hole) { sparse_effort * size } else { solid_effort * (size + look_back) }
   })
 
-  Int.of(effort) else Int.max_value()
+  Int.of(effort) else unlimited_effort
 }
 
-// As `first_fit`, but takes the symbols that it compares from `effort`, and gives up once that's
-// gone.
-fn search_briefly(
+// Returns the first aligned offset from `from` on where the entries fit. It takes the symbols that
+// it compares from `effort`, and once that's gone, it skips to the end of the text.
+fn find_fit(
   text: [Symbol],
   entries: [Entry],
   alignment: Modulus,
   from: Size,
   edit effort: Int,
-) -> Size? {
+) -> Int {
   claim never panics
   claim terminates
+  claim 0 <= result <= 4 * largest_size and result % alignment == 0
+  claim every entry in entries { is_open(text, entry, result) }
 
-  var offset = Phase.multiples_of(alignment).first_from(from)
-  while effort > 0 and offset < text.size {
+  aligned = Phase.multiples_of(alignment)
+  var offset = aligned.first_from(from)
+  while offset < text.size {
     decreases text.size - offset
 
+    if effort <= 0 { return aligned.first_from(text.size) }
     clash = entries.find_where(entry => not is_open(text, entry, offset)) else return offset
     effort -= clash + 1
     offset += alignment
   }
 
-  none
-}
-
-fn first_fit(text: [Symbol], entries: [Entry], alignment: Modulus, from: Size) -> Int {
-  claim never panics
-  claim terminates
-  claim result >= from and result % alignment == 0 and has_room(text, entries, result)
-  claim result <= 4 * largest_size
-
-  var offset = Phase.multiples_of(alignment).first_from(from)
-  while not has_room(text, entries, offset) {
-    decreases text.size - offset
-
-    offset += alignment
-  }
-
   offset
-}
-
-fn has_room(text: [Symbol], entries: [Entry], offset: Int) -> Bool {
-  proved require 0 <= offset <= 4 * largest_size
-  claim never panics
-  claim terminates
-  claim result == every entry in entries {
-    at = offset + entry.at
-    at >= text.size or text[at] == hole or text[at] == entry.symbol
-  }
-
-  entries.all(entry => is_open(text, entry, offset))
 }
 
 fn is_open(text: [Symbol], entry: Entry, offset: Int) -> Bool {
@@ -165,7 +156,7 @@ fn write(
 ) {
   proved require are_entries(entries, pattern)
     and offset + pattern.size <= text.size
-    and has_room(text, entries, offset)
+    and every entry in entries { is_open(text, entry, offset) }
   claim never panics
   claim terminates
   claim text.size == old text.size and lies_at(text, pattern, offset) and lies_at(text, old text, 0)
