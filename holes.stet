@@ -313,33 +313,6 @@ fn plan_without_holes<T: Key + Copy + Owned>(
   Plan { offsets: kept.map(i => plan.offsets[i]), size: plan.size, text: plan.text }
 }
 
-// An item's symbol is one more than its number in the alphabet, which leaves 0 for `hole`.
-fn batch_of<T: Key + Copy + Owned>(existing: [T], sequences: [Sequence<T>]) -> Batch {
-  claim never panics
-  claim terminates
-  claim is_batch_of(result, existing, sequences)
-
-  var alphabet = Map<T, Symbol>(), patterns = List<Pattern>()
-  for i, sequence in sequences {
-    invariant patterns.size == i and is_alphabet(alphabet)
-    invariant every k in 0..i { is_pattern_of(alphabet, sequences[k], patterns[k]) }
-
-    numbers = number(stored_form(sequence), edit alphabet)
-    is_hole = mark_holes(numbers.size, sequence.holes)
-    pattern =
-      Pattern.filled_by(numbers.size, at => if is_hole[at] { hole } else { numbers[at] + 1 })
-    patterns.push(pattern)
-  }
-
-  unmatched = alphabet.size
-  Batch {
-    existing: existing.map(item => (alphabet.get(item) else unmatched) + 1),
-    patterns,
-    alignments: sequences.map(sequence => sequence.alignment),
-    symbol_count: unmatched + 2,
-  }
-}
-
 // Returns the same sequences, with no holes marked.
 fn unmarked<T: Key + Copy + Owned>(sequences: [Sequence<T>]) -> List<Sequence<T>> {
   claim never panics

@@ -13,7 +13,7 @@ trap 'rm -rf "$folder"' EXIT
 # Publishing writes its verdict beside the source, so it gets a copy. Without proofs/, it would
 # search again for the slowest proofs. The tests are left out, since the gate runs those.
 mkdir "$folder/seqpool"
-cp -R holes.stet package.stet proved.stet seqpool.stet lemmas packing proofs "$folder/seqpool"
+cp -R ./*.stet lemmas packing proofs "$folder/seqpool"
 cd "$folder/seqpool"
 rm packing/*.tests
 
