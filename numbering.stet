@@ -9,17 +9,15 @@ fn batch_of<T: Key + Copy + Owned>(existing: [T], sequences: [Sequence<T>]) -> B
   claim is_batch_of(result, existing, sequences)
 
   var alphabet = Map<T, Symbol>(), patterns = List<Pattern>()
+  patterns.reserve(sequences.size)
   for i, sequence in sequences {
     invariant patterns.size == i and is_alphabet(alphabet)
     invariant every k in 0..i { is_pattern_of(alphabet, sequences[k], patterns[k]) }
 
-    numbers = number(stored_form(sequence), edit alphabet)
-    is_hole = mark_holes(numbers.size, sequence.holes)
-    pattern =
-      Pattern.filled_by(numbers.size, at => if is_hole[at] { hole } else { numbers[at] + 1 })
-    patterns.push(pattern)
+    patterns.push(pattern_of(sequence, edit alphabet))
   }
 
+  // The items that no new sequence has can share one symbol, since none of them matches anything.
   unmatched = alphabet.size
   Batch {
     existing: existing.map(item => (alphabet.get(item) else unmatched) + 1),
@@ -29,20 +27,35 @@ fn batch_of<T: Key + Copy + Owned>(existing: [T], sequences: [Sequence<T>]) -> B
   }
 }
 
-// Returns the items' symbols. An item that's new to the alphabet gets the next one.
-fn number<T: Key + Copy + Owned>(items: [T], edit alphabet: Map<T, Symbol>) -> List<Symbol> {
+// An item that's new to the alphabet gets the next number.
+fn pattern_of<T: Key + Copy + Owned>(
+  sequence: Sequence<T>,
+  edit alphabet: Map<T, Symbol>,
+) -> Pattern {
   proved require is_alphabet(alphabet)
   claim never panics
   claim terminates
-  claim is_alphabet(alphabet) and are_numbered(alphabet, items, result)
-  claim every item, symbol in old alphabet { alphabet.get(item) == symbol }
+  claim is_alphabet(alphabet) and is_pattern_of(alphabet, sequence, result)
+  claim every item, number in old alphabet { alphabet.get(item) == number }
 
-  var symbols = List<Symbol>.filled(items.size, 0)
+  items = stored_form(sequence)
+  var pattern = Pattern.filled(items.size, hole)
   for at, item in items {
-    invariant every k in 0..at { alphabet.get(items[k]) == symbols[k] }
+    invariant every k in 0..at {
+      alphabet.get(items[k]) is some(number) and pattern[k] == number + 1
+    }
 
-    symbols[at] = alphabet.get_or_insert(item, alphabet.size)
+    pattern[at] = alphabet.get_or_insert(item, alphabet.size) + 1
   }
 
-  symbols
+  spec numbered = pattern
+  for turn, position in sequence.holes {
+    invariant pattern.size == numbered.size and every at, symbol in pattern {
+      symbol == if sequence.holes[..turn].has(at) { hole } else { numbered[at] }
+    }
+
+    if 0 <= position < pattern.size { pattern[position] = hole }
+  }
+
+  pattern
 }

@@ -6,7 +6,7 @@
 
 pub module
 
-part definitions, holes, numbering, storing, lemmas/holes, lemmas/seqpool
+part definitions, holes, numbering, storing, lemmas/holes, lemmas/numbering, lemmas/seqpool
 
 import ./packing/containment { are_shared, is_spare }
 import ./packing/hosts { Host, are_together, find_hosts, has_host, is_host, is_outermost }

@@ -95,7 +95,7 @@ fn Pool.store(edit self, sequences: [Sequence<T>]) -> List<Size> fails TooLarge 
   plan.offsets
 }
 
-// Numbers the items, so that the planner needn't know their type.
+// Plans a batch that has no holes.
 fn plan_addition<T: Key + Copy + Owned>(
   existing: [T],
   sequences: [Sequence<T>],
@@ -118,31 +118,15 @@ fn plan_addition<T: Key + Copy + Owned>(
     max_size,
   )
 
-  var alphabet = Map<T, Symbol>(), numbered = List<List<Symbol>>()
-  numbered.reserve(sequences.size)
-  for i, sequence in sequences {
-    invariant numbered.size == i and is_alphabet(alphabet)
-    invariant every k in 0..i { are_numbered(alphabet, stored(sequences[k]), numbered[k]) }
+  batch = batch_of(existing, sequences)
+  proof needed_are_no_larger(batch, existing, sequences)
+  proof contained_need_no_room(batch, existing, sequences)
+  plan =
+    try planner.plan(batch.existing, batch.patterns, batch.alignments, batch.symbol_count, max_size)
 
-    numbered.push(number(stored_form(sequence), edit alphabet))
-  }
-
-  // The items that no new sequence has can share one symbol, since none of them matches anything.
-  unmatched = alphabet.size
-  known: List<Symbol> = existing.map(item => alphabet.get(item) else unmatched)
-  alignments = sequences.map(sequence => sequence.alignment)
-  proof plain_is_no_shorter(
-    existing.size,
-    needed_blocks(known, numbered, alignments),
-    sequences,
-    range_list(0, sequences.size),
-  )
-  proof needed_are_no_larger(existing.size, known, numbered, alignments, sequences)
-  proof contained_need_no_room(alphabet, existing, sequences, known, numbered, alignments)
-  plan = try planner.plan(known, numbered, alignments, alphabet.size, max_size)
-  proof plan_can_be_written(alphabet, existing, sequences, known, numbered, alignments, plan)
-  proof contained_are_hidden(alphabet, existing, sequences, known, numbered, alignments, plan)
-  proof copies_are_shared(alphabet, existing, sequences, known, numbered, alignments, plan)
+  proof plan_can_be_written(batch, existing, sequences, plan)
+  proof contained_are_hidden(batch, existing, sequences, plan)
+  proof copies_are_shared(batch, existing, sequences, plan)
   plan
 }
 

@@ -1,58 +1,6 @@
-// Why what's proved of a batch's patterns is true of the sequences that they stand for.
+// Why the sequences that are set aside are the contained ones, and are stored with their hosts.
 
 part of seqpool
-
-spec fn is_pattern_of<T: Key>(
-  alphabet: Map<T, Symbol>,
-  sequence: Sequence<T>,
-  pattern: [Int],
-) -> Bool {
-  pattern.size == stored(sequence).size and every at, item in stored(sequence) {
-    alphabet.get(item) is some(symbol)
-      and pattern[at] == if sequence.holes.has(at) { hole } else { symbol + 1 }
-  }
-}
-
-// Whether a pattern has a sequence's holes, and its other symbols are equal to those of a text just
-// where the items are.
-spec fn compares_alike<T: Key>(
-  sequence: Sequence<T>,
-  pattern: [Int],
-  items: [T],
-  text: [Int],
-) -> Bool {
-  pattern.size == stored(sequence).size
-    and text.size == items.size
-    and every at, symbol in pattern {
-      (symbol == hole) == sequence.holes.has(at) and every other, other_symbol in text {
-        symbol == hole
-          or other_symbol == hole
-          or (symbol == other_symbol) == (stored(sequence)[at] == items[other])
-      }
-    }
-}
-
-spec fn is_batch_of<T: Key>(batch: Batch, existing: [T], sequences: [Sequence<T>]) -> Bool {
-  batch.is_valid()
-    and batch.existing.size == existing.size
-    and batch.patterns.size == sequences.size
-    and every i, sequence in sequences {
-      batch.alignments[i] == sequence.alignment
-        and compares_alike(sequence, batch.patterns[i], existing, batch.existing)
-        and every j, other in sequences {
-          compares_alike(sequence, batch.patterns[i], stored(other), batch.patterns[j])
-        }
-    }
-}
-
-proof fn copies_have_equal_patterns<T: Key>(batch: Batch, existing: [T], sequences: [Sequence<T>]) {
-  require is_batch_of(batch, existing, sequences)
-  claim every i, sequence in sequences {
-    every j, other in sequences {
-      is_copy(sequence, other) == (batch.patterns[i] == batch.patterns[j])
-    }
-  }
-}
 
 proof fn hosted_is_contained<T: Key>(
   batch: Batch,

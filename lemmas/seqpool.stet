@@ -1,35 +1,6 @@
-// Why what's proved of the planner's symbols is true of the items that they stand for.
+// What it takes for a plan to be written, and why that's all that `add` and `merge` claim.
 
 part of seqpool
-
-// Whether each item has a symbol of its own.
-spec fn is_alphabet<T: Key>(alphabet: Map<T, Symbol>) -> Bool {
-  every item, symbol in alphabet {
-    symbol < alphabet.size
-      and every other, other_symbol in alphabet { other_symbol != symbol or other == item }
-  }
-}
-
-spec fn are_numbered<T: Key>(alphabet: Map<T, Symbol>, items: [T], symbols: [Int]) -> Bool {
-  symbols.size == items.size
-    and every at, item in items { alphabet.get(item) is some(symbol) and symbol == symbols[at] }
-}
-
-// Whether `known` has the existing array's symbols, and `numbered` has the sequences'.
-spec fn is_numbering<T: Key>(
-  alphabet: Map<T, Symbol>,
-  existing: [T],
-  sequences: [Sequence<T>],
-  known: [Int],
-  numbered: [[Int]],
-) -> Bool {
-  is_alphabet(alphabet)
-    and known.size == existing.size
-    and (every sequence in sequences { sequence.holes.is_empty() })
-    and numbered.size == sequences.size
-    and (every at, item in existing { known[at] == (alphabet.get(item) else alphabet.size) })
-    and every i, sequence in sequences { are_numbered(alphabet, stored(sequence), numbered[i]) }
-}
 
 // Whether a sequence and a run of items, at these offsets, have the same item wherever they meet
 // and neither has a hole.
@@ -105,38 +76,6 @@ spec fn blocks_of<T: Key>(sequences: [Sequence<T>]) -> [Block] {
   sequences.map(sequence => block_of(sequence))
 }
 
-proof fn needed_are_no_larger<T: Key>(
-  start: Size,
-  known: [Int],
-  numbered: [[Int]],
-  alignments: [Alignment],
-  sequences: [Sequence<T>],
-) {
-  spec needed = needed_blocks(known, numbered, alignments)
-
-  require are_picked(needed, blocks_of(sequences), range_list(0, sequences.size))
-
-  claim tight_size(start, needed) <= tight_size(start, blocks_of(sequences))
-
-  picks_are_no_larger(needed, blocks_of(sequences), range_list(0, sequences.size))
-  tight_end_shrinks(start, needed, blocks_of(sequences), 1)
-}
-
-proof fn plan_can_be_written<T: Key>(
-  alphabet: Map<T, Symbol>,
-  existing: [T],
-  sequences: [Sequence<T>],
-  known: [Int],
-  numbered: [[Int]],
-  alignments: [Alignment],
-  plan: Plan,
-) {
-  require is_numbering(alphabet, existing, sequences, known, numbered)
-    and plan.stores(known, numbered, alignments)
-    and every i, sequence in sequences { alignments[i] == sequence.alignment }
-  claim can_write(existing, sequences, plan)
-}
-
 // The tight layout of some of the sequences is no longer than the plain layout of them all.
 proof fn plain_is_no_shorter<T: Key + Copy>(
   start: Size,
@@ -160,90 +99,6 @@ proof fn plain_size_needs_items<T: Key + Copy>(start: Size, sequences: [Sequence
   require sequences.size <= longest_list
   claim plain_size(start, sequences) == start
     or any sequence in sequences { stored(sequence).size > 0 }
-}
-
-proof fn contained_are_spare<T: Key>(
-  alphabet: Map<T, Symbol>,
-  existing: [T],
-  sequences: [Sequence<T>],
-  known: [Int],
-  numbered: [[Int]],
-  alignments: [Alignment],
-) {
-  require is_numbering(alphabet, existing, sequences, known, numbered)
-    and alignments.size == sequences.size
-    and every i, sequence in sequences { alignments[i] == sequence.alignment }
-  claim every i, sequence in sequences {
-    if is_contained(existing, sequences, i) { is_spare(known, numbered, alignments, i) }
-  } by {
-    prove every offset in 0..=existing.size {
-      if matches_at(existing, sequence, offset) and offset % sequence.alignment == 0 {
-        contains_aligned(known, numbered[i], sequence.alignment)
-      }
-    }
-  }
-}
-
-proof fn contained_need_no_room<T: Key + Copy>(
-  alphabet: Map<T, Symbol>,
-  existing: [T],
-  sequences: [Sequence<T>],
-  known: [Int],
-  numbered: [[Int]],
-  alignments: [Alignment],
-) {
-  require is_numbering(alphabet, existing, sequences, known, numbered)
-    and alignments.size == sequences.size
-    and existing.size <= longest_list
-    and sequences.size <= longest_list
-    and every i, sequence in sequences { alignments[i] == sequence.alignment }
-  claim tight_size(existing.size, needed_blocks(known, numbered, alignments))
-    <= plain_size(existing.size, without_contained(existing, sequences))
-
-  spec kept = range_list(0, sequences.size).filter(i => not is_contained(existing, sequences, i))
-  spec picks = range_list(0, sequences.size).map(i => kept.find_where(k => k == i) else 0)
-  contained_are_spare(alphabet, existing, sequences, known, numbered, alignments)
-
-  plain_is_no_shorter(
-    existing.size,
-    needed_blocks(known, numbered, alignments),
-    without_contained(existing, sequences),
-    picks,
-  )
-}
-
-proof fn contained_are_hidden<T: Key>(
-  alphabet: Map<T, Symbol>,
-  existing: [T],
-  sequences: [Sequence<T>],
-  known: [Int],
-  numbered: [[Int]],
-  alignments: [Alignment],
-  plan: Plan,
-) {
-  require is_numbering(alphabet, existing, sequences, known, numbered)
-    and alignments.size == sequences.size
-    and plan.hides_spares(known, numbered, alignments)
-    and every i, sequence in sequences { alignments[i] == sequence.alignment }
-  claim are_hidden(existing, sequences, plan.offsets)
-
-  contained_are_spare(alphabet, existing, sequences, known, numbered, alignments)
-}
-
-proof fn copies_are_shared<T: Key>(
-  alphabet: Map<T, Symbol>,
-  existing: [T],
-  sequences: [Sequence<T>],
-  known: [Int],
-  numbered: [[Int]],
-  alignments: [Alignment],
-  plan: Plan,
-) {
-  require is_numbering(alphabet, existing, sequences, known, numbered)
-    and alignments.size == sequences.size
-    and are_shared(plan.offsets, numbered, alignments)
-    and every i, sequence in sequences { alignments[i] == sequence.alignment }
-  claim are_stored_once(sequences, plan.offsets)
 }
 
 // One sequence's plain layout has it at the first aligned offset, so no other ends sooner.
