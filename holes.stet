@@ -30,109 +30,75 @@ fn Pool.store_with_holes(edit self, sequences: [Sequence<T>]) -> List<Size> fail
     size_without_holes(old @items, without_contained(old @items, sequences), @max_size),
   )
 
-  batch = batch_of(@items, sequences)
-  hosts = find_hosts(batch)
-  proof hosts_are_right(@items, sequences, batch, hosts)
-  kept = unhosted(hosts)
-  rest = kept.map(i => sequences[i])
-  proof rest_is_needed(@items, sequences, hosts, kept, rest)
-  plan = plan_rest(@items, sequences, kept, rest, batch, @max_size)
-    else fail TooLarge { max_size: @max_size }
+  rest = set_contained_aside(@items, sequences)
+  proof rest_is_no_larger(@items, sequences, rest)
+  plan = plan_rest(@items, sequences, rest, @max_size) else fail TooLarge { max_size: @max_size }
 
   proof holes_need_items(sequences)
   padding = @padding else first_item(sequences)
-  added = new_items(rest, plan, @items.size, padding)
-  proof written_are_placed(@items, rest, plan, added)
+  added = new_items(rest.sequences, plan, @items.size, padding)
+  proof written_are_placed(@items, rest.sequences, plan, added)
   @items.append(added)
 
-  offsets = offsets_through(hosts, kept, plan.offsets)
-  proof hosts_place_all(old @items, sequences, hosts, kept, rest, plan.offsets, @items, offsets)
-  proof copies_are_together(old @items, sequences, batch, hosts, kept, plan.offsets, offsets)
+  offsets = rest.all_offsets(plan.offsets)
+  proof hosts_place_all(old @items, sequences, rest, plan.offsets, @items, offsets)
   offsets
 }
 
-// Returns the numbers of the sequences that have no host.
-fn unhosted(hosts: [Host?]) -> List<Size> {
-  claim never panics
-  claim terminates
-  claim result == range_list(0, hosts.size).filter(i => hosts[i] is none)
-
-  var kept = List<Size>()
-  for i, host in hosts {
-    if host is none { kept.push(i) }
-  }
-
-  kept
-}
-
-// Plans `rest`, which is the kept sequences.
+// Plans the sequences that are left once the contained ones are set aside.
 fn plan_rest<T: Key + Copy + Owned>(
   existing: [T],
   sequences: [Sequence<T>],
-  kept: [Size],
-  rest: [Sequence<T>],
-  batch: Batch,
+  rest: Rest<T>,
   max_size: MaxSize,
 ) -> Plan? {
-  proved require is_batch_of(batch, existing, sequences) and are_kept(sequences, kept, rest)
-  claim never panics
-  claim terminates
-  claim if result is some(plan) { plan.size <= max_size and can_write(existing, rest, plan) }
-  claim is_as_short_as_unmarked(result, existing, rest, max_size)
-
-  part = batch.only(kept)
-  strictest = find_strictest(part)
-  if strictest != List<Size>.filled_by(rest.size, i => i) {
-    return plan_looser_copies(existing, rest, part, strictest, max_size)
-  }
-
-  plan = plan_every_way(existing, rest, part, max_size)
-  if have_holes(rest) { return plan }
-  shorter(plan, plan_without_holes(existing, sequences, kept, max_size, proof_only(rest)))
-}
-
-// Gives each looser copy the offset of the strictest one, and plans the others without it. By luck,
-// all of them with no holes marked can still be shorter than that, so that's tried too.
-fn plan_looser_copies<T: Key + Copy + Owned>(
-  existing: [T],
-  sequences: [Sequence<T>],
-  batch: Batch,
-  strictest: [Size],
-  max_size: MaxSize,
-) -> Plan? {
-  proved require is_batch_of(batch, existing, sequences) and are_strictest(strictest, batch)
+  proved require is_rest_of(rest, existing, sequences)
   claim never panics
   claim terminates
   claim if result is some(plan) {
-    plan.size <= max_size and can_write(existing, sequences, plan)
+    plan.size <= max_size and can_write(existing, rest.sequences, plan)
   }
 
-  claim is_as_short_as_unmarked(result, existing, sequences, max_size)
+  claim is_as_short_as_unmarked(result, existing, rest.sequences, max_size)
 
-  hosts = List<Host?>.filled_by(strictest.size, i => {
-    if strictest[i] == i { none } else { Host { sequence: strictest[i], offset: 0 } }
-  })
+  if set_looser_copies_aside(rest.sequences, rest.batch, proof_only(existing)) is some(strictest) {
+    found = plan_every_way(existing, strictest.sequences, strictest.batch, max_size)
+    shared_plan =
+      with_looser_copies(found, strictest, proof_only(existing), proof_only(rest.sequences))
 
-  kept = unhosted(hosts)
-  rest = kept.map(i => sequences[i])
-  part = batch.only(kept)
-  proof part_is_batch(batch, existing, sequences, kept, rest, part)
-  var shared_plan = plan_every_way(existing, rest, part, max_size)
-  if edit shared_plan is some(plan) {
-    offsets = offsets_through(hosts, kept, plan.offsets)
-    proof copies_can_be_written(
-      existing, sequences, batch, strictest, hosts, kept, rest, plan, offsets,
-    )
-    plan.offsets = offsets
+    // If only contained sequences have holes, a tie leaves the array as it would be without those.
+    unmarked_plan = plan_unmarked(existing, rest.sequences, max_size)
+    if have_holes(rest.sequences) { return shorter(shared_plan, unmarked_plan) }
+    return shorter(unmarked_plan, shared_plan)
   }
 
-  // If only contained sequences have holes, a tie leaves the array as it would be without those.
-  unmarked_plan = plan_unmarked(existing, sequences, max_size)
-  if have_holes(sequences) {
-    shorter(shared_plan, unmarked_plan)
-  } else {
-    shorter(unmarked_plan, shared_plan)
-  }
+  plan = plan_every_way(existing, rest.sequences, rest.batch, max_size)
+  if have_holes(rest.sequences) { return plan }
+  shorter(plan, plan_without_holes(existing, sequences, rest, max_size))
+}
+
+// Adds the looser copies to a plan of the strictest ones, each at its host's offset.
+fn with_looser_copies<T: Key + Copy + Owned>(
+  found: Plan?,
+  strictest: Rest<T>,
+  existing: ProofOnly<List<T>>,
+  sequences: ProofOnly<List<Sequence<T>>>,
+) -> Plan? {
+  proved require is_rest_of(strictest, existing, sequences)
+    and are_stricter_copies(sequences, strictest.hosts)
+    and if found is some(plan) {
+      plan.size <= longest_list and can_write(existing, strictest.sequences, plan)
+    }
+
+  claim never panics
+  claim terminates
+  claim result?.size == found?.size
+  claim if result is some(plan) { can_write(existing, sequences, plan) }
+
+  plan = try found
+  offsets = strictest.all_offsets(plan.offsets)
+  proof copies_can_be_written(existing, sequences, strictest, plan, offsets)
+  Plan { ..plan, offsets }
 }
 
 // Returns the shortest of the three ways' plans.
@@ -259,35 +225,6 @@ fn plan_unmarked<T: Key + Copy + Owned>(
   plan_addition(existing, unmarked(sequences), max_size)
 }
 
-// Returns an offset for every sequence, given those of the kept ones.
-fn offsets_through(hosts: [Host?], kept: [Size], kept_offsets: [Size]) -> List<Size> {
-  proved require kept_offsets.size == kept.size
-    and (every offset in kept_offsets { offset <= longest_list })
-    and are_unhosted(hosts, kept)
-    and every found in hosts {
-      if found is some(host) {
-        host.offset <= 4 * longest_list and if host.sequence is some(j) { j < hosts.size }
-      }
-    }
-
-  claim never panics
-  claim terminates
-  claim are_offsets_through(hosts, kept, kept_offsets, result)
-
-  var starts = List<Size>.filled(hosts.size, 0)
-  for turn, i in kept {
-    invariant starts.size == hosts.size and every start in starts { start <= longest_list }
-    invariant every k in 0..turn { starts[kept[k]] == kept_offsets[k] }
-
-    starts[i] = kept_offsets[turn]
-  }
-
-  List<Size>.filled_by(hosts.size, i => {
-    host = hosts[i] else return starts[i]
-    if host.sequence is some(j) { starts[j] + host.offset } else { host.offset }
-  })
-}
-
 // Where only contained sequences have holes, they mustn't make the array longer than the others
 // alone would. Those can pack better than the kept ones do, because any alignment, even that of a
 // contained sequence, has the planner try more ways. So this returns the kept sequences' part of
@@ -295,22 +232,23 @@ fn offsets_through(hosts: [Host?], kept: [Size], kept_offsets: [Size]) -> List<S
 fn plan_without_holes<T: Key + Copy + Owned>(
   existing: [T],
   sequences: [Sequence<T>],
-  kept: [Size],
+  rest: Rest<T>,
   max_size: Size,
-  rest: ProofOnly<List<Sequence<T>>>,
 ) -> Plan? {
-  proved require are_kept(sequences, kept, rest)
-    and every sequence in rest { sequence.holes.is_empty() }
+  proved require are_kept(sequences, rest.kept, rest.sequences)
+    and every sequence in rest.sequences { sequence.holes.is_empty() }
   claim never panics
   claim terminates
-  claim if result is some(plan) { plan.size <= max_size and can_write(existing, rest, plan) }
+  claim if result is some(plan) {
+    plan.size <= max_size and can_write(existing, rest.sequences, plan)
+  }
 
   others = sequences.map(sequence => {
     if sequence.holes.is_empty() { sequence } else { Sequence<T> { items: [] } }
   })
 
   plan = try plan_addition(existing, others, max_size)
-  Plan { offsets: kept.map(i => plan.offsets[i]), size: plan.size, text: plan.text }
+  Plan { offsets: rest.kept.map(i => plan.offsets[i]), size: plan.size, text: plan.text }
 }
 
 // Returns the same sequences, with no holes marked.

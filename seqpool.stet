@@ -6,16 +6,16 @@
 
 pub module
 
-part definitions, holes, numbering, storing, lemmas/holes, lemmas/numbering, lemmas/seqpool
+part definitions, holes, numbering, rest, storing, lemmas/holes, lemmas/numbering, lemmas/seqpool
 
 import ./packing/containment { are_shared, is_spare }
-import ./packing/hosts { Host, are_together, find_hosts, has_host, is_host, is_outermost }
+import ./packing/hosts { Host, find_hosts, has_host, is_host, is_outermost, place_of }
 import ./packing/limits { largest_size, longest_list }
 import ./packing/multiples { divides }
 import ./packing/pattern { Batch, Pattern, hole, lies_at }
 import ./packing/phase { Modulus }
 import ./packing/planner { Plan, is_within, needed_blocks, shorter }
-import ./packing/repeats { are_strictest, find_strictest }
+import ./packing/repeats { find_strictest }
 import ./packing/room {
   Block, are_picked, end_to_end, picks_are_no_larger, tight_beats_plain, tight_end_shrinks,
   tight_size,

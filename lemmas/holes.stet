@@ -80,28 +80,61 @@ spec fn are_unhosted(hosts: [Host?], kept: [Int]) -> Bool {
   }) and every i, host in hosts { host is not none or kept.has(i) }
 }
 
-// The kept sequences are those that aren't contained, so neither plain layout is shorter than their
-// tight one.
-proof fn rest_is_needed<T: Key + Copy>(
-  existing: [T],
-  sequences: [Sequence<T>],
-  hosts: [Host?],
-  kept: [Int],
-  rest: [Sequence<T>],
-) {
+spec fn is_rest_of<T: Key>(rest: Rest<T>, existing: [T], sequences: [Sequence<T>]) -> Bool {
+  rest.hosts.size == sequences.size
+    and rest.kept == range_list(0, rest.hosts.size).filter(i => rest.hosts[i] is none)
+    and are_unhosted(rest.hosts, rest.kept)
+    and are_kept(sequences, rest.kept, rest.sequences)
+    and is_batch_of(rest.batch, existing, rest.sequences)
+}
+
+// Whether copies with the same alignment have the same place.
+spec fn are_copies_together<T: Key>(sequences: [Sequence<T>], hosts: [Host?]) -> Bool {
+  sequences.size <= longest_list and every i, sequence in sequences {
+    every j, other in sequences {
+      if is_copy(sequence, other) and sequence.alignment == other.alignment {
+        place_of(hosts, i) == place_of(hosts, j)
+      }
+    }
+  }
+}
+
+// Whether each host is a copy that has no host itself, and meets its sequence's alignment.
+spec fn are_stricter_copies<T: Key>(sequences: [Sequence<T>], hosts: [Host?]) -> Bool {
+  hosts.size == sequences.size and every i, found in hosts {
+    if found is some(host) {
+      host.offset == 0
+        and host.sequence is some(j)
+        and j < hosts.size
+        and hosts[j] is none
+        and is_copy(sequences[j], sequences[i])
+        and divides(sequences[i].alignment, sequences[j].alignment)
+    }
+  }
+}
+
+// The kept sequences are those that aren't contained.
+proof fn rest_is_needed<T: Key + Copy>(existing: [T], sequences: [Sequence<T>], rest: Rest<T>) {
+  require is_rest_of(rest, existing, sequences), are_hosts(existing, sequences, rest.hosts)
+  claim identical(rest.sequences, without_contained(existing, sequences))
+
+  prove rest.kept
+    == range_list(0, sequences.size).filter(i => not is_contained(existing, sequences, i))
+}
+
+// Neither plain layout is shorter than the tight one of the rest.
+proof fn rest_is_no_larger<T: Key + Copy>(existing: [T], sequences: [Sequence<T>], rest: Rest<T>) {
+  spec blocks = blocks_of(rest.sequences)
+
   require existing.size <= longest_list
     and sequences.size <= longest_list
-    and are_hosts(existing, sequences, hosts)
-    and kept == range_list(0, hosts.size).filter(i => hosts[i] is none)
-    and are_kept(sequences, kept, rest)
-  claim are_unhosted(hosts, kept) and identical(rest, without_contained(existing, sequences))
-  claim tight_size(existing.size, blocks_of(rest)) <= plain_size(existing.size, sequences)
-  claim tight_size(existing.size, blocks_of(rest)) <= plain_size(existing.size, rest)
+    and is_rest_of(rest, existing, sequences)
 
-  prove kept == range_list(0, sequences.size).filter(i => not is_contained(existing, sequences, i))
+  claim tight_size(existing.size, blocks) <= plain_size(existing.size, sequences)
+  claim tight_size(existing.size, blocks) <= plain_size(existing.size, rest.sequences)
 
-  plain_is_no_shorter(existing.size, blocks_of(rest), sequences, kept)
-  plain_is_no_shorter(existing.size, blocks_of(rest), rest, range_list(0, rest.size))
+  plain_is_no_shorter(existing.size, blocks, sequences, rest.kept)
+  plain_is_no_shorter(existing.size, blocks, rest.sequences, range_list(0, rest.sequences.size))
 }
 
 // Whether a plan is within the tight layout, and no longer than with no holes marked.
@@ -173,35 +206,19 @@ spec fn are_offsets_through(
 proof fn hosts_place_all<T: Key>(
   existing: [T],
   sequences: [Sequence<T>],
-  hosts: [Host?],
-  kept: [Int],
-  rest: [Sequence<T>],
-  kept_offsets: [Int],
+  rest: Rest<T>,
+  rest_offsets: [Int],
   array: [T],
   offsets: [Int],
 ) {
-  require are_hosts(existing, sequences, hosts)
-    and are_unhosted(hosts, kept)
-    and are_kept(sequences, kept, rest)
+  require are_hosts(existing, sequences, rest.hosts)
+    and are_copies_together(sequences, rest.hosts)
+    and are_unhosted(rest.hosts, rest.kept)
+    and are_kept(sequences, rest.kept, rest.sequences)
     and existing.is_prefix_of(array)
-    and are_placed(array, rest, kept_offsets)
-    and are_offsets_through(hosts, kept, kept_offsets, offsets)
+    and are_placed(array, rest.sequences, rest_offsets)
+    and are_offsets_through(rest.hosts, rest.kept, rest_offsets, offsets)
   claim are_placed(array, sequences, offsets) and are_hidden(existing, sequences, offsets)
-}
-
-proof fn copies_are_together<T: Key>(
-  existing: [T],
-  sequences: [Sequence<T>],
-  batch: Batch,
-  hosts: [Host?],
-  kept: [Int],
-  kept_offsets: [Int],
-  offsets: [Int],
-) {
-  require is_batch_of(batch, existing, sequences)
-    and are_hosts(existing, sequences, hosts)
-    and are_together(batch, hosts)
-    and are_offsets_through(hosts, kept, kept_offsets, offsets)
   claim are_stored_once(sequences, offsets)
 }
 
@@ -209,35 +226,22 @@ proof fn copies_are_together<T: Key>(
 proof fn copies_can_be_written<T: Key>(
   existing: [T],
   sequences: [Sequence<T>],
-  batch: Batch,
-  strictest: [Int],
-  hosts: [Host?],
-  kept: [Int],
-  rest: [Sequence<T>],
+  rest: Rest<T>,
   plan: Plan,
   offsets: List<Size>,
 ) {
-  require is_batch_of(batch, existing, sequences)
-    and are_strictest(strictest, batch)
-    and hosts.size == strictest.size
-    and (every i, found in hosts {
-      if found is some(host) {
-        host.sequence == strictest[i] and host.offset == 0 and strictest[i] != i
-      } else {
-        strictest[i] == i
-      }
-    })
-    and are_unhosted(hosts, kept)
-    and are_kept(sequences, kept, rest)
-    and can_write(existing, rest, plan)
-    and are_offsets_through(hosts, kept, plan.offsets, offsets)
+  require are_stricter_copies(sequences, rest.hosts)
+    and are_unhosted(rest.hosts, rest.kept)
+    and are_kept(sequences, rest.kept, rest.sequences)
+    and can_write(existing, rest.sequences, plan)
+    and are_offsets_through(rest.hosts, rest.kept, plan.offsets, offsets)
   claim can_write(existing, sequences, Plan { ..plan, offsets })
 
   prove every i, sequence in sequences {
-    any turn, j in kept {
-      j == strictest[i]
+    any turn, j in rest.kept {
+      place_of(rest.hosts, i).sequence == j
         and offsets[i] == plan.offsets[turn]
-        and is_copy(rest[turn], sequence)
+        and is_copy(rest.sequences[turn], sequence)
         and divides(sequence.alignment, offsets[i])
     }
   }
