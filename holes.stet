@@ -7,44 +7,6 @@ part of seqpool
 
 const no_size_limit = largest_size
 
-// Returns an offset for each sequence.
-fn Pool.store_with_holes(edit self, sequences: [Sequence<T>]) -> List<Size> fails TooLarge {
-  proved require have_holes(sequences)
-    and not sequences.any(sequence => has_bad_hole(sequence))
-    and @items.size <= @max_size
-  claim never panics
-  claim terminates
-  claim @max_size == old @max_size
-  claim if fails TooLarge(found) {
-    found.max_size == @max_size
-      and identical(self, old self)
-      and has_no_room(@items, sequences, @max_size)
-  }
-
-  claim if succeeds {
-    @items.size <= @max_size and was_added(old @items, sequences, @items, result)
-  }
-
-  claim is_no_longer(
-    if succeeds { some(@items.size) } else { none },
-    size_without_holes(old @items, without_contained(old @items, sequences), @max_size),
-  )
-
-  rest = set_contained_aside(@items, sequences)
-  proof rest_is_no_larger(@items, sequences, rest)
-  plan = plan_rest(@items, sequences, rest, @max_size) else fail TooLarge { max_size: @max_size }
-
-  proof holes_need_items(sequences)
-  padding = @padding else first_item(sequences)
-  added = new_items(rest.sequences, plan, @items.size, padding)
-  proof written_are_placed(@items, rest.sequences, plan, added)
-  @items.append(added)
-
-  offsets = rest.all_offsets(plan.offsets)
-  proof hosts_place_all(old @items, sequences, rest, plan.offsets, @items, offsets)
-  offsets
-}
-
 // Plans the sequences that are left once the contained ones are set aside.
 fn plan_rest<T: Key + Copy + Owned>(
   existing: [T],

@@ -181,7 +181,7 @@ pub fn Pool.add(edit self, sequences: [Sequence<T>]) -> List<Location>
   }
 
   if @items.size > @max_size { fail TooLarge { max_size: @max_size } }
-  offsets = if have_holes(sequences) { @store_with_holes(sequences) } else { @store(sequences) }
+  offsets = @store(sequences)
   @alignment = alignment_with(@alignment, sequences)
 
   locations = List.filled_by(sequences.size, i => {

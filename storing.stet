@@ -2,72 +2,9 @@
 
 part of seqpool
 
-fn is_match<T: Key + Copy + Owned>(found: [T], sequence: Sequence<T>) -> Bool {
-  claim never panics
-  claim terminates
-  claim result == matches(found, sequence.items, sequence.holes)
-
-  if sequence.holes.is_empty() { return found == sequence.items }
-  if found.size != sequence.items.size { return false }
-
-  is_hole = mark_holes(found.size, sequence.holes)
-  for at, item in sequence.items {
-    if not is_hole[at] and found[at] != item { return false }
-  }
-
-  true
-}
-
-// Returns whether each of the first `size` positions is a hole.
-fn mark_holes(size: Size, holes: [Int]) -> List<Bool> {
-  proved require size <= longest_list
-  claim never panics
-  claim terminates
-  claim result.size == size and every at, is_hole in result { is_hole == holes.has(at) }
-
-  var is_hole = List.filled(size, false)
-  for position in holes {
-    if 0 <= position < size { is_hole[position] = true }
-  }
-
-  is_hole
-}
-
-// Returns the alignment that meets this one, and each that the sequences ask for.
-fn alignment_with<T: Key + Copy + Owned>(
-  alignment: Alignment,
-  sequences: [Sequence<T>],
-) -> Alignment {
-  claim never panics
-  claim terminates
-  claim every shift in 0..=longest_list {
-    divides(result, shift) == (divides(alignment, shift) and are_aligned_by(sequences, shift))
-  }
-
-  var common = alignment
-  for i, sequence in sequences {
-    invariant every shift in 0..=longest_list {
-      divides(common, shift)
-        == (divides(alignment, shift)
-          and every k in 0..i { divides(sequences[k].alignment, shift) })
-    }
-
-    common = common_alignment(common, sequence.alignment)
-  }
-
-  common
-}
-
-fn have_holes<T: Key + Copy + Owned>(sequences: [Sequence<T>]) -> Bool {
-  claim never panics
-  claim terminates
-
-  sequences.any(sequence => not sequence.holes.is_empty())
-}
-
-// Packs a batch that has no holes, and returns an offset for each sequence.
+// Packs a batch that `add` has found to be valid, and returns an offset for each sequence.
 fn Pool.store(edit self, sequences: [Sequence<T>]) -> List<Size> fails TooLarge {
-  proved require not have_holes(sequences) and @items.size <= @max_size
+  proved require not sequences.any(sequence => has_bad_hole(sequence)) and @items.size <= @max_size
   claim never panics
   claim terminates
   claim @max_size == old @max_size
@@ -81,18 +18,49 @@ fn Pool.store(edit self, sequences: [Sequence<T>]) -> List<Size> fails TooLarge 
     @items.size <= @max_size and was_added(old @items, sequences, @items, result)
   }
 
-  claim size_without_holes(old @items, sequences, @max_size)
-    == if succeeds { some(@items.size) } else { none }
-
-  prove identical(unmarked(sequences), sequences)
-  plan = plan_addition(@items, sequences, @max_size) else fail TooLarge { max_size: @max_size }
-  if plan.size > @items.size {
-    proof plain_size_needs_items(@items.size, sequences)
-    padding = @padding else first_item(sequences)
-    @items.append(new_items(sequences, plan, @items.size, padding))
+  claim if have_holes(sequences) {
+    is_no_longer(
+      if succeeds { some(@items.size) } else { none },
+      size_without_holes(old @items, without_contained(old @items, sequences), @max_size),
+    )
+  } else {
+    size_without_holes(old @items, sequences, @max_size)
+      == if succeeds { some(@items.size) } else { none }
   }
 
-  plan.offsets
+  if not have_holes(sequences) {
+    prove identical(unmarked(sequences), sequences)
+    plan = plan_addition(@items, sequences, @max_size) else fail TooLarge { max_size: @max_size }
+    @write(sequences, plan, addition: sequences)
+    return plan.offsets
+  }
+
+  rest = set_contained_aside(@items, sequences)
+  proof rest_is_no_larger(@items, sequences, rest)
+  plan = plan_rest(@items, sequences, rest, @max_size) else fail TooLarge { max_size: @max_size }
+  @write(rest.sequences, plan, addition: sequences)
+  offsets = rest.all_offsets(plan.offsets)
+  proof hosts_place_all(old @items, sequences, rest, plan.offsets, @items, offsets)
+  offsets
+}
+
+// Grows the array to a plan of some of an addition's sequences. With no padding, its gaps get the
+// addition's first item, even if that's in a sequence that was set aside.
+fn Pool.write(edit self, sequences: [Sequence<T>], plan: Plan, addition: [Sequence<T>]) {
+  proved require can_write(@items, sequences, plan) and plan.size <= @max_size
+  proved require not sequences.any(sequence => has_bad_hole(sequence))
+  proved require plan.size <= plain_size(@items.size, addition)
+  claim never panics
+  claim terminates
+  claim @max_size == old @max_size and @items.size == plan.size
+  claim (old @items).is_prefix_of(@items) and are_placed(@items, sequences, plan.offsets)
+
+  if plan.size == @items.size { return }
+
+  proof plain_size_needs_items(@items.size, addition)
+  added = new_items(sequences, plan, @items.size, @padding else first_item(addition))
+  proof written_are_placed(@items, sequences, plan, added)
+  @items.append(added)
 }
 
 // Plans a batch that has no holes.
@@ -128,27 +96,6 @@ fn plan_addition<T: Key + Copy + Owned>(
   proof contained_are_hidden(batch, existing, sequences, plan)
   proof copies_are_shared(batch, existing, sequences, plan)
   plan
-}
-
-// Returns all that the array has to hold for a sequence.
-fn stored_form<T: Key + Copy + Owned>(sequence: Sequence<T>) -> List<T> {
-  claim identical(result, stored(sequence))
-
-  var items = copy sequence.items
-  if sequence.terminator is some(terminator) { items.push(terminator) }
-  items
-}
-
-fn first_item<T: Key + Copy + Owned>(sequences: [Sequence<T>]) -> T {
-  proved require any sequence in sequences { stored(sequence).size > 0 }
-  claim never panics
-  claim terminates
-
-  for sequence in sequences {
-    if stored_form(sequence).first() is some(item) { return item }
-  }
-
-  panic("the array only grows for a sequence that has items")
 }
 
 // Returns the part of the planned array from `start` on.
@@ -187,5 +134,89 @@ fn new_items<T: Key + Copy + Owned>(
     }
   }
 
+  items
+}
+
+fn first_item<T: Key + Copy + Owned>(sequences: [Sequence<T>]) -> T {
+  proved require any sequence in sequences { stored(sequence).size > 0 }
+  claim never panics
+  claim terminates
+
+  for sequence in sequences {
+    if stored_form(sequence).first() is some(item) { return item }
+  }
+
+  panic("the array only grows for a sequence that has items")
+}
+
+// Returns the alignment that meets this one, and each that the sequences ask for.
+fn alignment_with<T: Key + Copy + Owned>(
+  alignment: Alignment,
+  sequences: [Sequence<T>],
+) -> Alignment {
+  claim never panics
+  claim terminates
+  claim every shift in 0..=longest_list {
+    divides(result, shift) == (divides(alignment, shift) and are_aligned_by(sequences, shift))
+  }
+
+  var common = alignment
+  for i, sequence in sequences {
+    invariant every shift in 0..=longest_list {
+      divides(common, shift)
+        == (divides(alignment, shift)
+          and every k in 0..i { divides(sequences[k].alignment, shift) })
+    }
+
+    common = common_alignment(common, sequence.alignment)
+  }
+
+  common
+}
+
+fn is_match<T: Key + Copy + Owned>(found: [T], sequence: Sequence<T>) -> Bool {
+  claim never panics
+  claim terminates
+  claim result == matches(found, sequence.items, sequence.holes)
+
+  if sequence.holes.is_empty() { return found == sequence.items }
+  if found.size != sequence.items.size { return false }
+
+  is_hole = mark_holes(found.size, sequence.holes)
+  for at, item in sequence.items {
+    if not is_hole[at] and found[at] != item { return false }
+  }
+
+  true
+}
+
+// Returns whether each of the first `size` positions is a hole.
+fn mark_holes(size: Size, holes: [Int]) -> List<Bool> {
+  proved require size <= longest_list
+  claim never panics
+  claim terminates
+  claim result.size == size and every at, is_hole in result { is_hole == holes.has(at) }
+
+  var is_hole = List.filled(size, false)
+  for position in holes {
+    if 0 <= position < size { is_hole[position] = true }
+  }
+
+  is_hole
+}
+
+fn have_holes<T: Key + Copy + Owned>(sequences: [Sequence<T>]) -> Bool {
+  claim never panics
+  claim terminates
+
+  sequences.any(sequence => not sequence.holes.is_empty())
+}
+
+// Returns all that the array has to hold for a sequence.
+fn stored_form<T: Key + Copy + Owned>(sequence: Sequence<T>) -> List<T> {
+  claim identical(result, stored(sequence))
+
+  var items = copy sequence.items
+  if sequence.terminator is some(terminator) { items.push(terminator) }
   items
 }

@@ -253,22 +253,3 @@ spec fn are_solid_of<T: Key>(solid: [Sequence<T>], sequences: [Sequence<T>]) -> 
     solid[i].holes.is_empty() and if sequence.holes.is_empty() { identical(solid[i], sequence) }
   }
 }
-
-proof fn holes_need_items<T: Key>(sequences: [Sequence<T>]) {
-  require sequences.any(sequence => not sequence.holes.is_empty())
-    and not sequences.any(sequence => has_bad_hole(sequence))
-  claim any sequence in sequences { stored(sequence).size > 0 }
-}
-
-proof fn written_are_placed<T: Key>(
-  existing: [T],
-  sequences: [Sequence<T>],
-  plan: Plan,
-  added: [T],
-) {
-  require can_write(existing, sequences, plan) and every i, sequence in sequences {
-    is_written(added, existing.size, sequence, plan.offsets[i])
-  }
-
-  claim are_placed(existing + added, sequences, plan.offsets)
-}

@@ -76,6 +76,19 @@ spec fn blocks_of<T: Key>(sequences: [Sequence<T>]) -> [Block] {
   sequences.map(sequence => block_of(sequence))
 }
 
+proof fn written_are_placed<T: Key>(
+  existing: [T],
+  sequences: [Sequence<T>],
+  plan: Plan,
+  added: [T],
+) {
+  require can_write(existing, sequences, plan) and every i, sequence in sequences {
+    is_written(added, existing.size, sequence, plan.offsets[i])
+  }
+
+  claim are_placed(existing + added, sequences, plan.offsets)
+}
+
 // The tight layout of some of the sequences is no longer than the plain layout of them all.
 proof fn plain_is_no_shorter<T: Key + Copy>(
   start: Size,
