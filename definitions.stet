@@ -128,7 +128,7 @@ pub spec fn size_without_holes<T: Key + Copy + Owned>(
   require array.size <= longest_list, sequences.size <= longest_list
 
   if array.size > max_size { return none }
-  plan = plan_addition(array, unmarked(sequences), max_size) else return none
+  plan = plan_solid(array, unmarked(sequences), max_size) else return none
   plan.size
 }
 

@@ -1,14 +1,28 @@
-// Packs a batch in which some sequence has holes. The contained sequences and the repeats are set
-// aside, and the rest are packed in up to three ways: as they would be with no holes marked, by
-// sliding them into one another's holes, and as two calls would pack them, with those that have no
-// holes first. The shortest array is kept, so marking holes can't cost room.
+// Plans a batch in which some sequence has holes, once the contained sequences and the repeats are
+// set aside. The rest are planned in several ways, and the shortest plan is kept. **A tie goes to
+// the way that's listed first.** Both lists have a plan of all the rest with no holes marked, so
+// marking them can't cost room.
+//
+// If some of the rest have holes, any looser copies are set aside too, and the ways are:
+// 1. With no holes marked.
+// 2. Slid into one another's holes.
+// 3. As two calls would, with the solid sequences first, if there are any and that's worth the
+//    time.
+// 4. If there are looser copies, with those put back and no holes marked. By luck, that can be
+//    shorter.
+//
+// If the rest are all solid, the ways are:
+// 1. As they are. So a tie leaves the array as it would be without the sequences that have holes.
+// 2. With the looser copies set aside, or if there are none, with the solid sequences that are
+//    contained put back.
+//
+// Each `plan_` function is one way, and each `shortest_` function compares some.
 
 part of seqpool
 
 const no_size_limit = largest_size
 
-// Plans the sequences that are left once the contained ones are set aside.
-fn plan_rest<T: Key + Copy + Owned>(
+fn shortest_plan<T: Key + Copy + Owned>(
   existing: [T],
   sequences: [Sequence<T>],
   rest: Rest<T>,
@@ -17,135 +31,61 @@ fn plan_rest<T: Key + Copy + Owned>(
   proved require is_rest_of(rest, existing, sequences)
   claim never panics
   claim terminates
-  claim if result is some(plan) {
-    plan.size <= max_size and can_write(existing, rest.sequences, plan)
-  }
-
+  claim fits(result, existing, rest.sequences, max_size)
   claim is_as_short_as_unmarked(result, existing, rest.sequences, max_size)
 
-  if set_looser_copies_aside(rest.sequences, rest.batch, proof_only(existing)) is some(strictest) {
-    found = plan_every_way(existing, strictest.sequences, strictest.batch, max_size)
-    shared_plan =
-      with_looser_copies(found, strictest, proof_only(existing), proof_only(rest.sequences))
-
-    // If only contained sequences have holes, a tie leaves the array as it would be without those.
-    unmarked_plan = plan_unmarked(existing, rest.sequences, max_size)
-    if have_holes(rest.sequences) { return shorter(shared_plan, unmarked_plan) }
-    return shorter(unmarked_plan, shared_plan)
+  without_looser = set_looser_copies_aside(rest)
+  if have_holes(rest.sequences) {
+    strictest = without_looser else return shortest_using_holes(existing, rest, max_size)
+    shared = with_looser_copies(strictest, shortest_using_holes(existing, strictest, max_size))
+    return shorter(shared, plan_unmarked(existing, rest.sequences, max_size))
   }
 
-  plan = plan_every_way(existing, rest.sequences, rest.batch, max_size)
-  if have_holes(rest.sequences) { return plan }
-  shorter(plan, plan_without_holes(existing, sequences, rest, max_size))
+  as_they_are = plan_unmarked(existing, rest.sequences, max_size)
+  shorter(
+    as_they_are,
+    if without_looser is some(strictest) {
+      with_looser_copies(strictest, plan_unmarked(existing, strictest.sequences, max_size))
+    } else {
+      plan_with_contained(existing, sequences, rest, max_size)
+    },
+  )
 }
 
-// Adds the looser copies to a plan of the strictest ones, each at its host's offset.
-fn with_looser_copies<T: Key + Copy + Owned>(
-  found: Plan?,
-  strictest: Rest<T>,
-  existing: ProofOnly<List<T>>,
-  sequences: ProofOnly<List<Sequence<T>>>,
-) -> Plan? {
-  proved require is_rest_of(strictest, existing, sequences)
-    and are_stricter_copies(sequences, strictest.hosts)
-    and if found is some(plan) {
-      plan.size <= longest_list and can_write(existing, strictest.sequences, plan)
-    }
-
-  claim never panics
-  claim terminates
-  claim result?.size == found?.size
-  claim if result is some(plan) { can_write(existing, sequences, plan) }
-
-  plan = try found
-  offsets = strictest.all_offsets(plan.offsets)
-  proof copies_can_be_written(existing, sequences, strictest, plan, offsets)
-  Plan { ..plan, offsets }
-}
-
-// Returns the shortest of the three ways' plans.
-fn plan_every_way<T: Key + Copy + Owned>(
+// Compares ways 1 to 3 for sequences of which some have holes.
+fn shortest_using_holes<T: Key + Copy + Owned>(
   existing: [T],
-  sequences: [Sequence<T>],
-  batch: Batch,
+  rest: Rest<T>,
   max_size: MaxSize,
 ) -> Plan? {
-  proved require is_batch_of(batch, existing, sequences)
+  proved require is_batch_of(rest.batch, existing, rest.sequences)
   claim never panics
   claim terminates
-  claim if result is some(plan) {
-    plan.size <= max_size and can_write(existing, sequences, plan)
-  }
+  claim fits(result, existing, rest.sequences, max_size)
+  claim is_as_short_as_unmarked(result, existing, rest.sequences, max_size)
 
-  claim is_as_short_as_unmarked(result, existing, sequences, max_size)
+  sequences = rest.sequences
 
-  if not have_holes(sequences) { return plan_unmarked(existing, sequences, max_size) }
-
-  solid = sequences.map(sequence => {
-    if sequence.holes.is_empty() {
-      sequence
-    } else {
-      Sequence<T> { items: [], alignment: sequence.alignment }
-    }
-  })
-
+  // Any alignment in a batch has the planner try all its strategies, and keep the shortest. Keeping
+  // those of the sequences with holes gives the solid ones that chance, even if they ask for none.
+  solid = leave_out(sequences, i => not sequences[i].holes.is_empty(), keeps_alignments: true)
   if solid.all(sequence => stored_form(sequence).is_empty()) {
-    return plan_together(existing, sequences, batch, none, max_size)
+    return shortest_in_one_call(existing, sequences, rest.batch, none, max_size)
   }
 
   // This plan also orders the sliding, so the size limit mustn't have a say in it.
-  solid_plan = plan_addition(existing, solid, no_size_limit)
-  together = plan_together(existing, sequences, batch, solid_plan, max_size)
-  to_beat = together?.size else max_size
-  if solid_plan is some(first) and first.size <= to_beat and is_worth_two_calls(batch, first) {
-    shorter(together, plan_in_turn(existing, sequences, solid, first, to_beat))
+  solid_plan = plan_solid(existing, solid, no_size_limit)
+  one_call = shortest_in_one_call(existing, sequences, rest.batch, solid_plan, max_size)
+  to_beat = one_call?.size else max_size
+  if solid_plan is some(first) and first.size <= to_beat and is_worth_two_calls(rest.batch, first) {
+    shorter(one_call, plan_in_two_calls(existing, sequences, solid, first, to_beat))
   } else {
-    together
+    one_call
   }
 }
 
-// Plans the sequences that have holes as a later call would, once the `solid` ones are in the
-// array.
-fn plan_in_turn<T: Key + Copy + Owned>(
-  existing: [T],
-  sequences: [Sequence<T>],
-  solid: [Sequence<T>],
-  first: Plan,
-  max_size: MaxSize,
-) -> Plan? {
-  proved require are_solid_of(solid, sequences) and can_write(existing, solid, first)
-  proved require first.size <= max_size and any sequence in solid { stored(sequence).size > 0 }
-  claim never panics
-  claim terminates
-  claim if result is some(plan) {
-    plan.size <= max_size and can_write(existing, sequences, plan)
-  }
-
-  var array = copy existing
-  array.append(new_items(solid, first, existing.size, first_item(solid)))
-
-  // A later call would find a sequence that's all holes at the start of the array.
-  early_offsets = List<Size?>.filled_by(sequences.size, i => {
-    if sequences[i].holes.is_empty() { return first.offsets[i] }
-    size = stored_form(sequences[i]).size
-    if size <= array.size and not mark_holes(size, sequences[i].holes).has(false) {
-      0
-    } else {
-      none
-    }
-  })
-
-  later = List.filled_by(sequences.size, i => {
-    if early_offsets[i] is none { sequences[i] } else { Sequence<T> { items: [] } }
-  })
-
-  second = try plan_together(array, later, batch_of(array, later), none, max_size)
-  offsets = List<Size>.filled_by(sequences.size, i => early_offsets[i] else second.offsets[i])
-  Plan { ..second, offsets }
-}
-
-// Plans the sequences with no holes marked, and by sliding, and returns the shorter plan.
-fn plan_together<T: Key + Copy + Owned>(
+// Compares ways 1 and 2, which are with no holes marked and by sliding.
+fn shortest_in_one_call<T: Key + Copy + Owned>(
   existing: [T],
   sequences: [Sequence<T>],
   batch: Batch,
@@ -156,10 +96,7 @@ fn plan_together<T: Key + Copy + Owned>(
   proved require if solid_plan is some(plan) { plan.offsets.size == sequences.size }
   claim never panics
   claim terminates
-  claim if result is some(plan) {
-    plan.size <= max_size and can_write(existing, sequences, plan)
-  }
-
+  claim fits(result, existing, sequences, max_size)
   claim is_as_short_as_unmarked(result, existing, sequences, max_size)
 
   unmarked_plan = plan_unmarked(existing, sequences, max_size)
@@ -170,6 +107,7 @@ fn plan_together<T: Key + Copy + Owned>(
   shorter(unmarked_plan, slid_plan)
 }
 
+// Plans the sequences with no holes marked. This is the plan that `size_without_holes` measures.
 fn plan_unmarked<T: Key + Copy + Owned>(
   existing: [T],
   sequences: [Sequence<T>],
@@ -177,40 +115,83 @@ fn plan_unmarked<T: Key + Copy + Owned>(
 ) -> Plan? {
   claim never panics
   claim terminates
-  claim if result is some(plan) {
-    plan.size <= max_size and can_write(existing, sequences, plan)
-  }
-
+  claim fits(result, existing, sequences, max_size)
   claim is_as_short_as_unmarked(result, existing, sequences, max_size)
 
   prove blocks_of(unmarked(sequences)) == blocks_of(sequences)
-  plan_addition(existing, unmarked(sequences), max_size)
+  plan_solid(existing, unmarked(sequences), max_size)
 }
 
+// Plans the sequences that have holes as a second call would, once the `first` plan has put the
+// solid ones in the array.
+fn plan_in_two_calls<T: Key + Copy + Owned>(
+  existing: [T],
+  sequences: [Sequence<T>],
+  solid: [Sequence<T>],
+  first: Plan,
+  max_size: MaxSize,
+) -> Plan? {
+  proved require are_solid_of(solid, sequences) and can_write(existing, solid, first)
+  proved require first.size <= max_size and any sequence in solid { stored(sequence).size > 0 }
+  claim never panics
+  claim terminates
+  claim fits(result, existing, sequences, max_size)
+
+  var array = copy existing
+  array.append(new_items(solid, first, existing.size, first_item(solid)))
+
+  // A second call would find a sequence that's all holes at the start of the array.
+  early_offsets = List<Size?>.filled_by(sequences.size, i => {
+    if sequences[i].holes.is_empty() { return first.offsets[i] }
+    size = stored_form(sequences[i]).size
+    if size <= array.size and not mark_holes(size, sequences[i].holes).has(false) {
+      0
+    } else {
+      none
+    }
+  })
+
+  later = leave_out(sequences, i => early_offsets[i] is not none)
+  second = try shortest_in_one_call(array, later, batch_of(array, later), none, max_size)
+  offsets = List<Size>.filled_by(sequences.size, i => early_offsets[i] else second.offsets[i])
+  proof two_calls_can_be_written(existing, sequences, array, early_offsets, later, second, offsets)
+  Plan { ..second, offsets }
+}
+
+// Plans all the batch's solid sequences, contained or not, and returns the rest's part of that.
 // Where only contained sequences have holes, they mustn't make the array longer than the others
-// alone would. Those can pack better than the kept ones do, because any alignment, even that of a
-// contained sequence, has the planner try more ways. So this returns the kept sequences' part of
-// the others' plan.
-fn plan_without_holes<T: Key + Copy + Owned>(
+// alone would. Those can pack better than the rest do, because any alignment, even that of a
+// contained sequence, has the planner try more strategies.
+fn plan_with_contained<T: Key + Copy + Owned>(
   existing: [T],
   sequences: [Sequence<T>],
   rest: Rest<T>,
   max_size: Size,
 ) -> Plan? {
-  proved require are_kept(sequences, rest.kept, rest.sequences)
-    and every sequence in rest.sequences { sequence.holes.is_empty() }
+  proved require are_kept(sequences, rest.kept, rest.sequences) and not have_holes(rest.sequences)
   claim never panics
   claim terminates
-  claim if result is some(plan) {
-    plan.size <= max_size and can_write(existing, rest.sequences, plan)
-  }
+  claim fits(result, existing, rest.sequences, max_size)
 
-  others = sequences.map(sequence => {
-    if sequence.holes.is_empty() { sequence } else { Sequence<T> { items: [] } }
-  })
-
-  plan = try plan_addition(existing, others, max_size)
+  solid = leave_out(sequences, i => not sequences[i].holes.is_empty())
+  plan = try plan_solid(existing, solid, max_size)
   Plan { offsets: rest.kept.map(i => plan.offsets[i]), size: plan.size, text: plan.text }
+}
+
+// Leaves sequences out of a plan by putting empty ones in their places, so that the others keep
+// their numbers. An alignment can change a plan even if its sequence is empty. So by default those
+// are unaligned, and the others are planned just as they would be alone.
+fn leave_out<T: Key + Copy + Owned>(
+  sequences: [Sequence<T>],
+  is_left_out: fn(Size) -> Bool,
+  keeps_alignments: Bool = false,
+) -> List<Sequence<T>> {
+  from sequences
+
+  List.filled_by(sequences.size, i => {
+    if not is_left_out(i) { return sequences[i] }
+    Sequence<T> { items: [], alignment: if keeps_alignments { sequences[i].alignment } else { 1 } }
+  })
 }
 
 // Returns the same sequences, with no holes marked.

@@ -3,9 +3,20 @@
 
 part of seqpool
 
-// The sequences that have no host. `hosts` is of all the sequences, and `kept` has the numbers that
-// these ones had among them.
-type Rest<T> { sequences: List<Sequence<T>>, batch: Batch, hosts: List<Host?>, kept: List<Size> }
+// The sequences that have no host, and their batch.
+type Rest<T> {
+  sequences: List<Sequence<T>>,
+  batch: Batch,
+
+  // A host or none for each of the sequences that these were picked from.
+  hosts: List<Host?>,
+
+  // The numbers that these had among those.
+  kept: List<Size>,
+
+  existing: ProofOnly<List<T>>,
+  picked_from: ProofOnly<List<Sequence<T>>>,
+}
 
 // Sets aside the contained sequences and the repeats.
 fn set_contained_aside<T: Key + Copy + Owned>(existing: [T], sequences: [Sequence<T>]) -> Rest<T> {
@@ -27,28 +38,40 @@ fn set_contained_aside<T: Key + Copy + Owned>(existing: [T], sequences: [Sequenc
 }
 
 // Sets aside each copy that has a stricter one, or returns none if there's no such copy.
-fn set_looser_copies_aside<T: Key + Copy + Owned>(
-  sequences: [Sequence<T>],
-  batch: Batch,
-  existing: ProofOnly<List<T>>,
-) -> Rest<T>? {
-  from sequences
-  proved require is_batch_of(batch, existing, sequences)
+fn set_looser_copies_aside<T: Key + Copy + Owned>(rest: Rest<T>) -> Rest<T>? {
+  proved require is_batch_of(rest.batch, rest.existing, rest.sequences)
   claim never panics
   claim terminates
-  claim if result is some(rest) {
-    is_rest_of(rest, existing, sequences) and are_stricter_copies(sequences, rest.hosts)
+  claim if result is some(found) {
+    is_rest_of(found, rest.existing, rest.sequences)
+      and are_stricter_copies(rest.sequences, found.hosts)
   }
 
-  strictest = find_strictest(batch)
-  if strictest == List<Size>.filled_by(sequences.size, i => i) { return none }
+  strictest = find_strictest(rest.batch)
+  if strictest == List<Size>.filled_by(strictest.size, i => i) { return none }
 
   hosts = List<Host?>.filled_by(strictest.size, i => {
     if strictest[i] == i { none } else { Host { sequence: strictest[i], offset: 0 } }
   })
 
-  proof copies_have_equal_patterns(batch, existing, sequences)
-  set_aside(sequences, batch, hosts, existing)
+  proof copies_have_equal_patterns(rest.batch, rest.existing, rest.sequences)
+  set_aside(rest.sequences, rest.batch, hosts, rest.existing)
+}
+
+// Adds the looser copies to a plan of the strictest ones, each at its host's offset.
+fn with_looser_copies<T: Key + Copy + Owned>(strictest: Rest<T>, found: Plan?) -> Plan? {
+  proved require is_rest_of(strictest, strictest.existing, strictest.picked_from)
+    and are_stricter_copies(strictest.picked_from, strictest.hosts)
+    and fits(found, strictest.existing, strictest.sequences, longest_list)
+  claim never panics
+  claim terminates
+  claim result?.size == found?.size
+  claim fits(result, strictest.existing, strictest.picked_from, longest_list)
+
+  plan = try found
+  offsets = strictest.all_offsets(plan.offsets)
+  proof copies_can_be_written(strictest.existing, strictest.picked_from, strictest, plan, offsets)
+  Plan { ..plan, offsets }
 }
 
 fn set_aside<T: Key + Copy + Owned>(
@@ -64,7 +87,15 @@ fn set_aside<T: Key + Copy + Owned>(
   claim result.hosts == old hosts and is_rest_of(result, existing, sequences)
 
   kept = unhosted(hosts)
-  rest = Rest { sequences: kept.map(i => sequences[i]), batch: batch.only(kept), hosts, kept }
+  rest = Rest {
+    sequences: kept.map(i => sequences[i]),
+    batch: batch.only(kept),
+    hosts,
+    kept,
+    existing,
+    picked_from: proof_only(sequences),
+  }
+
   proof part_is_batch(batch, existing, sequences, rest.kept, rest.sequences, rest.batch)
   rest
 }

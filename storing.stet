@@ -30,14 +30,15 @@ fn Pool.store(edit self, sequences: [Sequence<T>]) -> List<Size> fails TooLarge 
 
   if not have_holes(sequences) {
     prove identical(unmarked(sequences), sequences)
-    plan = plan_addition(@items, sequences, @max_size) else fail TooLarge { max_size: @max_size }
+    plan = plan_solid(@items, sequences, @max_size) else fail TooLarge { max_size: @max_size }
     @write(sequences, plan, addition: sequences)
     return plan.offsets
   }
 
   rest = set_contained_aside(@items, sequences)
   proof rest_is_no_larger(@items, sequences, rest)
-  plan = plan_rest(@items, sequences, rest, @max_size) else fail TooLarge { max_size: @max_size }
+  plan = shortest_plan(@items, sequences, rest, @max_size)
+    else fail TooLarge { max_size: @max_size }
   @write(rest.sequences, plan, addition: sequences)
   offsets = rest.all_offsets(plan.offsets)
   proof hosts_place_all(old @items, sequences, rest, plan.offsets, @items, offsets)
@@ -64,7 +65,7 @@ fn Pool.write(edit self, sequences: [Sequence<T>], plan: Plan, addition: [Sequen
 }
 
 // Plans a batch that has no holes.
-fn plan_addition<T: Key + Copy + Owned>(
+fn plan_solid<T: Key + Copy + Owned>(
   existing: [T],
   sequences: [Sequence<T>],
   max_size: Size,
@@ -72,10 +73,7 @@ fn plan_addition<T: Key + Copy + Owned>(
   proved require not have_holes(sequences)
   claim never panics
   claim terminates
-  claim if result is some(plan) {
-    plan.size <= max_size and can_write(existing, sequences, plan)
-  }
-
+  claim fits(result, existing, sequences, max_size)
   claim if result is some(plan) { are_hidden(existing, sequences, plan.offsets) }
   claim if result is some(plan) { are_stored_once(sequences, plan.offsets) }
   claim is_within(result, tight_size(existing.size, blocks_of(sequences)), max_size)

@@ -81,7 +81,9 @@ spec fn are_unhosted(hosts: [Host?], kept: [Int]) -> Bool {
 }
 
 spec fn is_rest_of<T: Key>(rest: Rest<T>, existing: [T], sequences: [Sequence<T>]) -> Bool {
-  rest.hosts.size == sequences.size
+  identical(rest.existing, existing)
+    and identical(rest.picked_from, sequences)
+    and rest.hosts.size == sequences.size
     and rest.kept == range_list(0, rest.hosts.size).filter(i => rest.hosts[i] is none)
     and are_unhosted(rest.hosts, rest.kept)
     and are_kept(sequences, rest.kept, rest.sequences)
@@ -252,4 +254,32 @@ spec fn are_solid_of<T: Key>(solid: [Sequence<T>], sequences: [Sequence<T>]) -> 
   solid.size == sequences.size and every i, sequence in sequences {
     solid[i].holes.is_empty() and if sequence.holes.is_empty() { identical(solid[i], sequence) }
   }
+}
+
+// The second call agrees with all of the first one's array, and so with each sequence that's in it.
+proof fn two_calls_can_be_written<T: Key>(
+  existing: [T],
+  sequences: [Sequence<T>],
+  array: [T],
+  early_offsets: [Size?],
+  later: [Sequence<T>],
+  second: Plan,
+  offsets: List<Size>,
+) {
+  require existing.is_prefix_of(array)
+    and can_write(array, later, second)
+    and early_offsets.size == sequences.size
+    and later.size == sequences.size
+    and offsets.size == sequences.size
+    and every i, sequence in sequences {
+      if early_offsets[i] is some(early) {
+        offsets[i] == early
+          and matches_at(array, sequence, early)
+          and early % sequence.alignment == 0
+      } else {
+        offsets[i] == second.offsets[i] and identical(later[i], sequence)
+      }
+    }
+
+  claim can_write(existing, sequences, Plan { ..second, offsets })
 }

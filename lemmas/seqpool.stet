@@ -36,6 +36,13 @@ spec fn can_write<T: Key>(existing: [T], sequences: [Sequence<T>], plan: Plan) -
     and every i, sequence in sequences { agree(sequence, plan.offsets[i], existing, [], 0) }
 }
 
+// Whether a plan, if there is one, can be written within the size limit.
+spec fn fits<T: Key>(found: Plan?, existing: [T], sequences: [Sequence<T>], max_size: Int) -> Bool {
+  if found is some(plan) {
+    plan.size <= max_size and can_write(existing, sequences, plan)
+  }
+}
+
 // Whether the part of an array from `start` on has its share of a sequence.
 spec fn is_written<T: Key>(items: [T], start: Int, sequence: Sequence<T>, offset: Int) -> Bool {
   offset + stored(sequence).size <= start + items.size and agree(sequence, offset, items, [], start)

@@ -261,3 +261,8 @@ test "a later call may find a row in a gap, unless the pool has a padding item" 
   expect packed(words, "xx") == ("xx..ba__c", [5, 4, 8])
   expect packed(words[..1], "xx..ba__c") == ("xx..ba__c", [5])
 }
+
+test "an aligned word with holes gives the solid ones every strategy, though they ask for none" {
+  words = ["ab", "ca", "ac", "aa"].map(text => word(text))
+  expect packed(words + [word("x_", 2)], "a") == ("aaxacab", [5, 4, 3, 0, 2])
+}
