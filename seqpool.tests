@@ -1,6 +1,4 @@
-fn plain(words: [Str]) -> List<Sequence<u8>> { words.map(word => Sequence { items: word.bytes }) }
-
-fn text(pool: Pool<u8>) -> Text { pool.items.utf8_lossy() }
+import ./tests/helpers { largest_alignment, packed, plain, text, word, words_of }
 
 test "each sequence gets a location, in the order given" {
   var pool = Pool<u8>.new()
@@ -31,24 +29,17 @@ test "a saved array can be added to" {
   expect text(pool) == "savednew"
 }
 
-// Returns the array that the words are packed into, and their offsets.
-fn packed(words: [Str], existing: Str = "") -> (Text, List<Int>) {
-  var pool = Pool<u8>.new(copy existing.bytes)
-  locations = pool.add(plain(words))
-  (text(pool), locations.map(location => location.offset))
-}
-
 test "a sequence inside another adds nothing, whichever comes first" {
-  expect packed(["the", "theme", "hem", "me"]) == ("theme", [0, 0, 1, 3])
-  expect packed(["a", "aa", "aaa"]) == ("aaa", [0, 0, 0])
+  expect packed(words_of(["the", "theme", "hem", "me"])) == ("theme", [0, 0, 1, 3])
+  expect packed(words_of(["a", "aa", "aaa"])) == ("aaa", [0, 0, 0])
 }
 
 test "equal sequences share a location" {
-  expect packed(["ab", "xyz", "ab", "xyz"]) == ("xyzab", [3, 0, 3, 0])
+  expect packed(words_of(["ab", "xyz", "ab", "xyz"])) == ("xyzab", [3, 0, 3, 0])
 }
 
 test "a later sequence is found anywhere in the array, even across two earlier ones" {
-  expect packed(["nes", "six", "o"], "onesix") == ("onesix", [1, 3, 0])
+  expect packed(words_of(["nes", "six", "o"]), "onesix") == ("onesix", [1, 3, 0])
 }
 
 type Opcode = push(Int) | call(Text) | halt
@@ -97,33 +88,26 @@ test "an item can be optional, and none can be a terminator" {
 }
 
 test "sequences are joined where one ends as another begins" {
-  expect packed(["cdef", "abcd", "fg"]) == ("abcdefg", [2, 0, 5])
+  expect packed(words_of(["cdef", "abcd", "fg"])) == ("abcdefg", [2, 0, 5])
 }
 
 test "the longest overlap wins" {
-  expect packed(["xabc", "cyyy", "abcz"]) == ("xabczcyyy", [0, 5, 1])
+  expect packed(words_of(["xabc", "cyyy", "abcz"])) == ("xabczcyyy", [0, 5, 1])
 }
 
 test "sequences that overlap in a ring are left open at the shortest overlap" {
-  expect packed(["cdea", "abcd"]) == ("abcdea", [2, 0])
-  expect packed(["abab"]) == ("abab", [0])
+  expect packed(words_of(["cdea", "abcd"])) == ("abcdea", [2, 0])
+  expect packed(words_of(["abab"])) == ("abab", [0])
 }
 
 test "a later sequence overlaps the end of the array, but never its start" {
-  expect packed(["sixty", "alone"], "onesix") == ("onesixtyalone", [3, 8])
-  expect packed(["abc"], "ab") == ("abc", [0])
-}
-
-// As `packed`, with an alignment for each word, and dots for padding.
-fn aligned(words: [(Str, Int)], existing: Str = "") -> (Text, List<Int>) {
-  var pool = Pool<u8>.new(copy existing.bytes, padding: '.')
-  locations = pool.add(words.map(((word, alignment)) => Sequence { items: word.bytes, alignment }))
-  (text(pool), locations.map(location => location.offset))
+  expect packed(words_of(["sixty", "alone"]), "onesix") == ("onesixtyalone", [3, 8])
+  expect packed(words_of(["abc"]), "ab") == ("abc", [0])
 }
 
 test "aligned sequences are padded apart, with nothing after the last" {
-  expect aligned([("ab", 4), ("cd", 4)]) == ("ab..cd", [0, 4])
-  expect aligned([("ab", 3), ("", 3), ("cd", 3)], "x") == ("x..ab.cd", [3, 0, 6])
+  expect packed([word("ab", 4), word("cd", 4)]) == ("ab..cd", [0, 4])
+  expect packed([word("ab", 3), word("", 3), word("cd", 3)], "x") == ("x..ab.cd", [3, 0, 6])
 }
 
 test "with no padding item, a gap has the addition's first item" {
@@ -140,13 +124,13 @@ test "a later sequence may be found in padding, but never overwrites it" {
 }
 
 test "sequences are stored apart if neither alignment divides the other" {
-  expect aligned([("ab", 2), ("ab", 3)], "x") == ("x..ab.ab", [6, 3])
+  expect packed([word("ab", 2), word("ab", 3)], "x") == ("x..ab.ab", [6, 3])
 }
 
 test "a contained sequence is shared only where it's aligned" {
-  expect aligned([("abcd", 2), ("cd", 2), ("bc", 2)]) == ("abcdbc", [0, 2, 4])
-  expect aligned([("xabyab", 2), ("ab", 2)]) == ("xabyab", [0, 4])
-  expect aligned([("ab", 4), ("ab", 3)], "xabab.abab") == ("xabab.abab", [8, 3])
+  expect packed([word("abcd", 2), word("cd", 2), word("bc", 2)]) == ("abcdbc", [0, 2, 4])
+  expect packed([word("xabyab", 2), word("ab", 2)]) == ("xabyab", [0, 4])
+  expect packed([word("ab", 4), word("ab", 3)], "xabab.abab") == ("xabab.abab", [8, 3])
 }
 
 test "sequences with every alignment up to 41 are all found in the array again" {
@@ -161,40 +145,40 @@ test "sequences with every alignment up to 41 are all found in the array again" 
 
 test "one sequence's alignment doesn't keep another from sharing with the array" {
   // No number up to 2^56 is a multiple of both of these alignments.
-  odd = (1 << 56) - 1
-  expect aligned([("ab", odd), ("cd", 2)], "abcd") == ("abcd", [0, 2])
-  expect aligned([("ab", odd), ("cdef", 2)], "abcd") == ("abcdef", [0, 2])
+  odd = largest_alignment - 1
+  expect packed([word("ab", odd), word("cd", 2)], "abcd") == ("abcd", [0, 2])
+  expect packed([word("ab", odd), word("cdef", 2)], "abcd") == ("abcdef", [0, 2])
 }
 
 test "a looser sequence moves to align one that it contains or overlaps, if that saves room" {
-  expect aligned([("xabc", 1), ("ab", 4)]) == ("abxabc", [2, 0])
-  expect aligned([("xabc", 1), ("ab", 4)], "#") == ("#..xabc", [3, 4])
-  expect aligned([("xab", 1), ("abc", 2)]) == (".xabc", [1, 2])
+  expect packed([word("xabc"), word("ab", 4)]) == ("abxabc", [2, 0])
+  expect packed([word("xabc"), word("ab", 4)], "#") == ("#..xabc", [3, 4])
+  expect packed([word("xab"), word("abc", 2)]) == (".xabc", [1, 2])
 }
 
 test "a shorter overlap is used where the longest would break an alignment" {
-  expect aligned([("xaaa", 2), ("aaay", 2)]) == ("xaaaay", [0, 2])
+  expect packed([word("xaaa", 2), word("aaay", 2)]) == ("xaaaay", [0, 2])
 }
 
 test "an overlap is used where an earlier one has made it possible" {
   // "ba" can't overlap "acc" alone, since 3 and 2 are never combined, but can once "cb" follows it.
-  words = [("cb", 6), ("ab", 3), ("ba", 3), ("acc", 2), ("bcbca", 3)]
-  expect aligned(words) == ("ab.baccb.bcbca", [6, 0, 3, 4, 9])
+  words = [word("cb", 6), word("ab", 3), word("ba", 3), word("acc", 2), word("bcbca", 3)]
+  expect packed(words) == ("ab.baccb.bcbca", [6, 0, 3, 4, 9])
 }
 
 test "equal sequences share the stricter of their alignments" {
-  expect aligned([("ab", 2), ("ab", 4), ("ab", 1)], "x") == ("x...ab", [4, 4, 4])
+  expect packed([word("ab", 2), word("ab", 4), word("ab")], "x") == ("x...ab", [4, 4, 4])
 }
 
 test "looser sequences go in the gaps, as many as fit" {
-  expect aligned([("x", 1), ("ab", 8), ("yy", 2), ("cd", 8), ("1234", 1)])
+  expect packed([word("x"), word("ab", 8), word("yy", 2), word("cd", 8), word("1234")])
     == ("abx.yy..cd1234", [2, 0, 4, 8, 10])
 
-  expect aligned([("ab", 4), ("xyz", 1)], "#") == ("#xyzab", [4, 1])
+  expect packed([word("ab", 4), word("xyz")], "#") == ("#xyzab", [4, 1])
 }
 
 test "a short sequence that's strictly aligned doesn't keep longer ones out of a gap" {
-  expect aligned([("a", 8), ("b", 8), ("c", 8), ("wxyz", 1)])
+  expect packed([word("a", 8), word("b", 8), word("c", 8), word("wxyz")])
     == ("awxyz...b.......c", [0, 8, 16, 1])
 }
 
@@ -287,8 +271,12 @@ test "a saved array that's already too large takes no additions" {
 }
 
 test "huge alignments are free at offset 0, and refused where no list could hold the gap" {
-  expect aligned([("ab", 1 << 56), ("ab", 1)]) == ("ab", [0, 0])
-  expect aligned([("ab", 1 << 56), ("ab", 1), ("ab", (1 << 56) - 1)]) fails TooLarge { .. }
+  expect packed([word("ab", largest_alignment), word("ab")]) == ("ab", [0, 0])
+  expect packed([
+    word("ab", largest_alignment),
+    word("ab"),
+    word("ab", largest_alignment - 1),
+  ]) fails TooLarge { .. }
 }
 
 test "a limited pool takes any alignments or refuses them" (words: List<(Text, Alignment)>) {

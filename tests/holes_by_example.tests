@@ -1,31 +1,7 @@
 // Sequences with holes, by example. In a word, _ is a hole whose given item is that character.
 import seqpool { BadHole, EarlyTerminator, Location, Pool, Sequence, TooLarge }
-
-// A sequence only borrows its holes, so this owns them.
-data Word { text: Text, holes: List<Int>, alignment: Int = 1, terminator: u8? = none }
-
-fn word(text: Str, alignment: Int = 1) -> Word {
-  holes = List.filled_by(text.size, at => at).filter(at => text[at] == '_')
-  Word { text, holes, alignment }
-}
-
-fn Word.sequence(self) -> Sequence<u8> {
-  Sequence { items: @text.bytes, alignment: @alignment, terminator: @terminator, holes: @holes }
-}
-
-// Returns the words' offsets.
-fn add(edit pool: Pool<u8>, words: [Word]) -> List<Int> {
-  locations = pool.add(words.map(word => word.sequence()))
-  for i, word in words { expect locations[i].length == word.text.size }
-  locations.map(location => location.offset)
-}
-
-// Returns the array that the words are packed into, with dots for padding, and their offsets.
-fn packed(words: [Word], existing: Str = "", limit: Int = 9999) -> (Text, List<Int>) {
-  var pool = Pool<u8>.new(copy existing.bytes, padding: '.', max_size: limit)
-  offsets = add(edit pool, words)
-  (pool.items.utf8_lossy(), offsets)
-}
+import ./helpers { add, largest_alignment, packed, word, words_of }
+import ./requests { Request, sequences_of }
 
 test "the check ignores a sequence's holes, and nothing else" {
   pool = Pool<u8>.new(copy "abcde".bytes)
@@ -42,9 +18,9 @@ test "the check ignores a sequence's holes, and nothing else" {
 test "a bad hole doesn't let the check pass over an item or a terminator" {
   pool = Pool<u8>.new(copy "abc".bytes)
   location = Location { offset: 0, length: 2 }
-  expect pool.holds(Word { text: "ab", holes: [-1, 2] }.sequence(), location)
-  expect not pool.holds(Word { text: "ax", holes: [-1, 2] }.sequence(), location)
-  expect not pool.holds(Word { text: "ab", holes: [2], terminator: '$' }.sequence(), location)
+  expect pool.holds(Request { ..word("ab"), holes: [-1, 2] }.sequence(), location)
+  expect not pool.holds(Request { ..word("ax"), holes: [-1, 2] }.sequence(), location)
+  expect not pool.holds(Request { ..word("ab"), holes: [2], terminator: '$' }.sequence(), location)
 }
 
 test "a sequence of nothing but holes still lies within the array" {
@@ -56,27 +32,27 @@ test "a later sequence may be found in a hole, but never overwrites it" {
   expect add(edit pool, [word("a_c")]) == [0]
   expect pool.items == "a_c".bytes
   expect add(edit pool, [word("b")]) == [3]
-  expect add(edit pool, [Word { text: "_c", holes: [] }]) == [1]
+  expect add(edit pool, [Request { ..word("_c"), holes: [] }]) == [1]
   expect pool.items == "a_cb".bytes
 }
 
 test "marking a hole doesn't lose an overlap" {
-  words = [word("target"), Word { text: "restart", holes: [1] }]
+  words = [word("target"), Request { ..word("restart"), holes: [1] }]
   expect packed(words, limit: 12) == ("restartarget", [6, 0])
 }
 
 test "a bad hole is refused after an early terminator, and before being too large" {
   var pool = Pool<u8>.new(max_size: 0)
-  expect add(edit pool, [word("xy"), Word { text: "abc", holes: [1, 7, 3] }]) fails BadHole {
+  expect add(edit pool, [word("xy"), Request { ..word("abc"), holes: [1, 7, 3] }]) fails BadHole {
     sequence: 1,
     position: 7,
   }
 
-  terminated = Word { ..word("a_c"), terminator: '$' }
+  terminated = Request { ..word("a_c"), terminator: '$' }
   expect add(edit pool, [terminated]) fails BadHole { sequence: 0, position: 1 }
   expect add(edit pool, [
     terminated,
-    Word { ..word("p$q"), terminator: '$' },
+    Request { ..word("p$q"), terminator: '$' },
   ]) fails EarlyTerminator { sequence: 1, position: 1 }
   expect pool.items.is_empty()
 
@@ -86,7 +62,11 @@ test "a bad hole is refused after an early terminator, and before being too larg
 
 test "a hole on either side of the items is bad, and the first such sequence is named" {
   position = each(-1, 3, Int.min_value(), Int.max_value())
-  words = [word("_"), Word { text: "abc", holes: [2, 0, position] }, Word { text: "", holes: [0] }]
+  words = [
+    word("_"),
+    Request { ..word("abc"), holes: [2, 0, position] },
+    Request { ..word(""), holes: [0] },
+  ]
   expect packed(words) fails BadHole(found) and found == BadHole { sequence: 1, position }
   expect packed(words[2..]) fails BadHole { sequence: 0, position: 0 }
 }
@@ -105,13 +85,13 @@ test "a contained sequence adds nothing, whichever of them has holes" {
 }
 
 test "the first of several sequences that differ only in their holes is the one that's stored" {
-  words = [Word { text: "axc", holes: [1] }, Word { text: "ayc", holes: [1, 1] }]
+  words = [Request { ..word("axc"), holes: [1] }, Request { ..word("ayc"), holes: [1, 1] }]
   expect packed(words) == ("axc", [0, 0])
-  expect packed([words[0], Word { ..words[1], alignment: 2 }], "#") == ("#.ayc", [2, 2])
+  expect packed([words[0], Request { ..words[1], alignment: 2 }], "#") == ("#.ayc", [2, 2])
 }
 
 test "a sequence is stored whole, even where another's holes were given the same items" {
-  expect packed([word("a__d"), Word { text: "__", holes: [] }]) == ("a__d", [0, 1])
+  expect packed([word("a__d"), Request { ..word("__"), holes: [] }]) == ("a__d", [0, 1])
 }
 
 test "sequences lie in one another's holes, and a location reads back what the array has" {
@@ -119,7 +99,7 @@ test "sequences lie in one another's holes, and a location reads back what the a
   expect packed(words) == ("abcde", [0, 1])
 
   var pool = Pool<u8>.new()
-  location = pool.add(words.map(word => word.sequence()))[1]
+  location = pool.add(sequences_of(words))[1]
   expect pool.get(location) is some(found) and found == "bcd".bytes
   expect pool.holds(word("b_d").sequence(), location)
   expect not pool.holds(word("b_e").sequence(), location)
@@ -136,7 +116,11 @@ test "sequences share a place where the items that they care about agree" {
 }
 
 test "a place that only holes cover has the last item that was given, unless that's contained" {
-  words = [Word { text: "ax_", holes: [1, 2] }, Word { text: "_yc", holes: [0, 1] }, word("a__")]
+  words = [
+    Request { ..word("ax_"), holes: [1, 2] },
+    Request { ..word("_yc"), holes: [0, 1] },
+    word("a__"),
+  ]
   expect packed(words) == ("ayc", [0, 0, 0])
 }
 
@@ -145,18 +129,20 @@ test "holes may lie over the end of the array, and leave it as it is" {
 }
 
 test "a hole can have a sequence that has none, with its terminator, and isn't a gap" {
-  expect packed([Word { ..word("bc"), terminator: '$' }, word("a____f")]) == ("abc$_f", [1, 0])
+  expect packed([Request { ..word("bc"), terminator: '$' }, word("a____f")]) == ("abc$_f", [1, 0])
   expect packed([word("a_c_e", 8), word("b", 8), word("x_y__")]) == ("axcye_..b", [0, 8, 1])
 }
 
 test "sequences with no holes keep their overlaps beside those that have some" {
-  words = ["target", "a_c_e", "restart", "b_d", "getup"].map(text => word(text))
+  words = words_of(["target", "a_c_e", "restart", "b_d", "getup"])
   expect packed(words).0 == "abcderestartargetup"
 }
 
 test "a huge alignment takes no memory where the sequences can share offset 0" {
-  expect packed([word("a_", 1 << 56), word("_b", 1 << 56)]) == ("ab", [0, 0])
-  expect packed([word("a_", 1 << 56), word("b_", 1 << 56)]) fails TooLarge { .. }
+  expect packed([word("a_", largest_alignment), word("_b", largest_alignment)]) == ("ab", [0, 0])
+  expect packed([word("a_", largest_alignment), word("b_", largest_alignment)]) fails TooLarge {
+    ..,
+  }
 }
 
 data Entry { row: Int, value: Int }
@@ -186,7 +172,7 @@ test "a reader tells its own entries from another row's by a tag" {
 test "a contained sequence with holes doesn't change how a batch with none is packed" {
   // The alignment of "c" has this batch packed in three ways, and one of those happens to save an
   // item. That has to stay so, although "c" is in the array and is set aside.
-  words = [word("c", 2)][..] + ["bb", "cab", "acb", "bc"].map(text => word(text))
+  words = [word("c", 2)][..] + words_of(["bb", "cab", "acb", "bc"])
   expect packed(words, "cb").0 == "cbacbcabb"
   expect packed(words + [word("c_b")], "cb").0 == "cbacbcabb"
 }
@@ -225,9 +211,9 @@ test "a batch packs as two calls would where that's shortest, with the words wit
 }
 
 test "a terminator counts as a last item of a repeat, but not in its length" {
-  words = [word("ab$", 2), word("c_d"), Word { ..word("ab", 2), terminator: '$' }]
+  words = [word("ab$", 2), word("c_d"), Request { ..word("ab", 2), terminator: '$' }]
   var pool = Pool<u8>.new(copy "x".bytes, padding: '.')
-  locations = pool.add(words.map(word => word.sequence()))
+  locations = pool.add(sequences_of(words))
   expect pool.items == "x.ab$c_d".bytes
   expect locations.map(location => (location.offset, location.length)) == [(2, 3), (5, 3), (2, 2)]
   expect packed(words[..2], "x").0 == "x.ab$c_d"
@@ -263,6 +249,6 @@ test "a later call may find a row in a gap, unless the pool has a padding item" 
 }
 
 test "an aligned word with holes gives the solid ones every strategy, though they ask for none" {
-  words = ["ab", "ca", "ac", "aa"].map(text => word(text))
+  words = words_of(["ab", "ca", "ac", "aa"])
   expect packed(words + [word("x_", 2)], "a") == ("aaxacab", [5, 4, 3, 0, 2])
 }

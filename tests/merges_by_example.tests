@@ -1,15 +1,13 @@
-// Merges small pools into one another.
+// Merges small pools into one another, by example.
 import seqpool { Location, Pool, Sequence, TooLarge }
-
-fn plain(words: [Str]) -> List<Sequence<u8>> { words.map(word => Sequence { items: word.bytes }) }
+import ./helpers { add, largest_alignment, plain, text, word }
+import ./requests { Request }
 
 fn pool_of(words: [Str], max_size: Int = 100) -> Pool<u8> {
   var pool = Pool<u8>.new(padding: '.', max_size: max_size)
   _ = pool.add(plain(words))
   pool
 }
-
-fn text(pool: Pool<u8>) -> Text { pool.items.utf8_lossy() }
 
 fn has(pool: Pool<u8>, word: Str, offset: Int) -> Bool {
   pool.holds(Sequence { items: word.bytes }, Location { offset, length: word.size })
@@ -97,9 +95,10 @@ test "a pool that has taken a merge can be merged, and can take additions" {
   expect text(a) == "restargets"
 }
 
-fn aligned(words: [(Str, Int)], saved: Str = "") -> Pool<u8> {
+// Its padding tells its gaps from those that a merge leaves.
+fn dashed_pool(words: [Request<u8>], saved: Str = "") -> Pool<u8> {
   var pool = Pool<u8>.new(copy saved.bytes, padding: '-')
-  _ = pool.add(words.map(((word, alignment)) => Sequence { items: word.bytes, alignment }))
+  _ = add(edit pool, words)
   pool
 }
 
@@ -111,47 +110,47 @@ fn merged(word: Str, other: Pool<u8>) -> (Text, Int) {
 }
 
 test "the shift is a multiple of every alignment in the other pool" {
-  expect merged("x", aligned([("ab", 4), ("cd", 2)])) == ("x...abcd", 4)
-  expect merged("x", aligned([("abcd", 4), ("ef", 6)])) == ("x...........ef--abcd", 12)
+  expect merged("x", dashed_pool([word("ab", 4), word("cd", 2)])) == ("x...abcd", 4)
+  expect merged("x", dashed_pool([word("abcd", 4), word("ef", 6)])) == ("x...........ef--abcd", 12)
 }
 
 test "a copy or an overlap is only used where it's aligned" {
-  expect merged("xabxab", aligned([("ab", 2)])) == ("xabxab", 4)
-  expect merged("xab", aligned([("ab", 2)])) == ("xab.ab", 4)
-  expect merged("xaaa", aligned([("aaay", 2)])) == ("xaaaay", 2)
+  expect merged("xabxab", dashed_pool([word("ab", 2)])) == ("xabxab", 4)
+  expect merged("xab", dashed_pool([word("ab", 2)])) == ("xab.ab", 4)
+  expect merged("xaaa", dashed_pool([word("aaay", 2)])) == ("xaaaay", 2)
 }
 
 test "an alignment counts even if its sequence took no room" {
-  expect merged("x", aligned([("ab", 4)], saved: "abc")) == ("x...abc", 4)
-  expect merged("x", aligned([("", 4)], saved: "abc")) == ("x...abc", 4)
-  expect merged("x", aligned([("", 4)])) == ("x", 0)
+  expect merged("x", dashed_pool([word("ab", 4)], saved: "abc")) == ("x...abc", 4)
+  expect merged("x", dashed_pool([word("", 4)], saved: "abc")) == ("x...abc", 4)
+  expect merged("x", dashed_pool([word("", 4)])) == ("x", 0)
 }
 
 test "this pool's own alignments don't limit the shift" {
-  var pool = aligned([("ab", 8)])
+  var pool = dashed_pool([word("ab", 8)])
   expect pool.merge(pool_of(["bc"])) == 1
 }
 
 test "sequences stay aligned through a second merge" {
-  var middle = aligned([("ab", 2)])
-  expect middle.merge(aligned([("cd", 3)])) == 3
+  var middle = dashed_pool([word("ab", 2)])
+  expect middle.merge(dashed_pool([word("cd", 3)])) == 3
   expect merged("x", middle) == ("x.....ab-cd", 6)
 }
 
 test "a merge whose padding doesn't fit is refused, and leaves no alignment behind" {
   var pool = pool_of(["abc"], max_size: 5)
-  expect pool.merge(aligned([("bc", 4)])) fails TooLarge { max_size: 5 }
+  expect pool.merge(dashed_pool([word("bc", 4)])) fails TooLarge { max_size: 5 }
   expect merged("x", pool) == ("xabc", 1)
 }
 
 test "with no padding item, the gap before a merged array has that array's first item" {
   var pool = Pool<u8>.new(copy "x".bytes)
-  expect pool.merge(aligned([("ab", 4)])) == 4
+  expect pool.merge(dashed_pool([word("ab", 4)])) == 4
   expect text(pool) == "xaaaab"
 }
 
 test "alignments with no common multiple that an array could reach allow only a shift of 0" {
-  other = aligned([("abc", (1 << 56) - 1), ("", (1 << 56) - 2)])
+  other = dashed_pool([word("abc", largest_alignment - 1), word("", largest_alignment - 2)])
   expect merged(each("", "ab", "abc"), other) == ("abc", 0)
 
   var pool = Pool<u8>.new(copy "xabc".bytes)

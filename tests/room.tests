@@ -1,9 +1,11 @@
 // Packing must never cost room: no addition may be longer than its plain layout.
 import random
-import seqpool { Pool, Sequence, TooLarge }
+import seqpool { Pool, TooLarge }
+import ./helpers { add, largest_alignment, packed, word, words_of }
+import ./requests { Request }
 
 // The size of the array if the sequences were put after it in their plain layout.
-fn plain_size(existing_size: Int, sequences: [Sequence<u8>]) -> Int {
+fn plain_size(existing_size: Int, sequences: [Request<u8>]) -> Int {
   var size = existing_size
   for sequence in sequences.sorted_by(sequence => -sequence.alignment) {
     length = sequence.items.size + Int(sequence.terminator is not none)
@@ -13,16 +15,6 @@ fn plain_size(existing_size: Int, sequences: [Sequence<u8>]) -> Int {
   size
 }
 
-fn word(text: Str, alignment: Int = 1) -> Sequence<u8> { Sequence { items: text.bytes, alignment } }
-
-// Returns the array that the sequences are packed into, with dots for padding, and their offsets.
-fn packed(sequences: [Sequence<u8>], existing: Str = "", limit: Int = 9999) -> (Text, List<Int>) {
-  var pool = Pool<u8>.new(copy existing.bytes, padding: '.', max_size: limit)
-  locations = pool.add(sequences)
-  for i, sequence in sequences { expect pool.holds(sequence, locations[i]) }
-  (pool.items.utf8_lossy(), locations.map(location => location.offset))
-}
-
 test "a string doesn't overlap a table where that would push the table back" {
   batch = [word("0123456789ABCDEF", 16), word("v1.0")]
   expect packed(batch) == ("0123456789ABCDEFv1.0", [0, 16])
@@ -30,15 +22,15 @@ test "a string doesn't overlap a table where that would push the table back" {
   expect packed(batch, "----------------") == ("----------------0123456789ABCDEFv1.0", [16, 32])
 
   var pool = Pool<u8>.new(max_size: 19)
-  expect pool.add(batch) fails TooLarge { max_size: 19 }
+  expect add(edit pool, batch) fails TooLarge { max_size: 19 }
   expect pool.items.is_empty()
 }
 
 test "four tables and a menu fit a device that has room for them end to end" {
   tables = List.filled_by(4, k => List.filled_by(256, i => if i == 0 { u8(0) } else { u8(k + 1) }))
   menu = ["Start", "Stop", "Settings", "Battery low", "Calibrating", "Done", "Error", "Back"]
-  batch = tables.map(items => Sequence { items, alignment: 256 })
-    + menu.map(text => Sequence<u8> { items: text.bytes, terminator: 0 })
+  batch = tables.map(items => Request { items, alignment: 256 })
+    + menu.map(text => Request { ..word(text), terminator: 0 })
 
   expect packed(batch).0.size <= 1084
   expect packed(batch, limit: 1536) == packed(batch)
@@ -54,7 +46,7 @@ test "the order of equally aligned sequences doesn't add padding" {
 
 test "strings still share with one another beside tables" {
   tables = [word("0123456789ABCDEF", 16), word("v1.0"), word("0123456789abcdef", 16)]
-  (array, _) = packed(tables + ["E10", "restart", "start", "target"].map(text => word(text)))
+  (array, _) = packed(tables + words_of(["E10", "restart", "start", "target"]))
   expect array.size <= 51
   expect array.contains("restartarget")
 }
@@ -65,7 +57,7 @@ test "a string still overlaps a table where that saves room" {
 
 // The plain layout bounds the array. A limit changes nothing if the packed array fits it, and
 // refuses the addition if it's one item short.
-fn expect_no_room_lost(sequences: [Sequence<u8>], existing: Str) {
+fn expect_no_room_lost(sequences: [Request<u8>], existing: Str) {
   plain = plain_size(existing.size, sequences)
   unlimited = packed(sequences, existing)
   expect unlimited.0.size <= plain
@@ -91,7 +83,7 @@ test "no addition is longer than its plain layout, or refused where that fits" (
     texts = List.filled_by(rng.below(8), _ => random_text(edit rng, letters, 9))
     batch = texts.map(text => {
       terminator: u8? = if rng.below(4) == 0 { '$' } else { none }
-      Sequence { ..word(text, alignments[rng.below(alignments.size)]), terminator }
+      Request { ..word(text, alignments[rng.below(alignments.size)]), terminator }
     })
 
     expect_no_room_lost(batch, "")
@@ -101,7 +93,7 @@ test "no addition is longer than its plain layout, or refused where that fits" (
 
 test "no three short sequences are longer than their plain layout" {
   existing = each("", "a", "ba", "abba")
-  var choices = List<Sequence<u8>>()
+  var choices = List<Request<u8>>()
   for text in ["b", "ab", "bba"] {
     for alignment in 1..=4 { choices.push(word(text, alignment)) }
   }
@@ -127,7 +119,7 @@ test "overlapping the end of the array doesn't push a table back" {
 }
 
 test "a huge alignment takes no padding where it can have offset 0" {
-  expect packed([word("xabc"), word("ab", 1 << 56)]) == ("abxabc", [2, 0])
+  expect packed([word("xabc"), word("ab", largest_alignment)]) == ("abxabc", [2, 0])
 }
 
 test "one overlap that would cost room doesn't undo those between different alignments" {
