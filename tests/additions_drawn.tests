@@ -1,32 +1,19 @@
-// Tries the rules in NOTES.md on series of additions that mix every option.
+// Tries the rules in NOTES.md on drawn series of additions, with every option but holes.
 import random
-import seqpool { Alignment, Location, Pool, Sequence }
+import seqpool { Alignment, Location, Pool }
+import ./helpers { random_letters, random_terminator }
+import ./requests { Request, sequences_of }
 
-data Request { letters: List<u8>, alignment: Int, is_terminated: Bool }
-
-const terminator: u8 = '$'
-
-fn sequences_of(requests: [Request]) -> List<Sequence<u8>> {
-  requests.map(request => {
-    ending: u8? = if request.is_terminated { terminator } else { none }
-    Sequence { items: request.letters, alignment: request.alignment, terminator: ending }
-  })
-}
-
-fn stored(request: Request) -> List<u8> {
-  concat([request.letters, if request.is_terminated { "$" } else { "" }])
-}
-
-fn random_requests(edit rng: random.Rng, alignments: [Int]) -> List<Request> {
+fn random_requests(edit rng: random.Rng, alignments: [Int]) -> List<Request<u8>> {
   List.filled_by(rng.below(12), _ => Request {
-    letters: List.filled_by(rng.below(7), _ => "abc"[rng.below(3)]),
+    items: random_letters(edit rng, "abc", rng.below(7)),
     alignment: alignments[rng.below(alignments.size)],
-    is_terminated: rng.below(4) == 0,
+    terminator: random_terminator(edit rng, 4),
   })
 }
 
 test "every sequence stays readable and aligned through later additions" (seed: u64) {
-  var rng = random.new(seed), pool = Pool<u8>.new(), placed = List<(Request, Location)>()
+  var rng = random.new(seed), pool = Pool<u8>.new(), placed = List<(Request<u8>, Location)>()
   for _ in 0..4 {
     requests = random_requests(edit rng, [1, 1, 2, 3, 4, 5, 6, 8, 64])
     before = copy pool.items
@@ -36,8 +23,8 @@ test "every sequence stays readable and aligned through later additions" (seed: 
 
     expect pool.items.starts_with(before)
     for (request, location) in placed {
-      expect pool.items[location.offset..].starts_with(stored(request))
-      expect location.length == request.letters.size
+      expect pool.items[location.offset..].starts_with(request.stored())
+      expect location.length == request.items.size
       expect location.offset % request.alignment == 0
     }
   }
@@ -48,7 +35,7 @@ test "no addition takes more than its sequences and the padding that each may ne
   sets: List<List<Int>> = [[1], [1], [4], [1, 2, 3, 7, 9, 16], [1]]
   for alignments in sets {
     requests = random_requests(edit rng, alignments)
-    most = pool.items.size + requests.sum(request => stored(request).size + request.alignment - 1)
+    most = pool.items.size + requests.sum(request => request.stored().size + request.alignment - 1)
     _ = pool.add(sequences_of(requests))
     expect pool.items.size <= most
   }
@@ -60,12 +47,12 @@ test "what an addition leaves unused is padding, and none of it is at the end" (
     requests = random_requests(edit rng, [1, 1, 2, 3, 4, 7, 16])
     var expected = copy pool.items
     for i, location in pool.add(sequences_of(requests)) {
-      for at, letter in stored(requests[i]) {
+      for at, letter in requests[i].stored() {
         expected.grow_to(location.offset + at + 1, '.')
         expected[location.offset + at] = letter
       }
 
-      if stored(requests[i]).is_empty() { expect location.offset == 0 }
+      if requests[i].stored().is_empty() { expect location.offset == 0 }
     }
 
     expect pool.items == expected
@@ -87,24 +74,18 @@ test "what the array has or ends with is shared, whatever the alignments" (
 ) {
   var rng = random.new(seed)
   existing = List.filled_by(1 + rng.below(200), i => u8(i))
-  var requests = others.map(alignment => {
-    Request { letters: copy existing[..1], alignment, is_terminated: false }
-  })
+  var requests = others.map(alignment => Request { items: copy existing[..1], alignment })
 
   // Each part asks for the strictest alignment that its place has. Only the last one is new.
   for start in 1..existing.size {
-    letters = copy existing[start..].first_items(1 + rng.below(4))
-    requests.push(Request { letters, alignment: start, is_terminated: false })
+    items = copy existing[start..].first_items(1 + rng.below(4))
+    requests.push(Request { items, alignment: start })
   }
 
   start = rng.below(existing.size)
-  ending = Request {
-    letters: copy existing[start..],
-    alignment: max(start, 1),
-    is_terminated: false,
-  }
+  ending = Request { items: copy existing[start..], alignment: max(start, 1) }
 
-  requests.push(Request { ..ending, letters: ending.letters + [255] })
+  requests.push(Request { ..ending, items: ending.items + [255] })
   rng.shuffle(edit requests)
 
   var pool = Pool<u8>.new(existing, max_size: existing.size + 1)
@@ -116,9 +97,9 @@ test "an unaligned part of a sequence takes no room, whatever the others ask for
   var rng = random.new(seed)
   requests = random_requests(edit rng, [1, 2, 3, 4])
   parts = requests.map(request => {
-    start = rng.below(request.letters.size + 1)
-    letters = copy request.letters[start..].first_items(rng.below(7))
-    Request { letters, alignment: 1, is_terminated: false }
+    start = rng.below(request.items.size + 1)
+    items = copy request.items[start..].first_items(rng.below(7))
+    Request { items }
   })
 
   var without = Pool<u8>.new(padding: '.'), with_parts = Pool<u8>.new(padding: '.')
@@ -130,15 +111,15 @@ test "an unaligned part of a sequence takes no room, whatever the others ask for
 test "an unaligned part of a sequence changes nothing, wherever it's listed" (seed: u64) {
   var rng = random.new(seed)
   requests = random_requests(edit rng, [1, 2, 2, 3, 4, 8])
-  existing = List.filled_by(rng.below(4), _ => "abc"[rng.below(3)])
+  existing = random_letters(edit rng, "abc", rng.below(4))
   var without = Pool<u8>.new(existing, padding: '.')
   _ = without.add(sequences_of(requests))
 
-  for whole in requests {
-    for start in 0..=whole.letters.size {
-      letters = copy whole.letters[start..].first_items(1 + rng.below(12))
-      is_terminated = whole.is_terminated and start + letters.size == whole.letters.size
-      part = Request { letters, alignment: 1, is_terminated }
+  for outer in requests {
+    for start in 0..=outer.items.size {
+      items = copy outer.items[start..].first_items(1 + rng.below(12))
+      terminator = if start + items.size == outer.items.size { outer.terminator } else { none }
+      part = Request { items, terminator }
 
       // A request that's repeated counts where it's first listed, so it stays after its original.
       original = requests.find(part) else -1

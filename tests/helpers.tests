@@ -1,4 +1,5 @@
 // What the tests share. In a word, _ is a hole whose given item is that character.
+import random
 import seqpool { MaxSize, Pool, Sequence }
 import ./requests { Request, sequences_of, with_holes }
 
@@ -16,6 +17,15 @@ pub fn plain(words: [Str]) -> List<Sequence<u8>> {
 }
 
 pub fn text(pool: Pool<u8>) -> Text { pool.items.utf8_lossy() }
+
+pub fn random_letters(edit rng: random.Rng, letters: Str, count: Int) -> List<u8> {
+  List.filled_by(count, _ => letters[rng.below(letters.size)])
+}
+
+// Returns $ one time in this many, and otherwise no terminator.
+pub fn random_terminator(edit rng: random.Rng, rarity: Int) -> u8? {
+  if rng.below(rarity) == 0 { '$' } else { none }
+}
 
 // Adds the requests in one call, checks their locations, and returns their offsets.
 pub fn add<T: Key + Copy + Owned>(edit pool: Pool<T>, requests: [Request<T>]) -> List<Int> {

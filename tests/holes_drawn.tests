@@ -1,47 +1,31 @@
 // Tries the rules about holes on drawn additions, by slow definitions taken from their wording.
 import random
-import seqpool { Location, Pool, Sequence, TooLarge }
-
-data Request { letters: List<u8>, holes: List<Int>, alignment: Int, is_terminated: Bool }
-
-fn Request.stored(self) -> List<u8> {
-  concat([@letters, if @is_terminated { "$" } else { "" }])
-}
+import seqpool { Pool, Sequence, TooLarge }
+import ./helpers { Packed, pack, random_letters, random_terminator }
+import ./requests { Request, sequences_of }
 
 // What a request cares about at each position.
-fn Request.wishes(self) -> List<u8?> {
-  stored = @stored()
-  List<u8?>.filled_by(stored.size, at => if @holes.has(at) { none } else { stored[at] })
-}
-
-fn sequences_of(requests: [Request]) -> List<Sequence<u8>> {
-  requests.map(request => {
-    terminator: u8? = if request.is_terminated { '$' } else { none }
-    Sequence {
-      items: request.letters,
-      alignment: request.alignment,
-      terminator,
-      holes: request.holes,
-    }
-  })
+fn wishes_of(request: Request<u8>) -> List<u8?> {
+  stored = request.stored()
+  List<u8?>.filled_by(stored.size, at => if request.holes.has(at) { none } else { stored[at] })
 }
 
 // Holes are given letters that other requests care about, and are listed in any order, with
 // repeats.
-fn random_requests(edit rng: random.Rng) -> List<Request> {
+fn random_requests(edit rng: random.Rng) -> List<Request<u8>> {
   alignments: List<Int> = if rng.below(2) == 0 { [1] } else { [1, 1, 1, 2, 3, 4, 8] }
   letter_count = 2 + rng.below(4)
   List.filled_by(rng.below(9), _ => {
-    letters = List.filled_by(rng.below(8), _ => "abcde"[rng.below(letter_count)])
-    is_terminated = rng.below(6) == 0
-    hole_count = if is_terminated or letters.is_empty() { 0 } else { rng.below(letters.size + 2) }
-    holes = List.filled_by(hole_count, _ => rng.below(letters.size))
-    Request { letters, holes, alignment: alignments[rng.below(alignments.size)], is_terminated }
+    items = random_letters(edit rng, "abcde".first_bytes(letter_count), rng.below(8))
+    terminator = random_terminator(edit rng, 6)
+    hole_count = if terminator is none and items.size > 0 { rng.below(items.size + 2) } else { 0 }
+    holes = List.filled_by(hole_count, _ => rng.below(items.size))
+    Request { items, holes, alignment: alignments[rng.below(alignments.size)], terminator }
   })
 }
 
 fn random_array(edit rng: random.Rng) -> List<u8> {
-  List.filled_by(rng.below(2) * rng.below(12), _ => "abc"[rng.below(3)])
+  random_letters(edit rng, "abc", rng.below(2) * rng.below(12))
 }
 
 fn lies_within(outer: [u8?], inner: [u8?], alignment: Int = 1) -> Bool {
@@ -54,20 +38,20 @@ fn lies_within(outer: [u8?], inner: [u8?], alignment: Int = 1) -> Bool {
   false
 }
 
-fn Request.is_copy_of(self, other: Request) -> Bool {
-  @wishes() == other.wishes() and other.alignment % @alignment == 0
+fn is_copy_of(request: Request<u8>, other: Request<u8>) -> Bool {
+  wishes_of(request) == wishes_of(other) and other.alignment % request.alignment == 0
 }
 
 // Of unaligned requests that contain one another, the first is kept. Repeats are set aside too.
-fn without_contained(array: [u8], requests: [Request]) -> List<Request> {
-  var rest = List<Request>()
+fn without_contained(array: [u8], requests: [Request<u8>]) -> List<Request<u8>> {
+  var rest = List<Request<u8>>()
   for i, request in requests {
-    wishes = request.wishes()
+    wishes = wishes_of(request)
     var is_contained = lies_within(array.map(item => some(item)), wishes, request.alignment)
     for j, other in requests {
-      if j < i and request.is_copy_of(other) { is_contained = true }
-      if request.alignment == 1 and j != i and lies_within(other.wishes(), wishes) {
-        is_mutual = other.alignment == 1 and lies_within(wishes, other.wishes())
+      if j < i and is_copy_of(request, other) { is_contained = true }
+      if request.alignment == 1 and j != i and lies_within(wishes_of(other), wishes) {
+        is_mutual = other.alignment == 1 and lies_within(wishes, wishes_of(other))
         if j < i or not is_mutual { is_contained = true }
       }
     }
@@ -78,12 +62,6 @@ fn without_contained(array: [u8], requests: [Request]) -> List<Request> {
   rest
 }
 
-fn packed(array: [u8], requests: [Request], limit: Int = 9999) -> (List<u8>, List<Location>) {
-  var pool = Pool<u8>.new(copy array, padding: '.', max_size: limit)
-  locations = pool.add(sequences_of(requests))
-  (pool.items, locations)
-}
-
 test "what a sequence cares about reads back, and later additions change nothing" (seed: u64) {
   var rng = random.new(seed), pool = Pool<u8>.new(random_array(edit rng))
   for _ in 0..4 {
@@ -92,15 +70,15 @@ test "what a sequence cares about reads back, and later additions change nothing
     locations = pool.add(sequences_of(requests))
     expect pool.items.starts_with(before)
     for i, request in requests {
-      expect locations[i].length == request.letters.size
+      expect locations[i].length == request.items.size
       expect locations[i].offset % request.alignment == 0
-      for at, wish in request.wishes() {
+      for at, wish in wishes_of(request) {
         found = pool.items[locations[i].offset + at]
         expect wish is none or wish == found
       }
     }
 
-    expect packed(pool.items, requests).0 == pool.items
+    expect pack(requests, pool.items, '.').items == pool.items
   }
 }
 
@@ -109,10 +87,10 @@ test "a new place has an item that was given for it, or else padding" (seed: u64
   for _ in 0..10 {
     array = random_array(edit rng)
     requests = random_requests(edit rng)
-    (items, locations) = packed(array, requests)
+    Packed { items, offsets } = pack(requests, array, '.')
     var given = List.filled(items.size, List<u8>())
     for i, request in requests {
-      for at, item in request.stored() { given[locations[i].offset + at].push(item) }
+      for at, item in request.stored() { given[offsets[i] + at].push(item) }
     }
 
     for at in array.size..items.size {
@@ -128,8 +106,8 @@ test "contained sequences change nothing, and marking holes costs the rest no ro
     array = random_array(edit rng)
     requests = random_requests(edit rng)
     rest = without_contained(array, requests)
-    items = packed(array, requests).0
-    expect items.size <= packed(array, rest).0.size
+    items = pack(requests, array, '.').items
+    expect items.size <= pack(rest, array, '.').items.size
 
     // With no holes, an alignment can change how a batch is packed, even if its sequence is found.
     aligned = requests.filter(request => {
@@ -137,11 +115,12 @@ test "contained sequences change nothing, and marking holes costs the rest no ro
     })
 
     // Nor are looser copies then left out, which can save room.
-    alone = packed(array, rest + aligned).0
-    has_looser_copy = rest.any(request => rest.count(other => request.is_copy_of(other)) > 1)
-    is_whole = rest.all(request => request.holes.is_empty())
-    expect items == alone or (is_whole and has_looser_copy and items.size < alone.size)
-    expect items.size <= packed(array, rest.map(request => Request { ..request, holes: [] })).0.size
+    alone = pack(rest + aligned, array, '.').items
+    has_looser_copy = rest.any(request => rest.count(other => is_copy_of(request, other)) > 1)
+    is_solid = rest.all(request => request.holes.is_empty())
+    expect items == alone or (is_solid and has_looser_copy and items.size < alone.size)
+    expect items.size
+      <= pack(rest.map(request => Request { ..request, holes: [] }), array, '.').items.size
   }
 }
 
@@ -150,21 +129,21 @@ test "the size limit only decides whether an addition with holes is accepted" (s
   for _ in 0..10 {
     array = random_array(edit rng)
     requests = random_requests(edit rng)
-    unlimited = packed(array, requests)
-    size = unlimited.0.size
-    expect packed(array, requests, limit: size + rng.below(2) * rng.below(9)) == unlimited
+    unlimited = pack(requests, array, '.')
+    size = unlimited.items.size
+    expect pack(requests, array, '.', limit: size + rng.below(2) * rng.below(9)) == unlimited
     if size > 0 {
-      expect packed(array, requests, limit: size - 1) fails TooLarge { .. }
+      expect pack(requests, array, '.', limit: size - 1) fails TooLarge { .. }
     }
   }
 }
 
 // Returns the same request, but for what it gives at its holes and how it lists them.
-fn random_copy(edit rng: random.Rng, request: Request, alignment: Int) -> Request {
-  var letters = copy request.letters, holes = request.holes + request.holes.first_items(1)
-  for at in holes { letters[at] = "abcde"[rng.below(5)] }
+fn random_copy(edit rng: random.Rng, request: Request<u8>, alignment: Int) -> Request<u8> {
+  var items = copy request.items, holes = request.holes + request.holes.first_items(1)
+  for at in holes { items[at] = "abcde"[rng.below(5)] }
   rng.shuffle(edit holes)
-  Request { ..request, letters, holes, alignment }
+  Request { ..request, items, holes, alignment }
 }
 
 fn random_divisor(edit rng: random.Rng, number: Int) -> Int {
@@ -178,15 +157,15 @@ test "a repeat changes nothing in the array, and at its alignment has its locati
     array = random_array(edit rng)
     var requests = random_requests(edit rng)
     if requests.is_empty() { continue }
-    items = packed(array, requests).0
+    items = pack(requests, array, '.').items
     for _ in 0..3 {
       i = rng.below(requests.size)
       later = i + 1 + rng.below(requests.size - i)
       alignment = random_divisor(edit rng, requests[i].alignment)
       requests.insert(later, random_copy(edit rng, requests[i], alignment))
-      (found, locations) = packed(array, requests)
-      expect found == items
-      expect alignment != requests[i].alignment or locations[later] == locations[i]
+      found = pack(requests, array, '.')
+      expect found.items == items
+      expect alignment != requests[i].alignment or found.offsets[later] == found.offsets[i]
     }
   }
 }
@@ -197,12 +176,12 @@ test "a looser copy costs a batch with holes no room, wherever it's listed" (see
     array = random_array(edit rng)
     var requests = random_requests(edit rng)
     if requests.all(request => request.holes.is_empty()) { continue }
-    size = packed(array, requests).0.size
+    size = pack(requests, array, '.').items.size
     strict = requests[rng.below(requests.size)]
     if strict.alignment == 1 { continue }
     looser = random_copy(edit rng, strict, random_divisor(edit rng, strict.alignment / 2))
     requests.insert(rng.below(requests.size + 1), looser)
-    expect packed(array, requests).0.size <= size
+    expect pack(requests, array, '.').items.size <= size
   }
 }
 

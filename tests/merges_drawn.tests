@@ -1,38 +1,24 @@
 // Has a few pools take additions and one another, in a random order. Each merge is compared with a
 // plain version that tries every shift, and every sequence is followed from pool to pool.
 import random
-import seqpool { Location, Pool, Sequence, TooLarge }
+import seqpool { Pool, TooLarge }
+import ./helpers { random_letters, random_terminator }
+import ./requests { Request, sequences_of, with_holes }
 
-// A sequence's letters, of which each _ is a hole.
-data Request { letters: List<u8>, alignment: Int, is_terminated: Bool }
-
-data Placed { request: Request, offset: Int }
+data Placed { request: Request<u8>, offset: Int }
 
 // A pool, with all that has been added to it or merged into it.
 data Tracked { pool: Pool<u8>, padding: u8, placed: List<Placed> = [] }
 
-fn random_letters(edit rng: random.Rng, letters: Str) -> List<u8> {
-  List.filled_by(rng.below(5), _ => letters[rng.below(letters.size)])
-}
-
 fn add_some(edit tracked: Tracked, edit rng: random.Rng, alignments: [Int]) {
   requests = List.filled_by(rng.below(3), _ => {
-    is_terminated = rng.below(6) == 0
-    letters = random_letters(edit rng, if is_terminated { "ab" } else { "aaaaabb_" })
-    Request { letters, alignment: alignments[rng.below(alignments.size)], is_terminated }
+    terminator = random_terminator(edit rng, 6)
+    letters = if terminator is none { "aaaaabb_" } else { "ab" }
+    items = random_letters(edit rng, letters, rng.below(5))
+    Request { ..with_holes(items, '_', alignments[rng.below(alignments.size)]), terminator }
   })
 
-  holes = requests.map(request => {
-    List.filled_by(request.letters.size, at => at).filter(at => request.letters[at] == '_')
-  })
-
-  sequences = List.filled_by(requests.size, i => {
-    terminator: u8? = if requests[i].is_terminated { '$' } else { none }
-    items = requests[i].letters
-    Sequence { items, alignment: requests[i].alignment, terminator, holes: holes[i] }
-  })
-
-  locations = tracked.pool.add(sequences) catch TooLarge(_) { return }
+  locations = tracked.pool.add(sequences_of(requests)) catch TooLarge(_) { return }
   for i, request in requests {
     tracked.placed.push(Placed { request, offset: locations[i].offset })
   }
@@ -71,9 +57,9 @@ fn expect_plain_merge(edit tracked: Tracked, other: Tracked) {
 
 fn expect_to_read_back(array: [u8], one: Placed) {
   expect one.offset % one.request.alignment == 0
-  found = array[one.offset..][..one.request.letters.size]
-  for at, letter in one.request.letters { expect letter == '_' or found[at] == letter }
-  if one.request.is_terminated { expect array[one.offset + found.size] == '$' }
+  found = array[one.offset..][..one.request.items.size]
+  for at, letter in one.request.items { expect letter == '_' or found[at] == letter }
+  if one.request.terminator is not none { expect array[one.offset + found.size] == '$' }
 }
 
 test "a merge takes the least shift, and no sequence is lost or misaligned" (seed: u64) {
@@ -81,7 +67,7 @@ test "a merge takes the least shift, and no sequence is lost or misaligned" (see
   sets: List<List<Int>> = [[1], [1, 1, 1, 2], [1, 2, 4, 8], [1, 1, 1, 2, 3, 4, 5, 6]]
   for alignments in sets {
     var pools = ".-a".bytes.map(padding => {
-      saved = random_letters(edit rng, "ab")
+      saved = random_letters(edit rng, "ab", rng.below(5))
       max_size = if rng.below(3) == 0 { rng.below(20) } else { 500 }
       Tracked { pool: Pool<u8>.new(saved, padding, max_size), padding }
     })

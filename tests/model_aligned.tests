@@ -1,8 +1,9 @@
 // Compares aligned packing with a slow, plain version that tries every start.
 import random
-import seqpool { Pool, Sequence }
+import ./helpers { pack, random_letters }
+import ./requests { Request }
 
-data Word { letters: List<u8>, alignment: Int }
+type Word = Request<u8>
 
 // Every alignment below divides this.
 const period = 12
@@ -12,7 +13,7 @@ data Run { letters: List<u8>, starts: List<Int> }
 
 fn run_of(word: Word) -> Run {
   starts = List.filled_by(period, i => i).filter(start => start % word.alignment == 0)
-  Run { letters: word.letters, starts }
+  Run { letters: word.items, starts }
 }
 
 fn Run.alignment(self) -> Int { period / @starts.size }
@@ -40,18 +41,17 @@ fn merged(left: Run, right: Run, offset: Int) -> Run? {
 // copy of an aligned word goes wherever that does.
 fn without_contained(existing: List<u8>, words: [Word], way: Way) -> List<Run> {
   needed = words.filter(word => {
-    word.alignment > 1
-      or not words.any(other => other.alignment > 1 and other.letters == word.letters)
+    word.alignment > 1 or not words.any(other => other.alignment > 1 and other.items == word.items)
   })
 
-  var waiting = needed.sorted_by(word => -word.letters.size), runs = List<Run>()
+  var waiting = needed.sorted_by(word => -word.items.size), runs = List<Run>()
   if way is not :eager { waiting.sort_by(word => -word.alignment) }
   var run = Run { letters: existing, starts: [0] }
   loop {
     for end in 1..=run.letters.size {
       waiting.retain(word => {
-        if word.letters.size > end { return true }
-        run = merged(run, run_of(word), end - word.letters.size) else return true
+        if word.items.size > end { return true }
+        run = merged(run, run_of(word), end - word.items.size) else return true
         false
       })
     }
@@ -93,7 +93,7 @@ fn chains_of(pieces: [Run], way: Way) -> List<Run> {
   chains.keys().sorted().map(first => chains[first].0)
 }
 
-const padding: u8 = 9
+const padding: u8 = '.'
 
 fn append(edit array: List<u8>, run: Run) {
   array.grow_to(run.start_from(array.size), padding)
@@ -129,22 +129,16 @@ fn shortest_packing(existing: List<u8>, words: [Word]) -> List<u8> {
   arrays.min_by(array => array.size) else panic("there's always a way")
 }
 
-fn random_letters(edit rng: random.Rng, size: Int) -> List<u8> {
-  List.filled_by(size, _ => u8(rng.below(2)))
-}
-
 test "it packs as the plain version does" (seed: u64) {
   var rng = random.new(seed)
   sets: List<List<Int>> = [[2], [3], [1, 4], [1, 2, 4], [1, 3, 6, 12], [1, 2, 3], [2, 3, 4, 6, 12]]
   for alignments in sets {
-    existing = random_letters(edit rng, rng.below(8))
+    existing = random_letters(edit rng, "ab", rng.below(8))
     words = List.filled_by(rng.below(20), _ => {
       alignment = alignments[rng.below(alignments.size)]
-      Word { letters: random_letters(edit rng, 1 + rng.below(8)), alignment }
+      Request { items: random_letters(edit rng, "ab", 1 + rng.below(8)), alignment }
     })
 
-    var pool = Pool<u8>.new(existing, padding)
-    _ = pool.add(words.map(word => Sequence { items: word.letters, alignment: word.alignment }))
-    expect pool.items == shortest_packing(existing, words)
+    expect pack(words, existing, padding).items == shortest_packing(existing, words)
   }
 }

@@ -1,6 +1,7 @@
 // Compares the package with a slow, plain version of the spec's greedy packing.
 import random
-import seqpool { Pool, Sequence }
+import ./helpers { pack }
+import ./requests { Request }
 
 type Letter = a | b | c
 type Word = List<Letter>
@@ -50,15 +51,14 @@ fn greedy(existing: Word, words: [Word]) -> Word {
   }
 }
 
-fn packed(existing: Word, words: [Word]) -> Word {
-  var pool = Pool<Letter>.new(existing)
-  _ = pool.add(words.map(word => Sequence { items: word }))
-  pool.items
+// What the package makes of the same inputs.
+fn actual(existing: Word, words: [Word]) -> Word {
+  pack(words.map(word => Request { items: word }), existing, none).items
 }
 
 test "it packs as the plain version does" (existing: Word, words: List<Word>) {
-  expect packed([], words) == greedy([], words)
-  expect packed(existing, words) == greedy(existing, words)
+  expect actual([], words) == greedy([], words)
+  expect actual(existing, words) == greedy(existing, words)
 }
 
 test "it packs many short words as the plain version does" (seed: u64) {
@@ -68,8 +68,8 @@ test "it packs many short words as the plain version does" (seed: u64) {
     List.filled_by(3 + rng.below(5), _ => letters[rng.below(letters.size)])
   })
 
-  expect packed([], words) == greedy([], words)
-  expect packed(words[0], words[1..]) == greedy(words[0], words[1..])
+  expect actual([], words) == greedy([], words)
+  expect actual(words[0], words[1..]) == greedy(words[0], words[1..])
 }
 
 test "a part of a word changes nothing, wherever it's listed" (
@@ -85,5 +85,5 @@ test "a part of a word changes nothing, wherever it's listed" (
   at = if all.has(copy part) { all.size } else { Int(position) % (all.size + 1) }
   var more = copy all
   more.insert(at, copy part)
-  expect packed([], more) == packed([], all)
+  expect actual([], more) == actual([], all)
 }

@@ -1,7 +1,9 @@
 // Packing must never cost room: no addition may be longer than its plain layout.
 import random
 import seqpool { Pool, TooLarge }
-import ./helpers { add, largest_alignment, packed, word, words_of }
+import ./helpers {
+  add, largest_alignment, packed, random_letters, random_terminator, word, words_of,
+}
 import ./requests { Request }
 
 // The size of the array if the sequences were put after it in their plain layout.
@@ -71,7 +73,7 @@ fn expect_no_room_lost(sequences: [Request<u8>], existing: Str) {
 }
 
 fn random_text(edit rng: random.Rng, letters: Str, longest: Int) -> Text {
-  List.filled_by(rng.below(longest + 1), _ => letters[rng.below(letters.size)]).utf8_lossy()
+  random_letters(edit rng, letters, rng.below(longest + 1)).utf8_lossy()
 }
 
 // A batch that shares a lot has room to spare, so these are small, and some have little in common.
@@ -82,7 +84,7 @@ test "no addition is longer than its plain layout, or refused where that fits" (
     alignments = [1, 1 << rng.below(4), 1 << rng.below(7), 1 + rng.below(12), 1 + rng.below(12)]
     texts = List.filled_by(rng.below(8), _ => random_text(edit rng, letters, 9))
     batch = texts.map(text => {
-      terminator: u8? = if rng.below(4) == 0 { '$' } else { none }
+      terminator = random_terminator(edit rng, 4)
       Request { ..word(text, alignments[rng.below(alignments.size)]), terminator }
     })
 
