@@ -1,30 +1,28 @@
 // Packs large batches with holes, and prints what each took. In a row, each 0 is a hole.
 import random
-import seqpool { Alignment, Pool, Sequence }
+import seqpool { Alignment, MaxSize, Pool }
+import ../tests/requests { Request, sequences_of, with_holes }
 import ./words { Words, Wrong, random_words }
 
-// A sequence only borrows its items and its holes, so this owns them.
-data Row { items: List<Int>, holes: List<Int>, alignment: Alignment }
-
 // The words take the alignments in turn.
-fn rows_of(words: Words, alignments: [Alignment] = [1]) -> List<Row> {
-  List.filled_by(words.size, i => Row {
-    items: words[i],
-    holes: List.filled_by(words[i].size, at => at).filter(at => words[i][at] == 0),
-    alignment: alignments[i % alignments.size],
-  })
+fn rows_of(words: Words, alignments: [Alignment] = [1]) -> List<Request<Int>> {
+  List.filled_by(words.size, i => with_holes(words[i], 0, alignments[i % alignments.size]))
 }
 
-fn unmarked(rows: [Row]) -> List<Row> { rows.map(row => Row { ..row, holes: [] }) }
+fn unmarked(rows: [Request<Int>]) -> List<Request<Int>> {
+  rows.map(row => Request { ..row, holes: [] })
+}
 
-data Packed { shape: Text, items: List<Int>, offsets: List<Int>, took: Duration }
+data Timed { shape: Text, items: List<Int>, offsets: List<Int>, took: Duration }
 
 // Adds the rows in one call, and checks that they read back.
-fn pack(shape: Str, rows: [Row], existing: [Int] = [], max_size: Int = 1 << 48) -> Packed {
-  sequences = rows.map(row => {
-    Sequence { items: row.items, alignment: row.alignment, holes: row.holes }
-  })
-
+fn pack(
+  shape: Str,
+  rows: [Request<Int>],
+  existing: [Int] = [],
+  max_size: MaxSize = Size.max_items(),
+) -> Timed {
+  sequences = sequences_of(rows)
   var pool = Pool<Int>.new(copy existing, padding: 0, max_size)
   start = Clock.monotonic()
   locations = pool.add(sequences)
@@ -40,17 +38,17 @@ fn pack(shape: Str, rows: [Row], existing: [Int] = [], max_size: Int = 1 << 48) 
     }
   }
 
-  Packed { shape, items: pool.items, offsets: locations.map(location => location.offset), took }
+  Timed { shape, items: pool.items, offsets: locations.map(location => location.offset), took }
 }
 
-fn Packed.expect_within(self, most: Int, time_limit: Duration = 60s) {
+fn Timed.expect_within(self, most: Int, time_limit: Duration = 60s) {
   if @items.size > most { fail Wrong { shape: @shape, problem: "{most} would do" } }
   if @took > time_limit {
     fail Wrong { shape: @shape, problem: "it took over {time_limit}" }
   }
 }
 
-fn Packed.expect_size(self, size: Int, time_limit: Duration = 60s) {
+fn Timed.expect_size(self, size: Int, time_limit: Duration = 60s) {
   if @items.size != size {
     fail Wrong { shape: @shape, problem: "it should take {size}" }
   }
@@ -130,8 +128,8 @@ fn pack_long_word_and_late_entry() {
 }
 
 // Packs long sequences that have no holes, with a short word last that has one.
-fn pack_with_one_hole(shape: Str, words: Words) -> Packed {
-  word = Row { items: "qwerty_uiop".bytes.map(byte => Int(byte)), holes: [6], alignment: 1 }
+fn pack_with_one_hole(shape: Str, words: Words) -> Timed {
+  word = Request { items: "qwerty_uiop".bytes.map(byte => Int(byte)), holes: [6] }
   pack("{shape}, and one hole", unmarked(rows_of(words)) + [word])
 }
 
@@ -203,7 +201,12 @@ fn pack_drawn_aligned_table(seed: u64) {
 }
 
 // Packs the rows with some repeats after them, which are of the first rows in turn.
-fn pack_with_repeats(shape: Str, rows: [Row], repeats: [Row], once: Packed) -> Packed {
+fn pack_with_repeats(
+  shape: Str,
+  rows: [Request<Int>],
+  repeats: [Request<Int>],
+  once: Timed,
+) -> Timed {
   packed = pack(shape, rows + repeats)
   if packed.items != once.items {
     fail Wrong { shape, problem: "the repeats changed the array" }
@@ -236,8 +239,11 @@ fn pack_repeated_table() {
   nine = List.filled_by(9 * rows.size, i => rows[i % rows.size])
   _ = pack_with_repeats("aligned table, ten times", rows, nine, once)
 
-  others =
-    rows.map(row => Row { ..row, items: row.items.map(item => if item == 0 { -1 } else { item }) })
+  others = rows.map(row => Request {
+    ..row,
+    items: row.items.map(item => if item == 0 { -1 } else { item }),
+  })
+
   _ = pack_with_repeats("aligned table, and again with -1 at its holes", rows, others, once)
 }
 

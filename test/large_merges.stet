@@ -1,14 +1,9 @@
 // Merges large arrays of the shapes that could make the search for a shift slow, and prints what
 // each took. One that turned quadratic would take minutes on these.
 import seqpool { Alignment, Pool, Sequence }
+import ./words { Wrong }
 
 const million = 1_000_000
-
-data Wrong { shape: Text, problem: Text }
-
-Wrong is Shown {
-  fn text(self) -> LogLine { "{@shape}: {@problem}" }
-}
 
 fn numbers(from: Int, to: Int) -> List<Int> { List.filled_by(to - from, i => from + i) }
 

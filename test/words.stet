@@ -1,4 +1,4 @@
-// What the scripts that pack large batches share.
+// What the scripts share.
 import random
 
 pub type Words = List<List<Int>>
