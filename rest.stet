@@ -32,9 +32,7 @@ fn set_contained_aside<T: Key + Copy + Owned>(existing: [T], sequences: [Sequenc
   hosts = find_hosts(batch)
   proof hosts_are_right(existing, sequences, batch, hosts)
   proof copies_have_equal_patterns(batch, existing, sequences)
-  rest = set_aside(sequences, batch, hosts, proof_only(existing))
-  proof rest_is_needed(existing, sequences, rest)
-  rest
+  set_aside(sequences, batch, hosts, proof_only(existing))
 }
 
 // Sets aside each copy that has a stricter one, or returns none if there's no such copy.

@@ -29,7 +29,6 @@ fn Pool.store(edit self, sequences: [Sequence<T>]) -> List<Size> fails TooLarge 
   }
 
   if not have_holes(sequences) {
-    prove identical(unmarked(sequences), sequences)
     plan = plan_solid(@items, sequences, @max_size) else fail TooLarge { max_size: @max_size }
     @write(sequences, plan, addition: sequences)
     return plan.offsets
@@ -58,9 +57,7 @@ fn Pool.write(edit self, sequences: [Sequence<T>], plan: Plan, addition: [Sequen
 
   if plan.size == @items.size { return }
 
-  proof plain_size_needs_items(@items.size, addition)
   added = new_items(sequences, plan, @items.size, @padding else first_item(addition))
-  proof written_are_placed(@items, sequences, plan, added)
   @items.append(added)
 }
 
@@ -160,6 +157,7 @@ fn alignment_with<T: Key + Copy + Owned>(
 
   var common = alignment
   for i, sequence in sequences {
+    // So far, it allows just the shifts that suit the first `i` sequences.
     invariant every shift in 0..=longest_list {
       divides(common, shift)
         == (divides(alignment, shift)

@@ -115,15 +115,6 @@ spec fn are_stricter_copies<T: Key>(sequences: [Sequence<T>], hosts: [Host?]) ->
   }
 }
 
-// The kept sequences are those that aren't contained.
-proof fn rest_is_needed<T: Key + Copy>(existing: [T], sequences: [Sequence<T>], rest: Rest<T>) {
-  require is_rest_of(rest, existing, sequences), are_hosts(existing, sequences, rest.hosts)
-  claim identical(rest.sequences, without_contained(existing, sequences))
-
-  prove rest.kept
-    == range_list(0, sequences.size).filter(i => not is_contained(existing, sequences, i))
-}
-
 // Neither plain layout is shorter than the tight one of the rest.
 proof fn rest_is_no_larger<T: Key + Copy>(existing: [T], sequences: [Sequence<T>], rest: Rest<T>) {
   spec blocks = blocks_of(rest.sequences)

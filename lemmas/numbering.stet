@@ -162,6 +162,4 @@ proof fn copies_are_shared<T: Key>(
   require is_batch_of(batch, existing, sequences)
     and are_shared(plan.offsets, batch.patterns, batch.alignments)
   claim are_stored_once(sequences, plan.offsets)
-
-  copies_have_equal_patterns(batch, existing, sequences)
 }

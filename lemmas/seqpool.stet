@@ -83,19 +83,6 @@ spec fn blocks_of<T: Key>(sequences: [Sequence<T>]) -> [Block] {
   sequences.map(sequence => block_of(sequence))
 }
 
-proof fn written_are_placed<T: Key>(
-  existing: [T],
-  sequences: [Sequence<T>],
-  plan: Plan,
-  added: [T],
-) {
-  require can_write(existing, sequences, plan) and every i, sequence in sequences {
-    is_written(added, existing.size, sequence, plan.offsets[i])
-  }
-
-  claim are_placed(existing + added, sequences, plan.offsets)
-}
-
 // The tight layout of some of the sequences is no longer than the plain layout of them all.
 proof fn plain_is_no_shorter<T: Key + Copy>(
   start: Size,
@@ -113,12 +100,6 @@ proof fn plain_is_no_shorter<T: Key + Copy>(
   tight_end_shrinks(start, needed, blocks, 1)
   permutation_map(sorted, sequences, sequence => block_of(sequence))
   tight_beats_plain(start, blocks, sorted.map(sequence => block_of(sequence)))
-}
-
-proof fn plain_size_needs_items<T: Key + Copy>(start: Size, sequences: [Sequence<T>]) {
-  require sequences.size <= longest_list
-  claim plain_size(start, sequences) == start
-    or any sequence in sequences { stored(sequence).size > 0 }
 }
 
 // One sequence's plain layout has it at the first aligned offset, so no other ends sooner.
