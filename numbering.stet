@@ -2,7 +2,7 @@
 
 part of seqpool
 
-// An item's symbol is one more than its number in the alphabet, which leaves 0 for `hole`.
+// The items' symbols count from 1, which leaves 0 for `hole`.
 fn batch_of<T: Key + Copy + Owned>(existing: [T], sequences: [Sequence<T>]) -> Batch {
   claim never panics
   claim terminates
@@ -18,16 +18,16 @@ fn batch_of<T: Key + Copy + Owned>(existing: [T], sequences: [Sequence<T>]) -> B
   }
 
   // The items that no new sequence has can share one symbol, since none of them matches anything.
-  unmatched = alphabet.size
+  unmatched = alphabet.size + 1
   Batch {
-    existing: existing.map(item => (alphabet.get(item) else unmatched) + 1),
+    existing: existing.map(item => alphabet.get(item) else unmatched),
     patterns,
     alignments: sequences.map(sequence => sequence.alignment),
-    symbol_count: unmatched + 2,
+    symbol_count: unmatched + 1,
   }
 }
 
-// An item that's new to the alphabet gets the next number.
+// An item that's new to the alphabet gets the next symbol.
 fn pattern_of<T: Key + Copy + Owned>(
   sequence: Sequence<T>,
   edit alphabet: Map<T, Symbol>,
@@ -36,16 +36,14 @@ fn pattern_of<T: Key + Copy + Owned>(
   claim never panics
   claim terminates
   claim is_alphabet(alphabet) and is_pattern_of(alphabet, sequence, result)
-  claim every item, number in old alphabet { alphabet.get(item) == number }
+  claim every item, symbol in old alphabet { alphabet.get(item) == symbol }
 
   items = stored_form(sequence)
   var pattern = Pattern.filled(items.size, hole)
   for at, item in items {
-    invariant every k in 0..at {
-      alphabet.get(items[k]) is some(number) and pattern[k] == number + 1
-    }
+    invariant every k in 0..at { alphabet.get(items[k]) == pattern[k] }
 
-    pattern[at] = alphabet.get_or_insert(item, alphabet.size) + 1
+    pattern[at] = alphabet.get_or_insert(item, alphabet.size + 1)
   }
 
   spec numbered = pattern

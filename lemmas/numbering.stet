@@ -2,11 +2,11 @@
 
 part of seqpool
 
-// Whether each item has a number of its own.
+// Whether each item has a symbol of its own, from 1 up.
 spec fn is_alphabet<T: Key>(alphabet: Map<T, Symbol>) -> Bool {
-  every item, number in alphabet {
-    number < alphabet.size
-      and every other, other_number in alphabet { other_number != number or other == item }
+  every item, symbol in alphabet {
+    hole < symbol <= alphabet.size
+      and every other, other_symbol in alphabet { other_symbol != symbol or other == item }
   }
 }
 
@@ -17,7 +17,7 @@ spec fn is_pattern_of<T: Key>(
 ) -> Bool {
   pattern.size == stored(sequence).size and every at, item in stored(sequence) {
     alphabet.get(item) is some(symbol)
-      and pattern[at] == if sequence.holes.has(at) { hole } else { symbol + 1 }
+      and pattern[at] == if sequence.holes.has(at) { hole } else { symbol }
   }
 }
 

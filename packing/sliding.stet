@@ -27,9 +27,6 @@ const solid_effort = 8
 // solid one can save room, and a table with full rows of many lengths needs a search for each.
 const sparse_effort = 256
 
-// No search could live to use this up.
-const unlimited_effort = Int.max_value()
-
 // Returns none if the array would be longer than `max_size`, which has no other effect. The
 // solid patterns follow their order in `solid_plan`, to keep their overlaps.
 pub fn slide(batch: Batch, solid_plan: Plan?, max_size: Size) -> Plan? {
@@ -46,7 +43,7 @@ pub fn slide(batch: Batch, solid_plan: Plan?, max_size: Size) -> Plan? {
 
   // Where the search starts for each alignment and number of entries.
   var starts = Map<(Modulus, Size), Size>()
-  var effort_left = allowed_effort(batch)
+  var effort = allowed_effort(batch)
   turns = order_turns(batch, solid_plan)
   for turn, i in turns {
     invariant batch.existing.is_prefix_of(text) and text.size <= max_size
@@ -57,10 +54,14 @@ pub fn slide(batch: Batch, solid_plan: Plan?, max_size: Size) -> Plan? {
 
     // What fits wholly within the existing array has been set aside.
     from = max(start, batch.existing.size - batch.patterns[i].size)
-    is_solid = entries.size == batch.patterns[i].size
-    var effort = if is_solid { effort_left } else { unlimited_effort }
-    offset = find_fit(text, entries, batch.alignments[i], from, edit effort)
-    if is_solid { effort_left = effort }
+
+    // With a call for each kind, the search that has no limit is compiled without the counting.
+    offset = if entries.size == batch.patterns[i].size {
+      find_fit(text, entries, batch.alignments[i], from, edit effort, is_limited: true)
+    } else {
+      find_fit(text, entries, batch.alignments[i], from, edit effort, is_limited: false)
+    }
+
     if offset + batch.patterns[i].size > max_size { return none }
 
     if (offset - start) / batch.alignments[i] > look_back {
@@ -112,17 +113,18 @@ fn allowed_effort(batch: Batch) -> Int {
     if pattern.has(hole) { sparse_effort * size } else { solid_effort * (size + look_back) }
   })
 
-  Int.of(effort) else unlimited_effort
+  Int.of(effort) else Int.max_value()
 }
 
-// Returns the first aligned offset from `from` on where the entries fit. It takes the symbols that
-// it compares from `effort`, and once that's gone, it skips to the end of the text.
-fn find_fit(
+// Returns the first aligned offset from `from` on where the entries fit. A limited search takes the
+// symbols that it compares from `effort`, and once that's gone, it skips to the end of the text.
+inline fn find_fit(
   text: [Symbol],
   entries: [Entry],
   alignment: Modulus,
   from: Size,
   edit effort: Int,
+  is_limited: Bool,
 ) -> Int {
   claim never panics
   claim terminates
@@ -131,16 +133,14 @@ fn find_fit(
 
   aligned = Phase.multiples_of(alignment)
   var offset = aligned.first_from(from)
-  while offset < text.size {
+  loop {
     decreases text.size - offset
 
-    if effort <= 0 { return aligned.first_from(text.size) }
+    if is_limited and effort <= 0 { return aligned.first_from(text.size) }
     clash = entries.find_where(entry => not is_open(text, entry, offset)) else return offset
-    effort -= clash + 1
+    if is_limited { effort -= clash + 1 }
     offset += alignment
   }
-
-  offset
 }
 
 fn is_open(text: [Symbol], entry: Entry, offset: Int) -> Bool {
