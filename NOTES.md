@@ -27,24 +27,8 @@ README.md defines *contained*, *repeat*, *looser copy* and the *plain layout*.
 ## Other rules that a user would notice
 - The same additions, in the same order, always give the same array. Equal overlaps go to the
   longer sequence, and then to the one that's listed first, though in an aligned batch a stricter
-  one may go before that. So reordering a batch can change the array and its size. A sequence that's
-  repeated counts where it's first listed, but an unaligned copy of an aligned one doesn't count.
-- One way of packing is chosen for a whole batch. So where some sharing between different alignments
-  would cost room, other such sharing that would save a little may be left out with it.
-- The size limit only decides whether an addition is accepted, and never how it's packed.
-- An empty sequence with no terminator is added at offset 0, whatever its alignment. A merge shifts
-  it like any other, so its alignment counts there.
-- A sequence that already ends in the terminator that it asks for is refused like any other that
-  contains it. To pack sequences that come terminated, ask for no terminator.
-- Sequences of one batch may be stored apart, even if they're equal, when neither one's alignment
-  divides the other's, as with 2 and 3. Sharing could take more padding than it saves.
-- With no `padding`, a gap is filled with the first item of the addition that made it, even if that
-  was given for a hole. The gap before a merged array has this pool's `padding`, or else that
-  array's first item.
-- Padding is part of the array. A later sequence may be found in it, but never overwrites it.
-  There's none after the last sequence.
-- Of sequences that differ only in the items given for their holes, the first listed counts, and the
-  others are repeats. A terminator counts as a last item there, so `ab` ended by `$` repeats `ab$`.
+  one may go before that. So reordering a batch can change the array and its size. An unaligned copy
+  of an aligned sequence has no place in that order, even if it's listed first.
 - In a batch with holes, a repeat has the offset of the first copy whose alignment is a multiple of
   its own. A looser copy that's listed first, and isn't contained, has a stricter one's offset,
   unless it's stored as with no holes marked, and the array is no longer for that.
@@ -56,4 +40,3 @@ README.md defines *contained*, *repeat*, *looser copy* and the *plain layout*.
   the others' holes. If they're long, and alike or of many lengths, some aren't tried there.
 - A saved array that's already longer than `max_size` refuses every addition and every merge, even
   an empty one.
-- A merge takes the least shift that it can, however large the gap that alignment then needs.

@@ -119,7 +119,7 @@ pub spec fn are_stored_once<T: Equal>(sequences: [Sequence<T>], offsets: [Int]) 
 }
 
 // The size that the array would have with the sequences added and no holes marked, or none if it
-// would be too large.
+// would be too large. No sequence is left out, so this is the size of `plan_unmarked`'s plan.
 pub spec fn size_without_holes<T: Key + Copy + Owned>(
   array: [T],
   sequences: [Sequence<T>],

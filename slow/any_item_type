@@ -1,10 +1,13 @@
 #!/bin/sh
-# Proves the package's claims for every type of item at once. It takes just over a minute after
-# `stet prove`, whose work it reuses, and twice that otherwise. Run it from the project's top.
+# Proves the package's claims for every type of item at once. Run it from the project's top, when
+# README.md says to. It takes about a minute and a half after `stet prove`, and longer otherwise.
 #
 # `stet prove` only covers the item types that this project happens to use. Publishing proves the
 # claims for a type about which nothing is known but its traits, so this publishes to a folder that
 # it then throws away. That only warns if a claim isn't proved, so the verdict has to be read.
+#
+# Publishing keeps nothing of that proof from one run to the next. About half of the time goes on
+# packing/, which has no items in it, but which it can't be told to leave out.
 set -eu
 
 folder=$(mktemp -d)
