@@ -128,7 +128,7 @@ inline fn find_fit(
 ) -> Int {
   claim never panics
   claim terminates
-  claim 0 <= result <= 4 * largest_size and result % alignment == 0
+  claim from <= result <= 4 * largest_size and result % alignment == 0
   claim every entry in entries { is_open(text, entry, result) }
 
   aligned = Phase.multiples_of(alignment)
@@ -136,7 +136,7 @@ inline fn find_fit(
   loop {
     decreases text.size - offset
 
-    if is_limited and effort <= 0 { return aligned.first_from(text.size) }
+    if is_limited and effort <= 0 { return aligned.first_from(max(from, text.size)) }
     clash = entries.find_where(entry => not is_open(text, entry, offset)) else return offset
     if is_limited { effort -= clash + 1 }
     offset += alignment
