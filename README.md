@@ -314,7 +314,7 @@ The routine checks are `stet prove --thorough`, and then `stet test --thorough -
 **Also run `slow/any_item_type` from the project's top,** before you land a change to a .stet file
 that's beside this one or in lemmas/ or packing/, and after you move to another version of Stet. It
 proves the claims for a type about which nothing is known except that it's a key, and nothing else
-does. It takes about a minute and a half, which is too long for the routine checks.
+does. It takes between one and two minutes, which is too long for the routine checks.
 
 | File | What it has |
 |-|-|

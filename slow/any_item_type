@@ -1,6 +1,6 @@
 #!/bin/sh
 # Proves the package's claims for every type of item at once. Run it from the project's top, when
-# README.md says to. It takes about a minute and a half after `stet prove`, and longer otherwise.
+# README.md says to. It takes one to two minutes after `stet prove`, and longer otherwise.
 #
 # `stet prove` only covers the item types that this project happens to use. Publishing proves the
 # claims for a type about which nothing is known but its traits, so this publishes to a folder that
